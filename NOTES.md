@@ -1,0 +1,37 @@
+# Notes
+
+## Open questions
+- **May a country launch with a job that was never finished?** The brief only names reopened jobs. We refuse both, since a job that nobody has done is no better than one that has to be redone.
+- **What if a job is reopened, or a task is added, after a launch?** The country stays launched, and is shown as having follow-up work.
+- **Who may reopen a job?** Its owner or the lead. Anyone else has to ask one of them.
+- **Can there be two leads?** Yes. A lead can promote a teammate, so that a holiday doesn't hold up a launch.
+
+## Rules that always hold
+Who may see and do what:
+- A visitor sees nothing of the plan. People join only when the lead invites them.
+- A team member sees the whole plan, and claims, finishes, hands back and reopens their own jobs.
+- Only the lead lists countries, defines tasks, changes estimates and sees people's email addresses.
+
+Jobs:
+- A shared job exists only once, however many countries need it, and however its language or currency is capitalized or spaced.
+- A job has one owner at most. Only the lead can take it from them, or give it to someone else.
+- Only its owner can finish a job, and a finished job stays in their name.
+- Only its owner or the lead can reopen a job, and it counts as reopened until it's finished again.
+
+Launches:
+- Only the lead can mark a country launched, or undo that.
+- A country isn't launched while any job that it needs is reopened or otherwise unfinished.
+- A launched country can't be removed, or given other languages or currencies, until its launch is undone.
+
+Figures:
+- A country's days left are those of the unfinished jobs for it, its languages and its currencies.
+- A shared job counts once in any combined total.
+- Finishing one country shortens another by the days of the unfinished jobs that both need.
+- The suggested order has each unlaunched country once. Each has the least work left, once those before it are done.
+
+## Other rules
+- Effort is in whole days, from 1 to 365 for a job. A job counts in full until it's finished.
+- Countries that tie in the suggested order go by name.
+- A task stays per language, per currency or per country, as it was made.
+- No two countries have the same name, and no two tasks of one kind have the same title.
+- A plan has up to 250 countries and 100 tasks. A country has 1 to 12 languages and 1 to 4 currencies.
