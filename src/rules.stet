@@ -1,0 +1,27 @@
+// The rules that every change has to follow, whichever mutation makes it. One that breaks a rule
+// saves nothing, and `stet prove` shows that no mutation can.
+part of state
+
+pub State is saved_state.Stored {
+  keeps_members = true
+  keeps_jobs = true  // These are the server's mail deliveries, and not the checklist's jobs.
+  staff_role = Role.lead.rank()
+
+  fn rules(before: State, after: State, edit tx: Tx) {
+    // A new table won't compile until it's listed here.
+    State { names, countries } = after
+    is_lead = roles.is_lead(tx.role)
+
+    kept_names = tx.keeps_rule(
+      "only the lead can set someone else's name",
+      is_lead or names.all_changes(before.names, (id, _, _) => id == tx.user_id),
+    )
+    proved require kept_names
+
+    kept_countries = tx.keeps_rule(
+      "only the lead can change a country",
+      is_lead or countries.all_changes(before.countries, (_, _, _) => false),
+    )
+    proved require kept_countries
+  }
+}
