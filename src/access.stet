@@ -5,3 +5,14 @@ part of state
 pub fn State.name_of(self, _user: User, id: Str) -> Text { @names.get(id) else "" }
 
 pub fn State.all_countries(self, _user: User) -> Map<Text, Country> { @countries.all().to_map() }
+
+pub fn State.country(self, _user: User, id: Str) -> Country {
+  @countries.get(id) else fail calls.not_found("That country is no longer on the list.")
+}
+
+// `deed` finishes the sentence that anyone else is refused with.
+pub fn check_is_lead(tx: Tx, deed: Str) {
+  claim succeeds == roles.is_lead(tx.role)
+
+  if not roles.is_lead(tx.role) { fail calls.forbidden("Only the lead can {deed}.") }
+}

@@ -1,11 +1,63 @@
 import test_tabs
-import server/scenarios { anonymous }
-import ./account { joined }
+import server/scenarios { TestClient, anonymous }
+import ./account { joined, signed_in }
 import ./main { play }
 
 test "a new server has no countries, and shows a visitor nothing" with scenarios, test_tabs {
   play(() => {
     expect joined("ann").open_tab("/").is_visible("No countries are listed yet.")
     expect anonymous().send(Server.countries.list()) fails e and e.kind is :signed_out
+  })
+}
+
+const austria = CountryDetails { name: "Austria", languages: ["German"], currencies: ["EUR"] }
+
+fn listed(client: TestClient) -> List<ShownCountry> { client.send(Server.countries.list()) }
+
+test "languages and currencies are saved in one spelling, without repeats" with scenarios {
+  play(() => {
+    lead = signed_in("lead")
+    typed = CountryDetails {
+      name: " Austria ",
+      languages: ["german", "GERMAN "],
+      currencies: ["eur", "Eur"],
+    }
+
+    _ = lead.send(Server.countries.add(typed))
+    expect listed(lead)[0].details == austria
+  })
+}
+
+test "a repeated name, a blank language or a made-up currency is explained" with scenarios {
+  play(() => {
+    lead = signed_in("lead")
+    _ = lead.send(Server.countries.add(austria))
+    for (details, reason) in [
+      (CountryDetails { ..austria, name: "AUSTRIA" }, "Austria is already on the list."),
+      (CountryDetails { ..austria, name: "Chile", languages: [" "] }, "Name each language"),
+      (CountryDetails { ..austria, name: "Chile", currencies: ["peso"] }, "three-letter code"),
+    ] {
+      expect lead.send(Server.countries.add(details)) fails e and e.message.contains(reason)
+    }
+  })
+}
+
+test "a country isn't edited or removed from a screen that's out of date" with scenarios {
+  play(() => {
+    lead = signed_in("lead")
+    id = lead.send(Server.countries.add(austria))
+    stale = copy listed(lead)[0]
+    _ = lead.send(Server.countries.update(id, Edit.of(austria, CountryDetails {
+      ..austria,
+      name: "Germany",
+    })))
+
+    late_edit = Edit.of(austria, CountryDetails { ..austria, name: "Tyrol" })
+    expect lead.send(Server.countries.update(id, late_edit)) fails e
+      and e.code == "changed_elsewhere"
+    expect lead.send(Server.countries.remove(Seen.of(stale))) fails e
+      and e.code == "changed_elsewhere"
+    lead.send(Server.countries.remove(Seen.of(listed(lead)[0])))
+    expect listed(lead).is_empty()
   })
 }

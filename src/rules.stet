@@ -23,5 +23,18 @@ pub State is saved_state.Stored {
       is_lead or countries.all_changes(before.countries, (_, _, _) => false),
     )
     proved require kept_countries
+
+    // A second spelling would make a second job. This rule is checked on each change, not proved.
+    tx.guard_rule(
+      "a language or a currency has one spelling",
+      countries.all_new_values(
+        before.countries,
+        country => (country.languages, country.currencies),
+        ((languages, currencies)) => {
+          languages.all(name => spelling.language(name) == name)
+            and currencies.all(code => spelling.currency(code) == code)
+        },
+      ),
+    )
   }
 }

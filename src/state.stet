@@ -3,12 +3,14 @@
 part access
 part rules
 
+import calls
 import server/backend { User }
 import server/members
 import server/saved_state { Tx }
 import server/store
 import ./roles { Role }
 import ./rows { Country, UserName }
+import ./spelling
 
 pub type State {
   names: store.Table<Text, UserName> = store.Table(),     // by account id
@@ -32,3 +34,5 @@ pub const store_options: saved_state.Options = saved_state.Options {
 
 pub fn State.put_name(edit self, id: Str, take name: UserName) { @names.put(id, name) }
 pub fn State.remove_name(edit self, id: Str) { @names.remove(id) }
+pub fn State.put_country(edit self, id: Str, take country: Country) { @countries.put(id, country) }
+pub fn State.remove_country(edit self, id: Str) { @countries.remove(id) }

@@ -29,3 +29,9 @@ test "only the lead can add, edit or remove a country" {
   expect broken_by("ann", db => db.countries.put(id, renamed)).contains("only the lead")
   expect broken_by("ann", db => db.countries.remove("at")).contains("only the lead")
 }
+
+test "a language or a currency has one spelling" {
+  misspelled =
+    each(Country { ..austria, languages: ["german"] }, Country { ..austria, currencies: ["eur"] })
+  expect broken_by("lena", db => db.countries.put("at", misspelled)).contains("one spelling")
+}

@@ -9,6 +9,6 @@ view CountriesScreen() at "/" in Shell {
   <h1>"Countries"</h1>
   if @listed.is_empty() { <p class="empty">"No countries are listed yet."</p> }
   <ul class="list">
-    for country in @listed { <li>{country.name}</li> }
+    for country in @listed { <li>{country.details.name}</li> }
   </ul>
 }
