@@ -20,3 +20,8 @@ fieldset[name=code] { display: contents }
 .whoami { flex-wrap: nowrap }
 .whoami a { display: flex; gap: 0.5rem; align-items: center; min-width: 0; color: inherit; text-decoration: none }
 .whoami .wide-only { overflow: hidden; text-overflow: ellipsis; white-space: nowrap }
+
+/* Forms */
+
+.field { display: grid; gap: 0.375rem }
+.field > small:not(.field-error) { color: var(--muted-foreground) }

@@ -6,9 +6,8 @@ import ./spelling
 import ./state { State, check_is_lead }
 
 const max_countries = 250
-const max_language_length = 40
 
-pub data CountryDetails { name: CountryName, languages: Languages, currencies: Currencies }
+pub data CountryDetails { name: CountryName, languages: List<Text>, currencies: List<Text> }
 
 // A country as the lead saw it when they decided what to do with it.
 pub data ShownCountry { key id: Text, details: CountryDetails }
@@ -22,6 +21,10 @@ export query list(user: User, db: State) -> List<ShownCountry> {
   db.all_countries(user).map((id, country) => shown(id, country))
 }
 
+export query one(user: User, db: State, id: Text) -> ShownCountry {
+  shown(id, db.country(user, id))
+}
+
 export mutation add(user: User, edit db: State, edit tx: Tx, details: CountryDetails) -> Text {
   check_is_lead(tx, "add a country")
   if db.all_countries(user).size >= max_countries {
@@ -29,9 +32,9 @@ export mutation add(user: User, edit db: State, edit tx: Tx, details: CountryDet
   }
 
   id = tx.new_id()
-  CountryDetails { name, languages, currencies } = respelled(details)
-  check_name_is_free(db, user, id, name)
-  db.put_country(id, Country { name, languages, currencies })
+  country = read_country(details)
+  check_name_is_free(db, user, id, country.name)
+  db.put_country(id, country)
   id
 }
 
@@ -44,11 +47,10 @@ export mutation update(
 ) -> CountryDetails {
   check_is_lead(tx, "edit a country")
   saved = db.country(user, id)
-  details = respelled(change.over(shown(id, saved).details))
-  CountryDetails { name, languages, currencies } = details
-  check_name_is_free(db, user, id, name)
-  db.put_country(id, Country { name, languages, currencies })
-  details
+  edited = read_country(change.over(shown(id, saved).details))
+  check_name_is_free(db, user, id, edited.name)
+  db.put_country(id, edited)
+  shown(id, edited).details
 }
 
 export mutation remove(user: User, edit db: State, edit tx: Tx, seen: Seen<ShownCountry>) {
@@ -66,36 +68,25 @@ fn check_name_is_free(db: State, user: User, id: Str, name: Str) {
   }
 }
 
-fn respelled(details: CountryDetails) -> CountryDetails {
-  CountryDetails {
-    name: CountryName.of(spelling.tidy(details.name))
-      else fail calls.invalid("Enter a name.", field: "name"),
-    languages: respelled_languages(details.languages),
-    currencies: respelled_currencies(details.currencies),
+fn read_country(typed: CountryDetails) -> Country {
+  languages = Set.of(typed.languages.map(it => read_language(it))).keys()
+  currencies = Set.of(typed.currencies.map(it => read_currency(it))).keys()
+  Country {
+    name: CountryName.of(spelling.tidy(typed.name)) else typed.name,
+    languages: Languages.of(languages)
+      else fail calls.invalid("Choose from 1 to 12 languages.", field: "languages"),
+    currencies: Currencies.of(currencies)
+      else fail calls.invalid("Choose from 1 to 4 currencies.", field: "currencies"),
   }
 }
 
-fn respelled_languages(typed: Languages) -> Languages {
-  var languages = List<Text>()
-  for text in typed {
-    language = spelling.language(text)
-    if not (1 <= language.char_count() <= max_language_length) {
-      fail calls.invalid("Name each language in up to {max_language_length} characters.")
-    }
-
-    if not languages.has(language) { languages.push(language) }
-  }
-
-  Languages.of(languages) else panic("only repeats were left out")
+fn read_language(typed: Str) -> Text {
+  language = spelling.language(typed)
+  if 1 <= language.char_count() <= 40 { return language }
+  fail calls.invalid("Name each language in up to 40 characters.", field: "languages")
 }
 
-fn respelled_currencies(typed: Currencies) -> Currencies {
-  var codes = List<Text>()
-  for text in typed {
-    code = spelling.currency(text)
-      else fail calls.invalid("Give each currency as its three-letter code, such as EUR.")
-    if not codes.has(code) { codes.push(code) }
-  }
-
-  Currencies.of(codes) else panic("only repeats were left out")
+fn read_currency(typed: Str) -> Text {
+  spelling.currency(typed)
+    else fail calls.invalid("Give each currency's three-letter code.", field: "currencies")
 }

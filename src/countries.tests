@@ -1,4 +1,4 @@
-import test_tabs
+import test_tabs { css }
 import server/scenarios { TestClient, anonymous }
 import ./account { joined, signed_in }
 import ./main { play }
@@ -59,5 +59,40 @@ test "a country isn't edited or removed from a screen that's out of date" with s
       and e.code == "changed_elsewhere"
     lead.send(Server.countries.remove(Seen.of(listed(lead)[0])))
     expect listed(lead).is_empty()
+  })
+}
+
+// ## Through the page
+
+test "the lead picks a country, adds a language to it, and removes it" with scenarios, test_tabs {
+  play(() => {
+    tab = signed_in("lead").open_tab("/")
+    tab.click("Add country")
+    tab.type("Name", "belg")
+    tab.click("🇧🇪 Belgium")
+    tab.click("Add")
+    tab.click("Belgium")
+    expect tab.is_visible("Dutch, French · EUR")
+
+    tab.click("Edit")
+    tab.type("Languages", "low german")
+    tab.press("enter")
+    tab.click("Save")
+    expect tab.is_visible("Dutch, French, Low German · EUR")
+
+    tab.click("Remove")
+    tab.click("Remove it")
+    expect tab.is_visible("No countries are listed yet.")
+  })
+}
+
+test "a country with no language isn't added, and what was typed stays" with scenarios, test_tabs {
+  play(() => {
+    tab = signed_in("lead").open_tab("/")
+    tab.click("Add country")
+    tab.type("Name", "Atlantis")
+    tab.click("Add")
+    expect tab.texts(css(".field-error")) == ["Choose from 1 to 12 languages."]
+    expect tab.value("Name") == "Atlantis"
   })
 }

@@ -8,7 +8,7 @@ pub type UserName = Text
 pub type CountryName = Text
   where not it.is_blank() and it.char_count() <= 60, "Enter a name of up to 60 characters."
 
-pub type Languages = List<Text> where 1 <= it.size <= 12, "Choose from 1 to 12 languages."
-pub type Currencies = List<Text> where 1 <= it.size <= 4, "Choose from 1 to 4 currencies."
+pub type Languages = List<Text> where 1 <= it.size <= 12
+pub type Currencies = List<Text> where 1 <= it.size <= 4
 
 pub data Country { name: CountryName, languages: Languages, currencies: Currencies }

@@ -1,0 +1,125 @@
+// The dialogs in which the lead adds a country and edits one.
+import editing { Draft }
+import text_search
+import widgets/combobox { Option }
+import widgets/dialog
+import ../../src/countries { CountryDetails, ShownCountry }
+import ./atlas { Market, markets }
+
+pub view NewCountryDialog(on.close) {
+  var draft = Draft<CountryDetails>.blank()
+
+  <dialog.Dialog aria-label="Add a country" on.close={on.close()}>
+    <h2>"Add a country"</h2>
+    <form
+      edits={edit @draft}
+      key={1}
+      on.submit={
+        _ = await Server.countries.add(form)
+        on.close()
+      }
+    >
+      <CountryFields country={edit @draft}/>
+      <footer>
+        <button type="button" on.click={on.close()}>"Cancel"</button>
+        <button class="primary">"Add"</button>
+      </footer>
+    </form>
+  </dialog.Dialog>
+}
+
+pub view EditCountryDialog(country: ShownCountry, on.close) {
+  var draft = Draft.of(country.details)
+
+  <dialog.Dialog aria-label="Edit this country" on.close={on.close()}>
+    <h2>"Edit {country.details.name}"</h2>
+    <form
+      edits={edit @draft}
+      key={country.id}
+      on.submit={
+        await Server.countries.update(country.id, form)
+        on.close()
+      }
+    >
+      <CountryFields country={edit @draft}/>
+      <footer>
+        <button type="button" on.click={on.close()}>"Cancel"</button>
+        <button class="primary">"Save"</button>
+      </footer>
+    </form>
+  </dialog.Dialog>
+}
+
+view CountryFields(edit country: Draft<CountryDetails>) {
+  live listed = Server.countries.list()
+  live in_use = (@listed else []).map(it => it.details)
+  live matches = markets.filter(it => text_search.contains(it.name, @country.name.text()))
+
+  fn fill_in(market: Market) {
+    editing.enter(edit @country.name, market.name)
+    choose(edit @country.languages, market.languages)
+    choose(edit @country.currencies, [market.currency])
+  }
+
+  <div class="field">
+    <label for="country-name">"Name"</label>
+    <combobox.Combobox
+      id="country-name"
+      form-part={edit @country.name}
+      text={@country.name.text()}
+      options={@matches}
+      no_options=""
+      on.input={editing.enter(edit @country.name, value)}
+      on.pick={fill_in(value)}
+    >
+      view row(market) { "{atlas.flag(market.name)} {market.name}" }
+    </combobox.Combobox>
+    <small>"Pick a suggestion to fill in the rest, or type any name."</small>
+  </div>
+  <ChipsField
+    id="country-languages"
+    label="Languages"
+    hint="To keep a variant's work apart, type its own name, such as Portuguese (Brazil)."
+    chosen={edit @country.languages}
+    known={@in_use.flat_map(it => it.languages) + markets.flat_map(it => it.languages)}
+  />
+  <ChipsField
+    id="country-currencies"
+    label="Currencies"
+    hint="Use three-letter codes, such as EUR."
+    chosen={edit @country.currencies}
+    known={@in_use.flat_map(it => it.currencies) + markets.map(it => it.currency)}
+  />
+}
+
+view ChipsField(
+  id: HtmlName,
+  label: Str,
+  hint: Str,
+  edit chosen: Draft<List<Text>>,
+  known: List<Text>,
+) {
+  var typed = ""
+  live matches = Set.of(known).keys().filter(it => text_search.contains(it, @typed)).sorted()
+
+  <div class="field">
+    <label for={id}>{label}</label>
+    <combobox.MultiSelect
+      id={id}
+      form-part={edit @chosen}
+      allows_custom={true}
+      chosen={@chosen.map(it => option(it.text()))}
+      options={@matches.map(it => option(it))}
+      on.search={@typed = value}
+      on.change={choose(edit @chosen, value.map(it => it.value))}
+    />
+    <small>{hint}</small>
+  </div>
+}
+
+fn option(text: Str) -> Option { Option { value: text, label: text } }
+
+fn choose(edit chosen: Draft<List<Text>>, texts: [Text]) {
+  chosen.clear()
+  for text in texts { chosen.add().set(text) }
+}
