@@ -25,3 +25,20 @@ fieldset[name=code] { display: contents }
 
 .field { display: grid; gap: 0.375rem }
 .field > small:not(.field-error) { color: var(--muted-foreground) }
+
+/* Languages, currencies and countries each keep one color throughout. */
+
+:root { --language: light-dark(#7c4dd6, #b197fc); --currency: light-dark(#c27400, #f2b04e); --country: light-dark(#0b8593, #4fc6d3) }
+.scope-language { --scope: var(--language) }
+.scope-currency { --scope: var(--currency) }
+.scope-country { --scope: var(--country) }
+.scope-icon { display: grid; flex: none; place-items: center; width: 2.5rem; height: 2.5rem; border-radius: var(--radius); background: color-mix(in srgb, var(--scope) 14%, transparent); color: var(--scope) }
+.scope-icon svg { width: 1.25rem; height: 1.25rem }
+.card-heading { display: flex; gap: 0.75rem; align-items: center }
+.card-heading hgroup { flex: 1; min-width: 0 }
+
+/* Tasks */
+
+.scopes { --column-width: 17rem; --gap: 1rem; align-items: start }
+.task { flex-wrap: nowrap; gap: 0.25rem; align-items: start; overflow-wrap: anywhere }
+.task strong { font-weight: 500 }

@@ -10,6 +10,12 @@ pub fn State.country(self, _user: User, id: Str) -> Country {
   @countries.get(id) else fail calls.not_found("That country is no longer on the list.")
 }
 
+pub fn State.all_tasks(self, _user: User) -> Map<Text, Task> { @tasks.all().to_map() }
+
+pub fn State.task(self, _user: User, id: Str) -> Task {
+  @tasks.get(id) else fail calls.not_found("That task has been removed.")
+}
+
 // `deed` finishes the sentence that anyone else is refused with.
 pub fn check_is_lead(tx: Tx, deed: Str) {
   claim succeeds == roles.is_lead(tx.role)

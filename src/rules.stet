@@ -9,7 +9,7 @@ pub State is saved_state.Stored {
 
   fn rules(before: State, after: State, edit tx: Tx) {
     // A new table won't compile until it's listed here.
-    State { names, countries } = after
+    State { names, countries, tasks } = after
     is_lead = roles.is_lead(tx.role)
 
     kept_names = tx.keeps_rule(
@@ -23,6 +23,21 @@ pub State is saved_state.Stored {
       is_lead or countries.all_changes(before.countries, (_, _, _) => false),
     )
     proved require kept_countries
+
+    kept_tasks = tx.keeps_rule(
+      "only the lead can change a task",
+      is_lead or tasks.all_changes(before.tasks, (_, _, _) => false),
+    )
+    proved require kept_tasks
+
+    kept_scopes = tx.keeps_rule(
+      "a task keeps its scope",
+      tasks.all_changes(
+        before.tasks,
+        (_, was, now) => was is none or now is none or was?.scope == now?.scope,
+      ),
+    )
+    proved require kept_scopes
 
     // A second spelling would make a second job. This rule is checked on each change, not proved.
     tx.guard_rule(

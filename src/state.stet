@@ -9,12 +9,13 @@ import server/members
 import server/saved_state { Tx }
 import server/store
 import ./roles { Role }
-import ./rows { Country, UserName }
+import ./rows { Country, Task, UserName }
 import ./spelling
 
 pub type State {
-  names: store.Table<Text, UserName> = store.Table(),     // by account id
+  names: store.Table<Text, UserName> = store.Table(),  // by account id
   countries: store.Table<Text, Country> = store.Table(),  // by id
+  tasks: store.Table<Text, Task> = store.Table(),  // by id, which is the order they were made in
 }
 
 pub State is store.Tables
@@ -36,3 +37,5 @@ pub fn State.put_name(edit self, id: Str, take name: UserName) { @names.put(id, 
 pub fn State.remove_name(edit self, id: Str) { @names.remove(id) }
 pub fn State.put_country(edit self, id: Str, take country: Country) { @countries.put(id, country) }
 pub fn State.remove_country(edit self, id: Str) { @countries.remove(id) }
+pub fn State.put_task(edit self, id: Str, take task: Task) { @tasks.put(id, task) }
+pub fn State.remove_task(edit self, id: Str) { @tasks.remove(id) }

@@ -2,10 +2,12 @@
 // would notice if a rule were weakened or removed.
 
 const austria = Country { name: "Austria", languages: ["German"], currencies: ["EUR"] }
+const translate = Task { scope: :language, title: "Translate", days: 8, notes: "" }
 
 fn sample_state() -> State {
   var sample = State {}
   sample.countries.insert("at", austria)
+  sample.tasks.insert("translate", translate)
   sample
 }
 
@@ -34,4 +36,15 @@ test "a language or a currency has one spelling" {
   misspelled =
     each(Country { ..austria, languages: ["german"] }, Country { ..austria, currencies: ["eur"] })
   expect broken_by("lena", db => db.countries.put("at", misspelled)).contains("one spelling")
+}
+
+test "only the lead can change a task, and not its scope" {
+  longer = Task { ..translate, days: 9 }
+  expect broken_by("lena", db => db.tasks.put("translate", longer)) == ""
+  expect broken_by("ann", db => db.tasks.put(each("translate", "new"), longer))
+    .contains("only the lead")
+  expect broken_by("ann", db => db.tasks.remove("translate")).contains("only the lead")
+
+  moved = Task { ..translate, scope: :country }
+  expect broken_by("lena", db => db.tasks.put("translate", moved)).contains("keeps its scope")
 }

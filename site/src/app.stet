@@ -9,6 +9,7 @@ import ./country_screen
 import ./people_screen
 import ./reset_screens
 import ./sign_in { SignInForm }
+import ./tasks_screen
 
 // The page's settings.
 const config = site.Config {}

@@ -2,15 +2,14 @@
 import editing { Draft }
 import text_search
 import widgets/combobox { Option }
-import widgets/dialog
 import ../../src/countries { CountryDetails, ShownCountry }
 import ./atlas { Market, markets }
+import ./form_parts { FormButtons, FormDialog }
 
 pub view NewCountryDialog(on.close) {
   var draft = Draft<CountryDetails>.blank()
 
-  <dialog.Dialog aria-label="Add a country" on.close={on.close()}>
-    <h2>"Add a country"</h2>
+  <FormDialog title="Add a country" on.close={on.close()}>
     <form
       edits={edit @draft}
       key={1}
@@ -20,19 +19,15 @@ pub view NewCountryDialog(on.close) {
       }
     >
       <CountryFields country={edit @draft}/>
-      <footer>
-        <button type="button" on.click={on.close()}>"Cancel"</button>
-        <button class="primary">"Add"</button>
-      </footer>
+      <FormButtons submit="Add" on.cancel={on.close()}/>
     </form>
-  </dialog.Dialog>
+  </FormDialog>
 }
 
 pub view EditCountryDialog(country: ShownCountry, on.close) {
   var draft = Draft.of(country.details)
 
-  <dialog.Dialog aria-label="Edit this country" on.close={on.close()}>
-    <h2>"Edit {country.details.name}"</h2>
+  <FormDialog title="Edit {country.details.name}" on.close={on.close()}>
     <form
       edits={edit @draft}
       key={country.id}
@@ -42,12 +37,9 @@ pub view EditCountryDialog(country: ShownCountry, on.close) {
       }
     >
       <CountryFields country={edit @draft}/>
-      <footer>
-        <button type="button" on.click={on.close()}>"Cancel"</button>
-        <button class="primary">"Save"</button>
-      </footer>
+      <FormButtons submit="Save" on.cancel={on.close()}/>
     </form>
-  </dialog.Dialog>
+  </FormDialog>
 }
 
 view CountryFields(edit country: Draft<CountryDetails>) {

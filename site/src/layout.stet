@@ -42,6 +42,9 @@ pub view Shell(children: view()) in Layout {
       <a class="brand" href="/"><Icon name={icons.earth}/>"The Next Country"</a>
       <nav>
         <a href="/" aria-current={current_if("")}><Icon name={icons.map}/>"Countries"</a>
+        <a href="/tasks" aria-current={current_if("tasks")}>
+          <Icon name={icons.clipboard_list}/>"Tasks"
+        </a>
         if @me.is_lead {
           <a href="/people" aria-current={current_if("people")}>
             <Icon name={icons.users}/>"People"
@@ -67,7 +70,3 @@ pub view Shell(children: view()) in Layout {
 fn current_if(section: Str) -> Literal? {
   if (router.segments().first() else "") == section { "page" } else { none }
 }
-
-// An input and its label. If what's typed is refused, Stet puts the reason after the label, inside
-// the div.
-pub view Field(label: Str, ...input) {<div><label>{label} <input .../></label></div>}

@@ -3,7 +3,7 @@ import calls
 import ../../share/joining { anyone_may_join }
 import ../../src/account
 import ../../src/rows { UserName }
-import ./layout { Field }
+import ./form_parts { Field }
 
 pub view SignInForm() {
   var is_joining = false
