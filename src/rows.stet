@@ -13,6 +13,15 @@ pub type Currencies = List<Text> where 1 <= it.size <= 4
 
 pub data Country { name: CountryName, languages: Languages, currencies: Currencies }
 
+// The subjects of one scope whose jobs this country needs. `id` is the country's own.
+pub fn Country.subject_ids(self, id: Str, scope: Scope) -> List<Text> {
+  match scope {
+    :language => @languages
+    :currency => @currencies
+    :country => [id]
+  }
+}
+
 // ## Tasks
 
 // A task is needed once for each of these.
@@ -25,3 +34,24 @@ pub type Days = Int where 1 <= it <= 365, "Enter from 1 to 365 days."
 pub type Notes = Text where it.char_count() <= 500, "Keep the notes to 500 characters."
 
 pub data Task { scope: Scope, title: Title, days: Days, notes: Notes }
+
+// ## Jobs
+
+// A task's id, and its subject's: a language's name, a currency's code or a country's id. Countries
+// that share a subject arrive at the same key, which is why a shared job exists only once.
+pub type JobKey = (Text, Text)
+
+pub type Reason = Text
+  where not it.is_blank() and it.char_count() <= 200, "Say why, in up to 200 characters."
+
+pub type Progress = to_do | finished | reopened(Reason)
+
+// A job has no row until somebody touches it, and until then it's `Job {}`.
+pub data Job {
+  owner_id: Text? = none,
+  progress: Progress = :to_do,
+  estimate: Days? = none,  // This takes the place of the task's days.
+  revision: Int = 0,       // This goes up whenever the owner or the progress changes.
+} where progress is not :finished or owner_id is not none
+
+pub fn Job.is_finished(self) -> Bool { @progress is :finished }

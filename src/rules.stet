@@ -9,12 +9,12 @@ pub State is saved_state.Stored {
 
   fn rules(before: State, after: State, edit tx: Tx) {
     // A new table won't compile until it's listed here.
-    State { names, countries, tasks } = after
-    is_lead = roles.is_lead(tx.role)
+    State { names, countries, tasks, jobs } = after
+    (user_id, is_lead) = (copy tx.user_id, roles.is_lead(tx.role))
 
     kept_names = tx.keeps_rule(
       "only the lead can set someone else's name",
-      is_lead or names.all_changes(before.names, (id, _, _) => id == tx.user_id),
+      is_lead or names.all_changes(before.names, (id, _, _) => id == user_id),
     )
     proved require kept_names
 
@@ -38,6 +38,50 @@ pub State is saved_state.Stored {
       ),
     )
     proved require kept_scopes
+
+    kept_owners = tx.keeps_rule(
+      "only the lead can take a job from its owner, or give it to someone else",
+      is_lead
+        or jobs.all_changes(
+          before.jobs,
+          (_, was, now) => job_rules.is_own_claim(was, now, user_id),
+        ),
+    )
+    proved require kept_owners
+
+    kept_finishing = tx.keeps_rule(
+      "only its owner can finish a job, and it then stays in their name",
+      jobs.all_changes(
+        before.jobs,
+        (_, was, now) => job_rules.is_finished_by_owner(was, now, user_id),
+      ),
+    )
+    proved require kept_finishing
+
+    kept_reopening = tx.keeps_rule(
+      "only its owner or the lead can reopen a job, and it stays reopened until it's finished",
+      jobs.all_changes(
+        before.jobs,
+        (_, was, now) => job_rules.is_reopened_properly(was, now, user_id, is_lead),
+      ),
+    )
+    proved require kept_reopening
+
+    kept_estimates = tx.keeps_rule(
+      "only the lead can change a job's estimate",
+      is_lead or jobs.all_changes(before.jobs, (_, was, now) => was?.estimate == now?.estimate),
+    )
+    proved require kept_estimates
+
+    kept_work = tx.keeps_rule(
+      "a job is only removed along with its task or its country",
+      jobs.all_changes(before.jobs, (key, _, now) => {
+        now is not none
+          or not tasks.has(key.0)
+          or (before.countries.has(key.1) and not countries.has(key.1))
+      }),
+    )
+    proved require kept_work
 
     // A second spelling would make a second job. This rule is checked on each change, not proved.
     tx.guard_rule(

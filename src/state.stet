@@ -8,14 +8,16 @@ import server/backend { User }
 import server/members
 import server/saved_state { Tx }
 import server/store
+import ./job_rules
 import ./roles { Role }
-import ./rows { Country, Task, UserName }
+import ./rows { Country, Job, JobKey, Task, UserName }
 import ./spelling
 
 pub type State {
   names: store.Table<Text, UserName> = store.Table(),  // by account id
   countries: store.Table<Text, Country> = store.Table(),  // by id
   tasks: store.Table<Text, Task> = store.Table(),  // by id, which is the order they were made in
+  jobs: store.Table<JobKey, Job> = store.Table(),
 }
 
 pub State is store.Tables
@@ -36,6 +38,17 @@ pub const store_options: saved_state.Options = saved_state.Options {
 pub fn State.put_name(edit self, id: Str, take name: UserName) { @names.put(id, name) }
 pub fn State.remove_name(edit self, id: Str) { @names.remove(id) }
 pub fn State.put_country(edit self, id: Str, take country: Country) { @countries.put(id, country) }
-pub fn State.remove_country(edit self, id: Str) { @countries.remove(id) }
 pub fn State.put_task(edit self, id: Str, take task: Task) { @tasks.put(id, task) }
-pub fn State.remove_task(edit self, id: Str) { @tasks.remove(id) }
+pub fn State.put_job(edit self, key: JobKey, take job: Job) { @jobs.put(key, job) }
+
+// Work on its languages and currencies is kept, and counts again if another country needs it.
+pub fn State.remove_country(edit self, id: Str) {
+  if not @countries.has(id) { return }
+  for task_id in @tasks.all().keys() { @jobs.remove((task_id, id)) }
+  @countries.remove(id)
+}
+
+pub fn State.remove_task(edit self, id: Str) {
+  for key in @jobs.all().under(id).keys() { @jobs.remove(key) }
+  @tasks.remove(id)
+}

@@ -48,3 +48,55 @@ test "only the lead can change a task, and not its scope" {
   moved = Task { ..translate, scope: :country }
   expect broken_by("lena", db => db.tasks.put("translate", moved)).contains("keeps its scope")
 }
+
+// ## Jobs
+
+const german: JobKey = ("translate", "German")
+const claimed = Job { owner_id: "ann" }
+const finished = Job { owner_id: "ann", progress: :finished }
+const reopened = Job { owner_id: "ann", progress: :reopened("Typos") }
+
+fn state_with(job: Job?) -> State {
+  var sample = sample_state()
+  if job is some(saved) { sample.jobs.put(german, saved) }
+  sample
+}
+
+fn job_rule_broken_by(user_id: Str, was: Job?, now: Job) -> Text {
+  broken_by(user_id, state_with(was), db => db.jobs.put(german, now))
+}
+
+test "only the lead can take a job from its owner, or give it to someone else" {
+  bos = Job { owner_id: "bo" }
+  expect job_rule_broken_by("ann", none, claimed) == ""
+  expect job_rule_broken_by("ann", claimed, Job {}) == ""
+  expect job_rule_broken_by("lena", claimed, bos) == ""
+  expect job_rule_broken_by("bo", none, claimed).contains("take a job")
+  expect job_rule_broken_by("bo", claimed, Job {}).contains("take a job")
+  expect job_rule_broken_by(each("ann", "bo"), claimed, bos).contains("take a job")
+}
+
+test "only its owner can finish a job, and it then stays in their name" {
+  expect job_rule_broken_by("ann", each(claimed, reopened), finished) == ""
+  expect job_rule_broken_by("ann", none, finished).contains("can finish")
+  expect job_rule_broken_by(each("bo", "lena"), claimed, finished).contains("can finish")
+  expect job_rule_broken_by("lena", finished, Job { ..finished, owner_id: "lena" })
+    .contains("can finish")
+}
+
+test "only its owner or the lead can reopen a job, and nobody can hide that" {
+  expect job_rule_broken_by(each("ann", "lena"), finished, reopened) == ""
+  expect job_rule_broken_by("bo", finished, reopened).contains("can reopen")
+  expect job_rule_broken_by("lena", each(finished, reopened), claimed).contains("can reopen")
+}
+
+test "only the lead can change a job's estimate" {
+  expect job_rule_broken_by("lena", claimed, Job { ..claimed, estimate: 3 }) == ""
+  expect job_rule_broken_by("ann", claimed, Job { ..claimed, estimate: 3 }).contains("estimate")
+}
+
+test "a job is only removed along with its task or its country" {
+  before = state_with(finished)
+  expect broken_by("lena", before, db => db.remove_task("translate")) == ""
+  expect broken_by("lena", before, db => db.jobs.remove(german)).contains("only removed")
+}

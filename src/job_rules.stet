@@ -1,0 +1,31 @@
+// How one job may change, for rules.stet. A job that has no row yet is unclaimed.
+import ./rows { Job }
+
+// Someone who isn't the lead can only claim a job that's free, or hand back their own.
+pub fn is_own_claim(was: Job?, now: Job?, user_id: Str) -> Bool {
+  match (was?.owner_id, now?.owner_id) {
+    (none, none) => true
+    (none, some(owner_id)) | (some(owner_id), none) => owner_id == user_id
+    (some(old_owner), some(new_owner)) => old_owner == new_owner
+  }
+}
+
+pub fn is_finished_by_owner(was: Job?, now: Job?, user_id: Str) -> Bool {
+  job = now else return true
+  if not job.is_finished() { return true }
+  earlier = was else return false
+  job.owner_id == earlier.owner_id and (earlier.is_finished() or earlier.owner_id == user_id)
+}
+
+pub fn is_reopened_properly(was: Job?, now: Job?, user_id: Str, is_lead: Bool) -> Bool {
+  earlier = was else return true
+  job = now else return true
+  match job.progress {
+    :to_do => earlier.progress is :to_do
+    :finished => true
+    :reopened(_) => {
+      job.progress == earlier.progress
+        or (earlier.is_finished() and (is_lead or earlier.owner_id == user_id))
+    }
+  }
+}
