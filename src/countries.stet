@@ -34,7 +34,7 @@ export mutation add(user: User, edit db: State, edit tx: Tx, details: CountryDet
   id = tx.new_id()
   country = read_country(details)
   check_name_is_free(db, user, id, country.name)
-  db.put_country(id, country)
+  db.add_country(id, country)
   id
 }
 

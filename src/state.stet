@@ -37,7 +37,13 @@ pub const store_options: saved_state.Options = saved_state.Options {
 
 pub fn State.put_name(edit self, id: Str, take name: UserName) { @names.put(id, name) }
 pub fn State.remove_name(edit self, id: Str) { @names.remove(id) }
+
+pub fn State.add_country(edit self, id: Str, take country: Country) {
+  @countries.insert(id, country)
+}
+
 pub fn State.put_country(edit self, id: Str, take country: Country) { @countries.put(id, country) }
+pub fn State.add_task(edit self, id: Str, take task: Task) { @tasks.insert(id, task) }
 pub fn State.put_task(edit self, id: Str, take task: Task) { @tasks.put(id, task) }
 pub fn State.put_job(edit self, key: JobKey, take job: Job) { @jobs.put(key, job) }
 

@@ -34,7 +34,7 @@ export mutation add(
   }
 
   id = tx.new_id()
-  save(edit db, user, id, scope, details)
+  db.add_task(id, read_task(db, user, id, scope, details))
   id
 }
 
@@ -48,7 +48,7 @@ export mutation update(
   check_is_lead(tx, "edit a task")
   saved = db.task(user, id)
   details = change.over(shown(id, saved).details)
-  save(edit db, user, id, saved.scope, details)
+  db.put_task(id, read_task(db, user, id, saved.scope, details))
   details
 }
 
@@ -60,7 +60,7 @@ export mutation remove(user: User, edit db: State, edit tx: Tx, seen: Seen<Shown
 }
 
 // A second task with the same title would be the same job twice.
-fn save(edit db: State, user: User, id: Str, scope: Scope, details: TaskDetails) {
+fn read_task(db: State, user: User, id: Str, scope: Scope, details: TaskDetails) -> Task {
   TaskDetails { title, days, notes } = details
   is_repeat = db.all_tasks(user).any((other_id, other) => {
     other_id != id and other.scope == scope and spelling.key(other.title) == spelling.key(title)
@@ -70,5 +70,5 @@ fn save(edit db: State, user: User, id: Str, scope: Scope, details: TaskDetails)
     fail calls.invalid("That task is already done once per {scope.name}.", field: "title")
   }
 
-  db.put_task(id, Task { scope, title, days, notes })
+  Task { scope, title, days, notes }
 }
