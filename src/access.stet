@@ -22,3 +22,62 @@ pub fn check_is_lead(tx: Tx, deed: Str) {
 
   if not roles.is_lead(tx.role) { fail calls.forbidden("Only the lead can {deed}.") }
 }
+
+// ## Jobs
+
+pub fn State.job(self, _user: User, key: JobKey) -> Job { @jobs.get(key) else Job {} }
+
+// A caller can send any key, and a screen may still show a job whose last country has gone.
+pub fn State.task_of_needed_job(self, user: User, key: JobKey) -> Task {
+  task = @task(user, key.0)
+  if @all_countries(user).any((id, country) => country.subject_ids(id, task.scope).has(key.1)) {
+    return task
+  }
+
+  fail calls.not_found("No country needs that job any more.")
+}
+
+pub type JobAction = claim | hand_back | finish | reopen
+
+type Holder = nobody | caller | someone_else
+type Refusal = already_finished | not_finished | already_claimed | not_claimed | not_theirs
+
+// The first row that matches wins.
+table job_refusal(action: JobAction, is_finished: Bool, holder: Holder, is_lead: Bool) -> Refusal? {
+  :reopen | false | _             | _     => :not_finished
+  :reopen | true  | :someone_else | false => :not_theirs
+  :reopen | true  | _             | _     => none
+  _       | true  | _             | _     => :already_finished
+  :claim  | false | :nobody       | _     => none
+  :claim  | false | _             | _     => :already_claimed
+  _       | false | :nobody       | _     => :not_claimed
+  _       | false | :caller       | _     => none
+  _       | false | :someone_else | _     => :not_theirs
+}
+
+fn refusal_for(job: Job, action: JobAction, user_id: Str, rank: Int) -> Refusal? {
+  holder: Holder = match job.owner_id {
+    none => :nobody
+    some(owner_id) => if owner_id == user_id { :caller } else { :someone_else }
+  }
+
+  job_refusal(action, job.is_finished(), holder, roles.is_lead(rank))
+}
+
+// The page offers just these, so it never shows a button that the server would refuse.
+pub fn job_actions(user: User, job: Job) -> List<JobAction> {
+  JobAction.all.filter(action => refusal_for(job, action, user.id, user.role) is none)
+}
+
+pub fn State.job_to_change(self, user: User, tx: Tx, key: JobKey, action: JobAction) -> Job {
+  job = @job(user, key)
+  refusal = refusal_for(job, action, tx.user_id, tx.role) else return job
+  owner = @name_of(user, job.owner_id else "")
+  fail match refusal {
+    :already_finished => calls.forbidden("{owner} has already finished this job.")
+    :not_finished => calls.forbidden("This job is already open.")
+    :already_claimed => calls.forbidden("{owner} has already claimed this job.")
+    :not_claimed => calls.forbidden("Nobody has this job now.")
+    :not_theirs => calls.forbidden("This job belongs to {owner}.")
+  }
+}

@@ -22,10 +22,17 @@ pub fn Country.subject_ids(self, id: Str, scope: Scope) -> List<Text> {
   }
 }
 
+pub fn Country.subjects(self, id: Str) -> List<Subject> {
+  Scope.all.flat_map(scope => @subject_ids(id, scope).map(it => Subject { scope, id: it }))
+}
+
 // ## Tasks
 
 // A task is needed once for each of these.
 pub type Scope = language | currency | country
+
+// What a job is done for. Its id is a language's name, a currency's code or a country's id.
+pub data Subject { scope: Scope, id: Text }
 
 pub type Title = Text
   where not it.is_blank() and it.char_count() <= 80, "Enter a title of up to 80 characters."
@@ -37,8 +44,8 @@ pub data Task { scope: Scope, title: Title, days: Days, notes: Notes }
 
 // ## Jobs
 
-// A task's id, and its subject's: a language's name, a currency's code or a country's id. Countries
-// that share a subject arrive at the same key, which is why a shared job exists only once.
+// A task's id, and a subject's. Countries that share a subject arrive at the same key, which is why
+// a shared job exists only once.
 pub type JobKey = (Text, Text)
 
 pub type Reason = Text

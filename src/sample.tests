@@ -1,0 +1,61 @@
+// A plan that's small enough to work out by hand. A language takes 8 + 2 days, a currency 5 and a
+// country 3. So Switzerland starts with 28 days left, and each of the others with 18.
+import calls { Seen }
+import server/scenarios { TestClient }
+import ./account { signed_in }
+import ./checklist { ListedJob, ShownJob }
+import ./countries { CountryDetails }
+import ./rows { Days, Scope, Title }
+import ./task_list { TaskDetails }
+import ./work
+
+// Sets up the plan, and returns its lead.
+pub fn planned() -> TestClient {
+  lead = signed_in("lead")
+  add_task(lead, :language, "Translate", 8)
+  add_task(lead, :language, "Support", 2)
+  add_task(lead, :currency, "Payouts", 5)
+  add_task(lead, :country, "Tax", 3)
+  add_country(lead, "Switzerland", ["German", "French"], "CHF")
+  add_country(lead, "Mexico", ["Spanish"], "MXN")
+  add_country(lead, "Germany", ["german"], "eur")
+  add_country(lead, "France", ["French"], "EUR")
+  add_country(lead, "Austria", ["German"], "EUR")
+  lead
+}
+
+pub fn add_task(lead: TestClient, scope: Scope, title: Title, days: Days) {
+  _ = lead.send(Server.task_list.add(scope, TaskDetails { title, days, notes: "" }))
+}
+
+pub fn add_country(lead: TestClient, name: Str, languages: List<Text>, currency: Str) {
+  _ = lead.send(Server.countries.add(CountryDetails { name, languages, currencies: [currency] }))
+}
+
+pub fn all_jobs(client: TestClient) -> List<ListedJob> { client.send(Server.work.list()) }
+
+// Finds a job by a name such as "Translate for German".
+pub fn job_named(client: TestClient, name: Str) -> ListedJob {
+  jobs = all_jobs(client)
+  copy (jobs.first_where(it => "{it.shown.title} for {it.subject_name}" == name)
+    else panic("no such job"))
+}
+
+pub fn seen_job(client: TestClient, name: Str) -> Seen<ShownJob> {
+  Seen.of(job_named(client, name).shown)
+}
+
+pub fn take_on(client: TestClient, name: Str) {
+  client.send(Server.work.claim_job(seen_job(client, name)))
+}
+
+pub fn complete(client: TestClient, names: [Str]) {
+  for name in names {
+    take_on(client, name)
+    client.send(Server.work.finish(seen_job(client, name)))
+  }
+}
+
+pub fn send_back(client: TestClient, name: Str) {
+  client.send(Server.work.reopen(seen_job(client, name), "It has mistakes"))
+}

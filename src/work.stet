@@ -1,0 +1,46 @@
+// What people do with a job.
+import calls { Seen }
+import server/backend { Tx, User }
+import ./checklist { ListedJob, ShownJob }
+import ./rows { Job, Reason }
+import ./state { JobAction, State }
+
+export query list(user: User, db: State) -> List<ListedJob> {
+  checklist.bundles(db, user).flat_map(bundle => bundle.jobs)
+}
+
+export mutation claim_job(user: User, edit db: State, edit tx: Tx, seen: Seen<ShownJob>) {
+  job = next_revision(db, user, tx, seen, :claim)
+  db.put_job(seen.value.id, Job { ..job, owner_id: tx.user_id })
+}
+
+export mutation hand_back(user: User, edit db: State, edit tx: Tx, seen: Seen<ShownJob>) {
+  job = next_revision(db, user, tx, seen, :hand_back)
+  db.put_job(seen.value.id, Job { ..job, owner_id: none })
+}
+
+export mutation finish(user: User, edit db: State, edit tx: Tx, seen: Seen<ShownJob>) {
+  job = next_revision(db, user, tx, seen, :finish)
+  db.put_job(seen.value.id, Job { ..job, progress: :finished })
+}
+
+export mutation reopen(
+  user: User,
+  edit db: State,
+  edit tx: Tx,
+  seen: Seen<ShownJob>,
+  reason: Reason,
+) {
+  job = next_revision(db, user, tx, seen, :reopen)
+  db.put_job(seen.value.id, Job { ..job, progress: :reopened(reason) })
+}
+
+// Returns the job to change, if the caller may do that and has seen it as it is now. The revision
+// is what stops a late Finish from undoing a newer Reopen.
+fn next_revision(db: State, user: User, tx: Tx, seen: Seen<ShownJob>, action: JobAction) -> Job {
+  id = seen.value.id
+  task = db.task_of_needed_job(user, id)
+  job = db.job_to_change(user, tx, id, action)
+  seen.check_unchanged(ShownJob { id, title: task.title, revision: job.revision })
+  Job { ..job, revision: job.revision + 1 }
+}

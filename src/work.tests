@@ -1,0 +1,93 @@
+import tasks
+import server/scenarios { kill, start }
+import ./account { joined }
+import ./main { play }
+import ./sample { all_jobs, complete, job_named, planned, seen_job, send_back, take_on }
+
+with scenarios
+
+test "a job that several countries need is listed once" {
+  play(() => {
+    jobs = all_jobs(planned())
+    expect jobs.size == 3 * 2 + 3 + 5
+    expect jobs.count(it => it.subject_name == "German") == 2
+    expect jobs.count(it => it.subject_name == "EUR") == 1
+  })
+}
+
+test "of four people who claim a job at once, one gets it and the rest are told who" {
+  play(() => {
+    simulate(only: [], () => {
+      lead = planned()
+      claiming = Server.work.claim_job(seen_job(lead, "Payouts for EUR"))
+      team = ["ann", "bo", "cy", "di"].map(name => joined(name))
+      replies = tasks.map_index(team.size, i => team[i].post_call(claiming))
+      owner = job_named(lead, "Payouts for EUR").owner
+      expect replies.count(it => it.status() == 200) == 1
+      expect replies.count(it => it.contains("{owner} has already claimed this job.")) == 3
+    })
+  })
+}
+
+test "each person is offered just what the server lets them do" {
+  set_time_limit(2m)
+  play(() => {
+    (lead, ann, bo) = (planned(), joined("ann"), joined("bo"))
+    take_on(ann, "Tax for France")
+    complete(ann, ["Tax for Germany", "Tax for Mexico"])
+    send_back(ann, "Tax for Mexico")
+    person = copy [lead, ann, bo][each(0..3)]
+    action: JobAction = each(:claim, :hand_back, :finish, :reopen)
+    for job in all_jobs(person).filter(it => it.shown.title == "Tax") {
+      seen = Seen.of(job.shown)
+      reply = person.post_call(match action {
+        :claim => Server.work.claim_job(seen)
+        :hand_back => Server.work.hand_back(seen)
+        :finish => Server.work.finish(seen)
+        else => Server.work.reopen(seen, "Wrong rate")
+      })
+
+      expect reply.status() == if job.actions.has(action) { 200 } else { 403 }
+    }
+  })
+}
+
+test "a late Finish doesn't undo a newer Reopen" {
+  play(() => {
+    (lead, ann, name) = (planned(), joined("ann"), "Tax for France")
+    take_on(ann, name)
+    finishing = Server.work.finish(seen_job(ann, name))
+    ann.send(finishing)
+    send_back(lead, name)
+    expect ann.send(finishing) fails e and e.code == "changed_elsewhere"
+    job = job_named(ann, name)
+    expect job.status is :reopened and job.owner == "ann" and job.reason == "It has mistakes"
+  })
+}
+
+test "nobody can make up a job, such as German spelled another way" {
+  play(() => {
+    lead = planned()
+    real = job_named(lead, "Translate for German").shown
+    for subject_id in ["german", "Dutch", "EUR"] {
+      made_up = Seen.of(ShownJob { ..real, id: (real.id.0, subject_id) })
+      expect lead.send(Server.work.claim_job(made_up)) fails e and e.kind is :not_found
+    }
+  })
+}
+
+test "a Finish that's sent again succeeds and lasts, even if the server crashes or its disk fails" {
+  set_time_limit(2m)
+  play(() => {
+    (lead, name) = (planned(), "Payouts for EUR")
+    take_on(lead, name)
+    finishing = Server.work.finish(seen_job(lead, name))
+    same_call = lead.with_header("idempotency-key", "finish-once")
+    _ = simulate(() => same_call.post_call(finishing))
+    same_call.send(finishing)
+    kill()
+    start([])
+    job = job_named(lead, name)
+    expect job.status is :finished and job.shown.revision == 2
+  })
+}
