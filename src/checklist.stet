@@ -26,6 +26,8 @@ pub data CountryTag { key id: Text, name: Text }
 
 pub data Bundle { subject: Subject, name: Text, countries: List<CountryTag>, jobs: List<ListedJob> }
 
+pub fn Bundle.is_for(self, country_id: Str) -> Bool { @countries.any(it => it.id == country_id) }
+
 pub fn countries_by_name(db: State, user: User) -> List<(Text, Country)> {
   var countries = db.all_countries(user).map((id, country) => (copy id, copy country))
   text_order.sort_by(edit countries, entry => entry.1.name)

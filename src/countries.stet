@@ -10,11 +10,16 @@ const max_countries = 250
 pub data CountryDetails { name: CountryName, languages: List<Text>, currencies: List<Text> }
 
 // A country as the lead saw it when they decided what to do with it.
-pub data ShownCountry { key id: Text, details: CountryDetails }
+pub data ShownCountry { key id: Text, details: CountryDetails, launched_at: Moment?, revision: Int }
 
 pub fn shown(id: Str, country: Country) -> ShownCountry {
-  Country { name, languages, currencies, .. } = country
-  ShownCountry { id, details: CountryDetails { name, languages, currencies } }
+  Country { name, languages, currencies, launched_at, revision } = country
+  ShownCountry {
+    id,
+    details: CountryDetails { name, languages, currencies },
+    launched_at,
+    revision,
+  }
 }
 
 export query list(user: User, db: State) -> List<ShownCountry> {
@@ -49,15 +54,24 @@ export mutation update(
   saved = db.country(user, id)
   edited = read_country(change.over(shown(id, saved).details))
   check_name_is_free(db, user, id, edited.name)
-  db.put_country(id, edited)
+  if not edited.has_same_needs(saved) { check_is_not_launched(saved) }
+  db.put_country(id, Country { ..edited, launched_at: saved.launched_at, revision: saved.revision })
   shown(id, edited).details
 }
 
 export mutation remove(user: User, edit db: State, edit tx: Tx, seen: Seen<ShownCountry>) {
   check_is_lead(tx, "remove a country")
   id = seen.value.id
-  seen.check_unchanged(shown(id, db.country(user, id)))
+  saved = db.country(user, id)
+  check_is_not_launched(saved)
+  seen.check_unchanged(shown(id, saved))
   db.remove_country(id)
+}
+
+fn check_is_not_launched(country: Country) {
+  if country.is_launched() {
+    fail calls.invalid("{country.name} has launched. Undo its launch first.")
+  }
 }
 
 fn check_name_is_free(db: State, user: User, id: Str, name: Str) {

@@ -4,6 +4,7 @@ import server/http
 import ./account
 import ./account_mail
 import ./countries
+import ./launches
 import ./people
 import ./reset
 import ./state { database }
@@ -21,6 +22,7 @@ pub fn config() -> http.Config {
 pub fn add(edit router: backend.Router) {
   account.add_routes(edit router)
   countries.add_routes(edit router)
+  launches.add_routes(edit router)
   people.add_routes(edit router)
   reset.add_routes(edit router)
   task_list.add_routes(edit router)

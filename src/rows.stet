@@ -11,7 +11,19 @@ pub type CountryName = Text
 pub type Languages = List<Text> where 1 <= it.size <= 12
 pub type Currencies = List<Text> where 1 <= it.size <= 4
 
-pub data Country { name: CountryName, languages: Languages, currencies: Currencies }
+pub data Country {
+  name: CountryName,
+  languages: Languages,
+  currencies: Currencies,
+  launched_at: Moment? = none,
+  revision: Int = 0,  // This goes up whenever it's launched, or that's undone.
+}
+
+pub fn Country.is_launched(self) -> Bool { @launched_at is not none }
+
+pub fn Country.has_same_needs(self, other: Country) -> Bool {
+  @languages == other.languages and @currencies == other.currencies
+}
 
 // The subjects of one scope whose jobs this country needs. `id` is the country's own.
 pub fn Country.subject_ids(self, id: Str, scope: Scope) -> List<Text> {

@@ -19,10 +19,28 @@ pub State is saved_state.Stored {
     proved require kept_names
 
     kept_countries = tx.keeps_rule(
-      "only the lead can change a country",
+      "only the lead can add, change or launch a country",
       is_lead or countries.all_changes(before.countries, (_, _, _) => false),
     )
     proved require kept_countries
+
+    kept_readiness = tx.keeps_rule(
+      "a country isn't launched while a job that it needs is reopened or unfinished",
+      countries.all_changes(before.countries, (id, was, now) => {
+        country = now else return true
+        was?.launched_at is not none or not country.is_launched() or after.is_ready(id, country)
+      }),
+    )
+    proved require kept_readiness
+
+    kept_launches = tx.keeps_rule(
+      "a launched country isn't removed, and keeps its languages and currencies",
+      countries.all_changes(before.countries, (_, was, now) => {
+        earlier = was else return true
+        not earlier.is_launched() or (now is some(country) and country.has_same_needs(earlier))
+      }),
+    )
+    proved require kept_launches
 
     kept_tasks = tx.keeps_rule(
       "only the lead can change a task",

@@ -4,10 +4,18 @@ import calls { Seen }
 import server/scenarios { TestClient }
 import ./account { signed_in }
 import ./checklist { ListedJob, ShownJob }
-import ./countries { CountryDetails }
+import ./countries { CountryDetails, ShownCountry }
+import ./launches
 import ./rows { Days, Scope, Title }
 import ./task_list { TaskDetails }
 import ./work
+
+pub const austrias_jobs: [Str] = [
+  "Translate for German",
+  "Support for German",
+  "Payouts for EUR",
+  "Tax for Austria",
+]
 
 // Sets up the plan, and returns its lead.
 pub fn planned() -> TestClient {
@@ -58,4 +66,13 @@ pub fn complete(client: TestClient, names: [Str]) {
 
 pub fn send_back(client: TestClient, name: Str) {
   client.send(Server.work.reopen(seen_job(client, name), "It has mistakes"))
+}
+
+pub fn country_named(client: TestClient, name: Str) -> ShownCountry {
+  listed = client.send(Server.countries.list())
+  copy (listed.first_where(it => it.details.name == name) else panic("no such country"))
+}
+
+pub fn launch(client: TestClient, name: Str) {
+  client.send(Server.launches.mark(Seen.of(country_named(client, name))))
 }

@@ -33,6 +33,28 @@ pub const store_options: saved_state.Options = saved_state.Options {
   },
 }
 
+// Whether every job that the country needs is finished.
+pub fn State.is_ready(self, id: Str, country: Country) -> Bool {
+  // A rule and a mutation both call this, so only this claim would notice a mistake in it.
+  claim result == every task_id: Text {
+    if @tasks.row(task_id) is some(task) {
+      match task.scope {
+        :language => every name in country.languages { @has_finished(task_id, name) }
+        :currency => every code in country.currencies { @has_finished(task_id, code) }
+        :country => @has_finished(task_id, id)
+      }
+    }
+  }
+
+  @tasks.all().to_map().all((task_id, task) => {
+    country.subject_ids(id, task.scope).all(it => @jobs.get((task_id, it))?.progress == :finished)
+  })
+}
+
+spec fn State.has_finished(self, task_id: Text, subject_id: Text) -> Bool {
+  @jobs.row((task_id, subject_id)) is some(job) and job.progress is :finished
+}
+
 // ## Changing rows
 
 pub fn State.put_name(edit self, id: Str, take name: UserName) { @names.put(id, name) }

@@ -100,3 +100,24 @@ test "a job is only removed along with its task or its country" {
   expect broken_by("lena", before, db => db.remove_task("translate")) == ""
   expect broken_by("lena", before, db => db.jobs.remove(german)).contains("only removed")
 }
+
+// ## Launches
+
+const launched = Country { ..austria, launched_at: Moment.epoch() }
+
+test "only the lead can launch a country, and only when its jobs are finished" {
+  (ready, unready) = (state_with(finished), state_with(each(none, claimed, reopened)))
+  expect broken_by("lena", ready, db => db.countries.put("at", launched)) == ""
+  expect broken_by("ann", ready, db => db.countries.put("at", launched)).contains("only the lead")
+  expect broken_by("lena", unready, db => db.countries.put(each("at", "new"), launched))
+    .contains("isn't launched")
+}
+
+test "a launched country isn't removed, and keeps its languages and currencies" {
+  var before = state_with(finished)
+  before.countries.put("at", launched)
+  changed =
+    each(Country { ..launched, languages: ["Czech"] }, Country { ..launched, currencies: ["CHF"] })
+  expect broken_by("lena", before, db => db.countries.put("at", changed)).contains("keeps its")
+  expect broken_by("lena", before, db => db.countries.remove("at")).contains("isn't removed")
+}

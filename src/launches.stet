@@ -1,0 +1,37 @@
+// Marking a country launched, and undoing that.
+import calls { Seen }
+import server/backend { Tx, User }
+import ./checklist
+import ./countries { ShownCountry }
+import ./rows { Country }
+import ./state { State, check_is_lead }
+
+// The jobs are read in the same transaction that saves the launch, so one that was reopened a
+// moment ago stops it, whatever the lead's screen shows.
+export mutation mark(user: User, edit db: State, edit tx: Tx, seen: Seen<ShownCountry>) {
+  check_is_lead(tx, "mark a country launched")
+  id = seen.value.id
+  country = db.country(user, id)
+  if country.is_launched() { fail calls.invalid("{country.name} has already launched.") }
+  seen.check_unchanged(countries.shown(id, country))
+  if not db.is_ready(id, country) { fail calls.invalid(why_not_ready(db, user, id, country)) }
+  db.put_country(id, Country { ..country, launched_at: tx.now, revision: country.revision + 1 })
+}
+
+export mutation undo(user: User, edit db: State, edit tx: Tx, seen: Seen<ShownCountry>) {
+  check_is_lead(tx, "undo a launch")
+  id = seen.value.id
+  country = db.country(user, id)
+  seen.check_unchanged(countries.shown(id, country))
+  db.put_country(id, Country { ..country, launched_at: none, revision: country.revision + 1 })
+}
+
+fn why_not_ready(db: State, user: User, id: Str, country: Country) -> Text {
+  jobs = checklist.bundles(db, user).filter(it => it.is_for(id)).flat_map(it => it.jobs)
+  if jobs.first_where(it => it.status is :reopened) is some(job) {
+    return "{country.name} can't launch: “{job.shown.title}” for {job.subject_name} has been reopened."
+  }
+
+  unfinished = jobs.count(it => it.status is not :finished)
+  "{country.name} can't launch: {unfinished.with_noun("job is", "jobs are")} still unfinished."
+}
