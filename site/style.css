@@ -42,3 +42,23 @@ fieldset[name=code] { display: contents }
 .scopes { --column-width: 17rem; --gap: 1rem; align-items: start }
 .task { flex-wrap: nowrap; gap: 0.25rem; align-items: start; overflow-wrap: anywhere }
 .task strong { font-weight: 500 }
+
+/* Countries and their figures */
+
+.with-aside { display: grid; grid-template-columns: minmax(0, 1fr); gap: 1rem; align-items: start }
+@media (min-width: 70rem) {
+  .with-aside { grid-template-columns: minmax(0, 1fr) 20rem }
+  .with-aside > aside { grid-area: 1 / 2 }
+}
+.figure { font-size: 1.5rem; font-weight: 650; letter-spacing: -0.02em; font-variant-numeric: tabular-nums }
+progress { width: 100% }
+.country-link { display: inline-flex; gap: 0.45em; align-items: baseline }
+.country-link a { color: inherit; font-weight: 500; text-decoration: none }
+.country-link a:hover { text-decoration: underline }
+.bar { display: flex; height: 0.5rem }
+.savings { display: grid; gap: 0.8rem; margin: 0; padding: 0; list-style: none }
+.savings li { display: grid; grid-template-columns: 1fr auto auto; gap: 0.3rem 0.6rem; align-items: baseline; margin: 0 }
+.savings strong { min-width: 4.2em; text-align: end }
+.savings .bar { grid-column: 1 / -1 }
+.savings .stays { border-radius: 3px 0 0 3px; background: var(--primary) }
+.savings .goes { border-radius: 0 3px 3px 0; background: repeating-linear-gradient(-45deg, var(--success) 0 2px, color-mix(in srgb, var(--success) 20%, transparent) 2px 5px) }

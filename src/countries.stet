@@ -26,10 +26,6 @@ export query list(user: User, db: State) -> List<ShownCountry> {
   db.all_countries(user).map((id, country) => shown(id, country))
 }
 
-export query one(user: User, db: State, id: Text) -> ShownCountry {
-  shown(id, db.country(user, id))
-}
-
 export mutation add(user: User, edit db: State, edit tx: Tx, details: CountryDetails) -> Text {
   check_is_lead(tx, "add a country")
   if db.all_countries(user).size >= max_countries {

@@ -5,6 +5,7 @@ import ./account
 import ./account_mail
 import ./countries
 import ./launches
+import ./outlook
 import ./people
 import ./reset
 import ./state { database }
@@ -23,6 +24,7 @@ pub fn add(edit router: backend.Router) {
   account.add_routes(edit router)
   countries.add_routes(edit router)
   launches.add_routes(edit router)
+  outlook.add_routes(edit router)
   people.add_routes(edit router)
   reset.add_routes(edit router)
   task_list.add_routes(edit router)

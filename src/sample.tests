@@ -1,6 +1,7 @@
 // A plan that's small enough to work out by hand. A language takes 8 + 2 days, a currency 5 and a
 // country 3. So Switzerland starts with 28 days left, and each of the others with 18.
 import calls { Seen }
+import test_tabs { BrowserTab }
 import server/scenarios { TestClient }
 import ./account { signed_in }
 import ./checklist { ListedJob, ShownJob }
@@ -75,4 +76,8 @@ pub fn country_named(client: TestClient, name: Str) -> ShownCountry {
 
 pub fn launch(client: TestClient, name: Str) {
   client.send(Server.launches.mark(Seen.of(country_named(client, name))))
+}
+
+pub fn country_tab(client: TestClient, name: Str) -> BrowserTab {
+  client.open_tab("/countries/{country_named(client, name).id}")
 }

@@ -1,47 +1,63 @@
-// One country.
-import calls
-import icons { Icon }
-import router
-import widgets/dialog
+// One country: how close it is, and how much finishing it would shorten the others.
+import locale
 import ../../src/account
-import ../../src/countries { ShownCountry }
-import ./atlas
-import ./country_form { EditCountryDialog }
+import ../../src/outlook
+import ../../src/survey { Standing }
+import ./country_buttons { CountryButtons }
+import ./country_parts { Flag, Savings, StageBadge }
 import ./layout { Shell }
+import ./words { days }
 
 view CountryScreen(id: Text) at "/countries/{id}" in Shell {
   live me = await Server.account.me()
-  live country = await Server.countries.one(id)
-  live details = @country.details
+  live found = await Server.outlook.for_country(id)
+  live standing = @found.standing
+  live details = @standing.country.details
 
   <title>{@details.name}</title>
   <header>
     <hgroup>
-      <h1>"{atlas.flag(@details.name)} {@details.name}"</h1>
+      <h1><Flag name={@details.name}/>" {@details.name}"</h1>
       <p>"{@details.languages.join(", ")} · {@details.currencies.join(", ")}"</p>
     </hgroup>
-    if @me.is_lead { <LeadButtons country={@country}/> }
+    if @me.is_lead {
+      <CountryButtons country={@standing.country} is_ready={@standing.stage is :ready}/>
+    }
   </header>
+  <div class="with-aside">
+    <aside class="stack">
+      <ProgressCard standing={@standing}/>
+      if @standing.days_left > 0 { <SavingsCard standing={@standing}/> }
+    </aside>
+  </div>
 }
 
-view LeadButtons(country: ShownCountry) {
-  live decision = calls.deciding_on(country)
-  live name = country.details.name
-  var is_editing = false
+view ProgressCard(standing: Standing) {
+  live whole = standing.days_done + standing.days_left
 
-  action remove() {
-    skip if running
-
-    detail = "Its own jobs go with it. Work on its languages and currencies is kept."
-    if await dialog.confirm("Remove {@name}?", detail, accept: "Remove it", is_destructive: true) {
-      await Server.countries.remove(@decision.seen)
-      router.replace("/")
+  <div class="card stack progress-card">
+    <div class="row">
+      <p class="figure">"{days(standing.days_left)} left"</p>
+      <span class="end"><StageBadge stage={standing.stage}/></span>
+    </div>
+    <progress aria-label="Days finished" value={standing.days_done} max={max(@whole, 1)}></progress>
+    <p class="muted">"{standing.days_done} of {days(@whole)} finished"</p>
+    if standing.country.launched_at is some(moment) {
+      <p>"Launched on {locale.moment_date(moment)}"</p>
     }
-  }
+  </div>
+}
 
-  <button class="ghost" on.click={@is_editing = true}><Icon name={icons.pencil}/>"Edit"</button>
-  <button class="ghost" on.click={remove()}><Icon name={icons.trash_2}/>"Remove"</button>
-  if @is_editing {
-    <EditCountryDialog country={country} on.close={@is_editing = false}/>
-  }
+view SavingsCard(standing: Standing) {
+  <div class="card stack">
+    <h2>"Finishing it would shorten"</h2>
+    if standing.savings.is_empty() {
+      <p class="muted">"No other launch is waiting on the jobs that it has left."</p>
+    } else {
+      <Savings savings={standing.savings}/>
+      <p class="muted">
+        "Other launches need {standing.shared_days} of its {days(standing.days_left)}."
+      </p>
+    }
+  </div>
 }

@@ -1,8 +1,13 @@
-// Wording and icons that several screens share.
+// Wording, icons and measures that several screens share.
 import icons
 import ../../src/rows { Scope }
 
 pub fn days(count: Int) -> Text { count.with_noun("day", "days") }
+
+// For the width of a bar.
+pub fn percent(part: Int, whole: Int) -> F64 {
+  if whole == 0 { 0.0 } else { 100.0 * F64(part) / F64(whole) }
+}
 
 pub fn scope_icon(scope: Scope) -> icons.Drawing {
   match scope {
