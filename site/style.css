@@ -62,3 +62,16 @@ progress { width: 100% }
 .savings .bar { grid-column: 1 / -1 }
 .savings .stays { border-radius: 3px 0 0 3px; background: var(--primary) }
 .savings .goes { border-radius: 0 3px 3px 0; background: repeating-linear-gradient(-45deg, var(--success) 0 2px, color-mix(in srgb, var(--success) 20%, transparent) 2px 5px) }
+.sharers { display: flex; flex-wrap: wrap; gap: 0.1rem 0.7rem }
+
+/* Jobs */
+
+.job { flex-wrap: nowrap; align-items: start; overflow-wrap: anywhere }
+.job > svg { flex: none; width: 1.25rem; height: 1.25rem; margin-top: 0.1rem; color: var(--muted-foreground) }
+.job > div { flex: 1; min-width: 0 }
+.job strong { font-weight: 500 }
+.job.claimed > svg { color: var(--primary-text) }
+.job.finished > svg, .finish { color: var(--success) }
+.job.finished strong { color: var(--muted-foreground) }
+.job.reopened > svg, .job .reason { color: var(--warning) }
+.job-buttons { display: inline-flex; flex: none; gap: 0.25rem; align-items: center }

@@ -1,8 +1,11 @@
 import tasks
-import server/scenarios { kill, start }
+import test_tabs { css }
+import server/scenarios { becomes_true, kill, start, wait }
 import ./account { joined }
 import ./main { play }
-import ./sample { all_jobs, complete, job_named, planned, seen_job, send_back, take_on }
+import ./sample {
+  all_jobs, complete, country_tab, job_named, planned, seen_job, send_back, take_on,
+}
 
 with scenarios
 
@@ -89,5 +92,63 @@ test "a Finish that's sent again succeeds and lasts, even if the server crashes 
     start([])
     job = job_named(lead, name)
     expect job.status is :finished and job.shown.revision == 2
+  })
+}
+
+// ## Through the page
+
+test "a job that's finished on Austria's checklist is soon finished on Switzerland's"
+    with test_tabs {
+  play(() => {
+    swiss = country_tab(planned(), "Switzerland")
+    expect swiss.texts(css(".bundle h2")) == ["German", "French", "CHF", "Switzerland"]
+    expect swiss.texts(css(".bundle .sharers a")) == ["Austria", "Germany", "France"]
+
+    tab = country_tab(joined("ann"), "Austria")
+    tab.click("Claim Translate for German")
+    expect tab.is_visible("8 days · Claimed by ann") and tab.is_visible("18 days left")
+    tab.click("Finish Translate for German")
+    expect tab.is_visible("10 days left")
+    expect becomes_true(15s, () => swiss.is_visible("20 days left"))
+    expect swiss.is_visible("8 days · Finished by ann")
+  })
+}
+
+test "a job is reopened with a reason, which stays when it's handed back" with test_tabs {
+  play(() => {
+    (_, ann) = (planned(), joined("ann"))
+    complete(ann, ["Tax for Mexico"])
+    tab = country_tab(ann, "Mexico")
+    tab.click("More about Tax for Mexico")
+    tab.click("Reopen…")
+    tab.type("What's wrong?", "The rate changed")
+    tab.click("Reopen")
+    expect tab.is_visible("3 days · Back with ann") and tab.is_visible("18 days left")
+    tab.click("More about Tax for Mexico")
+    tab.click("Hand back")
+    expect tab.is_visible("Reopened: The rate changed") and tab.is_visible("Claim Tax for Mexico")
+  })
+}
+
+test "someone whose claim is overtaken is told who has the job" with test_tabs {
+  play(() => {
+    (_, ann) = (planned(), joined("ann"))
+    tab = country_tab(joined("bo"), "France")
+    tab.set_network(:late_request(2s))
+    tab.click("Claim Payouts for EUR")
+    take_on(ann, "Payouts for EUR")
+    expect becomes_true(5s, () => tab.has_text(css("body"), "ann has already claimed this job."))
+  })
+}
+
+test "a claim works once, whatever the network does" with test_tabs {
+  play(() => {
+    lead = planned()
+    tab = country_tab(lead, "France")
+    tab.set_network(each(:lost_request(1), :lost_reply(1), :repeat(5s)))
+    tab.click("Claim Payouts for EUR")
+    wait(45s)
+    expect tab.is_visible("Finish Payouts for EUR") and not tab.has_text(css("body"), "already")
+    expect job_named(lead, "Payouts for EUR").shown.revision == 1
   })
 }

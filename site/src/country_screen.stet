@@ -1,12 +1,15 @@
-// One country: how close it is, and how much finishing it would shorten the others.
+// One country: its checklist, and how much finishing it would shorten the others.
+import icons { Icon }
 import locale
 import ../../src/account
+import ../../src/checklist { Bundle }
 import ../../src/outlook
 import ../../src/survey { Standing }
 import ./country_buttons { CountryButtons }
-import ./country_parts { Flag, Savings, StageBadge }
+import ./country_parts { CountryLink, Flag, Savings, StageBadge }
+import ./job_parts { JobRow }
 import ./layout { Shell }
-import ./words { days }
+import ./words { days, scope_icon }
 
 view CountryScreen(id: Text) at "/countries/{id}" in Shell {
   live me = await Server.account.me()
@@ -29,6 +32,36 @@ view CountryScreen(id: Text) at "/countries/{id}" in Shell {
       <ProgressCard standing={@standing}/>
       if @standing.days_left > 0 { <SavingsCard standing={@standing}/> }
     </aside>
+    <div class="stack">
+      for bundle in @found.bundles key bundle.subject {
+        <BundleCard bundle={bundle} country_id={id}/>
+      }
+    </div>
+  </div>
+}
+
+view BundleCard(bundle: Bundle, country_id: Str) {
+  live scope = bundle.subject.scope
+  live others = bundle.countries.filter(it => it.id != country_id)
+
+  <div class="card stack bundle scope-{@scope.name}">
+    <div class="card-heading">
+      <span class="scope-icon"><Icon name={scope_icon(@scope)}/></span>
+      <hgroup>
+        <h2>{bundle.name}</h2>
+        <p class="sharers">
+          if @others.is_empty() { "Only this country needs these" } else { "Also counts for" }
+          for other in @others { <CountryLink id={other.id} name={other.name}/> }
+        </p>
+      </hgroup>
+    </div>
+    if bundle.jobs.is_empty() {
+      <p class="muted">"There are no tasks per {@scope.name} yet."</p>
+    } else {
+      <ul class="list">
+        for job in bundle.jobs key job.shown.id { <JobRow job={job} title={job.shown.title}/> }
+      </ul>
+    }
   </div>
 }
 

@@ -1,8 +1,11 @@
 // Wording, icons and measures that several screens share.
 import icons
+import ../../src/checklist { ListedJob }
 import ../../src/rows { Scope }
 
 pub fn days(count: Int) -> Text { count.with_noun("day", "days") }
+
+pub fn job_name(job: ListedJob) -> Text { "{job.shown.title} for {job.subject_name}" }
 
 // For the width of a bar.
 pub fn percent(part: Int, whole: Int) -> F64 {

@@ -1,0 +1,64 @@
+// The buttons for whatever the server says this person may do with a job.
+import calls
+import icons { Icon }
+import widgets/menus
+import ../../src/checklist { ListedJob }
+import ../../src/work
+import ./form_parts { Field, FormButtons, FormDialog }
+import ./words { job_name }
+
+type Question = why_reopen
+
+pub view JobButtons(job: ListedJob) {
+  live decision = calls.deciding_on(job.shown)
+  live name = job_name(job)
+  var asking: Question? = none
+
+  <span class="job-buttons">
+    if job.actions.has(:claim) {
+      <button
+        class="small"
+        aria-label="Claim {@name}"
+        on.click={await Server.work.claim_job(@decision.seen)}
+      >
+        "Claim"
+      </button>
+    }
+    if job.actions.has(:finish) {
+      <button
+        class="small finish"
+        aria-label="Finish {@name}"
+        on.click={await Server.work.finish(@decision.seen)}
+      >
+        <Icon name={icons.check}/>"Finish"
+      </button>
+    }
+    if job.actions.any(it => it is not :claim | :finish) {
+      <menus.Menu class="ghost icon small" aria-label="More about {@name}">
+        view label() { <Icon name={icons.ellipsis}/> }
+        if job.actions.has(:hand_back) {
+          <menus.MenuItem on.click={await Server.work.hand_back(@decision.seen)}>
+            "Hand back"
+          </menus.MenuItem>
+        }
+        if job.actions.has(:reopen) {
+          <menus.MenuItem on.click={@asking = :why_reopen}>"Reopen…"</menus.MenuItem>
+        }
+      </menus.Menu>
+    }
+  </span>
+  if @asking == :why_reopen {
+    <FormDialog title="Reopen {@name}" on.close={@asking = none}>
+      <form
+        on.submit={
+          await Server.work.reopen(@decision.seen, form)
+          @asking = none
+        }
+      >
+        <p class="muted">"No country that needs this job can launch until it's finished again."</p>
+        <Field label="What's wrong?" name="reason" required autofocus/>
+        <FormButtons submit="Reopen" on.cancel={@asking = none}/>
+      </form>
+    </FormDialog>
+  }
+}

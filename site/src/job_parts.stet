@@ -1,0 +1,38 @@
+// How a job is drawn, on any screen.
+import icons { Icon }
+import ../../src/checklist { ListedJob, Status }
+import ./job_buttons { JobButtons }
+import ./words { days }
+
+fn status_icon(status: Status) -> icons.Drawing {
+  match status {
+    :unclaimed => icons.circle_dashed
+    :claimed => icons.circle_dot
+    :finished => icons.circle_check
+    :reopened => icons.rotate_ccw
+  }
+}
+
+fn status_words(job: ListedJob) -> Text {
+  match job.status {
+    :unclaimed => "Unclaimed"
+    :claimed => "Claimed by {job.owner}"
+    :finished => "Finished by {job.owner}"
+    :reopened => if job.owner_id is none { "Unclaimed" } else { "Back with {job.owner}" }
+  }
+}
+
+// `children` is drawn under the title.
+pub view JobRow(job: ListedJob, title: Str, children: view()) {
+  <li class="job {job.status.name}" tabindex="-1">
+    <Icon name={status_icon(job.status)}/>
+    <div>
+      <strong>{title}</strong>
+      <small class="job-status">"{days(job.days)} · {status_words(job)}"</small>
+      if job.status is not :finished and not job.notes.is_blank() { <small>{job.notes}</small> }
+      if job.status is :reopened { <small class="reason">"Reopened: {job.reason}"</small> }
+      children()
+    </div>
+    <JobButtons job={job}/>
+  </li>
+}
