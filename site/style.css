@@ -75,3 +75,28 @@ progress { width: 100% }
 .job.finished strong { color: var(--muted-foreground) }
 .job.reopened > svg, .job .reason { color: var(--warning) }
 .job-buttons { display: inline-flex; flex: none; gap: 0.25rem; align-items: center }
+
+/* The roadmap */
+
+.hero {
+  display: grid; grid-template-columns: repeat(auto-fit, minmax(min(19rem, 100%), 1fr)); gap: 1.5rem; align-items: center;
+  padding: clamp(1rem, 3vw, 2rem); border-radius: calc(2 * var(--radius));
+  background: linear-gradient(120deg, color-mix(in srgb, var(--primary) 14%, var(--background)), color-mix(in srgb, var(--country) 12%, var(--background)));
+}
+.hero h1 { font-size: clamp(2rem, 4.5vw, 3.25rem); line-height: 1.1; overflow-wrap: anywhere }
+.hero h2 { font-size: 1rem }
+.eyebrow { color: var(--primary-text); font-size: 0.8rem; font-weight: 650; letter-spacing: 0.08em; text-transform: uppercase }
+.verdict { font-size: 1.15rem }
+.legend { display: flex; gap: 1rem; color: var(--muted-foreground); font-size: 0.8rem }
+.legend span::before { content: ""; display: inline-block; width: 0.65rem; height: 0.65rem; margin-inline-end: 0.35rem; border-radius: 2px; background: var(--scope) }
+.order { padding: 0; list-style: none; counter-reset: turn }
+.order li { display: grid; grid-template-columns: 1.5rem 10rem 9.5rem 1fr 4.5rem; gap: 0.3rem 0.5rem; align-items: center; margin: 0; padding-block: 0.45rem; font-variant-numeric: tabular-nums }
+.order li::before { counter-increment: turn; content: counter(turn); color: var(--muted-foreground) }
+.order .bar { height: 1.1rem; overflow: hidden; border-radius: 4px; background: var(--muted) }
+.order .piece { background: var(--scope); print-color-adjust: exact }
+.so-far { text-align: end }
+@media (max-width: 60rem) {
+  .order li { grid-template-columns: 1.25rem 1fr auto 4rem }
+  .order .cost { grid-column: 3 / 5; text-align: end }
+  .order .bar { grid-column: 2 / 4; height: 0.6rem }
+}

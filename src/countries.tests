@@ -5,7 +5,7 @@ import ./main { play }
 
 test "a new server has no countries, and shows a visitor nothing" with scenarios, test_tabs {
   play(() => {
-    expect joined("ann").open_tab("/").is_visible("No countries are listed yet.")
+    expect joined("ann").open_tab("/countries").is_visible("No countries are listed yet.")
     expect anonymous().send(Server.countries.list()) fails e and e.kind is :signed_out
   })
 }
@@ -66,7 +66,7 @@ test "a country isn't edited or removed from a screen that's out of date" with s
 
 test "the lead picks a country, adds a language to it, and removes it" with scenarios, test_tabs {
   play(() => {
-    tab = signed_in("lead").open_tab("/")
+    tab = signed_in("lead").open_tab("/countries")
     tab.click("Add country")
     tab.type("Name", "belg")
     tab.click("🇧🇪 Belgium")
@@ -88,7 +88,7 @@ test "the lead picks a country, adds a language to it, and removes it" with scen
 
 test "a country with no language isn't added, and what was typed stays" with scenarios, test_tabs {
   play(() => {
-    tab = signed_in("lead").open_tab("/")
+    tab = signed_in("lead").open_tab("/countries")
     tab.click("Add country")
     tab.type("Name", "Atlantis")
     tab.click("Add")

@@ -8,6 +8,7 @@ import ./launches
 import ./outlook
 import ./people
 import ./reset
+import ./roadmap
 import ./state { database }
 import ./task_list
 import ./work
@@ -27,6 +28,7 @@ pub fn add(edit router: backend.Router) {
   outlook.add_routes(edit router)
   people.add_routes(edit router)
   reset.add_routes(edit router)
+  roadmap.add_routes(edit router)
   task_list.add_routes(edit router)
   work.add_routes(edit router)
   backend.add_sign_out(edit router, database)

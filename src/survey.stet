@@ -3,6 +3,8 @@ import server/backend { User }
 import ./checklist { Bundle, CountryTag, ListedJob }
 import ./countries { ShownCountry }
 import ./effort { Work }
+import ./launch_order
+import ./rows { Scope }
 import ./state { State }
 
 // `follow_up` is for a launched country that has unfinished jobs again.
@@ -20,6 +22,9 @@ pub data Standing {
   savings: List<Saving>,  // The largest comes first.
 }
 
+// What several countries take together, and how much more they would if none shared a job.
+pub data Total { days: Int, days_saved: Int }
+
 pub data Survey { countries: List<ShownCountry>, bundles: List<Bundle>, work: List<Work> }
 
 pub fn Survey.new(db: State, user: User) -> Survey {
@@ -31,15 +36,28 @@ pub fn Survey.new(db: State, user: User) -> Survey {
   }
 }
 
-pub fn work_in(bundle: Bundle) -> Work {
+fn work_in(bundle: Bundle) -> Work {
   days = bundle.jobs.sum(it => if it.status is :finished { 0 } else { Int(it.days) })
   Work { days: u32(days), needed_by: bundle.countries.map(it => it.id) }
+}
+
+pub fn Survey.work_per(self, scope: Scope) -> List<Work> {
+  @bundles.filter(it => it.subject.scope == scope).map(it => work_in(it))
 }
 
 pub fn Survey.unlaunched(self) -> List<CountryTag> {
   @countries
     .filter(it => it.launched_at is none)
     .map(it => CountryTag { id: it.id, name: it.details.name })
+}
+
+pub fn Survey.suggested_order(self) -> List<Text> {
+  launch_order.suggest(@work, @unlaunched().map(it => it.id))
+}
+
+pub fn Survey.total(self, ids: [Text]) -> Total {
+  days = effort.combined_days(@work, ids)
+  Total { days, days_saved: ids.sum(id => effort.days_left(@work, id)) - days }
 }
 
 pub fn Survey.standing(self, country: ShownCountry) -> Standing {

@@ -8,6 +8,7 @@ import ./countries_screen
 import ./country_screen
 import ./people_screen
 import ./reset_screens
+import ./roadmap_screen
 import ./sign_in { SignInForm }
 import ./tasks_screen
 

@@ -6,7 +6,7 @@ import ./atlas
 import ./country_form { NewCountryDialog }
 import ./layout { Shell }
 
-view CountriesScreen() at "/" in Shell {
+view CountriesScreen() at "/countries" in Shell {
   live me = await Server.account.me()
   live listed = await Server.countries.list()
   var is_adding = false

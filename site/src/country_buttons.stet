@@ -19,7 +19,7 @@ pub view CountryButtons(country: ShownCountry, is_ready: Bool) {
     detail = "Its own jobs go with it. Work on its languages and currencies is kept."
     if await dialog.confirm("Remove {@name}?", detail, accept: "Remove it", is_destructive: true) {
       await Server.countries.remove(@decision.seen)
-      router.replace("/")
+      router.replace("/countries")
     }
   }
 

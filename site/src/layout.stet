@@ -41,7 +41,10 @@ pub view Shell(children: view()) in Layout {
     <header>
       <a class="brand" href="/"><Icon name={icons.earth}/>"The Next Country"</a>
       <nav>
-        <a href="/" aria-current={current_if("")}><Icon name={icons.map}/>"Countries"</a>
+        <a href="/" aria-current={current_if("")}><Icon name={icons.route}/>"Roadmap"</a>
+        <a href="/countries" aria-current={current_if("countries")}>
+          <Icon name={icons.map}/>"Countries"
+        </a>
         <a href="/tasks" aria-current={current_if("tasks")}>
           <Icon name={icons.clipboard_list}/>"Tasks"
         </a>
