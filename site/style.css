@@ -63,6 +63,10 @@ progress { width: 100% }
 .savings .stays { border-radius: 3px 0 0 3px; background: var(--primary) }
 .savings .goes { border-radius: 0 3px 3px 0; background: repeating-linear-gradient(-45deg, var(--success) 0 2px, color-mix(in srgb, var(--success) 20%, transparent) 2px 5px) }
 .sharers { display: flex; flex-wrap: wrap; gap: 0.1rem 0.7rem }
+.subtitle { display: block; color: var(--muted-foreground); font-weight: 400 }
+.brief-savings { display: inline-flex; gap: 0.35rem; align-items: center }
+.combined { position: sticky; bottom: 1rem; z-index: 2; display: flex; flex-wrap: wrap; gap: 0 1.25rem; align-items: center; min-height: 4.75rem; border-color: var(--primary); box-shadow: 0 6px 24px #0002 }
+.combined > :first-child { flex: 1 1 14rem; font-weight: 500 }
 
 /* Jobs */
 

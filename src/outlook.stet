@@ -3,7 +3,7 @@ import server/backend { User }
 import ./checklist { Bundle }
 import ./countries
 import ./state { State }
-import ./survey { Standing, Survey }
+import ./survey { Standing, Survey, Total }
 
 pub data CountryOutlook { standing: Standing, bundles: List<Bundle> }
 
@@ -14,4 +14,15 @@ export query for_country(user: User, db: State, id: Text) -> CountryOutlook {
     standing: plan.standing(country),
     bundles: plan.bundles.filter(it => it.is_for(id)),
   }
+}
+
+export query for_all(user: User, db: State) -> List<Standing> {
+  plan = Survey(db, user)
+  plan.countries.map(it => plan.standing(it))
+}
+
+// A country that's named twice counts once, and one that has been removed is left out.
+export query combined(user: User, db: State, ids: List<Text>) -> Total {
+  plan = Survey(db, user)
+  plan.total(plan.countries.map(it => it.id).filter(id => ids.has(id)))
 }

@@ -1,11 +1,13 @@
 // These read each figure back from the page. sample.tests has the plan that they're worked out
 // from.
-import test_tabs { BrowserTab, css }
+import calls { Edit, Seen }
+import test_tabs { css }
 import server/scenarios { TestClient }
 import ./account { joined }
 import ./main { play }
 import ./sample {
-  add_task, austrias_jobs, complete, country_tab, launch, planned, send_back, take_on,
+  add_country, austrias_jobs, complete, country_named, country_tab, launch, planned, send_back,
+  take_on,
 }
 
 with scenarios, test_tabs
@@ -74,5 +76,51 @@ test "a launch is refused if a job is reopened while it's on its way" {
     scenarios.wait(5s)
     expect tab.has_text(css("body"), "Austria can't launch: “Payouts” for EUR has been reopened.")
     expect tab.is_visible("5 days left")
+  })
+}
+
+// ## Every country
+
+test "the table has each country's days left and savings, with the closest first" {
+  play(() => {
+    lead = planned()
+    complete(lead, ["Payouts for MXN", "Support for French"])
+    tab = lead.open_tab("/countries")
+    expect tab.texts(css("tbody .country-link a"))
+      == ["Mexico", "France", "Austria", "Germany", "Switzerland"]
+    expect tab.texts(css(".days-left")) == ["13", "16", "18", "18", "26"]
+    expect tab.texts(css(".brief-savings"))[..2]
+      == ["No other", "🇨🇭 Switzerland −8 🇦🇹 Austria −5 🇩🇪 Germany −5"]
+  })
+}
+
+test "ticked countries count each shared job once" {
+  play(() => {
+    lead = planned()
+    tab = lead.open_tab("/countries")
+    for name in ["Austria", "France", "Switzerland"] { tab.click("Select {name}") }
+
+    // They have two languages, two currencies and three tax jobs, and 64 days taken one by one.
+    expect tab.texts(css(".combined p"))
+      == ["Austria, France, and Switzerland", "39 days together", "Sharing saves 25 days."]
+
+    id = country_named(lead, "Austria").id
+    total = lead.send(Server.outlook.combined([id, id, "gone"]))
+    expect total == Total { days: 18, days_saved: 0 }
+  })
+}
+
+test "a country that's added or edited gains the work that's been done, even for one that has gone" {
+  play(() => {
+    lead = planned()
+    complete(lead, ["Translate for Spanish", "Tax for Mexico", "Payouts for EUR"])
+    lead.send(Server.countries.remove(Seen.of(country_named(lead, "Mexico"))))
+    add_country(lead, "Spain", ["SPANISH"], "EUR")
+    expect country_tab(lead, "Spain").is_visible("5 days left")
+
+    swiss = country_named(lead, "Switzerland")
+    in_euros = countries.CountryDetails { ..swiss.details, currencies: ["EUR"] }
+    _ = lead.send(Server.countries.update(swiss.id, Edit.of(swiss.details, in_euros)))
+    expect country_tab(lead, "Switzerland").is_visible("23 days left")
   })
 }

@@ -1,33 +1,118 @@
-// The list of target countries.
+// Every country's figures, and the combined total for any that are ticked.
+import fields
 import icons { Icon }
+import locale
+import extra/data_table { DataTable, column }
 import ../../src/account
-import ../../src/countries
-import ./atlas
+import ../../src/outlook
+import ../../src/survey { Standing }
 import ./country_form { NewCountryDialog }
+import ./country_parts { CountryLink, Flag, StageBadge, stage_label }
 import ./layout { Shell }
+import ./words { days }
+
+// What the table sorts, filters and searches by.
+data Row { id: Text, name: Text, needs: Text, stage: Text, days_left: Int, shared_days: Int }
+
+Row is fields.Fields
+
+fn Row.new(standing: Standing) -> Row {
+  details = standing.country.details
+  Row {
+    id: standing.country.id,
+    name: details.name,
+    needs: words.needs(details),
+    stage: stage_label(standing.stage),
+    days_left: standing.days_left,
+    shared_days: standing.shared_days,
+  }
+}
 
 view CountriesScreen() at "/countries" in Shell {
   live me = await Server.account.me()
-  live listed = await Server.countries.list()
+  live standings = await Server.outlook.for_all()
   var is_adding = false
 
   <title>"Countries"</title>
   <header>
-    <h1>"Countries"</h1>
+    <hgroup><h1>"Countries"</h1><p>"Tick several to see what they take together."</p></hgroup>
     if @me.is_lead {
       <button class="primary" on.click={@is_adding = true}>
         <Icon name={icons.plus}/>"Add country"
       </button>
     }
   </header>
-  if @listed.is_empty() { <p class="empty">"No countries are listed yet."</p> }
-  <ul class="list">
-    for country in @listed {
-      <li>
-        {atlas.flag(country.details.name)}
-        <a href="/countries/{country.id}">{country.details.name}</a>
-      </li>
-    }
-  </ul>
+  if @standings.is_empty() {
+    <p class="empty">"No countries are listed yet."</p>
+  } else {
+    <CountryTable standings={@standings}/>
+  }
   if @is_adding { <NewCountryDialog on.close={@is_adding = false}/> }
+}
+
+view CountryTable(standings: List<Standing>) {
+  live by_id = Map.of(standings, it => (it.country.id, it))
+  live columns = [
+    column("name", "Country", cell_class: "wrap", also_shows: ["needs"]),
+    column("stage", "Stage", filter: true),
+    column("days_left", "Days left"),
+    column("shared_days", "Finishing it shortens"),
+  ]
+  live table = data_table.table(
+    standings.map(it => Row(it)),
+    row => row.id,
+    @columns,
+    default_sort: "days_left",
+    selectable: true,
+  )
+  live ticked = @table.selected_rows()
+
+  <DataTable table={@table} label="Countries">
+    view cell(row, field) {
+      standing = @by_id.get(row.id) else return
+      match field {
+        "name" => <div>
+          <CountryLink id={row.id} name={row.name}/><small class="subtitle">{row.needs}</small>
+        </div>
+        "stage" => <StageBadge stage={standing.stage}/>
+        "days_left" => <strong class="days-left">"{row.days_left}"</strong>
+        else => <BriefSavings standing={standing}/>
+      }
+    }
+  </DataTable>
+  if not @ticked.is_empty() { <CombinedTotal rows={@ticked}/> }
+}
+
+const savings_shown = 3
+
+view BriefSavings(standing: Standing) {
+  live count = standing.savings.size
+
+  <span class="brief-savings">
+    if @count == 0 { <span class="muted">"No other"</span> }
+    for saving in standing.savings[..min(savings_shown, @count)] key saving.country.id {
+      <span class="badge" data-tip="{saving.country.name}, by {days(saving.days)}">
+        <Flag name={saving.country.name}/>
+        <span class="sr-only">{saving.country.name}</span>
+        "−{saving.days}"
+      </span>
+    }
+    if @count > savings_shown {
+      <a href="/countries/{standing.country.id}">"{@count - savings_shown} more"</a>
+    }
+  </span>
+}
+
+view CombinedTotal(rows: List<Row>) {
+  live total = Server.outlook.combined(rows.map(it => it.id))
+
+  <div class="card combined" role="status">
+    <p>
+      if rows.size <= 5 { {locale.list(rows.map(it => it.name))} } else { "{rows.size} countries" }
+    </p>
+    if @total is some(total) {
+      <p class="figure">"{days(total.days)} together"</p>
+      <p class="muted">"Sharing saves {days(total.days_saved)}."</p>
+    }
+  </div>
 }

@@ -21,7 +21,7 @@ view CountryScreen(id: Text) at "/countries/{id}" in Shell {
   <header>
     <hgroup>
       <h1><Flag name={@details.name}/>" {@details.name}"</h1>
-      <p>"{@details.languages.join(", ")} · {@details.currencies.join(", ")}"</p>
+      <p>{words.needs(@details)}</p>
     </hgroup>
     if @me.is_lead {
       <CountryButtons country={@standing.country} is_ready={@standing.stage is :ready}/>

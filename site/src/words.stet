@@ -1,9 +1,14 @@
 // Wording, icons and measures that several screens share.
 import icons
 import ../../src/checklist { ListedJob }
+import ../../src/countries { CountryDetails }
 import ../../src/rows { Scope }
 
 pub fn days(count: Int) -> Text { count.with_noun("day", "days") }
+
+pub fn needs(country: CountryDetails) -> Text {
+  "{country.languages.join(", ")} · {country.currencies.join(", ")}"
+}
 
 pub fn job_name(job: ListedJob) -> Text { "{job.shown.title} for {job.subject_name}" }
 
