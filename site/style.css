@@ -104,3 +104,5 @@ progress { width: 100% }
   .order .cost { grid-column: 3 / 5; text-align: end }
   .order .bar { grid-column: 2 / 4; height: 0.6rem }
 }
+.flags { display: inline-flex; gap: 0.25em }
+.agenda { --column-width: 22rem; --gap: 1rem; align-items: start }

@@ -31,7 +31,7 @@ test "only a lead can tell what a member's email address is" with scenarios {
 const only_for_leads = """
   /_calls/* except /_calls/account/* /_calls/reset/* /_calls/session /_calls/sign_out
   /_calls/countries/list /_calls/outlook/* /_calls/roadmap/* /_calls/task_list/list
-  /_calls/work/list /_calls/work/claim_job /_calls/work/hand_back /_calls/work/finish
+  /_calls/job_lists/* /_calls/work/claim_job /_calls/work/hand_back /_calls/work/finish
   /_calls/work/reopen
   """
 

@@ -4,6 +4,7 @@ import server/http
 import ./account
 import ./account_mail
 import ./countries
+import ./job_lists
 import ./launches
 import ./outlook
 import ./people
@@ -24,6 +25,7 @@ pub fn config() -> http.Config {
 pub fn add(edit router: backend.Router) {
   account.add_routes(edit router)
   countries.add_routes(edit router)
+  job_lists.add_routes(edit router)
   launches.add_routes(edit router)
   outlook.add_routes(edit router)
   people.add_routes(edit router)

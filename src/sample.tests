@@ -2,10 +2,12 @@
 // country 3. So Switzerland starts with 28 days left, and each of the others with 18.
 import calls { Seen }
 import test_tabs { BrowserTab }
+import extra/data_table
 import server/scenarios { TestClient }
 import ./account { signed_in }
 import ./checklist { ListedJob, ShownJob }
 import ./countries { CountryDetails, ShownCountry }
+import ./job_lists
 import ./launches
 import ./rows { Days, Scope, Title }
 import ./task_list { TaskDetails }
@@ -41,7 +43,9 @@ pub fn add_country(lead: TestClient, name: Str, languages: List<Text>, currency:
   _ = lead.send(Server.countries.add(CountryDetails { name, languages, currencies: [currency] }))
 }
 
-pub fn all_jobs(client: TestClient) -> List<ListedJob> { client.send(Server.work.list()) }
+pub fn all_jobs(client: TestClient) -> List<ListedJob> {
+  client.send(Server.job_lists.search(data_table.Query {})).rows.map(it => it.job)
+}
 
 // Finds a job by a name such as "Translate for German".
 pub fn job_named(client: TestClient, name: Str) -> ListedJob {

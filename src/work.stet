@@ -1,13 +1,9 @@
 // What people do with a job.
 import calls { Seen }
 import server/backend { Tx, User }
-import ./checklist { ListedJob, ShownJob }
+import ./checklist { ShownJob }
 import ./rows { Job, Reason }
 import ./state { JobAction, State }
-
-export query list(user: User, db: State) -> List<ListedJob> {
-  checklist.bundles(db, user).flat_map(bundle => bundle.jobs)
-}
 
 export mutation claim_job(user: User, edit db: State, edit tx: Tx, seen: Seen<ShownJob>) {
   job = next_revision(db, user, tx, seen, :claim)

@@ -6,6 +6,8 @@ import ./layout { Doorway }
 import ./account_screen
 import ./countries_screen
 import ./country_screen
+import ./jobs_screen
+import ./my_work_screen
 import ./people_screen
 import ./reset_screens
 import ./roadmap_screen

@@ -1,4 +1,5 @@
 // How a country and its figures are drawn, on any screen.
+import ../../src/checklist { CountryTag }
 import ../../src/survey { Saving, Stage }
 import ./atlas
 import ./words { days, percent }
@@ -9,6 +10,20 @@ pub view Flag(name: Str) {
 
 pub view CountryLink(id: Str, name: Str) {
   <span class="country-link"><Flag name={name}/><a href="/countries/{id}">{name}</a></span>
+}
+
+const flags_shown = 6
+
+pub view Flags(countries: [CountryTag]) {
+  <span
+    class="flags"
+    role="img"
+    aria-label={countries.map(it => it.name).join(", ")}
+    data-tip={countries.map(it => it.name).join(", ")}
+  >
+    for country in countries[..min(flags_shown, countries.size)] { <Flag name={country.name}/> }
+    if countries.size > flags_shown { <span>"+{countries.size - flags_shown}"</span> }
+  </span>
 }
 
 pub table stage_label(stage: Stage) -> Str {

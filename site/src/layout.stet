@@ -46,6 +46,12 @@ pub view Shell(children: view()) in Layout {
         <a href="/countries" aria-current={current_if("countries")}>
           <Icon name={icons.map}/>"Countries"
         </a>
+        <a href="/my-work" aria-current={current_if("my-work")}>
+          <Icon name={icons.circle_check}/>"My work"
+        </a>
+        <a href="/jobs" aria-current={current_if("jobs")}>
+          <Icon name={icons.list_checks}/>"All jobs"
+        </a>
         <a href="/tasks" aria-current={current_if("tasks")}>
           <Icon name={icons.clipboard_list}/>"Tasks"
         </a>

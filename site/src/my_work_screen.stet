@@ -1,0 +1,52 @@
+// One person's jobs, and the unclaimed ones that would help most.
+import ../../src/job_lists { NeededJob }
+import ./country_parts { Flags }
+import ./job_parts { JobRow }
+import ./layout { Shell }
+import ./words { days, job_name }
+
+view MyWorkScreen() at "/my-work" in Shell {
+  live agenda = await Server.job_lists.agenda()
+  live count = @agenda.to_do.size.with_noun("job", "jobs")
+
+  <title>"My work"</title>
+  <header>
+    <hgroup>
+      <h1>"My work"</h1>
+      <p>"You have {@count} to do, with {days(@agenda.to_do.sum(it => it.job.days))} of effort."</p>
+    </hgroup>
+  </header>
+  <div class="columns agenda">
+    <div class="card stack">
+      <hgroup>
+        <h2>"Yours to finish"</h2><p>"Those that hold up the nearest launch come first."</p>
+      </hgroup>
+      <JobList id="to-do" jobs={@agenda.to_do} empty="Claim a job, and it will be listed here."/>
+      if not @agenda.finished.is_empty() {
+        <details>
+          <summary>"You've finished {@agenda.finished.size.with_noun("job", "jobs")}"</summary>
+          <JobList id="finished" jobs={@agenda.finished}/>
+        </details>
+      }
+    </div>
+    <div class="card stack">
+      <hgroup>
+        <h2>"Best to claim next"</h2><p>"The nearest launches are waiting on these."</p>
+      </hgroup>
+      <JobList id="suggested" jobs={@agenda.suggested} empty="No job is waiting for an owner."/>
+    </div>
+  </div>
+}
+
+view JobList(id: HtmlName, jobs: List<NeededJob>, empty: Str = "") {
+  if jobs.is_empty() { <p class="empty">{empty}</p> }
+  <ul id={id} class="list" tabindex="-1">
+    for needed in jobs key needed.job.shown.id {
+      <JobRow job={needed.job} title={job_name(needed.job)}>
+        if needed.scope is not :country {
+          <small>"Counts for " <Flags countries={needed.countries}/></small>
+        }
+      </JobRow>
+    }
+  </ul>
+}
