@@ -1,6 +1,6 @@
 @import "stet/look";
 
-@palette { color: #1f56c3; gray: cool }
+@palette { color: #1f56c3 }
 
 /* Signing in */
 
@@ -21,9 +21,14 @@ fieldset[name=code] { display: contents }
 .whoami a { display: flex; gap: 0.5rem; align-items: center; min-width: 0; color: inherit; text-decoration: none }
 .whoami .wide-only { overflow: hidden; text-overflow: ellipsis; white-space: nowrap }
 
+/* Notes and reasons have to be read in full. */
+.list small { white-space: normal }
+
 /* Forms */
 
-.field { display: grid; gap: 0.375rem }
+.field { display: grid; gap: 0 }
+.field > label { margin-bottom: 0.375rem }
+.field > small { margin-top: 0.375rem }
 .field > small:not(.field-error) { color: var(--muted-foreground) }
 
 /* Languages, currencies and countries each keep one color throughout. */
@@ -64,8 +69,9 @@ progress { width: 100% }
 .savings .goes { border-radius: 0 3px 3px 0; background: repeating-linear-gradient(-45deg, var(--success) 0 2px, color-mix(in srgb, var(--success) 20%, transparent) 2px 5px) }
 .sharers { display: flex; flex-wrap: wrap; gap: 0.1rem 0.7rem }
 .subtitle { display: block; color: var(--muted-foreground); font-weight: 400 }
-.brief-savings { display: inline-flex; gap: 0.35rem; align-items: center }
+.brief-savings { display: inline-flex; flex-wrap: wrap; justify-content: end; gap: 0.35rem; align-items: center }
 .combined { position: sticky; bottom: 1rem; z-index: 2; display: flex; flex-wrap: wrap; gap: 0 1.25rem; align-items: center; min-height: 4.75rem; border-color: var(--primary); box-shadow: 0 6px 24px #0002 }
+.combined > p { margin: 0 }
 .combined > :first-child { flex: 1 1 14rem; font-weight: 500 }
 
 /* Jobs */
@@ -89,6 +95,7 @@ progress { width: 100% }
 }
 .hero h1 { font-size: clamp(2rem, 4.5vw, 3.25rem); line-height: 1.1; overflow-wrap: anywhere }
 .hero h2 { font-size: 1rem }
+.hero + .stats > div { border: 0 }
 .eyebrow { color: var(--primary-text); font-size: 0.8rem; font-weight: 650; letter-spacing: 0.08em; text-transform: uppercase }
 .verdict { font-size: 1.15rem }
 .legend { display: flex; gap: 1rem; color: var(--muted-foreground); font-size: 0.8rem }
@@ -104,5 +111,5 @@ progress { width: 100% }
   .order .cost { grid-column: 3 / 5; text-align: end }
   .order .bar { grid-column: 2 / 4; height: 0.6rem }
 }
-.flags { display: inline-flex; gap: 0.25em }
+.flags { display: inline-flex; flex-wrap: wrap; gap: 0 0.4em }
 .agenda { --column-width: 22rem; --gap: 1rem; align-items: start }

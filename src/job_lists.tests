@@ -49,7 +49,8 @@ test "the table of jobs is searched by country or owner, filtered and sorted" {
     tab.visit("/jobs?search=austria&sort=-days")
     expect tab.texts(css(".job-title")) == ["Translate", "Payouts", "Tax", "Support"]
     tab.visit("/jobs?search=ann")
-    expect tab.texts(css("tbody td")) == ["Payouts EUR", "🇦🇹 🇫🇷 🇩🇪", "5", "Claimed", "ann", ""]
+    expect tab.texts(css("tbody td"))
+      == ["Payouts EUR", "🇦🇹 Austria 🇫🇷 France 🇩🇪 Germany", "5", "Claimed", "ann", ""]
     tab.visit("/jobs?filter=status:unclaimed,scope:currency")
     expect tab.texts(css(".subtitle")) == ["MXN", "CHF"]
     tab.click("Claim Payouts for MXN")

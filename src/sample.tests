@@ -44,7 +44,7 @@ pub fn add_country(lead: TestClient, name: Str, languages: List<Text>, currency:
 }
 
 pub fn all_jobs(client: TestClient) -> List<ListedJob> {
-  client.send(Server.job_lists.search(data_table.Query {})).rows.map(it => it.job)
+  client.send(Server.job_lists.search(data_table.Query { page_size: 1000 })).rows.map(it => it.job)
 }
 
 // Finds a job by a name such as "Translate for German".

@@ -91,10 +91,9 @@ view BriefSavings(standing: Standing) {
   <span class="brief-savings">
     if @count == 0 { <span class="muted">"No other"</span> }
     for saving in standing.savings[..min(savings_shown, @count)] key saving.country.id {
-      <span class="badge" data-tip="{saving.country.name}, by {days(saving.days)}">
+      <span class="badge">
         <Flag name={saving.country.name}/>
-        <span class="sr-only">{saving.country.name}</span>
-        "−{saving.days}"
+        "{saving.country.name} −{saving.days}"
       </span>
     }
     if @count > savings_shown {

@@ -12,18 +12,23 @@ pub view CountryLink(id: Str, name: Str) {
   <span class="country-link"><Flag name={name}/><a href="/countries/{id}">{name}</a></span>
 }
 
-const flags_shown = 6
+const names_shown = 3
+const flags_shown = 8
 
+// A few countries are named, and more are only flags, with their names in a tooltip.
 pub view Flags(countries: [CountryTag]) {
-  <span
-    class="flags"
-    role="img"
-    aria-label={countries.map(it => it.name).join(", ")}
-    data-tip={countries.map(it => it.name).join(", ")}
-  >
-    for country in countries[..min(flags_shown, countries.size)] { <Flag name={country.name}/> }
-    if countries.size > flags_shown { <span>"+{countries.size - flags_shown}"</span> }
-  </span>
+  live names = countries.map(it => it.name).join(", ")
+
+  if countries.size <= names_shown {
+    <span class="flags">
+      for country in countries { <span><Flag name={country.name}/>" {country.name}"</span> }
+    </span>
+  } else {
+    <span class="flags" role="img" aria-label={@names} data-tip={@names}>
+      for country in countries[..min(flags_shown, countries.size)] { <Flag name={country.name}/> }
+      if countries.size > flags_shown { <span>"+{countries.size - flags_shown}"</span> }
+    </span>
+  }
 }
 
 pub table stage_label(stage: Stage) -> Str {
