@@ -35,3 +35,4 @@ Figures:
 - A task stays per language, per currency or per country, as it was made.
 - No two countries have the same name, and no two tasks of one kind have the same title.
 - A plan has up to 250 countries and 100 tasks. A country has 1 to 12 languages and 1 to 4 currencies.
+- The lead can give one job its own estimate. Giving it the task's days makes it follow the task again.

@@ -37,22 +37,31 @@ pub fn State.task_of_needed_job(self, user: User, key: JobKey) -> Task {
   fail calls.not_found("No country needs that job any more.")
 }
 
-pub type JobAction = claim | hand_back | finish | reopen
+pub type JobAction = claim | hand_back | finish | reopen | assign | estimate
 
 type Holder = nobody | caller | someone_else
-type Refusal = already_finished | not_finished | already_claimed | not_claimed | not_theirs
+
+type Refusal =
+  | already_finished
+  | not_finished
+  | already_claimed
+  | not_claimed
+  | not_theirs
+  | not_lead
 
 // The first row that matches wins.
 table job_refusal(action: JobAction, is_finished: Bool, holder: Holder, is_lead: Bool) -> Refusal? {
-  :reopen | false | _             | _     => :not_finished
-  :reopen | true  | :someone_else | false => :not_theirs
-  :reopen | true  | _             | _     => none
-  _       | true  | _             | _     => :already_finished
-  :claim  | false | :nobody       | _     => none
-  :claim  | false | _             | _     => :already_claimed
-  _       | false | :nobody       | _     => :not_claimed
-  _       | false | :caller       | _     => none
-  _       | false | :someone_else | _     => :not_theirs
+  :assign or :estimate | _     | _             | false => :not_lead
+  :reopen              | false | _             | _     => :not_finished
+  :reopen              | true  | :someone_else | false => :not_theirs
+  :reopen              | true  | _             | _     => none
+  _                    | true  | _             | _     => :already_finished
+  :assign or :estimate | false | _             | true  => none
+  :claim               | false | :nobody       | _     => none
+  :claim               | false | _             | _     => :already_claimed
+  _                    | false | :nobody       | _     => :not_claimed
+  _                    | false | :caller       | _     => none
+  _                    | false | :someone_else | _     => :not_theirs
 }
 
 fn refusal_for(job: Job, action: JobAction, user_id: Str, rank: Int) -> Refusal? {
@@ -79,5 +88,6 @@ pub fn State.job_to_change(self, user: User, tx: Tx, key: JobKey, action: JobAct
     :already_claimed => calls.forbidden("{owner} has already claimed this job.")
     :not_claimed => calls.forbidden("Nobody has this job now.")
     :not_theirs => calls.forbidden("This job belongs to {owner}.")
+    :not_lead => calls.forbidden("Only the lead can {action.name} a job.")
   }
 }

@@ -1,8 +1,8 @@
 // What people do with a job.
-import calls { Seen }
+import calls { Edit, Seen }
 import server/backend { Tx, User }
 import ./checklist { ShownJob }
-import ./rows { Job, Reason }
+import ./rows { Days, Job, JobKey, Reason }
 import ./state { JobAction, State }
 
 export mutation claim_job(user: User, edit db: State, edit tx: Tx, seen: Seen<ShownJob>) {
@@ -30,6 +30,39 @@ export mutation reopen(
   job = next_revision(db, user, tx, seen, :reopen)
   db.put_job(seen.value.id, Job { ..job, progress: :reopened(reason) })
 }
+
+// An `owner_id` of none leaves the job for anyone to claim.
+export mutation assign(
+  user: User,
+  edit db: State,
+  edit tx: Tx,
+  seen: Seen<ShownJob>,
+  owner_id: Text?,
+) {
+  job = next_revision(db, user, tx, seen, :assign)
+  if owner_id is some(id) and not is_on_team(tx, id) {
+    fail calls.invalid("That person isn't on the team any more.", field: "owner_id")
+  }
+
+  db.put_job(seen.value.id, Job { ..job, owner_id })
+}
+
+// A job that's given its task's own days goes back to following the task.
+export mutation estimate(
+  user: User,
+  edit db: State,
+  edit tx: Tx,
+  key: JobKey,
+  change: Edit<Days>,
+) -> Days {
+  task = db.task_of_needed_job(user, key)
+  job = db.job_to_change(user, tx, key, :estimate)
+  days = change.over(job.estimate else task.days)
+  db.put_job(key, Job { ..job, estimate: if days == task.days { none } else { days } })
+  days
+}
+
+fn is_on_team(tx: Tx, id: Str) -> Bool { tx.members.get(id)?.disabled == false }
 
 // Returns the job to change, if the caller may do that and has seen it as it is now. The revision
 // is what stops a late Finish from undoing a newer Reopen.

@@ -1,8 +1,9 @@
 import tasks
 import test_tabs { css }
-import server/scenarios { becomes_true, kill, start, wait }
+import server/scenarios { Reply, TestClient, becomes_true, kill, start, wait }
 import ./account { joined }
 import ./main { play }
+import ./task_list { TaskDetails }
 import ./sample {
   all_jobs, complete, country_tab, job_named, planned, seen_job, send_back, take_on,
 }
@@ -32,6 +33,18 @@ test "of four people who claim a job at once, one gets it and the rest are told 
   })
 }
 
+fn attempt(person: TestClient, action: JobAction, job: checklist.ListedJob) -> Reply {
+  seen = Seen.of(job.shown)
+  match action {
+    :claim => person.post_call(Server.work.claim_job(seen))
+    :hand_back => person.post_call(Server.work.hand_back(seen))
+    :finish => person.post_call(Server.work.finish(seen))
+    :reopen => person.post_call(Server.work.reopen(seen, "Wrong rate"))
+    :assign => person.post_call(Server.work.assign(seen, none))
+    :estimate => person.post_call(Server.work.estimate(job.shown.id, Edit.of(job.days, 1)))
+  }
+}
+
 test "each person is offered just what the server lets them do" {
   set_time_limit(2m)
   play(() => {
@@ -40,17 +53,10 @@ test "each person is offered just what the server lets them do" {
     complete(ann, ["Tax for Germany", "Tax for Mexico"])
     send_back(ann, "Tax for Mexico")
     person = copy [lead, ann, bo][each(0..3)]
-    action: JobAction = each(:claim, :hand_back, :finish, :reopen)
+    action = JobAction.all[each(0..JobAction.all.size)]
     for job in all_jobs(person).filter(it => it.shown.title == "Tax") {
-      seen = Seen.of(job.shown)
-      reply = person.post_call(match action {
-        :claim => Server.work.claim_job(seen)
-        :hand_back => Server.work.hand_back(seen)
-        :finish => Server.work.finish(seen)
-        else => Server.work.reopen(seen, "Wrong rate")
-      })
-
-      expect reply.status() == if job.actions.has(action) { 200 } else { 403 }
+      expect attempt(person, action, job).status()
+        == if job.actions.has(action) { 200 } else { 403 }
     }
   })
 }
@@ -150,5 +156,41 @@ test "a claim works once, whatever the network does" with test_tabs {
     wait(45s)
     expect tab.is_visible("Finish Payouts for EUR") and not tab.has_text(css("body"), "already")
     expect job_named(lead, "Payouts for EUR").shown.revision == 1
+  })
+}
+
+test "the lead moves a job to someone else, and its old owner can't finish it" with test_tabs {
+  play(() => {
+    (lead, ann, _) = (planned(), joined("ann"), joined("bo"))
+    take_on(ann, "Tax for Mexico")
+    finishing = Server.work.finish(seen_job(ann, "Tax for Mexico"))
+    tab = country_tab(lead, "Mexico")
+    for (choice, status) in [("Nobody", "3 days · Unclaimed"), ("bo", "3 days · Claimed by bo")] {
+      tab.click("More about Tax for Mexico")
+      tab.click("Assign…")
+      tab.type("Owner", choice)
+      tab.click("Assign")
+      expect tab.is_visible(status)
+    }
+
+    expect ann.send(finishing) fails e and e.message == "This job belongs to bo."
+  })
+}
+
+test "one job's estimate changes the order, and outlasts a change to its task's" with test_tabs {
+  play(() => {
+    lead = planned()
+    tab = country_tab(lead, "Mexico")
+    tab.click("More about Translate for Spanish")
+    tab.click("Change estimate…")
+    tab.type("Days of effort", "4")
+    tab.click("Save")
+    expect tab.is_visible("14 days left") and lead.open_tab("/").has_text(css("h1"), "Mexico")
+
+    translate = copy lead.send(Server.task_list.list())[0]
+    longer = Edit.of(translate.details, TaskDetails { ..translate.details, days: 20 })
+    _ = lead.send(Server.task_list.update(translate.id, longer))
+    expect job_named(lead, "Translate for Spanish").days == 4
+    expect job_named(lead, "Translate for French").days == 20
   })
 }

@@ -4,10 +4,10 @@ import icons { Icon }
 import widgets/menus
 import ../../src/checklist { ListedJob }
 import ../../src/work
-import ./form_parts { Field, FormButtons, FormDialog }
+import ./job_forms { AssignDialog, EstimateDialog, ReopenDialog }
 import ./words { job_name }
 
-type Question = why_reopen
+type Question = why_reopen | which_owner | how_long
 
 pub view JobButtons(job: ListedJob) {
   live decision = calls.deciding_on(job.shown)
@@ -41,24 +41,32 @@ pub view JobButtons(job: ListedJob) {
             "Hand back"
           </menus.MenuItem>
         }
+        if job.actions.has(:assign) {
+          <menus.MenuItem on.click={@asking = :which_owner}>"Assign…"</menus.MenuItem>
+        }
+        if job.actions.has(:estimate) {
+          <menus.MenuItem on.click={@asking = :how_long}>"Change estimate…"</menus.MenuItem>
+        }
         if job.actions.has(:reopen) {
           <menus.MenuItem on.click={@asking = :why_reopen}>"Reopen…"</menus.MenuItem>
         }
       </menus.Menu>
     }
   </span>
-  if @asking == :why_reopen {
-    <FormDialog title="Reopen {@name}" on.close={@asking = none}>
-      <form
-        on.submit={
-          await Server.work.reopen(@decision.seen, form)
-          @asking = none
-        }
-      >
-        <p class="muted">"No country that needs this job can launch until it's finished again."</p>
-        <Field label="What's wrong?" name="reason" required autofocus/>
-        <FormButtons submit="Reopen" on.cancel={@asking = none}/>
-      </form>
-    </FormDialog>
+
+  question = @asking else return
+
+  match question {
+    :why_reopen => <ReopenDialog
+      job={job}
+      on.reopen={await Server.work.reopen(@decision.seen, value)}
+      on.close={@asking = none}
+    />
+    :which_owner => <AssignDialog
+      job={job}
+      on.assign={await Server.work.assign(@decision.seen, value)}
+      on.close={@asking = none}
+    />
+    :how_long => <EstimateDialog job={job} on.close={@asking = none}/>
   }
 }
