@@ -36,3 +36,6 @@ Figures:
 - No two countries have the same name, and no two tasks of one kind have the same title.
 - A plan has up to 250 countries and 100 tasks. A country has 1 to 12 languages and 1 to 4 currencies.
 - The lead can give one job its own estimate. Giving it the task's days makes it follow the task again.
+- When someone is disabled or their invitation is withdrawn, their unfinished jobs become unclaimed.
+- A reopened job needs a reason. It goes back to whoever finished it, unless they've left.
+- Removing a task removes its jobs. Removing a country removes only its own, so work on a language or a currency counts again if a later country needs it.

@@ -5,6 +5,8 @@ import ./main { play }
 import ./people
 import ./reset
 import ./roles { Role }
+import ./sample { complete, job_named, planned, seen_job, send_back, take_on }
+import ./work
 
 // Returns someone whom the lead has invited, and their account's id.
 pub fn invited(name: Str, role: Role = :member) -> (TestClient, Text) {
@@ -55,5 +57,33 @@ test "a lead can disable another, even the first, but not themselves" with scena
     ann.send(Server.people.set_disabled(id_of(ann, "lead"), true))
     expect first.send(Server.people.list()) fails e and e.kind is :signed_out
     expect ann.send(Server.people.set_disabled(ann_id, true)) fails e and e.kind is :forbidden
+  })
+}
+
+test "no job is left waiting on someone who has been disabled" with scenarios {
+  play(() => {
+    (lead, (ann, ann_id)) = (planned(), invited("ann"))
+    take_on(lead, "Tax for Austria")
+    take_on(ann, "Tax for France")
+    complete(ann, ["Tax for Mexico"])
+    lead.send(Server.people.set_disabled(ann_id, true))
+    expect job_named(lead, "Tax for Austria").status is :claimed
+    expect job_named(lead, "Tax for France").status is :unclaimed
+    expect job_named(lead, "Tax for Mexico").owner == "ann"
+
+    send_back(lead, "Tax for Mexico")
+    expect job_named(lead, "Tax for Mexico").owner_id is none
+    expect lead.send(Server.work.assign(seen_job(lead, "Tax for France"), ann_id)) fails e
+      and e.message == "That person isn't on the team any more."
+  })
+}
+
+test "withdrawing an invitation frees the jobs that were waiting for that person" with scenarios {
+  play(() => {
+    lead = planned()
+    lead.send(Server.people.invite("cy", "cy@example.com", :member))
+    lead.send(Server.work.assign(seen_job(lead, "Tax for France"), id_of(lead, "cy")))
+    lead.send(Server.people.withdraw(id_of(lead, "cy")))
+    expect job_named(lead, "Tax for France").status is :unclaimed
   })
 }

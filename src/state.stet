@@ -80,3 +80,13 @@ pub fn State.remove_task(edit self, id: Str) {
   for key in @jobs.all().under(id).keys() { @jobs.remove(key) }
   @tasks.remove(id)
 }
+
+// Frees someone's unfinished jobs, so that no launch waits on a person who has left.
+pub fn State.free_jobs_of(edit self, owner_id: Str) {
+  for key in @jobs.all().keys() {
+    job = @jobs.get(key) else continue
+    if job.owner_id == owner_id and not job.is_finished() {
+      @jobs.put(key, Job { ..job, owner_id: none, revision: job.revision + 1 })
+    }
+  }
+}

@@ -20,6 +20,7 @@ export mutation finish(user: User, edit db: State, edit tx: Tx, seen: Seen<Shown
   db.put_job(seen.value.id, Job { ..job, progress: :finished })
 }
 
+// The job goes back to whoever finished it, unless they've left.
 export mutation reopen(
   user: User,
   edit db: State,
@@ -28,7 +29,8 @@ export mutation reopen(
   reason: Reason,
 ) {
   job = next_revision(db, user, tx, seen, :reopen)
-  db.put_job(seen.value.id, Job { ..job, progress: :reopened(reason) })
+  owner_id = if is_on_team(tx, job.owner_id else "") { job.owner_id } else { none }
+  db.put_job(seen.value.id, Job { ..job, owner_id, progress: :reopened(reason) })
 }
 
 // An `owner_id` of none leaves the job for anyone to claim.
