@@ -17,6 +17,7 @@ fieldset[name=code] { display: contents }
 
 /* The frame */
 
+.cards { --column-width: 22rem; --gap: 1rem; align-items: start }
 .whoami { flex-wrap: nowrap }
 .whoami a { display: flex; gap: 0.5rem; align-items: center; min-width: 0; color: inherit; text-decoration: none }
 .whoami .wide-only { overflow: hidden; text-overflow: ellipsis; white-space: nowrap }
@@ -44,7 +45,7 @@ fieldset[name=code] { display: contents }
 
 /* Tasks */
 
-.scopes { --column-width: 17rem; --gap: 1rem; align-items: start }
+.scopes { --column-width: 17rem }
 .task { flex-wrap: nowrap; gap: 0.25rem; align-items: start; overflow-wrap: anywhere }
 .task strong { font-weight: 500 }
 
@@ -112,4 +113,3 @@ progress { width: 100% }
   .order .bar { grid-column: 2 / 4; height: 0.6rem }
 }
 .flags { display: inline-flex; flex-wrap: wrap; gap: 0 0.4em }
-.agenda { --column-width: 22rem; --gap: 1rem; align-items: start }

@@ -1,5 +1,5 @@
 // Joining, signing in, and a user's own account.
-import calls
+import calls { Edit }
 import server/backend { Password, Session, User }
 import ../share/joining { anyone_may_join }
 import ./account_mail
@@ -7,10 +7,20 @@ import ./roles
 import ./rows { UserName }
 import ./state { database, State }
 
-pub data Me { id: Text, name: Text, is_lead: Bool }
+pub data Me { id: Text, name: UserName, is_lead: Bool }
 
 export query me(user: User, db: State) -> Me {
-  Me { id: user.id, name: db.name_of(user, user.id), is_lead: roles.is_lead(user.role) }
+  Me { id: user.id, name: own_name(db, user), is_lead: roles.is_lead(user.role) }
+}
+
+export mutation rename(user: User, edit db: State, change: Edit<UserName>) -> UserName {
+  name = change.over(own_name(db, user))
+  db.put_name(user.id, name)
+  name
+}
+
+fn own_name(db: State, user: User) -> UserName {
+  UserName.of(db.name_of(user, user.id)) else panic("every account is made with a name")
 }
 
 // The page calls this twice: the first call mails a code, and the second brings it. Without that, a

@@ -80,3 +80,13 @@ test "nobody joins without the code that was mailed to their address" with scena
     expect anonymous().send(Server.account.sign_in("bo@example.com", "a-password")) fails _
   })
 }
+
+test "the first lead replaces the name that the server gave them" with scenarios, test_tabs {
+  play(() => {
+    lead = signed_in("lead")
+    tab = lead.open_tab("/account")
+    tab.type("The name that your team sees", "Lena Okafor")
+    tab.click("Change name")
+    expect lead.send(Server.account.me()).name == "Lena Okafor"
+  })
+}

@@ -1,13 +1,29 @@
 // A user's own account.
-import ../../src/account
+import editing { Draft }
+import ../../src/account { Me }
 import ./form_parts { Field }
 import ./layout { Shell }
 
 view AccountScreen() at "/account" in Shell {
-  var is_changed = false
+  live me = await Server.account.me()
 
   <title>"Your account"</title>
   <h1>"Your account"</h1>
+  <div class="columns cards"><NameForm me={@me}/><PasswordForm/></div>
+}
+
+view NameForm(me: Me) {
+  var draft = Draft.of(me.name)
+
+  <form class="card" edits={edit @draft} key={me.id} on.submit={await Server.account.rename(form)}>
+    <Field label="The name that your team sees" value={edit @draft} required autocomplete="name"/>
+    <button>"Change name"</button>
+  </form>
+}
+
+view PasswordForm() {
+  var is_changed = false
+
   <form
     class="card"
     on.submit={
@@ -31,7 +47,7 @@ view AccountScreen() at "/account" in Shell {
       required
       autocomplete="new-password"
     />
-    <button class="primary">"Change password"</button>
+    <button>"Change password"</button>
     <p role="status">
       if @is_changed { "Your password has been changed." }
     </p>

@@ -16,7 +16,7 @@ view MyWorkScreen() at "/my-work" in Shell {
       <p>"You have {@count} to do, with {days(@agenda.to_do.sum(it => it.job.days))} of effort."</p>
     </hgroup>
   </header>
-  <div class="columns agenda">
+  <div class="columns cards">
     <div class="card stack">
       <hgroup>
         <h2>"Yours to finish"</h2><p>"Those that hold up the nearest launch come first."</p>

@@ -22,7 +22,7 @@ view TasksScreen() at "/tasks" in Shell {
       </p>
     </hgroup>
   </header>
-  <div class="columns scopes">
+  <div class="columns cards scopes">
     for scope in Scope.all {
       <ScopeColumn
         scope={scope}
