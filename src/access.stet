@@ -16,6 +16,8 @@ pub fn State.task(self, _user: User, id: Str) -> Task {
   @tasks.get(id) else fail calls.not_found("That task has been removed.")
 }
 
+pub fn State.all_events(self, _user: User) -> Map<Text, Event> { @events.all().to_map() }
+
 // `deed` finishes the sentence that anyone else is refused with.
 pub fn check_is_lead(tx: Tx, deed: Str) {
   claim succeeds == roles.is_lead(tx.role)

@@ -32,7 +32,7 @@ const only_for_leads = """
   /_calls/* except /_calls/account/* /_calls/reset/* /_calls/session /_calls/sign_out
   /_calls/countries/list /_calls/outlook/* /_calls/roadmap/* /_calls/task_list/list
   /_calls/job_lists/* /_calls/work/claim_job /_calls/work/hand_back /_calls/work/finish
-  /_calls/work/reopen
+  /_calls/work/reopen /_calls/activity/latest
   """
 
 const only_for_the_team = """

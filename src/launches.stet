@@ -16,14 +16,17 @@ export mutation mark(user: User, edit db: State, edit tx: Tx, seen: Seen<ShownCo
   seen.check_unchanged(countries.shown(id, country))
   if not db.is_ready(id, country) { fail calls.invalid(why_not_ready(db, user, id, country)) }
   db.put_country(id, Country { ..country, launched_at: tx.now, revision: country.revision + 1 })
+  db.record(edit tx, "launched {country.name}")
 }
 
 export mutation undo(user: User, edit db: State, edit tx: Tx, seen: Seen<ShownCountry>) {
   check_is_lead(tx, "undo a launch")
   id = seen.value.id
   country = db.country(user, id)
+  if not country.is_launched() { fail calls.invalid("{country.name} isn't marked launched.") }
   seen.check_unchanged(countries.shown(id, country))
   db.put_country(id, Country { ..country, launched_at: none, revision: country.revision + 1 })
+  db.record(edit tx, "undid the launch of {country.name}")
 }
 
 fn why_not_ready(db: State, user: User, id: Str, country: Country) -> Text {

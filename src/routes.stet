@@ -3,6 +3,7 @@ import server/backend
 import server/http
 import ./account
 import ./account_mail
+import ./activity
 import ./countries
 import ./job_lists
 import ./launches
@@ -24,6 +25,7 @@ pub fn config() -> http.Config {
 // A file's add_routes serves its queries and mutations.
 pub fn add(edit router: backend.Router) {
   account.add_routes(edit router)
+  activity.add_routes(edit router)
   countries.add_routes(edit router)
   job_lists.add_routes(edit router)
   launches.add_routes(edit router)

@@ -74,3 +74,8 @@ pub data Job {
 } where progress is not :finished or owner_id is not none
 
 pub fn Job.is_finished(self) -> Bool { @progress is :finished }
+
+// ## Activity
+
+// `deed` follows its actor's name, as in "launched Austria".
+pub data Event { actor_id: Text, deed: Text, at: Moment }

@@ -9,7 +9,7 @@ pub State is saved_state.Stored {
 
   fn rules(before: State, after: State, edit tx: Tx) {
     // A new table won't compile until it's listed here.
-    State { names, countries, tasks, jobs } = after
+    State { names, countries, tasks, jobs, events } = after
     (user_id, is_lead) = (copy tx.user_id, roles.is_lead(tx.role))
 
     kept_names = tx.keeps_rule(
@@ -100,6 +100,12 @@ pub State is saved_state.Stored {
       }),
     )
     proved require kept_work
+
+    kept_actors = tx.keeps_rule(
+      "nothing is reported in someone else's name",
+      events.all_new_values(before.events, event => event.actor_id, id => id == user_id),
+    )
+    proved require kept_actors
 
     // A second spelling would make a second job. This rule is checked on each change, not proved.
     tx.guard_rule(

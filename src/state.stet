@@ -10,7 +10,7 @@ import server/saved_state { Tx }
 import server/store
 import ./job_rules
 import ./roles { Role }
-import ./rows { Country, Job, JobKey, Task, UserName }
+import ./rows { Country, Event, Job, JobKey, Task, UserName }
 import ./spelling
 
 pub type State {
@@ -18,6 +18,7 @@ pub type State {
   countries: store.Table<Text, Country> = store.Table(),  // by id
   tasks: store.Table<Text, Task> = store.Table(),  // by id, which is the order they were made in
   jobs: store.Table<JobKey, Job> = store.Table(),
+  events: store.Table<Text, Event> = store.Table(),  // by id, so the oldest is first
 }
 
 pub State is store.Tables
@@ -89,4 +90,11 @@ pub fn State.free_jobs_of(edit self, owner_id: Str) {
       @jobs.put(key, Job { ..job, owner_id: none, revision: job.revision + 1 })
     }
   }
+}
+
+const events_kept = 8
+
+pub fn State.record(edit self, edit tx: Tx, deed: Str) {
+  @events.insert(tx.new_id(), Event { actor_id: tx.user_id, deed, at: tx.now })
+  if @events.size() > events_kept { @events.remove(@events.all().keys()[0]) }
 }

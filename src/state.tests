@@ -49,6 +49,12 @@ test "only the lead can change a task, and not its scope" {
   expect broken_by("lena", db => db.tasks.put("translate", moved)).contains("keeps its scope")
 }
 
+test "nothing is reported in someone else's name" {
+  event = Event { actor_id: "ann", deed: "finished it", at: Moment.epoch() }
+  expect broken_by("ann", db => db.events.put("1", event)) == ""
+  expect broken_by("lena", db => db.events.put("1", event)).contains("is reported")
+}
+
 // ## Jobs
 
 const german: JobKey = ("translate", "German")

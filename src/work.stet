@@ -8,16 +8,19 @@ import ./state { JobAction, State }
 export mutation claim_job(user: User, edit db: State, edit tx: Tx, seen: Seen<ShownJob>) {
   job = next_revision(db, user, tx, seen, :claim)
   db.put_job(seen.value.id, Job { ..job, owner_id: tx.user_id })
+  report(edit db, user, edit tx, "claimed", seen.value.id)
 }
 
 export mutation hand_back(user: User, edit db: State, edit tx: Tx, seen: Seen<ShownJob>) {
   job = next_revision(db, user, tx, seen, :hand_back)
   db.put_job(seen.value.id, Job { ..job, owner_id: none })
+  report(edit db, user, edit tx, "handed back", seen.value.id)
 }
 
 export mutation finish(user: User, edit db: State, edit tx: Tx, seen: Seen<ShownJob>) {
   job = next_revision(db, user, tx, seen, :finish)
   db.put_job(seen.value.id, Job { ..job, progress: :finished })
+  report(edit db, user, edit tx, "finished", seen.value.id)
 }
 
 // The job goes back to whoever finished it, unless they've left.
@@ -31,6 +34,7 @@ export mutation reopen(
   job = next_revision(db, user, tx, seen, :reopen)
   owner_id = if is_on_team(tx, job.owner_id else "") { job.owner_id } else { none }
   db.put_job(seen.value.id, Job { ..job, owner_id, progress: :reopened(reason) })
+  report(edit db, user, edit tx, "reopened", seen.value.id)
 }
 
 // An `owner_id` of none leaves the job for anyone to claim.
@@ -47,6 +51,7 @@ export mutation assign(
   }
 
   db.put_job(seen.value.id, Job { ..job, owner_id })
+  report(edit db, user, edit tx, "changed the owner of", seen.value.id)
 }
 
 // A job that's given its task's own days goes back to following the task.
@@ -62,6 +67,12 @@ export mutation estimate(
   days = change.over(job.estimate else task.days)
   db.put_job(key, Job { ..job, estimate: if days == task.days { none } else { days } })
   days
+}
+
+fn report(edit db: State, user: User, edit tx: Tx, verb: Str, key: JobKey) {
+  task = db.task(user, key.0)
+  subject = if task.scope is :country { db.country(user, key.1).name } else { key.1 }
+  db.record(edit tx, "{verb} “{task.title}” for {subject}")
 }
 
 fn is_on_team(tx: Tx, id: Str) -> Bool { tx.members.get(id)?.disabled == false }

@@ -1,7 +1,10 @@
 // The first screen: which launch is closest, and the order for the rest.
+import avatar { Avatar }
 import icons { Icon }
 import locale
+import widgets/relative_time { RelativeTime }
 import ../../src/account
+import ../../src/activity { NewsItem }
 import ../../src/roadmap { Roadmap }
 import ../../src/survey { Standing }
 import ./country_parts { CountryLink, Flag, Savings }
@@ -12,6 +15,7 @@ import ./words { days }
 view RoadmapScreen() at "/" in Shell {
   live me = await Server.account.me()
   live plan = await Server.roadmap.suggested()
+  live news = await Server.activity.latest()
   live has_countries = @plan.turns.size + @plan.launched.size > 0
 
   <title>"Roadmap"</title>
@@ -25,7 +29,7 @@ view RoadmapScreen() at "/" in Shell {
     }
     <Totals plan={@plan}/>
     if not @plan.turns.is_empty() { <OrderChart turns={@plan.turns}/> }
-    <div class="columns"><Launched launched={@plan.launched}/></div>
+    <div class="columns"><Activity news={@news}/><Launched launched={@plan.launched}/></div>
   }
 }
 
@@ -104,6 +108,24 @@ view Totals(plan: Roadmap) {
       <dd>"{plan.turns.count(it => it.days_today == 0)} ready to launch"</dd>
     </div>
   </dl>
+}
+
+view Activity(news: List<NewsItem>) {
+  <section class="wide">
+    <h2>"Latest activity"</h2>
+    if news.is_empty() { <p class="empty">"Nobody has claimed a job yet."</p> }
+    <ul class="list">
+      for item in news {
+        <li>
+          <Avatar name={item.actor}/>
+          <div>
+            <span class="deed">"{item.actor} {item.deed}"</span>
+            <small><RelativeTime at={item.at} is_past={true}/></small>
+          </div>
+        </li>
+      }
+    </ul>
+  </section>
 }
 
 view Launched(launched: List<Standing>) {
