@@ -1,9 +1,13 @@
+import calls { Edit }
 import server/access_test { Customer }
-import server/scenarios { anonymous }
+import server/scenarios { TestClient, anonymous }
 import server/two_worlds
 import ./account { joined, signed_in }
 import ./main { play }
 import ./people { invited }
+import ./sample { add_country, add_task, complete, job_named, planned, seen_job, take_on }
+import ./work
+import ./countries
 
 // The team shares one plan, so this tests who is kept out of it, and what only a lead may use. It
 // finds each export by itself, including any that's added later.
@@ -17,12 +21,27 @@ test "each route refuses those whom it isn't for" with scenarios {
 test "only a lead can tell what a member's email address is" with scenarios {
   set_time_limit(5m)
   two_worlds.run(play, worlds => {
-    (lead, (bo, _)) = (signed_in("lead"), invited("bo"))
+    (lead, (bo, _)) = (planned(), invited("bo"))
+    take_on(bo, "Tax for Austria")
+    complete(bo, ["Tax for France"])
     _ = worlds.secretly_either(
       owner: lead,
       outsiders: [bo, anonymous()],
       () => lead.post_call(Server.people.invite("Ann", "ann@example.com", :member)),
       () => lead.post_call(Server.people.invite("Ann", "amy@example.com", :member)),
+    )
+  })
+}
+
+test "a visitor can't tell which countries are planned" with scenarios {
+  set_time_limit(5m)
+  two_worlds.run(play, worlds => {
+    lead = planned()
+    japan = countries.CountryDetails { name: "Japan", languages: ["Japanese"], currencies: ["JPY"] }
+    _ = worlds.secretly(
+      owner: lead,
+      outsiders: [anonymous()],
+      () => lead.post_call(Server.countries.add(japan)),
     )
   })
 }
@@ -46,6 +65,7 @@ fn set_up_users(name: Str) -> Customer {
   expect signed_out.post("/_calls/sign_out", "").status() == 204
   (leaver, leaver_id) = invited("left-{name}", :lead)
   lead.send(Server.people.set_disabled(leaver_id, true))
+  give_work(lead, name)
   Customer {
     people: [lead, copy member],
     refused: [
@@ -54,4 +74,14 @@ fn set_up_users(name: Str) -> Customer {
       (leaver, only_for_the_team),
     ],
   }
+}
+
+// The test can't make up a job's key, so this gives it jobs, and calls that it can copy.
+fn give_work(lead: TestClient, name: Str) {
+  add_country(lead, name, ["German"], "EUR")
+  add_task(lead, :country, "Tax {name}", 3)
+  job: Text = "Tax {name} for {name}"
+  _ = lead.send(Server.work.estimate(job_named(lead, job).shown.id, Edit.of(3, 3)))
+  lead.send(Server.work.assign(seen_job(lead, job), none))
+  complete(lead, [job])
 }
