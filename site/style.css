@@ -17,6 +17,8 @@ fieldset[name=code] { display: contents }
 
 /* The frame */
 
+.problem { max-width: 36rem; margin: 15vh auto 0; padding: 1rem }
+.person { gap: 0.5rem }
 .cards { --column-width: 22rem; --gap: 1rem; align-items: start }
 .whoami { flex-wrap: nowrap }
 .whoami a { display: flex; gap: 0.5rem; align-items: center; min-width: 0; color: inherit; text-decoration: none }
@@ -56,6 +58,11 @@ fieldset[name=code] { display: contents }
   .with-aside { grid-template-columns: minmax(0, 1fr) 20rem }
   .with-aside > aside { grid-area: 1 / 2 }
 }
+/* On a narrow screen, the checklist goes between the two cards that are otherwise beside it. */
+@media (max-width: 69.99rem) {
+  .with-aside > aside { display: contents }
+  .savings-card { order: 1 }
+}
 .figure { font-size: 1.5rem; font-weight: 650; letter-spacing: -0.02em; font-variant-numeric: tabular-nums }
 progress { width: 100% }
 .country-link { display: inline-flex; gap: 0.45em; align-items: baseline }
@@ -70,10 +77,11 @@ progress { width: 100% }
 .savings .goes { border-radius: 0 3px 3px 0; background: repeating-linear-gradient(-45deg, var(--success) 0 2px, color-mix(in srgb, var(--success) 20%, transparent) 2px 5px) }
 .sharers { display: flex; flex-wrap: wrap; gap: 0.1rem 0.7rem }
 .subtitle { display: block; color: var(--muted-foreground); font-weight: 400 }
-.brief-savings { display: inline-flex; flex-wrap: wrap; justify-content: end; gap: 0.35rem; align-items: center }
+.brief-savings { display: inline-flex; flex-wrap: wrap; gap: 0.35rem; align-items: center }
 .combined { position: sticky; bottom: 1rem; z-index: 2; display: flex; flex-wrap: wrap; gap: 0 1.25rem; align-items: center; min-height: 4.75rem; border-color: var(--primary); box-shadow: 0 6px 24px #0002 }
 .combined > p { margin: 0 }
 .combined > :first-child { flex: 1 1 14rem; font-weight: 500 }
+@media (max-width: 60rem) { .combined { bottom: 4.25rem; padding-block: 0.5rem } }
 
 /* Jobs */
 

@@ -82,7 +82,7 @@ view ProgressCard(standing: Standing) {
 }
 
 view SavingsCard(standing: Standing) {
-  <div class="card stack">
+  <div class="card stack savings-card">
     <h2>"Finishing it would shorten"</h2>
     if standing.savings.is_empty() {
       <p class="muted">"No other launch is waiting on the jobs that it has left."</p>

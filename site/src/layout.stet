@@ -9,7 +9,7 @@ import ../../src/account
 import ./sign_in { SignInAgain }
 
 // Goes around every screen.
-view Layout(children: view()) {
+pub view Layout(children: view()) {
   <title>"The Next Country"</title>
   if Server.session_ended { <SignInAgain/> }
 
@@ -20,8 +20,9 @@ view Layout(children: view()) {
   if Server.session_ended { <title>"Sign in again"</title> }
 }
 
-// Goes around the screens that a visitor can reach.
-pub view Doorway(children: view()) in Layout {
+// Goes around what a visitor can see. It isn't a layout, since the sign-in form takes the place of
+// a refused screen, and is drawn in that screen's layouts.
+pub view Doorway(children: view()) {
   <main class="doorway">
     <hgroup>
       <p class="brand"><Icon name={icons.earth}/>"The Next Country"</p>
@@ -42,23 +43,13 @@ pub view Shell(children: view()) in Layout {
     <header>
       <a class="brand" href="/"><Icon name={icons.earth}/>"The Next Country"</a>
       <nav>
-        <a href="/" aria-current={current_if("")}><Icon name={icons.route}/>"Roadmap"</a>
-        <a href="/countries" aria-current={current_if("countries")}>
-          <Icon name={icons.map}/>"Countries"
-        </a>
-        <a href="/my-work" aria-current={current_if("my-work")}>
-          <Icon name={icons.circle_check}/>"My work"
-        </a>
-        <a href="/jobs" aria-current={current_if("jobs")}>
-          <Icon name={icons.list_checks}/>"All jobs"
-        </a>
-        <a href="/tasks" aria-current={current_if("tasks")}>
-          <Icon name={icons.clipboard_list}/>"Tasks"
-        </a>
+        <NavLink href="/" icon={icons.route} label="Roadmap"/>
+        <NavLink href="/countries" icon={icons.map} label="Countries"/>
+        <NavLink href="/my-work" icon={icons.circle_check} label="My work"/>
+        <NavLink href="/jobs" icon={icons.list_checks} label="All jobs"/>
+        <NavLink href="/tasks" icon={icons.clipboard_list} label="Tasks"/>
         if @me.is_lead {
-          <a href="/people" aria-current={current_if("people")}>
-            <Icon name={icons.users}/>"People"
-          </a>
+          <NavLink href="/people" icon={icons.users} label="People"/>
         }
       </nav>
       <div class="row whoami">
@@ -78,6 +69,10 @@ pub view Shell(children: view()) in Layout {
   <tooltips.Tooltips/>
 }
 
-fn current_if(section: Str) -> Literal? {
-  if (router.segments().first() else "") == section { "page" } else { none }
+view NavLink(href: Href, icon: icons.Drawing, label: Str) {
+  live is_current = "{href}" == "/{router.segments().first() else ""}"
+
+  <a href={href} aria-current={if @is_current { "page" }}>
+    <Icon name={icon}/>{label}
+  </a>
 }

@@ -44,7 +44,7 @@ view InviteForm() {
 }
 
 view PersonRow(person: Person) {
-  <li tabindex="-1">
+  <li class="person" tabindex="-1">
     <Avatar name={person.name}/>
     <div>{person.name}<small>{person.email}</small></div>
     if person.role is :lead { <span class="badge primary">"Lead"</span> }

@@ -2,9 +2,11 @@
 import router
 import ../../src/reset
 import ./form_parts { Field }
-import ./layout { Doorway }
+import ./layout { Doorway, Layout }
 
-view ForgotPassword() at "/forgot-password" in Doorway {
+view ResetLayout(children: view()) in Layout { <Doorway>children()</Doorway> }
+
+view ForgotPassword() at "/forgot-password" in ResetLayout {
   var is_sent = false
 
   <title>"Forgot your password?"</title>
@@ -29,7 +31,7 @@ view ForgotPassword() at "/forgot-password" in Doorway {
 }
 
 // The mailed link is /reset#CODE. Opening a second one in the same tab changes only the code.
-view ChoosePassword() at "/reset" in Doorway {
+view ChoosePassword() at "/reset" in ResetLayout {
   var is_set = false
 
   <title>"Choose a password"</title>

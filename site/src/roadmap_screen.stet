@@ -111,7 +111,7 @@ view Totals(plan: Roadmap) {
 }
 
 view Activity(news: List<NewsItem>) {
-  <section class="wide">
+  <section>
     <h2>"Latest activity"</h2>
     if news.is_empty() { <p class="empty">"Nobody has claimed a job yet."</p> }
     <ul class="list">
