@@ -18,7 +18,7 @@ pub fn is_finished_by_owner(was: Job?, now: Job?, user_id: Str) -> Bool {
 }
 
 pub fn is_reopened_properly(was: Job?, now: Job?, user_id: Str, is_lead: Bool) -> Bool {
-  earlier = was else return true
+  earlier = was else Job {}
   job = now else return true
   match job.progress {
     :to_do => earlier.progress is :to_do

@@ -7,6 +7,7 @@ pub State is saved_state.Stored {
   keeps_jobs = true  // These are the server's mail deliveries, and not the checklist's jobs.
   staff_role = Role.lead.rank()
 
+  // These are in one function, since a `proved require` only reaches the mutations from here.
   fn rules(before: State, after: State, edit tx: Tx) {
     // A new table won't compile until it's listed here.
     State { names, countries, tasks, jobs, events } = after

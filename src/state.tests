@@ -92,6 +92,7 @@ test "only its owner can finish a job, and it then stays in their name" {
 
 test "only its owner or the lead can reopen a job, and nobody can hide that" {
   expect job_rule_broken_by(each("ann", "lena"), finished, reopened) == ""
+  expect job_rule_broken_by("ann", each(none, claimed), reopened).contains("can reopen")
   expect job_rule_broken_by("bo", finished, reopened).contains("can reopen")
   expect job_rule_broken_by("lena", each(finished, reopened), claimed).contains("can reopen")
 }
