@@ -82,6 +82,7 @@ fn give_work(lead: TestClient, name: Str) {
   add_task(lead, :country, "Tax {name}", 3)
   job: Text = "Tax {name} for {name}"
   _ = lead.send(Server.work.estimate(job_named(lead, job).shown.id, Edit.of(3, 3)))
-  lead.send(Server.work.assign(seen_job(lead, job), none))
   complete(lead, [job])
+  add_task(lead, :currency, "Payouts {name}", 5)
+  lead.send(Server.work.assign(seen_job(lead, "Payouts {name} for EUR"), none))
 }

@@ -96,3 +96,23 @@ test "a country with no language isn't added, and what was typed stays" with sce
     expect tab.value("Name") == "Atlantis"
   })
 }
+
+test "an edit keeps what someone else changed while its form was open" with scenarios, test_tabs {
+  play(() => {
+    lead = signed_in("lead")
+    id = lead.send(Server.countries.add(austria))
+    tab = lead.open_tab("/countries/{id}")
+    tab.click("Edit")
+    tab.type("Languages", "Slovene")
+    tab.press("enter")
+    _ = lead.send(Server.countries.update(id, Edit.of(austria, CountryDetails {
+      ..austria,
+      currencies: ["CHF"],
+    })))
+
+    tab.click("Save")
+    expect listed(lead)[0].details.languages == ["German"]
+    tab.click("Save")
+    expect tab.is_visible("German, Slovene · CHF")
+  })
+}

@@ -57,3 +57,19 @@ test "the table of jobs is searched by country or owner, filtered and sorted" {
     expect tab.texts(css(".subtitle")) == ["CHF"]
   })
 }
+
+test "a job moves between someone's lists as they finish and reopen it" {
+  play(() => {
+    (_, ann) = (planned(), joined("ann"))
+    take_on(ann, "Tax for France")
+    tab = ann.open_tab("/my-work")
+    tab.click("Finish Tax for France")
+    tab.click("You've finished 1 job")
+    expect tab.count(css("#to-do li")) == 0
+    tab.click("More about Tax for France")
+    tab.click("Reopen…")
+    tab.type("What's wrong?", "I pressed it too soon")
+    tab.click("Reopen")
+    expect tab.texts(css("#to-do strong")) == ["Tax for France"] and tab.count(css("dialog")) == 0
+  })
+}

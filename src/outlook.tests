@@ -25,6 +25,10 @@ test "a country shows its days left, and what it would take off each of the othe
     expect tab.texts(css(".savings strong")) == ["−13 days", "−8 days", "−5 days"]
     expect tab.texts(css(".savings small")) == ["16 → 3", "26 → 18", "18 → 13"]
 
+    swiss_bar = css(".savings li:nth-child(2) .goes")
+    expect (tab.attribute(swiss_bar, "style") else "").contains(" 30.7")  // That's 8 of 26.
+    expect tab.attribute(css("progress"), "max") == "18"
+
     // Those savings add up to 26, but German and the euro each count once.
     expect tab.is_visible("Other launches need 13 of its 16 days.")
     expect country_tab(lead, "Mexico")

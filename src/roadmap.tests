@@ -3,7 +3,7 @@ import test_tabs { css }
 import server/scenarios { becomes_true }
 import ./account { joined, signed_in }
 import ./main { play }
-import ./sample { add_task, austrias_jobs, complete, launch, planned, send_back }
+import ./sample { add_country, add_task, austrias_jobs, complete, launch, planned, send_back }
 
 with scenarios, test_tabs
 
@@ -68,5 +68,17 @@ test "an empty plan tells each person what comes first" {
   play(() => {
     expect signed_in("lead").open_tab("/").is_visible("1. List your countries")
     expect joined("ann").open_tab("/").is_visible("Your lead is still setting up the plan.")
+  })
+}
+
+test "once the last country has launched, there's no next one" {
+  play(() => {
+    lead = signed_in("lead")
+    add_task(lead, :country, "Tax", 3)
+    add_country(lead, "Peru", ["Spanish"], "PEN")
+    complete(lead, ["Tax for Peru"])
+    expect lead.open_tab("/").texts(css(".so-far")) == ["0 in all"]
+    launch(lead, "Peru")
+    expect lead.open_tab("/").is_visible("Every country has launched")
   })
 }
