@@ -39,3 +39,7 @@ Figures:
 - When someone is disabled or their invitation is withdrawn, their unfinished jobs become unclaimed.
 - A reopened job needs a reason. It goes back to whoever finished it, unless they've left.
 - Removing a task removes its jobs. Removing a country removes only its own, so work on a language or a currency counts again if a later country needs it.
+- A finished job can't be assigned or given its own estimate until it's reopened.
+- My work puts follow-up for launched countries first, then goes by the launch order, and then by how many countries need a job.
+- Launched countries aren't listed among those that another would shorten.
+- Only the last eight claims, finishes, reopenings, changes of owner and launches are kept as activity.
