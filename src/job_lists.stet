@@ -3,20 +3,40 @@ import text_search
 import extra/data_table { Query, ServerPage }
 import extra/text_order
 import server/backend { User }
-import ./checklist { Bundle, CountryTag, ListedJob }
+import ./checklist { BriefJob, Bundle, CountryTag }
+import ./listing { ListedJob }
 import ./rows { Scope }
 import ./state { State }
 import ./survey { Survey }
 
 pub data NeededJob { job: ListedJob, scope: Scope, countries: List<CountryTag> }
 
-fn unbundled(bundles: [Bundle]) -> List<NeededJob> {
-  bundles.flat_map(bundle => {
-    bundle.jobs.map(job => NeededJob {
-      job,
+// Where a job is in a list of bundles. Filtering and sorting these copies none of the jobs.
+data Place { bundle: Size, position: Size }
+
+fn Place.job(self, bundles: [Bundle]) -> read BriefJob {
+  from bundles
+
+  bundles[@bundle].jobs[@position]
+}
+
+fn places_in(bundles: [Bundle]) -> List<Place> {
+  var places = List<Place>()
+  for bundle in 0..bundles.size {
+    for position in 0..bundles[bundle].jobs.size { places.push(Place { bundle, position }) }
+  }
+
+  places
+}
+
+fn needed_jobs(db: State, user: User, bundles: [Bundle], places: [Place]) -> List<NeededJob> {
+  places.map(place => {
+    bundle = bundles[place.bundle]
+    NeededJob {
+      job: listing.listed(db, user, bundle, place.job(bundles)),
       scope: bundle.subject.scope,
       countries: bundle.countries,
-    })
+    }
   })
 }
 
@@ -24,30 +44,51 @@ fn unbundled(bundles: [Bundle]) -> List<NeededJob> {
 
 // A large plan has thousands of jobs, so the page gets one page of them at a time.
 export query search(user: User, db: State, query: Query) -> ServerPage<NeededJob> {
-  (statuses, scopes, words) =
-    (query.filter_values("status"), query.filter_values("scope"), query.search_words())
-  var found = unbundled(checklist.bundles(db, user))
-  found.retain(it => statuses.is_empty() or statuses.has(it.job.status.name))
-  found.retain(it => scopes.is_empty() or scopes.has(it.scope.name))
-  found.retain(it => words.all(word => it.mentions(word)))
+  (bundles, tasks) = (checklist.bundles(db, user), db.all_tasks(user))
+  (statuses, scopes) = (query.filter_values("status"), query.filter_values("scope"))
+  var found = places_in(bundles)
+  found.retain(it => statuses.is_empty() or statuses.has(it.job(bundles).status.name))
+  found.retain(it => scopes.is_empty() or scopes.has(bundles[it.bundle].subject.scope.name))
+  for word in query.search_words() {
+    in_title = Map.of(tasks.keys(), id => (id, text_search.contains(tasks[id].title, word)))
+    in_bundle = bundles.map(it => mentions(it, word))
+    found.retain(it => {
+      in_bundle[it.bundle]
+        or in_title[it.job(bundles).task_id]
+        or text_search.contains(listing.owner_name(db, user, it.job(bundles)), word)
+    })
+  }
 
   order = query.order("status")
   match order.field {
-    "title" => text_order.sort_by(edit found, it => it.job.shown.title)
-    "owner" => text_order.sort_by(edit found, it => it.job.owner)
-    "scope" => found.sort_by(it => Int(it.scope))
-    "countries" => found.sort_by(it => it.countries.size)
-    "days" => found.sort_by(it => it.job.days)
-    else => found.sort_by(it => Int(it.job.status))
+    "title" => found = in_text_order(found, it => tasks[it.job(bundles).task_id].title)
+    "owner" => found = in_text_order(found, it => listing.owner_name(db, user, it.job(bundles)))
+    "scope" => found.sort_by(it => Int(bundles[it.bundle].subject.scope))
+    "countries" => found.sort_by(it => bundles[it.bundle].countries.size)
+    "days" => found.sort_by(it => it.job(bundles).days)
+    else => found.sort_by(it => Int(it.job(bundles).status))
   }
 
   if order.is_descending { found.reverse() }
-  query.page_of(found)
+  page = query.page_of(found)
+  ServerPage {
+    rows: needed_jobs(db, user, bundles, page.rows),
+    total: page.total,
+    query: page.query,
+  }
 }
 
-fn NeededJob.mentions(self, word: Str) -> Bool {
-  text_search.contains("{@job.shown.title} {@job.subject_name} {@job.owner}", word)
-    or @countries.any(it => text_search.contains(it.name, word))
+fn mentions(bundle: Bundle, word: Str) -> Bool {
+  text_search.contains(bundle.name, word)
+    or bundle.countries.any(it => text_search.contains(it.name, word))
+}
+
+// Thousands of jobs have the same title or owner, so this sorts each text just once.
+fn in_text_order(places: [Place], text_of: fn(Place) -> Text) -> List<Place> {
+  groups = places.group_by(text_of)
+  var texts = groups.keys()
+  text_order.sort_by(edit texts, it => it)
+  texts.flat_map(it => groups[it])
 }
 
 // ## One person's
@@ -57,24 +98,30 @@ const max_suggestions = 6
 pub data Agenda { to_do: List<NeededJob>, suggested: List<NeededJob>, finished: List<NeededJob> }
 
 export query agenda(user: User, db: State) -> Agenda {
-  jobs = unbundled(most_urgent_first(Survey(db, user)))
-  own = jobs.filter(it => it.job.owner_id == user.id)
-  var suggested = jobs.filter(it => it.job.owner_id is none)
+  bundles = most_urgent_first(Survey(db, user))
+  places = places_in(bundles)
+  own = places.filter(it => it.job(bundles).owner_id == user.id)
+  to_do = own.filter(it => it.job(bundles).status is not :finished)
+  finished = own.filter(it => it.job(bundles).status is :finished)
+  var suggested = places.filter(it => it.job(bundles).owner_id is none)
   suggested.truncate(max_suggestions)
   Agenda {
-    to_do: own.filter(it => it.job.status is not :finished),
-    suggested,
-    finished: own.filter(it => it.job.status is :finished),
+    to_do: needed_jobs(db, user, bundles, to_do),
+    suggested: needed_jobs(db, user, bundles, suggested),
+    finished: needed_jobs(db, user, bundles, finished),
   }
 }
 
 // This goes by the first launch that needs the work, and then by how many countries do. A country
 // that has launched comes before all the rest, since it already has customers.
-fn most_urgent_first(plan: Survey) -> List<Bundle> {
+fn most_urgent_first(take plan: Survey) -> List<Bundle> {
   var turns = Map<Text, Int>()
   for turn, id in plan.suggested_order() { turns[id] = turn + 1 }
-  plan.bundles.sorted_by(bundle => {
+  var bundles = take plan.bundles
+  bundles.sort_by(bundle => {
     first_turn = bundle.countries.map(it => turns.get(it.id) else 0).min() else 0
     (first_turn, -bundle.countries.size)
   })
+
+  bundles
 }

@@ -30,11 +30,13 @@ export mutation undo(user: User, edit db: State, edit tx: Tx, seen: Seen<ShownCo
 }
 
 fn why_not_ready(db: State, user: User, id: Str, country: Country) -> Text {
-  jobs = checklist.bundles(db, user).filter(it => it.is_for(id)).flat_map(it => it.jobs)
-  if jobs.first_where(it => it.status is :reopened) is some(job) {
-    return "{country.name} can't launch: “{job.shown.title}” for {job.subject_name} has been reopened."
+  bundles = checklist.bundles(db, user).filter(it => it.is_for(id))
+  for bundle in bundles {
+    job = bundle.jobs.first_where(it => it.status is :reopened) else continue
+    title = db.task(user, job.task_id).title
+    return "{country.name} can't launch: “{title}” for {bundle.name} has been reopened."
   }
 
-  unfinished = jobs.count(it => it.status is not :finished)
+  unfinished = bundles.sum(bundle => bundle.jobs.count(it => it.status is not :finished))
   "{country.name} can't launch: {unfinished.with_noun("job is", "jobs are")} still unfinished."
 }

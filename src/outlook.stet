@@ -1,18 +1,32 @@
 // The figures that the screens show. None is saved, so none can fall behind the jobs.
 import server/backend { User }
-import ./checklist { Bundle }
+import ./checklist { CountryTag }
 import ./countries
+import ./listing { ListedJob }
+import ./rows { Subject }
 import ./state { State }
 import ./survey { Standing, Survey, Total }
 
-pub data CountryOutlook { standing: Standing, bundles: List<Bundle> }
+pub data ListedBundle {
+  subject: Subject,
+  name: Text,
+  countries: List<CountryTag>,
+  jobs: List<ListedJob>,
+}
+
+pub data CountryOutlook { standing: Standing, bundles: List<ListedBundle> }
 
 export query for_country(user: User, db: State, id: Text) -> CountryOutlook {
   country = countries.shown(id, db.country(user, id))
   plan = Survey(db, user)
   CountryOutlook {
     standing: plan.standing(country),
-    bundles: plan.bundles.filter(it => it.is_for(id)),
+    bundles: plan.bundles.filter(it => it.is_for(id)).map(bundle => ListedBundle {
+      subject: bundle.subject,
+      name: bundle.name,
+      countries: bundle.countries,
+      jobs: bundle.jobs.map(job => listing.listed(db, user, bundle, job)),
+    }),
   }
 }
 

@@ -5,10 +5,10 @@ import test_tabs { BrowserTab }
 import extra/data_table
 import server/scenarios { TestClient }
 import ./account { signed_in }
-import ./checklist { ListedJob, ShownJob }
 import ./countries { CountryDetails, ShownCountry }
 import ./job_lists
 import ./launches
+import ./listing { ListedJob, ShownJob }
 import ./rows { Days, Scope, Title }
 import ./task_list { TaskDetails }
 import ./work

@@ -1,6 +1,6 @@
 // Where each country stands, from one reading of the checklist.
 import server/backend { User }
-import ./checklist { Bundle, CountryTag, ListedJob }
+import ./checklist { BriefJob, Bundle, CountryTag }
 import ./countries { ShownCountry }
 import ./effort { Work }
 import ./launch_order
@@ -42,7 +42,7 @@ fn work_in(bundle: Bundle) -> Work {
 }
 
 pub fn Survey.work_per(self, scope: Scope) -> List<Work> {
-  @bundles.filter(it => it.subject.scope == scope).map(it => work_in(it))
+  @bundles.filter_map(it => if it.subject.scope == scope { some(work_in(it)) } else { none })
 }
 
 pub fn Survey.unlaunched(self) -> List<CountryTag> {
@@ -86,7 +86,7 @@ fn Survey.savings(self, id: Str, own_work: [Work]) -> List<Saving> {
   savings.sorted_by(it => -it.days)
 }
 
-fn stage_of(country: ShownCountry, jobs: [ListedJob]) -> Stage {
+fn stage_of(country: ShownCountry, jobs: [BriefJob]) -> Stage {
   is_done = jobs.all(it => it.status is :finished)
   if country.launched_at is not none {
     return if is_done { :launched } else { :follow_up }

@@ -1,7 +1,7 @@
 // What people do with a job.
 import calls { Edit, Seen }
 import server/backend { Tx, User }
-import ./checklist { ShownJob }
+import ./listing { ShownJob }
 import ./rows { Days, Job, JobKey, Reason }
 import ./state { JobAction, State }
 

@@ -33,7 +33,7 @@ test "of four people who claim a job at once, one gets it and the rest are told 
   })
 }
 
-fn attempt(person: TestClient, action: JobAction, job: checklist.ListedJob) -> Reply {
+fn attempt(person: TestClient, action: JobAction, job: listing.ListedJob) -> Reply {
   seen = Seen.of(job.shown)
   match action {
     :claim => person.post_call(Server.work.claim_job(seen))

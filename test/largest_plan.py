@@ -1,6 +1,7 @@
 #!/usr/bin/env python3
-"""Fills the built server with the largest plan that it allows, finishes some jobs at random, and
-compares its figures with those of a plain model that has a set of jobs for each country."""
+"""Fills the built server with 250 countries that share few of their 12 languages, and 100 tasks with
+long notes. It finishes some jobs at random, and compares the server's figures with those of a plain
+model that has a set of jobs for each country."""
 import http.cookiejar
 import itertools
 import json
@@ -15,7 +16,7 @@ import uuid
 
 URL = os.environ["URL"].rstrip("/")
 LEAD = {"email": "lead@example.com", "password": "a-long-password"}
-LANGUAGES = [f"Language {number}" for number in range(600)]
+LANGUAGES = [f"Language {number}" for number in range(3000)]
 CURRENCIES = ["".join(code) for code in itertools.product("ABCDEF", repeat=3)]
 
 dice = random.Random(1)
@@ -50,7 +51,8 @@ def wait_for_server():
 
 
 def add_task(number):
-    scope, days = ["language", "currency", "country"][number % 3], dice.randint(1, 365)
+    scope = "language" if number < 90 else ["currency", "country"][number % 2]
+    days = dice.randint(1, 365)
     details = {"title": f"Task {number}", "days": days, "notes": "n" * 500}
     return {"id": call("task_list/add", scope=scope, details=details), "scope": scope, **details}
 
@@ -108,6 +110,8 @@ def check():
     assert roadmap["total"]["days"] == days(unfinished)
     assert timed("job_lists/search", query={})["total"] == len(unfinished) + len(finished)
     assert len(timed("job_lists/agenda")["finished"]) == len(finished)
+    checklist = timed("outlook/for_country", id=roadmap["turns"][0]["country"]["id"])
+    assert sum(len(it["jobs"]) for it in checklist["bundles"]) == 12 * 90 + 4 * 5 + 5
     for standing in timed("outlook/for_all"):
         name = standing["country"]["details"]["name"]
         shared = {other: days(needs[name] & jobs) for other, jobs in needs.items() if other != name}

@@ -2,8 +2,7 @@
 import icons { Icon }
 import locale
 import ../../src/account
-import ../../src/checklist { Bundle }
-import ../../src/outlook
+import ../../src/outlook { ListedBundle }
 import ../../src/survey { Standing }
 import ./country_buttons { CountryButtons }
 import ./country_parts { CountryLink, Flag, Savings, StageBadge }
@@ -40,7 +39,7 @@ view CountryScreen(id: Text) at "/countries/{id}" in Shell {
   </div>
 }
 
-view BundleCard(bundle: Bundle, country_id: Str) {
+view BundleCard(bundle: ListedBundle, country_id: Str) {
   live scope = bundle.subject.scope
   live others = bundle.countries.filter(it => it.id != country_id)
 

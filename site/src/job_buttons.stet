@@ -2,7 +2,7 @@
 import calls
 import icons { Icon }
 import widgets/menus
-import ../../src/checklist { ListedJob }
+import ../../src/listing { ListedJob }
 import ../../src/work
 import ./job_forms { AssignDialog, EstimateDialog, ReopenDialog }
 import ./words { job_name }

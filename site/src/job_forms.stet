@@ -1,6 +1,6 @@
 // The dialogs that a job's menu opens.
 import editing { Draft }
-import ../../src/checklist { ListedJob }
+import ../../src/listing { ListedJob }
 import ../../src/people
 import ../../src/rows { Reason }
 import ../../src/work

@@ -1,6 +1,7 @@
 // How a job is drawn, on any screen.
 import icons { Icon }
-import ../../src/checklist { ListedJob, Status }
+import ../../src/checklist { Status }
+import ../../src/listing { ListedJob }
 import ./job_buttons { JobButtons }
 import ./words { days }
 

@@ -1,6 +1,6 @@
 // Wording, icons and measures that several screens share.
 import icons
-import ../../src/checklist { ListedJob }
+import ../../src/listing { ListedJob }
 import ../../src/countries { CountryDetails }
 import ../../src/rows { Scope }
 
