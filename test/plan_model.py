@@ -1,0 +1,251 @@
+"""A plan that's kept twice: by the built server, and by a plain model that has a set of jobs for
+each country. Each method changes both, and `compare` checks that every screen agrees."""
+import collections
+import contextlib
+import dataclasses
+import http.cookiejar
+import json
+import os
+import subprocess
+import tempfile
+import time
+import urllib.error
+import urllib.request
+import uuid
+
+URL = os.environ["URL"].rstrip("/")
+LEAD = {"email": "lead@example.com", "password": "a-long-password"}
+
+browser = urllib.request.build_opener(
+    urllib.request.ProxyHandler({}), urllib.request.HTTPCookieProcessor(http.cookiejar.CookieJar())
+)
+slowest = {}  # seconds, by export
+
+
+def call(export, **arguments):
+    headers = {"content-type": "application/json", "origin": URL, "idempotency-key": str(uuid.uuid4())}
+    request = urllib.request.Request(f"{URL}/_calls/{export}", json.dumps(arguments).encode(), headers)
+    start = time.monotonic()
+    with browser.open(request, timeout=60) as reply:
+        slowest[export] = max(slowest.get(export, 0), time.monotonic() - start)
+        return json.loads(reply.read() or "null")
+
+
+def expect_refusal(reason, attempt):
+    try:
+        attempt()
+    except urllib.error.HTTPError as refusal:
+        assert reason in refusal.read().decode()
+    else:
+        raise AssertionError(f"expected: {reason}")
+
+
+def wait_for_server():
+    for _ in range(300):
+        try:
+            return browser.open(f"{URL}/healthz").close()
+        except OSError:
+            time.sleep(0.1)
+    raise AssertionError("the server didn't start")
+
+
+@contextlib.contextmanager
+def new_plan():
+    with tempfile.TemporaryDirectory() as folder:
+        settings = {"DATA": f"{folder}/data", "ADMIN_EMAIL": LEAD["email"], "ADMIN_PASSWORD": LEAD["password"]}
+        with subprocess.Popen([os.environ["PROGRAM"]], env=os.environ | settings, stderr=subprocess.DEVNULL) as server:
+            try:
+                wait_for_server()
+                call("account/sign_in", **LEAD)
+                yield Plan()
+            finally:
+                server.terminate()
+
+
+@dataclasses.dataclass
+class Job:
+    is_owned: bool = False  # The lead is the only one on the team.
+    progress: str = "to_do"
+    estimate: int = None
+    revision: int = 0
+
+    def status(self):
+        return self.progress if self.progress != "to_do" else "claimed" if self.is_owned else "unclaimed"
+
+
+UNTOUCHED = Job()
+
+
+class Plan:
+    """A job's key is its task's id and its subject's. Names have to sort as plain strings do."""
+
+    def __init__(self):
+        self.tasks, self.scopes, self.countries, self.launched, self.jobs = {}, {}, {}, set(), {}
+
+    # What the brief says
+
+    def needs(self, country):
+        details = self.countries[country]
+        subjects = {"language": details["languages"], "currency": details["currencies"], "country": [country]}
+        return {(task, subject) for task, scope in self.scopes.items() for subject in subjects[scope]}
+
+    def job(self, key):
+        return self.jobs.get(key, UNTOUCHED)
+
+    def days(self, key):
+        return self.job(key).estimate or self.tasks[key[0]]["days"]
+
+    def stage(self, country):
+        statuses = {self.job(key).status() for key in self.needs(country)}
+        if country in self.launched:
+            return "launched" if statuses <= {"finished"} else "follow_up"
+        if statuses <= {"finished"}:
+            return "ready"
+        return "held_up" if "reopened" in statuses else "not_started" if statuses == {"unclaimed"} else "under_way"
+
+    # Changes
+
+    def add_task(self, scope, **details):
+        task = call("task_list/add", scope=scope, details=details)
+        self.tasks[task], self.scopes[task] = details, scope
+
+    def edit_task(self, task, **changes):
+        edited = self.tasks[task] | changes
+        call("task_list/update", id=task, change={"was": self.tasks[task], "now": edited})
+        self.tasks[task] = edited
+
+    def remove_task(self, task):
+        call("task_list/remove", seen={"id": task, "scope": self.scopes[task], "details": self.tasks[task]})
+        del self.tasks[task], self.scopes[task]
+
+    def add_country(self, **details):
+        self.countries[call("countries/add", details=details)] = details
+
+    def edit_country(self, country, **changes):
+        edited = self.countries[country] | changes
+        call("countries/update", id=country, change={"was": self.countries[country], "now": edited})
+        self.countries[country] = edited
+
+    def decide(self, export, country):
+        call(export, seen=next(it for it in call("countries/list") if it["id"] == country))
+
+    def remove_country(self, country):
+        self.decide("countries/remove", country)
+        del self.countries[country]
+
+    def launch(self, country):
+        self.decide("launches/mark", country)
+        self.launched.add(country)
+
+    def undo_launch(self, country):
+        self.decide("launches/undo", country)
+        self.launched.remove(country)
+
+    def work(self, export, key, changes, **arguments):
+        job = self.job(key)
+        call(export, seen={"id": key, "title": self.tasks[key[0]]["title"], "revision": job.revision}, **arguments)
+        self.jobs[key] = dataclasses.replace(job, revision=job.revision + 1, **changes)
+
+    def claim(self, key):
+        self.work("work/claim_job", key, {"is_owned": True})
+
+    def hand_back(self, key):
+        self.work("work/hand_back", key, {"is_owned": False})
+
+    def finish(self, key):
+        if not self.job(key).is_owned:
+            self.claim(key)
+        self.work("work/finish", key, {"progress": "finished"})
+
+    def reopen(self, key, reason="It has mistakes"):
+        self.work("work/reopen", key, {"progress": "reopened"}, reason=reason)
+
+    def estimate(self, key, days):
+        call("work/estimate", key=key, change={"was": self.days(key), "now": days})
+        estimate = None if days == self.tasks[key[0]]["days"] else days
+        self.jobs[key] = dataclasses.replace(self.job(key), estimate=estimate)
+
+    # Comparing
+
+    def compare(self, dice):
+        """`dice` picks which checklist, combined total and order of jobs to look at."""
+        needs = {country: self.needs(country) for country in self.countries}
+        every_job = set().union(*needs.values())
+        unfinished = {key: self.days(key) for key in every_job if self.job(key).progress != "finished"}
+
+        # Sets of subjects stand for their unfinished jobs, which is a hundred times as fast.
+        left = {country: {key[1] for key in jobs if key in unfinished} for country, jobs in needs.items()}
+        days_by_subject = collections.Counter()
+        for (_, subject), count in unfinished.items():
+            days_by_subject[subject] += count
+
+        def days(subjects):
+            return sum(days_by_subject[it] for it in subjects)
+
+        def total(countries):
+            together = days(set().union(*(left[it] for it in countries)))
+            return {"days": together, "days_saved": sum(days(left[it]) for it in countries) - together}
+
+        waiting = sorted(self.countries.keys() - self.launched, key=lambda it: self.countries[it]["name"])
+        roadmap = call("roadmap/suggested")
+        turns = [(it["country"]["id"], it["days_today"], it["days"]) for it in roadmap["turns"]]
+        assert turns == expected_turns(waiting, left, days)
+        assert roadmap["total"] == total(waiting)
+        assert {it["country"]["id"] for it in roadmap["launched"]} == self.launched
+
+        ticked = dice.sample(list(self.countries), dice.randint(0, len(self.countries)))
+        assert call("outlook/combined", ids=ticked) == total(ticked)
+
+        standings = call("outlook/for_all")
+        assert sorted(it["country"]["id"] for it in standings) == sorted(self.countries)
+        days_left = {country: sum(unfinished.get(key, 0) for key in jobs) for country, jobs in needs.items()}
+        for standing in standings:
+            country = standing["country"]["id"]
+            shared = {other: left[country] & left[other] for other in waiting if other != country}
+            savings = [(other, days(both), days_left[other]) for other, both in shared.items() if both]
+            assert standing["stage"] == self.stage(country)
+            assert standing["days_left"] == days_left[country]
+            assert standing["days_done"] == sum(self.days(key) for key in needs[country] if key not in unfinished)
+            assert standing["shared_days"] == days(set().union(*shared.values()))
+            shown = [(it["country"]["id"], it["days"], it["days_left"]) for it in standing["savings"]]
+            assert shown == sorted(savings, key=lambda it: -it[1])
+
+        if standings:
+            standing = dice.choice(standings)
+            checklist = call("outlook/for_country", id=standing["country"]["id"])
+            assert checklist["standing"] == standing
+            rows = [{"job": job, "countries": it["countries"]} for it in checklist["bundles"] for job in it["jobs"]]
+            assert self.checked_keys(rows, needs) == needs[standing["country"]["id"]]
+
+        sort = dice.choice(["", "-"]) + dice.choice(["title", "owner", "scope", "countries", "days", "status"])
+        page = call("job_lists/search", query={"sort": sort, "page_size": 100})
+        assert page["total"] == len(every_job)
+        assert len(self.checked_keys(page["rows"], needs)) == min(100, len(every_job))
+
+        own = {key for key in every_job if self.job(key).is_owned}
+        agenda = call("job_lists/agenda")
+        assert self.checked_keys(agenda["to_do"], needs) == own & unfinished.keys()
+        assert self.checked_keys(agenda["finished"], needs) == own - unfinished.keys()
+        assert len(self.checked_keys(agenda["suggested"], needs) - own) == min(6, len(every_job - own))
+
+    def checked_keys(self, rows, needs):
+        """Checks that each job is listed once, with its days, its status and its countries."""
+        keys = [tuple(row["job"]["shown"]["id"]) for row in rows]
+        assert len(set(keys)) == len(keys)
+        for key, row in zip(keys, rows):
+            assert (row["job"]["days"], row["job"]["status"]) == (self.days(key), self.job(key).status())
+            countries = sorted(country for country, jobs in needs.items() if key in jobs)
+            assert countries and sorted(it["id"] for it in row["countries"]) == countries
+        return set(keys)
+
+
+def expected_turns(waiting, left, days):
+    """`min` takes the first of those that tie, and `waiting` is in order of name."""
+    remaining, turns = {country: set(left[country]) for country in waiting}, []
+    while remaining:
+        country = min(remaining, key=lambda it: days(remaining[it]))
+        done = remaining.pop(country)
+        turns.append((country, days(left[country]), days(done)))
+        for subjects in remaining.values():
+            subjects -= done
+    return turns
