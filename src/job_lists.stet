@@ -95,20 +95,32 @@ fn in_text_order(places: [Place], text_of: fn(Place) -> Text) -> List<Place> {
 
 const max_suggestions = 6
 
-pub data Agenda { to_do: List<NeededJob>, suggested: List<NeededJob>, finished: List<NeededJob> }
+// One person could have every job, and that many wouldn't fit in a reply.
+const max_listed = 200
+
+// The first of some jobs, with the count and the days of them all.
+pub data Excerpt { jobs: List<NeededJob>, count: Int, days: Int }
+
+pub data Agenda { to_do: Excerpt, suggested: List<NeededJob>, finished: Excerpt }
 
 export query agenda(user: User, db: State) -> Agenda {
   bundles = most_urgent_first(Survey(db, user))
   places = places_in(bundles)
   own = places.filter(it => it.job(bundles).owner_id == user.id)
-  to_do = own.filter(it => it.job(bundles).status is not :finished)
-  finished = own.filter(it => it.job(bundles).status is :finished)
   var suggested = places.filter(it => it.job(bundles).owner_id is none)
   suggested.truncate(max_suggestions)
   Agenda {
-    to_do: needed_jobs(db, user, bundles, to_do),
+    to_do: excerpt(db, user, bundles, own.filter(it => it.job(bundles).status is not :finished)),
     suggested: needed_jobs(db, user, bundles, suggested),
-    finished: needed_jobs(db, user, bundles, finished),
+    finished: excerpt(db, user, bundles, own.filter(it => it.job(bundles).status is :finished)),
+  }
+}
+
+fn excerpt(db: State, user: User, bundles: [Bundle], places: [Place]) -> Excerpt {
+  Excerpt {
+    jobs: needed_jobs(db, user, bundles, places[..min(max_listed, places.size)]),
+    count: places.size,
+    days: places.sum(it => Int(it.job(bundles).days)),
   }
 }
 

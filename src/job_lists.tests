@@ -1,8 +1,12 @@
+import calls { Seen }
 import test_tabs { css }
 import server/scenarios
-import ./account { joined }
+import ./account { joined, signed_in }
 import ./main { play }
-import ./sample { austrias_jobs, complete, launch, planned, send_back, take_on }
+import ./sample {
+  add_country, add_task, all_jobs, austrias_jobs, complete, launch, planned, send_back, take_on,
+}
+import ./work
 
 with scenarios, test_tabs
 
@@ -40,6 +44,20 @@ test "a launched country's reopened job comes before the next launch's" {
   })
 }
 
+test "someone with more than 200 jobs sees the first 200, and the totals for all" {
+  set_time_limit(2m)
+  play(() => {
+    lead = signed_in("lead")
+    add_country(lead, "India", List.filled_by(12, n => "Language {n}"), "INR")
+    for n in 0..17 { add_task(lead, :language, "Task {n}", 2) }
+    for job in all_jobs(lead) { lead.send(Server.work.claim_job(Seen.of(job.shown))) }
+    tab = lead.open_tab("/my-work")
+    expect tab.is_visible("You have 204 jobs to do, with 408 days of effort.")
+    expect tab.count(css("#to-do strong")) == 200
+    expect tab.texts(css(".left-out")) == ["Find 4 more under All jobs."]
+  })
+}
+
 test "the table of jobs is searched by country or owner, filtered and sorted" {
   play(() => {
     (lead, ann) = (planned(), joined("ann"))
@@ -48,6 +66,12 @@ test "the table of jobs is searched by country or owner, filtered and sorted" {
     expect tab.count(css(".job-title")) == 14
     tab.visit("/jobs?search=austria&sort=-days")
     expect tab.texts(css(".job-title")) == ["Translate", "Payouts", "Tax", "Support"]
+    tab.visit("/jobs?search=austria&sort=title")
+    expect tab.texts(css(".job-title")) == ["Payouts", "Support", "Tax", "Translate"]
+    tab.visit("/jobs?search=pay+franc&sort=-owner")
+    expect tab.texts(css(".subtitle")) == ["EUR"]
+    tab.visit("/jobs?search=payouts&sort=-owner")
+    expect tab.texts(css(".subtitle")) == ["EUR", "CHF", "MXN"]
     tab.visit("/jobs?search=ann")
     expect tab.texts(css("tbody td"))
       == ["Payouts EUR", "🇦🇹 Austria 🇫🇷 France 🇩🇪 Germany", "5", "Claimed", "ann", ""]

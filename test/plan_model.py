@@ -224,8 +224,10 @@ class Plan:
 
         own = {key for key in every_job if self.job(key).is_owned}
         agenda = call("job_lists/agenda")
-        assert self.checked_keys(agenda["to_do"], needs) == own & unfinished.keys()
-        assert self.checked_keys(agenda["finished"], needs) == own - unfinished.keys()
+        for excerpt, jobs in (agenda["to_do"], own & unfinished.keys()), (agenda["finished"], own - unfinished.keys()):
+            listed = self.checked_keys(excerpt["jobs"], needs)
+            assert listed <= jobs and len(listed) == min(200, len(jobs))
+            assert (excerpt["count"], excerpt["days"]) == (len(jobs), sum(map(self.days, jobs)))
         assert len(self.checked_keys(agenda["suggested"], needs) - own) == min(6, len(every_job - own))
 
     def checked_keys(self, rows, needs):

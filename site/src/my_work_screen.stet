@@ -1,5 +1,5 @@
 // One person's jobs, and the unclaimed ones that would help most.
-import ../../src/job_lists { NeededJob }
+import ../../src/job_lists { Excerpt, NeededJob }
 import ./country_parts { Flags }
 import ./job_parts { JobRow }
 import ./layout { Shell }
@@ -7,13 +7,13 @@ import ./words { days, job_name }
 
 view MyWorkScreen() at "/my-work" in Shell {
   live agenda = await Server.job_lists.agenda()
-  live count = @agenda.to_do.size.with_noun("job", "jobs")
+  live count = @agenda.to_do.count.with_noun("job", "jobs")
 
   <title>"My work"</title>
   <header>
     <hgroup>
       <h1>"My work"</h1>
-      <p>"You have {@count} to do, with {days(@agenda.to_do.sum(it => it.job.days))} of effort."</p>
+      <p>"You have {@count} to do, with {days(@agenda.to_do.days)} of effort."</p>
     </hgroup>
   </header>
   <div class="columns cards">
@@ -21,11 +21,17 @@ view MyWorkScreen() at "/my-work" in Shell {
       <hgroup>
         <h2>"Yours to finish"</h2><p>"Those that hold up the nearest launch come first."</p>
       </hgroup>
-      <JobList id="to-do" jobs={@agenda.to_do} empty="Claim a job, and it will be listed here."/>
-      if not @agenda.finished.is_empty() {
+      <JobList
+        id="to-do"
+        jobs={@agenda.to_do.jobs}
+        empty="Claim a job, and it will be listed here."
+      />
+      <LeftOut excerpt={@agenda.to_do}/>
+      if @agenda.finished.count > 0 {
         <details>
-          <summary>"You've finished {@agenda.finished.size.with_noun("job", "jobs")}"</summary>
-          <JobList id="finished" jobs={@agenda.finished}/>
+          <summary>"You've finished {@agenda.finished.count.with_noun("job", "jobs")}"</summary>
+          <JobList id="finished" jobs={@agenda.finished.jobs}/>
+          <LeftOut excerpt={@agenda.finished}/>
         </details>
       }
     </div>
@@ -49,4 +55,12 @@ view JobList(id: HtmlName, jobs: List<NeededJob>, empty: Str = "") {
       </JobRow>
     }
   </ul>
+}
+
+view LeftOut(excerpt: Excerpt) {
+  live more = excerpt.count - excerpt.jobs.size
+
+  if @more > 0 {
+    <p class="muted left-out">"Find {@more} more under " <a href="/jobs">"All jobs"</a>"."</p>
+  }
 }
