@@ -6,6 +6,12 @@ pub fn State.name_of(self, _user: User, id: Str) -> Text { @names.get(id) else "
 
 pub fn State.all_countries(self, _user: User) -> Map<Text, Country> { @countries.all().to_map() }
 
+pub fn State.countries_in_order(self, _user: User) -> List<(Text, Country)> {
+  claim @has_just_these_countries(result)
+
+  @countries.all().to_list()
+}
+
 pub fn State.country(self, _user: User, id: Str) -> Country {
   @countries.get(id) else fail calls.not_found("That country is no longer on the list.")
 }
@@ -15,6 +21,8 @@ pub fn State.all_tasks(self, _user: User) -> Map<Text, Task> { @tasks.all().to_m
 pub fn State.task(self, _user: User, id: Str) -> Task {
   @tasks.get(id) else fail calls.not_found("That task has been removed.")
 }
+
+pub fn State.tasks_in_order(self, _user: User) -> List<(Text, Task)> { @tasks.all().to_list() }
 
 pub fn State.all_events(self, _user: User) -> Map<Text, Event> { @events.all().to_map() }
 

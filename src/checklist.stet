@@ -18,42 +18,65 @@ pub data Bundle { subject: Subject, name: Text, countries: List<CountryTag>, job
 pub fn Bundle.is_for(self, country_id: Str) -> Bool { @countries.any(it => it.id == country_id) }
 
 pub fn countries_by_name(db: State, user: User) -> List<(Text, Country)> {
-  var countries = db.all_countries(user).map((id, country) => (copy id, copy country))
+  claim db.has_just_these_countries(result)
+
+  var countries = db.countries_in_order(user)
   text_order.sort_by(edit countries, entry => entry.1.name)
   countries
 }
 
-// The languages come first, then the currencies, and then the countries.
 pub fn bundles(db: State, user: User) -> List<Bundle> {
-  all_tasks = db.all_tasks(user)
-  var found = Map<Subject, List<CountryTag>>()
-  for (id, country) in countries_by_name(db, user) {
-    for subject in country.subjects(id) {
-      found.get_or_insert(subject, []).push(CountryTag { id, name: country.name })
+  claim is_checklist_of(result, db)
+
+  (countries, tasks) = (countries_by_name(db, user), db.tasks_in_order(user))
+  subjects_of(countries).map(subject => {
+    tags = tags_for(countries, subject)
+    Bundle {
+      subject,
+      name: if subject.scope is :country { tags[0].name } else { subject.id },
+      countries: tags,
+      jobs: jobs_for(db, user, tasks, subject),
+    }
+  })
+}
+
+// The languages come first, then the currencies, and then the countries.
+fn subjects_of(countries: [(Text, Country)]) -> List<Subject> {
+  claim result.all_distinct(it => it)
+  claim every subject: Subject {
+    result.has(subject) == any entry in countries { entry.1.needs(entry.0, subject) }
+  }
+
+  subjects = Set.of(countries.flat_map(entry => entry.1.subjects(entry.0))).keys()
+  subjects.sorted_by(subject => Int(subject.scope))
+}
+
+fn tags_for(countries: [(Text, Country)], subject: Subject) -> List<CountryTag> {
+  claim if countries.all_distinct(entry => entry.0) { result.all_distinct(it => it.id) }
+  claim every entry in countries {
+    if entry.1.needs(entry.0, subject) {
+      any tag in result { tag.id == entry.0 }
     }
   }
 
-  var all = found.map((subject, countries) => Bundle {
-    subject,
-    name: if subject.scope is :country { countries[0].name } else { subject.id },
-    countries,
-    jobs: jobs_for(db, user, all_tasks, subject),
-  })
-
-  all.sort_by(bundle => Int(bundle.subject.scope))
-  all
-}
-
-fn jobs_for(db: State, user: User, all_tasks: Map<Text, Task>, subject: Subject) -> List<BriefJob> {
-  var jobs = List<BriefJob>()
-  for task_id, task in all_tasks {
-    if task.scope != subject.scope { continue }
-    job = db.job(user, (task_id, subject.id))
-    days = job.estimate else task.days
-    jobs.push(BriefJob { task_id, days, status: status_of(job), owner_id: job.owner_id })
+  claim every tag in result {
+    any entry in countries { entry.0 == tag.id and entry.1.needs(entry.0, subject) }
   }
 
-  jobs
+  countries
+    .filter(entry => entry.1.needs(entry.0, subject))
+    .map(entry => CountryTag { id: entry.0, name: entry.1.name })
+}
+
+fn jobs_for(db: State, user: User, tasks: [(Text, Task)], subject: Subject) -> List<BriefJob> {
+  proved require tasks == db.task_rows()
+  claim are_jobs_of(result, db, subject)
+
+  tasks.filter(entry => entry.1.scope == subject.scope).map(((task_id, task)) => {
+    job = db.job(user, (task_id, subject.id))
+    days = job.estimate else task.days
+    BriefJob { task_id, days, status: status_of(job), owner_id: job.owner_id }
+  })
 }
 
 fn status_of(job: Job) -> Status {
@@ -62,4 +85,46 @@ fn status_of(job: Job) -> Status {
     :finished => :finished
     :reopened(_) => :reopened
   }
+}
+
+// ## What the list has
+
+// Each subject that some country needs has one bundle, and there are no others.
+pub spec fn is_checklist_of(bundles: [Bundle], db: State) -> Bool {
+  bundles.all_distinct(it => it.subject)
+    and (every id: Text, subject: Subject {
+      if db.needs(id, subject) {
+        any bundle in bundles { bundle.subject == subject }
+      }
+    })
+    and every bundle in bundles {
+      are_countries_of(bundle.countries, db, bundle.subject)
+        and are_jobs_of(bundle.jobs, db, bundle.subject)
+    }
+}
+
+// A bundle names each country that needs it once, and no others.
+pub spec fn are_countries_of(countries: [CountryTag], db: State, subject: Subject) -> Bool {
+  not countries.is_empty() and countries.all_distinct(it => it.id) and every id: Text {
+    db.needs(id, subject) == any tag in countries { tag.id == id }
+  }
+}
+
+// It has one job for each task of its scope, as that job is saved.
+pub spec fn are_jobs_of(jobs: [BriefJob], db: State, subject: Subject) -> Bool {
+  jobs.all_distinct(it => it.task_id)
+    and (every task_id: Text {
+      db.has_task(task_id, subject.scope) == any job in jobs { job.task_id == task_id }
+    })
+    and (every job in jobs { job.is_as_saved(db, subject.id) })
+    and jobs.sum(it => if it.status is :finished { 0 } else { Int(it.days) })
+      == db.days_open(subject)
+}
+
+pub spec fn BriefJob.is_as_saved(self, db: State, subject_id: Text) -> Bool {
+  @days == db.days_of(@task_id, subject_id)
+    and @owner_id == db.owner_of(@task_id, subject_id)
+    and (@status is :finished) == db.has_finished(@task_id, subject_id)
+    and (@status is :reopened) == db.has_reopened(@task_id, subject_id)
+    and (if @status is :claimed | :unclaimed { (@status is :claimed) == (@owner_id is not none) })
 }

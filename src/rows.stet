@@ -34,7 +34,17 @@ pub fn Country.subject_ids(self, id: Str, scope: Scope) -> List<Text> {
   }
 }
 
+pub fn Country.needs(self, id: Str, subject: Subject) -> Bool {
+  match subject.scope {
+    :language => @languages.has(subject.id)
+    :currency => @currencies.has(subject.id)
+    :country => subject.id == id
+  }
+}
+
 pub fn Country.subjects(self, id: Str) -> List<Subject> {
+  claim every subject: Subject { result.has(subject) == @needs(id, subject) }
+
   Scope.all.flat_map(scope => @subject_ids(id, scope).map(it => Subject { scope, id: it }))
 }
 

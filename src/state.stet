@@ -1,6 +1,7 @@
 // What the server saves. The tables are private to this module, so every row is read through
 // access.stet, and every change has to pass rules.stet.
 part access
+part meaning
 part rules
 
 import calls
@@ -10,7 +11,7 @@ import server/saved_state { Tx }
 import server/store
 import ./job_rules
 import ./roles { Role }
-import ./rows { Country, Event, Job, JobKey, Task, UserName }
+import ./rows { Country, Event, Job, JobKey, Scope, Subject, Task, UserName }
 import ./spelling
 
 pub type State {
@@ -50,10 +51,6 @@ pub fn State.is_ready(self, id: Str, country: Country) -> Bool {
   @tasks.all().to_map().all((task_id, task) => {
     country.subject_ids(id, task.scope).all(it => @jobs.get((task_id, it))?.progress == :finished)
   })
-}
-
-spec fn State.has_finished(self, task_id: Text, subject_id: Text) -> Bool {
-  @jobs.row((task_id, subject_id)) is some(job) and job.progress is :finished
 }
 
 // ## Changing rows

@@ -1,0 +1,60 @@
+// What the brief's words mean, in terms of the saved rows. Claims are written with these, and no
+// code runs them. They call none of the code's helpers, so a slip in one of those can't hide here
+// too.
+part of state
+
+// Whether the country is on the list, and has this language or currency, or is this subject itself.
+pub spec fn State.needs(self, country_id: Text, subject: Subject) -> Bool {
+  country = @countries.row(country_id) else return false
+  match subject.scope {
+    :language => country.languages.has(subject.id)
+    :currency => country.currencies.has(subject.id)
+    :country => subject.id == country_id
+  }
+}
+
+pub spec fn State.has_task(self, task_id: Text, scope: Scope) -> Bool {
+  @tasks.row(task_id) is some(task) and task.scope == scope
+}
+
+// A job's own estimate if it has one, and otherwise its task's days.
+pub spec fn State.days_of(self, task_id: Text, subject_id: Text) -> Int {
+  if @jobs.row((task_id, subject_id)) is some(job) and job.estimate is some(days) { return days }
+  if @tasks.row(task_id) is some(task) { task.days } else { 0 }
+}
+
+pub spec fn State.owner_of(self, task_id: Text, subject_id: Text) -> Text? {
+  @jobs.row((task_id, subject_id))?.owner_id
+}
+
+pub spec fn State.has_finished(self, task_id: Text, subject_id: Text) -> Bool {
+  @jobs.row((task_id, subject_id)) is some(job) and job.progress is :finished
+}
+
+pub spec fn State.has_reopened(self, task_id: Text, subject_id: Text) -> Bool {
+  @jobs.row((task_id, subject_id)) is some(job) and job.progress is :reopened(_)
+}
+
+// The days of all the unfinished jobs for one language, currency or country.
+pub spec fn State.days_open(self, subject: Subject) -> Int {
+  @tasks.entries().sum(((task_id, task)) => {
+    if task.scope == subject.scope and not @has_finished(task_id, subject.id) {
+      @days_of(task_id, subject.id)
+    } else {
+      0
+    }
+  })
+}
+
+pub spec fn State.task_rows(self) -> [(Text, Task)] { @tasks.entries() }
+
+// Whether the list has each saved country once, under its id.
+pub spec fn State.has_just_these_countries(self, listed: [(Text, Country)]) -> Bool {
+  listed.all_distinct(entry => entry.0)
+    and (every entry in listed { @countries.row(entry.0) == entry.1 })
+    and every id: Text {
+      if @countries.row(id) is not none {
+        any entry in listed { entry.0 == id }
+      }
+    }
+}
