@@ -128,3 +128,24 @@ pub spec fn BriefJob.is_as_saved(self, db: State, subject_id: Text) -> Bool {
     and (@status is :reopened) == db.has_reopened(@task_id, subject_id)
     and (if @status is :claimed | :unclaimed { (@status is :claimed) == (@owner_id is not none) })
 }
+
+// What a country's bundles say of it is what the saved rows say.
+pub proof fn tells_if_done(bundles: [Bundle], db: State, id: Text) {
+  require is_checklist_of(bundles, db)
+  claim db.is_done(id) == every bundle in bundles {
+    if bundle.is_for(id) {
+      every job in bundle.jobs { job.status is :finished }
+    }
+  }
+
+  prove every bundle in bundles { bundle.is_for(id) == db.needs(id, bundle.subject) }
+}
+
+pub proof fn tells_if_reopened(bundles: [Bundle], db: State, id: Text) {
+  require is_checklist_of(bundles, db)
+  claim db.needs_reopened_job(id) == any bundle in bundles {
+    bundle.is_for(id) and any job in bundle.jobs { job.status is :reopened }
+  }
+
+  prove every bundle in bundles { bundle.is_for(id) == db.needs(id, bundle.subject) }
+}

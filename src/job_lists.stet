@@ -104,8 +104,9 @@ pub data Excerpt { jobs: List<NeededJob>, count: Int, days: Int }
 pub data Agenda { to_do: Excerpt, suggested: List<NeededJob>, finished: Excerpt }
 
 export query agenda(user: User, db: State) -> Agenda {
-  bundles = most_urgent_first(Survey(db, user))
-  places = places_in(bundles)
+  plan = Survey(db, user)
+  bundles = plan.bundles
+  places = most_urgent_first(plan)
   own = places.filter(it => it.job(bundles).owner_id == user.id)
   var suggested = places.filter(it => it.job(bundles).owner_id is none)
   suggested.truncate(max_suggestions)
@@ -126,14 +127,13 @@ fn excerpt(db: State, user: User, bundles: [Bundle], places: [Place]) -> Excerpt
 
 // This goes by the first launch that needs the work, and then by how many countries do. A country
 // that has launched comes before all the rest, since it already has customers.
-fn most_urgent_first(take plan: Survey) -> List<Bundle> {
+fn most_urgent_first(plan: Survey) -> List<Place> {
   var turns = Map<Text, Int>()
   for turn, id in plan.suggested_order() { turns[id] = turn + 1 }
-  var bundles = take plan.bundles
-  bundles.sort_by(bundle => {
+  urgency = plan.bundles.map(bundle => {
     first_turn = bundle.countries.map(it => turns.get(it.id) else 0).min() else 0
     (first_turn, -bundle.countries.size)
   })
 
-  bundles
+  places_in(plan.bundles).sorted_by(it => urgency[it.bundle])
 }

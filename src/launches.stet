@@ -3,12 +3,27 @@ import calls { Seen }
 import server/backend { Tx, User }
 import ./checklist
 import ./countries { ShownCountry }
+import ./roles
 import ./rows { Country }
 import ./state { State, check_is_lead }
 
 // The jobs are read in the same transaction that saves the launch, so one that was reopened a
 // moment ago stops it, whatever the lead's screen shows.
 export mutation mark(user: User, edit db: State, edit tx: Tx, seen: Seen<ShownCountry>) {
+  claim if succeeds {
+    (old db).is_done(seen.value.id) and db.has_launched(seen.value.id)
+  }
+
+  claim if (old db).needs_reopened_job(seen.value.id) { fails }
+
+  // Nothing else stops a lead whose screen is up to date.
+  claim if roles.is_lead(tx.role)
+      and (old db).is_to_launch(seen.value.id)
+      and (old db).is_done(seen.value.id)
+      and seen.value == countries.shown(seen.value.id, (old db).country(user, seen.value.id)) {
+    succeeds
+  }
+
   check_is_lead(tx, "mark a country launched")
   id = seen.value.id
   country = db.country(user, id)

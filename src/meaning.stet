@@ -35,6 +35,31 @@ pub spec fn State.has_reopened(self, task_id: Text, subject_id: Text) -> Bool {
   @jobs.row((task_id, subject_id)) is some(job) and job.progress is :reopened(_)
 }
 
+// Whether every job that the country needs is finished.
+pub spec fn State.is_done(self, country_id: Text) -> Bool {
+  every task_id: Text, subject: Subject {
+    if @needs(country_id, subject) and @has_task(task_id, subject.scope) {
+      @has_finished(task_id, subject.id)
+    }
+  }
+}
+
+pub spec fn State.needs_reopened_job(self, country_id: Text) -> Bool {
+  any task_id: Text, subject: Subject {
+    @needs(country_id, subject)
+      and @has_task(task_id, subject.scope)
+      and @has_reopened(task_id, subject.id)
+  }
+}
+
+pub spec fn State.has_launched(self, country_id: Text) -> Bool {
+  @countries.row(country_id) is some(country) and country.launched_at is not none
+}
+
+pub spec fn State.is_to_launch(self, country_id: Text) -> Bool {
+  @countries.row(country_id) is some(country) and country.launched_at is none
+}
+
 // The days of all the unfinished jobs for one language, currency or country.
 pub spec fn State.days_open(self, subject: Subject) -> Int {
   @tasks.entries().sum(((task_id, task)) => {

@@ -17,6 +17,10 @@ pub data ListedBundle {
 pub data CountryOutlook { standing: Standing, bundles: List<ListedBundle> }
 
 export query for_country(user: User, db: State, id: Text) -> CountryOutlook {
+  claim if succeeds {
+    result.standing.country.id == id and result.standing.agrees_with_launching(db)
+  }
+
   country = countries.shown(id, db.country(user, id))
   plan = Survey(db, user)
   CountryOutlook {
@@ -31,6 +35,8 @@ export query for_country(user: User, db: State, id: Text) -> CountryOutlook {
 }
 
 export query for_all(user: User, db: State) -> List<Standing> {
+  claim succeeds and every standing in result { standing.agrees_with_launching(db) }
+
   plan = Survey(db, user)
   plan.countries.map(it => plan.standing(it))
 }

@@ -1,7 +1,7 @@
 // The suggested launch order, with what the first screen shows around it.
 import server/backend { User }
 import ./checklist { CountryTag }
-import ./effort
+import ./effort { days_after, days_for_all }
 import ./launch_order
 import ./rows { Scope }
 import ./state { State }
@@ -24,6 +24,15 @@ pub data Roadmap {
 }
 
 export query suggested(user: User, db: State) -> Roadmap {
+  claim succeeds and result.turns.all_distinct(it => it.country.id)
+  claim succeeds and every id: Text {
+    db.is_to_launch(id) == any turn in result.turns { turn.country.id == id }
+  }
+
+  claim succeeds and result.turns.sum(it => it.days) == result.total.days
+  claim succeeds and if result.next is some(next) { next.agrees_with_launching(db) }
+  claim succeeds and every standing in result.launched { standing.agrees_with_launching(db) }
+
   plan = Survey(db, user)
   order = plan.suggested_order()
   Roadmap {
@@ -36,6 +45,13 @@ export query suggested(user: User, db: State) -> Roadmap {
 }
 
 fn turns(plan: Survey, order: [Text]) -> List<Turn> {
+  claim result.size == order.size and result.sum(it => it.days) == days_for_all(plan.work, order)
+  claim every turn in 0..order.size {
+    result[turn].country.id == order[turn]
+      and result[turn].days_today == days_after(plan.work, [], order[turn])
+      and result[turn].days == days_after(plan.work, order[..turn], order[turn])
+  }
+
   tags = Map.of(plan.unlaunched(), it => (it.id, it))
   days = launch_order.days_in_turn(plan.work, order)
   scope_days = Scope.all.map(scope => launch_order.days_in_turn(plan.work_per(scope), order))

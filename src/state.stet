@@ -48,6 +48,14 @@ pub fn State.is_ready(self, id: Str, country: Country) -> Bool {
     }
   }
 
+  claim if @countries.row(id) == country { result == @is_done(id) }
+
+  prove if @countries.row(id) == country {
+    (every name in country.languages { @needs(id, Subject { scope: :language, id: name }) })
+      and (every code in country.currencies { @needs(id, Subject { scope: :currency, id: code }) })
+      and @needs(id, Subject { scope: :country, id })
+  }
+
   @tasks.all().to_map().all((task_id, task) => {
     country.subject_ids(id, task.scope).all(it => @jobs.get((task_id, it))?.progress == :finished)
   })

@@ -2,9 +2,9 @@
 import server/backend { User }
 import ./checklist { BriefJob, Bundle, CountryTag }
 import ./countries { ShownCountry }
-import ./effort { Work }
+import ./effort { Work, days_after, days_for_all }
 import ./launch_order
-import ./rows { Scope }
+import ./rows { Scope, Subject }
 import ./state { State }
 
 // `follow_up` is for a launched country that has unfinished jobs again.
@@ -25,14 +25,27 @@ pub data Standing {
 // What several countries take together, and how much more they would if none shared a job.
 pub data Total { days: Int, days_saved: Int }
 
-pub data Survey { countries: List<ShownCountry>, bundles: List<Bundle>, work: List<Work> }
+// `work` has an item for each bundle, and `source` is the rows that it was all read from.
+pub type Survey {
+  pub readonly countries: List<ShownCountry>,
+  pub readonly bundles: List<Bundle>,
+  pub readonly work: List<Work>,
+  pub readonly source: ProofOnly<State>,
+}
+  claim are_shown_from(@countries, @source)
+  claim checklist.is_checklist_of(@bundles, @source)
+  claim @work.size == @bundles.size
+  claim every i in 0..@work.size { is_work_for(@work[i], @source, @bundles[i].subject) }
 
 pub fn Survey.new(db: State, user: User) -> Survey {
+  claim identical(result.source, db)
+
   bundles = checklist.bundles(db, user)
   Survey {
     countries: checklist.countries_by_name(db, user).map(it => countries.shown(it.0, it.1)),
     work: bundles.map(it => work_in(it)),
     bundles,
+    source: proof_only(db),
   }
 }
 
@@ -46,44 +59,87 @@ pub fn Survey.work_per(self, scope: Scope) -> List<Work> {
 }
 
 pub fn Survey.unlaunched(self) -> List<CountryTag> {
+  claim result.all_distinct(it => it.id)
+  claim every id: Text {
+    @source.is_to_launch(id) == any tag in result { tag.id == id }
+  }
+
   @countries
     .filter(it => it.launched_at is none)
     .map(it => CountryTag { id: it.id, name: it.details.name })
 }
 
 pub fn Survey.suggested_order(self) -> List<Text> {
+  claim result.all_distinct(it => it)
+  claim every id: Text { result.has(id) == @source.is_to_launch(id) }
+  claim every turn in 0..result.size {
+    every later in turn..result.size {
+      days_after(@work, result[..turn], result[turn])
+        <= days_after(@work, result[..turn], result[later])
+    }
+  }
+
   launch_order.suggest(@work, @unlaunched().map(it => it.id))
 }
 
 pub fn Survey.total(self, ids: [Text]) -> Total {
+  claim result.days == days_for_all(@work, ids)
+
   days = effort.combined_days(@work, ids)
   Total { days, days_saved: ids.sum(id => effort.days_left(@work, id)) - days }
 }
 
 pub fn Survey.standing(self, country: ShownCountry) -> Standing {
-  jobs = @bundles.filter(it => it.is_for(country.id)).flat_map(it => it.jobs)
+  proved require is_shown_from(country, @source)
+  claim result.country == country and result.agrees_with_launching(@source)
+  claim result.days_left == days_after(@work, [], country.id)
+  claim @are_savings_of(result.savings, country.id)
+
+  jobs = @jobs_of(country.id)
   own_work = @work.filter(it => it.needed_by.has(country.id))
   savings = @savings(country.id, own_work)
   Standing {
     country,
     stage: stage_of(country, jobs),
-    days_left: effort.days_left(@work, country.id),
+    days_left: @days_left(country.id),
     days_done: jobs.sum(it => if it.status is :finished { Int(it.days) } else { 0 }),
     shared_days: effort.combined_days(own_work, savings.map(it => it.country.id)),
     savings,
   }
 }
 
-fn Survey.savings(self, id: Str, own_work: [Work]) -> List<Saving> {
-  var savings = List<Saving>()
-  for other in @unlaunched() {
-    days = effort.shared_days(own_work, id, other.id)
-    if other.id != id and days > 0 {
-      savings.push(Saving { country: other, days, days_left: effort.days_left(@work, other.id) })
-    }
-  }
+fn Survey.jobs_of(self, id: Str) -> List<BriefJob> {
+  claim result.all(it => it.status is :finished) == @source.is_done(id)
+  claim result.any(it => it.status is :reopened) == @source.needs_reopened_job(id)
 
-  savings.sorted_by(it => -it.days)
+  proof checklist.tells_if_done(@bundles, @source, id)
+  proof checklist.tells_if_reopened(@bundles, @source, id)
+  @bundles.filter(it => it.is_for(id)).flat_map(it => it.jobs)
+}
+
+fn Survey.days_left(self, id: Str) -> Int {
+  claim result == days_after(@work, [], id)
+  claim (result == 0) == @source.is_done(id)
+
+  effort.days_left(@work, id)
+}
+
+fn Survey.savings(self, id: Str, own_work: [Work]) -> List<Saving> {
+  proved require own_work == @work.filter(it => it.needed_by.has(id))
+  claim @are_savings_of(result, id)
+
+  @unlaunched()
+    .map(other => (other, @days_saved(id, own_work, other.id)))
+    .filter(((other, days)) => other.id != id and days > 0)
+    .map(((other, days)) => Saving { country: other, days, days_left: @days_left(other.id) })
+    .sorted_by(it => -it.days)
+}
+
+fn Survey.days_saved(self, id: Str, own_work: [Work], other: Str) -> Int {
+  proved require own_work == @work.filter(it => it.needed_by.has(id))
+  claim result == days_after(@work, [], other) - days_after(@work, [id], other)
+
+  effort.shared_days(own_work, id, other)
 }
 
 fn stage_of(country: ShownCountry, jobs: [BriefJob]) -> Stage {
@@ -95,4 +151,54 @@ fn stage_of(country: ShownCountry, jobs: [BriefJob]) -> Stage {
   if is_done { return :ready }
   if jobs.any(it => it.status is :reopened) { return :held_up }
   if jobs.all(it => it.status is :unclaimed) { :not_started } else { :under_way }
+}
+
+// ## What the claims mean
+
+spec fn is_work_for(work: Work, db: State, subject: Subject) -> Bool {
+  work.days == db.days_open(subject)
+    and every id: Text { work.needed_by.has(id) == db.needs(id, subject) }
+}
+
+// They name each other unlaunched country that finishing this one would shorten, and by how much.
+pub spec fn Survey.are_savings_of(self, savings: [Saving], id: Text) -> Bool {
+  savings.all_distinct(it => it.country.id)
+    and (every other: Text {
+      (any saving in savings { saving.country.id == other })
+        == (other != id
+          and @source.is_to_launch(other)
+          and days_after(@work, [id], other) < days_after(@work, [], other))
+    })
+    and every saving in savings {
+      saving.days_left == days_after(@work, [], saving.country.id)
+        and saving.days_left - saving.days == days_after(@work, [id], saving.country.id)
+    }
+}
+
+spec fn are_shown_from(countries: [ShownCountry], db: State) -> Bool {
+  countries.all_distinct(it => it.id)
+    and (every country in countries { is_shown_from(country, db) })
+    and every id: Text {
+      if db.has_launched(id) or db.is_to_launch(id) {
+        any country in countries { country.id == id }
+      }
+    }
+}
+
+pub spec fn is_shown_from(country: ShownCountry, db: State) -> Bool {
+  if country.launched_at is none {
+    db.is_to_launch(country.id)
+  } else {
+    db.has_launched(country.id)
+  }
+}
+
+// A launch goes by `is_done` too. So a country is never shown as ready, or with no days left, while
+// a job would stop its launch, and never shown as waiting when none would.
+pub spec fn Standing.agrees_with_launching(self, db: State) -> Bool {
+  id = @country.id
+  (@days_left == 0) == db.is_done(id)
+    and (@stage is :ready | :launched) == db.is_done(id)
+    and (@stage is :launched | :follow_up) == db.has_launched(id)
+    and (@stage is :held_up) == (db.is_to_launch(id) and db.needs_reopened_job(id))
 }
