@@ -40,11 +40,8 @@ pub fn State.job(self, _user: User, key: JobKey) -> Job { @jobs.get(key) else Jo
 // A caller can send any key, and a screen may still show a job whose last country has gone.
 pub fn State.task_of_needed_job(self, user: User, key: JobKey) -> Task {
   task = @task(user, key.0)
-  if @all_countries(user).any((id, country) => country.subject_ids(id, task.scope).has(key.1)) {
-    return task
-  }
-
-  fail calls.not_found("No country needs that job any more.")
+  if not @is_needed(key) { fail calls.not_found("No country needs that job any more.") }
+  task
 }
 
 pub type JobAction = claim | hand_back | finish | reopen | assign | estimate

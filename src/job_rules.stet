@@ -29,3 +29,12 @@ pub fn is_reopened_properly(was: Job?, now: Job?, user_id: Str, is_lead: Bool) -
     }
   }
 }
+
+// A screen sends the revision that it showed, so this is what stops a late call from undoing a
+// newer one.
+pub fn is_revised(was: Job?, now: Job?) -> Bool {
+  earlier = was else Job {}
+  job = now else return true
+  is_same = job.owner_id == earlier.owner_id and job.progress == earlier.progress
+  job.revision > earlier.revision or (job.revision == earlier.revision and is_same)
+}

@@ -43,20 +43,22 @@ pub State is saved_state.Stored {
     )
     proved require kept_launches
 
+    kept_decisions = tx.keeps_rule(
+      "a country's revision goes up whenever it's launched or that's undone, and never goes down",
+      countries.all_changes(before.countries, (_, was, now) => {
+        earlier = was else return true
+        country = now else return true
+        country.revision > earlier.revision
+          or (country.revision == earlier.revision and country.launched_at == earlier.launched_at)
+      }),
+    )
+    proved require kept_decisions
+
     kept_tasks = tx.keeps_rule(
       "only the lead can change a task",
       is_lead or tasks.all_changes(before.tasks, (_, _, _) => false),
     )
     proved require kept_tasks
-
-    kept_scopes = tx.keeps_rule(
-      "a task keeps its scope",
-      tasks.all_changes(
-        before.tasks,
-        (_, was, now) => was is none or now is none or was?.scope == now?.scope,
-      ),
-    )
-    proved require kept_scopes
 
     kept_owners = tx.keeps_rule(
       "only the lead can take a job from its owner, or give it to someone else",
@@ -92,12 +94,24 @@ pub State is saved_state.Stored {
     )
     proved require kept_estimates
 
+    kept_revisions = tx.keeps_rule(
+      "a job's revision goes up whenever its owner or its progress changes, and never goes down",
+      jobs.all_changes(before.jobs, (_, was, now) => job_rules.is_revised(was, now)),
+    )
+    proved require kept_revisions
+
+    // Work on a language or a currency outlasts its last country, so this is only about new rows.
+    kept_needs = tx.keeps_rule(
+      "a job is only started if some country needs it",
+      jobs.all_changes(before.jobs, (key, was, _) => was is not none or after.is_needed(key)),
+    )
+    proved require kept_needs
+
     kept_work = tx.keeps_rule(
       "a job is only removed along with its task or its country",
       jobs.all_changes(before.jobs, (key, _, now) => {
-        now is not none
-          or not tasks.has(key.0)
-          or (before.countries.has(key.1) and not countries.has(key.1))
+        task = tasks.get(key.0) else return true
+        now is not none or (task.scope is :country and not countries.has(key.1))
       }),
     )
     proved require kept_work
@@ -121,4 +135,60 @@ pub State is saved_state.Stored {
       ),
     )
   }
+
+  // These are true of all the rows. A release whose saved rows break one doesn't start.
+  fn invariants(before: State, after: State, edit checks: saved_state.Checks) {
+    State { countries, tasks, jobs, .. } = after
+
+    kept_scopes = checks.keeps_rule(
+      "a task keeps its scope",
+      tasks.all_changes(
+        before.tasks,
+        (_, was, now) => was is none or now is none or was?.scope == now?.scope,
+      ),
+    )
+    proved require kept_scopes
+
+    kept_belonging = checks.keeps_rule(
+      "a job's task exists, and so does its country if it's done once per country",
+      jobs.all_changes(before.jobs, (key, was, _) => {
+        was is not none
+          or (tasks.get(key.0) is some(task)
+            and (task.scope is not :country or countries.has(key.1)))
+      }),
+    )
+    proved require kept_belonging
+
+    kept_task_jobs = checks.keeps_rule(
+      "a task's jobs are removed with it",
+      tasks.all_changes(before.tasks, (id, _, now) => now is not none or jobs.count_under(id) == 0),
+    )
+    proved require kept_task_jobs
+
+    kept_country_jobs = checks.keeps_rule(
+      "a country's own jobs are removed with it",
+      countries.all_changes(before.countries, (id, _, now) => {
+        now is not none
+          or tasks.all()
+            .to_map()
+            .all((task_id, task) => task.scope is not :country or not jobs.has((task_id, id)))
+      }),
+    )
+    proved require kept_country_jobs
+
+    proved require if before.has_no_stray_jobs() and checks.have_passed() {
+      after.has_no_stray_jobs()
+    }
+  }
 }
+
+spec fn State.has_no_stray_jobs(self) -> Bool {
+  every task_id: Text, subject_id: Text {
+    if @jobs.row((task_id, subject_id)) is not none {
+      @tasks.row(task_id) is some(task)
+        and if task.scope is :country { @countries.row(subject_id) is not none }
+    }
+  }
+}
+
+pub proof fn a_new_server_has_no_stray_jobs() { claim State {}.has_no_stray_jobs() }

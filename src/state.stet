@@ -61,6 +61,17 @@ pub fn State.is_ready(self, id: Str, country: Country) -> Bool {
   })
 }
 
+// Whether the task exists, and some country on the list needs this job of it.
+fn State.is_needed(self, key: JobKey) -> Bool {
+  claim result == any id: Text, scope: Scope {
+    @has_task(key.0, scope) and @needs(id, Subject { scope, id: key.1 })
+  }
+
+  task = @tasks.get(key.0) else return false
+  subject = Subject { scope: task.scope, id: key.1 }
+  @countries.all().to_map().any((id, country) => country.needs(id, subject))
+}
+
 // ## Changing rows
 
 pub fn State.put_name(edit self, id: Str, take name: UserName) { @names.put(id, name) }
@@ -78,12 +89,20 @@ pub fn State.put_job(edit self, key: JobKey, take job: Job) { @jobs.put(key, job
 // Work on its languages and currencies is kept, and counts again if another country needs it.
 pub fn State.remove_country(edit self, id: Str) {
   if not @countries.has(id) { return }
-  for task_id in @tasks.all().keys() { @jobs.remove((task_id, id)) }
+  tasks = @tasks.all().to_list()
+  for done, (task_id, task) in tasks {
+    invariant every i in 0..done {
+      if tasks[i].1.scope is :country { @jobs.row((tasks[i].0, id)) is none }
+    }
+
+    if task.scope is :country { @jobs.remove((task_id, id)) }
+  }
+
   @countries.remove(id)
 }
 
 pub fn State.remove_task(edit self, id: Str) {
-  for key in @jobs.all().under(id).keys() { @jobs.remove(key) }
+  _ = @jobs.remove_range(:under(id))
   @tasks.remove(id)
 }
 

@@ -69,7 +69,7 @@ fn state_with(job: Job?) -> State {
 }
 
 fn job_rule_broken_by(user_id: Str, was: Job?, now: Job) -> Text {
-  broken_by(user_id, state_with(was), db => db.jobs.put(german, now))
+  broken_by(user_id, state_with(was), db => db.jobs.put(german, Job { ..now, revision: 1 }))
 }
 
 test "only the lead can take a job from its owner, or give it to someone else" {
@@ -108,9 +108,60 @@ test "a job is only removed along with its task or its country" {
   expect broken_by("lena", before, db => db.jobs.remove(german)).contains("only removed")
 }
 
+test "a job's revision goes up with its owner or its progress, and never goes down" {
+  (was, now) = each<(Job?, Job)>(
+    (none, claimed),
+    (some(claimed), Job {}),
+    (some(claimed), finished),
+    (some(finished), reopened),
+    (some(Job { revision: 2 }), Job { revision: 1 }),
+  )
+
+  expect broken_by("ann", state_with(was), db => db.jobs.put(german, now)).contains("revision")
+  expect broken_by("lena", db => db.jobs.put(german, Job { estimate: 3 })) == ""
+}
+
+const tax = Task { scope: :country, title: "Tax", days: 3, notes: "" }
+
+test "a job is only started if some country needs it" {
+  var before = sample_state()
+  before.tasks.put("tax", tax)
+  made_up: JobKey =
+    each(("gone", "German"), ("translate", "Dutch"), ("translate", "EUR"), ("tax", "de"))
+  expect broken_by("lena", before, db => db.jobs.put(("tax", "at"), Job {})) == ""
+  expect broken_by("lena", before, db => db.jobs.put(made_up, Job {}))
+    .contains("some country needs")
+}
+
+test "a task's jobs go with it, and so do a country's own, but not its language's" {
+  var before = state_with(finished)
+  before.tasks.put("tax", tax)
+  before.jobs.put(("tax", "at"), finished)
+  expect broken_by("lena", before, db => db.remove_country("at")) == ""
+  expect broken_by("lena", before, db => db.tasks.remove("tax")).contains("task's jobs")
+  expect broken_by("lena", before, db => db.countries.remove("at")).contains("country's own jobs")
+  expect broken_by("lena", before, db => {
+    db.remove_country("at")
+    db.jobs.remove(german)
+  }).contains("only removed")
+}
+
+test "removing a country keeps the work on a language that's named like its id" {
+  var db = state_with(finished)
+  db.countries.put("German", austria)
+  db.remove_country("German")
+  expect db.jobs.has(german)
+}
+
 // ## Launches
 
-const launched = Country { ..austria, launched_at: Moment.epoch() }
+const launched = Country { ..austria, launched_at: Moment.epoch(), revision: 1 }
+
+test "a country's revision goes up with a launch, and never goes down" {
+  unrevised = each(Country { ..launched, revision: 0 }, Country { ..austria, revision: -1 })
+  expect broken_by("lena", state_with(finished), db => db.countries.put("at", unrevised))
+    .contains("revision")
+}
 
 test "only the lead can launch a country, and only when its jobs are finished" {
   (ready, unready) = (state_with(finished), state_with(each(none, claimed, reopened)))
