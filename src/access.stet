@@ -33,6 +33,9 @@ pub fn check_is_lead(tx: Tx, deed: Str) {
   if not roles.is_lead(tx.role) { fail calls.forbidden("Only the lead can {deed}.") }
 }
 
+// Someone who has been invited counts, until they're disabled or that's withdrawn.
+pub fn is_on_team(tx: Tx, id: Str) -> Bool { tx.members.get(id)?.disabled == false }
+
 // ## Jobs
 
 pub fn State.job(self, _user: User, key: JobKey) -> Job { @jobs.get(key) else Job {} }

@@ -1,3 +1,4 @@
+import tasks
 import test_tabs { open_tab }
 import server/scenarios { TestClient, anonymous, checkpoint }
 import ./account { mailed_code, signed_in }
@@ -5,7 +6,9 @@ import ./main { play }
 import ./people
 import ./reset
 import ./roles { Role }
-import ./sample { complete, job_named, planned, seen_job, send_back, take_on }
+import ./sample {
+  add_country, add_task, complete, job_named, planned, seen_job, send_back, take_on,
+}
 import ./work
 
 // Returns someone whom the lead has invited, and their account's id.
@@ -85,5 +88,22 @@ test "withdrawing an invitation frees the jobs that were waiting for that person
     lead.send(Server.work.assign(seen_job(lead, "Tax for France"), id_of(lead, "cy")))
     lead.send(Server.people.withdraw(id_of(lead, "cy")))
     expect job_named(lead, "Tax for France").status is :unclaimed
+  })
+}
+
+test "a claim that races its maker's leaving doesn't leave them the job" with scenarios {
+  play(() => {
+    (lead, (ann, ann_id)) = (signed_in("lead"), invited("ann"))
+    add_task(lead, :country, "Tax", 3)
+    add_country(lead, "Chile", ["Spanish"], "CLP")
+    claiming = Server.work.claim_job(seen_job(lead, "Tax for Chile"))
+    replies = simulate(only: [], () => tasks.map_index(2, i => if i == 0 {
+      ann.post_call(claiming)
+    } else {
+      lead.post_call(Server.people.set_disabled(ann_id, true))
+    }))
+
+    expect replies[0].status() is 200 | 401 and replies[1].status() == 200
+    expect job_named(lead, "Tax for Chile").owner_id is none
   })
 }

@@ -85,6 +85,11 @@ pub data Job {
 
 pub fn Job.is_finished(self) -> Bool { @progress is :finished }
 
+// Its owner, unless it's finished.
+pub fn Job.waits_on(self) -> Text? {
+  if @is_finished() { none } else { @owner_id }
+}
+
 // ## Activity
 
 // `deed` follows its actor's name, as in "launched Austria".

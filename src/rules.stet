@@ -70,6 +70,22 @@ pub State is saved_state.Stored {
     )
     proved require kept_owners
 
+    kept_team = tx.keeps_rule(
+      "an unfinished job only goes to someone who is on the team",
+      jobs.all_new_values(
+        before.jobs,
+        job => job.waits_on(),
+        owner_id => { is_on_team(tx, owner_id else return true) },
+      ),
+    )
+    proved require kept_team
+
+    // The accounts aren't in State, so this can't tell whose has changed. It's checked, not proved.
+    tx.guard_rule(
+      "nobody leaves the team with an unfinished job",
+      after.people_with_work().all(id => is_on_team(tx, id)),
+    )
+
     kept_finishing = tx.keeps_rule(
       "only its owner can finish a job, and it then stays in their name",
       jobs.all_changes(
@@ -183,10 +199,10 @@ pub State is saved_state.Stored {
 }
 
 spec fn State.has_no_stray_jobs(self) -> Bool {
-  every task_id: Text, subject_id: Text {
-    if @jobs.row((task_id, subject_id)) is not none {
-      @tasks.row(task_id) is some(task)
-        and if task.scope is :country { @countries.row(subject_id) is not none }
+  every key: JobKey {
+    if @jobs.row(key) is not none {
+      @tasks.row(key.0) is some(task)
+        and if task.scope is :country { @countries.row(key.1) is not none }
     }
   }
 }

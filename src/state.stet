@@ -18,11 +18,19 @@ pub type State {
   names: store.Table<Text, UserName> = store.Table(),  // by account id
   countries: store.Table<Text, Country> = store.Table(),  // by id
   tasks: store.Table<Text, Task> = store.Table(),  // by id, which is the order they were made in
-  jobs: store.Table<JobKey, Job> = store.Table(),
+  jobs: store.Table<JobKey, Job, store.InMemory, JobIndexes> = store.Table(),
   events: store.Table<Text, Event> = store.Table(),  // by id, so the oldest is first
 }
 
 pub State is store.Tables
+
+data JobIndexes { waiting_on: store.Index<Text> }
+
+JobIndexes is store.Indexes<JobKey, Job> {
+  fn add_keys(edit self, _key: JobKey, job: Job) {
+    if job.waits_on() is some(owner_id) { @waiting_on.add(owner_id) }
+  }
+}
 
 pub const database = saved_state.Database<State>.new()
 
@@ -72,6 +80,15 @@ fn State.is_needed(self, key: JobKey) -> Bool {
   @countries.all().to_map().any((id, country) => country.needs(id, subject))
 }
 
+// Everyone who has an unfinished job. This reads one row for each, however many jobs they have.
+fn State.people_with_work(self) -> List<Text> {
+  var people = List<Text>()
+  loop {
+    next = @jobs.all_by(it => it.waiting_on).after(people.last()).limit(1).values()
+    people.push(next.first()?.waits_on() else return people)
+  }
+}
+
 // ## Changing rows
 
 pub fn State.put_name(edit self, id: Str, take name: UserName) { @names.put(id, name) }
@@ -108,6 +125,11 @@ pub fn State.remove_task(edit self, id: Str) {
 
 // Frees someone's unfinished jobs, so that no launch waits on a person who has left.
 pub fn State.free_jobs_of(edit self, owner_id: Str) {
+  claim every key: JobKey { @jobs.row(key)?.waits_on() != owner_id }
+  claim every key: JobKey {
+    if (old @jobs).row(key)?.waits_on() != owner_id { @jobs.row(key) == (old @jobs).row(key) }
+  }
+
   for key in @jobs.all().keys() {
     job = @jobs.get(key) else continue
     if job.owner_id == owner_id and not job.is_finished() {

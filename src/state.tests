@@ -11,13 +11,44 @@ fn sample_state() -> State {
   sample
 }
 
-// Returns the rule that the edit breaks, or "". Lena is the lead, and the rest are members.
-fn broken_by(user_id: Str, before: State = sample_state(), make_edit: fn(edit State)) -> Text {
-  role: Role = if user_id == "lena" { :lead } else { :member }
-  var after = copy before, tx = saved_state.fake_tx(user_id, Moment.epoch(), role.rank())
+// Returns the rule that the edit breaks, or "". Lena is the lead, Ann and Bo are members, and Di
+// has been disabled.
+fn broken_by(user: Str, before: State = sample_state(), make_edit: fn(edit State)) -> Text {
+  role: Role = if user == "lena" { :lead } else { :member }
+  var after = copy before, tx = saved_state.fake_tx("", Moment.epoch(), role.rank())
+  ids = add_accounts(edit tx, ["lena", "ann", "bo", "di"])
+  members.disable(edit tx, ids["di"], members.allowed_by_app(), database)
+  saved_state.act_as(edit tx, ids[user])
   make_edit(edit after)
-  saved_state.run_rules(before, after, edit tx)
+  saved_state.run_rules(with_ids(before, ids), with_ids(after, ids), edit tx)
   if tx.broken_rule is some(rule) { "{rule.text()}" } else { "" }
+}
+
+// Returns each one's id, by name.
+pub fn add_accounts(edit tx: Tx, names: [Str]) -> Map<Text, Text> {
+  var ids = Map<Text, Text>()
+  for name in names {
+    ids[name] = members.add_account(edit tx, "{name}@example.com", members.no_password(), database)
+      .to_member().id
+  }
+
+  ids
+}
+
+// An account's id can't be chosen, so the tests write its name, and this puts the id in its place.
+fn with_ids(named: State, ids: Map<Text, Text>) -> State {
+  var db = copy named
+  db.names.clear()
+  for (name, shown) in named.names.all().to_list() { db.names.put(ids[name], shown) }
+  for (key, job) in named.jobs.all().to_list() {
+    db.jobs.put(key, Job { ..job, owner_id: job.owner_id.map(it => ids.get(it) else it) })
+  }
+
+  for (id, event) in named.events.all().to_list() {
+    db.events.put(id, Event { ..event, actor_id: ids[event.actor_id] })
+  }
+
+  db
 }
 
 test "only the lead can set someone else's name" {
@@ -80,6 +111,31 @@ test "only the lead can take a job from its owner, or give it to someone else" {
   expect job_rule_broken_by("bo", none, claimed).contains("take a job")
   expect job_rule_broken_by("bo", claimed, Job {}).contains("take a job")
   expect job_rule_broken_by(each("ann", "bo"), claimed, bos).contains("take a job")
+}
+
+test "an unfinished job only goes to someone who is on the team" {
+  gone = Job { owner_id: each("di", "a stranger") }
+  expect job_rule_broken_by("lena", each(none, claimed), gone).contains("on the team")
+  expect job_rule_broken_by(
+    "lena",
+    Job { ..gone, progress: :finished },
+    Job { ..gone, progress: :reopened("Typos") },
+  ).contains("on the team")
+}
+
+test "nobody leaves the team with an unfinished job, whoever else has one" {
+  var before = state_with(Job { owner_id: "di", progress: :finished })
+  owners = ["lena", "ann", "bo"]
+  for owner in owners {
+    before.jobs.put(("translate", owner), Job { owner_id: owner })
+  }
+
+  expect broken_by("lena", before, _ => {}) == ""
+
+  // The first of these sorts before every other owner, and the last after them.
+  leaver: Text = each("0", "di", "zz")
+  before.jobs.put(("translate", "Czech"), Job { owner_id: leaver })
+  expect broken_by("lena", before, _ => {}).contains("nobody leaves")
 }
 
 test "only its owner can finish a job, and it then stays in their name" {

@@ -3,10 +3,11 @@ import calls { Edit, Seen }
 import server/backend { Tx, User }
 import ./listing { ShownJob }
 import ./rows { Days, Job, JobKey, Reason }
-import ./state { JobAction, State }
+import ./state { JobAction, State, is_on_team }
 
 export mutation claim_job(user: User, edit db: State, edit tx: Tx, seen: Seen<ShownJob>) {
   job = next_revision(db, user, tx, seen, :claim)
+  if not is_on_team(tx, tx.user_id) { fail calls.forbidden("You aren't on the team any more.") }
   db.put_job(seen.value.id, Job { ..job, owner_id: tx.user_id })
   report(edit db, user, edit tx, "claimed", seen.value.id)
 }
@@ -74,8 +75,6 @@ fn report(edit db: State, user: User, edit tx: Tx, verb: Str, key: JobKey) {
   subject = if task.scope is :country { db.country(user, key.1).name } else { key.1 }
   db.record(edit tx, "{verb} “{task.title}” for {subject}")
 }
-
-fn is_on_team(tx: Tx, id: Str) -> Bool { tx.members.get(id)?.disabled == false }
 
 // Returns the job to change, if the caller may do that and has seen it as it is now. The revision
 // is what stops a late Finish from undoing a newer Reopen.
