@@ -5,6 +5,7 @@
 - **What if a job is reopened, or a task is added, after a launch?** The country stays launched, and is shown as having follow-up work.
 - **Who may reopen a job?** Its owner or the lead. Anyone else has to ask one of them.
 - **Can there be two leads?** Yes. A lead can promote a teammate, so that a holiday doesn't hold up a launch.
+- **Should two spellings of a language that were saved before they counted as one be merged?** We leave them, since each may have its own owners and progress, and no change can add another. To merge them, the lead gives each country the same one.
 
 ## Rules that always hold
 Who may see and do what:
@@ -15,12 +16,16 @@ Who may see and do what:
 Jobs:
 - A shared job exists only once, however many countries need it, and however its language or currency is capitalized or spaced.
 - A job has one owner at most. Only the lead can take it from them, or give it to someone else.
+- A job belongs to a task that exists, and is only started if some country needs it. A job that's done once per country goes with that country.
+- An unfinished job's owner is on the team.
+- A job's revision goes up whenever its owner or its progress changes, and a country's whenever it's launched or that's undone. That's how a late call is told from a new one.
 - Only its owner can finish a job, and a finished job stays in their name.
 - Only its owner or the lead can reopen a job, and it counts as reopened until it's finished again.
 
 Launches:
 - Only the lead can mark a country launched, or undo that.
 - A country isn't launched while any job that it needs is reopened or otherwise unfinished.
+- A country is shown as ready, and as having no days left, just when no job would stop its launch.
 - A launched country can't be removed, or given other languages or currencies, until its launch is undone.
 
 Figures:
@@ -32,6 +37,8 @@ Figures:
 ## Other rules
 - Effort is in whole days, from 1 to 365 for a job. A job counts in full until it's finished.
 - Countries that tie in the suggested order go by name.
+- Names count as the same whatever their capitals, spaces, invisible characters or full-width letters, and a language's whatever its punctuation. Accents count.
+- A language keeps the spelling that it first had in the plan, for as long as another country has it or any of its jobs has been touched.
 - A task stays per language, per currency or per country, as it was made.
 - No two countries have the same name, and no two tasks of one kind have the same title.
 - A plan has up to 250 countries and 100 tasks. A country has 1 to 12 languages and 1 to 4 currencies.

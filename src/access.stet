@@ -16,6 +16,11 @@ pub fn State.country(self, _user: User, id: Str) -> Country {
   @countries.get(id) else fail calls.not_found("That country is no longer on the list.")
 }
 
+// The languages that have work saved, or that a country other than this one has.
+pub fn State.languages_beyond(self, _user: User, country_id: Str) -> Set<Text> {
+  @languages(except_country: country_id)
+}
+
 pub fn State.all_tasks(self, _user: User) -> Map<Text, Task> { @tasks.all().to_map() }
 
 pub fn State.task(self, _user: User, id: Str) -> Task {

@@ -33,7 +33,7 @@ export mutation add(user: User, edit db: State, edit tx: Tx, details: CountryDet
   }
 
   id = tx.new_id()
-  country = read_country(details)
+  country = read_country(details, [], db.languages_beyond(user, id))
   check_name_is_free(db, user, id, country.name)
   db.add_country(id, country)
   id
@@ -48,7 +48,8 @@ export mutation update(
 ) -> CountryDetails {
   check_is_lead(tx, "edit a country")
   saved = db.country(user, id)
-  edited = read_country(change.over(shown(id, saved).details))
+  typed = change.over(shown(id, saved).details)
+  edited = read_country(typed, saved.languages, db.languages_beyond(user, id))
   check_name_is_free(db, user, id, edited.name)
   if not edited.has_same_needs(saved) { check_is_not_launched(saved) }
   db.put_country(id, Country { ..edited, launched_at: saved.launched_at, revision: saved.revision })
@@ -78,8 +79,12 @@ fn check_name_is_free(db: State, user: User, id: Str, name: Str) {
   }
 }
 
-fn read_country(typed: CountryDetails) -> Country {
-  languages = Set.of(typed.languages.map(it => read_language(it))).keys()
+fn read_country(typed: CountryDetails, own_languages: [Text], in_use: Set<Text>) -> Country {
+  for name in typed.languages {
+    if not own_languages.has(name) { check_language(name) }
+  }
+
+  languages = spelling.languages(typed.languages, own_languages, in_use)
   currencies = Set.of(typed.currencies.map(it => read_currency(it))).keys()
   Country {
     name: CountryName.of(spelling.tidy(typed.name)) else typed.name,
@@ -90,10 +95,10 @@ fn read_country(typed: CountryDetails) -> Country {
   }
 }
 
-fn read_language(typed: Str) -> Text {
-  language = spelling.language(typed)
-  if 1 <= language.char_count() <= 40 { return language }
-  fail calls.invalid("Name each language in up to 40 characters.", field: "languages")
+fn check_language(typed: Str) {
+  if spelling.language_key(typed).is_empty() or spelling.language(typed).char_count() > 40 {
+    fail calls.invalid("Name each language in up to 40 characters.", field: "languages")
+  }
 }
 
 fn read_currency(typed: Str) -> Text {

@@ -2,6 +2,7 @@ import test_tabs { css }
 import server/scenarios { TestClient, anonymous }
 import ./account { joined, signed_in }
 import ./main { play }
+import ./sample { add_country, add_task, all_jobs, complete }
 
 test "a new server has no countries, and shows a visitor nothing" with scenarios, test_tabs {
   play(() => {
@@ -28,13 +29,44 @@ test "languages and currencies are saved in one spelling, without repeats" with 
   })
 }
 
+test "a language that's spaced another way has the same job, even once its country has gone"
+    with scenarios {
+  (first, second) = each<(Text, Text)>(
+    ("Chinese (Simplified)", "Chinese(Simplified)"),
+    ("German", "Ger\u{200b}man"),
+  )
+  play(() => {
+    lead = signed_in("lead")
+    add_task(lead, :language, "Translate", 8)
+    add_country(lead, "First", [first], "EUR")
+    add_country(lead, "Second", [second], "EUR")
+    expect all_jobs(lead).size == 1
+    complete(lead, ["Translate for {first}"])
+    for country in listed(lead) { lead.send(Server.countries.remove(Seen.of(country))) }
+    add_country(lead, "Third", [second], "EUR")
+    expect all_jobs(lead).map(it => (it.subject_name, it.status)) == [(first, :finished)]
+  })
+}
+
+test "a slip in a language's spacing can be mended while nothing else uses it" with scenarios {
+  play(() => {
+    lead = signed_in("lead")
+    slip = CountryDetails { ..austria, languages: ["Ger Man"] }
+    id = lead.send(Server.countries.add(slip))
+    expect lead.send(Server.countries.update(id, Edit.of(slip, austria))) == austria
+  })
+}
+
 test "a repeated name, a blank language or a made-up currency is explained" with scenarios {
   play(() => {
     lead = signed_in("lead")
     _ = lead.send(Server.countries.add(austria))
     for (details, reason) in [
       (CountryDetails { ..austria, name: "AUSTRIA" }, "Austria is already on the list."),
+      (CountryDetails { ..austria, name: "Aus\u{200b}tria" }, "Austria is already on the list."),
       (CountryDetails { ..austria, name: "Chile", languages: [" "] }, "Name each language"),
+      (CountryDetails { ..austria, name: "Chile", languages: ["\u{200b}"] }, "Name each language"),
+      (CountryDetails { ..austria, name: "Chile", languages: ["()"] }, "Name each language"),
       (CountryDetails { ..austria, name: "Chile", currencies: ["peso"] }, "three-letter code"),
     ] {
       expect lead.send(Server.countries.add(details)) fails e and e.message.contains(reason)

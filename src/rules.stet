@@ -138,15 +138,30 @@ pub State is saved_state.Stored {
     )
     proved require kept_actors
 
-    // A second spelling would make a second job. This rule is checked on each change, not proved.
+    // A second spelling would make a second job. These rules are checked on each change, not
+    // proved.
     tx.guard_rule(
-      "a language or a currency has one spelling",
+      "a language has one spelling",
       countries.all_new_values(
         before.countries,
-        country => (country.languages, country.currencies),
-        ((languages, currencies)) => {
-          languages.all(name => spelling.language(name) == name)
-            and currencies.all(code => spelling.currency(code) == code)
+        country => country.languages,
+        languages => {
+          known = before.languages()
+          added = languages.filter(name => not known.has(name))
+          added.all(name => spelling.language(name) == name)
+            and lookalikes.are_unlike_the_rest(added, after.languages())
+        },
+      ),
+      message: "A language has one spelling, and the plan already has another for one of these.",
+    )
+
+    tx.guard_rule(
+      "a currency has one spelling",
+      countries.all_new_values(
+        before.countries,
+        country => country.currencies,
+        codes => {
+          codes.all(code => code.size == 3 and code.bytes.all(letter => letter is 'A'..='Z'))
         },
       ),
     )

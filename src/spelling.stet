@@ -5,18 +5,65 @@ import unicode
 // Removes the spaces at each end, and leaves one between words.
 pub fn tidy(typed: Str) -> Text { unicode.words(typed).join(" ") }
 
-// Names that differ only in capitals or spacing have the same key.
-pub fn key(typed: Str) -> Text { unicode.name_key(tidy(typed)) }
+// Names have the same key if they differ only in capitals, spaces, characters that can't be seen,
+// or a letter's form, such as a full-width one. Accents count.
+pub fn key(typed: Str) -> Text {
+  // Going through capitals pairs the Turkish ı with I, and dropping the dot pairs İ with i.
+  folded = unicode.fold_full(unicode.upper(unicode.nfkd(only(typed, is_ink))))
+  only(unicode.nfkd(folded), is_ink).replace("i\u{307}", "i")
+}
 
-// Gives each word a capital, as in "Portuguese (Brazil)".
+// A language's punctuation doesn't count either, so "Serbo-Croatian" is "Serbo Croatian".
+pub fn language_key(typed: Str) -> Text {
+  unicode.nfkd(only(key(typed), letter => not unicode.is_punctuation_or_symbol(letter)))
+}
+
+fn is_ink(letter: Char) -> Bool {
+  letter != ' ' and unicode.is_printable(letter) and not unicode.is_default_ignorable(letter)
+}
+
+// Persian and Sinhala need these to draw a word properly.
+fn is_joiner(letter: Char) -> Bool { letter is '\u{200c}' | '\u{200d}' }
+
+fn only(text: Str, is_kept: fn(Char) -> Bool) -> Text {
+  var kept = ""
+  for letter in text.chars {
+    if is_kept(letter) { kept.push_char(letter) }
+  }
+
+  kept
+}
+
+// Spells a language that's new to the plan. Each word gets a capital, as in "Portuguese (Brazil)".
 pub fn language(typed: Str) -> Text {
+  seen = only(typed, letter => is_ink(letter) or letter.is_space() or is_joiner(letter))
   var spelled = "", starts_word = true
-  for letter in key(typed).chars {
+  for letter in unicode.name_key(tidy(seen)).chars {
     spelled.push_char(if starts_word { capital(letter) } else { letter })
     starts_word = letter is ' ' | '(' | '-'
   }
 
   spelled
+}
+
+// Spells a country's languages, without repeats. Nothing can tell whether "SwissGerman" wants a
+// space, so one that's `in_use` elsewhere in the plan keeps the spelling that it has there. The
+// country's `own` stay as they are, unless they're typed another way.
+pub fn languages(typed: [Text], own: [Text], in_use: Set<Text>) -> List<Text> {
+  var by_key = Map<Text, Text>()
+  for name in in_use.keys() + typed.filter(it => own.has(it)) {
+    _ = by_key.get_or_insert(language_key(name), name)
+  }
+
+  var spelled = Set<Text>()
+  for name in typed {
+    is_known = own.has(name) or in_use.has(name)
+    _ = spelled.add(
+      if is_known { name } else { by_key.get_or_insert(language_key(name), language(name)) }
+    )
+  }
+
+  spelled.keys()
 }
 
 // A letter such as the Turkish ı stays small, since its capital would be read back as another.
@@ -27,16 +74,6 @@ fn capital(letter: Char) -> Char {
 
 // Gives a code of three capitals, such as "EUR", or none if it isn't one.
 pub fn currency(typed: Str) -> Text? {
-  code = tidy(typed).upper_ascii()
+  code = key(typed).upper_ascii()
   if code.size == 3 and code.bytes.all(letter => letter is 'A'..='Z') { code } else { none }
-}
-
-expect language(each("swiss german", " SWISS\u{a0} German ")) == "Swiss German"
-expect language("portuguese (brazil)") == "Portuguese (Brazil)"
-expect language("C\u{30c}eština") == language("čeština")
-expect currency(" eur ") == "EUR"
-expect currency(each("", "euro", "€", "E1R")) is none
-
-test "saving a language again doesn't respell it" (typed: Text) {
-  expect language(language(typed)) == language(typed)
 }

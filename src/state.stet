@@ -10,6 +10,7 @@ import server/members
 import server/saved_state { Tx }
 import server/store
 import ./job_rules
+import ./lookalikes
 import ./roles { Role }
 import ./rows { Country, Event, Job, JobKey, Scope, Subject, Task, UserName }
 import ./spelling
@@ -78,6 +79,22 @@ fn State.is_needed(self, key: JobKey) -> Bool {
   task = @tasks.get(key.0) else return false
   subject = Subject { scope: task.scope, id: key.1 }
   @countries.all().to_map().any((id, country) => country.needs(id, subject))
+}
+
+// Work on a language outlasts its last country, so these come from the jobs too.
+fn State.languages(self, except_country: Str = "") -> Set<Text> {
+  var names = Set<Text>()
+  for id, country in @countries.all().to_map() {
+    if id == except_country { continue }
+    for name in country.languages { _ = names.add(name) }
+  }
+
+  for task_id, task in @tasks.all().to_map() {
+    if task.scope is not :language { continue }
+    for key in @jobs.all().under(task_id).keys() { _ = names.add(key.1) }
+  }
+
+  names
 }
 
 // Everyone who has an unfinished job. This reads one row for each, however many jobs they have.

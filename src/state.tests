@@ -69,6 +69,29 @@ test "a language or a currency has one spelling" {
   expect broken_by("lena", db => db.countries.put("at", misspelled)).contains("one spelling")
 }
 
+test "a second spelling of a language is refused, even if spelling.stet would give it" {
+  (first, second) = each<(Text, Text)>(
+    ("Chinese (Simplified)", "Chinese(Simplified)"),
+    ("German", "Ger\u{200d}man"),
+    ("Swiss German", "Swissgerman"),
+  )
+
+  expect spelling.language(second) == second
+  (one, other) =
+    (Country { ..austria, languages: [first] }, Country { ..austria, languages: [second] })
+  var listed = sample_state(), removed = State {}
+  listed.countries.put("at", one)
+  removed.tasks.put("translate", translate)
+  removed.jobs.put(("translate", first), finished)
+  for before in [listed, removed] {
+    expect broken_by("lena", before, db => db.countries.put("new", one)) == ""
+    expect broken_by("lena", before, db => db.countries.put("new", other)).contains("one spelling")
+  }
+
+  both = Country { ..austria, languages: [first, second] }
+  expect broken_by("lena", State {}, db => db.countries.put("at", both)).contains("one spelling")
+}
+
 test "only the lead can change a task, and not its scope" {
   longer = Task { ..translate, days: 9 }
   expect broken_by("lena", db => db.tasks.put("translate", longer)) == ""

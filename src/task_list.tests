@@ -11,7 +11,7 @@ test "a title can be repeated only in another scope" {
   play(() => {
     lead = signed_in("lead")
     _ = lead.send(Server.task_list.add(:language, translate))
-    again = TaskDetails { ..translate, title: " translate" }
+    again = TaskDetails { ..translate, title: each(" translate", "Trans\u{200b}late") }
     expect lead.send(Server.task_list.add(:language, again)) fails e
       and e.message == "That task is already done once per language."
     _ = lead.send(Server.task_list.add(:country, again))
