@@ -1,13 +1,14 @@
 import calls { Edit }
 import server/access_test { Customer }
-import server/scenarios { TestClient, anonymous }
+import server/scenarios { TestClient, anonymous, checkpoint }
 import server/two_worlds
-import ./account { joined, signed_in }
+import ./account { joined, mailed_code, signed_in }
 import ./main { play }
 import ./people { invited }
 import ./sample { add_country, add_task, complete, job_named, planned, seen_job, take_on }
-import ./work
 import ./countries
+import ./reset
+import ./work
 
 // The team shares one plan, so this tests who is kept out of it, and what only a lead may use. It
 // finds each export by itself, including any that's added later.
@@ -36,13 +37,19 @@ test "only a lead can tell what a member's email address is" with scenarios {
 test "a visitor can't tell which countries are planned" with scenarios {
   set_time_limit(5m)
   two_worlds.run(play, worlds => {
-    lead = planned()
+    (lead, visitor, since) = (planned(), anonymous(), checkpoint())
+    lead.send(Server.people.invite("Cy", "cy@example.com", :member))
+    code = mailed_code("cy", since)
     japan = countries.CountryDetails { name: "Japan", languages: ["Japanese"], currencies: ["JPY"] }
     _ = worlds.secretly(
       owner: lead,
-      outsiders: [anonymous()],
+      outsiders: [visitor],
       () => lead.post_call(Server.countries.add(japan)),
     )
+
+    // The test can't make up a mailed code, so the visitor tries a wrong one and a real one.
+    expect visitor.post_call(Server.reset.set_password("Japan", "a-password")).status() == 400
+    expect visitor.post_call(Server.reset.set_password(code, "a-password")).status() == 200
   })
 }
 
@@ -76,13 +83,14 @@ fn set_up_users(name: Str) -> Customer {
   }
 }
 
-// The test can't make up a job's key, so this gives it jobs, and calls that it can copy.
+// The test can't make up a job's key, so this gives it jobs, and calls that it can copy. It only
+// finds a working `assign` if the first job is left unfinished.
 fn give_work(lead: TestClient, name: Str) {
   add_country(lead, name, ["German"], "EUR")
   add_task(lead, :country, "Tax {name}", 3)
   job: Text = "Tax {name} for {name}"
   _ = lead.send(Server.work.estimate(job_named(lead, job).shown.id, Edit.of(3, 3)))
-  complete(lead, [job])
+  lead.send(Server.work.assign(seen_job(lead, job), lead.send(Server.account.me()).id))
   add_task(lead, :currency, "Payouts {name}", 5)
-  lead.send(Server.work.assign(seen_job(lead, "Payouts {name} for EUR"), none))
+  complete(lead, ["Payouts {name} for EUR"])
 }
