@@ -1,12 +1,15 @@
 import calls { Edit }
-import tasks
+import server/saved_state
 import server/scenarios
 import ./account { joined }
+import ./activity
 import ./countries { CountryDetails }
+import ./listing { ShownJob }
 import ./main { play }
 import ./sample {
-  austrias_jobs, complete, country_named, job_named, launch, planned, seen_job, send_back,
+  austrias_jobs, complete, country_named, job_named, launch, planned, race, seen_job, send_back,
 }
+import ./task_list { TaskDetails }
 import ./work
 
 with scenarios
@@ -41,23 +44,21 @@ test "a reopened job stops the next country that shares it, and leaves the first
 }
 
 test "a launch that races a reopening is either saved first or refused" {
+  set_time_limit(2m)
   play(() => {
     (lead, ann, payouts) = (planned(), joined("ann"), "Payouts for EUR")
     complete(ann, austrias_jobs)
     launching = Server.launches.mark(Seen.of(country_named(lead, "Austria")))
     reopening = Server.work.reopen(seen_job(ann, payouts), "Refunds fail")
-    simulate(only: [], () => {
-      replies = tasks.map_index(2, i => if i == 0 {
-        lead.post_call(launching)
-      } else {
-        ann.post_call(reopening)
-      })
+    (launch_reply, reopen_reply) =
+      race(each(-5..=5), () => lead.post_call(launching), () => ann.post_call(reopening))
+    is_launched = country_named(lead, "Austria").launched_at is not none
+    expect is_launched == (launch_reply.status() == 200) and reopen_reply.status() == 200
+    expect is_launched != launch_reply.contains("has been reopened")
+    expect job_named(lead, payouts).status is :reopened
 
-      is_launched = country_named(lead, "Austria").launched_at is not none
-      expect is_launched == (replies[0].status() == 200)
-      expect is_launched != replies[0].contains("has been reopened")
-      expect job_named(lead, payouts).status is :reopened
-    })
+    // Whichever won, nothing was saved after the reopening.
+    expect lead.send(Server.activity.latest())[0].deed == "reopened “Payouts” for EUR"
   })
 }
 
@@ -94,3 +95,75 @@ test "a launch that arrives again after it was undone isn't repeated" {
     expect lead.send(launching) fails e and e.code == "changed_elsewhere"
   })
 }
+
+// ## Every order
+
+// The store makes one change at a time, so whatever people do at once happens in one of these
+// orders. Each call is sent from a screen that was drawn before any of them.
+type Rival = launches | reopens | adds_task | adds_language | removes_country
+
+test "in every order of five calls at once, a launch succeeds just if it comes first" {
+  rivals = nth_order(Rival.all, each(0..120))
+  var db = state.empty_state(), tx = saved_state.fake_tx("", Moment.epoch(), roles.Role.lead.rank())
+  user = backend.fake_user(state.add_accounts(edit tx, ["lena"])["lena"])
+  saved_state.act_as(edit tx, user.id)
+
+  chile = CountryDetails { name: "Chile", languages: ["Spanish"], currencies: ["CLP"] }
+  translate = TaskDetails { title: "Translate", days: 8, notes: "" }
+  id = countries.add(user, edit db, edit tx, chile)
+  key = (task_list.add(user, edit db, edit tx, :language, translate), Text("Spanish"))
+  work.claim_job(user, edit db, edit tx, Seen.of(ShownJob {
+    id: key,
+    title: "Translate",
+    revision: 0,
+  }))
+
+  work.finish(user, edit db, edit tx, Seen.of(ShownJob {
+    id: key,
+    title: "Translate",
+    revision: 1,
+  }))
+
+  job = Seen.of(ShownJob { id: key, title: "Translate", revision: 2 })
+  country = Seen.of(countries.shown(id, db.country(user, id)))
+  bilingual = Edit.of(chile, CountryDetails { ..chile, languages: ["Spanish", "Aymara"] })
+
+  var saved = List<Rival>()
+  for rival in rivals {
+    var after = copy db
+    {
+      match rival {
+        :launches => mark(user, edit after, edit tx, country)
+        :reopens => work.reopen(user, edit after, edit tx, job, "Typos")
+        :adds_task => _ = task_list.add(user, edit after, edit tx, :country, translate)
+        :adds_language => _ = countries.update(user, edit after, edit tx, id, bilingual)
+        :removes_country => countries.remove(user, edit after, edit tx, country)
+      }
+    } catch _ {
+      continue
+    }
+
+    saved_state.run_rules(db, after, edit tx)
+    db = after
+    saved.push(rival)
+  }
+
+  expect tx.broken_rule is none and saved[0] == rivals[0]
+  expect saved.has(:launches) == (rivals[0] is :launches)
+  if saved.has(:launches) {
+    expect Set.of(saved) == Set.of([Rival.launches, :reopens, :adds_task])
+  }
+}
+
+fn nth_order(items: [Rival], number: Int) -> List<Rival> {
+  var left: List<Rival> = copy items, order = List<Rival>(), rest = number
+  while not left.is_empty() {
+    choices = left.size
+    order.push(left.remove(rest % choices))
+    rest /= choices
+  }
+
+  order
+}
+
+expect Set.of(List.filled_by(120, n => nth_order(Rival.all, n))).size == 120

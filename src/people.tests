@@ -1,4 +1,3 @@
-import tasks
 import test_tabs { open_tab }
 import server/scenarios { TestClient, anonymous, checkpoint }
 import ./account { mailed_code, signed_in }
@@ -7,7 +6,7 @@ import ./people
 import ./reset
 import ./roles { Role }
 import ./sample {
-  add_country, add_task, complete, job_named, planned, seen_job, send_back, take_on,
+  add_country, add_task, complete, job_named, planned, race, seen_job, send_back, take_on,
 }
 import ./work
 
@@ -92,18 +91,16 @@ test "withdrawing an invitation frees the jobs that were waiting for that person
 }
 
 test "a claim that races its maker's leaving doesn't leave them the job" with scenarios {
+  set_time_limit(2m)
   play(() => {
     (lead, (ann, ann_id)) = (signed_in("lead"), invited("ann"))
     add_task(lead, :country, "Tax", 3)
     add_country(lead, "Chile", ["Spanish"], "CLP")
     claiming = Server.work.claim_job(seen_job(lead, "Tax for Chile"))
-    replies = simulate(only: [], () => tasks.map_index(2, i => if i == 0 {
-      ann.post_call(claiming)
-    } else {
-      lead.post_call(Server.people.set_disabled(ann_id, true))
-    }))
-
-    expect replies[0].status() is 200 | 401 and replies[1].status() == 200
+    disabling = Server.people.set_disabled(ann_id, true)
+    (claimed, disabled) =
+      race(each(-5..=5), () => ann.post_call(claiming), () => lead.post_call(disabling))
+    expect claimed.status() is 200 | 401 and disabled.status() == 200
     expect job_named(lead, "Tax for Chile").owner_id is none
   })
 }

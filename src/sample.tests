@@ -1,9 +1,10 @@
 // A plan that's small enough to work out by hand. A language takes 8 + 2 days, a currency 5 and a
 // country 3. So Switzerland starts with 28 days left, and each of the others with 18.
 import calls { Seen }
+import tasks
 import test_tabs { BrowserTab }
 import extra/data_table
-import server/scenarios { TestClient }
+import server/scenarios { Reply, TestClient }
 import ./account { signed_in }
 import ./countries { CountryDetails, ShownCountry }
 import ./job_lists
@@ -80,6 +81,29 @@ pub fn country_named(client: TestClient, name: Str) -> ShownCountry {
 
 pub fn launch(client: TestClient, name: Str) {
   client.send(Server.launches.mark(Seen.of(country_named(client, name))))
+}
+
+// Makes two calls at nearly the same time. A simulation of a scene only tries about ten orders, so
+// a race gives this several head starts, and gets that many for each. A negative one is the
+// second's.
+pub fn race(
+  head_start_ms: Int,
+  first: concurrent fn() -> Reply,
+  second: concurrent fn() -> Reply,
+) -> (Reply, Reply) {
+  simulate(
+    only: [],
+    () => tasks.all(
+      () => {
+        _ = tasks.sleep(1ms * max(0, -head_start_ms))
+        first()
+      },
+      () => {
+        _ = tasks.sleep(1ms * max(0, head_start_ms))
+        second()
+      },
+    ),
+  )
 }
 
 pub fn country_tab(client: TestClient, name: Str) -> BrowserTab {

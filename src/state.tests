@@ -4,6 +4,8 @@
 const austria = Country { name: "Austria", languages: ["German"], currencies: ["EUR"] }
 const translate = Task { scope: :language, title: "Translate", days: 8, notes: "" }
 
+pub fn empty_state() -> State { State {} }
+
 fn sample_state() -> State {
   var sample = State {}
   sample.countries.insert("at", austria)

@@ -20,16 +20,22 @@ test "a job that several countries need is listed once" {
 }
 
 test "of four people who claim a job at once, one gets it and the rest are told who" {
+  set_time_limit(2m)
   play(() => {
-    simulate(only: [], () => {
-      lead = planned()
-      claiming = Server.work.claim_job(seen_job(lead, "Payouts for EUR"))
-      team = ["ann", "bo", "cy", "di"].map(name => joined(name))
-      replies = tasks.map_index(team.size, i => team[i].post_call(claiming))
-      owner = job_named(lead, "Payouts for EUR").owner
-      expect replies.count(it => it.status() == 200) == 1
-      expect replies.count(it => it.contains("{owner} has already claimed this job.")) == 3
-    })
+    lead = planned()
+    claiming = Server.work.claim_job(seen_job(lead, "Payouts for EUR"))
+    team = ["ann", "bo", "cy", "di"].map(name => joined(name))
+
+    // Each choice of who starts first, and how far apart they start, gets orders of its own.
+    (first, gap) = (each(0..4), each(0ms, 1ms, 2ms))
+    replies = simulate(only: [], () => tasks.map_index(team.size, turn => {
+      _ = tasks.sleep(gap * turn)
+      team[(first + turn) % team.size].post_call(claiming)
+    }))
+
+    owner = job_named(lead, "Payouts for EUR").owner
+    expect replies.count(it => it.status() == 200) == 1
+    expect replies.count(it => it.contains("{owner} has already claimed this job.")) == 3
   })
 }
 
