@@ -137,8 +137,6 @@ pub proof fn tells_if_done(bundles: [Bundle], db: State, id: Text) {
       every job in bundle.jobs { job.status is :finished }
     }
   }
-
-  prove every bundle in bundles { bundle.is_for(id) == db.needs(id, bundle.subject) }
 }
 
 pub proof fn tells_if_reopened(bundles: [Bundle], db: State, id: Text) {
@@ -146,6 +144,4 @@ pub proof fn tells_if_reopened(bundles: [Bundle], db: State, id: Text) {
   claim db.needs_reopened_job(id) == any bundle in bundles {
     bundle.is_for(id) and any job in bundle.jobs { job.status is :reopened }
   }
-
-  prove every bundle in bundles { bundle.is_for(id) == db.needs(id, bundle.subject) }
 }

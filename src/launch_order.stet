@@ -14,6 +14,9 @@ pub fn suggest(work: [Work], countries: [Text]) -> List<Text> {
   var order = List<Text>(), waiting: List<Text> = copy countries
   while not waiting.is_empty() {
     invariant is_permutation(order + waiting, countries)
+
+    // Each country so far was as close as those taken after it, and as those that are still
+    // waiting.
     invariant every turn in 0..order.size {
       every later in turn..order.size {
         is_as_close(work, order[..turn], order[turn], order[later])
@@ -62,6 +65,7 @@ pub fn days_in_turn(work: [Work], order: [Text]) -> List<Int> {
     invariant days.size == turn and days.sum() == days_for_all(work, order[..turn])
     invariant every at in 0..turn { days[at] == days_after(work, order[..at], order[at]) }
 
+    // This turn adds to the total just the work that the earlier ones left.
     proof effort.shared_work_counts_once(work, order, turn)
     days.push(days_left(left_after(work, order[..turn]), country))
   }
