@@ -11,26 +11,43 @@ Open http://127.0.0.1:8081 and sign in with those details, as the lead. Invite t
     stet accept                       # after a saved type changes
 
 ## What's proved
-No mutation can break these (src/rules.stet):
+The proofs take Stet's store at its word. They're about calls that return, so they say nothing of time or memory.
+
+No mutation can break these, and none may skip its proof (src/rules.stet):
 - Only the lead changes countries, tasks and estimates, or marks a country launched.
 - A country isn't launched while any job for it, its languages or its currencies is reopened or unfinished. While it's launched, it isn't removed, and keeps its languages and currencies.
-- Only the lead takes a job from its owner, or gives it to someone else.
+- Only the lead takes a job from its owner, or gives it to someone else. An unfinished job only goes to someone who is on the team.
 - Only its owner finishes a job. Only they or the lead reopen it, and it stays reopened until it's finished again.
+- A job's revision goes up whenever its owner or its progress changes, and a country's whenever it's launched or that's undone. That a late call is then refused is only tested.
+- A job is only started if some country needs it, and is only removed with its task or its country.
+- Every saved job's task exists, and so does its country if it's done once per country. A release won't start on rows that break this. Work on a language or a currency outlasts its last country on purpose.
 
-Given the unfinished days for each language, currency and country, and which countries need them (src/effort.stet, src/launch_order.stet):
-- A combined total counts shared work once.
-- Finishing one country takes just the work that they share off another.
-- The order has each country once, and each has the least work left when its turn comes. Their days add up to the combined total.
+From the saved rows, whatever they are (src/meaning.stet has the terms):
+- The checklist has each job that some country needs exactly once, and no others. Each has its own estimate or else its task's days, its saved owner and progress, and just the countries that need it (src/checklist.stet).
+- A country's days left are those of its unfinished jobs, and a combined total counts each job once (src/survey.stet, src/effort.stet).
+- A country's savings name just the unlaunched countries that finishing it would shorten, each by the unfinished work that both need.
+- The order has each unlaunched country once, and each has the least work left when its turn comes (src/launch_order.stet). The roadmap's turns add up to its total.
+- A country is shown as ready or launched, and with no days left, just when all of its jobs are finished. That's also just when a lead whose screen is up to date can launch it (src/launches.stet).
+
+The claims about readiness, and that the roadmap lists each unlaunched country once and adds up, are on what the queries return. The rest stop at `Survey`, which the queries read.
+
+## What's checked on every change
+A change that breaks one of these is refused. That the mutations never try to is only tested.
+- Nobody leaves the team with an unfinished job. It's proved that freeing someone's jobs leaves them none, but not that each way of leaving does so.
+- No change adds a second spelling of a language. The check compares letters, digits and accents with a function of its own (src/lookalikes.stet), and not the one that spells. It can't tell that "Deutsch" is German, or notice a lookalike letter from another alphabet, and it leaves alone any two spellings that were saved before it.
+- A currency is three capitals.
 
 ## What's only tested
-- Getting those days from the saved rows, and drawing them. Page tests read back the figures, lists and bars, and a script compares the built server with a plain model on the largest plan allowed. There, the slowest query takes about a second.
-- That a shared job is listed once. It's saved under its task and its language or currency, with one field for an owner. That each language and currency has one spelling is checked on every change.
-- That what's allowed does succeed, how ties are broken, and the words of each refusal.
+- The way from a `Survey` to the screens: each job's words, the ticked countries, searching, sorting, My work, and drawing. So are the days finished, the days that others share or that sharing saves, the parts of each bar, and whether a country is under way. Page tests read them back.
+- test/changing_plan.py makes 1,200 changes to a small plan's countries, tasks, jobs and launches, and compares the built server's figures and lists with a plain model after each. Only the lead works in it.
+- test/largest_plan.py does that comparison on three plans of 250 countries and 100 tasks, with every text at its longest: one with 300,000 jobs, which is the most there can be, one with some sharing, and one in which every country shares everything. The slowest query takes about two seconds. It only works on some 1,200 jobs in each.
+- That anything but a launch succeeds when it's allowed, how ties are broken, repeated names and titles, and the words of each refusal.
 - That a visitor learns nothing of the plan, and a member nothing of anyone's email address.
-- Screens that are out of date, people who act at once, lost replies and restarts.
+- Screens that are out of date, lost replies and restarts.
+- People who act at once. Three races each run on the simulated server in over a hundred orders, and five rival calls are tried in all 120 of theirs.
 
 ## Reading the code
-NOTES.md has the rules and the open questions. In src/, start with rows, rules and access.stet. checklist.stet derives the jobs, and survey.stet turns them into figures. The screens are in site/src/.
+NOTES.md has the rules and the open questions. In src/, start with rows, rules and access.stet. checklist.stet derives the jobs, survey.stet turns them into figures, and listing.stet adds the words for those on a screen. The screens are in site/src/.
 
 The page uses Stet's look, data table, combobox, dialogs, menus, toasts, tooltips and icons. Stet has no chart part, so the bars are CSS. Checklists, tasks, people and the launch order are plain lists and not data tables, since each is read in one fixed order. extra/sortable is left out because the order is worked out, and never dragged.
 

@@ -1,5 +1,5 @@
 // The rules that every change has to follow, whichever mutation makes it. One that breaks a rule
-// saves nothing, and `stet prove` shows that no mutation can.
+// saves nothing. For each `keeps_rule`, `stet prove` also shows that no mutation can.
 part of state
 
 pub State is saved_state.Stored {
