@@ -27,7 +27,7 @@ From the saved rows, whatever they are (src/meaning.stet has the terms):
 - A country's days left are those of its unfinished jobs, and a combined total counts each job once (src/survey.stet, src/effort.stet).
 - A country's savings name just the unlaunched countries that finishing it would shorten, each by the unfinished work that both need.
 - The order has each unlaunched country once, and each has the least work left when its turn comes (src/launch_order.stet). The roadmap's turns add up to its total.
-- A country is shown as ready or launched, and with no days left, just when all of its jobs are finished. That's also just when a lead whose screen is up to date can launch it (src/launches.stet).
+- A country is shown as ready or launched, and with no days left, just when all of its jobs are finished. A lead whose screen is up to date can launch an unlaunched country just then too (src/launches.stet).
 
 The claims about readiness, and that the roadmap lists each unlaunched country once and adds up, are on what the queries return. The rest stop at `Survey`, which the queries read.
 
@@ -44,7 +44,7 @@ A change that breaks one of these is refused. That the mutations never try to is
 - That anything but a launch succeeds when it's allowed, how ties are broken, repeated names and titles, and the words of each refusal.
 - That a visitor learns nothing of the plan, and a member nothing of anyone's email address.
 - Screens that are out of date, lost replies and restarts.
-- People who act at once. Three races each run on the simulated server in over a hundred orders, and five rival calls are tried in all 120 of theirs.
+- People who act at once. Three races each run on the simulated server in about a hundred orders, and five rival calls are tried in all 120 of theirs.
 
 ## Reading the code
 NOTES.md has the rules and the open questions. In src/, start with rows, rules and access.stet. checklist.stet derives the jobs, survey.stet turns them into figures, and listing.stet adds the words for those on a screen. The screens are in site/src/.
