@@ -35,7 +35,7 @@ pub type Survey {
   claim are_shown_from(@countries, @source)
   claim checklist.is_checklist_of(@bundles, @source)
   claim @work.size == @bundles.size
-  claim every i in 0..@work.size { is_work_for(@work[i], @source, @bundles[i].subject) }
+    and every i in 0..@work.size { is_work_for(@work[i], @source, @bundles[i].subject) }
 
 pub fn Survey.new(db: State, user: User) -> Survey {
   claim identical(result.source, db)
