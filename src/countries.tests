@@ -148,3 +148,21 @@ test "an edit keeps what someone else changed while its form was open" with scen
     expect tab.is_visible("German, Slovene · CHF")
   })
 }
+
+test "Enter adds the language that was typed, and not a longer one that's suggested"
+    with scenarios, test_tabs {
+  typed = each("German", "Portuguese", "Romani", "Chinese")
+  play(() => {
+    lead = signed_in("lead")
+    add_country(lead, "Elsewhere", ["Austrian German", "Brazilian Portuguese"], "EUR")
+    tab = lead.open_tab("/countries")
+    tab.click("Add country")
+    tab.type("Name", "Atlantis")
+    tab.type("Languages", typed)
+    tab.press("enter")
+    tab.type("Currencies", "EUR")
+    tab.press("enter")
+    tab.click("Add")
+    expect listed(lead)[1].details.languages == [typed]
+  })
+}
