@@ -155,14 +155,47 @@ test "Enter adds the language that was typed, and not a longer one that's sugges
   play(() => {
     lead = signed_in("lead")
     add_country(lead, "Elsewhere", ["Austrian German", "Brazilian Portuguese"], "EUR")
-    tab = lead.open_tab("/countries")
-    tab.click("Add country")
-    tab.type("Name", "Atlantis")
-    tab.type("Languages", typed)
-    tab.press("enter")
-    tab.type("Currencies", "EUR")
-    tab.press("enter")
-    tab.click("Add")
-    expect listed(lead)[1].details.languages == [typed]
+    expect added_by_form(lead, [typed]).languages == [typed]
   })
+}
+
+// The suggestions come from the plan, so this makes one in which names begin, end and contain each
+// other, and enters every pair of them and of their parts, including the same one twice.
+test "a country gets just the languages that were entered, whatever is suggested"
+    with scenarios, test_tabs {
+  set_time_limit(2m)
+  known: List<Text> = ["High Elvish", "Elvish", "Elvish (Sindarin)", "Elvish-Based Creole"]
+  names = known + ["High", "Elv", "Sindarin"]
+  entered: List<Text> = [names[each(0..7)], names[each(0..7)]]
+  play(() => {
+    lead = signed_in("lead")
+    add_country(lead, "Elsewhere", known, "EUR")
+    expect added_by_form(lead, entered).languages == Set.of(entered).keys()
+  })
+}
+
+test "a suggestion is picked with a click" with scenarios, test_tabs {
+  play(() => {
+    tab = signed_in("lead").open_tab("/countries")
+    tab.click("Add country")
+    tab.type("Languages", "roman")
+    tab.click("Romanian")
+    expect tab.is_visible("Remove: Romanian")
+  })
+}
+
+fn added_by_form(lead: TestClient, languages: [Text]) -> CountryDetails {
+  tab = lead.open_tab("/countries")
+  tab.click("Add country")
+  tab.type("Name", "Atlantis")
+  for language in languages {
+    tab.type("Languages", language)
+    tab.press("enter")
+  }
+
+  tab.type("Currencies", "EUR")
+  tab.press("enter")
+  tab.click("Add")
+  copy (listed(lead).first_where(it => it.details.name == "Atlantis")
+    else panic("not added")).details
 }
