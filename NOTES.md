@@ -39,6 +39,7 @@ Figures:
 - Countries that tie in the suggested order go by name.
 - Names count as the same whatever their capitals, spaces, invisible characters or full-width letters, and a language's whatever its punctuation. Accents count.
 - A language keeps the spelling that it first had in the plan, for as long as another country has it or any of its jobs has been touched. Its name needs a letter or a digit.
+- In the country form, Enter adds the language or currency that was typed. A suggestion is picked with a click or the arrow keys.
 - A task stays per language, per currency or per country, as it was made.
 - No two countries have the same name, and no two tasks of one kind have the same title.
 - A plan has up to 250 countries and 100 tasks. A country has 1 to 12 languages and 1 to 4 currencies.

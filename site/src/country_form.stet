@@ -92,7 +92,7 @@ view ChipsField(
   known: List<Text>,
 ) {
   var typed = ""
-  live matches = Set.of(known).keys().filter(it => text_search.contains(it, @typed)).sorted()
+  live matches = suggestions(@typed.trim(), known, @chosen.map(it => it.text()))
 
   <div class="field">
     <label for={id}>{label}</label>
@@ -107,6 +107,15 @@ view ChipsField(
     />
     <small>{hint}</small>
   </div>
+}
+
+// Enter picks the first of these, so that has to be what was typed, and not a longer name that
+// contains it. The field leaves out what's already chosen, so then there can't be any.
+fn suggestions(typed: Str, known: [Text], chosen: [Text]) -> List<Text> {
+  matches = Set.of(known).keys().filter(it => text_search.contains(it, typed)).sorted()
+  if typed.is_empty() { return matches }
+  first = Text(matches.first_where(it => text_search.equals_no_case(it, typed)) else typed)
+  if chosen.has(first) { [] } else { [first] + matches.filter(it => it != first) }
 }
 
 fn option(text: Str) -> Option { Option { value: text, label: text } }
