@@ -48,6 +48,15 @@ test "a language that's spaced another way has the same job, even once its count
   })
 }
 
+test "a new language is shown as the lead spelled it" with scenarios {
+  typed = each("English (UK)", "isiZulu", "pt-BR", "Weißrussisch", "Ελληνικός", "ქართული")
+  play(() => {
+    lead = signed_in("lead")
+    add_country(lead, "Atlantis", [typed], "EUR")
+    expect listed(lead)[0].details.languages == [typed]
+  })
+}
+
 test "a slip in a language's spacing can be mended while nothing else uses it" with scenarios {
   play(() => {
     lead = signed_in("lead")
