@@ -12,6 +12,26 @@ test "saving a language again doesn't respell it" (typed: Text) {
   expect language(language(typed)) == language(typed)
 }
 
+test "no letter of a name is changed, in any alphabet" {
+  set_time_limit(2m)
+  (from, to) = each((0, 0xd800), (0xe000, 0x20000))
+  for code in from..to {
+    letter = Char(code)
+    if not is_visible_letter(letter) { continue }
+    name = unicode.nfc("Old {letter}a{letter} (b{letter})")
+    expect language(name) == name
+  }
+}
+
+test "a name that's typed in small letters only gains capitals" (typed: Text) {
+  name = unicode.nfc(unicode.lower(only(typed, is_visible_letter)))
+  expect unicode.lower(language(name)) == name
+}
+
+fn is_visible_letter(letter: Char) -> Bool {
+  unicode.is_letter(letter) and not unicode.is_default_ignorable(letter)
+}
+
 test "these are one language, and the first spelling is kept" {
   (first, second) = each<(Text, Text)>(
     ("Chinese (Simplified)", "Chinese(Simplified)"),
