@@ -38,6 +38,7 @@ Figures:
 - Effort is in whole days, from 1 to 365 for a job. A job counts in full until it's finished.
 - Countries that tie in the suggested order go by name.
 - Names count as the same whatever their capitals, spaces, invisible characters or full-width letters, and a language's whatever its punctuation. Accents count.
+- A new language is spelled as it was typed. If that has no capitals, each word gets one.
 - A language keeps the spelling that it first had in the plan, for as long as another country has it or any of its jobs has been touched. Its name needs a letter or a digit.
 - In the country form, Enter adds the language or currency that was typed. A suggestion is picked with a click or the arrow keys.
 - A task stays per language, per currency or per country, as it was made.

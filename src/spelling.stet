@@ -34,11 +34,17 @@ fn only(text: Str, is_kept: fn(Char) -> Bool) -> Text {
   kept
 }
 
-// Spells a language that's new to the plan. Each word gets a capital, as in "Portuguese (Brazil)".
+// Spells a language that's new to the plan. It stays as it was typed, as "isiZulu" has to, unless
+// it has no capitals at all.
 pub fn language(typed: Str) -> Text {
-  seen = only(typed, letter => is_ink(letter) or letter.is_space() or is_joiner(letter))
+  name = tidy(only(typed, letter => is_ink(letter) or letter.is_space() or is_joiner(letter)))
+  unicode.nfc(if name == unicode.lower(name) { with_capitals(name) } else { name })
+}
+
+// Gives each word a capital, as in "Portuguese (Brazil)".
+fn with_capitals(name: Str) -> Text {
   var spelled = "", starts_word = true
-  for letter in unicode.name_key(tidy(seen)).chars {
+  for letter in name.chars {
     spelled.push_char(if starts_word { capital(letter) } else { letter })
     starts_word = letter is ' ' | '(' | '-'
   }
@@ -68,7 +74,7 @@ pub fn languages(typed: [Text], own: [Text], in_use: Set<Text>) -> List<Text> {
 
 // A letter such as the Turkish ı stays small, since its capital would be read back as another.
 fn capital(letter: Char) -> Char {
-  upper = unicode.upper_char(letter)
+  upper = unicode.title_char(letter)  // In Georgian, that's the letter itself.
   if unicode.lower_char(upper) == letter { upper } else { letter }
 }
 

@@ -1,8 +1,9 @@
 import ./lookalikes { letters_of }
 
-expect language(each("swiss german", " SWISS\u{a0} German ", "Swiss Ger\u{200b}man"))
+expect language(each("swiss german", " Swiss\u{a0} German ", "Swiss Ger\u{200b}man"))
   == "Swiss German"
 
+expect language(" SWISS\u{a0} German ") == "SWISS German"
 expect language("portuguese (brazil)") == "Portuguese (Brazil)"
 expect language("C\u{30c}eština") == language("čeština")
 expect currency(each(" eur ", "E U R", "EUR\u{200b}", "ＥＵＲ")) == "EUR"
