@@ -5,14 +5,9 @@ import itertools
 import random
 import string
 
-from plan_model import call, expect_refusal, new_plan, slowest
+from plan_model import call, expect_refusal, longest, new_plan, slowest
 
 dice = random.Random(1)
-
-
-def longest(start, limit):
-    return start.ljust(limit, "\U00020000")  # This letter takes four bytes.
-
 
 LANGUAGES = [longest(f"Language {number:04}", 40) for number in range(3000)]
 CURRENCIES = ["".join(code) for code in itertools.product(string.ascii_uppercase[:10], repeat=3)]

@@ -22,8 +22,11 @@ browser = urllib.request.build_opener(
 slowest = {}  # seconds, by export
 
 
-def call(export, **arguments):
-    headers = {"content-type": "application/json", "origin": URL, "idempotency-key": str(uuid.uuid4())}
+def call(export, has_key=True, **arguments):
+    """The page sends a key with each call, and the server takes 100,000 of them from one person in a day."""
+    headers = {"content-type": "application/json", "origin": URL}
+    if has_key:
+        headers["idempotency-key"] = str(uuid.uuid4())
     request = urllib.request.Request(f"{URL}/_calls/{export}", json.dumps(arguments).encode(), headers)
     start = time.monotonic()
     with browser.open(request, timeout=60) as reply:
@@ -40,6 +43,10 @@ def expect_refusal(reason, attempt):
         raise AssertionError(f"expected: {reason}")
 
 
+def longest(start, limit):
+    return start.ljust(limit, "\U00020000")  # This letter takes four bytes.
+
+
 def wait_for_server():
     for _ in range(300):
         try:
@@ -53,6 +60,7 @@ def wait_for_server():
 def new_plan():
     with tempfile.TemporaryDirectory() as folder:
         settings = {"DATA": f"{folder}/data", "ADMIN_EMAIL": LEAD["email"], "ADMIN_PASSWORD": LEAD["password"]}
+        settings["SMTP"] = "log"  # so that the lead can invite people
         with subprocess.Popen([os.environ["PROGRAM"]], env=os.environ | settings, stderr=subprocess.DEVNULL) as server:
             try:
                 wait_for_server()
