@@ -80,6 +80,18 @@ pub State is saved_state.Stored {
     )
     proved require kept_team
 
+    kept_loads = tx.keeps_rule(
+      "nobody is given more unfinished jobs than one change can free",
+      jobs.all_new_values(
+        before.jobs,
+        job => job.waits_on(),
+        owner_id => {
+          jobs.count_by(it => it.waiting_on, owner_id else return true) <= max_unfinished_jobs
+        },
+      ),
+    )
+    proved require kept_loads
+
     // The accounts aren't in State, so this can't tell whose has changed. It's checked, not proved.
     tx.guard_rule(
       "nobody leaves the team with an unfinished job",

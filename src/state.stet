@@ -140,6 +140,10 @@ pub fn State.remove_task(edit self, id: Str) {
   @tasks.remove(id)
 }
 
+// One person's are all freed by the change that disables them, and the store suits a change of up
+// to about this many rows. It's at least 27 years of work.
+pub const max_unfinished_jobs = 10_000
+
 // Frees someone's unfinished jobs, so that no launch waits on a person who has left.
 pub fn State.free_jobs_of(edit self, owner_id: Str) {
   claim every key: JobKey { @jobs.row(key)?.waits_on() != owner_id }

@@ -148,6 +148,23 @@ test "an unfinished job only goes to someone who is on the team" {
   ).contains("on the team")
 }
 
+// Gives someone this many jobs of the task, for languages that no country has any more.
+pub fn add_old_jobs(edit db: State, task_id: Str, owner_id: Str, count: Int) {
+  for n in 0..count { db.jobs.put((task_id, "Language {n}"), Job { owner_id }) }
+}
+
+test "nobody is given more than 10,000 unfinished jobs, but finished ones don't count" {
+  set_time_limit(2m)
+  var before = sample_state()
+  add_old_jobs(edit before, "translate", "ann", 9_999)
+  before.jobs.put(("translate", "Czech"), finished)
+  claiming = Job { ..claimed, revision: 1 }
+  expect broken_by("ann", before, db => db.jobs.put(german, claiming)) == ""
+  before.jobs.put(("translate", "Dutch"), claimed)
+  expect broken_by("ann", before, db => db.jobs.put(german, claiming))
+    .contains("one change can free")
+}
+
 test "nobody leaves the team with an unfinished job, whoever else has one" {
   var before = state_with(Job { owner_id: "di", progress: :finished })
   owners = ["lena", "ann", "bo"]
