@@ -18,6 +18,7 @@ Jobs:
 - A job has one owner at most. Only the lead can take it from them, or give it to someone else.
 - A job belongs to a task that exists, and is only started if some country needs it. A job that's done once per country goes with that country.
 - An unfinished job's owner is on the team.
+- Nobody is given more than 10,000 unfinished jobs, so that disabling them can always free them all.
 - A job's revision goes up whenever its owner or its progress changes, and a country's whenever it's launched or that's undone. That's how a late call is told from a new one.
 - Only its owner can finish a job, and a finished job stays in their name.
 - Only its owner or the lead can reopen a job, and it counts as reopened until it's finished again.
@@ -46,7 +47,7 @@ Figures:
 - A plan has up to 250 countries and 100 tasks. A country has 1 to 12 languages and 1 to 4 currencies.
 - The lead can give one job its own estimate. Giving it the task's days makes it follow the task again.
 - When someone is disabled or their invitation is withdrawn, their unfinished jobs become unclaimed.
-- A reopened job needs a reason. It goes back to whoever finished it, unless they've left.
+- A reopened job needs a reason. It goes back to whoever finished it, unless they've left or already have 10,000 unfinished jobs.
 - Removing a task removes its jobs. Removing a country removes only its own, so work on a language or a currency counts again if a later country needs it.
 - A finished job can't be assigned or given its own estimate until it's reopened.
 - My work puts follow-up for launched countries first, then goes by the launch order, and then by how many countries need a job.

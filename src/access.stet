@@ -45,6 +45,10 @@ pub fn is_on_team(tx: Tx, id: Str) -> Bool { tx.members.get(id)?.disabled == fal
 
 pub fn State.job(self, _user: User, key: JobKey) -> Job { @jobs.get(key) else Job {} }
 
+pub fn State.has_room_for_a_job(self, _user: User, owner_id: Text) -> Bool {
+  @jobs.count_by(it => it.waiting_on, owner_id) < max_unfinished_jobs
+}
+
 // A caller can send any key, and a screen may still show a job whose last country has gone.
 pub fn State.task_of_needed_job(self, user: User, key: JobKey) -> Task {
   task = @task(user, key.0)
@@ -88,7 +92,7 @@ fn refusal_for(job: Job, action: JobAction, user_id: Str, rank: Int) -> Refusal?
   job_refusal(action, job.is_finished(), holder, roles.is_lead(rank))
 }
 
-// The page offers just these, so it never shows a button that the server would refuse.
+// The page offers just these, so it never shows a button for what this person may not do.
 pub fn job_actions(user: User, job: Job) -> List<JobAction> {
   JobAction.all.filter(action => refusal_for(job, action, user.id, user.role) is none)
 }

@@ -3,11 +3,12 @@ import calls { Edit, Seen }
 import server/backend { Tx, User }
 import ./listing { ShownJob }
 import ./rows { Days, Job, JobKey, Reason }
-import ./state { JobAction, State, is_on_team }
+import ./state { JobAction, State, is_on_team, max_unfinished_jobs }
 
 export mutation claim_job(user: User, edit db: State, edit tx: Tx, seen: Seen<ShownJob>) {
   job = next_revision(db, user, tx, seen, :claim)
   if not is_on_team(tx, tx.user_id) { fail calls.forbidden("You aren't on the team any more.") }
+  check_has_room(db, user, tx.user_id)
   db.put_job(seen.value.id, Job { ..job, owner_id: tx.user_id })
   report(edit db, user, edit tx, "claimed", seen.value.id)
 }
@@ -24,7 +25,7 @@ export mutation finish(user: User, edit db: State, edit tx: Tx, seen: Seen<Shown
   report(edit db, user, edit tx, "finished", seen.value.id)
 }
 
-// The job goes back to whoever finished it, unless they've left.
+// The job goes back to whoever finished it, unless they've left or have no room for it.
 export mutation reopen(
   user: User,
   edit db: State,
@@ -33,7 +34,9 @@ export mutation reopen(
   reason: Reason,
 ) {
   job = next_revision(db, user, tx, seen, :reopen)
-  owner_id = if is_on_team(tx, job.owner_id else "") { job.owner_id } else { none }
+  finisher_id = job.owner_id else ""
+  goes_back = is_on_team(tx, finisher_id) and db.has_room_for_a_job(user, finisher_id)
+  owner_id = if goes_back { job.owner_id } else { none }
   db.put_job(seen.value.id, Job { ..job, owner_id, progress: :reopened(reason) })
   report(edit db, user, edit tx, "reopened", seen.value.id)
 }
@@ -47,8 +50,12 @@ export mutation assign(
   owner_id: Text?,
 ) {
   job = next_revision(db, user, tx, seen, :assign)
-  if owner_id is some(id) and not is_on_team(tx, id) {
-    fail calls.invalid("That person isn't on the team any more.", field: "owner_id")
+  if owner_id is some(id) {
+    if not is_on_team(tx, id) {
+      fail calls.invalid("That person isn't on the team any more.", field: "owner_id")
+    }
+
+    check_has_room(db, user, id)
   }
 
   db.put_job(seen.value.id, Job { ..job, owner_id })
@@ -68,6 +75,13 @@ export mutation estimate(
   days = change.over(job.estimate else task.days)
   db.put_job(key, Job { ..job, estimate: if days == task.days { none } else { days } })
   days
+}
+
+fn check_has_room(db: State, user: User, owner_id: Text) {
+  if not db.has_room_for_a_job(user, owner_id) {
+    most = max_unfinished_jobs.with_commas()
+    fail calls.invalid("Nobody can have more than {most} unfinished jobs.")
+  }
 }
 
 fn report(edit db: State, user: User, edit tx: Tx, verb: Str, key: JobKey) {

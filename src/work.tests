@@ -1,8 +1,11 @@
 import tasks
 import test_tabs { css }
+import server/saved_state
 import server/scenarios { Reply, TestClient, becomes_true, kill, start, wait }
 import ./account { joined }
+import ./countries
 import ./main { play }
+import ./roles
 import ./task_list { TaskDetails }
 import ./sample {
   all_jobs, complete, country_tab, job_named, planned, seen_job, send_back, take_on,
@@ -78,6 +81,36 @@ test "a late Finish doesn't undo a newer Reopen" {
     job = job_named(ann, name)
     expect job.status is :reopened and job.owner == "ann" and job.reason == "It has mistakes"
   })
+}
+
+test "someone with 10,000 unfinished jobs gets no more, but their finished ones can be reopened" {
+  set_time_limit(2m)
+  var db = state.empty_state(), tx = saved_state.fake_tx("", Moment.epoch(), roles.Role.lead.rank())
+  user = backend.fake_user(state.add_accounts(edit tx, ["lena"])["lena"])
+  saved_state.act_as(edit tx, user.id)
+  translate = TaskDetails { title: "Translate", days: 8, notes: "" }
+  task_id = task_list.add(user, edit db, edit tx, :language, translate)
+  _ = countries.add(user, edit db, edit tx, countries.CountryDetails {
+    name: "Switzerland",
+    languages: ["German", "French", "Italian"],
+    currencies: ["CHF"],
+  })
+
+  state.add_old_jobs(edit db, task_id, user.id, 9_999)
+  claim_job(user, edit db, edit tx, translation(task_id, "German", 0))
+  finish(user, edit db, edit tx, translation(task_id, "German", 1))
+  claim_job(user, edit db, edit tx, translation(task_id, "French", 0))
+
+  (italian, refusal) =
+    (translation(task_id, "Italian", 0), "Nobody can have more than 10,000 unfinished jobs.")
+  expect claim_job(user, edit db, edit tx, italian) fails e and "{e}".contains(refusal)
+  expect assign(user, edit db, edit tx, italian, user.id) fails e and "{e}".contains(refusal)
+  reopen(user, edit db, edit tx, translation(task_id, "German", 2), "Typos")
+  expect db.job(user, (task_id, "German")) == Job { progress: :reopened("Typos"), revision: 3 }
+}
+
+fn translation(task_id: Str, language: Str, revision: Int) -> Seen<ShownJob> {
+  Seen.of(ShownJob { id: (task_id, language), title: "Translate", revision })
 }
 
 test "nobody can make up a job, such as German spelled another way" {
