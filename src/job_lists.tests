@@ -82,6 +82,13 @@ test "the table of jobs is searched by country or owner, filtered and sorted" {
   })
 }
 
+test "a search of 20,000 words is refused, and isn't worked through" {
+  play(() => {
+    query = Query { search: List.filled_by(20_000, n => "{n}").join(" ") }
+    expect joined("ann").send(Server.job_lists.search(query)) fails e and e.kind is :invalid
+  })
+}
+
 test "a job moves between someone's lists as they finish and reopen it" {
   play(() => {
     (_, ann) = (planned(), joined("ann"))
