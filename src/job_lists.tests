@@ -89,6 +89,16 @@ test "a search of 20,000 words is refused, and isn't worked through" {
   })
 }
 
+test "each text of a query may have 500 characters, and no more" {
+  size = each(500, 501)
+  text = "é".repeat(size)
+  query = each(Query { search: text }, Query { filter: text }, Query { sort: text })
+  play(() => {
+    reply = joined("ann").post_call(Server.job_lists.search(query))
+    expect reply.status() == if size == 500 { 200 } else { 400 }
+  })
+}
+
 test "a job moves between someone's lists as they finish and reopen it" {
   play(() => {
     (_, ann) = (planned(), joined("ann"))
