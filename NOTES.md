@@ -52,5 +52,6 @@ Figures:
 - A finished job can't be assigned or given its own estimate until it's reopened.
 - My work puts follow-up for launched countries first, then goes by the launch order, and then by how many countries need a job.
 - My work lists up to 200 jobs to do and 200 that are finished, and says how many more there are.
+- A search of All jobs has up to 500 characters.
 - Launched countries aren't listed among those that another would shorten.
 - Only the last eight claims, finishes, reopenings, changes of owner and launches are kept as activity.

@@ -1,4 +1,5 @@
 // Lists of jobs across countries: everyone's, and one person's.
+import calls
 import text_search
 import extra/data_table { Query, ServerPage }
 import extra/text_order
@@ -42,8 +43,15 @@ fn needed_jobs(db: State, user: User, bundles: [Bundle], places: [Place]) -> Lis
 
 // ## Everyone's
 
+// Each word is a pass over the plan. This has room for a job's title and all of its names.
+const max_query_chars = 500
+
 // A large plan has thousands of jobs, so the page gets one page of them at a time.
 export query search(user: User, db: State, query: Query) -> ServerPage<NeededJob> {
+  if [query.search, query.filter, query.sort].any(it => it.char_count() > max_query_chars) {
+    fail calls.invalid("Search for up to {max_query_chars} characters.")
+  }
+
   (bundles, tasks) = (checklist.bundles(db, user), db.all_tasks(user))
   (statuses, scopes) = (query.filter_values("status"), query.filter_values("scope"))
   var found = places_in(bundles)
