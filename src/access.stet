@@ -39,7 +39,12 @@ pub fn check_is_lead(tx: Tx, deed: Str) {
 }
 
 // Someone who has been invited counts, until they're disabled or that's withdrawn.
-pub fn is_on_team(tx: Tx, id: Str) -> Bool { tx.members.get(id)?.disabled == false }
+pub fn is_on_team(tx: Tx, id: Str) -> Bool {
+  // The rules and the mutations both call this, so only this claim would notice a mistake in it.
+  claim result == (tx.members.get(id) is some(member) and not member.disabled)
+
+  tx.members.get(id)?.disabled == false
+}
 
 // ## Jobs
 

@@ -36,6 +36,11 @@ export query for_country(user: User, db: State, id: Text) -> CountryOutlook {
 
 export query for_all(user: User, db: State) -> List<Standing> {
   claim succeeds and every standing in result { standing.agrees_with_launching(db) }
+  claim succeeds and result.all_distinct(it => it.country.id)
+  claim succeeds and every id: Text {
+    (db.has_launched(id) or db.is_to_launch(id))
+      == any standing in result { standing.country.id == id }
+  }
 
   plan = Survey(db, user)
   plan.countries.map(it => plan.standing(it))

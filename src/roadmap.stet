@@ -30,6 +30,7 @@ export query suggested(user: User, db: State) -> Roadmap {
   }
 
   claim succeeds and result.turns.sum(it => it.days) == result.total.days
+  claim succeeds and result.next?.country.id == result.turns.first()?.country.id
   claim succeeds and if result.next is some(next) { next.agrees_with_launching(db) }
   claim succeeds and every standing in result.launched { standing.agrees_with_launching(db) }
 

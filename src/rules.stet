@@ -38,7 +38,10 @@ pub State is saved_state.Stored {
       "a launched country isn't removed, and keeps its languages and currencies",
       countries.all_changes(before.countries, (_, was, now) => {
         earlier = was else return true
-        not earlier.is_launched() or (now is some(country) and country.has_same_needs(earlier))
+        earlier.launched_at is none
+          or (now is some(country)
+            and country.languages == earlier.languages
+            and country.currencies == earlier.currencies)
       }),
     )
     proved require kept_launches
