@@ -6,6 +6,10 @@
 - **Who may reopen a job?** Its owner or the lead. Anyone else has to ask one of them.
 - **Can there be two leads?** Yes. A lead can promote a teammate, so that a holiday doesn't hold up a launch.
 - **Should two spellings of a language that were saved before they counted as one be merged?** We leave them, since each may have its own owners and progress, and no change can add another. To merge them, the lead gives each country the same one.
+- **Should names that only look alike be one language?** They aren't: German with a Cyrillic е is a second language with jobs of its own, and so is Oʻzbek, whose ʻ is a letter, beside O'zbek. Nothing warns of it. The form could ask "Did you mean…?".
+- **Should work follow a language that's renamed?** It doesn't. If the lead changes Mexico's Spanish to Spanish (Mexico), its jobs start again unclaimed, with no warning, and changing it back brings the old ones back. A separate Rename could carry them over.
+- **May two people have the same name?** They may, and a member can rename themselves to anything, even the lead's name. Jobs, activity and Assign show only names, so the two then look alike. We could refuse a repeat, or show addresses in Assign.
+- **Should ticks under Countries outlast a search?** They last through paging, but a search drops those that it hides, so countries can't be gathered into one total by searching for each. The total says which it covers, or how many.
 
 ## Rules that always hold
 Who may see and do what:

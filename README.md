@@ -15,8 +15,8 @@ The proofs take Stet's store at its word. They're about calls that return, so th
 
 No mutation can break these, and none may skip its proof (src/rules.stet):
 - Only the lead changes countries, tasks and estimates, or marks a country launched.
-- A country isn't launched while any job for it, its languages or its currencies is reopened or unfinished. While it's launched, it isn't removed, and keeps its languages and currencies.
-- Only the lead takes a job from its owner, or gives it to someone else. An unfinished job only goes to someone who is on the team.
+- A country can't be marked launched while any job for it, its languages or its currencies is reopened or unfinished. A later reopening doesn't undo its launch. While it's launched, it isn't removed, and keeps its languages and currencies.
+- Only the lead takes a job from its owner, or gives it to someone else. An unfinished job only goes to someone who is on the team, and never takes them past 10,000.
 - Only its owner finishes a job. Only they or the lead reopen it, and it stays reopened until it's finished again.
 - A job's revision goes up whenever its owner or its progress changes, and a country's whenever it's launched or that's undone. That a late call is then refused is only tested.
 - A job is only started if some country needs it, and is only removed with its task or its country.
@@ -27,9 +27,9 @@ From the saved rows, whatever they are (src/meaning.stet has the terms):
 - A country's days left are those of its unfinished jobs, and a combined total counts each job once (src/survey.stet, src/effort.stet).
 - A country's savings name just the unlaunched countries that finishing it would shorten, each by the unfinished work that both need.
 - The order has each unlaunched country once, and each has the least work left when its turn comes (src/launch_order.stet). The roadmap's turns add up to its total.
-- A country is shown as ready or launched, and with no days left, just when all of its jobs are finished. A lead whose screen is up to date can launch an unlaunched country just then too (src/launches.stet).
+- A country has no days left just when all of its jobs are finished. Only then is it shown as ready, or as launched with no follow-up. A lead whose screen is up to date can launch any country that's ready (src/launches.stet).
 
-The claims about readiness, and that the roadmap lists each unlaunched country once and adds up, are on what the queries return. The rest stop at `Survey`, which the queries read.
+Some of those are proved of what the server sends to the page: readiness, that Countries lists every country once, and that the roadmap lists each unlaunched one once, names its first as the next, and adds up. The rest stop a step earlier, at `Survey`, which the queries read.
 
 ## What's checked on every change
 A change that breaks one of these is refused. That the mutations never try to is only tested.
@@ -38,9 +38,11 @@ A change that breaks one of these is refused. That the mutations never try to is
 - A currency is three capitals.
 
 ## What's only tested
+- The way from a form to the saved rows: that a country gets the languages that were entered, spelled as they were typed.
 - The way from a `Survey` to the screens: each job's words, the ticked countries, searching, sorting, My work, and drawing. So are the days finished, the days that others share or that sharing saves, the parts of each bar, and whether a country is under way. Page tests read them back.
 - test/changing_plan.py makes 1,200 changes to a small plan's countries, tasks, jobs and launches, and compares the built server's figures and lists with a plain model after each. Only the lead works in it.
 - test/largest_plan.py does that comparison on three plans of 250 countries and 100 tasks, with every text at its longest: one with 300,000 jobs, which is the most there can be, one with some sharing, and one in which every country shares everything. The slowest query takes about two seconds. It only works on some 1,200 jobs in each.
+- test/busiest_leaver.py gives one person as many of the largest plan's jobs as the server allows, and then disables them.
 - That anything but a launch succeeds when it's allowed, how ties are broken, repeated names and titles, and the words of each refusal.
 - That a visitor learns nothing of the plan, and a member nothing of anyone's email address.
 - Screens that are out of date, lost replies and restarts.
