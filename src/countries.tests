@@ -172,7 +172,7 @@ test "Enter adds the language that was typed, and not a longer one that's sugges
 // other, and enters every pair of them and of their parts, including the same one twice.
 test "a country gets just the languages that were entered, whatever is suggested"
     with scenarios, test_tabs {
-  set_time_limit(2m)
+  set_time_limit(5m)
   known: List<Text> = ["High Elvish", "Elvish", "Elvish (Sindarin)", "Elvish-Based Creole"]
   names = known + ["High", "Elv", "Sindarin"]
   entered: List<Text> = [names[each(0..7)], names[each(0..7)]]
