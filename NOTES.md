@@ -1,12 +1,6 @@
 # Notes
 
 ## Open questions
-- **May a country launch with a job that was never finished?** The brief only names reopened jobs. We refuse both, since a job that nobody has done is no better than one that has to be redone.
-- **What if a job is reopened, or a task is added, after a launch?** The country stays launched, and is shown as having follow-up work.
-- **Who may reopen a job?** Its owner or the lead. Anyone else has to ask one of them.
-- **Can there be two leads?** Yes. A lead can promote a teammate, so that a holiday doesn't hold up a launch.
-- **Should two spellings of a language that were saved before they counted as one be merged?** We leave them, since each may have its own owners and progress, and no change can add another. To merge them, the lead gives each country the same one.
-- **Should names that only look alike be one language?** They aren't: German with a Cyrillic е is a second language with jobs of its own, and so is Oʻzbek, whose ʻ is a letter, beside O'zbek. Nothing warns of it. The form could ask "Did you mean…?".
 - **Should work follow a language that's renamed?** It doesn't. If the lead changes Mexico's Spanish to Spanish (Mexico), its jobs start again unclaimed, with no warning, and changing it back brings the old ones back. A separate Rename could carry them over.
 - **May two people have the same name?** They may, and a member can rename themselves to anything, even the lead's name. Jobs, activity and Assign show only names, so the two then look alike. We could refuse a repeat, or show addresses in Assign.
 - **Should ticks under Countries outlast a search?** They last through paging, but a search drops those that it hides, so countries can't be gathered into one total by searching for each. The total says which it covers, or how many.
@@ -14,6 +8,7 @@
 ## Rules that always hold
 Who may see and do what:
 - A visitor sees nothing of the plan. People join only when the lead invites them.
+- There can be several leads, and “the lead” is any of them.
 - A team member sees the whole plan, and claims, finishes, hands back and reopens their own jobs.
 - Only the lead lists countries, defines tasks, changes estimates and sees people's email addresses.
 
@@ -30,6 +25,7 @@ Jobs:
 Launches:
 - Only the lead can mark a country launched, or undo that.
 - A country isn't launched while any job that it needs is reopened or otherwise unfinished.
+- A job that's reopened or added after a launch doesn't undo it, and is shown as follow-up.
 - A country is shown as ready, and as having no days left, just when no job would stop its launch.
 - A launched country can't be removed, or given other languages or currencies, until its launch is undone.
 
@@ -42,10 +38,11 @@ Figures:
 ## Other rules
 - Effort is in whole days, from 1 to 365 for a job. A job counts in full until it's finished.
 - Countries that tie in the suggested order go by name.
-- Names count as the same whatever their capitals, spaces, invisible characters or full-width letters, and a language's whatever its punctuation. Accents count.
+- Names count as the same whatever their capitals, spaces, invisible characters or full-width letters, and a language's whatever its punctuation. Accents count, and lookalike letters make different names.
+- Two spellings of a language that are already saved aren't merged, and each keeps its own jobs.
 - A new language is spelled as it was typed. If that has no capitals, each word gets one.
 - A language keeps the spelling that it first had in the plan, for as long as another country has it or any of its jobs has been touched. Its name needs a letter or a digit.
-- In the country form, Enter adds the language or currency that was typed. A suggestion is picked with a click or the arrow keys.
+- In the country form, Enter adds the language or currency that was typed. A suggestion is picked with a click or the arrow keys. A comma separates languages.
 - A task stays per language, per currency or per country, as it was made.
 - No two countries have the same name, and no two tasks of one kind have the same title.
 - A plan has up to 250 countries and 100 tasks. A country has 1 to 12 languages and 1 to 4 currencies.

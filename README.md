@@ -48,6 +48,9 @@ A change that breaks one of these is refused. That the mutations never try to is
 - Screens that are out of date, lost replies and restarts.
 - People who act at once. Three races each run on the simulated server in about a hundred orders, and five rival calls are tried in all 120 of theirs.
 
+## A limit on names
+Letters that only look alike make different names, and nothing warns of it. German with a Cyrillic е is a second language with jobs of its own, and so is Oʻzbek, whose ʻ is a letter, beside O'zbek. The same goes for the names of countries, tasks and people.
+
 ## Reading the code
 NOTES.md has the rules and the open questions. In src/, start with rows, rules and access.stet. checklist.stet derives the jobs, survey.stet turns them into figures, and listing.stet adds the words for those on a screen. The screens are in site/src/.
 
