@@ -1,0 +1,1 @@
+// Renaming a language for the whole plan.
