@@ -1,7 +1,6 @@
 # Notes
 
 ## Open questions
-- **Should work follow a language that's renamed?** It doesn't. If the lead changes Mexico's Spanish to Spanish (Mexico), its jobs start again unclaimed, with no warning, and changing it back brings the old ones back. A separate Rename could carry them over.
 - **May two people have the same name?** They may, and a member can rename themselves to anything, even the lead's name. Jobs, activity and Assign show only names, so the two then look alike. We could refuse a repeat, or show addresses in Assign.
 - **Should ticks under Countries outlast a search?** They last through paging, but a search drops those that it hides, so countries can't be gathered into one total by searching for each. The total says which it covers, or how many.
 
@@ -10,7 +9,7 @@ Who may see and do what:
 - A visitor sees nothing of the plan. People join only when the lead invites them.
 - There can be several leads, and “the lead” is any of them.
 - A team member sees the whole plan, and claims, finishes, hands back and reopens their own jobs.
-- Only the lead lists countries, defines tasks, changes estimates and sees people's email addresses.
+- Only the lead lists countries, renames languages, defines tasks, changes estimates and sees people's email addresses.
 
 Jobs:
 - A shared job exists only once, however many countries need it, and however its language or currency is capitalized or spaced.
@@ -21,6 +20,10 @@ Jobs:
 - A job's revision goes up whenever its owner or its progress changes, and a country's whenever it's launched or that's undone. That's how a late call is told from a new one.
 - Only its owner can finish a job, and a finished job stays in their name.
 - Only its owner or the lead can reopen a job, and it counts as reopened until it's finished again.
+
+Languages:
+- Renaming a language changes no country's days left, stage or place in the order, and no job's owner, progress, estimate or reason for reopening. It covers launched countries too.
+- Renaming never merges. A name that counts as another language's is refused, even if that one is only kept for its work.
 
 Launches:
 - Only the lead can mark a country launched, or undo that.
@@ -41,7 +44,10 @@ Figures:
 - Names count as the same whatever their capitals, spaces, invisible characters or full-width letters, and a language's whatever its punctuation. Accents count, and lookalike letters make different names.
 - Two spellings of a language that are already saved aren't merged, and each keeps its own jobs.
 - A new language is spelled as it was typed. If that has no capitals, each word gets one.
-- A language keeps the spelling that it first had in the plan, for as long as another country has it or any of its jobs has been touched. Its name needs a letter or a digit.
+- Until it's renamed, a language keeps the spelling that it first had in the plan, for as long as another country has it or any of its jobs has been touched. Its name needs a letter or a digit.
+- Rename is beside each language on a country's checklist, so one that's only kept for its work has to be given to a country first.
+- A language's new name follows the rules for a new language, and may differ in just its capitals or spacing. After a larger change the old name is free, with no work behind it.
+- A rename isn't reported as activity, and earlier activity keeps the name of its time.
 - In the country form, Enter adds the language or currency that was typed. A suggestion is picked with a click or the arrow keys. A comma separates languages.
 - A task stays per language, per currency or per country, as it was made.
 - No two countries have the same name, and no two tasks of one kind have the same title.

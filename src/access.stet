@@ -16,9 +16,11 @@ pub fn State.country(self, _user: User, id: Str) -> Country {
   @countries.get(id) else fail calls.not_found("That country is no longer on the list.")
 }
 
-// The languages that have work saved, or that a country other than this one has.
-pub fn State.languages_beyond(self, _user: User, country_id: Str) -> Set<Text> {
-  @languages(except_country: country_id)
+pub fn State.language_name(self, _user: User, id: Str) -> Text { @name_of_language(id) }
+
+// The languages that a country has, or that have work saved. Each name is under its id.
+pub fn State.all_languages(self, _user: User, except_country: Str = "") -> Map<Text, Text> {
+  Map.of(@language_ids(except_country).keys(), id => (id, @name_of_language(id)))
 }
 
 pub fn State.all_tasks(self, _user: User) -> Map<Text, Task> { @tasks.all().to_map() }

@@ -33,7 +33,11 @@ pub fn bundles(db: State, user: User) -> List<Bundle> {
     tags = tags_for(countries, subject)
     Bundle {
       subject,
-      name: if subject.scope is :country { tags[0].name } else { subject.id },
+      name: match subject.scope {
+        :language => db.language_name(user, subject.id)
+        :currency => subject.id
+        :country => tags[0].name
+      },
       countries: tags,
       jobs: jobs_for(db, user, tasks, subject),
     }

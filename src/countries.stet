@@ -1,6 +1,7 @@
 // The lead's list of target countries.
 import calls { Edit, Seen }
 import server/backend { Tx, User }
+import ./languages
 import ./rows { Country, CountryName, Currencies, Languages }
 import ./spelling
 import ./state { State, check_is_lead }
@@ -12,18 +13,19 @@ pub data CountryDetails { name: CountryName, languages: List<Text>, currencies: 
 // A country as the lead saw it when they decided what to do with it.
 pub data ShownCountry { key id: Text, details: CountryDetails, launched_at: Moment?, revision: Int }
 
-pub fn shown(id: Str, country: Country) -> ShownCountry {
-  Country { name, languages, currencies, launched_at, revision } = country
+pub fn shown(db: State, user: User, id: Str, country: Country) -> ShownCountry {
+  Country { name, currencies, launched_at, revision, .. } = country
+  language_names = country.languages.map(it => db.language_name(user, it))
   ShownCountry {
     id,
-    details: CountryDetails { name, languages, currencies },
+    details: CountryDetails { name, languages: language_names, currencies },
     launched_at,
     revision,
   }
 }
 
 export query list(user: User, db: State) -> List<ShownCountry> {
-  db.all_countries(user).map((id, country) => shown(id, country))
+  db.all_countries(user).map((id, country) => shown(db, user, id, country))
 }
 
 export mutation add(user: User, edit db: State, edit tx: Tx, details: CountryDetails) -> Text {
@@ -33,7 +35,7 @@ export mutation add(user: User, edit db: State, edit tx: Tx, details: CountryDet
   }
 
   id = tx.new_id()
-  country = read_country(details, [], db.languages_beyond(user, id))
+  country = read_country(details, languages.read(edit db, user, edit tx, id, [], details.languages))
   check_name_is_free(db, user, id, country.name)
   db.add_country(id, country)
   id
@@ -48,12 +50,13 @@ export mutation update(
 ) -> CountryDetails {
   check_is_lead(tx, "edit a country")
   saved = db.country(user, id)
-  typed = change.over(shown(id, saved).details)
-  edited = read_country(typed, saved.languages, db.languages_beyond(user, id))
+  typed = change.over(shown(db, user, id, saved).details)
+  language_ids = languages.read(edit db, user, edit tx, id, saved.languages, typed.languages)
+  edited = read_country(typed, language_ids)
   check_name_is_free(db, user, id, edited.name)
   if not edited.has_same_needs(saved) { check_is_not_launched(saved) }
   db.put_country(id, Country { ..edited, launched_at: saved.launched_at, revision: saved.revision })
-  shown(id, edited).details
+  shown(db, user, id, edited).details
 }
 
 export mutation remove(user: User, edit db: State, edit tx: Tx, seen: Seen<ShownCountry>) {
@@ -61,7 +64,7 @@ export mutation remove(user: User, edit db: State, edit tx: Tx, seen: Seen<Shown
   id = seen.value.id
   saved = db.country(user, id)
   check_is_not_launched(saved)
-  seen.check_unchanged(shown(id, saved))
+  seen.check_unchanged(shown(db, user, id, saved))
   db.remove_country(id)
 }
 
@@ -79,25 +82,14 @@ fn check_name_is_free(db: State, user: User, id: Str, name: Str) {
   }
 }
 
-fn read_country(typed: CountryDetails, own_languages: [Text], in_use: Set<Text>) -> Country {
-  for name in typed.languages {
-    if not own_languages.has(name) { check_language(name) }
-  }
-
-  languages = spelling.languages(typed.languages, own_languages, in_use)
+fn read_country(typed: CountryDetails, language_ids: List<Text>) -> Country {
   currencies = Set.of(typed.currencies.map(it => read_currency(it))).keys()
   Country {
     name: CountryName.of(spelling.tidy(typed.name)) else typed.name,
-    languages: Languages.of(languages)
+    languages: Languages.of(language_ids)
       else fail calls.invalid("Choose from 1 to 12 languages.", field: "languages"),
     currencies: Currencies.of(currencies)
       else fail calls.invalid("Choose from 1 to 4 currencies.", field: "currencies"),
-  }
-}
-
-fn check_language(typed: Str) {
-  if spelling.language_key(typed).is_empty() or spelling.language(typed).char_count() > 40 {
-    fail calls.invalid("Name each language in up to 40 characters.", field: "languages")
   }
 }
 

@@ -20,7 +20,8 @@ export mutation mark(user: User, edit db: State, edit tx: Tx, seen: Seen<ShownCo
   claim if roles.is_lead(tx.role)
       and (old db).is_to_launch(seen.value.id)
       and (old db).is_done(seen.value.id)
-      and seen.value == countries.shown(seen.value.id, (old db).country(user, seen.value.id)) {
+      and seen.value
+        == countries.shown(old db, user, seen.value.id, (old db).country(user, seen.value.id)) {
     succeeds
   }
 
@@ -28,7 +29,7 @@ export mutation mark(user: User, edit db: State, edit tx: Tx, seen: Seen<ShownCo
   id = seen.value.id
   country = db.country(user, id)
   if country.is_launched() { fail calls.invalid("{country.name} has already launched.") }
-  seen.check_unchanged(countries.shown(id, country))
+  seen.check_unchanged(countries.shown(db, user, id, country))
   if not db.is_ready(id, country) { fail calls.invalid(why_not_ready(db, user, id, country)) }
   db.put_country(id, Country { ..country, launched_at: tx.now, revision: country.revision + 1 })
   db.record(edit tx, "launched {country.name}")
@@ -39,7 +40,7 @@ export mutation undo(user: User, edit db: State, edit tx: Tx, seen: Seen<ShownCo
   id = seen.value.id
   country = db.country(user, id)
   if not country.is_launched() { fail calls.invalid("{country.name} isn't marked launched.") }
-  seen.check_unchanged(countries.shown(id, country))
+  seen.check_unchanged(countries.shown(db, user, id, country))
   db.put_country(id, Country { ..country, launched_at: none, revision: country.revision + 1 })
   db.record(edit tx, "undid the launch of {country.name}")
 }

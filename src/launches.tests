@@ -125,7 +125,7 @@ test "in every order of five calls at once, a launch succeeds just if it comes f
   }))
 
   job = Seen.of(ShownJob { id: key, title: "Translate", revision: 2 })
-  country = Seen.of(countries.shown(id, db.country(user, id)))
+  country = Seen.of(countries.shown(db, user, id, db.country(user, id)))
   bilingual = Edit.of(chile, CountryDetails { ..chile, languages: ["Spanish", "Aymara"] })
 
   var saved = List<Rival>()

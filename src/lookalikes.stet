@@ -3,9 +3,9 @@
 import unicode
 
 // Whether each of the `added` languages looks like none of `all` but itself.
-pub fn are_unlike_the_rest(added: [Text], all: Set<Text>) -> Bool {
+pub fn are_unlike_the_rest(added: [Text], all: [Text]) -> Bool {
   if added.is_empty() { return true }
-  groups = all.keys().group_by(name => letters_of(name))
+  groups = all.group_by(name => letters_of(name))
   added.all(name => groups.get(letters_of(name))?.size == 1)
 }
 

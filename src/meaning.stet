@@ -71,6 +71,15 @@ pub spec fn State.days_open(self, subject: Subject) -> Int {
   })
 }
 
+pub spec fn State.language_called(self, id: Text) -> Text { @language_names.row(id) else id }
+
+// Whether the two have the same countries, tasks and jobs, which every figure comes from.
+pub spec fn State.has_same_plan_as(self, other: State) -> Bool {
+  @countries.entries() == other.countries.entries()
+    and @tasks.entries() == other.tasks.entries()
+    and @jobs.entries() == other.jobs.entries()
+}
+
 pub spec fn State.task_rows(self) -> [(Text, Task)] { @tasks.entries() }
 
 // Whether the list has each saved country once, under its id.

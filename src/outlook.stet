@@ -21,7 +21,7 @@ export query for_country(user: User, db: State, id: Text) -> CountryOutlook {
     result.standing.country.id == id and result.standing.agrees_with_launching(db)
   }
 
-  country = countries.shown(id, db.country(user, id))
+  country = countries.shown(db, user, id, db.country(user, id))
   plan = Survey(db, user)
   CountryOutlook {
     standing: plan.standing(country),

@@ -6,6 +6,7 @@ import ./account_mail
 import ./activity
 import ./countries
 import ./job_lists
+import ./languages
 import ./launches
 import ./outlook
 import ./people
@@ -28,6 +29,7 @@ pub fn add(edit router: backend.Router) {
   activity.add_routes(edit router)
   countries.add_routes(edit router)
   job_lists.add_routes(edit router)
+  languages.add_routes(edit router)
   launches.add_routes(edit router)
   outlook.add_routes(edit router)
   people.add_routes(edit router)

@@ -8,7 +8,7 @@ pub type UserName = Text
 pub type CountryName = Text
   where not it.is_blank() and it.char_count() <= 60, "Enter a name of up to 60 characters."
 
-pub type Languages = List<Text> where 1 <= it.size <= 12
+pub type Languages = List<Text> where 1 <= it.size <= 12  // These are ids, and not names.
 pub type Currencies = List<Text> where 1 <= it.size <= 4
 
 pub data Country {
@@ -53,7 +53,7 @@ pub fn Country.subjects(self, id: Str) -> List<Subject> {
 // A task is needed once for each of these.
 pub type Scope = language | currency | country
 
-// What a job is done for. Its id is a language's name, a currency's code or a country's id.
+// What a job is done for. Its id is a language's or a country's, or a currency's code.
 pub data Subject { scope: Scope, id: Text }
 
 pub type Title = Text

@@ -10,7 +10,7 @@ pub State is saved_state.Stored {
   // These are in one function, since a `proved require` only reaches the mutations from here.
   fn rules(before: State, after: State, edit tx: Tx) {
     // A new table won't compile until it's listed here.
-    State { names, countries, tasks, jobs, events } = after
+    State { names, countries, language_names, tasks, jobs, events } = after
     (user_id, is_lead) = (copy tx.user_id, roles.is_lead(tx.role))
 
     kept_names = tx.keeps_rule(
@@ -24,6 +24,12 @@ pub State is saved_state.Stored {
       is_lead or countries.all_changes(before.countries, (_, _, _) => false),
     )
     proved require kept_countries
+
+    kept_languages = tx.keeps_rule(
+      "only the lead can name a language",
+      is_lead or language_names.all_changes(before.language_names, (_, _, _) => false),
+    )
+    proved require kept_languages
 
     kept_readiness = tx.keeps_rule(
       "a country isn't launched while a job that it needs is reopened or unfinished",
@@ -161,12 +167,14 @@ pub State is saved_state.Stored {
         before.countries,
         country => country.languages,
         languages => {
-          known = before.languages()
-          added = languages.filter(name => not known.has(name))
-          added.all(name => spelling.language(name) == name)
-            and lookalikes.are_unlike_the_rest(added, after.languages())
+          known = before.language_ids()
+          after.have_one_spelling(languages.filter(id => not known.has(id)))
         },
-      ),
+      )
+        and language_names.all_changes(
+          before.language_names,
+          (id, _, _) => after.have_one_spelling([id]),
+        ),
       message: "A language has one spelling, and the plan already has another for one of these.",
     )
 
@@ -226,6 +234,13 @@ pub State is saved_state.Stored {
       after.has_no_stray_jobs()
     }
   }
+}
+
+fn State.have_one_spelling(self, language_ids: [Text]) -> Bool {
+  names = language_ids.map(id => @name_of_language(id))
+  all_names = @language_ids().keys().map(id => @name_of_language(id))
+  names.all(name => spelling.language(name) == name)
+    and lookalikes.are_unlike_the_rest(names, all_names)
 }
 
 spec fn State.has_no_stray_jobs(self) -> Bool {

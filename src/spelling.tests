@@ -65,7 +65,7 @@ test "these are different languages" {
     "日本語",
   ]
   expect languages(names, [], Set()) == names
-  expect lookalikes.are_unlike_the_rest(names, Set.of(names))
+  expect lookalikes.are_unlike_the_rest(names, names)
 }
 
 test "two spellings that an earlier release saved each keep their own jobs" {

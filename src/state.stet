@@ -18,6 +18,7 @@ import ./spelling
 pub type State {
   names: store.Table<Text, UserName> = store.Table(),  // by account id
   countries: store.Table<Text, Country> = store.Table(),  // by id
+  language_names: store.Table<Text, Text> = store.Table(),  // by id, if it isn't called by that
   tasks: store.Table<Text, Task> = store.Table(),  // by id, which is the order they were made in
   jobs: store.Table<JobKey, Job, store.InMemory, JobIndexes> = store.Table(),
   events: store.Table<Text, Event> = store.Table(),  // by id, so the oldest is first
@@ -50,7 +51,7 @@ pub fn State.is_ready(self, id: Str, country: Country) -> Bool {
   claim result == every task_id: Text {
     if @tasks.row(task_id) is some(task) {
       match task.scope {
-        :language => every name in country.languages { @has_finished(task_id, name) }
+        :language => every language in country.languages { @has_finished(task_id, language) }
         :currency => every code in country.currencies { @has_finished(task_id, code) }
         :country => @has_finished(task_id, id)
       }
@@ -60,7 +61,7 @@ pub fn State.is_ready(self, id: Str, country: Country) -> Bool {
   claim if @countries.row(id) == country { result == @is_done(id) }
 
   prove if @countries.row(id) == country {
-    (every name in country.languages { @needs(id, Subject { scope: :language, id: name }) })
+    (every it in country.languages { @needs(id, Subject { scope: :language, id: it }) })
       and (every code in country.currencies { @needs(id, Subject { scope: :currency, id: code }) })
       and @needs(id, Subject { scope: :country, id })
   }
@@ -81,20 +82,22 @@ fn State.is_needed(self, key: JobKey) -> Bool {
   @countries.all().to_map().any((id, country) => country.needs(id, subject))
 }
 
+fn State.name_of_language(self, id: Str) -> Text { @language_names.get(id) else id }
+
 // Work on a language outlasts its last country, so these come from the jobs too.
-fn State.languages(self, except_country: Str = "") -> Set<Text> {
-  var names = Set<Text>()
+fn State.language_ids(self, except_country: Str = "") -> Set<Text> {
+  var ids = Set<Text>()
   for id, country in @countries.all().to_map() {
     if id == except_country { continue }
-    for name in country.languages { _ = names.add(name) }
+    for language_id in country.languages { _ = ids.add(language_id) }
   }
 
   for task_id, task in @tasks.all().to_map() {
     if task.scope is not :language { continue }
-    for key in @jobs.all().under(task_id).keys() { _ = names.add(key.1) }
+    for key in @jobs.all().under(task_id).keys() { _ = ids.add(key.1) }
   }
 
-  names
+  ids
 }
 
 // Everyone who has an unfinished job. This reads one row for each, however many jobs they have.
@@ -119,6 +122,17 @@ pub fn State.put_country(edit self, id: Str, take country: Country) { @countries
 pub fn State.add_task(edit self, id: Str, take task: Task) { @tasks.insert(id, task) }
 pub fn State.put_task(edit self, id: Str, take task: Task) { @tasks.put(id, task) }
 pub fn State.put_job(edit self, key: JobKey, take job: Job) { @jobs.put(key, job) }
+
+// Returns the id for a language that's new to the plan. That's its name, unless it's the id of one
+// that has since been renamed.
+pub fn State.add_language(edit self, edit tx: Tx, name: Str) -> Text {
+  if @name_of_language(name) == name { return name }
+  id = tx.new_id()
+  @language_names.insert(id, name)
+  id
+}
+
+pub fn State.rename_language(edit self, id: Str, take name: Text) { @language_names.put(id, name) }
 
 // Work on its languages and currencies is kept, and counts again if another country needs it.
 pub fn State.remove_country(edit self, id: Str) {

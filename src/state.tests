@@ -94,6 +94,25 @@ test "a second spelling of a language is refused, even if spelling.stet would gi
   expect broken_by("lena", State {}, db => db.countries.put("at", both)).contains("one spelling")
 }
 
+test "only the lead can rename a language" {
+  expect broken_by("lena", db => db.rename_language("German", "Deutsch")) == ""
+  expect broken_by("ann", db => db.rename_language("German", "Deutsch")).contains("only the lead")
+}
+
+test "a language isn't renamed like another, even one that's only kept for its work" {
+  var before = sample_state()
+  before.countries.put("fr", Country { ..austria, languages: ["French"] })
+  before.jobs.put(("translate", "Czehc"), finished)
+  before.rename_language("Czehc", "Czech")
+  taken: Text = each("French", "FRENCH", "Czech", "Cz Ech")
+  expect broken_by("lena", before, db => db.rename_language("German", taken))
+    .contains("one spelling")
+  expect broken_by("lena", before, db => db.rename_language("German", "Czehc")) == ""
+
+  czechia = Country { ..austria, languages: ["Czech"] }
+  expect broken_by("lena", before, db => db.countries.put("cz", czechia)).contains("one spelling")
+}
+
 test "only the lead can change a task, and not its scope" {
   longer = Task { ..translate, days: 9 }
   expect broken_by("lena", db => db.tasks.put("translate", longer)) == ""

@@ -42,7 +42,8 @@ pub fn Survey.new(db: State, user: User) -> Survey {
 
   bundles = checklist.bundles(db, user)
   Survey {
-    countries: checklist.countries_by_name(db, user).map(it => countries.shown(it.0, it.1)),
+    countries: checklist.countries_by_name(db, user)
+      .map(it => countries.shown(db, user, it.0, it.1)),
     work: bundles.map(it => work_in(it)),
     bundles,
     source: proof_only(db),

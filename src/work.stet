@@ -86,7 +86,12 @@ fn check_has_room(db: State, user: User, owner_id: Text) {
 
 fn report(edit db: State, user: User, edit tx: Tx, verb: Str, key: JobKey) {
   task = db.task(user, key.0)
-  subject = if task.scope is :country { db.country(user, key.1).name } else { key.1 }
+  subject = match task.scope {
+    :language => db.language_name(user, key.1)
+    :currency => key.1
+    :country => db.country(user, key.1).name
+  }
+
   db.record(edit tx, "{verb} “{task.title}” for {subject}")
 }
 

@@ -7,6 +7,7 @@ import ../../src/survey { Standing }
 import ./country_buttons { CountryButtons }
 import ./country_parts { CountryLink, Flag, Savings, StageBadge }
 import ./job_parts { JobRow }
+import ./language_form { RenameButton }
 import ./layout { Shell }
 import ./words { days, scope_icon }
 
@@ -33,13 +34,13 @@ view CountryScreen(id: Text) at "/countries/{id}" in Shell {
     </aside>
     <div class="stack">
       for bundle in @found.bundles key bundle.subject {
-        <BundleCard bundle={bundle} country_id={id}/>
+        <BundleCard bundle={bundle} country_id={id} is_lead={@me.is_lead}/>
       }
     </div>
   </div>
 }
 
-view BundleCard(bundle: ListedBundle, country_id: Str) {
+view BundleCard(bundle: ListedBundle, country_id: Str, is_lead: Bool) {
   live scope = bundle.subject.scope
   live others = bundle.countries.filter(it => it.id != country_id)
 
@@ -53,6 +54,9 @@ view BundleCard(bundle: ListedBundle, country_id: Str) {
           for other in @others { <CountryLink id={other.id} name={other.name}/> }
         </p>
       </hgroup>
+      if is_lead and @scope is :language {
+        <RenameButton id={bundle.subject.id} name={bundle.name}/>
+      }
     </div>
     if bundle.jobs.is_empty() {
       <p class="muted">"There are no tasks per {@scope.name} yet."</p>
