@@ -1,18 +1,20 @@
 // sample.tests has the plan that these figures are worked out from.
-import calls { Edit }
+import calls { Seen }
 import test_tabs { BrowserTab, css }
-import server/scenarios { TestClient }
+import server/scenarios { TestClient, kill, start, wait }
 import ./account { joined }
+import ./countries { CountryDetails }
 import ./listing { ListedJob }
 import ./main { play }
 import ./outlook
 import ./roadmap
 import ./sample {
-  add_country, all_jobs, complete, country_tab, job_named, launch, planned, seen_job, send_back,
-  take_on,
+  add_country, all_jobs, complete, country_named, country_tab, job_named, launch, planned, race,
+  austrias_jobs, seen_job, send_back, take_on,
 }
 import ./survey { Stage }
 import ./work
+import ./activity
 
 with scenarios, test_tabs
 
@@ -31,6 +33,164 @@ test "the lead corrects a language's name, and its work still counts" {
     rename_by_form(tab, "Czehc", "Czech")
     expect tab.texts(css(".bundle h2")) == ["Czech", "CZK", "Czechia"]
     expect tab.is_visible("10 days left") and tab.is_visible("8 days · Finished by ann")
+  })
+}
+
+fn renaming(client: TestClient, from: Str, to: Str) -> calls.ExportCall<Text> {
+  Server.languages.rename(
+    job_named(client, "Translate for {from}").shown.id.1,
+    Edit.of(Text(from), Text(to)),
+  )
+}
+
+fn languages_of(client: TestClient, country: Str) -> List<Text> {
+  country_named(client, country).details.languages
+}
+
+fn days_left(client: TestClient, countries: [Str]) -> List<Int> {
+  countries.map(name => {
+    client.send(Server.outlook.for_country(country_named(client, name).id)).standing.days_left
+  })
+}
+
+test "a renamed language keeps its work through a restart, and its old name starts afresh" {
+  play(() => {
+    (lead, ann) = (planned(), joined("ann"))
+    complete(ann, ["Translate for German"])
+    take_on(ann, "Support for German")
+    live_through(lead, ann, "Support for German", :estimated)
+    expect days_left(lead, ["Austria", "Germany", "Switzerland"]) == [12, 12, 22]
+    _ = lead.send(renaming(lead, "German", "Deutsch"))
+    for _ in 0..2 {
+      expect ["Austria", "Germany", "Switzerland"].map(it => languages_of(lead, it).join(", "))
+        == ["Deutsch", "Deutsch", "Deutsch, French"]
+      expect days_left(lead, ["Austria", "Germany", "Switzerland"]) == [12, 12, 22]
+      tab = ann.open_tab("/my-work")
+      tab.click("You've finished 1 job")
+      expect tab.texts(css("#finished strong")) == ["Translate for Deutsch"]
+      expect tab.texts(css("#to-do strong")) == ["Support for Deutsch"]
+      expect tab.texts(css("#to-do .job-status")) == ["4 days · Claimed by ann"]
+      tab.close()
+      kill()
+      start([])
+    }
+
+    add_country(lead, "Liechtenstein", ["deutsch"], "CHF")
+    add_country(lead, "Luxembourg", ["German"], "EUR")
+    add_country(lead, "Belgium", ["german"], "EUR")
+    expect days_left(lead, ["Liechtenstein", "Luxembourg"]) == [12, 18]
+    expect languages_of(lead, "Belgium") == ["German"]
+    expect all_jobs(lead)
+        .filter(it => it.shown.title == "Translate")
+        .map(it => it.subject_name)
+        .sorted()
+      == ["Deutsch", "French", "German", "Spanish"]
+  })
+}
+
+test "a launched country stays launched, and a reopened job still holds up the next" {
+  play(() => {
+    (lead, ann) = (planned(), joined("ann"))
+    complete(ann, austrias_jobs)
+    complete(ann, ["Tax for Germany"])
+    launch(lead, "Austria")
+    ann.send(Server.work.reopen(seen_job(ann, "Support for German"), "The hours are wrong"))
+    wait(48h)
+    _ = lead.send(renaming(lead, "German", "Deutsch"))
+
+    tab = country_tab(lead, "Austria")
+    expect tab.is_visible("Launched on Mar 1, 2027") and tab.is_visible("Launched, needs follow-up")
+    expect tab.is_visible("2 days left") and tab.is_visible("2 days · Back with ann")
+    expect tab.is_visible("Reopened: The hours are wrong")
+    expect launch(lead, "Germany") fails e
+      and e.message == "Germany can't launch: “Support” for Deutsch has been reopened."
+    ann.send(Server.work.finish(seen_job(ann, "Support for Deutsch")))
+    expect lead.send(Server.activity.latest())[0].deed == "finished “Support” for Deutsch"
+    launch(lead, "Germany")
+
+    // Its other details can still be edited, since it has the same language.
+    austria = country_named(lead, "Austria")
+    renamed = CountryDetails { ..austria.details, name: "Österreich" }
+    expect lead.send(Server.countries.update(austria.id, Edit.of(austria.details, renamed)))
+      == renamed
+  })
+}
+
+test "only the lead renames a language, and never to another's name" {
+  play(() => {
+    (lead, ann) = (planned(), joined("ann"))
+    expect not country_tab(ann, "France").is_visible("Rename French")
+    expect ann.send(renaming(ann, "French", "Français")) fails e
+      and e.message == "Only the lead can rename a language."
+    tab = country_tab(lead, "France")
+    rename_by_form(tab, "French", "ger man")
+    expect tab.is_visible("German is already another language in the plan.")
+
+    complete(ann, ["Translate for Spanish"])
+    lead.send(Server.countries.remove(Seen.of(country_named(lead, "Mexico"))))
+    expect lead.send(renaming(lead, "French", "Spanish")) fails e
+      and e.message
+        == "Spanish is already another language. No country has it now, but it's kept for its work."
+
+    for (from, to) in [("French", "FRENCH"), ("FRENCH", "French")] {
+      expect lead.send(renaming(lead, from, to)) == to
+      expect languages_of(lead, "France") == [to]
+        and languages_of(lead, "Switzerland") == ["German", to]
+    }
+  })
+}
+
+test "a new name follows the rules for a new language" {
+  play(() => {
+    lead = planned()
+    for name in [" ", "\u{200e}", "()", "x".repeat(41)] {
+      expect lead.send(renaming(lead, "French", name)) fails e and e.message.contains("up to 40")
+    }
+
+    expect lead.send(renaming(lead, "French", " old  french ")) == "Old French"
+    expect lead.send(Server.languages.rename("Dutch", Edit.of("Dutch", "Flemish"))) fails e
+      and e.kind is :not_found
+  })
+}
+
+test "a screen from before two languages swapped names still acts on the job that it showed" {
+  play(() => {
+    (lead, ann) = (planned(), joined("ann"))
+    for job in ["Translate for German", "Translate for French"] { take_on(ann, job) }
+    finishing = Server.work.finish(seen_job(ann, "Translate for German"))
+    late_renaming = renaming(lead, "German", "Alemannic")
+    for (from, to) in [("German", "Spare"), ("French", "German"), ("Spare", "French")] {
+      _ = lead.send(renaming(lead, from, to))
+    }
+
+    ann.send(finishing)
+    expect days_left(lead, ["Austria", "France"]) == [10, 18]
+    expect lead.send(late_renaming) fails e and e.code == "changed_elsewhere"
+  })
+}
+
+test "of two languages that are given one name at once, just one gets it" {
+  set_time_limit(2m)
+  play(() => {
+    lead = planned()
+    (one, other) = (renaming(lead, "German", "Swiss"), renaming(lead, "French", "SWISS"))
+    (first, second) = race(each(-1..=1), () => lead.post_call(one), () => lead.post_call(other))
+    expect [first.status(), second.status()].sorted() == [200, 400]
+    expect languages_of(lead, "Switzerland")
+      == if first.status() == 200 { ["Swiss", "French"] } else { ["German", "SWISS"] }
+  })
+}
+
+test "a name with a comma in it stays one language when its country is edited" {
+  play(() => {
+    lead = planned()
+    _ = lead.send(renaming(lead, "Spanish", "Spanish, Mexican"))
+    tab = country_tab(lead, "Mexico")
+    tab.click("Edit")
+    tab.type("Languages", "Nahuatl")
+    tab.press("enter")
+    tab.click("Save")
+    expect languages_of(lead, "Mexico") == ["Spanish, Mexican", "Nahuatl"]
   })
 }
 
