@@ -10,11 +10,13 @@ from plan_model import expect_refusal, new_plan
 dice = random.Random(1)
 numbers = itertools.count()
 
+LANGUAGES = ["Czech", "Dutch", "French", "German"]
+
 
 def random_country():
     return {
         "name": f"Country {dice.randint(10, 99)} {next(numbers):04}",
-        "languages": dice.sample(["Czech", "Dutch", "French", "German"], dice.randint(1, 2)),
+        "languages": dice.sample(LANGUAGES, dice.randint(1, 2)),
         "currencies": dice.sample(["CHF", "CZK", "EUR"], dice.randint(1, 2)),
     }
 
@@ -61,6 +63,15 @@ def change_country(plan, country):
     return f"refuse a launch: {reason}"
 
 
+def change_language(plan, was):
+    now = dice.choice(LANGUAGES + [f"Language {next(numbers)}"])
+    if now in plan.languages() - {was}:
+        expect_refusal(f"{now} is already another language", lambda: plan.rename_language(was, now))
+        return "refuse a rename"
+    plan.rename_language(was, now)
+    return "rename"
+
+
 def change_job(plan, key):
     job, roll = plan.job(key), dice.random()
     if job.progress == "finished":
@@ -86,6 +97,8 @@ def change(plan):
     country = dice.choice(list(plan.countries))
     if roll < 0.3 or not plan.tasks:
         return change_country(plan, country)
+    if roll < 0.34:
+        return change_language(plan, dice.choice(plan.countries[country]["languages"]))
     return change_job(plan, dice.choice(sorted(plan.needs(country))))
 
 
@@ -98,4 +111,4 @@ with new_plan() as plan:
             plan.compare(dice)
 
 print(dict(kinds))
-assert len(kinds) == 16 and min(kinds.values()) >= 5, "some kind of change was hardly tried"
+assert len(kinds) == 18 and min(kinds.values()) >= 5, "some kind of change was hardly tried"

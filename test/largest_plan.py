@@ -64,6 +64,7 @@ def work(plan):
     unfinished = sorted(key for key in plan.needs(held_up) if plan.job(key).progress != "finished")
     for key in dice.sample(unfinished, 20):
         plan.estimate(key, dice.randint(1, 365))
+    plan.rename_language(plan.countries[launched]["languages"][0], longest("Renamed", 40))
     expect_refusal("can't launch", lambda: plan.launch(held_up))
 
 

@@ -85,10 +85,12 @@ UNTOUCHED = Job()
 
 
 class Plan:
-    """A job's key is its task's id and its subject's. Names have to sort as plain strings do."""
+    """A job's key is its task's id, and its language's name, currency's code or country's id. Names
+    have to sort as plain strings do."""
 
     def __init__(self):
         self.tasks, self.scopes, self.countries, self.launched, self.jobs = {}, {}, {}, set(), {}
+        self.language_ids = {}  # What the server has said, by name.
 
     # What the brief says
 
@@ -111,6 +113,26 @@ class Plan:
             return "ready"
         return "held_up" if "reopened" in statuses else "not_started" if statuses == {"unclaimed"} else "under_way"
 
+    def languages(self):
+        listed = {name for details in self.countries.values() for name in details["languages"]}
+        return listed | {subject for task, subject in self.jobs if self.scopes.get(task) == "language"}
+
+    # The server's own ids
+
+    def language_id(self, name):
+        if name not in self.language_ids:
+            country = next(it for it, details in self.countries.items() if name in details["languages"])
+            bundles = call("outlook/for_country", id=country)["bundles"]
+            self.language_ids |= {it["name"]: it["subject"]["id"] for it in bundles if it["subject"]["scope"] == "language"}
+        return self.language_ids[name]
+
+    def job_id(self, key):
+        return (key[0], self.language_id(key[1])) if self.scopes[key[0]] == "language" else key
+
+    def key_of(self, job):
+        task, subject = job["shown"]["id"]
+        return task, job["subject_name"] if self.scopes[task] == "language" else subject
+
     # Changes
 
     def add_task(self, scope, **details):
@@ -128,11 +150,20 @@ class Plan:
 
     def add_country(self, **details):
         self.countries[call("countries/add", details=details)] = details
+        self.language_ids.clear()
 
     def edit_country(self, country, **changes):
         edited = self.countries[country] | changes
         call("countries/update", id=country, change={"was": self.countries[country], "now": edited})
         self.countries[country] = edited
+        self.language_ids.clear()
+
+    def rename_language(self, was, now):
+        call("languages/rename", language_id=self.language_id(was), change={"was": was, "now": now})
+        for details in self.countries.values():
+            details["languages"] = [now if it == was else it for it in details["languages"]]
+        self.jobs = {(task, now if subject == was else subject): job for (task, subject), job in self.jobs.items()}
+        self.language_ids.clear()
 
     def decide(self, export, country):
         call(export, seen=next(it for it in call("countries/list") if it["id"] == country))
@@ -151,7 +182,8 @@ class Plan:
 
     def work(self, export, key, changes, **arguments):
         job = self.job(key)
-        call(export, seen={"id": key, "title": self.tasks[key[0]]["title"], "revision": job.revision}, **arguments)
+        seen = {"id": self.job_id(key), "title": self.tasks[key[0]]["title"], "revision": job.revision}
+        call(export, seen=seen, **arguments)
         self.jobs[key] = dataclasses.replace(job, revision=job.revision + 1, **changes)
 
     def claim(self, key):
@@ -169,7 +201,7 @@ class Plan:
         self.work("work/reopen", key, {"progress": "reopened"}, reason=reason)
 
     def estimate(self, key, days):
-        call("work/estimate", key=key, change={"was": self.days(key), "now": days})
+        call("work/estimate", key=self.job_id(key), change={"was": self.days(key), "now": days})
         estimate = None if days == self.tasks[key[0]]["days"] else days
         self.jobs[key] = dataclasses.replace(self.job(key), estimate=estimate)
 
@@ -211,6 +243,7 @@ class Plan:
             country = standing["country"]["id"]
             shared = {other: left[country] & left[other] for other in waiting if other != country}
             savings = [(other, days(both), days_left[other]) for other, both in shared.items() if both]
+            assert standing["country"]["details"] == self.countries[country]
             assert standing["stage"] == self.stage(country)
             assert standing["days_left"] == days_left[country]
             assert standing["days_done"] == sum(self.days(key) for key in needs[country] if key not in unfinished)
@@ -240,7 +273,7 @@ class Plan:
 
     def checked_keys(self, rows, needs):
         """Checks that each job is listed once, with its days, its status and its countries."""
-        keys = [tuple(row["job"]["shown"]["id"]) for row in rows]
+        keys = [self.key_of(row["job"]) for row in rows]
         assert len(set(keys)) == len(keys)
         for key, row in zip(keys, rows):
             assert (row["job"]["days"], row["job"]["status"]) == (self.days(key), self.job(key).status())
