@@ -239,3 +239,34 @@ test "whatever has happened to a language's jobs, renaming it changes nothing bu
     })
   })
 }
+
+// ## Editing a country's languages
+
+// Leaves the form open, and returns what it warns of.
+fn replace_in_form(tab: BrowserTab, from: Str, to: Str) -> List<Text> {
+  tab.click("Edit")
+  tab.click("Remove: {from}")
+  tab.type("Languages", to)
+  tab.press("enter")
+  tab.texts(css("form .alert"))
+}
+
+fn warning_about(names: Str) -> Text {
+  "The work on {names} won't carry over. To correct a language's name and keep its work, cancel and use Rename."
+}
+
+test "the form says that a language's work won't carry over, and it doesn't" {
+  play(() => {
+    lead = planned()
+    complete(joined("ann"), ["Translate for Spanish"])
+    tab = country_tab(lead, "Mexico")
+    expect tab.is_visible("10 days left")
+    expect replace_in_form(tab, "Spanish", "Spanish (Mexico)") == [warning_about("Spanish")]
+    tab.click("Save")
+    expect tab.is_visible("18 days left")
+    expect replace_in_form(tab, "Spanish (Mexico)", "Spanish").is_empty()
+    tab.click("Save")
+    expect tab.is_visible("10 days left")
+    expect replace_in_form(country_tab(lead, "France"), "French", "Breton").is_empty()
+  })
+}
