@@ -270,3 +270,38 @@ test "the form says that a language's work won't carry over, and it doesn't" {
     expect replace_in_form(country_tab(lead, "France"), "French", "Breton").is_empty()
   })
 }
+
+fn started_jobs(client: TestClient, country: Str) -> List<ListedJob> {
+  checklist = client.send(Server.outlook.for_country(country_named(client, country).id))
+  checklist.bundles.flat_map(it => it.jobs).filter(it => it.status is not :unclaimed)
+}
+
+// French always has a finished job, and Ann works on German while the form is open.
+test "the form warns of just the languages whose started jobs saving then takes off the country" {
+  set_time_limit(5m)
+  history = History.all[each(0..History.all.size)]
+  (taken_off, entered) = each<(List<Text>, Text)>(
+    (["German"], "Italian"),
+    (["German"], "ger man"),
+    (["German", "French"], "Italian"),
+  )
+
+  play(() => {
+    (lead, ann) = (planned(), joined("ann"))
+    complete(ann, ["Translate for French"])
+    tab = country_tab(lead, "Switzerland")
+    tab.click("Edit")
+    for name in taken_off { tab.click("Remove: {name}") }
+    tab.type("Languages", entered)
+    tab.press("enter")
+    live_through(lead, ann, "Support for German", history)
+    wait(15s)
+    (warnings, before) = (tab.texts(css("form .warning")), started_jobs(lead, "Switzerland"))
+
+    tab.click("Save")
+    expect not tab.is_visible("Save")
+    after = started_jobs(lead, "Switzerland")
+    lost = before.filter(it => not after.has(it)).map(it => it.subject_name)
+    expect warnings == if lost.is_empty() { [] } else { [warning_about(lost.join(" and "))] }
+  })
+}
