@@ -47,6 +47,7 @@ Figures:
 - Until it's renamed, a language keeps the spelling that it first had in the plan, for as long as another country has it or any of its jobs has been touched. Its name needs a letter or a digit.
 - Rename is beside each language on a country's checklist, so one that's only kept for its work has to be given to a country first.
 - A language's new name follows the rules for a new language, and may differ in just its capitals or spacing. After a larger change the old name is free, with no work behind it.
+- Editing a country's languages carries no work over. Its form warns when it would take off a language that has a claimed, finished or reopened job, and says when a new spelling wouldn't be kept.
 - A rename isn't reported as activity, and earlier activity keeps the name of its time.
 - In the country form, Enter adds the language or currency that was typed. A suggestion is picked with a click or the arrow keys. A comma separates languages.
 - A task stays per language, per currency or per country, as it was made.

@@ -1,6 +1,6 @@
 // Languages' names. Countries and jobs know a language by its id, so its name can change.
 import calls { Edit }
-import server/backend { Tx, User }
+import server/backend { Staff, Tx, User }
 import ./spelling
 import ./state { State, check_is_lead }
 
@@ -43,6 +43,18 @@ fn why_taken(db: State, user: User, id: Str) -> Text {
   }
 
   "{name} is already another language. No country has it now, but it's kept for its work."
+}
+
+// The names that a country's languages would have if these were saved, so that its form can tell
+// one that's taken off from one that's only typed another way.
+export query as_saved(staff: Staff, db: State, country_id: Text, typed: List<Text>) -> List<Text> {
+  user = User.of_staff(staff)
+  own = db.country(user, country_id).languages.map(it => db.language_name(user, it))
+  spelling.languages(
+    typed,
+    own,
+    Set.of(db.all_languages(user, except_country: country_id).values()),
+  )
 }
 
 // Returns the id of each language that was typed for a country, and adds any that's new to the

@@ -305,3 +305,22 @@ test "the form warns of just the languages whose started jobs saving then takes 
     expect warnings == if lost.is_empty() { [] } else { [warning_about(lost.join(" and "))] }
   })
 }
+
+test "the warning doesn't wait for the server" {
+  play(() => {
+    lead = planned()
+    take_on(lead, "Translate for Spanish")
+    tab = country_tab(lead, "Mexico")
+    tab.set_network(:offline)
+    expect replace_in_form(tab, "Spanish", "Nahuatl") == [warning_about("Spanish")]
+  })
+}
+
+test "the form points to Rename when a new spelling wouldn't be saved" {
+  play(() => {
+    lead = planned()
+    expect replace_in_form(country_tab(lead, "France"), "French", "Fre nch")
+      == ["French will stay spelled that way. To change that, cancel and use Rename."]
+    expect replace_in_form(country_tab(lead, "Mexico"), "Spanish", "Spa nish").is_empty()
+  })
+}

@@ -8,7 +8,7 @@ import ../../src/countries { ShownCountry }
 import ../../src/launches
 import ./country_form { EditCountryDialog }
 
-pub view CountryButtons(country: ShownCountry, is_ready: Bool) {
+pub view CountryButtons(country: ShownCountry, with_work: List<Text>, is_ready: Bool) {
   live decision = calls.deciding_on(country)
   live name = country.details.name
   var is_editing = false
@@ -53,6 +53,6 @@ pub view CountryButtons(country: ShownCountry, is_ready: Bool) {
     <button class="ghost" on.click={undo_launch()}><Icon name={icons.undo_2}/>"Undo launch"</button>
   }
   if @is_editing {
-    <EditCountryDialog country={country} on.close={@is_editing = false}/>
+    <EditCountryDialog country={country} with_work={with_work} on.close={@is_editing = false}/>
   }
 }

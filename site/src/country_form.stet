@@ -1,8 +1,10 @@
 // The dialogs in which the lead adds a country and edits one.
 import editing { Draft }
+import locale
 import text_search
 import widgets/combobox { Option }
 import ../../src/countries { CountryDetails, ShownCountry }
+import ../../src/languages
 import ./atlas { Market, markets }
 import ./form_parts { FormButtons, FormDialog }
 
@@ -24,7 +26,8 @@ pub view NewCountryDialog(on.close) {
   </FormDialog>
 }
 
-pub view EditCountryDialog(country: ShownCountry, on.close) {
+// `with_work` names its languages that have a claimed, finished or reopened job.
+pub view EditCountryDialog(country: ShownCountry, with_work: List<Text>, on.close) {
   var draft = Draft.of(country.details)
 
   <FormDialog title="Edit {country.details.name}" on.close={on.close()}>
@@ -37,9 +40,29 @@ pub view EditCountryDialog(country: ShownCountry, on.close) {
       }
     >
       <CountryFields country={edit @draft}/>
+      <LanguageWarnings country={country} with_work={with_work} typed={@draft.languages.map(it => Text(it.text()))}/>
       <FormButtons submit="Save" on.cancel={on.close()}/>
     </form>
   </FormDialog>
+}
+
+view LanguageWarnings(country: ShownCountry, with_work: List<Text>, typed: List<Text>) {
+  live answer = Server.languages.as_saved(country.id, typed)
+
+  // Save may be pressed before the answer comes, so until then this goes by what was typed.
+  live kept = @answer else typed
+  live left_behind = with_work.filter(it => not @kept.has(it))
+  live respelled = country.details.languages.filter(it => @kept.has(it) and not typed.has(it))
+
+  if not @left_behind.is_empty() {
+    <p class="alert warning" role="alert">
+      "The work on {locale.list(@left_behind)} won't carry over. "
+      "To correct a language's name and keep its work, cancel and use Rename."
+    </p>
+  }
+  for name in @respelled {
+    <p class="alert" role="status">"{name} will stay spelled that way. To change that, cancel and use Rename."</p>
+  }
 }
 
 view CountryFields(edit country: Draft<CountryDetails>) {

@@ -24,7 +24,7 @@ view CountryScreen(id: Text) at "/countries/{id}" in Shell {
       <p>{words.needs(@details)}</p>
     </hgroup>
     if @me.is_lead {
-      <CountryButtons country={@standing.country} is_ready={@standing.stage is :ready}/>
+      <CountryButtons country={@standing.country} with_work={languages_with_work(@found.bundles)} is_ready={@standing.stage is :ready}/>
     }
   </header>
   <div class="with-aside">
@@ -38,6 +38,12 @@ view CountryScreen(id: Text) at "/countries/{id}" in Shell {
       }
     </div>
   </div>
+}
+
+fn languages_with_work(bundles: [ListedBundle]) -> List<Text> {
+  bundles
+    .filter(it => it.subject.scope is :language and it.jobs.any(job => job.status is not :unclaimed))
+    .map(it => it.name)
 }
 
 view BundleCard(bundle: ListedBundle, country_id: Str, is_lead: Bool) {
