@@ -1,7 +1,7 @@
 // These read each figure back from the page. sample.tests has the plan that they're worked out
 // from.
 import calls { Edit, Seen }
-import test_tabs { css }
+import test_tabs { BrowserTab, css }
 import server/scenarios { TestClient }
 import ./account { joined }
 import ./main { play }
@@ -127,4 +127,49 @@ test "a country that's added or edited gains the work that's been done, even for
     _ = lead.send(Server.countries.update(swiss.id, Edit.of(swiss.details, in_euros)))
     expect country_tab(lead, "Switzerland").is_visible("23 days left")
   })
+}
+
+// ## Ticks
+
+fn figures_of_ticked(tab: BrowserTab) -> List<Text> { tab.texts(css(".combined p")) }
+
+test "ticks last through searches, until their country is removed or they're cleared" {
+  play(() => {
+    lead = planned()
+    tab = lead.open_tab("/countries")
+    tab.click("Select Austria")
+    search(tab, "France")
+    tab.click("Select France")
+    expect figures_of_ticked(tab)
+      == ["Austria and France", "31 days together", "Sharing saves 5 days."]
+    search(tab, "Switz")
+    tab.click("Select Switzerland")
+    expect figures_of_ticked(tab)[1..] == ["39 days together", "Sharing saves 25 days."]
+    search(tab, "")
+    expect ticked_on_page(tab) == ["Austria", "France", "Switzerland"]
+
+    other = country_tab(lead, "France")
+    other.click("Remove")
+    other.click("Remove it")
+    scenarios.wait(15s)
+    expect figures_of_ticked(tab)
+      == ["Austria and Switzerland", "36 days together", "Sharing saves 10 days."]
+
+    search(tab, "Mexico")
+    tab.click("Clear ticks")
+    expect figures_of_ticked(tab).is_empty()
+    search(tab, "")
+    expect names_on_page(tab).size == 4 and ticked_on_page(tab).is_empty()
+  })
+}
+
+fn search(tab: BrowserTab, text: Str) {
+  tab.type("Search", text)
+  scenarios.wait(1s)
+}
+
+fn names_on_page(tab: BrowserTab) -> List<Text> { tab.texts(css("tbody .country-link a")) }
+
+fn ticked_on_page(tab: BrowserTab) -> List<Text> {
+  names_on_page(tab).filter(name => tab.is_checked("Select {name}"))
 }
