@@ -1,13 +1,15 @@
 // These read each figure back from the page. sample.tests has the plan that they're worked out
 // from.
 import calls { Edit, Seen }
-import test_tabs { BrowserTab, css }
+import random
+import test_tabs { BrowserTab, css, role }
 import server/scenarios { TestClient }
 import ./account { joined }
+import ./countries { CountryDetails }
 import ./main { play }
 import ./sample {
-  add_country, austrias_jobs, complete, country_named, country_tab, launch, planned, send_back,
-  take_on,
+  add_country, austrias_jobs, complete, country_named, country_tab, job_named, launch, planned,
+  send_back, take_on,
 }
 
 with scenarios, test_tabs
@@ -172,4 +174,88 @@ fn names_on_page(tab: BrowserTab) -> List<Text> { tab.texts(css("tbody .country-
 
 fn ticked_on_page(tab: BrowserTab) -> List<Text> {
   names_on_page(tab).filter(name => tab.is_checked("Select {name}"))
+}
+
+type Move =
+  | tick
+  | tick_page
+  | search
+  | filter
+  | sort
+  | turn_page
+  | start_work
+  | remove
+  | clear
+  | go_away
+
+// The sample's days, for countries on which nothing is finished.
+fn days_together(ticked: [CountryDetails]) -> Int {
+  10 * Set.of(ticked.flat_map(it => it.languages)).size
+    + 5 * Set.of(ticked.flat_map(it => it.currencies)).size
+    + 3 * ticked.size
+}
+
+test "after any moves, the ticks and the total are those of the countries that were ticked" {
+  set_time_limit(5m)
+  seed = each(1, 2, 3)
+  play(() => {
+    lead = planned()
+    for n in 10..26 { add_country(lead, "Island {n}", ["Creole {n % 3}"], "EUR") }
+    tab = lead.open_tab("/countries")
+    tab.type("Rows per page", "10")
+    var dice = random.new(seed), ticked = Set<Text>()
+    var moves = List.filled_by(60, n => Move.all.get(n % 15) else Move.tick)
+    dice.shuffle(edit moves)
+    for move in moves {
+      (shown, listed) = (names_on_page(tab), lead.send(Server.countries.list()))
+      name = shown.get(dice.below(max(1, shown.size)))
+      match move {
+        :tick => if name is some(it) {
+          tab.click("Select {it}")
+          if not ticked.add(it) { _ = ticked.swap_remove(it) }
+        }
+        :tick_page => if name is not none {
+          tab.click("Select all rows shown")
+          were_all_ticked = shown.all(it => ticked.has(it))
+          for it in shown {
+            _ = if were_all_ticked { ticked.swap_remove(it) } else { ticked.add(it) }
+          }
+        }
+        :search => search(tab, ["", "Island", "German", "Creole 1"][dice.below(4)])
+        :filter => {
+          tab.click("Filter by Stage")
+          tab.click(role(:checkbox, "Not started"))
+          tab.press("escape")
+        }
+        :sort => tab.click(role(:button, ["Country", "Days left"][dice.below(2)]))
+        :turn_page => {
+          turn = ["Next page", "Previous page"].first_where(it => tab.is_enabled(it))
+          if turn is some(it) { tab.click(it) }
+        }
+        :start_work => if name is some(it) and job_named(lead, "Tax for {it}").owner_id is none {
+          take_on(lead, "Tax for {it}")
+        }
+        :remove => {
+          gone = listed[dice.below(listed.size)]
+          lead.send(Server.countries.remove(Seen.of(gone)))
+          _ = ticked.swap_remove(gone.details.name)
+        }
+        :clear => if not ticked.is_empty() {
+          tab.click("Clear ticks")
+          ticked = Set()
+        }
+        :go_away => {
+          tab.click("Tasks")
+          tab.click("Countries")
+          tab.type("Rows per page", "10")
+        }
+      }
+
+      scenarios.wait(15s)
+      expect ticked_on_page(tab) == names_on_page(tab).filter(it => ticked.has(it))
+      days = days_together(listed.map(it => it.details).filter(it => ticked.has(it.name)))
+      expect figures_of_ticked(tab).get(1)
+        == if days == 0 { none } else { some("{days} days together") }
+    }
+  })
 }
