@@ -40,7 +40,11 @@ pub view EditCountryDialog(country: ShownCountry, with_work: List<Text>, on.clos
       }
     >
       <CountryFields country={edit @draft}/>
-      <LanguageWarnings country={country} with_work={with_work} typed={@draft.languages.map(it => Text(it.text()))}/>
+      <LanguageWarnings
+        country={country}
+        with_work={with_work}
+        typed={@draft.languages.map(it => Text(it.text()))}
+      />
       <FormButtons submit="Save" on.cancel={on.close()}/>
     </form>
   </FormDialog>
@@ -61,7 +65,9 @@ view LanguageWarnings(country: ShownCountry, with_work: List<Text>, typed: List<
     </p>
   }
   for name in @respelled {
-    <p class="alert" role="status">"{name} will stay spelled that way. To change that, cancel and use Rename."</p>
+    <p class="alert" role="status">
+      "{name} will stay spelled that way. To change that, cancel and use Rename."
+    </p>
   }
 }
 

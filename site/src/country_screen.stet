@@ -24,7 +24,11 @@ view CountryScreen(id: Text) at "/countries/{id}" in Shell {
       <p>{words.needs(@details)}</p>
     </hgroup>
     if @me.is_lead {
-      <CountryButtons country={@standing.country} with_work={languages_with_work(@found.bundles)} is_ready={@standing.stage is :ready}/>
+      <CountryButtons
+        country={@standing.country}
+        with_work={languages_with_work(@found.bundles)}
+        is_ready={@standing.stage is :ready}
+      />
     }
   </header>
   <div class="with-aside">
@@ -42,7 +46,9 @@ view CountryScreen(id: Text) at "/countries/{id}" in Shell {
 
 fn languages_with_work(bundles: [ListedBundle]) -> List<Text> {
   bundles
-    .filter(it => it.subject.scope is :language and it.jobs.any(job => job.status is not :unclaimed))
+    .filter(
+      it => it.subject.scope is :language and it.jobs.any(job => job.status is not :unclaimed)
+    )
     .map(it => it.name)
 }
 
