@@ -2,7 +2,6 @@
 
 ## Open questions
 - **May two people have the same name?** They may, and a member can rename themselves to anything, even the lead's name. Jobs, activity and Assign show only names, so the two then look alike. We could refuse a repeat, or show addresses in Assign.
-- **Should ticks under Countries outlast a search?** They last through paging, but a search drops those that it hides, so countries can't be gathered into one total by searching for each. The total says which it covers, or how many.
 
 ## Rules that always hold
 Who may see and do what:
@@ -34,7 +33,7 @@ Launches:
 
 Figures:
 - A country's days left are those of the unfinished jobs for it, its languages and its currencies.
-- A shared job counts once in any combined total.
+- A shared job counts once in any combined total, and the one under Countries covers just the ticked countries, hidden or not.
 - Finishing one country shortens another by the days of the unfinished jobs that both need.
 - The suggested order has each unlaunched country once. Each has the least work left, once those before it are done.
 
@@ -61,5 +60,6 @@ Figures:
 - My work puts follow-up for launched countries first, then goes by the launch order, and then by how many countries need a job.
 - My work lists up to 200 jobs to do and 200 that are finished, and says how many more there are.
 - A search of All jobs has up to 500 characters.
+- A tick lasts through searching, filtering, sorting, paging and visits to other screens, until it's taken off, its country is removed or the page is reloaded. Clear ticks takes them all off.
 - Launched countries aren't listed among those that another would shorten.
 - Only the last eight claims, finishes, reopenings, changes of owner and launches are kept as activity.

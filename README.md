@@ -54,7 +54,7 @@ Letters that only look alike make different names, and nothing warns of it. Germ
 ## Reading the code
 NOTES.md has the rules and the open questions. In src/, start with rows, rules and access.stet. checklist.stet derives the jobs, survey.stet turns them into figures, and listing.stet adds the words for those on a screen. The screens are in site/src/.
 
-The page uses Stet's look, data table, combobox, dialogs, menus, toasts, tooltips and icons. Stet has no chart part, so the bars are CSS. Checklists, tasks, people and the launch order are plain lists and not data tables, since each is read in one fixed order. extra/sortable is left out because the order is worked out, and never dragged.
+The page uses Stet's look, data table, combobox, dialogs, menus, toasts, tooltips and icons. Stet has no chart part, so the bars are CSS. Checklists, tasks, people and the launch order are plain lists and not data tables, since each is read in one fixed order. The ticks under Countries use the table's selection rules with checkboxes of their own, since its built-in ones drop the rows that a search hides. extra/sortable is left out because the order is worked out, and never dragged.
 
 ## Putting it online
 For a hosting service, run `stet release --verify --target x86_64-linux-gnu` and then `stet deploy docker`, which adds a Dockerfile and out/backup. Ship everything in out/, and give it these settings. `stet doc DEPLOY BACKUPS` has the rest.

@@ -165,6 +165,20 @@ test "ticks last through searches, until their country is removed or they're cle
   })
 }
 
+test "Shift ticks a run of countries, and Select all adds those that match to the rest" {
+  play(() => {
+    tab = planned().open_tab("/countries")
+    tab.click("Select France")
+    tab.key_down("shift")
+    tab.click("Select Mexico")
+    tab.key_up("shift")
+    expect ticked_on_page(tab) == ["France", "Germany", "Mexico"]
+    search(tab, "EUR")
+    tab.click("Select all 3")
+    expect figures_of_ticked(tab)[0] == "Austria, France, Germany, and Mexico"
+  })
+}
+
 fn search(tab: BrowserTab, text: Str) {
   tab.type("Search", text)
   scenarios.wait(1s)
@@ -223,7 +237,7 @@ test "after any moves, the ticks and the total are those of the countries that w
         }
         :search => search(tab, ["", "Island", "German", "Creole 1"][dice.below(4)])
         :filter => {
-          tab.click("Filter by Stage")
+          tab.click(css("button[aria-label^='Filter by Stage']"))
           tab.click(role(:checkbox, "Not started"))
           tab.press("escape")
         }

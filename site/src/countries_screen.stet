@@ -2,13 +2,15 @@
 import fields
 import icons { Icon }
 import locale
-import extra/data_table { DataTable, column }
+import extra/data_table { Column, column }
 import ../../src/account
+import ../../src/countries { ShownCountry }
 import ../../src/outlook
 import ../../src/survey { Standing }
 import ./country_form { NewCountryDialog }
 import ./country_parts { CountryLink, Flag, StageBadge, stage_label }
 import ./layout { Shell }
+import ./ticks { PageTick, RowTick }
 import ./words { days }
 
 // What the table sorts, filters and searches by.
@@ -53,6 +55,7 @@ view CountriesScreen() at "/countries" in Shell {
 view CountryTable(standings: List<Standing>) {
   live by_id = Map.of(standings, it => (it.country.id, it))
   live columns = [
+    Column { ..data_table.actions_column("Ticked"), cell_class: "table-select" },
     column("name", "Country", cell_class: "wrap", also_shows: ["needs"]),
     column("stage", "Stage", filter: true),
     column("days_left", "Days left"),
@@ -63,24 +66,37 @@ view CountryTable(standings: List<Standing>) {
     row => row.id,
     @columns,
     default_sort: "days_left",
-    selectable: true,
   )
-  live ticked = @table.selected_rows()
+  live shown = @table.page.map(it => it.id)
+  live matching = @table.matching_rows().map(it => it.id)
+  live ticked = standings.map(it => it.country).filter(it => ticks.is_ticked(it.id))
 
-  <DataTable table={@table} label="Countries">
-    view cell(row, field) {
-      standing = @by_id.get(row.id) else return
-      match field {
-        "name" => <div>
-          <CountryLink id={row.id} name={row.name}/><small class="subtitle">{row.needs}</small>
-        </div>
-        "stage" => <StageBadge stage={standing.stage}/>
-        "days_left" => <strong class="days-left">"{row.days_left}"</strong>
-        else => <BriefSavings standing={standing}/>
+  <div class="stack">
+    <data_table.Toolbar table={@table}/>
+    <data_table.Table table={@table} label="Countries">
+      view header(index, shown_column) {
+        if shown_column.is_actions {
+          <th class="table-select"><PageTick shown={@shown}/></th>
+        } else {
+          <data_table.Header table={@table} index={index} column={shown_column}/>
+        }
       }
-    }
-  </DataTable>
-  if not @ticked.is_empty() { <CombinedTotal rows={@ticked}/> }
+      view cell(row, field) {
+        standing = @by_id.get(row.id) else return
+        match field {
+          "actions" => <RowTick id={row.id} name={row.name} shown={@shown}/>
+          "name" => <div>
+            <CountryLink id={row.id} name={row.name}/><small class="subtitle">{row.needs}</small>
+          </div>
+          "stage" => <StageBadge stage={standing.stage}/>
+          "days_left" => <strong class="days-left">"{row.days_left}"</strong>
+          else => <BriefSavings standing={standing}/>
+        }
+      }
+    </data_table.Table>
+    <data_table.Footer table={@table}/>
+  </div>
+  if not @ticked.is_empty() { <CombinedTotal ticked={@ticked} matching={@matching}/> }
 }
 
 const savings_shown = 3
@@ -102,16 +118,29 @@ view BriefSavings(standing: Standing) {
   </span>
 }
 
-view CombinedTotal(rows: List<Row>) {
-  live total = Server.outlook.combined(rows.map(it => it.id))
+// `matching` is the ids that pass the table's search and filter.
+view CombinedTotal(ticked: List<ShownCountry>, matching: List<Text>) {
+  live total = Server.outlook.combined(ticked.map(it => it.id))
 
   <div class="card combined" role="status">
     <p>
-      if rows.size <= 5 { {locale.list(rows.map(it => it.name))} } else { "{rows.size} countries" }
+      if ticked.size <= 5 {
+        {locale.list(ticked.map(it => it.details.name))}
+      } else {
+        "{ticked.size} countries"
+      }
     </p>
     if @total is some(total) {
       <p class="figure">"{days(total.days)} together"</p>
       <p class="muted">"Sharing saves {days(total.days_saved)}."</p>
     }
+    <div class="row">
+      if not matching.all(id => ticks.is_ticked(id)) {
+        <button class="ghost small" on.click={ticks.set(matching, true)}>
+          "Select all {matching.size}"
+        </button>
+      }
+      <button class="small" on.click={ticks.clear()}>"Clear ticks"</button>
+    </div>
   </div>
 }
