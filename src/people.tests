@@ -1,12 +1,14 @@
-import test_tabs { open_tab }
-import server/scenarios { TestClient, anonymous, checkpoint }
+import calls { Edit }
+import test_tabs { css, open_tab }
+import server/scenarios { TestClient, anonymous, checkpoint, start }
 import ./account { mailed_code, signed_in }
 import ./main { play }
 import ./people
 import ./reset
 import ./roles { Role }
 import ./sample {
-  add_country, add_task, complete, job_named, planned, race, seen_job, send_back, take_on,
+  add_country, add_task, complete, country_tab, job_named, planned, race, seen_job, send_back,
+  take_on,
 }
 import ./work
 
@@ -102,5 +104,74 @@ test "a claim that races its maker's leaving doesn't leave them the job" with sc
       race(each(-5..=5), () => ann.post_call(claiming), () => lead.post_call(disabling))
     expect claimed.status() is 200 | 401 and disabled.status() == 200
     expect job_named(lead, "Tax for Chile").owner_id is none
+  })
+}
+
+// ## Names
+
+fn renaming(person: TestClient, name: UserName) -> calls.ExportCall<UserName> {
+  Server.account.rename(Edit.of(person.send(Server.account.me()).name, name))
+}
+
+fn everyones_names(lead: TestClient) -> List<Text> {
+  lead.send(Server.people.list()).map(it => it.name)
+}
+
+test "nobody takes a name that someone else has, even someone who is disabled" with scenarios {
+  play(() => {
+    (lead, (_, ann_id), (bo, _)) = (signed_in("lead"), invited("ann"), invited("bo"))
+    for is_disabled in [false, true] {
+      lead.send(Server.people.set_disabled(ann_id, is_disabled))
+      for name in ["expansion  LEAD", "Ann"] {
+        expect bo.send(renaming(bo, name)) fails e
+          and e.message == "Someone else already has that name."
+      }
+    }
+
+    expect bo.send(renaming(bo, "BO")) == "BO"
+  })
+}
+
+test "an invitation holds a name until it's withdrawn, and can be sent again"
+    with scenarios, test_tabs {
+  play(() => {
+    (lead, _, (bo, _), since) = (planned(), invited("ann"), invited("bo"), checkpoint())
+    office = lead.open_tab("/people")
+    office.type("Their name", "Ann")
+    office.type("Their email", "annk@example.com")
+    office.click("Invite")
+    expect office.texts(css(".field-error")) == ["Someone else already has that name."]
+    scenarios.wait(1m)
+    expect everyones_names(lead).size == 3
+      and since.outgoing_calls("MAIL annk@example.com").is_empty()
+
+    inviting = Server.people.invite("Ann K", "annk@example.com", :member)
+    lead.send(inviting)
+    (first_code, later) = (mailed_code("annk", since), checkpoint())
+    lead.send(inviting)
+    expect mailed_code("annk", later) != first_code
+    expect bo.send(renaming(bo, "Ann K")) fails e and e.kind is :invalid
+    lead.send(Server.people.withdraw(id_of(lead, "annk")))
+    _ = bo.send(renaming(bo, "Ann K"))
+
+    tab = country_tab(lead, "France")
+    tab.click("More about Tax for France")
+    tab.click("Assign…")
+    expect tab.texts(css("option")) == [
+      "Nobody",
+      "Expansion lead (lead@example.com)",
+      "ann (ann@example.com)",
+      "Ann K (bo@example.com)",
+    ]
+  })
+}
+
+test "each lead who's added at start-up gets a name that nobody has" with scenarios {
+  play(() => {
+    (bo, _) = invited("bo")
+    _ = bo.send(renaming(bo, "EXPANSION LEAD 3"))
+    for name in ["second", "third", "third"] { start(["ADMIN_EMAIL={name}@example.com"]) }
+    expect everyones_names(signed_in("third"))
+      == ["Expansion lead", "EXPANSION LEAD 3", "Expansion lead 2", "Expansion lead 4"]
   })
 }
