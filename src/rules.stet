@@ -19,6 +19,15 @@ pub State is saved_state.Stored {
     )
     proved require kept_names
 
+    // This only looks at the names that change, so repeats that were saved before it can stay.
+    kept_namesakes = tx.keeps_rule(
+      "nobody is given a name that someone else has",
+      names.all_changes(before.names, (id, _, now) => {
+        not after.is_anothers_name(id, now else return true)
+      }),
+    )
+    proved require kept_namesakes
+
     kept_countries = tx.keeps_rule(
       "only the lead can add, change or launch a country",
       is_lead or countries.all_changes(before.countries, (_, _, _) => false),

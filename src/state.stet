@@ -82,6 +82,19 @@ fn State.is_needed(self, key: JobKey) -> Bool {
   @countries.all().to_map().any((id, country) => country.needs(id, subject))
 }
 
+// Whether anyone but this person has the name. Those who are invited or disabled have names too.
+pub fn State.is_anothers_name(self, id: Str, name: Str) -> Bool {
+  // A rule and the mutations both call this, so only this claim would notice a mistake in it.
+  claim result == any other_id: Text {
+    other_id != id
+      and @names.row(other_id) is some(other)
+      and spelling.key(other) == spelling.key(name)
+  }
+
+  key = spelling.key(name)
+  @names.all().to_map().any((other_id, other) => other_id != id and spelling.key(other) == key)
+}
+
 fn State.name_of_language(self, id: Str) -> Text { @language_names.get(id) else id }
 
 // Work on a language outlasts its last country, so these come from the jobs too.

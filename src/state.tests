@@ -58,6 +58,22 @@ test "only the lead can set someone else's name" {
   expect broken_by("bo", db => db.names.put("ann", "Ann")).contains("someone else's name")
 }
 
+test "nobody is given a name that someone else has, but repeats that were saved can stay" {
+  var before = sample_state()
+  for (id, name) in [("ann", "Ann Lee"), ("di", "Di"), ("lena", "Di")] {
+    before.names.put(id, name)
+  }
+
+  taken: UserName = each("Ann Lee", "annlee", "Ann\u{200e} LEE", "Ｄｉ")
+  expect broken_by(each("bo", "lena"), before, db => db.names.put("bo", taken))
+    .contains("someone else has")
+  expect broken_by("ann", before, db => db.names.put("ann", "ANN LEE")) == ""
+  expect broken_by("lena", before, db => db.names.put("lena", each("Di", "Lena"))) == ""
+  expect broken_by("lena", db => {
+    for id in ["ann", "bo"] { db.names.put(id, "Twin") }
+  }).contains("someone else has")
+}
+
 test "only the lead can add, edit or remove a country" {
   (id, renamed) = (each("at", "new"), Country { ..austria, name: "Österreich" })
   expect broken_by("lena", db => db.countries.put(id, renamed)) == ""
