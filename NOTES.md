@@ -1,7 +1,7 @@
 # Notes
 
 ## Open questions
-- **May two people have the same name?** They may, and a member can rename themselves to anything, even the lead's name. Jobs, activity and Assign show only names, so the two then look alike. We could refuse a repeat, or show addresses in Assign.
+- **May one of two people who were saved with the same name change just its capitals or spacing?** We refuse that, since it gives them a name that someone else has, and could make the two look more alike. They can keep it, or take a free one.
 
 ## Rules that always hold
 Who may see and do what:
@@ -9,6 +9,7 @@ Who may see and do what:
 - There can be several leads, and “the lead” is any of them.
 - A team member sees the whole plan, and claims, finishes, hands back and reopens their own jobs.
 - Only the lead lists countries, renames languages, defines tasks, changes estimates and sees people's email addresses.
+- No change gives a person a name that someone else has, counting those who are invited or disabled. Repeats that are already saved stay, and block nothing else.
 
 Jobs:
 - A shared job exists only once, however many countries need it, and however its language or currency is capitalized or spaced.
@@ -51,6 +52,8 @@ Figures:
 - In the country form, Enter adds the language or currency that was typed. A suggestion is picked with a click or the arrow keys. A comma separates languages.
 - A task stays per language, per currency or per country, as it was made.
 - No two countries have the same name, and no two tasks of one kind have the same title.
+- Withdrawing an invitation frees its name. A lead who's added at start-up is “Expansion lead”, or the first free one of “Expansion lead 2” and so on.
+- Assign shows each person's address beside their name.
 - A plan has up to 250 countries and 100 tasks. A country has 1 to 12 languages and 1 to 4 currencies.
 - The lead can give one job its own estimate. Giving it the task's days makes it follow the task again.
 - When someone is disabled or their invitation is withdrawn, their unfinished jobs become unclaimed.

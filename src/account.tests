@@ -91,3 +91,13 @@ test "the first lead replaces the name that the server gave them" with scenarios
     expect lead.send(Server.account.me()).name == "Lena Okafor"
   })
 }
+
+test "the form says when a name is taken, and keeps what was typed" with scenarios, test_tabs {
+  play(() => {
+    tab = joined("bo").open_tab("/account")
+    tab.type("The name that your team sees", "Expansion lead")
+    tab.click("Change name")
+    expect tab.is_visible("Name: Someone else already has that name.")
+    expect tab.value("The name that your team sees") == "Expansion lead"
+  })
+}

@@ -19,8 +19,20 @@ pub fn add_first_lead() {
     "ADMIN_PASSWORD",
     database,
     Role.lead.rank(),
-    (draft, lead) => { draft.state.put_name(lead.id, "Expansion lead") },
+    (draft, lead) => {
+      draft.state.put_name(lead.id, free_lead_name(draft.state, lead.id))
+    },
   )
+}
+
+fn free_lead_name(db: State, id: Str) -> UserName {
+  var name: UserName = "Expansion lead", number = 1
+  while db.is_anothers_name(id, name) {
+    number += 1
+    name = "Expansion lead {number}"
+  }
+
+  name
 }
 
 pub data Person {

@@ -175,3 +175,15 @@ test "each lead who's added at start-up gets a name that nobody has" with scenar
       == ["Expansion lead", "EXPANSION LEAD 3", "Expansion lead 2", "Expansion lead 4"]
   })
 }
+
+test "of a member and an invitation that want one name at once, just one gets it" with scenarios {
+  set_time_limit(2m)
+  play(() => {
+    (lead, (bo, _)) = (signed_in("lead"), invited("bo"))
+    (taking, inviting) = (renaming(bo, "Cy"), Server.people.invite("CY", "cy@example.com", :member))
+    (took, invited_them) =
+      race(each(-2..=2), () => bo.post_call(taking), () => lead.post_call(inviting))
+    expect [took.status(), invited_them.status()].sorted() == [200, 400]
+    expect everyones_names(lead)[1..] == if took.status() == 200 { ["Cy"] } else { ["bo", "CY"] }
+  })
+}

@@ -5,6 +5,7 @@ part meaning
 part rules
 
 import calls
+import error
 import server/backend { User }
 import server/members
 import server/saved_state { Tx }
@@ -124,7 +125,16 @@ fn State.people_with_work(self) -> List<Text> {
 
 // ## Changing rows
 
-pub fn State.put_name(edit self, id: Str, take name: UserName) { @names.put(id, name) }
+// Someone may keep the name that they have, even if an earlier release saved it for two people.
+pub fn State.put_name(edit self, id: Str, take name: UserName) {
+  if @names.get(id) == name { return }
+  if @is_anothers_name(id, name) {
+    fail error.with_field(error.bad_request("Someone else already has that name."), "name")
+  }
+
+  @names.put(id, name)
+}
+
 pub fn State.remove_name(edit self, id: Str) { @names.remove(id) }
 
 pub fn State.add_country(edit self, id: Str, take country: Country) {

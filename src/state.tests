@@ -74,6 +74,15 @@ test "nobody is given a name that someone else has, but repeats that were saved 
   }).contains("someone else has")
 }
 
+test "someone whose name was saved twice can keep it or leave it, but not respell it" {
+  var db = State {}
+  for id in ["ann", "bo"] { db.names.put(id, "Ann") }
+  db.put_name("bo", "Ann")
+  expect db.put_name("bo", "ANN") fails _
+  db.put_name("bo", "Bo")
+  db.put_name("ann", "ANN")
+}
+
 test "only the lead can add, edit or remove a country" {
   (id, renamed) = (each("at", "new"), Country { ..austria, name: "Österreich" })
   expect broken_by("lena", db => db.countries.put(id, renamed)) == ""

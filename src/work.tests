@@ -204,7 +204,10 @@ test "the lead moves a job to someone else, and its old owner can't finish it" w
     take_on(ann, "Tax for Mexico")
     finishing = Server.work.finish(seen_job(ann, "Tax for Mexico"))
     tab = country_tab(lead, "Mexico")
-    for (choice, status) in [("Nobody", "3 days · Unclaimed"), ("bo", "3 days · Claimed by bo")] {
+    for (choice, status) in [
+      ("Nobody", "3 days · Unclaimed"),
+      ("bo (bo@example.com)", "3 days · Claimed by bo"),
+    ] {
       tab.click("More about Tax for Mexico")
       tab.click("Assign…")
       tab.type("Owner", choice)

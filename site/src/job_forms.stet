@@ -43,7 +43,7 @@ pub view AssignDialog(job: ListedJob, on.assign: Text?, on.close) {
         <select name="owner_id" value={job.owner_id else ""}>
           <option value="">"Nobody"</option>
           for person in team if not person.is_disabled {
-            <option value={person.id}>{person.name}</option>
+            <option value={person.id}>"{person.name} ({person.email})"</option>
           }
         </select>
       </label>
