@@ -162,6 +162,26 @@ pub State is saved_state.Stored {
     )
     proved require kept_work
 
+    // The types can't say this, since what was saved before it has to open.
+    kept_visible = tx.keeps_rule(
+      "a new name, title or reason has something visible in it",
+      names.all_new_values(before.names, name => name, name => spelling.is_visible(name))
+        and countries.all_new_values(
+          before.countries,
+          it => it.name,
+          name => spelling.is_visible(name),
+        )
+        and tasks.all_new_values(before.tasks, it => it.title, title => spelling.is_visible(title))
+        and jobs.all_new_values(
+          before.jobs,
+          it => it.progress,
+          progress => {
+            progress is not :reopened(reason) or spelling.is_visible(reason)
+          },
+        ),
+    )
+    proved require kept_visible
+
     kept_actors = tx.keeps_rule(
       "nothing is reported in someone else's name",
       events.all_new_values(before.events, event => event.actor_id, id => id == user_id),

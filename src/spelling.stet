@@ -18,8 +18,13 @@ pub fn language_key(typed: Str) -> Text {
   unicode.nfkd(only(key(typed), letter => not unicode.is_punctuation_or_symbol(letter)))
 }
 
+pub fn is_visible(text: Str) -> Bool { not only(text, is_ink).is_empty() }
+
+// Braille's blank cell and music's null notehead count as symbols, but are drawn as spaces.
 fn is_ink(letter: Char) -> Bool {
-  letter != ' ' and unicode.is_printable(letter) and not unicode.is_default_ignorable(letter)
+  letter is not ' ' | '\u{2800}' | '\u{1d159}'
+    and unicode.is_printable(letter)
+    and not unicode.is_default_ignorable(letter)
 }
 
 // Persian and Sinhala need these to draw a word properly.

@@ -104,3 +104,22 @@ test "the key and the saved data's rule agree on whether each character counts" 
     expect language_key(letters_of(letter)) == language_key(letter)
   }
 }
+
+test "gaps alone can't be seen, and hide nothing that's beside them" (chosen: List<Gap>) {
+  blank = chosen.map(it => "{gaps[Int(it)]}").join("")
+  expect not is_visible(blank)
+  expect is_visible("{blank}{each("a", "中", "7", "?", "🚀")}{blank}")
+}
+
+test "no space, control or ignorable character can be seen, and every other letter can" {
+  set_time_limit(2m)
+  (from, to) = each((0, 0xd800), (0xe000, 0x20000), (0xe0000, 0xe1000))
+  for code in from..to {
+    letter = Char(code)
+    is_unseen = letter.is_space()
+      or unicode.is_default_ignorable(letter)
+      or unicode.category(letter) is :control | :format
+    if is_unseen { expect not is_visible("{letter}") }
+    if is_visible_letter(letter) { expect is_visible("{letter}") }
+  }
+}

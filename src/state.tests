@@ -295,6 +295,34 @@ test "removing a country keeps the work on a language that's named like its id" 
   expect db.jobs.has(german)
 }
 
+const unseen = "\u{200e}"
+
+fn make_unseen(edit db: State, kind: Int) {
+  match kind {
+    0 => db.names.put("ann", unseen)
+    1 => db.countries.put("at", Country { ..austria, name: unseen })
+    2 => db.tasks.put("translate", Task { ..translate, title: unseen })
+    else => db.jobs.put(german, Job { ..finished, progress: :reopened(unseen), revision: 1 })
+  }
+}
+
+test "a new name, title or reason has something visible in it" {
+  kind = each(0..4)
+  expect broken_by("lena", state_with(finished), db => make_unseen(edit db, kind))
+    .contains("something visible")
+}
+
+test "invisible text that's already saved blocks nothing, and can be corrected" {
+  var before = sample_state()
+  for kind in 0..4 { make_unseen(edit before, kind) }
+  expect broken_by("ann", before, db => db.free_jobs_of("ann")) == ""
+  expect broken_by("lena", before, db => {
+    db.put_name("ann", "Ann")
+    db.countries.put("at", austria)
+    db.tasks.put("translate", translate)
+  }) == ""
+}
+
 // ## Launches
 
 const launched = Country { ..austria, launched_at: Moment.epoch(), revision: 1 }
