@@ -50,6 +50,7 @@ Figures:
 - Editing a country's languages carries no work over. Its form warns when it would take off a language that has a claimed, finished or reopened job, and says when a new spelling wouldn't be kept.
 - A rename isn't reported as activity, and earlier activity keeps the name of its time.
 - In the country form, Enter adds the language or currency that was typed. A suggestion is picked with a click or the arrow keys. A comma separates languages.
+- A name, a title or a reason with nothing visible in it is refused, as a blank one is. Any that's already saved still opens, and has to be corrected when its form is next saved. A country's flag opens it too.
 - A task stays per language, per currency or per country, as it was made.
 - No two countries have the same name, and no two tasks of one kind have the same title.
 - Withdrawing an invitation frees its name. A lead who's added at start-up is “Expansion lead”, or the first free one of “Expansion lead 2” and so on.

@@ -65,8 +65,10 @@ fieldset[name=code] { display: contents }
 }
 .figure { font-size: 1.5rem; font-weight: 650; letter-spacing: -0.02em; font-variant-numeric: tabular-nums }
 progress { width: 100% }
-.country-link { display: inline-flex; gap: 0.45em; align-items: baseline }
+.country-link { position: relative; display: inline-flex; gap: 0.45em; align-items: baseline }
 .country-link a { color: inherit; font-weight: 500; text-decoration: none }
+/* The link covers the flag too, so a country that was saved with an invisible name can be opened. */
+.country-link a::before { content: ""; position: absolute; inset: 0 }
 .country-link a:hover { text-decoration: underline }
 .bar { display: flex; height: 0.5rem }
 .savings { display: grid; gap: 0.8rem; margin: 0; padding: 0; list-style: none }

@@ -83,9 +83,14 @@ fn check_name_is_free(db: State, user: User, id: Str, name: Str) {
 }
 
 fn read_country(typed: CountryDetails, language_ids: List<Text>) -> Country {
+  name = CountryName.of(spelling.tidy(typed.name)) else typed.name
+  if not spelling.is_visible(name) {
+    fail calls.invalid("Enter a name of up to 60 characters.", field: "name")
+  }
+
   currencies = Set.of(typed.currencies.map(it => read_currency(it))).keys()
   Country {
-    name: CountryName.of(spelling.tidy(typed.name)) else typed.name,
+    name,
     languages: Languages.of(language_ids)
       else fail calls.invalid("Choose from 1 to 12 languages.", field: "languages"),
     currencies: Currencies.of(currencies)

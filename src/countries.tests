@@ -208,3 +208,16 @@ fn added_by_form(lead: TestClient, languages: [Text]) -> CountryDetails {
   copy (listed(lead).first_where(it => it.details.name == "Atlantis")
     else panic("not added")).details
 }
+
+test "a country opens from its flag, which is all that an invisible name leaves to click"
+    with scenarios, test_tabs {
+  play(() => {
+    lead = signed_in("lead")
+    id = lead.send(Server.countries.add(austria))
+    tab = lead.open_tab("/countries")
+    tab.point_at(css(".country-link"), 5.0, 10.0)
+    tab.pointer_down()
+    tab.pointer_up()
+    expect tab.address() == "/countries/{id}"
+  })
+}

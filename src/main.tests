@@ -23,7 +23,7 @@ pub fn play(scene: fn()) {
 
 test "text with nothing visible in it is refused as blank text is, and nothing is saved"
     with scenarios {
-  unseen: Text = each("\u{200e}", "\u{a0}\u{200b} ", "\u{3164}", "\u{2800}")
+  unseen: Text = each("\u{200e}", " \u{ad}\u{200f} ", "\u{3164}", "\u{2800}")
   play(() => {
     (lead, ann) = (planned(), joined("ann"))
     complete(ann, ["Tax for France"])

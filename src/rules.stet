@@ -165,7 +165,7 @@ pub State is saved_state.Stored {
     // The types can't say this, since what was saved before it has to open.
     kept_visible = tx.keeps_rule(
       "a new name, title or reason has something visible in it",
-      names.all_new_values(before.names, name => name, name => spelling.is_visible(name))
+      names.all_changes(before.names, (_, _, now) => { spelling.is_visible(now else return true) })
         and countries.all_new_values(
           before.countries,
           it => it.name,

@@ -127,12 +127,15 @@ fn State.people_with_work(self) -> List<Text> {
 
 // Someone may keep the name that they have, even if an earlier release saved it for two people.
 pub fn State.put_name(edit self, id: Str, take name: UserName) {
+  if not spelling.is_visible(name) { fail bad_name("Enter a name of up to 100 characters.") }
   if @names.get(id) == name { return }
-  if @is_anothers_name(id, name) {
-    fail error.with_field(error.bad_request("Someone else already has that name."), "name")
-  }
-
+  if @is_anothers_name(id, name) { fail bad_name("Someone else already has that name.") }
   @names.put(id, name)
+}
+
+// Joining and start-up can't fail with a page's own kind of error.
+fn bad_name(take reason: error.Sentence) -> error.Error {
+  error.with_field(error.bad_request(reason), "name")
 }
 
 pub fn State.remove_name(edit self, id: Str) { @names.remove(id) }

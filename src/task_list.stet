@@ -62,6 +62,10 @@ export mutation remove(user: User, edit db: State, edit tx: Tx, seen: Seen<Shown
 // A second task with the same title would be the same job twice.
 fn read_task(db: State, user: User, id: Str, scope: Scope, details: TaskDetails) -> Task {
   TaskDetails { title, days, notes } = details
+  if not spelling.is_visible(title) {
+    fail calls.invalid("Enter a title of up to 80 characters.", field: "title")
+  }
+
   is_repeat = db.all_tasks(user).any((other_id, other) => {
     other_id != id and other.scope == scope and spelling.key(other.title) == spelling.key(title)
   })

@@ -3,6 +3,7 @@ import calls { Edit, Seen }
 import server/backend { Tx, User }
 import ./listing { ShownJob }
 import ./rows { Days, Job, JobKey, Reason }
+import ./spelling
 import ./state { JobAction, State, is_on_team, max_unfinished_jobs }
 
 export mutation claim_job(user: User, edit db: State, edit tx: Tx, seen: Seen<ShownJob>) {
@@ -34,6 +35,10 @@ export mutation reopen(
   reason: Reason,
 ) {
   job = next_revision(db, user, tx, seen, :reopen)
+  if not spelling.is_visible(reason) {
+    fail calls.invalid("Say why, in up to 200 characters.", field: "reason")
+  }
+
   finisher_id = job.owner_id else ""
   goes_back = is_on_team(tx, finisher_id) and db.has_room_for_a_job(user, finisher_id)
   owner_id = if goes_back { job.owner_id } else { none }
