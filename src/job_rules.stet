@@ -31,10 +31,15 @@ pub fn is_reopened_properly(was: Job?, now: Job?, user_id: Str, is_lead: Bool) -
 }
 
 // A screen sends the revision that it showed, so this is what stops a late call from undoing a
-// newer one.
+// newer one. If it went up for nothing, a screen that's up to date would be refused.
 pub fn is_revised(was: Job?, now: Job?) -> Bool {
   earlier = was else Job {}
   job = now else return true
-  is_same = job.owner_id == earlier.owner_id and job.progress == earlier.progress
-  job.revision > earlier.revision or (job.revision == earlier.revision and is_same)
+  if stands_as_before(was, now) { job.revision == earlier.revision } else { job.revision > earlier.revision }
+}
+
+// Whether it has the same owner and progress.
+pub fn stands_as_before(was: Job?, now: Job?) -> Bool {
+  (earlier, job) = (was else Job {}, now else Job {})
+  job.owner_id == earlier.owner_id and job.progress == earlier.progress
 }

@@ -141,7 +141,7 @@ pub State is saved_state.Stored {
     proved require kept_estimates
 
     kept_revisions = tx.keeps_rule(
-      "a job's revision goes up whenever its owner or its progress changes, and never goes down",
+      "a job's revision goes up just when its owner or its progress changes, and never goes down",
       jobs.all_changes(before.jobs, (_, was, now) => job_rules.is_revised(was, now)),
     )
     proved require kept_revisions
@@ -187,6 +187,17 @@ pub State is saved_state.Stored {
       events.all_new_values(before.events, event => event.actor_id, id => id == user_id),
     )
     proved require kept_actors
+
+    kept_news = tx.keeps_rule(
+      "nothing is reported unless a job's owner or progress, or a launch, has changed",
+      events.all_changes(before.events, (_, _, now) => now is none)
+        or not jobs.all_changes(before.jobs, (_, was, now) => job_rules.stands_as_before(was, now))
+        or not countries.all_changes(
+          before.countries,
+          (_, was, now) => was?.launched_at == now?.launched_at,
+        ),
+    )
+    proved require kept_news
 
     // A second spelling would make a second job. These rules are checked on each change, not
     // proved.

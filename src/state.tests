@@ -149,10 +149,24 @@ test "only the lead can change a task, and not its scope" {
   expect broken_by("lena", db => db.tasks.put("translate", moved)).contains("keeps its scope")
 }
 
+fn report_job(edit db: State, job: Job) {
+  db.jobs.put(german, job)
+  db.events.put("1", Event { actor_id: "ann", deed: "claimed it", at: Moment.epoch() })
+}
+
 test "nothing is reported in someone else's name" {
-  event = Event { actor_id: "ann", deed: "finished it", at: Moment.epoch() }
-  expect broken_by("ann", db => db.events.put("1", event)) == ""
-  expect broken_by("lena", db => db.events.put("1", event)).contains("is reported")
+  claiming = Job { ..claimed, revision: 1 }
+  expect broken_by("ann", db => report_job(edit db, claiming)) == ""
+  expect broken_by("lena", db => report_job(edit db, claiming)).contains("someone else's name")
+}
+
+test "nothing is reported, and no revision goes up, unless something has changed" {
+  was = each(none, claimed, reopened)
+  job = was else Job {}
+  expect broken_by("ann", state_with(was), db => report_job(edit db, job))
+    .contains("reported unless")
+  expect broken_by("lena", state_with(was), db => db.jobs.put(german, Job { ..job, revision: 1 }))
+    .contains("revision")
 }
 
 // ## Jobs
@@ -240,8 +254,9 @@ test "only its owner or the lead can reopen a job, and nobody can hide that" {
 }
 
 test "only the lead can change a job's estimate" {
-  expect job_rule_broken_by("lena", claimed, Job { ..claimed, estimate: 3 }) == ""
-  expect job_rule_broken_by("ann", claimed, Job { ..claimed, estimate: 3 }).contains("estimate")
+  (before, estimated) = (state_with(claimed), Job { ..claimed, estimate: 3 })
+  expect broken_by("lena", before, db => db.jobs.put(german, estimated)) == ""
+  expect broken_by("ann", before, db => db.jobs.put(german, estimated)).contains("estimate")
 }
 
 test "a job is only removed along with its task or its country" {
