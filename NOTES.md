@@ -17,7 +17,8 @@ Jobs:
 - A job belongs to a task that exists, and is only started if some country needs it. A job that's done once per country goes with that country.
 - An unfinished job's owner is on the team.
 - Nobody is given more than 10,000 unfinished jobs, so that disabling them can always free them all.
-- A job's revision goes up whenever its owner or its progress changes, and a country's whenever it's launched or that's undone. That's how a late call is told from a new one.
+- A job's revision goes up just when its owner or its progress changes, and a country's whenever it's launched or that's undone. That's how a late call is told from a new one.
+- Nothing is reported as activity unless a job's owner or progress, or a launch, has changed.
 - Only its owner can finish a job, and a finished job stays in their name.
 - Only its owner or the lead can reopen a job, and it counts as reopened until it's finished again.
 
@@ -60,6 +61,7 @@ Figures:
 - When someone is disabled or their invitation is withdrawn, their unfinished jobs become unclaimed.
 - A reopened job needs a reason. It goes back to whoever finished it, unless they've left or already have 10,000 unfinished jobs.
 - Removing a task removes its jobs. Removing a country removes only its own, so work on a language or a currency counts again if a later country needs it.
+- Assigning an unfinished job to whoever has it, or an unclaimed one to nobody, succeeds and changes nothing, even from a screen that's out of date.
 - A finished job can't be assigned or given its own estimate until it's reopened.
 - My work puts follow-up for launched countries first, then goes by the launch order, and then by how many countries need a job.
 - My work lists up to 200 jobs to do and 200 that are finished, and says how many more there are.

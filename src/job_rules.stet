@@ -35,7 +35,11 @@ pub fn is_reopened_properly(was: Job?, now: Job?, user_id: Str, is_lead: Bool) -
 pub fn is_revised(was: Job?, now: Job?) -> Bool {
   earlier = was else Job {}
   job = now else return true
-  if stands_as_before(was, now) { job.revision == earlier.revision } else { job.revision > earlier.revision }
+  if stands_as_before(was, now) {
+    job.revision == earlier.revision
+  } else {
+    job.revision > earlier.revision
+  }
 }
 
 // Whether it has the same owner and progress.

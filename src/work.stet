@@ -54,6 +54,13 @@ export mutation assign(
   seen: Seen<ShownJob>,
   owner_id: Text?,
 ) {
+  // With nothing to change, it doesn't matter what the lead last saw, or how busy the owner is.
+  if db.job(user, seen.value.id).owner_id == owner_id {
+    _ = db.task_of_needed_job(user, seen.value.id)
+    _ = db.job_to_change(user, tx, seen.value.id, :assign)
+    return
+  }
+
   job = next_revision(db, user, tx, seen, :assign)
   if owner_id is some(id) {
     if not is_on_team(tx, id) {

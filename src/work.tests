@@ -83,6 +83,19 @@ test "a late Finish doesn't undo a newer Reopen" {
   })
 }
 
+test "a late Assign succeeds if it would change nothing, and is refused if it would" {
+  play(() => {
+    (lead, ann, name) = (planned(), joined("ann"), "Tax for France")
+    (stale, ann_id) = (seen_job(lead, name), ann.send(Server.account.me()).id)
+    take_on(ann, name)
+    lead.send(Server.work.assign(stale, ann_id))
+    expect lead.send(Server.work.assign(stale, none)) fails e and e.code == "changed_elsewhere"
+    ann.send(Server.work.finish(seen_job(ann, name)))
+    expect lead.send(Server.work.assign(seen_job(lead, name), ann_id)) fails e
+      and e.message == "ann has already finished this job."
+  })
+}
+
 test "someone with 10,000 unfinished jobs gets no more, but their finished ones can be reopened" {
   set_time_limit(2m)
   var db = state.empty_state(), tx = saved_state.fake_tx("", Moment.epoch(), roles.Role.lead.rank())
@@ -105,6 +118,9 @@ test "someone with 10,000 unfinished jobs gets no more, but their finished ones 
     (translation(task_id, "Italian", 0), "Nobody can have more than 10,000 unfinished jobs.")
   expect claim_job(user, edit db, edit tx, italian) fails e and "{e}".contains(refusal)
   expect assign(user, edit db, edit tx, italian, user.id) fails e and "{e}".contains(refusal)
+
+  // She has that already.
+  assign(user, edit db, edit tx, translation(task_id, "French", 1), user.id)
   reopen(user, edit db, edit tx, translation(task_id, "German", 2), "Typos")
   expect db.job(user, (task_id, "German")) == Job { progress: :reopened("Typos"), revision: 3 }
 }
@@ -120,6 +136,7 @@ test "nobody can make up a job, such as German spelled another way" {
     for subject_id in ["german", "Dutch", "EUR"] {
       made_up = Seen.of(ShownJob { ..real, id: (real.id.0, subject_id) })
       expect lead.send(Server.work.claim_job(made_up)) fails e and e.kind is :not_found
+      expect lead.send(Server.work.assign(made_up, none)) fails e and e.kind is :not_found
     }
   })
 }
