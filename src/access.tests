@@ -84,13 +84,13 @@ fn set_up_users(name: Str) -> Customer {
 }
 
 // The test can't make up a job's key, so this gives it jobs, and calls that it can copy. It only
-// finds a working `assign` if the first job is left unfinished.
+// finds a working `assign` if the first job is left unfinished, and is assigned to nobody.
 fn give_work(lead: TestClient, name: Str) {
   add_country(lead, name, ["German"], "EUR")
   add_task(lead, :country, "Tax {name}", 3)
   job: Text = "Tax {name} for {name}"
   _ = lead.send(Server.work.estimate(job_named(lead, job).shown.id, Edit.of(3, 3)))
-  lead.send(Server.work.assign(seen_job(lead, job), lead.send(Server.account.me()).id))
+  lead.send(Server.work.assign(seen_job(lead, job), none))
   add_task(lead, :currency, "Payouts {name}", 5)
   complete(lead, ["Payouts {name} for EUR"])
 }
