@@ -80,7 +80,7 @@ progress { width: 100% }
 .sharers { display: flex; flex-wrap: wrap; gap: 0.1rem 0.7rem }
 .subtitle { display: block; color: var(--muted-foreground); font-weight: 400 }
 .brief-savings { display: inline-flex; flex-wrap: wrap; gap: 0.35rem; align-items: center }
-td.table-select { text-align: start }
+td.table-select { padding-inline-start: 0 }
 tr:has(td.table-select :checked) { --row-background: color-mix(in srgb, var(--primary) 10%, var(--background)) }
 .combined { position: sticky; bottom: 1rem; z-index: 2; display: flex; flex-wrap: wrap; gap: 0 1.25rem; align-items: center; min-height: 4.75rem; border-color: var(--primary); box-shadow: 0 6px 24px #0002 }
 .combined > p { margin: 0 }
