@@ -2,6 +2,7 @@
 
 ## Open questions
 - **May one of two people who were saved with the same name change just its capitals or spacing?** We refuse that, since it gives them a name that someone else has, and could make the two look more alike. They can keep it, or take a free one.
+- **May one of two saved spellings of a language change just its capitals or spacing?** We refuse that too, since the new name counts as the other's. It can take any free name.
 
 ## Rules that always hold
 Who may see and do what:

@@ -1,6 +1,7 @@
 // sample.tests has the plan that these figures are worked out from.
 import calls { Seen }
 import test_tabs { BrowserTab, css }
+import server/saved_state
 import server/scenarios { TestClient, kill, start, wait }
 import ./account { joined }
 import ./countries { CountryDetails }
@@ -8,6 +9,8 @@ import ./listing { ListedJob }
 import ./main { play }
 import ./outlook
 import ./roadmap
+import ./roles
+import ./rows
 import ./sample {
   add_country, all_jobs, complete, country_named, country_tab, job_named, launch, planned, race,
   austrias_jobs, seen_job, send_back, take_on,
@@ -192,6 +195,20 @@ test "a name with a comma in it stays one language when its country is edited" {
     tab.click("Save")
     expect languages_of(lead, "Mexico") == ["Spanish, Mexican", "Nahuatl"]
   })
+}
+
+test "one of two spellings that were already saved can only be renamed to something else" {
+  var db = state.empty_state(), tx = saved_state.fake_tx("", Moment.epoch(), roles.Role.lead.rank())
+  (user, both) = (backend.fake_user("lena"), ["Swiss German", "SwissGerman"])
+  db.add_country("ch", rows.Country {
+    name: "Switzerland",
+    languages: [both[0], both[1]],
+    currencies: ["CHF"],
+  })
+
+  expect rename(user, edit db, edit tx, both[1], Edit.of(both[1], both[1])) == both[1]
+  expect rename(user, edit db, edit tx, both[1], Edit.of(both[1], both[0])) fails _
+  expect rename(user, edit db, edit tx, both[1], Edit.of(both[1], "Alemannic")) == "Alemannic"
 }
 
 // All that can have happened to a job.
