@@ -14,13 +14,18 @@ Open http://127.0.0.1:8081 and sign in with those details, as the lead. Invite t
 The proofs take Stet's store at its word. They're about calls that return, so they say nothing of time or memory.
 
 No mutation can break these, and none may skip its proof (src/rules.stet):
-- Only the lead changes countries, tasks and estimates, or marks a country launched.
-- A country can't be marked launched while any job for it, its languages or its currencies is reopened or unfinished. A later reopening doesn't undo its launch. While it's launched, it isn't removed, and keeps its languages and currencies.
+- Only the lead changes countries, languages' names, tasks and estimates, or marks a country launched.
+- A country can't be marked launched while any job for it, its languages or its currencies is reopened or unfinished. A later reopening doesn't undo its launch. While it's launched, it isn't removed, and keeps its languages and currencies, though a language can be renamed.
 - Only the lead takes a job from its owner, or gives it to someone else. An unfinished job only goes to someone who is on the team, and never takes them past 10,000.
 - Only its owner finishes a job. Only they or the lead reopen it, and it stays reopened until it's finished again.
-- A job's revision goes up whenever its owner or its progress changes, and a country's whenever it's launched or that's undone. That a late call is then refused is only tested.
+- A job's revision goes up just when its owner or its progress changes, and a country's whenever it's launched or that's undone. That a late call is then refused is only tested.
+- Nothing is added to the activity unless a job's owner or progress, or a launch, has changed. That its words fit the change is only tested.
+- Nobody is given a name that someone else has. Which names count as the same is only tested.
+- A new name for a person or a country, a new title and a new reason each have something visible in them. Which characters count as visible is only tested.
 - A job is only started if some country needs it, and is only removed with its task or its country.
 - Every saved job's task exists, and so does its country if it's done once per country. A release won't start on rows that break this. Work on a language or a currency outlasts its last country on purpose.
+
+Renaming a language changes that one name, and no saved country, task or job (src/languages.stet). So it can't move a job or make a second one. That the screens then show the same figures, stages and order, with the new name, is only tested.
 
 From the saved rows, whatever they are (src/meaning.stet has the terms):
 - The checklist has each job that some country needs exactly once, and no others. Each has its own estimate or else its task's days, its saved owner and progress, and just the countries that need it (src/checklist.stet).
@@ -29,30 +34,31 @@ From the saved rows, whatever they are (src/meaning.stet has the terms):
 - The order has each unlaunched country once, and each has the least work left when its turn comes (src/launch_order.stet). The roadmap's turns add up to its total.
 - A country has no days left just when all of its jobs are finished. Only then is it shown as ready, or as launched with no follow-up. A lead whose screen is up to date can launch any country that's ready (src/launches.stet).
 
-Some of those are proved of what the server sends to the page: readiness, that Countries lists every country once, and that the roadmap lists each unlaunched one once, names its first as the next, and adds up. The rest stop a step earlier, at `Survey`, which the queries read.
+Some of those are proved of what the server sends to the page: readiness, that Countries lists every country once, that a combined total's days are for just the countries that were asked about, and that the roadmap lists each unlaunched one once, names its first as the next, and adds up. The rest stop a step earlier, at `Survey`, which the queries read.
 
 ## What's checked on every change
 A change that breaks one of these is refused. That the mutations never try to is only tested.
 - Nobody leaves the team with an unfinished job. It's proved that freeing someone's jobs leaves them none, but not that each way of leaving does so.
-- No change adds a second spelling of a language. The check compares letters, digits and accents with a function of its own (src/lookalikes.stet), and not the one that spells. It can't tell that "Deutsch" is German, or notice a lookalike letter from another alphabet, and it leaves alone any two spellings that were saved before it.
+- No change adds a second spelling of a language, or renames one to another's name. The check compares letters, digits and accents with a function of its own (src/lookalikes.stet), and not the one that spells. It can't tell that "Deutsch" is German, or notice a lookalike letter from another alphabet, and it leaves alone any two spellings that were saved before it.
 - A currency is three capitals.
 
 ## What's only tested
-- The way from a form to the saved rows: that a country gets the languages that were entered, spelled as they were typed.
-- The way from a `Survey` to the screens: each job's words, the ticked countries, searching, sorting, My work, and drawing. So are the days finished, the days that others share or that sharing saves, the parts of each bar, and whether a country is under way. Page tests read them back.
-- test/changing_plan.py makes 1,200 changes to a small plan's countries, tasks, jobs and launches, and compares the built server's figures and lists with a plain model after each. Only the lead works in it.
+- The way from a form to the saved rows: that a country gets the languages that were entered, spelled as they were typed, and that a renamed language's old name starts with no work.
+- The country form's warning of work that won't carry over, which is compared with the jobs that saving then takes off.
+- The way from a `Survey` to the screens: each job's words, which countries are ticked, searching, sorting, My work, and drawing. So are the days finished, the days that others share or that sharing saves, the parts of each bar, and whether a country is under way. Page tests read them back.
+- test/changing_plan.py makes 1,200 changes to a small plan's countries, languages, tasks, jobs and launches, and compares the built server's figures and lists with a plain model after each. Only the lead works in it.
 - test/largest_plan.py does that comparison on three plans of 250 countries and 100 tasks, with every text at its longest: one with 300,000 jobs, which is the most there can be, one with some sharing, and one in which every country shares everything. The slowest query takes about two seconds. It only works on some 1,200 jobs in each.
 - test/busiest_leaver.py gives one person as many of the largest plan's jobs as the server allows, and then disables them.
-- That anything but a launch succeeds when it's allowed, how ties are broken, repeated names and titles, and the words of each refusal.
+- That anything but a launch succeeds when it's allowed, how ties are broken, repeated countries and titles, the name that a lead gets at start-up, and the words of each refusal.
 - That a visitor learns nothing of the plan, and a member nothing of anyone's email address.
 - Screens that are out of date, lost replies and restarts.
-- People who act at once. Three races each run on the simulated server in about a hundred orders, and five rival calls are tried in all 120 of theirs.
+- People who act at once. Three races over jobs and launches each run on the simulated server in about a hundred orders, two over names in fifty or more, and five rival calls are tried in all 120 of theirs.
 
 ## A limit on names
 Letters that only look alike make different names, and nothing warns of it. German with a Cyrillic е is a second language with jobs of its own, and so is Oʻzbek, whose ʻ is a letter, beside O'zbek. The same goes for the names of countries, tasks and people.
 
 ## Reading the code
-NOTES.md has the rules and the open questions. In src/, start with rows, rules and access.stet. checklist.stet derives the jobs, survey.stet turns them into figures, and listing.stet adds the words for those on a screen. The screens are in site/src/.
+NOTES.md has the rules and the open questions. In src/, start with rows, rules and access.stet. languages.stet maps languages' names to their ids, checklist.stet derives the jobs, survey.stet turns them into figures, and listing.stet adds the words for those on a screen. The screens are in site/src/.
 
 The page uses Stet's look, data table, combobox, dialogs, menus, toasts, tooltips and icons. Stet has no chart part, so the bars are CSS. Checklists, tasks, people and the launch order are plain lists and not data tables, since each is read in one fixed order. The ticks under Countries use the table's selection rules with checkboxes of their own, since its built-in ones drop the rows that a search hides. extra/sortable is left out because the order is worked out, and never dragged.
 
