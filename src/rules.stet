@@ -270,6 +270,13 @@ pub State is saved_state.Stored {
     )
     proved require kept_country_jobs
 
+    // At a start every job is new, so this is all that the proof for one needs.
+    prove if checks.have_passed() {
+      every key: JobKey {
+        if before.jobs.row(key) is none { after.is_at_home(key) }
+      }
+    }
+
     proved require if before.has_no_stray_jobs() and checks.have_passed() {
       after.has_no_stray_jobs()
     }
@@ -284,11 +291,13 @@ fn State.have_one_spelling(self, language_ids: [Text]) -> Bool {
 }
 
 spec fn State.has_no_stray_jobs(self) -> Bool {
-  every key: JobKey {
-    if @jobs.row(key) is not none {
-      @tasks.row(key.0) is some(task)
-        and if task.scope is :country { @countries.row(key.1) is not none }
-    }
+  every key: JobKey { @is_at_home(key) }
+}
+
+spec fn State.is_at_home(self, key: JobKey) -> Bool {
+  if @jobs.row(key) is not none {
+    @tasks.row(key.0) is some(task)
+      and if task.scope is :country { @countries.row(key.1) is not none }
   }
 }
 

@@ -18,7 +18,13 @@ pub fn language_key(typed: Str) -> Text {
   unicode.nfkd(only(key(typed), letter => not unicode.is_punctuation_or_symbol(letter)))
 }
 
-pub fn is_visible(text: Str) -> Bool { not only(text, is_ink).is_empty() }
+pub fn is_visible(text: Str) -> Bool {
+  for letter in text.chars {
+    if is_ink(letter) { return true }
+  }
+
+  false
+}
 
 // Braille's blank cell and music's null notehead count as symbols, but are drawn as spaces.
 fn is_ink(letter: Char) -> Bool {
