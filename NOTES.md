@@ -1,42 +1,53 @@
 # Notes
 
 ## Open questions
-- **May one of two people who were saved with the same name change just its capitals or spacing?** We refuse that, since it gives them a name that someone else has, and could make the two look more alike. They can keep it, or take a free one.
-- **May one of two saved spellings of a language change just its capitals or spacing?** We refuse that too, since the new name counts as the other's. It can take any free name.
+There are none.
 
 ## Rules that always hold
 Who may see and do what:
 - A visitor sees nothing of the plan. People join only when the lead invites them.
 - There can be several leads, and “the lead” is any of them.
 - A team member sees the whole plan, and claims, finishes, hands back and reopens their own jobs.
-- Only the lead lists countries, renames languages, defines tasks, changes estimates and sees people's email addresses.
+- Only the lead lists countries, renames languages, defines tasks, changes estimates, waives and restores jobs, and sees people's email addresses.
 - No change gives a person a name that someone else has, counting those who are invited or disabled. Repeats that are already saved stay, and block nothing else.
+- One of two people who were saved with the same name can keep it or take a free one, but can't change just its capitals or spacing.
 
 Jobs:
 - A shared job exists only once, however many countries need it, and however its language or currency is capitalized or spaced.
 - A job has one owner at most. Only the lead can take it from them, or give it to someone else.
-- A job belongs to a task that exists, and is only started if some country needs it. A job that's done once per country goes with that country.
+- A job belongs to a task that exists, and is only started or waived if some country has it. A job that's done once per country goes with that country.
 - An unfinished job's owner is on the team.
 - Nobody is given more than 10,000 unfinished jobs, so that disabling them can always free them all.
 - A job's revision goes up just when its owner or its progress changes, and a country's whenever it's launched or that's undone. That's how a late call is told from a new one.
-- Nothing is reported as activity unless a job's owner or progress, or a launch, has changed.
+- Nothing is reported as activity unless a job's owner, progress or waivers, or a launch, has changed.
 - Only its owner can finish a job, and a finished job stays in their name.
 - Only its owner or the lead can reopen a job, and it counts as reopened until it's finished again.
 
+Waivers:
+- A country has a job for each task and each of its languages, its currencies and itself. It needs those that aren't waived for it, there or everywhere.
+- Waiving a job for one country changes no other country's days left or readiness, and the job still exists only once.
+- Nobody gets round a reopening by waiving it: a reopened job gets no new waiver until it's finished again. An earlier waiver stands.
+- Waiving and restoring change no job's owner, progress or estimate. Restoring takes off one waiver, and leaves any others.
+- A batch is waived whole or not at all.
+- While every country that has a job has it waived, it isn't claimed, assigned, estimated, finished or reopened. It can be handed back, and is freed if its owner leaves.
+- Waiving or restoring is refused from a screen that's out of date about the job's owner, progress or waivers, even if they've since changed back.
+- A waiver for one country ends when that country is removed, or no longer has that language or currency. A waiver everywhere outlasts its last country. Removing a task removes its waivers.
+
 Languages:
-- Renaming a language changes no country's days left, stage or place in the order, and no job's owner, progress, estimate or reason for reopening. It covers launched countries too.
-- Renaming never merges. A name that counts as another language's is refused, even if that one is only kept for its work.
+- Renaming a language changes no country's days left, stage or place in the order, and no job's owner, progress, estimate, waivers or reason for reopening. It covers launched countries too.
+- Renaming never merges. A name that counts as another language's is refused, even if that one is only kept for its work or its waivers.
+- One of two saved spellings of a language can take any free name, but can't change just its capitals or spacing.
 
 Launches:
 - Only the lead can mark a country launched, or undo that.
 - A country isn't launched while any job that it needs is reopened or otherwise unfinished.
-- A job that's reopened or added after a launch doesn't undo it, and is shown as follow-up.
+- A job that's reopened, added or restored unfinished after a launch doesn't undo it, and is shown as follow-up.
 - A country is shown as ready, and as having no days left, just when no job would stop its launch.
 - A launched country can't be removed, or given other languages or currencies, until its launch is undone.
 
 Figures:
-- A country's days left are those of the unfinished jobs for it, its languages and its currencies.
-- A shared job counts once in any combined total, and the one under Countries covers just the ticked countries, hidden or not.
+- A country's days left are those of the unfinished jobs that it needs.
+- A job counts once in a combined total if any of its countries needs it, and otherwise not at all. The total under Countries covers just the ticked countries, hidden or not.
 - Finishing one country shortens another by the days of the unfinished jobs that both need.
 - The suggested order has each unlaunched country once. Each has the least work left, once those before it are done.
 
@@ -46,7 +57,7 @@ Figures:
 - Names count as the same whatever their capitals, spaces, invisible characters or full-width letters, and a language's whatever its punctuation. Accents count, and lookalike letters make different names.
 - Two spellings of a language that are already saved aren't merged, and each keeps its own jobs.
 - A new language is spelled as it was typed. If that has no capitals, each word gets one.
-- Until it's renamed, a language keeps the spelling that it first had in the plan, for as long as another country has it or any of its jobs has been touched. Its name needs a letter or a digit.
+- Until it's renamed, a language keeps the spelling that it first had in the plan, for as long as another country has it or any of its jobs has been touched or has a waiver. Its name needs a letter or a digit.
 - Rename is beside each language on a country's checklist, so one that's only kept for its work has to be given to a country first.
 - A language's new name follows the rules for a new language, and may differ in just its capitals or spacing. After a larger change the old name is free, with no work behind it.
 - Editing a country's languages carries no work over. Its form warns when it would take off a language that has a claimed, finished or reopened job, and says when a new spelling wouldn't be kept.
@@ -64,9 +75,16 @@ Figures:
 - Removing a task removes its jobs. Removing a country removes only its own, so work on a language or a currency counts again if a later country needs it.
 - Assigning an unfinished job to whoever has it, or an unclaimed one to nobody, succeeds and changes nothing, even from a screen that's out of date.
 - A finished job can't be assigned or given its own estimate until it's reopened.
+- A waiver needs a reason, which follows the rules for a reopening's.
+- A country's own job has one kind of waiver, which is shown as “here”. A batch gives it that one.
+- A waiver that a job already has is refused, and so is a batch with such a job, which Tasks doesn't offer. To change a reason, restore the job and waive it again.
+- A waiver doesn't put a screen out of date for claiming, finishing or any other work on a job that some country still needs.
+- A job that no country needs has the status Waived under All jobs, whatever its progress. If it's finished, it stays among its owner's finished jobs, and if not, it still counts toward their 10,000.
+- All jobs and My work show one waiver of a job that no country needs: the one that's everywhere, or else its first country's.
+- A search of All jobs finds a shared job by the countries that need it, and not by those that it's waived for.
 - My work puts follow-up for launched countries first, then goes by the launch order, and then by how many countries need a job.
-- My work lists up to 200 jobs to do and 200 that are finished, and says how many more there are.
+- My work lists up to 200 jobs to do, 200 that are waived and 200 that are finished, and says how many more there are.
 - A search of All jobs has up to 500 characters.
 - A tick lasts through searching, filtering, sorting, paging and visits to other screens, until it's taken off, its country is removed or the page is reloaded. Clear ticks takes them all off.
 - Launched countries aren't listed among those that another would shorten.
-- Only the last eight claims, finishes, reopenings, changes of owner and launches are kept as activity.
+- Only the last eight claims, finishes, reopenings, changes of owner, waivers, restorings and launches are kept as activity. A batch is one of them, and a waiver that ends with its country or its task isn't reported.
