@@ -9,7 +9,13 @@ pub type Status = reopened | unclaimed | claimed | finished
 
 // A plan can have 300,000 jobs, so this has just what the figures and the filters need.
 // listing.stet adds the words, for the few that a screen shows.
-pub data BriefJob { task_id: Text, days: Days, status: Status, owner_id: Text? }
+pub data BriefJob {
+  task_id: Text,
+  days: Days,
+  status: Status,
+  owner_id: Text?,
+  needed_by: List<Text>,  // These are countries' ids.
+}
 
 pub data CountryTag { key id: Text, name: Text }
 
@@ -39,7 +45,7 @@ pub fn bundles(db: State, user: User) -> List<Bundle> {
         :country => tags[0].name
       },
       countries: tags,
-      jobs: jobs_for(db, user, tasks, subject),
+      jobs: jobs_for(db, user, tasks, subject, tags.map(it => it.id)),
     }
   })
 }
@@ -72,14 +78,27 @@ fn tags_for(countries: [(Text, Country)], subject: Subject) -> List<CountryTag> 
     .map(entry => CountryTag { id: entry.0, name: entry.1.name })
 }
 
-fn jobs_for(db: State, user: User, tasks: [(Text, Task)], subject: Subject) -> List<BriefJob> {
+fn jobs_for(
+  db: State,
+  user: User,
+  tasks: [(Text, Task)],
+  subject: Subject,
+  country_ids: [Text],
+) -> List<BriefJob> {
   proved require tasks == db.task_rows()
+  proved require every id: Text { country_ids.has(id) == db.needs(id, subject) }
   claim are_jobs_of(result, db, subject)
 
   tasks.filter(entry => entry.1.scope == subject.scope).map(((task_id, task)) => {
     job = db.job(user, (task_id, subject.id))
     days = job.estimate else task.days
-    BriefJob { task_id, days, status: status_of(job), owner_id: job.owner_id }
+    BriefJob {
+      task_id,
+      days,
+      status: status_of(job),
+      owner_id: job.owner_id,
+      needed_by: country_ids,
+    }
   })
 }
 
@@ -121,8 +140,9 @@ pub spec fn are_jobs_of(jobs: [BriefJob], db: State, subject: Subject) -> Bool {
       db.has_task(task_id, subject.scope) == any job in jobs { job.task_id == task_id }
     })
     and (every job in jobs { job.is_as_saved(db, subject.id) })
-    and jobs.sum(it => if it.status is :finished { 0 } else { Int(it.days) })
-      == db.days_open(subject)
+    and every job in jobs {
+      every id: Text { job.needed_by.has(id) == db.needs(id, subject) }
+    }
 }
 
 pub spec fn BriefJob.is_as_saved(self, db: State, subject_id: Text) -> Bool {

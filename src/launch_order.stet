@@ -1,13 +1,13 @@
 // The suggested order of launches.
-import ./effort { Work, days_after, days_for_all, days_left, left_after }
+import ./effort { Work, Workload, days_after, days_for_all }
 
 // Repeatedly takes the country with the least work left. Of those that tie, it takes the one that
 // comes first in `countries`.
-pub fn suggest(work: [Work], countries: [Text]) -> List<Text> {
+pub fn suggest(load: Workload, countries: [Text]) -> List<Text> {
   claim is_permutation(result, countries)
   claim every turn in 0..result.size {
     every later in turn..result.size {
-      is_as_close(work, result[..turn], result[turn], result[later])
+      is_as_close(load.work, result[..turn], result[turn], result[later])
     }
   }
 
@@ -19,15 +19,15 @@ pub fn suggest(work: [Work], countries: [Text]) -> List<Text> {
     // waiting.
     invariant every turn in 0..order.size {
       every later in turn..order.size {
-        is_as_close(work, order[..turn], order[turn], order[later])
+        is_as_close(load.work, order[..turn], order[turn], order[later])
       }
     }
 
     invariant every turn in 0..order.size {
-      every other in waiting { is_as_close(work, order[..turn], order[turn], other) }
+      every other in waiting { is_as_close(load.work, order[..turn], order[turn], other) }
     }
 
-    next = closest(work, order, waiting)
+    next = closest(load, order, waiting)
     order.push(waiting.remove(next))
   }
 
@@ -39,13 +39,12 @@ spec fn is_as_close(work: [Work], finished: [Text], country: Str, other: Str) ->
 }
 
 // Returns a position in `waiting`.
-fn closest(work: [Work], finished: [Text], waiting: [Text]) -> Size {
+fn closest(load: Workload, finished: [Text], waiting: [Text]) -> Size {
   require not waiting.is_empty()
   claim result < waiting.size
-  claim every other in waiting { is_as_close(work, finished, waiting[result], other) }
+  claim every other in waiting { is_as_close(load.work, finished, waiting[result], other) }
 
-  left = left_after(work, finished)
-  days = waiting.map(country => days_left(left, country))
+  days = load.days_left_after(finished, waiting)
   var best: Size = 0
   for at in 0..days.size {
     if days[at] < days[best] { best = at }
@@ -55,19 +54,22 @@ fn closest(work: [Work], finished: [Text], waiting: [Text]) -> Size {
 }
 
 // The days that each country takes when its turn comes.
-pub fn days_in_turn(work: [Work], order: [Text]) -> List<Int> {
+pub fn days_in_turn(load: Workload, order: [Text]) -> List<Int> {
   claim result.size == order.size
-  claim every turn in 0..order.size { result[turn] == days_after(work, order[..turn], order[turn]) }
-  claim result.sum() == days_for_all(work, order)
+  claim every turn in 0..order.size {
+    result[turn] == days_after(load.work, order[..turn], order[turn])
+  }
+
+  claim result.sum() == days_for_all(load.work, order)
 
   var days = List<Int>()
   for turn, country in order {
-    invariant days.size == turn and days.sum() == days_for_all(work, order[..turn])
-    invariant every at in 0..turn { days[at] == days_after(work, order[..at], order[at]) }
+    invariant days.size == turn and days.sum() == days_for_all(load.work, order[..turn])
+    invariant every at in 0..turn { days[at] == days_after(load.work, order[..at], order[at]) }
 
     // This turn adds to the total just the work that the earlier ones left.
-    proof effort.shared_work_counts_once(work, order, turn)
-    days.push(days_left(left_after(work, order[..turn]), country))
+    proof effort.shared_work_counts_once(load.work, order, turn)
+    days.push(load.days_left_after(order[..turn], [country])[0])
   }
 
   days

@@ -1,17 +1,17 @@
 test "a country moves up once its neighbor's work is done" {
-  work = [
+  load = Workload([
     Work { days: 10, needed_by: ["Germany", "Switzerland"] },
     Work { days: 5, needed_by: ["Switzerland"] },
     Work { days: 12, needed_by: ["Mexico"] },
-  ]
+  ])
 
-  order = suggest(work, ["Mexico", "Switzerland", "Germany"])
+  order = suggest(load, ["Mexico", "Switzerland", "Germany"])
   expect order == ["Germany", "Switzerland", "Mexico"]
-  expect days_in_turn(work, order) == [10, 5, 12]
+  expect days_in_turn(load, order) == [10, 5, 12]
 }
 
-expect suggest([], []).is_empty()
-expect suggest([], ["Peru", "Chile"]) == ["Peru", "Chile"]
+expect suggest(Workload([]), []).is_empty()
+expect suggest(Workload([]), ["Peru", "Chile"]) == ["Peru", "Chile"]
 
 type Place = a | b | c | d | e
 type FewDays = u32 where it <= 3  // Small numbers make ties common.
@@ -27,8 +27,9 @@ test "it matches ticking off the work by hand" (drawn: List<(FewDays, List<Place
     waiting.retain(it => it != place)
   }
 
-  order = suggest(work, Place.all.map(it => Text(it.name)))
-  expect order == names and days_in_turn(work, order) == days
+  load = Workload(work)
+  order = suggest(load, Place.all.map(it => Text(it.name)))
+  expect order == names and days_in_turn(load, order) == days
 }
 
 fn cost(left: [(FewDays, List<Place>)], place: Place) -> Int {

@@ -60,17 +60,6 @@ pub spec fn State.is_to_launch(self, country_id: Text) -> Bool {
   @countries.row(country_id) is some(country) and country.launched_at is none
 }
 
-// The days of all the unfinished jobs for one language, currency or country.
-pub spec fn State.days_open(self, subject: Subject) -> Int {
-  @tasks.entries().sum(((task_id, task)) => {
-    if task.scope == subject.scope and not @has_finished(task_id, subject.id) {
-      @days_of(task_id, subject.id)
-    } else {
-      0
-    }
-  })
-}
-
 pub spec fn State.language_called(self, id: Text) -> Text { @language_names.row(id) else id }
 
 // Whether the two have the same countries, tasks and jobs, which every figure comes from.

@@ -49,19 +49,19 @@ export query for_all(user: User, db: State) -> List<Standing> {
 
 // A country that's named twice counts once, and one that has been removed is left out.
 export query combined(user: User, db: State, ids: List<Text>) -> Total {
-  claim succeeds and result.days == effort.days_for_all(Survey(db, user).work, ids)
+  claim succeeds and result.days == effort.days_for_all(Survey(db, user).load.work, ids)
 
   plan = Survey(db, user)
   listed = plan.countries.map(it => it.id).filter(id => ids.has(id))
 
   // Leaving out a removed country changes nothing, since no work waits on it.
-  prove every work in plan.work {
+  prove every work in plan.load.work {
     every id in ids {
       if work.needed_by.has(id) { listed.has(id) }
     }
   }
 
-  prove every work in plan.work {
+  prove every work in plan.load.work {
     listed.any(id => work.needed_by.has(id)) == ids.any(id => work.needed_by.has(id))
   }
 

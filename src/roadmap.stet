@@ -46,19 +46,20 @@ export query suggested(user: User, db: State) -> Roadmap {
 }
 
 fn turns(plan: Survey, order: [Text]) -> List<Turn> {
-  claim result.size == order.size and result.sum(it => it.days) == days_for_all(plan.work, order)
+  claim result.size == order.size
+    and result.sum(it => it.days) == days_for_all(plan.load.work, order)
   claim every turn in 0..order.size {
     result[turn].country.id == order[turn]
-      and result[turn].days_today == days_after(plan.work, [], order[turn])
-      and result[turn].days == days_after(plan.work, order[..turn], order[turn])
+      and result[turn].days_today == days_after(plan.load.work, [], order[turn])
+      and result[turn].days == days_after(plan.load.work, order[..turn], order[turn])
   }
 
   tags = Map.of(plan.unlaunched(), it => (it.id, it))
-  days = launch_order.days_in_turn(plan.work, order)
-  scope_days = Scope.all.map(scope => launch_order.days_in_turn(plan.work_per(scope), order))
+  days = launch_order.days_in_turn(plan.load, order)
+  scope_days = Scope.all.map(scope => launch_order.days_in_turn(plan.load_per(scope), order))
   List.filled_by(order.size, turn => Turn {
     country: tags[order[turn]],
-    days_today: effort.days_left(plan.work, order[turn]),
+    days_today: plan.load.days_left(order[turn]),
     days: days[turn],
     days_by_scope: Scope.all.map(scope => (scope, scope_days[Int(scope)][turn])),
     days_before: days[..turn].sum(),

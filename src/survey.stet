@@ -1,10 +1,10 @@
 // Where each country stands, from one reading of the checklist.
 import server/backend { User }
-import ./checklist { BriefJob, Bundle, CountryTag }
+import ./checklist { Bundle, CountryTag, Status }
 import ./countries { ShownCountry }
-import ./effort { Work, days_after, days_for_all }
+import ./effort { Work, Workload, days_after, days_for_all }
 import ./launch_order
-import ./rows { Scope, Subject }
+import ./rows { Scope }
 import ./state { State }
 
 // `follow_up` is for a launched country that has unfinished jobs again.
@@ -25,17 +25,16 @@ pub data Standing {
 // What several countries take together, and how much more they would if none shared a job.
 pub data Total { days: Int, days_saved: Int }
 
-// `work` has an item for each bundle, and `source` is the rows that it was all read from.
+// `load` has each unfinished job, and `source` is the rows that it was all read from.
 pub type Survey {
   pub readonly countries: List<ShownCountry>,
   pub readonly bundles: List<Bundle>,
-  pub readonly work: List<Work>,
+  pub readonly load: Workload,
   pub readonly source: ProofOnly<State>,
 }
   claim are_shown_from(@countries, @source)
   claim checklist.is_checklist_of(@bundles, @source)
-  claim @work.size == @bundles.size
-    and every i in 0..@work.size { is_work_for(@work[i], @source, @bundles[i].subject) }
+  claim @load.work == @bundles.flat_map(it => unfinished_in(it))
 
 pub fn Survey.new(db: State, user: User) -> Survey {
   claim identical(result.source, db)
@@ -44,19 +43,26 @@ pub fn Survey.new(db: State, user: User) -> Survey {
   Survey {
     countries: checklist.countries_by_name(db, user)
       .map(it => countries.shown(db, user, it.0, it.1)),
-    work: bundles.map(it => work_in(it)),
+    load: Workload(bundles.flat_map(it => work_in(it))),
     bundles,
     source: proof_only(db),
   }
 }
 
-fn work_in(bundle: Bundle) -> Work {
-  days = bundle.jobs.sum(it => if it.status is :finished { 0 } else { Int(it.days) })
-  Work { days: u32(days), needed_by: bundle.countries.map(it => it.id) }
+fn work_in(bundle: Bundle) -> List<Work> {
+  claim result == unfinished_in(bundle)
+
+  bundle.jobs.filter_map(it => {
+    if it.status is :finished {
+      none
+    } else {
+      some(Work { days: u32(it.days), needed_by: it.needed_by })
+    }
+  })
 }
 
-pub fn Survey.work_per(self, scope: Scope) -> List<Work> {
-  @bundles.filter_map(it => if it.subject.scope == scope { some(work_in(it)) } else { none })
+pub fn Survey.load_per(self, scope: Scope) -> Workload {
+  Workload(@bundles.flat_map(it => if it.subject.scope == scope { work_in(it) } else { [] }))
 }
 
 pub fn Survey.unlaunched(self) -> List<CountryTag> {
@@ -75,75 +81,79 @@ pub fn Survey.suggested_order(self) -> List<Text> {
   claim every id: Text { result.has(id) == @source.is_to_launch(id) }
   claim every turn in 0..result.size {
     every later in turn..result.size {
-      days_after(@work, result[..turn], result[turn])
-        <= days_after(@work, result[..turn], result[later])
+      days_after(@load.work, result[..turn], result[turn])
+        <= days_after(@load.work, result[..turn], result[later])
     }
   }
 
-  launch_order.suggest(@work, @unlaunched().map(it => it.id))
+  launch_order.suggest(@load, @unlaunched().map(it => it.id))
 }
 
 pub fn Survey.total(self, ids: [Text]) -> Total {
-  claim result.days == days_for_all(@work, ids)
+  claim result.days == days_for_all(@load.work, ids)
 
-  days = effort.combined_days(@work, ids)
-  Total { days, days_saved: ids.sum(id => effort.days_left(@work, id)) - days }
+  days = @load.combined_days(ids)
+  Total { days, days_saved: ids.sum(id => @load.days_left(id)) - days }
 }
 
 pub fn Survey.standing(self, country: ShownCountry) -> Standing {
   proved require is_shown_from(country, @source)
   claim result.country == country and result.agrees_with_launching(@source)
-  claim result.days_left == days_after(@work, [], country.id)
+  claim result.days_left == days_after(@load.work, [], country.id)
   claim @are_savings_of(result.savings, country.id)
 
   jobs = @jobs_of(country.id)
-  own_work = @work.filter(it => it.needed_by.has(country.id))
-  savings = @savings(country.id, own_work)
+  savings = @savings(country.id)
+  days_left = @days_left(country.id)
   Standing {
     country,
     stage: stage_of(country, jobs),
-    days_left: @days_left(country.id),
+    days_left,
     days_done: jobs.sum(it => if it.status is :finished { Int(it.days) } else { 0 }),
-    shared_days: effort.combined_days(own_work, savings.map(it => it.country.id)),
+    shared_days: days_left
+      - @load.days_left_after(savings.map(it => it.country.id), [country.id])[0],
     savings,
   }
 }
 
-fn Survey.jobs_of(self, id: Str) -> List<BriefJob> {
+// A job without its countries, of which there can be 250.
+data OwnJob { days: Int, status: Status }
+
+fn Survey.jobs_of(self, id: Str) -> List<OwnJob> {
   claim result.all(it => it.status is :finished) == @source.is_done(id)
   claim result.any(it => it.status is :reopened) == @source.needs_reopened_job(id)
 
   proof checklist.tells_if_done(@bundles, @source, id)
   proof checklist.tells_if_reopened(@bundles, @source, id)
-  @bundles.filter(it => it.is_for(id)).flat_map(it => it.jobs)
+  @bundles.flat_map(bundle => {
+    if not bundle.is_for(id) { return [] }
+    bundle.jobs.filter_map(it => {
+      if it.needed_by.has(id) { some(OwnJob { days: it.days, status: it.status }) } else { none }
+    })
+  })
 }
 
 fn Survey.days_left(self, id: Str) -> Int {
-  claim result == days_after(@work, [], id)
+  claim result == days_after(@load.work, [], id)
   claim (result == 0) == @source.is_done(id)
 
-  effort.days_left(@work, id)
+  @load.days_left(id)
 }
 
-fn Survey.savings(self, id: Str, own_work: [Work]) -> List<Saving> {
-  proved require own_work == @work.filter(it => it.needed_by.has(id))
+fn Survey.savings(self, id: Str) -> List<Saving> {
   claim @are_savings_of(result, id)
 
-  @unlaunched()
-    .map(other => (other, @days_saved(id, own_work, other.id)))
-    .filter(((other, days)) => other.id != id and days > 0)
-    .map(((other, days)) => Saving { country: other, days, days_left: @days_left(other.id) })
-    .sorted_by(it => -it.days)
+  others = @unlaunched().filter(it => it.id != id)
+  after = @load.days_left_after([id], others.map(it => it.id))
+  savings = List.filled_by(others.size, at => {
+    days_left = @days_left(others[at].id)
+    Saving { country: others[at], days: days_left - after[at], days_left }
+  })
+
+  savings.filter(it => it.days > 0).sorted_by(it => -it.days)
 }
 
-fn Survey.days_saved(self, id: Str, own_work: [Work], other: Str) -> Int {
-  proved require own_work == @work.filter(it => it.needed_by.has(id))
-  claim result == days_after(@work, [], other) - days_after(@work, [id], other)
-
-  effort.shared_days(own_work, id, other)
-}
-
-fn stage_of(country: ShownCountry, jobs: [BriefJob]) -> Stage {
+fn stage_of(country: ShownCountry, jobs: [OwnJob]) -> Stage {
   is_done = jobs.all(it => it.status is :finished)
   if country.launched_at is not none {
     return if is_done { :launched } else { :follow_up }
@@ -156,9 +166,10 @@ fn stage_of(country: ShownCountry, jobs: [BriefJob]) -> Stage {
 
 // ## What the claims mean
 
-spec fn is_work_for(work: Work, db: State, subject: Subject) -> Bool {
-  work.days == db.days_open(subject)
-    and every id: Text { work.needed_by.has(id) == db.needs(id, subject) }
+spec fn unfinished_in(bundle: Bundle) -> [Work] {
+  bundle.jobs
+    .filter(it => it.status is not :finished)
+    .map(it => Work { days: u32(it.days), needed_by: it.needed_by })
 }
 
 // They name each other unlaunched country that finishing this one would shorten, and by how much.
@@ -168,11 +179,11 @@ pub spec fn Survey.are_savings_of(self, savings: [Saving], id: Text) -> Bool {
       (any saving in savings { saving.country.id == other })
         == (other != id
           and @source.is_to_launch(other)
-          and days_after(@work, [id], other) < days_after(@work, [], other))
+          and days_after(@load.work, [id], other) < days_after(@load.work, [], other))
     })
     and every saving in savings {
-      saving.days_left == days_after(@work, [], saving.country.id)
-        and saving.days_left - saving.days == days_after(@work, [id], saving.country.id)
+      saving.days_left == days_after(@load.work, [], saving.country.id)
+        and saving.days_left - saving.days == days_after(@load.work, [id], saving.country.id)
     }
 }
 
