@@ -52,18 +52,30 @@ pub fn is_on_team(tx: Tx, id: Str) -> Bool {
 
 pub fn State.job(self, _user: User, key: JobKey) -> Job { @jobs.get(key) else Job {} }
 
+// As in “Translate” for German.
+pub fn State.job_name(self, user: User, key: JobKey) -> Text {
+  task = @task(user, key.0)
+  subject = match task.scope {
+    :language => @name_of_language(key.1)
+    :currency => key.1
+    :country => @countries.get(key.1)?.name else "a country that has been removed"
+  }
+
+  "“{task.title}” for {subject}"
+}
+
 pub fn State.has_room_for_a_job(self, _user: User, owner_id: Text) -> Bool {
   @jobs.count_by(it => it.waiting_on, owner_id) < max_unfinished_jobs
 }
 
 // A caller can send any key, and a screen may still show a job whose last country has gone.
-pub fn State.task_of_needed_job(self, user: User, key: JobKey) -> Task {
+pub fn State.task_of_listed_job(self, user: User, key: JobKey) -> Task {
   task = @task(user, key.0)
-  if not @is_needed(key) { fail calls.not_found("No country needs that job any more.") }
+  if not @is_listed(key) { fail calls.not_found("No country needs that job any more.") }
   task
 }
 
-pub type JobAction = claim | hand_back | finish | reopen | assign | estimate
+pub type JobAction = claim | hand_back | finish | reopen | assign | estimate | waive
 
 type Holder = nobody | caller | someone_else
 
@@ -74,20 +86,28 @@ type Refusal =
   | not_claimed
   | not_theirs
   | not_lead
+  | reopened
 
 // The first row that matches wins.
-table job_refusal(action: JobAction, is_finished: Bool, holder: Holder, is_lead: Bool) -> Refusal? {
-  :assign or :estimate | _     | _             | false => :not_lead
-  :reopen              | false | _             | _     => :not_finished
-  :reopen              | true  | :someone_else | false => :not_theirs
-  :reopen              | true  | _             | _     => none
-  _                    | true  | _             | _     => :already_finished
-  :assign or :estimate | false | _             | true  => none
-  :claim               | false | :nobody       | _     => none
-  :claim               | false | _             | _     => :already_claimed
-  _                    | false | :nobody       | _     => :not_claimed
-  _                    | false | :caller       | _     => none
-  _                    | false | :someone_else | _     => :not_theirs
+table job_refusal(
+  action: JobAction,
+  progress: Progress,
+  holder: Holder,
+  is_lead: Bool,
+) -> Refusal? {
+  :assign or :estimate or :waive | _            | _             | false => :not_lead
+  :waive                         | :reopened(_) | _             | _     => :reopened
+  :waive                         | _            | _             | _     => none
+  :reopen                        | :finished    | :someone_else | false => :not_theirs
+  :reopen                        | :finished    | _             | _     => none
+  :reopen                        | _            | _             | _     => :not_finished
+  _                              | :finished    | _             | _     => :already_finished
+  :assign or :estimate           | _            | _             | true  => none
+  :claim                         | _            | :nobody       | _     => none
+  :claim                         | _            | _             | _     => :already_claimed
+  _                              | _            | :nobody       | _     => :not_claimed
+  _                              | _            | :caller       | _     => none
+  _                              | _            | :someone_else | _     => :not_theirs
 }
 
 fn refusal_for(job: Job, action: JobAction, user_id: Str, rank: Int) -> Refusal? {
@@ -96,7 +116,7 @@ fn refusal_for(job: Job, action: JobAction, user_id: Str, rank: Int) -> Refusal?
     some(owner_id) => if owner_id == user_id { :caller } else { :someone_else }
   }
 
-  job_refusal(action, job.is_finished(), holder, roles.is_lead(rank))
+  job_refusal(action, job.progress, holder, roles.is_lead(rank))
 }
 
 // The page offers just these, so it never shows a button for what this person may not do.
@@ -114,6 +134,23 @@ pub fn State.job_to_change(self, user: User, tx: Tx, key: JobKey, action: JobAct
     :already_claimed => calls.forbidden("{owner} has already claimed this job.")
     :not_claimed => calls.forbidden("Nobody has this job now.")
     :not_theirs => calls.forbidden("This job belongs to {owner}.")
+    :reopened => calls.forbidden(
+      "{@job_name(user, key)} has been reopened, so it can't be waived until it's finished again."
+    )
     :not_lead => calls.forbidden("Only the lead can {action.name} a job.")
   }
+}
+
+// ## Waivers
+
+pub fn State.waiver(self, _user: User, key: WaiverKey) -> Waiver? { @waivers.get(key) }
+
+pub fn State.waiver_revision(self, _user: User, key: JobKey) -> Int {
+  @waiver_revisions.get(key) else 0
+}
+
+// Those of these countries that the job isn't waived for.
+pub fn State.not_waived_for(self, _user: User, key: JobKey, country_ids: [Text]) -> List<Text> {
+  if @waivers.count_under(key) == 0 { return country_ids }
+  country_ids.filter(id => not @is_waived_for(id, key))
 }

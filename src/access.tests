@@ -5,7 +5,9 @@ import server/two_worlds
 import ./account { joined, mailed_code, signed_in }
 import ./main { play }
 import ./people { invited }
-import ./sample { add_country, add_task, complete, job_named, planned, seen_job, take_on }
+import ./sample {
+  add_country, add_task, complete, job_named, planned, restore_for, seen_job, take_on, waive_for,
+}
 import ./countries
 import ./reset
 import ./work
@@ -93,4 +95,6 @@ fn give_work(lead: TestClient, name: Str) {
   lead.send(Server.work.assign(seen_job(lead, job), none))
   add_task(lead, :currency, "Payouts {name}", 5)
   complete(lead, ["Payouts {name} for EUR"])
+  waive_for(lead, "Payouts {name} for EUR", none)
+  restore_for(lead, "Payouts {name} for EUR", none)
 }

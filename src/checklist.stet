@@ -2,7 +2,7 @@
 // subject, so a job is listed once however many countries need it.
 import extra/text_order
 import server/backend { User }
-import ./rows { Country, Days, Job, Subject, Task }
+import ./rows { Country, Days, Job, JobKey, Subject, Task }
 import ./state { State }
 
 pub type Status = reopened | unclaimed | claimed | finished
@@ -14,7 +14,7 @@ pub data BriefJob {
   days: Days,
   status: Status,
   owner_id: Text?,
-  needed_by: List<Text>,  // These are countries' ids.
+  needed_by: List<Text>,  // The ids of its bundle's countries, less those that it's waived for.
 }
 
 pub data CountryTag { key id: Text, name: Text }
@@ -90,14 +90,15 @@ fn jobs_for(
   claim are_jobs_of(result, db, subject)
 
   tasks.filter(entry => entry.1.scope == subject.scope).map(((task_id, task)) => {
-    job = db.job(user, (task_id, subject.id))
+    key: JobKey = (task_id, subject.id)
+    job = db.job(user, key)
     days = job.estimate else task.days
     BriefJob {
       task_id,
       days,
       status: status_of(job),
       owner_id: job.owner_id,
-      needed_by: country_ids,
+      needed_by: db.not_waived_for(user, key, country_ids),
     }
   })
 }
@@ -141,7 +142,9 @@ pub spec fn are_jobs_of(jobs: [BriefJob], db: State, subject: Subject) -> Bool {
     })
     and (every job in jobs { job.is_as_saved(db, subject.id) })
     and every job in jobs {
-      every id: Text { job.needed_by.has(id) == db.needs(id, subject) }
+      every id: Text {
+        job.needed_by.has(id) == db.needs_job(id, job.task_id, subject)
+      }
     }
 }
 
@@ -157,8 +160,8 @@ pub spec fn BriefJob.is_as_saved(self, db: State, subject_id: Text) -> Bool {
 pub proof fn tells_if_done(bundles: [Bundle], db: State, id: Text) {
   require is_checklist_of(bundles, db)
   claim db.is_done(id) == every bundle in bundles {
-    if bundle.is_for(id) {
-      every job in bundle.jobs { job.status is :finished }
+    every job in bundle.jobs {
+      if bundle.is_for(id) and job.needed_by.has(id) { job.status is :finished }
     }
   }
 }
@@ -166,6 +169,7 @@ pub proof fn tells_if_done(bundles: [Bundle], db: State, id: Text) {
 pub proof fn tells_if_reopened(bundles: [Bundle], db: State, id: Text) {
   require is_checklist_of(bundles, db)
   claim db.needs_reopened_job(id) == any bundle in bundles {
-    bundle.is_for(id) and any job in bundle.jobs { job.status is :reopened }
+    bundle.is_for(id)
+      and any job in bundle.jobs { job.needed_by.has(id) and job.status is :reopened }
   }
 }

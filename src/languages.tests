@@ -13,7 +13,7 @@ import ./roles
 import ./rows
 import ./sample {
   add_country, all_jobs, complete, country_named, country_tab, job_named, launch, planned, race,
-  austrias_jobs, seen_job, send_back, take_on,
+  austrias_jobs, days_left, seen_job, send_back, take_on,
 }
 import ./survey { Stage }
 import ./work
@@ -48,12 +48,6 @@ fn renaming(client: TestClient, from: Str, to: Str) -> calls.ExportCall<Text> {
 
 fn languages_of(client: TestClient, country: Str) -> List<Text> {
   country_named(client, country).details.languages
-}
-
-fn days_left(client: TestClient, countries: [Str]) -> List<Int> {
-  countries.map(name => {
-    client.send(Server.outlook.for_country(country_named(client, name).id)).standing.days_left
-  })
 }
 
 test "a renamed language keeps its work through a restart, and its old name starts afresh" {

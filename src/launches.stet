@@ -48,11 +48,14 @@ export mutation undo(user: User, edit db: State, edit tx: Tx, seen: Seen<ShownCo
 fn why_not_ready(db: State, user: User, id: Str, country: Country) -> Text {
   bundles = checklist.bundles(db, user).filter(it => it.is_for(id))
   for bundle in bundles {
-    job = bundle.jobs.first_where(it => it.status is :reopened) else continue
+    job = bundle.jobs.first_where(it => it.status is :reopened and it.needed_by.has(id))
+      else continue
     title = db.task(user, job.task_id).title
     return "{country.name} can't launch: “{title}” for {bundle.name} has been reopened."
   }
 
-  unfinished = bundles.sum(bundle => bundle.jobs.count(it => it.status is not :finished))
+  unfinished = bundles.sum(
+    bundle => bundle.jobs.count(it => it.status is not :finished and it.needed_by.has(id))
+  )
   "{country.name} can't launch: {unfinished.with_noun("job is", "jobs are")} still unfinished."
 }

@@ -7,8 +7,20 @@ import ./state { JobAction, State }
 // A job as someone saw it when they decided what to do with it.
 pub data ShownJob { id: JobKey, title: Text, revision: Int }
 
+// The same, for waiving or restoring it.
+pub data JobVersion { id: JobKey, revision: Int, waiver_revision: Int }
+
+pub fn version(db: State, user: User, id: JobKey) -> JobVersion {
+  JobVersion {
+    id,
+    revision: db.job(user, id).revision,
+    waiver_revision: db.waiver_revision(user, id),
+  }
+}
+
 pub data ListedJob {
   shown: ShownJob,
+  version: JobVersion,
   subject_name: Text,
   notes: Text,
   days: Days,
@@ -24,6 +36,7 @@ pub fn listed(db: State, user: User, bundle: Bundle, brief: BriefJob) -> ListedJ
   (task, job) = (db.task(user, brief.task_id), db.job(user, key))
   ListedJob {
     shown: ShownJob { id: key, title: task.title, revision: job.revision },
+    version: version(db, user, key),
     subject_name: bundle.name,
     notes: task.notes,
     days: brief.days,

@@ -35,20 +35,33 @@ pub spec fn State.has_reopened(self, task_id: Text, subject_id: Text) -> Bool {
   @jobs.row((task_id, subject_id)) is some(job) and job.progress is :reopened(_)
 }
 
+// Whether the job is waived for this country, there or everywhere.
+pub spec fn State.has_waived(self, country_id: Text, task_id: Text, subject_id: Text) -> Bool {
+  @waivers.row((task_id, subject_id, country_id)) is not none
+    or @waivers.row((task_id, subject_id, everywhere)) is not none
+}
+
+// Whether the country has this job, and it isn't waived for it.
+pub spec fn State.needs_job(self, country_id: Text, task_id: Text, subject: Subject) -> Bool {
+  @needs(country_id, subject)
+    and @has_task(task_id, subject.scope)
+    and not @has_waived(country_id, task_id, subject.id)
+}
+
+spec fn State.is_settled(self, country_id: Text, task_id: Text, subject_id: Text) -> Bool {
+  @has_finished(task_id, subject_id) or @has_waived(country_id, task_id, subject_id)
+}
+
 // Whether every job that the country needs is finished.
 pub spec fn State.is_done(self, country_id: Text) -> Bool {
   every task_id: Text, subject: Subject {
-    if @needs(country_id, subject) and @has_task(task_id, subject.scope) {
-      @has_finished(task_id, subject.id)
-    }
+    if @needs_job(country_id, task_id, subject) { @has_finished(task_id, subject.id) }
   }
 }
 
 pub spec fn State.needs_reopened_job(self, country_id: Text) -> Bool {
   any task_id: Text, subject: Subject {
-    @needs(country_id, subject)
-      and @has_task(task_id, subject.scope)
-      and @has_reopened(task_id, subject.id)
+    @needs_job(country_id, task_id, subject) and @has_reopened(task_id, subject.id)
   }
 }
 
@@ -62,8 +75,12 @@ pub spec fn State.is_to_launch(self, country_id: Text) -> Bool {
 
 pub spec fn State.language_called(self, id: Text) -> Text { @language_names.row(id) else id }
 
-// Whether the two have the same countries, tasks and jobs, which every figure comes from.
+// Whether the two have the same countries, tasks, jobs and waivers, which every figure comes from.
 pub spec fn State.has_same_plan_as(self, other: State) -> Bool {
+  @differs_only_in_waivers_from(other) and @waivers.entries() == other.waivers.entries()
+}
+
+pub spec fn State.differs_only_in_waivers_from(self, other: State) -> Bool {
   @countries.entries() == other.countries.entries()
     and @tasks.entries() == other.tasks.entries()
     and @jobs.entries() == other.jobs.entries()

@@ -14,6 +14,7 @@ import ./reset
 import ./roadmap
 import ./state { database }
 import ./task_list
+import ./waivers
 import ./work
 
 // To keep one user from filling the server, add `calls_per_tenant` (`stet doc OVERLOAD`).
@@ -36,6 +37,7 @@ pub fn add(edit router: backend.Router) {
   reset.add_routes(edit router)
   roadmap.add_routes(edit router)
   task_list.add_routes(edit router)
+  waivers.add_routes(edit router)
   work.add_routes(edit router)
   backend.add_sign_out(edit router, database)
   router.background(() => account_mail.send_codes(database))

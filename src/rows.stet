@@ -90,6 +90,16 @@ pub fn Job.waits_on(self) -> Text? {
   if @is_finished() { none } else { @owner_id }
 }
 
+// ## Waivers
+
+// A job's key, and then the id of the country that it's waived for, or `everywhere`. A country's
+// own job is only ever waived for that country.
+pub type WaiverKey = (Text, Text, Text)
+
+pub const everywhere = ""
+
+pub data Waiver { reason: Reason, lead_id: Text }
+
 // ## Activity
 
 // `deed` follows its actor's name, as in "launched Austria".

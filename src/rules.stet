@@ -10,7 +10,8 @@ pub State is saved_state.Stored {
   // These are in one function, since a `proved require` only reaches the mutations from here.
   fn rules(before: State, after: State, edit tx: Tx) {
     // A new table won't compile until it's listed here.
-    State { names, countries, language_names, tasks, jobs, events } = after
+    State { names, countries, language_names, tasks, jobs, waivers, waiver_revisions, events } =
+      after
     (user_id, is_lead) = (copy tx.user_id, roles.is_lead(tx.role))
 
     kept_names = tx.keeps_rule(
@@ -149,7 +150,7 @@ pub State is saved_state.Stored {
     // Work on a language or a currency outlasts its last country, so this is only about new rows.
     kept_needs = tx.keeps_rule(
       "a job is only started if some country needs it",
-      jobs.all_changes(before.jobs, (key, was, _) => was is not none or after.is_needed(key)),
+      jobs.all_changes(before.jobs, (key, was, _) => was is not none or after.is_listed(key)),
     )
     proved require kept_needs
 
@@ -182,6 +183,14 @@ pub State is saved_state.Stored {
     )
     proved require kept_visible
 
+    kept_waivers = tx.keeps_rule(
+      "only the lead can waive or restore a job",
+      is_lead
+        or (waivers.all_changes(before.waivers, (_, _, _) => false)
+          and waiver_revisions.all_changes(before.waiver_revisions, (_, _, _) => false)),
+    )
+    proved require kept_waivers
+
     kept_actors = tx.keeps_rule(
       "nothing is reported in someone else's name",
       events.all_new_values(before.events, event => event.actor_id, id => id == user_id),
@@ -189,9 +198,10 @@ pub State is saved_state.Stored {
     proved require kept_actors
 
     kept_news = tx.keeps_rule(
-      "nothing is reported unless a job's owner or progress, or a launch, has changed",
+      "nothing is reported unless a job's owner, progress or waivers, or a launch, has changed",
       events.all_changes(before.events, (_, _, now) => now is none)
         or not jobs.all_changes(before.jobs, (_, was, now) => job_rules.stands_as_before(was, now))
+        or not waivers.all_changes(before.waivers, (_, _, _) => false)
         or not countries.all_changes(
           before.countries,
           (_, was, now) => was?.launched_at == now?.launched_at,

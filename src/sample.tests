@@ -9,9 +9,12 @@ import ./account { signed_in }
 import ./countries { CountryDetails, ShownCountry }
 import ./job_lists
 import ./launches
-import ./listing { ListedJob, ShownJob }
+import ./listing { JobVersion, ListedJob, ShownJob }
+import ./outlook
+import ./roadmap
 import ./rows { Days, Scope, Title }
 import ./task_list { TaskDetails }
+import ./waivers
 import ./work
 
 pub const austrias_jobs: [Str] = [
@@ -77,6 +80,31 @@ pub fn send_back(client: TestClient, name: Str) {
 pub fn country_named(client: TestClient, name: Str) -> ShownCountry {
   listed = client.send(Server.countries.list())
   copy (listed.first_where(it => it.details.name == name) else panic("no such country"))
+}
+
+pub fn version_of(client: TestClient, job: Str) -> Seen<JobVersion> {
+  Seen.of(job_named(client, job).version)
+}
+
+// A `country` of none means everywhere.
+pub fn waive_for(client: TestClient, job: Str, country: Str?, reason: Str = "Not needed") {
+  country_id = country.map(it => country_named(client, it).id)
+  client.send(Server.waivers.waive(version_of(client, job), country_id, reason))
+}
+
+pub fn restore_for(client: TestClient, job: Str, country: Str?) {
+  country_id = country.map(it => country_named(client, it).id)
+  client.send(Server.waivers.restore(version_of(client, job), country_id))
+}
+
+pub fn days_left(client: TestClient, countries: [Str]) -> List<Int> {
+  countries.map(name => {
+    client.send(Server.outlook.for_country(country_named(client, name).id)).standing.days_left
+  })
+}
+
+pub fn roadmap_days(client: TestClient) -> Int {
+  client.send(Server.roadmap.suggested()).total.days
 }
 
 pub fn launch(client: TestClient, name: Str) {

@@ -13,7 +13,10 @@ import server/store
 import ./job_rules
 import ./lookalikes
 import ./roles { Role }
-import ./rows { Country, Event, Job, JobKey, Scope, Subject, Task, UserName }
+import ./rows {
+  Country, Event, Job, JobKey, Progress, Scope, Subject, Task, UserName, Waiver, WaiverKey,
+  everywhere,
+}
 import ./spelling
 
 pub type State {
@@ -22,6 +25,11 @@ pub type State {
   language_names: store.Table<Text, Text> = store.Table(),  // by id, if it isn't called by that
   tasks: store.Table<Text, Task> = store.Table(),  // by id, which is the order they were made in
   jobs: store.Table<JobKey, Job, store.InMemory, JobIndexes> = store.Table(),
+  waivers: store.Table<WaiverKey, Waiver> = store.Table(),
+
+  // A job's goes up whenever its waivers change. It's apart from the job's own revision, so that a
+  // waiver for one country doesn't stop someone from finishing the job for another.
+  waiver_revisions: store.Table<JobKey, Int> = store.Table(),
   events: store.Table<Text, Event> = store.Table(),  // by id, so the oldest is first
 }
 
@@ -52,9 +60,9 @@ pub fn State.is_ready(self, id: Str, country: Country) -> Bool {
   claim result == every task_id: Text {
     if @tasks.row(task_id) is some(task) {
       match task.scope {
-        :language => every language in country.languages { @has_finished(task_id, language) }
-        :currency => every code in country.currencies { @has_finished(task_id, code) }
-        :country => @has_finished(task_id, id)
+        :language => every language in country.languages { @is_settled(id, task_id, language) }
+        :currency => every code in country.currencies { @is_settled(id, task_id, code) }
+        :country => @is_settled(id, task_id, id)
       }
     }
   }
@@ -68,19 +76,25 @@ pub fn State.is_ready(self, id: Str, country: Country) -> Bool {
   }
 
   @tasks.all().to_map().all((task_id, task) => {
-    country.subject_ids(id, task.scope).all(it => @jobs.get((task_id, it))?.progress == :finished)
+    country.subject_ids(id, task.scope).all(it => {
+      @jobs.get((task_id, it))?.progress == :finished or @is_waived_for(id, (task_id, it))
+    })
   })
 }
 
-// Whether the task exists, and some country on the list needs this job of it.
-fn State.is_needed(self, key: JobKey) -> Bool {
+fn State.is_waived_for(self, country_id: Str, key: JobKey) -> Bool {
+  @waivers.has((key.0, key.1, country_id)) or @waivers.has((key.0, key.1, everywhere))
+}
+
+// Whether the task exists, and some country on the list has this job of it, waived or not.
+fn State.is_listed(self, key: JobKey) -> Bool {
   claim result == any id: Text, scope: Scope {
     @has_task(key.0, scope) and @needs(id, Subject { scope, id: key.1 })
   }
 
   task = @tasks.get(key.0) else return false
   subject = Subject { scope: task.scope, id: key.1 }
-  @countries.all().to_map().any((id, country) => country.needs(id, subject))
+  @countries.all().any(row => row.value().needs(row.key(), subject))
 }
 
 // Whether anyone but this person has the name. Those who are invited or disabled have names too.
@@ -148,6 +162,20 @@ pub fn State.put_country(edit self, id: Str, take country: Country) { @countries
 pub fn State.add_task(edit self, id: Str, take task: Task) { @tasks.insert(id, task) }
 pub fn State.put_task(edit self, id: Str, take task: Task) { @tasks.put(id, task) }
 pub fn State.put_job(edit self, key: JobKey, take job: Job) { @jobs.put(key, job) }
+
+pub fn State.add_waiver(edit self, key: WaiverKey, take waiver: Waiver) {
+  @waivers.insert(key, waiver)
+  @revise_waivers((key.0, key.1))
+}
+
+pub fn State.remove_waiver(edit self, key: WaiverKey) {
+  @waivers.remove(key)
+  @revise_waivers((key.0, key.1))
+}
+
+fn State.revise_waivers(edit self, key: JobKey) {
+  @waiver_revisions.put(key, (@waiver_revisions.get(key) else 0) + 1)
+}
 
 // Returns the id for a language that's new to the plan. That's its name, unless it's the id of one
 // that has since been renamed.

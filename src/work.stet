@@ -35,10 +35,7 @@ export mutation reopen(
   reason: Reason,
 ) {
   job = next_revision(db, user, tx, seen, :reopen)
-  if not spelling.is_visible(reason) {
-    fail calls.invalid("Say why, in up to 200 characters.", field: "reason")
-  }
-
+  check_reason(reason)
   finisher_id = job.owner_id else ""
   goes_back = is_on_team(tx, finisher_id) and db.has_room_for_a_job(user, finisher_id)
   owner_id = if goes_back { job.owner_id } else { none }
@@ -56,7 +53,7 @@ export mutation assign(
 ) {
   // With nothing to change, it doesn't matter what the lead last saw, or how busy the owner is.
   if db.job(user, seen.value.id).owner_id == owner_id {
-    _ = db.task_of_needed_job(user, seen.value.id)
+    _ = db.task_of_listed_job(user, seen.value.id)
     _ = db.job_to_change(user, tx, seen.value.id, :assign)
     return
   }
@@ -82,11 +79,17 @@ export mutation estimate(
   key: JobKey,
   change: Edit<Days>,
 ) -> Days {
-  task = db.task_of_needed_job(user, key)
+  task = db.task_of_listed_job(user, key)
   job = db.job_to_change(user, tx, key, :estimate)
   days = change.over(job.estimate else task.days)
   db.put_job(key, Job { ..job, estimate: if days == task.days { none } else { days } })
   days
+}
+
+pub fn check_reason(reason: Reason) {
+  if not spelling.is_visible(reason) {
+    fail calls.invalid("Say why, in up to 200 characters.", field: "reason")
+  }
 }
 
 fn check_has_room(db: State, user: User, owner_id: Text) {
@@ -97,21 +100,14 @@ fn check_has_room(db: State, user: User, owner_id: Text) {
 }
 
 fn report(edit db: State, user: User, edit tx: Tx, verb: Str, key: JobKey) {
-  task = db.task(user, key.0)
-  subject = match task.scope {
-    :language => db.language_name(user, key.1)
-    :currency => key.1
-    :country => db.country(user, key.1).name
-  }
-
-  db.record(edit tx, "{verb} “{task.title}” for {subject}")
+  db.record(edit tx, "{verb} {db.job_name(user, key)}")
 }
 
 // Returns the job to change, if the caller may do that and has seen it as it is now. The revision
 // is what stops a late Finish from undoing a newer Reopen.
 fn next_revision(db: State, user: User, tx: Tx, seen: Seen<ShownJob>, action: JobAction) -> Job {
   id = seen.value.id
-  task = db.task_of_needed_job(user, id)
+  task = db.task_of_listed_job(user, id)
   job = db.job_to_change(user, tx, id, action)
   seen.check_unchanged(ShownJob { id, title: task.title, revision: job.revision })
   Job { ..job, revision: job.revision + 1 }

@@ -7,6 +7,7 @@ import ./countries
 import ./main { play }
 import ./roles
 import ./task_list { TaskDetails }
+import ./waivers
 import ./sample {
   all_jobs, complete, country_tab, job_named, planned, seen_job, send_back, take_on,
 }
@@ -51,6 +52,7 @@ fn attempt(person: TestClient, action: JobAction, job: listing.ListedJob) -> Rep
     :reopen => person.post_call(Server.work.reopen(seen, "Wrong rate"))
     :assign => person.post_call(Server.work.assign(seen, none))
     :estimate => person.post_call(Server.work.estimate(job.shown.id, Edit.of(job.days, 1)))
+    :waive => person.post_call(Server.waivers.waive(Seen.of(job.version), none, "Not needed"))
   }
 }
 

@@ -1,0 +1,213 @@
+// sample.tests has the plan that these figures are worked out from.
+import test_tabs { css }
+import server/scenarios { TestClient, kill, start }
+import ./account { joined }
+import ./activity
+import ./main { play }
+import ./outlook
+import ./roadmap
+import ./sample {
+  add_country, add_task, all_jobs, austrias_jobs, complete, country_named, country_tab, days_left,
+  job_named, launch, planned, race, restore_for, roadmap_days, seen_job, send_back, take_on,
+  version_of, waive_for,
+}
+import ./survey { Standing, Total }
+
+with scenarios, test_tabs
+
+fn standing(client: TestClient, name: Str) -> Standing {
+  client.send(Server.outlook.for_country(country_named(client, name).id)).standing
+}
+
+fn savings(client: TestClient, name: Str) -> List<Text> {
+  standing(client, name).savings.map(it => "{it.country.name} {it.days}")
+}
+
+fn order(client: TestClient) -> List<Text> {
+  client.send(Server.roadmap.suggested()).turns.map(it => "{it.country.name} {it.days}")
+}
+
+fn deeds(client: TestClient) -> List<Text> {
+  client.send(Server.activity.latest()).map(it => it.deed)
+}
+
+test "a job that's waived for one country still counts for the other, until it's restored" {
+  play(() => {
+    (lead, ann, job) = (planned(), joined("ann"), "Translate for French")
+    waive_for(lead, job, "Switzerland", "Our Swiss sellers read German")
+    for _ in 0..2 {
+      expect days_left(ann, ["Switzerland", "France"]) == [20, 18]
+      expect savings(ann, "Switzerland") == ["Austria 10", "Germany 10", "France 2"]
+      expect savings(ann, "France") == ["Austria 5", "Germany 5", "Switzerland 2"]
+      ticked = ["France", "Switzerland"].map(it => country_named(ann, it).id)
+      expect ann.send(Server.outlook.combined(ticked)) == Total { days: 36, days_saved: 2 }
+      expect order(ann) == ["Austria 18", "Germany 3", "Switzerland 10", "France 11", "Mexico 18"]
+      expect roadmap_days(ann) == 60
+      kill()
+      start([])
+    }
+
+    restore_for(lead, job, "Switzerland")
+    expect days_left(ann, ["Switzerland"]) == [28]
+    expect order(ann)[2..4] == ["France 13", "Switzerland 8"]
+    expect deeds(ann) == [
+      "restored “Translate” for French in Switzerland",
+      "waived “Translate” for French in Switzerland",
+    ]
+  })
+}
+
+test "a waiver everywhere covers a later country, and taking it off leaves France's own" {
+  play(() => {
+    (lead, job) = (planned(), "Payouts for EUR")
+    waive_for(lead, job, "France")
+    waive_for(lead, job, none)
+    expect days_left(lead, ["Austria", "Germany", "France"]) == [13, 13, 13]
+    expect roadmap_days(lead) == 55 and deeds(lead)[0] == "waived “Payouts” for EUR everywhere"
+    add_country(lead, "Ireland", ["English"], "EUR")
+    expect days_left(lead, ["Ireland"]) == [13]
+    restore_for(lead, job, none)
+    expect days_left(lead, ["Austria", "Germany", "Ireland", "France"]) == [18, 18, 18, 13]
+  })
+}
+
+test "an earlier waiver stands when a job is reopened, but a reopened job gets no new one" {
+  play(() => {
+    (lead, ann, job) = (planned(), joined("ann"), "Support for German")
+    complete(ann, austrias_jobs + ["Tax for Germany"])
+    waive_for(lead, job, "Austria")
+    expect country_tab(ann, "Austria").is_visible("16 of 16 days finished")
+    send_back(ann, job)
+    expect standing(ann, "Austria").stage is :ready
+    launch(lead, "Austria")
+    expect launch(lead, "Germany") fails e
+      and e.message == "Germany can't launch: “Support” for German has been reopened."
+
+    refusal =
+      "“Support” for German has been reopened, so it can't be waived until it's finished again."
+    expect waive_for(lead, job, "Germany") fails e and e.message == refusal
+    expect waive_for(lead, job, none) fails e and e.message == refusal
+    restore_for(lead, job, "Austria")
+    expect standing(ann, "Austria").stage is :follow_up and days_left(ann, ["Austria"]) == [2]
+    expect waive_for(lead, job, "Austria") fails e and e.message == refusal
+    ann.send(Server.work.finish(seen_job(ann, job)))
+    waive_for(lead, job, "Austria")
+  })
+}
+
+test "a refused launch and a stage leave out the jobs that are waived for that country" {
+  play(() => {
+    lead = planned()
+    complete(lead, ["Support for German"])
+    waive_for(lead, "Support for German", "Austria")
+    send_back(lead, "Support for German")
+    expect standing(lead, "Austria").stage is :not_started
+    expect launch(lead, "Austria") fails e
+      and e.message == "Austria can't launch: 3 jobs are still unfinished."
+  })
+}
+
+test "a country with every job waived launches, and a later job can be waived for it too" {
+  play(() => {
+    lead = planned()
+    for job in [
+      "Translate for Spanish",
+      "Support for Spanish",
+      "Payouts for MXN",
+      "Tax for Mexico",
+    ] {
+      waive_for(lead, job, "Mexico")
+    }
+
+    expect standing(lead, "Mexico").stage is :ready and order(lead)[0] == "Mexico 0"
+    launch(lead, "Mexico")
+    add_task(lead, :country, "Privacy", 4)
+    expect lead.open_tab("/").is_visible("4 days of follow-up")
+    waive_for(lead, "Privacy for Mexico", "Mexico")
+    expect standing(lead, "Mexico").stage is :launched and days_left(lead, ["Mexico"]) == [0]
+  })
+}
+
+test "a country's own job has one kind of waiver, however it's asked for" {
+  play(() => {
+    (lead, job) = (planned(), "Tax for France")
+    waive_for(lead, job, none)
+    expect waive_for(lead, job, "France") fails e and e.message.contains("already waived")
+    restore_for(lead, job, "France")
+    expect days_left(lead, ["France"]) == [18]
+    expect deeds(lead) == ["restored “Tax” for France", "waived “Tax” for France"]
+  })
+}
+
+fn all_that_is_shown(client: TestClient) -> (List<Standing>, List<listing.ListedJob>, List<Text>) {
+  (client.send(Server.outlook.for_all()), all_jobs(client), deeds(client))
+}
+
+test "a member, a bad reason or a wrong country is refused, and nothing changes" {
+  play(() => {
+    (lead, ann, job) = (planned(), joined("ann"), "Payouts for EUR")
+    waive_for(lead, job, "France")
+    before = all_that_is_shown(lead)
+    expect waive_for(ann, job, none) fails e and e.message == "Only the lead can waive a job."
+    expect restore_for(ann, job, "France") fails e
+      and e.message == "Only the lead can restore a job."
+    expect waive_for(lead, job, none, "\u{200e}") fails e and e.message.contains("Say why")
+    expect waive_for(lead, job, "Mexico") fails e and e.kind is :not_found
+    expect waive_for(lead, "Tax for France", "Mexico") fails e and e.kind is :not_found
+    expect waive_for(lead, job, "France") fails e and e.message.contains("already waived")
+    expect restore_for(lead, job, none) fails e and e.message.contains("Nobody has waived")
+    expect all_that_is_shown(lead) == before
+  })
+}
+
+type Change = claimed | finished | waived_elsewhere | waived_and_restored
+
+test "waiving and restoring are refused once the job's owner, progress or waivers have changed" {
+  change = Change.all[each(0..Change.all.size)]
+  play(() => {
+    (lead, ann, job) = (planned(), joined("ann"), "Payouts for EUR")
+    waive_for(lead, job, "France")
+    if change is :finished { take_on(ann, job) }
+    (stale, france) = (version_of(lead, job), country_named(lead, "France").id)
+    match change {
+      :claimed => take_on(ann, job)
+      :finished => ann.send(Server.work.finish(seen_job(ann, job)))
+      :waived_elsewhere => waive_for(lead, job, "Austria")
+      :waived_and_restored => {
+        waive_for(lead, job, none)
+        restore_for(lead, job, none)
+      }
+    }
+
+    before = all_that_is_shown(lead)
+    expect lead.send(Server.waivers.waive(stale, none, "No")) fails e
+      and e.code == "changed_elsewhere"
+    expect lead.send(Server.waivers.restore(stale, france)) fails e
+      and e.code == "changed_elsewhere"
+    expect all_that_is_shown(lead) == before
+  })
+}
+
+test "a waiver for one country doesn't stop a Finish that's on its way" {
+  play(() => {
+    (lead, ann, job) = (planned(), joined("ann"), "Payouts for EUR")
+    take_on(ann, job)
+    finishing = Server.work.finish(seen_job(ann, job))
+    waive_for(lead, job, "France")
+    ann.send(finishing)
+  })
+}
+
+test "a waiver that races a reopening is either saved first or refused" {
+  set_time_limit(2m)
+  play(() => {
+    (lead, ann, job) = (planned(), joined("ann"), "Payouts for EUR")
+    complete(ann, [job])
+    waiving = Server.waivers.waive(version_of(lead, job), country_named(lead, "France").id, "No")
+    reopening = Server.work.reopen(seen_job(ann, job), "Refunds fail")
+    (waive_reply, reopen_reply) =
+      race(each(-2..=2), () => lead.post_call(waiving), () => ann.post_call(reopening))
+    expect reopen_reply.status() == 200 and deeds(lead)[0] == "reopened “Payouts” for EUR"
+    expect days_left(lead, ["France"]) == if waive_reply.status() == 200 { [13] } else { [18] }
+  })
+}
