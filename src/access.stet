@@ -18,7 +18,7 @@ pub fn State.country(self, _user: User, id: Str) -> Country {
 
 pub fn State.language_name(self, _user: User, id: Str) -> Text { @name_of_language(id) }
 
-// The languages that a country has, or that have work saved. Each name is under its id.
+// The languages that a country has, or that have work or waivers saved. Each name is under its id.
 pub fn State.all_languages(self, _user: User, except_country: Str = "") -> Map<Text, Text> {
   Map.of(@language_ids(except_country).keys(), id => (id, @name_of_language(id)))
 }

@@ -25,7 +25,7 @@ pub type State {
   language_names: store.Table<Text, Text> = store.Table(),  // by id, if it isn't called by that
   tasks: store.Table<Text, Task> = store.Table(),  // by id, which is the order they were made in
   jobs: store.Table<JobKey, Job, store.InMemory, JobIndexes> = store.Table(),
-  waivers: store.Table<WaiverKey, Waiver> = store.Table(),
+  waivers: store.Table<WaiverKey, Waiver, store.InMemory, WaiverIndexes> = store.Table(),
 
   // A job's goes up whenever its waivers change. It's apart from the job's own revision, so that a
   // waiver for one country doesn't stop someone from finishing the job for another.
@@ -40,6 +40,14 @@ data JobIndexes { waiting_on: store.Index<Text> }
 JobIndexes is store.Indexes<JobKey, Job> {
   fn add_keys(edit self, _key: JobKey, job: Job) {
     if job.waits_on() is some(owner_id) { @waiting_on.add(owner_id) }
+  }
+}
+
+data WaiverIndexes { country: store.Index<Text> }
+
+WaiverIndexes is store.Indexes<WaiverKey, Waiver> {
+  fn add_keys(edit self, key: WaiverKey, _waiver: Waiver) {
+    if key.2 != everywhere { @country.add(key.2) }
   }
 }
 
@@ -97,6 +105,17 @@ fn State.is_listed(self, key: JobKey) -> Bool {
   @countries.all().any(row => row.value().needs(row.key(), subject))
 }
 
+// Whether this country is on the list and has the job, waived or not.
+fn State.has_job(self, id: Str, key: JobKey) -> Bool {
+  claim result == any scope: Scope {
+    @has_task(key.0, scope) and @needs(id, Subject { scope, id: key.1 })
+  }
+
+  task = @tasks.get(key.0) else return false
+  country = @countries.get(id) else return false
+  country.needs(id, Subject { scope: task.scope, id: key.1 })
+}
+
 // Whether anyone but this person has the name. Those who are invited or disabled have names too.
 pub fn State.is_anothers_name(self, id: Str, name: Str) -> Bool {
   // A rule and the mutations both call this, so only this claim would notice a mistake in it.
@@ -112,7 +131,7 @@ pub fn State.is_anothers_name(self, id: Str, name: Str) -> Bool {
 
 fn State.name_of_language(self, id: Str) -> Text { @language_names.get(id) else id }
 
-// Work on a language outlasts its last country, so these come from the jobs too.
+// Work on a language outlasts its last country, so these come from the jobs and the waivers too.
 fn State.language_ids(self, except_country: Str = "") -> Set<Text> {
   var ids = Set<Text>()
   for id, country in @countries.all().to_map() {
@@ -123,6 +142,7 @@ fn State.language_ids(self, except_country: Str = "") -> Set<Text> {
   for task_id, task in @tasks.all().to_map() {
     if task.scope is not :language { continue }
     for key in @jobs.all().under(task_id).keys() { _ = ids.add(key.1) }
+    for key in @waivers.all().under(task_id).keys() { _ = ids.add(key.1) }
   }
 
   ids
@@ -173,6 +193,13 @@ pub fn State.remove_waiver(edit self, key: WaiverKey) {
   @revise_waivers((key.0, key.1))
 }
 
+// Ends a country's waivers of any jobs that it no longer has.
+pub fn State.end_lapsed_waivers(edit self, country_id: Text) {
+  for key in @waivers.all_with_key(it => it.country, country_id).keys() {
+    if not @has_job(country_id, (key.0, key.1)) { @remove_waiver(key) }
+  }
+}
+
 fn State.revise_waivers(edit self, key: JobKey) {
   @waiver_revisions.put(key, (@waiver_revisions.get(key) else 0) + 1)
 }
@@ -191,20 +218,25 @@ pub fn State.rename_language(edit self, id: Str, take name: Text) { @language_na
 // Work on its languages and currencies is kept, and counts again if another country needs it.
 pub fn State.remove_country(edit self, id: Str) {
   if not @countries.has(id) { return }
+  @countries.remove(id)
+  @end_lapsed_waivers(id)
   tasks = @tasks.all().to_list()
   for done, (task_id, task) in tasks {
     invariant every i in 0..done {
       if tasks[i].1.scope is :country { @jobs.row((tasks[i].0, id)) is none }
     }
 
-    if task.scope is :country { @jobs.remove((task_id, id)) }
+    if task.scope is :country {
+      @jobs.remove((task_id, id))
+      @waiver_revisions.remove((task_id, id))
+    }
   }
-
-  @countries.remove(id)
 }
 
 pub fn State.remove_task(edit self, id: Str) {
   _ = @jobs.remove_range(:under(id))
+  _ = @waivers.remove_range(:under(id))
+  _ = @waiver_revisions.remove_range(:under(id))
   @tasks.remove(id)
 }
 

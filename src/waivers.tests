@@ -1,8 +1,11 @@
 // sample.tests has the plan that these figures are worked out from.
+import calls { Edit }
 import test_tabs { css }
 import server/scenarios { TestClient, kill, start }
 import ./account { joined }
 import ./activity
+import ./countries { CountryDetails }
+import ./languages
 import ./main { play }
 import ./outlook
 import ./roadmap
@@ -12,6 +15,7 @@ import ./sample {
   version_of, waive_for,
 }
 import ./survey { Standing, Total }
+import ./task_list
 
 with scenarios, test_tabs
 
@@ -209,5 +213,85 @@ test "a waiver that races a reopening is either saved first or refused" {
       race(each(-2..=2), () => lead.post_call(waiving), () => ann.post_call(reopening))
     expect reopen_reply.status() == 200 and deeds(lead)[0] == "reopened “Payouts” for EUR"
     expect days_left(lead, ["France"]) == if waive_reply.status() == 200 { [13] } else { [18] }
+  })
+}
+
+// ## How long a waiver lasts
+
+fn rename(lead: TestClient, from: Text, to: Text) {
+  id = job_named(lead, "Translate for {from}").shown.id.1
+  _ = lead.send(Server.languages.rename(id, Edit.of(from, to)))
+}
+
+fn remove_country(lead: TestClient, name: Str) {
+  lead.send(Server.countries.remove(Seen.of(country_named(lead, name))))
+}
+
+fn set_needs(lead: TestClient, name: Str, languages: List<Text>, currency: Str) {
+  country = country_named(lead, name)
+  edited = CountryDetails { ..country.details, languages, currencies: [currency] }
+  _ = lead.send(Server.countries.update(country.id, Edit.of(country.details, edited)))
+}
+
+test "both kinds outlast a rename, and only a waiver everywhere outlasts its country" {
+  play(() => {
+    lead = planned()
+    waive_for(lead, "Translate for Spanish", none)
+    waive_for(lead, "Support for Spanish", "Mexico")
+    expect days_left(lead, ["Mexico"]) == [8]
+    rename(lead, "Spanish", "Español")
+    expect days_left(lead, ["Mexico"]) == [8]
+    remove_country(lead, "Mexico")
+    expect rename(lead, "French", "Español") fails e and e.message.contains("kept for its work")
+    add_country(lead, "Mexico", ["Español"], "MXN")
+    expect days_left(lead, ["Mexico"]) == [10]
+  })
+}
+
+test "a country's waiver ends with its language or its currency, and its others stay" {
+  play(() => {
+    lead = planned()
+    waive_for(lead, "Translate for French", "Switzerland")
+    expect days_left(lead, ["Switzerland"]) == [20]
+    stale = version_of(lead, "Translate for French")
+    set_needs(lead, "Switzerland", ["German"], "CHF")
+    expect days_left(lead, ["Switzerland"]) == [18]
+    set_needs(lead, "Switzerland", ["German", "French"], "CHF")
+    expect days_left(lead, ["Switzerland"]) == [28]
+    expect lead.send(Server.waivers.waive(stale, none, "No")) fails e
+      and e.code == "changed_elsewhere"
+
+    for job in ["Support for German", "Payouts for EUR", "Tax for Austria"] {
+      waive_for(lead, job, "Austria")
+    }
+
+    waive_for(lead, "Payouts for EUR", "France")
+    for currency in ["CHF", "EUR"] { set_needs(lead, "Austria", ["German"], currency) }
+    expect days_left(lead, ["Austria", "France"]) == [13, 13]
+  })
+}
+
+test "a waiver keeps its language's spelling, and leaves nothing behind once it has ended" {
+  play(() => {
+    lead = planned()
+    waive_for(lead, "Support for Spanish", "Mexico")
+    set_needs(lead, "Mexico", ["Spa nish"], "MXN")
+    expect country_named(lead, "Mexico").details.languages == ["Spanish"]
+    expect days_left(lead, ["Mexico"]) == [16]
+    remove_country(lead, "Mexico")
+    rename(lead, "French", "Spanish")
+  })
+}
+
+test "removing a task removes its waivers" {
+  play(() => {
+    lead = planned()
+    waive_for(lead, "Support for Spanish", none)
+    waive_for(lead, "Support for German", "Austria")
+    remove_country(lead, "Mexico")
+    lead.send(Server.task_list.remove(Seen.of(lead.send(Server.task_list.list())[1])))
+    add_task(lead, :language, "Support", 2)
+    expect days_left(lead, ["Austria"]) == [18]
+    rename(lead, "French", "Spanish")
   })
 }
