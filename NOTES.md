@@ -15,7 +15,7 @@ Who may see and do what:
 Jobs:
 - A shared job exists only once, however many countries need it, and however its language or currency is capitalized or spaced.
 - A job has one owner at most. Only the lead can take it from them, or give it to someone else.
-- A job belongs to a task that exists, and is only started or waived if some country has it. A job that's done once per country goes with that country.
+- A job belongs to a task that exists, and is only started if some country needs it. A job that's done once per country goes with that country.
 - An unfinished job's owner is on the team.
 - Nobody is given more than 10,000 unfinished jobs, so that disabling them can always free them all.
 - A job's revision goes up just when its owner or its progress changes, and a country's whenever it's launched or that's undone. That's how a late call is told from a new one.
@@ -28,7 +28,7 @@ Waivers:
 - Waiving a job for one country changes no other country's days left or readiness, and the job still exists only once.
 - Nobody gets round a reopening by waiving it: a reopened job gets no new waiver until it's finished again. An earlier waiver stands.
 - Waiving and restoring change no job's owner, progress or estimate. Restoring takes off one waiver, and leaves any others.
-- A batch is waived whole or not at all.
+- A job is only waived if some country has it, and a batch is waived whole or not at all.
 - While every country that has a job has it waived, it isn't claimed, assigned, estimated, finished or reopened. It can be handed back, and is freed if its owner leaves.
 - Waiving or restoring is refused from a screen that's out of date about the job's owner, progress or waivers, even if they've since changed back.
 - A waiver for one country ends when that country is removed, or no longer has that language or currency. A waiver everywhere outlasts its last country. Removing a task removes its waivers.

@@ -95,8 +95,9 @@ tr:has(td.table-select :checked) { --row-background: color-mix(in srgb, var(--pr
 .job strong { font-weight: 500 }
 .job.claimed > svg { color: var(--primary-text) }
 .job.finished > svg, .finish { color: var(--success) }
-.job.finished strong { color: var(--muted-foreground) }
+.job.finished strong, .job.waived strong { color: var(--muted-foreground) }
 .job.reopened > svg, .job .reason { color: var(--warning) }
+.waiver { display: block; color: var(--muted-foreground); font-weight: 400; overflow-wrap: anywhere }
 .job-buttons { display: inline-flex; flex: none; gap: 0.25rem; align-items: center }
 
 /* The roadmap */

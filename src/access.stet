@@ -87,46 +87,44 @@ type Refusal =
   | not_theirs
   | not_lead
   | reopened
+  | waived
 
-// The first row that matches wins.
-table job_refusal(
-  action: JobAction,
-  progress: Progress,
-  holder: Holder,
-  is_lead: Bool,
-) -> Refusal? {
-  :assign or :estimate or :waive | _            | _             | false => :not_lead
-  :waive                         | :reopened(_) | _             | _     => :reopened
-  :waive                         | _            | _             | _     => none
-  :reopen                        | :finished    | :someone_else | false => :not_theirs
-  :reopen                        | :finished    | _             | _     => none
-  :reopen                        | _            | _             | _     => :not_finished
-  _                              | :finished    | _             | _     => :already_finished
-  :assign or :estimate           | _            | _             | true  => none
-  :claim                         | _            | :nobody       | _     => none
-  :claim                         | _            | _             | _     => :already_claimed
-  _                              | _            | :nobody       | _     => :not_claimed
-  _                              | _            | :caller       | _     => none
-  _                              | _            | :someone_else | _     => :not_theirs
+// The first row that matches wins. A job isn't needed if it's waived for all of its countries.
+table job_refusal(action: JobAction, progress: Progress, is_needed: Bool, holder: Holder, is_lead: Bool) -> Refusal? {
+  :assign or :estimate or :waive | _ | _ | _ | false => :not_lead
+  :waive               | :reopened(_) | _ | _     | _     => :reopened
+  :waive               | _ | _ | _ | _ => none
+  :assign or :estimate | _ | false | _ | _ => :waived
+  :claim or :finish or :reopen | _ | false | _ | _ => :waived
+  :reopen              | :finished  | _ | :someone_else | false => :not_theirs
+  :reopen              | :finished  | _ | _             | _     => none
+  :reopen              | _ | _ | _             | _     => :not_finished
+  _                    | :finished  | _ | _             | _     => :already_finished
+  :assign or :estimate | _ | _ | _             | true  => none
+  :claim               | _ | _ | :nobody       | _     => none
+  :claim               | _ | _ | _             | _     => :already_claimed
+  _                    | _ | _ | :nobody       | _     => :not_claimed
+  _                    | _ | _ | :caller       | _     => none
+  _                    | _ | _ | :someone_else | _     => :not_theirs
 }
 
-fn refusal_for(job: Job, action: JobAction, user_id: Str, rank: Int) -> Refusal? {
+fn refusal_for(job: Job, is_needed: Bool, action: JobAction, user_id: Str, rank: Int) -> Refusal? {
   holder: Holder = match job.owner_id {
     none => :nobody
     some(owner_id) => if owner_id == user_id { :caller } else { :someone_else }
   }
 
-  job_refusal(action, job.progress, holder, roles.is_lead(rank))
+  job_refusal(action, job.progress, is_needed, holder, roles.is_lead(rank))
 }
 
 // The page offers just these, so it never shows a button for what this person may not do.
-pub fn job_actions(user: User, job: Job) -> List<JobAction> {
-  JobAction.all.filter(action => refusal_for(job, action, user.id, user.role) is none)
+pub fn job_actions(user: User, job: Job, is_needed: Bool) -> List<JobAction> {
+  JobAction.all.filter(action => refusal_for(job, is_needed, action, user.id, user.role) is none)
 }
 
 pub fn State.job_to_change(self, user: User, tx: Tx, key: JobKey, action: JobAction) -> Job {
   job = @job(user, key)
-  refusal = refusal_for(job, action, tx.user_id, tx.role) else return job
+  refusal = refusal_for(job, @is_needed(key), action, tx.user_id, tx.role) else return job
   owner = @name_of(user, job.owner_id else "")
   fail match refusal {
     :already_finished => calls.forbidden("{owner} has already finished this job.")
@@ -137,6 +135,7 @@ pub fn State.job_to_change(self, user: User, tx: Tx, key: JobKey, action: JobAct
     :reopened => calls.forbidden(
       "{@job_name(user, key)} has been reopened, so it can't be waived until it's finished again."
     )
+    :waived => calls.forbidden("This job has been waived, so no country needs it.")
     :not_lead => calls.forbidden("Only the lead can {action.name} a job.")
   }
 }
@@ -154,3 +153,5 @@ pub fn State.not_waived_for(self, _user: User, key: JobKey, country_ids: [Text])
   if @waivers.count_under(key) == 0 { return country_ids }
   country_ids.filter(id => not @is_waived_for(id, key))
 }
+
+pub fn may_restore(user: User) -> Bool { roles.is_lead(user.role) }

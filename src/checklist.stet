@@ -17,6 +17,8 @@ pub data BriefJob {
   needed_by: List<Text>,  // The ids of its bundle's countries, less those that it's waived for.
 }
 
+pub fn BriefJob.is_needed(self) -> Bool { not @needed_by.is_empty() }
+
 pub data CountryTag { key id: Text, name: Text }
 
 pub data Bundle { subject: Subject, name: Text, countries: List<CountryTag>, jobs: List<BriefJob> }

@@ -10,6 +10,7 @@ import ./rows { Scope }
 import ./state { State }
 import ./survey { Survey }
 
+// `countries` are those that need it, so there are none if it's waived for them all.
 pub data NeededJob { job: ListedJob, scope: Scope, countries: List<CountryTag> }
 
 // Where a job is in a list of bundles. Filtering and sorting these copies none of the jobs.
@@ -32,11 +33,12 @@ fn places_in(bundles: [Bundle]) -> List<Place> {
 
 fn needed_jobs(db: State, user: User, bundles: [Bundle], places: [Place]) -> List<NeededJob> {
   places.map(place => {
-    bundle = bundles[place.bundle]
+    (bundle, job) = (bundles[place.bundle], place.job(bundles))
+    needed_by = Set.of(job.needed_by)
     NeededJob {
-      job: listing.listed(db, user, bundle, place.job(bundles)),
+      job: listing.listed(db, user, bundle, job, none),
       scope: bundle.subject.scope,
-      countries: bundle.countries,
+      countries: bundle.countries.filter(it => needed_by.has(it.id)),
     }
   })
 }
@@ -53,15 +55,18 @@ export query search(user: User, db: State, query: Query) -> ServerPage<NeededJob
   }
 
   (bundles, tasks) = (checklist.bundles(db, user), db.all_tasks(user))
+  countries = db.countries_in_order(user)
   (statuses, scopes) = (query.filter_values("status"), query.filter_values("scope"))
   var found = places_in(bundles)
-  found.retain(it => statuses.is_empty() or statuses.has(it.job(bundles).status.name))
+  found.retain(it => statuses.is_empty() or statuses.has(status_name(it.job(bundles))))
   found.retain(it => scopes.is_empty() or scopes.has(bundles[it.bundle].subject.scope.name))
   for word in query.search_words() {
     in_title = Map.of(tasks.keys(), id => (id, text_search.contains(tasks[id].title, word)))
-    in_bundle = bundles.map(it => mentions(it, word))
+    in_name = bundles.map(it => text_search.contains(it.name, word))
+    named = Set.of(countries.filter(it => text_search.contains(it.1.name, word)).map(it => it.0))
     found.retain(it => {
-      in_bundle[it.bundle]
+      in_name[it.bundle]
+        or it.job(bundles).needed_by.any(id => named.has(id))
         or in_title[it.job(bundles).task_id]
         or text_search.contains(listing.owner_name(db, user, it.job(bundles)), word)
     })
@@ -72,9 +77,9 @@ export query search(user: User, db: State, query: Query) -> ServerPage<NeededJob
     "title" => found = in_text_order(found, it => tasks[it.job(bundles).task_id].title)
     "owner" => found = in_text_order(found, it => listing.owner_name(db, user, it.job(bundles)))
     "scope" => found.sort_by(it => Int(bundles[it.bundle].subject.scope))
-    "countries" => found.sort_by(it => bundles[it.bundle].countries.size)
+    "countries" => found.sort_by(it => it.job(bundles).needed_by.size)
     "days" => found.sort_by(it => it.job(bundles).days)
-    else => found.sort_by(it => Int(it.job(bundles).status))
+    else => found.sort_by(it => (not it.job(bundles).is_needed(), Int(it.job(bundles).status)))
   }
 
   if order.is_descending { found.reverse() }
@@ -86,9 +91,8 @@ export query search(user: User, db: State, query: Query) -> ServerPage<NeededJob
   }
 }
 
-fn mentions(bundle: Bundle, word: Str) -> Bool {
-  text_search.contains(bundle.name, word)
-    or bundle.countries.any(it => text_search.contains(it.name, word))
+fn status_name(job: BriefJob) -> Str {
+  if job.is_needed() { job.status.name } else { "waived" }
 }
 
 // Thousands of jobs have the same title or owner, so this sorts each text just once.
@@ -109,17 +113,20 @@ const max_listed = 200
 // The first of some jobs, with the count and the days of them all.
 pub data Excerpt { jobs: List<NeededJob>, count: Int, days: Int }
 
-pub data Agenda { to_do: Excerpt, suggested: List<NeededJob>, finished: Excerpt }
+pub data Agenda { to_do: Excerpt, waived: Excerpt, suggested: List<NeededJob>, finished: Excerpt }
 
 export query agenda(user: User, db: State) -> Agenda {
   plan = Survey(db, user)
   bundles = plan.bundles
   places = most_urgent_first(plan)
   own = places.filter(it => it.job(bundles).owner_id == user.id)
-  var suggested = places.filter(it => it.job(bundles).owner_id is none)
+  unfinished = own.filter(it => it.job(bundles).status is not :finished)
+  var suggested =
+    places.filter(it => it.job(bundles).owner_id is none and it.job(bundles).is_needed())
   suggested.truncate(max_suggestions)
   Agenda {
-    to_do: excerpt(db, user, bundles, own.filter(it => it.job(bundles).status is not :finished)),
+    to_do: excerpt(db, user, bundles, unfinished.filter(it => it.job(bundles).is_needed())),
+    waived: excerpt(db, user, bundles, unfinished.filter(it => not it.job(bundles).is_needed())),
     suggested: needed_jobs(db, user, bundles, suggested),
     finished: excerpt(db, user, bundles, own.filter(it => it.job(bundles).status is :finished)),
   }
@@ -138,10 +145,10 @@ fn excerpt(db: State, user: User, bundles: [Bundle], places: [Place]) -> Excerpt
 fn most_urgent_first(plan: Survey) -> List<Place> {
   var turns = Map<Text, Int>()
   for turn, id in plan.suggested_order() { turns[id] = turn + 1 }
-  urgency = plan.bundles.map(bundle => {
-    first_turn = bundle.countries.map(it => turns.get(it.id) else 0).min() else 0
-    (first_turn, -bundle.countries.size)
-  })
+  urgency = plan.bundles.map(bundle => bundle.jobs.map(job => {
+    first_turn = job.needed_by.map(id => turns.get(id) else 0).min() else Int.max_value()
+    (first_turn, -job.needed_by.size)
+  }))
 
-  places_in(plan.bundles).sorted_by(it => urgency[it.bundle])
+  places_in(plan.bundles).sorted_by(it => urgency[it.bundle][it.position])
 }

@@ -1,10 +1,12 @@
-import calls { Seen }
+import calls { Edit, Seen }
 import test_tabs { css }
 import server/scenarios
 import ./account { joined, signed_in }
 import ./main { play }
+import ./people { invited }
 import ./sample {
   add_country, add_task, all_jobs, austrias_jobs, complete, launch, planned, send_back, take_on,
+  days_left, job_named, restore_for, seen_job, waive_for,
 }
 import ./work
 
@@ -112,5 +114,96 @@ test "a job moves between someone's lists as they finish and reopen it" {
     tab.type("What's wrong?", "I pressed it too soon")
     tab.click("Reopen")
     expect tab.texts(css("#to-do strong")) == ["Tax for France"] and tab.count(css("dialog")) == 0
+  })
+}
+
+// ## Waived jobs
+
+test "the table names only the countries that need a job, and one that none needs is Waived" {
+  play(() => {
+    (lead, ann) = (planned(), joined("ann"))
+    waive_for(lead, "Translate for French", "Switzerland")
+    waive_for(lead, "Payouts for EUR", "France")
+    waive_for(lead, "Payouts for EUR", none, "We invoice")
+    tab = ann.open_tab("/jobs")
+    expect tab.count(css(".job-title")) == 14 and tab.texts(css(".status")).last() == "Waived"
+    tab.visit("/jobs?search=translate+french")
+    expect tab.texts(css("tbody td"))
+      == ["Translate French", "🇫🇷 France", "8", "Unclaimed", "", "Claim"]
+    tab.visit("/jobs?search=translate+switz")
+    expect tab.texts(css(".subtitle")) == ["German"]
+    tab.visit("/jobs?search=french&sort=-countries")
+    expect tab.texts(css(".job-title")) == ["Support", "Translate"]
+    tab.visit("/jobs?filter=status:unclaimed,scope:currency")
+    expect tab.texts(css(".subtitle")) == ["MXN", "CHF"]
+    tab.visit("/jobs?filter=status:waived")
+    expect tab.texts(css("tbody td"))
+      == ["Payouts EUR Waived everywhere by Expansion lead: We invoice", "", "5", "Waived", "", ""]
+    expect take_on(ann, "Payouts for EUR") fails e
+      and e.message == "This job has been waived, so no country needs it."
+  })
+}
+
+test "a job that no country needs is set apart for its owner, and comes back as it was" {
+  play(() => {
+    (lead, ann, job) = (planned(), joined("ann"), "Support for German")
+    take_on(ann, job)
+    _ = lead.send(Server.work.estimate(job_named(lead, job).shown.id, Edit.of(2, 4)))
+    for country in ["Austria", "Germany"] { waive_for(lead, job, country) }
+    expect days_left(lead, ["Austria", "Germany", "Switzerland"]) == [16, 16, 30]
+    tab = ann.open_tab("/my-work")
+    expect tab.is_visible("You have 1 job to do, with 4 days of effort.")
+    expect tab.texts(css("#to-do .flags")) == ["🇨🇭 Switzerland"]
+
+    waive_for(lead, job, "Switzerland")
+    tab.reload()
+    expect days_left(lead, ["Switzerland"]) == [26]
+    expect tab.is_visible("You have 0 jobs to do, with 0 days of effort.")
+    expect tab.texts(css("#waived strong")) == [job] and not tab.is_visible("Finish {job}")
+    expect tab.texts(css("#waived .waiver")) == ["Waived for Austria by Expansion lead: Not needed"]
+    expect ann.send(Server.work.finish(seen_job(ann, job))) fails e and e.message.contains("waived")
+
+    add_country(lead, "Liechtenstein", ["German"], "CHF")
+    tab.reload()
+    expect days_left(lead, ["Liechtenstein"]) == [20] and tab.count(css("#waived")) == 0
+    expect tab.texts(css("#to-do .job-status")) == ["4 days · Claimed by ann"]
+  })
+}
+
+test "a waived job can be handed back, is freed if its owner leaves, and stays finished" {
+  play(() => {
+    (lead, (bo, bo_id)) = (planned(), invited("bo"))
+    jobs = ["Tax for France", "Tax for Mexico", "Tax for Austria"]
+    for job in jobs[..2] { take_on(bo, job) }
+    complete(bo, [jobs[2]])
+    for job in jobs { waive_for(lead, job, none) }
+    expect send_back(bo, jobs[2]) fails e and e.message.contains("waived")
+    tab = bo.open_tab("/my-work")
+    tab.click("More about Tax for France")
+    tab.click("Hand back")
+    expect tab.texts(css("#waived strong")) == ["Tax for Mexico"]
+    expect tab.is_visible("You've finished 1 job")
+    lead.send(Server.people.set_disabled(bo_id, true))
+    for job in jobs { restore_for(lead, job, none) }
+    expect jobs.map(it => job_named(lead, it).status) == [:unclaimed, :unclaimed, :finished]
+  })
+}
+
+test "suggestions go by the countries that need each job" {
+  play(() => {
+    lead = planned()
+    waive_for(lead, "Translate for German", "Austria")
+    waive_for(lead, "Tax for Austria", "Austria")
+    for country in ["Germany", "Switzerland"] { waive_for(lead, "Support for German", country) }
+
+    // The order is Austria, Germany, France, Switzerland and Mexico.
+    expect lead.open_tab("/my-work").texts(css("#suggested strong")) == [
+      "Payouts for EUR",
+      "Support for German",
+      "Translate for German",
+      "Tax for Germany",
+      "Translate for French",
+      "Support for French",
+    ]
   })
 }

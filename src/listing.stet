@@ -1,7 +1,7 @@
 // A job with all that a screen shows of it.
 import server/backend { User }
 import ./checklist { BriefJob, Bundle, Status }
-import ./rows { Days, JobKey }
+import ./rows { Days, JobKey, everywhere }
 import ./state { JobAction, State }
 
 // A job as someone saw it when they decided what to do with it.
@@ -18,6 +18,14 @@ pub fn version(db: State, user: User, id: JobKey) -> JobVersion {
   }
 }
 
+pub data ShownWaiver {
+  country_id: Text?,  // This is none if it's waived everywhere.
+  place: Text,  // This follows "Waived" or "Restore", as "everywhere" does.
+  reason: Text,
+  lead: Text,
+  may_restore: Bool,
+}
+
 pub data ListedJob {
   shown: ShownJob,
   version: JobVersion,
@@ -28,10 +36,12 @@ pub data ListedJob {
   owner_id: Text?,
   owner: Text,
   reason: Text,              // Why it was reopened, if it was.
+  waivers: List<ShownWaiver>,  // Why it isn't needed on this screen, if it isn't.
   actions: List<JobAction>,  // What the person who is looking may do with it.
 }
 
-pub fn listed(db: State, user: User, bundle: Bundle, brief: BriefJob) -> ListedJob {
+// `country_id` is the country whose checklist it's on, or none in a list across countries.
+pub fn listed(db: State, user: User, bundle: Bundle, brief: BriefJob, country_id: Text?) -> ListedJob {
   key: JobKey = (brief.task_id, bundle.subject.id)
   (task, job) = (db.task(user, brief.task_id), db.job(user, key))
   ListedJob {
@@ -44,8 +54,26 @@ pub fn listed(db: State, user: User, bundle: Bundle, brief: BriefJob) -> ListedJ
     owner_id: brief.owner_id,
     owner: owner_name(db, user, brief),
     reason: if job.progress is :reopened(reason) { reason } else { "" },
-    actions: state.job_actions(user, job),
+    waivers: waivers_of(db, user, bundle, brief, country_id),
+    actions: state.job_actions(user, job, brief.is_needed()),
   }
+}
+
+// A job can have a waiver for each of 250 countries, so a list across them gets just one.
+fn waivers_of(db: State, user: User, bundle: Bundle, brief: BriefJob, country_id: Text?) -> List<ShownWaiver> {
+  key: JobKey = (brief.task_id, bundle.subject.id)
+  general = shown_waiver(db, user, key, none, "everywhere")
+  if country_id is not none { return shown_waiver(db, user, key, country_id, "here") + general }
+  if brief.is_needed() or not general.is_empty() { return general }
+  first = bundle.countries[0]
+  shown_waiver(db, user, key, first.id, "for {first.name}")
+}
+
+// The list is empty if there's no such waiver.
+fn shown_waiver(db: State, user: User, key: JobKey, country_id: Text?, place: Str) -> List<ShownWaiver> {
+  waiver = db.waiver(user, (key.0, key.1, country_id else everywhere)) else return []
+  lead = db.name_of(user, waiver.lead_id)
+  [ShownWaiver { country_id, place, reason: waiver.reason, lead, may_restore: state.may_restore(user) }]
 }
 
 pub fn owner_name(db: State, user: User, job: BriefJob) -> Text {

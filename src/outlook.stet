@@ -30,7 +30,7 @@ export query for_country(user: User, db: State, id: Text) -> CountryOutlook {
       subject: bundle.subject,
       name: bundle.name,
       countries: bundle.countries,
-      jobs: bundle.jobs.map(job => listing.listed(db, user, bundle, job)),
+      jobs: bundle.jobs.map(job => listing.listed(db, user, bundle, job, id)),
     }),
   }
 }

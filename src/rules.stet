@@ -150,7 +150,7 @@ pub State is saved_state.Stored {
     // Work on a language or a currency outlasts its last country, so this is only about new rows.
     kept_needs = tx.keeps_rule(
       "a job is only started if some country needs it",
-      jobs.all_changes(before.jobs, (key, was, _) => was is not none or after.is_listed(key)),
+      jobs.all_changes(before.jobs, (key, was, _) => was is not none or after.is_needed(key)),
     )
     proved require kept_needs
 

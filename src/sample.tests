@@ -92,6 +92,12 @@ pub fn waive_for(client: TestClient, job: Str, country: Str?, reason: Str = "Not
   client.send(Server.waivers.waive(version_of(client, job), country_id, reason))
 }
 
+// Waives it for one country at a time, until none needs it.
+pub fn waive_for_each(client: TestClient, job: Str) {
+  found = client.send(Server.job_lists.search(data_table.Query { search: job.replace(" for ", " ") }))
+  for country in found.rows[0].countries { waive_for(client, job, country.name) }
+}
+
 pub fn restore_for(client: TestClient, job: Str, country: Str?) {
   country_id = country.map(it => country_named(client, it).id)
   client.send(Server.waivers.restore(version_of(client, job), country_id))

@@ -105,6 +105,15 @@ fn State.is_listed(self, key: JobKey) -> Bool {
   @countries.all().any(row => row.value().needs(row.key(), subject))
 }
 
+// The same, for a country that doesn't have it waived.
+fn State.is_needed(self, key: JobKey) -> Bool {
+  claim result == any id: Text, scope: Scope { @needs_job(id, key.0, Subject { scope, id: key.1 }) }
+
+  task = @tasks.get(key.0) else return false
+  subject = Subject { scope: task.scope, id: key.1 }
+  @countries.all().any(row => row.value().needs(row.key(), subject) and not @is_waived_for(row.key(), key))
+}
+
 // Whether this country is on the list and has the job, waived or not.
 fn State.has_job(self, id: Str, key: JobKey) -> Bool {
   claim result == any scope: Scope {

@@ -9,7 +9,7 @@ import ./roles
 import ./task_list { TaskDetails }
 import ./waivers
 import ./sample {
-  all_jobs, complete, country_tab, job_named, planned, seen_job, send_back, take_on,
+  all_jobs, complete, country_tab, job_named, planned, seen_job, send_back, take_on, waive_for_each,
 }
 
 with scenarios
@@ -63,9 +63,15 @@ test "each person is offered just what the server lets them do" {
     take_on(ann, "Tax for France")
     complete(ann, ["Tax for Germany", "Tax for Mexico"])
     send_back(ann, "Tax for Mexico")
+    take_on(ann, "Support for French")
+    complete(ann, ["Support for German"])
+    for job in ["Support for Spanish", "Support for French", "Support for German"] {
+      waive_for_each(lead, job)
+    }
+
     person = copy [lead, ann, bo][each(0..3)]
     action = JobAction.all[each(0..JobAction.all.size)]
-    for job in all_jobs(person).filter(it => it.shown.title == "Tax") {
+    for job in all_jobs(person).filter(it => it.shown.title is "Tax" | "Support") {
       expect attempt(person, action, job).status()
         == if job.actions.has(action) { 200 } else { 403 }
     }

@@ -23,15 +23,24 @@ fn status_words(job: ListedJob) -> Text {
   }
 }
 
+pub view Waivers(job: ListedJob) {
+  for waiver in job.waivers key waiver.place {
+    <small class="waiver">"Waived {waiver.place} by {waiver.lead}: {waiver.reason}"</small>
+  }
+}
+
 // `children` is drawn under the title.
 pub view JobRow(job: ListedJob, title: Str, children: view()) {
-  <li class="job {job.status.name}" tabindex="-1">
-    <Icon name={status_icon(job.status)}/>
+  live is_waived = not job.waivers.is_empty()
+
+  <li class="job {if @is_waived { "waived" } else { job.status.name }}" tabindex="-1">
+    <Icon name={if @is_waived { icons.circle_slash } else { status_icon(job.status) }}/>
     <div>
       <strong>{title}</strong>
       <small class="job-status">"{days(job.days)} · {status_words(job)}"</small>
       if job.status is not :finished and not job.notes.is_blank() { <small>{job.notes}</small> }
       if job.status is :reopened { <small class="reason">"Reopened: {job.reason}"</small> }
+      <Waivers job={job}/>
       children()
     </div>
     <JobButtons job={job}/>

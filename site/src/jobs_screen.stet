@@ -6,6 +6,7 @@ import ../../src/job_lists { NeededJob }
 import ../../src/rows { Scope }
 import ./country_parts { Flags }
 import ./job_buttons { JobButtons }
+import ./job_parts { Waivers }
 import ./layout { Shell }
 
 // The server sorts and filters, so the table only has to tell the rows apart.
@@ -69,7 +70,7 @@ fn columns() -> List<data_table.Column> {
     column("scope", "Once per", options: Scope.all.map(it => option(it.name)), hidden: true),
     column("countries", "Counts for"),
     column("days", "Days", numeric: true),
-    column("status", "Status", options: Status.all.map(it => option(it.name))),
+    column("status", "Status", options: Status.all.map(it => option(it.name)) + [option("waived")]),
     column("owner", "Owner"),
     actions_column("Actions", width: 150),
   ]
@@ -94,10 +95,12 @@ view JobCell(needed: NeededJob, field: Str) {
       <span class="job-title">{@job.shown.title}</span>
       <small class="subtitle">{@job.subject_name}</small>
       if @job.status is :reopened { <small class="warning">{@job.reason}</small> }
+      <Waivers job={@job}/>
     </div>
     "scope" => "{capitalized(needed.scope.name)}"
     "countries" => <Flags countries={needed.countries}/>
     "days" => "{@job.days}"
+    "status" if needed.countries.is_empty() => <span class="status">"Waived"</span>
     "status" => <span class="status {tone(@job.status)}">{capitalized(@job.status.name)}</span>
     "owner" => "{@job.owner}"
     else => <JobButtons job={@job} key={@job.shown.id}/>

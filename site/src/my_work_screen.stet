@@ -27,6 +27,13 @@ view MyWorkScreen() at "/my-work" in Shell {
         empty="Claim a job, and it will be listed here."
       />
       <LeftOut excerpt={@agenda.to_do}/>
+      if @agenda.waived.count > 0 {
+        <hgroup>
+          <h3>"Waived"</h3><p>"No country needs these now. They stay yours unless you hand them back."</p>
+        </hgroup>
+        <JobList id="waived" jobs={@agenda.waived.jobs}/>
+        <LeftOut excerpt={@agenda.waived}/>
+      }
       if @agenda.finished.count > 0 {
         <details>
           <summary>"You've finished {@agenda.finished.count.with_noun("job", "jobs")}"</summary>
@@ -49,7 +56,7 @@ view JobList(id: HtmlName, jobs: List<NeededJob>, empty: Str = "") {
   <ul id={id} class="list" tabindex="-1">
     for needed in jobs key needed.job.shown.id {
       <JobRow job={needed.job} title={job_name(needed.job)}>
-        if needed.scope is not :country {
+        if needed.scope is not :country and not needed.countries.is_empty() {
           <small>"Counts for " <Flags countries={needed.countries}/></small>
         }
       </JobRow>
