@@ -30,6 +30,7 @@ pub data ListedJob {
   shown: ShownJob,
   version: JobVersion,
   subject_name: Text,
+  is_shared: Bool,  // This is false for a country's own job.
   notes: Text,
   days: Days,
   status: Status,
@@ -37,6 +38,7 @@ pub data ListedJob {
   owner: Text,
   reason: Text,              // Why it was reopened, if it was.
   waivers: List<ShownWaiver>,  // Why it isn't needed on this screen, if it isn't.
+  waived_count: Int,  // How many of its countries it's waived for.
   actions: List<JobAction>,  // What the person who is looking may do with it.
 }
 
@@ -48,6 +50,7 @@ pub fn listed(db: State, user: User, bundle: Bundle, brief: BriefJob, country_id
     shown: ShownJob { id: key, title: task.title, revision: job.revision },
     version: version(db, user, key),
     subject_name: bundle.name,
+    is_shared: bundle.subject.scope is not :country,
     notes: task.notes,
     days: brief.days,
     status: brief.status,
@@ -55,6 +58,7 @@ pub fn listed(db: State, user: User, bundle: Bundle, brief: BriefJob, country_id
     owner: owner_name(db, user, brief),
     reason: if job.progress is :reopened(reason) { reason } else { "" },
     waivers: waivers_of(db, user, bundle, brief, country_id),
+    waived_count: bundle.countries.size - brief.needed_by.size,
     actions: state.job_actions(user, job, brief.is_needed()),
   }
 }

@@ -1,7 +1,7 @@
 // sample.tests has the plan that these figures are worked out from.
 import calls { Edit }
-import test_tabs { css }
-import server/scenarios { TestClient, kill, start }
+import test_tabs { BrowserTab, css }
+import server/scenarios { TestClient, kill, start, wait }
 import ./account { joined }
 import ./activity
 import ./countries { CountryDetails }
@@ -47,6 +47,10 @@ test "a job that's waived for one country still counts for the other, until it's
       expect ann.send(Server.outlook.combined(ticked)) == Total { days: 36, days_saved: 2 }
       expect order(ann) == ["Austria 18", "Germany 3", "Switzerland 10", "France 11", "Mexico 18"]
       expect roadmap_days(ann) == 60
+      tab = country_tab(ann, "Switzerland")
+      expect tab.is_visible("Waived here by Expansion lead: Our Swiss sellers read German")
+      expect tab.is_visible("1 job is waived") and not tab.is_visible("More about {job}")
+      tab.close()
       kill()
       start([])
     }
@@ -123,6 +127,8 @@ test "a country with every job waived launches, and a later job can be waived fo
       waive_for(lead, job, "Mexico")
     }
 
+    expect country_tab(lead, "Mexico").texts(css(".progress-card p"))[..2]
+      == ["0 days left", "4 jobs are waived"]
     expect standing(lead, "Mexico").stage is :ready and order(lead)[0] == "Mexico 0"
     launch(lead, "Mexico")
     add_task(lead, :country, "Privacy", 4)
@@ -293,5 +299,99 @@ test "removing a task removes its waivers" {
     add_task(lead, :language, "Support", 2)
     expect days_left(lead, ["Austria"]) == [18]
     rename(lead, "French", "Spanish")
+  })
+}
+
+// ## Through the page
+
+fn choose(tab: BrowserTab, job: Str, item: Str) {
+  tab.click("More about {job}")
+  tab.click(item)
+}
+
+fn save_reason(tab: BrowserTab, reason: Str) {
+  tab.type("Why isn't it needed?", reason)
+  tab.click("Waive")
+}
+
+test "the lead waives a job here and everywhere, and takes the waivers off one at a time" {
+  play(() => {
+    (lead, job) = (planned(), "Payouts for EUR")
+    tab = country_tab(lead, "France")
+    tab.click("Claim {job}")
+    choose(tab, job, "Waive…")
+    expect tab.texts(css("option")) == ["Only for France", "Everywhere"]
+    save_reason(tab, "We invoice")
+    expect tab.texts(css(".progress-card p"))
+      == ["13 days left", "1 job is waived", "0 of 13 days finished"]
+    expect country_tab(lead, "Austria").is_visible("Waived for 1 other country")
+
+    choose(tab, job, "Waive…")
+    expect tab.texts(css("option")) == ["Everywhere"]
+    save_reason(tab, "The bank does it")
+    expect tab.texts(css(".waiver")) == [
+      "Waived here by Expansion lead: We invoice",
+      "Waived everywhere by Expansion lead: The bank does it",
+    ]
+    expect tab.is_visible("1 job is waived")
+      and tab.is_visible("5 days · Claimed by Expansion lead")
+
+    tab.click("More about {job}")
+    expect tab.texts(css("[role=menuitem]")) == ["Hand back", "Restore here", "Restore everywhere"]
+    tab.click("Restore here")
+    expect tab.is_visible("13 days left") and tab.count(css(".waiver")) == 1
+    choose(tab, job, "Restore everywhere")
+    expect tab.texts(css(".progress-card p")) == ["18 days left", "0 of 18 days finished"]
+  })
+}
+
+test "under All jobs, the lead picks one of a job's countries, and its own job has no choice" {
+  play(() => {
+    lead = planned()
+    tab = lead.open_tab("/jobs")
+    choose(tab, "Support for German", "Waive…")
+    tab.type("Where", "Only for Germany")
+    save_reason(tab, "A partner does it")
+    choose(tab, "Tax for Mexico", "Waive…")
+    expect not tab.is_visible("Where")
+    save_reason(tab, "Exempt")
+    expect days_left(lead, ["Austria", "Germany", "Mexico"]) == [18, 16, 15]
+    choose(tab, "Tax for Mexico", "Restore for Mexico")
+    expect days_left(lead, ["Mexico"]) == [18]
+  })
+}
+
+test "the form refuses a reason that's blank, invisible or too long" {
+  play(() => {
+    lead = planned()
+    (before, tab) = (all_that_is_shown(lead), country_tab(lead, "Austria"))
+    choose(tab, "Tax for Austria", "Waive…")
+    save_reason(tab, each(Text(" "), Text("\u{200e}"), "x".repeat(201)))
+    expect tab.is_visible("Say why, in up to 200 characters.") and all_that_is_shown(lead) == before
+    save_reason(tab, "x".repeat(200))
+    expect tab.is_visible("15 days left")
+  })
+}
+
+test "the form is refused if the job is claimed while it's open, whether or not the page has heard" {
+  play(() => {
+    (lead, ann) = (planned(), joined("ann"))
+    tab = country_tab(lead, "Austria")
+    choose(tab, "Tax for Austria", "Waive…")
+    tab.type("Why isn't it needed?", "Exempt")
+    is_late = each(false, true)
+    if is_late {
+      tab.set_network(:late_request(2s))
+      tab.click("Waive")
+    }
+
+    take_on(ann, "Tax for Austria")
+    wait(15s)
+    if not is_late { tab.click("Waive") }
+    expect tab.has_text(css("dialog"), "changed") and days_left(lead, ["Austria"]) == [18]
+    expect deeds(lead) == ["claimed “Tax” for Austria"]
+    tab.set_network(:ok)
+    tab.click("Waive")
+    expect tab.is_visible("15 days left")
   })
 }

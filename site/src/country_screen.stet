@@ -2,6 +2,8 @@
 import icons { Icon }
 import locale
 import ../../src/account
+import ../../src/checklist { CountryTag }
+import ../../src/listing { ListedJob }
 import ../../src/outlook { ListedBundle }
 import ../../src/survey { Standing }
 import ./country_buttons { CountryButtons }
@@ -16,6 +18,7 @@ view CountryScreen(id: Text) at "/countries/{id}" in Shell {
   live found = await Server.outlook.for_country(id)
   live standing = @found.standing
   live details = @standing.country.details
+  live waived = @found.bundles.sum(bundle => bundle.jobs.count(it => not it.waivers.is_empty()))
 
   <title>{@details.name}</title>
   <header>
@@ -33,7 +36,7 @@ view CountryScreen(id: Text) at "/countries/{id}" in Shell {
   </header>
   <div class="with-aside">
     <aside class="stack">
-      <ProgressCard standing={@standing}/>
+      <ProgressCard standing={@standing} waived={@waived}/>
       if @standing.days_left > 0 { <SavingsCard standing={@standing}/> }
     </aside>
     <div class="stack">
@@ -54,6 +57,7 @@ fn languages_with_work(bundles: [ListedBundle]) -> List<Text> {
 
 view BundleCard(bundle: ListedBundle, country_id: Str, is_lead: Bool) {
   live scope = bundle.subject.scope
+  live here = bundle.countries.filter(it => it.id == country_id)
   live others = bundle.countries.filter(it => it.id != country_id)
 
   <div class="card stack bundle scope-{@scope.name}">
@@ -74,13 +78,24 @@ view BundleCard(bundle: ListedBundle, country_id: Str, is_lead: Bool) {
       <p class="muted">"There are no tasks per {@scope.name} yet."</p>
     } else {
       <ul class="list">
-        for job in bundle.jobs key job.shown.id { <JobRow job={job} title={job.shown.title}/> }
+        for job in bundle.jobs key job.shown.id { <ChecklistRow job={job} here={@here}/> }
       </ul>
     }
   </div>
 }
 
-view ProgressCard(standing: Standing) {
+view ChecklistRow(job: ListedJob, here: List<CountryTag>) {
+  live is_waived_here = job.waivers.any(it => it.country_id is not none)
+
+  <JobRow job={job} title={job.shown.title} countries={if @is_waived_here { [] } else { here }}>
+    // The card's heading says that its jobs count for those countries too.
+    if job.waivers.is_empty() and job.waived_count > 0 {
+      <small>"Waived for {job.waived_count.with_noun("other country", "other countries")}"</small>
+    }
+  </JobRow>
+}
+
+view ProgressCard(standing: Standing, waived: Int) {
   live whole = standing.days_done + standing.days_left
 
   <div class="card stack progress-card">
@@ -88,6 +103,7 @@ view ProgressCard(standing: Standing) {
       <p class="figure">"{days(standing.days_left)} left"</p>
       <span class="end"><StageBadge stage={standing.stage}/></span>
     </div>
+    if waived > 0 { <p class="muted">"{waived.with_noun("job is", "jobs are")} waived"</p> }
     <progress aria-label="Days finished" value={standing.days_done} max={max(@whole, 1)}></progress>
     <p class="muted">"{standing.days_done} of {days(@whole)} finished"</p>
     if standing.country.launched_at is some(moment) {

@@ -2,15 +2,22 @@
 import calls
 import icons { Icon }
 import widgets/menus
+import ../../src/checklist { CountryTag }
 import ../../src/listing { ListedJob }
+import ../../src/waivers
 import ../../src/work
-import ./job_forms { AssignDialog, EstimateDialog, ReopenDialog }
+import ./job_forms { AssignDialog, EstimateDialog, ReopenDialog, WaiveDialog, waiver_places }
 import ./words { job_name }
 
-type Question = why_reopen | which_owner | how_long
+type Question = why_reopen | which_owner | how_long | why_waive
 
-pub view JobButtons(job: ListedJob) {
+// `countries` are those on this screen that the job isn't waived for, one by one.
+pub view JobButtons(job: ListedJob, countries: List<CountryTag>) {
   live decision = calls.deciding_on(job.shown)
+  live waiver_decision = calls.deciding_on(job.version)
+  live places = waiver_places(job, countries)
+  live may_waive = job.actions.has(:waive) and not @places.is_empty()
+  live restorable = job.waivers.filter(it => it.may_restore)
   live name = job_name(job)
   var asking: Question? = none
 
@@ -33,7 +40,7 @@ pub view JobButtons(job: ListedJob) {
         <Icon name={icons.check}/>"Finish"
       </button>
     }
-    if job.actions.any(it => it is not :claim | :finish) {
+    if job.actions.any(it => it is not :claim | :finish | :waive) or @may_waive or not @restorable.is_empty() {
       <menus.Menu class="ghost icon small" aria-label="More about {@name}">
         view label() { <Icon name={icons.ellipsis}/> }
         if job.actions.has(:hand_back) {
@@ -50,6 +57,14 @@ pub view JobButtons(job: ListedJob) {
         if job.actions.has(:reopen) {
           <menus.MenuItem on.click={@asking = :why_reopen}>"Reopen…"</menus.MenuItem>
         }
+        if @may_waive {
+          <menus.MenuItem on.click={@asking = :why_waive}>"Waive…"</menus.MenuItem>
+        }
+        for waiver in @restorable key waiver.place {
+          <menus.MenuItem on.click={await Server.waivers.restore(@waiver_decision.seen, waiver.country_id)}>
+            "Restore {waiver.place}"
+          </menus.MenuItem>
+        }
       </menus.Menu>
     }
   </span>
@@ -65,6 +80,12 @@ pub view JobButtons(job: ListedJob) {
     :which_owner => <AssignDialog
       job={job}
       on.assign={await Server.work.assign(@decision.seen, value)}
+      on.close={@asking = none}
+    />
+    :why_waive => <WaiveDialog
+      job={job}
+      places={@places}
+      on.waive={await Server.waivers.waive(@waiver_decision.seen, value.country_id, value.reason)}
       on.close={@asking = none}
     />
     :how_long => <EstimateDialog job={job} on.close={@asking = none}/>

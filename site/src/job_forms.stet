@@ -1,5 +1,6 @@
 // The dialogs that a job's menu opens.
 import editing { Draft }
+import ../../src/checklist { CountryTag }
 import ../../src/listing { ListedJob }
 import ../../src/people
 import ../../src/rows { Reason }
@@ -67,6 +68,49 @@ pub view EstimateDialog(job: ListedJob, on.close) {
       <p class="muted">"This changes only the job for {job.subject_name}."</p>
       <Field label="Days of effort" inputmode="numeric" value={edit @draft} required autofocus/>
       <FormButtons submit="Save" on.cancel={on.close()}/>
+    </form>
+  </FormDialog>
+}
+
+// `country_id` is blank for everywhere.
+pub data WaiverPlace { key country_id: Text, label: Text }
+
+pub fn waiver_places(job: ListedJob, countries: [CountryTag]) -> List<WaiverPlace> {
+  var places = countries.map(it => WaiverPlace { country_id: it.id, label: "Only for {it.name}" })
+  if job.is_shared and job.waivers.all(it => it.country_id is not none) {
+    places.push(WaiverPlace { country_id: "", label: "Everywhere" })
+  }
+
+  places
+}
+
+pub data Waiving { country_id: Text?, reason: Reason }
+
+pub view WaiveDialog(job: ListedJob, places: List<WaiverPlace>, on.waive: Waiving, on.close) {
+  // If these followed someone else's waiver, the choice could slip from one country to another.
+  var offered = places
+
+  action waive(waiving: Waiving) {
+    skip if running
+
+    await on.waive(waiving)
+    await on.close()
+  }
+
+  <FormDialog title="Waive “{job_name(job)}”" on.close={on.close()}>
+    <form on.submit={waive(form)}>
+      <p class="muted">
+        "A country can launch without a job that's waived for it."
+        if job.is_shared { " Waiving it everywhere includes countries that are added later." }
+      </p>
+      <label hidden={not job.is_shared}>
+        "Where"
+        <select name="country_id">
+          for place in @offered { <option value={place.country_id}>{place.label}</option> }
+        </select>
+      </label>
+      <Field label="Why isn't it needed?" name="reason" required autofocus/>
+      <FormButtons submit="Waive" on.cancel={on.close()}/>
     </form>
   </FormDialog>
 }

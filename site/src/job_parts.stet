@@ -1,6 +1,6 @@
 // How a job is drawn, on any screen.
 import icons { Icon }
-import ../../src/checklist { Status }
+import ../../src/checklist { CountryTag, Status }
 import ../../src/listing { ListedJob }
 import ./job_buttons { JobButtons }
 import ./words { days }
@@ -29,8 +29,8 @@ pub view Waivers(job: ListedJob) {
   }
 }
 
-// `children` is drawn under the title.
-pub view JobRow(job: ListedJob, title: Str, children: view()) {
+// `countries` is for its buttons, and `children` is drawn under the title.
+pub view JobRow(job: ListedJob, title: Str, countries: List<CountryTag>, children: view()) {
   live is_waived = not job.waivers.is_empty()
 
   <li class="job {if @is_waived { "waived" } else { job.status.name }}" tabindex="-1">
@@ -43,6 +43,6 @@ pub view JobRow(job: ListedJob, title: Str, children: view()) {
       <Waivers job={job}/>
       children()
     </div>
-    <JobButtons job={job}/>
+    <JobButtons job={job} countries={countries}/>
   </li>
 }

@@ -103,6 +103,6 @@ view JobCell(needed: NeededJob, field: Str) {
     "status" if needed.countries.is_empty() => <span class="status">"Waived"</span>
     "status" => <span class="status {tone(@job.status)}">{capitalized(@job.status.name)}</span>
     "owner" => "{@job.owner}"
-    else => <JobButtons job={@job} key={@job.shown.id}/>
+    else => <JobButtons job={@job} countries={needed.countries} key={@job.shown.id}/>
   }
 }

@@ -55,7 +55,7 @@ view JobList(id: HtmlName, jobs: List<NeededJob>, empty: Str = "") {
   if jobs.is_empty() { <p class="empty">{empty}</p> }
   <ul id={id} class="list" tabindex="-1">
     for needed in jobs key needed.job.shown.id {
-      <JobRow job={needed.job} title={job_name(needed.job)}>
+      <JobRow job={needed.job} title={job_name(needed.job)} countries={needed.countries}>
         if needed.scope is not :country and not needed.countries.is_empty() {
           <small>"Counts for " <Flags countries={needed.countries}/></small>
         }

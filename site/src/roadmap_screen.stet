@@ -65,7 +65,7 @@ view NextCountry(next: Standing) {
       <h1><Flag name={@name}/>" {@name}"</h1>
       <p class="verdict">
         match next.stage {
-          :ready => "Every job is finished, so it's ready to launch."
+          :ready => "Every job that it needs is finished, so it's ready to launch."
           :held_up => "It has {days(next.days_left)} of work left, including reopened work."
           else => "It has {days(next.days_left)} of work left."
         }
