@@ -50,6 +50,7 @@ fieldset[name=code] { display: contents }
 .scopes { --column-width: 17rem }
 .task { flex-wrap: nowrap; gap: 0.25rem; align-items: start; overflow-wrap: anywhere }
 .task strong { font-weight: 500 }
+.batch { max-height: 45dvh }
 
 /* Countries and their figures */
 
@@ -97,7 +98,7 @@ tr:has(td.table-select :checked) { --row-background: color-mix(in srgb, var(--pr
 .job.finished > svg, .finish { color: var(--success) }
 .job.finished strong, .job.waived strong { color: var(--muted-foreground) }
 .job.reopened > svg, .job .reason { color: var(--warning) }
-.waiver { display: block; color: var(--muted-foreground); font-weight: 400; overflow-wrap: anywhere }
+.waiver { display: block; color: var(--foreground); font-weight: 400; overflow-wrap: anywhere }
 .job-buttons { display: inline-flex; flex: none; gap: 0.25rem; align-items: center }
 
 /* The roadmap */

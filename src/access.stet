@@ -58,7 +58,7 @@ pub fn State.job_name(self, user: User, key: JobKey) -> Text {
   subject = match task.scope {
     :language => @name_of_language(key.1)
     :currency => key.1
-    :country => @countries.get(key.1)?.name else "a country that has been removed"
+    :country => @countries.get(key.1)?.name else "a removed country"
   }
 
   "“{task.title}” for {subject}"
@@ -71,7 +71,10 @@ pub fn State.has_room_for_a_job(self, _user: User, owner_id: Text) -> Bool {
 // A caller can send any key, and a screen may still show a job whose last country has gone.
 pub fn State.task_of_listed_job(self, user: User, key: JobKey) -> Task {
   task = @task(user, key.0)
-  if not @is_listed(key) { fail calls.not_found("No country needs that job any more.") }
+  if not @is_listed(key) {
+    fail calls.not_found("No country needs {@job_name(user, key)} any more.")
+  }
+
   task
 }
 
@@ -90,22 +93,28 @@ type Refusal =
   | waived
 
 // The first row that matches wins. A job isn't needed if it's waived for all of its countries.
-table job_refusal(action: JobAction, progress: Progress, is_needed: Bool, holder: Holder, is_lead: Bool) -> Refusal? {
-  :assign or :estimate or :waive | _ | _ | _ | false => :not_lead
-  :waive               | :reopened(_) | _ | _     | _     => :reopened
-  :waive               | _ | _ | _ | _ => none
-  :assign or :estimate | _ | false | _ | _ => :waived
-  :claim or :finish or :reopen | _ | false | _ | _ => :waived
-  :reopen              | :finished  | _ | :someone_else | false => :not_theirs
-  :reopen              | :finished  | _ | _             | _     => none
-  :reopen              | _ | _ | _             | _     => :not_finished
-  _                    | :finished  | _ | _             | _     => :already_finished
-  :assign or :estimate | _ | _ | _             | true  => none
-  :claim               | _ | _ | :nobody       | _     => none
-  :claim               | _ | _ | _             | _     => :already_claimed
-  _                    | _ | _ | :nobody       | _     => :not_claimed
-  _                    | _ | _ | :caller       | _     => none
-  _                    | _ | _ | :someone_else | _     => :not_theirs
+table job_refusal(
+  action: JobAction,
+  progress: Progress,
+  is_needed: Bool,
+  holder: Holder,
+  is_lead: Bool,
+) -> Refusal? {
+  :assign or :estimate or :waive | _            | _     | _             | false => :not_lead
+  :waive                         | :reopened(_) | _     | _             | _     => :reopened
+  :waive                         | _            | _     | _             | _     => none
+  :assign or :estimate           | _            | false | _             | _     => :waived
+  :claim or :finish or :reopen   | _            | false | _             | _     => :waived
+  :reopen                        | :finished    | _     | :someone_else | false => :not_theirs
+  :reopen                        | :finished    | _     | _             | _     => none
+  :reopen                        | _            | _     | _             | _     => :not_finished
+  _                              | :finished    | _     | _             | _     => :already_finished
+  :assign or :estimate           | _            | _     | _             | true  => none
+  :claim                         | _            | _     | :nobody       | _     => none
+  :claim                         | _            | _     | _             | _     => :already_claimed
+  _                              | _            | _     | :nobody       | _     => :not_claimed
+  _                              | _            | _     | :caller       | _     => none
+  _                              | _            | _     | :someone_else | _     => :not_theirs
 }
 
 fn refusal_for(job: Job, is_needed: Bool, action: JobAction, user_id: Str, rank: Int) -> Refusal? {

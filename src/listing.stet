@@ -20,7 +20,7 @@ pub fn version(db: State, user: User, id: JobKey) -> JobVersion {
 
 pub data ShownWaiver {
   country_id: Text?,  // This is none if it's waived everywhere.
-  place: Text,  // This follows "Waived" or "Restore", as "everywhere" does.
+  place: Text,        // This follows "Waived" or "Restore", as "everywhere" does.
   reason: Text,
   lead: Text,
   may_restore: Bool,
@@ -36,14 +36,20 @@ pub data ListedJob {
   status: Status,
   owner_id: Text?,
   owner: Text,
-  reason: Text,              // Why it was reopened, if it was.
+  reason: Text,                // Why it was reopened, if it was.
   waivers: List<ShownWaiver>,  // Why it isn't needed on this screen, if it isn't.
-  waived_count: Int,  // How many of its countries it's waived for.
-  actions: List<JobAction>,  // What the person who is looking may do with it.
+  waived_count: Int,           // How many of its countries it's waived for.
+  actions: List<JobAction>,    // What the person who is looking may do with it.
 }
 
 // `country_id` is the country whose checklist it's on, or none in a list across countries.
-pub fn listed(db: State, user: User, bundle: Bundle, brief: BriefJob, country_id: Text?) -> ListedJob {
+pub fn listed(
+  db: State,
+  user: User,
+  bundle: Bundle,
+  brief: BriefJob,
+  country_id: Text?,
+) -> ListedJob {
   key: JobKey = (brief.task_id, bundle.subject.id)
   (task, job) = (db.task(user, brief.task_id), db.job(user, key))
   ListedJob {
@@ -64,20 +70,43 @@ pub fn listed(db: State, user: User, bundle: Bundle, brief: BriefJob, country_id
 }
 
 // A job can have a waiver for each of 250 countries, so a list across them gets just one.
-fn waivers_of(db: State, user: User, bundle: Bundle, brief: BriefJob, country_id: Text?) -> List<ShownWaiver> {
+fn waivers_of(
+  db: State,
+  user: User,
+  bundle: Bundle,
+  brief: BriefJob,
+  country_id: Text?,
+) -> List<ShownWaiver> {
   key: JobKey = (brief.task_id, bundle.subject.id)
   general = shown_waiver(db, user, key, none, "everywhere")
-  if country_id is not none { return shown_waiver(db, user, key, country_id, "here") + general }
+  if country_id is not none {
+    return shown_waiver(db, user, key, country_id, "here") + general
+  }
+
   if brief.is_needed() or not general.is_empty() { return general }
   first = bundle.countries[0]
   shown_waiver(db, user, key, first.id, "for {first.name}")
 }
 
 // The list is empty if there's no such waiver.
-fn shown_waiver(db: State, user: User, key: JobKey, country_id: Text?, place: Str) -> List<ShownWaiver> {
+fn shown_waiver(
+  db: State,
+  user: User,
+  key: JobKey,
+  country_id: Text?,
+  place: Str,
+) -> List<ShownWaiver> {
   waiver = db.waiver(user, (key.0, key.1, country_id else everywhere)) else return []
   lead = db.name_of(user, waiver.lead_id)
-  [ShownWaiver { country_id, place, reason: waiver.reason, lead, may_restore: state.may_restore(user) }]
+  [
+    ShownWaiver {
+      country_id,
+      place,
+      reason: waiver.reason,
+      lead,
+      may_restore: state.may_restore(user),
+    },
+  ]
 }
 
 pub fn owner_name(db: State, user: User, job: BriefJob) -> Text {

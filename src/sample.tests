@@ -94,7 +94,8 @@ pub fn waive_for(client: TestClient, job: Str, country: Str?, reason: Str = "Not
 
 // Waives it for one country at a time, until none needs it.
 pub fn waive_for_each(client: TestClient, job: Str) {
-  found = client.send(Server.job_lists.search(data_table.Query { search: job.replace(" for ", " ") }))
+  found =
+    client.send(Server.job_lists.search(data_table.Query { search: job.replace(" for ", " ") }))
   for country in found.rows[0].countries { waive_for(client, job, country.name) }
 }
 

@@ -111,7 +111,8 @@ fn State.is_needed(self, key: JobKey) -> Bool {
 
   task = @tasks.get(key.0) else return false
   subject = Subject { scope: task.scope, id: key.1 }
-  @countries.all().any(row => row.value().needs(row.key(), subject) and not @is_waived_for(row.key(), key))
+  @countries.all()
+    .any(row => row.value().needs(row.key(), subject) and not @is_waived_for(row.key(), key))
 }
 
 // Whether this country is on the list and has the job, waived or not.

@@ -1,9 +1,10 @@
 // Waiving the jobs that a country doesn't need, and restoring them. A `country_id` of none means
 // everywhere.
 import calls { Seen }
-import server/backend { Tx, User }
+import server/backend { Staff, Tx, User }
+import ./checklist { Status }
 import ./listing { JobVersion }
-import ./rows { JobKey, Reason, Subject, Waiver, WaiverKey, everywhere }
+import ./rows { JobKey, Reason, Scope, Subject, Waiver, WaiverKey, everywhere }
 import ./state { State, check_is_lead }
 import ./work
 
@@ -17,6 +18,42 @@ export mutation waive(
 ) {
   check_is_lead(tx, "waive a job")
   work.check_reason(reason)
+  key = add_waiver(edit db, user, tx, seen, country_id, reason)
+  db.record(edit tx, "waived {describe(db, user, key)}")
+}
+
+// Waives some of one task's jobs everywhere. If one is refused, nothing is saved.
+export mutation waive_batch(
+  user: User,
+  edit db: State,
+  edit tx: Tx,
+  ticked: List<JobVersion>,
+  reason: Reason,
+) {
+  check_is_lead(tx, "waive a job")
+  work.check_reason(reason)
+  task_id = ticked.first()?.id.0 else fail calls.invalid("Tick the jobs to waive.")
+  if ticked.any(it => it.id.0 != task_id) { fail calls.invalid("Tick the jobs of just one task.") }
+  for job in ticked {
+    _ = add_waiver(edit db, user, tx, Seen.of(job), none, reason)
+  }
+
+  task = db.task(user, task_id)
+  jobs = ticked.size.with_noun("job", "jobs")
+  db.record(
+    edit tx,
+    "waived {jobs} of “{task.title}”{if task.scope is :country { "" } else { " everywhere" }}",
+  )
+}
+
+fn add_waiver(
+  edit db: State,
+  user: User,
+  tx: Tx,
+  seen: Seen<JobVersion>,
+  country_id: Text?,
+  reason: Reason,
+) -> WaiverKey {
   key = waiver_key(db, user, seen.value.id, country_id)
   _ = db.job_to_change(user, tx, seen.value.id, :waive)
   check_is_current(db, user, seen)
@@ -25,7 +62,7 @@ export mutation waive(
   }
 
   db.add_waiver(key, Waiver { reason, lead_id: tx.user_id })
-  db.record(edit tx, "waived {describe(db, user, key)}")
+  key
 }
 
 // Takes off one waiver, and leaves any others.
@@ -47,16 +84,45 @@ export mutation restore(
   db.record(edit tx, "restored {describe(db, user, key)}")
 }
 
+pub data Candidate { version: JobVersion, subject_name: Text, status: Status, is_needed: Bool }
+
+pub data Candidates { jobs: List<Candidate>, already_waived: Int }
+
+// A task's jobs, apart from those that are already waived everywhere.
+export query candidates(staff: Staff, db: State, task_id: Text) -> Candidates {
+  user = User.of_staff(staff)
+  scope = db.task(user, task_id).scope
+  bundles = checklist.bundles(db, user)
+  jobs = bundles.filter_map(bundle => {
+    job = try bundle.jobs.first_where(it => it.task_id == task_id)
+    key: JobKey = (task_id, bundle.subject.id)
+    if db.waiver(user, widest_key(key, scope)) is not none { return none }
+    some(Candidate {
+      version: listing.version(db, user, key),
+      subject_name: bundle.name,
+      status: job.status,
+      is_needed: job.is_needed(),
+    })
+  })
+
+  Candidates { already_waived: bundles.count(it => it.subject.scope == scope) - jobs.size, jobs }
+}
+
 // A caller can send any job and any country, and a screen may still show one that has gone.
 fn waiver_key(db: State, user: User, job: JobKey, country_id: Text?) -> WaiverKey {
   scope = db.task_of_listed_job(user, job).scope
-  id = country_id else return (job.0, job.1, if scope is :country { job.1 } else { everywhere })
+  id = country_id else return widest_key(job, scope)
   country = db.country(user, id)
   if not country.needs(id, Subject { scope, id: job.1 }) {
     fail calls.not_found("{country.name} doesn't have that job any more.")
   }
 
   (job.0, job.1, id)
+}
+
+// A country's own job has no waiver but that country's.
+fn widest_key(job: JobKey, scope: Scope) -> WaiverKey {
+  (job.0, job.1, if scope is :country { job.1 } else { everywhere })
 }
 
 fn check_is_current(db: State, user: User, seen: Seen<JobVersion>) {

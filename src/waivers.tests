@@ -395,3 +395,130 @@ test "the form is refused if the job is claimed while it's open, whether or not 
     expect tab.is_visible("15 days left")
   })
 }
+
+// ## Batches
+
+// With these, the roadmap has 158 days.
+fn with_right_to_left() -> TestClient {
+  lead = planned()
+  add_task(lead, :language, "Right-to-left", 20)
+  add_country(lead, "Egypt", ["Arabic"], "EGP")
+  lead
+}
+
+const left_to_right: [Str] = ["German", "French", "Spanish"]
+
+fn tick(lead: TestClient, task: Str, subjects: [Str]) -> BrowserTab {
+  tab = lead.open_tab("/tasks")
+  tab.click("Waive jobs of {task}")
+  for subject in subjects { tab.click("Select {subject}") }
+  tab.type("Why aren't they needed?", "They read from the left")
+  tab
+}
+
+test "the lead waives three of a task's jobs together, which is one line of activity" {
+  play(() => {
+    lead = with_right_to_left()
+    expect roadmap_days(lead) == 158
+    tab = tick(lead, "Right-to-left", left_to_right)
+    tab.click("Waive 3 jobs")
+    expect roadmap_days(lead) == 98 and days_left(lead, ["Switzerland", "Egypt"]) == [28, 38]
+    expect deeds(lead) == ["waived 3 jobs of “Right-to-left” everywhere"]
+    expect country_tab(lead, "Mexico")
+      .is_visible("Waived everywhere by Expansion lead: They read from the left")
+
+    tab.click("Waive jobs of Right-to-left")
+    expect tab.texts(css("tbody td")) == ["", "Arabic", "Unclaimed"]
+    expect tab.has_text(css("dialog"), "This leaves out 3 jobs that are already waived.")
+  })
+}
+
+test "all of a task's jobs are ticked at once, and a country's own is then restored as usual" {
+  play(() => {
+    lead = planned()
+    waive_for(lead, "Tax for France", "France")
+    tab = tick(lead, "Tax", [])
+    tab.click("Waive 0 jobs")
+    expect tab.is_visible("Tick the jobs to waive.")
+    tab.click("Select all rows shown")
+    tab.click("Waive 4 jobs")
+    expect roadmap_days(lead) == 45 and deeds(lead)[0] == "waived 4 jobs of “Tax”"
+    restore_for(lead, "Tax for Mexico", "Mexico")
+    expect roadmap_days(lead) == 48
+  })
+}
+
+test "ticking all of a long list includes the rows that are out of view" {
+  set_time_limit(2m)
+  play(() => {
+    lead = planned()
+    for n in 0..6 {
+      add_country(lead, "Island {n}", List.filled_by(12, it => "Creole {n} {it}"), "EUR")
+    }
+
+    tab = tick(lead, "Translate", [])
+    tab.click("Select all rows shown")
+    tab.click("Waive 75 jobs")
+    expect days_left(lead, ["Island 5", "Mexico"]) == [12 * 2 + 5 + 3, 10]
+  })
+}
+
+test "a batch with a reopened job is refused whole, and names it" {
+  play(() => {
+    (lead, ann) = (with_right_to_left(), joined("ann"))
+    complete(ann, ["Right-to-left for Spanish"])
+    send_back(ann, "Right-to-left for Spanish")
+    (before, tab) = (all_that_is_shown(lead), tick(lead, "Right-to-left", left_to_right))
+    tab.click("Waive 3 jobs")
+    expect tab.has_text(css("dialog"), "“Right-to-left” for Spanish has been reopened")
+    expect roadmap_days(lead) == 158 and all_that_is_shown(lead) == before
+    tab.click("Select Spanish")
+    tab.click("Waive 2 jobs")
+    expect roadmap_days(lead) == 118
+  })
+}
+
+test "a batch names a job that has changed since it was ticked, and can then be sent again" {
+  play(() => {
+    (lead, ann) = (with_right_to_left(), joined("ann"))
+    tab = tick(lead, "Right-to-left", left_to_right)
+    for job in ["Right-to-left for Arabic", "Right-to-left for French"] { take_on(ann, job) }
+    wait(15s)
+    tab.click("Waive 3 jobs")
+    expect tab.has_text(css("dialog"), "“Right-to-left” for French has changed")
+    expect roadmap_days(lead) == 158
+    tab.click("Waive 3 jobs")
+    expect roadmap_days(lead) == 98
+  })
+}
+
+test "a batch from a member, with a bad reason or with any job in its way changes nothing" {
+  play(() => {
+    (lead, ann) = (planned(), joined("ann"))
+    waive_for(lead, "Support for French", none)
+    [german, french, spanish, tax] = [
+      "Support for German",
+      "Support for French",
+      "Support for Spanish",
+      "Tax for France",
+    ].map(it => job_named(lead, it).version) else panic("there are four")
+    remove_country(lead, "Mexico")
+    before = all_that_is_shown(lead)
+    for (reply, message) in [
+      (ann.post_call(Server.waivers.waive_batch([german], "No")), "Only the lead"),
+      (lead.post_call(Server.waivers.waive_batch([german], "\u{200e}")), "Say why"),
+      (lead.post_call(Server.waivers.waive_batch([german, tax], "No")), "just one task"),
+      (lead.post_call(Server.waivers.waive_batch([german, german], "No")), "“Support” for German"),
+      (lead.post_call(Server.waivers.waive_batch([german, french], "No")), "“Support” for French"),
+      (
+        lead.post_call(Server.waivers.waive_batch([german, spanish], "No")),
+        "“Support” for Spanish",
+      ),
+    ] {
+      expect 400 <= reply.status() < 500 and reply.contains(message)
+    }
+
+    expect all_that_is_shown(lead) == before
+    expect not ann.open_tab("/tasks").is_visible("Waive jobs of Support")
+  })
+}

@@ -16,7 +16,8 @@ pub view CountryButtons(country: ShownCountry, with_work: List<Text>, is_ready: 
   action remove() {
     skip if running
 
-    detail = "Its own jobs and its waivers go with it. Work on its languages and currencies is kept."
+    detail =
+      "Its own jobs and its waivers go with it. Work on its languages and currencies is kept."
     if await dialog.confirm("Remove {@name}?", detail, accept: "Remove it", is_destructive: true) {
       await Server.countries.remove(@decision.seen)
       router.replace("/countries")

@@ -66,7 +66,7 @@ view BundleCard(bundle: ListedBundle, country_id: Str, is_lead: Bool) {
       <hgroup>
         <h2>{bundle.name}</h2>
         <p class="sharers">
-          if @others.is_empty() { "Only this country needs these" } else { "Also counts for" }
+          if @others.is_empty() { "Only this country has these" } else { "Also counts for" }
           for other in @others { <CountryLink id={other.id} name={other.name}/> }
         </p>
       </hgroup>
@@ -103,7 +103,9 @@ view ProgressCard(standing: Standing, waived: Int) {
       <p class="figure">"{days(standing.days_left)} left"</p>
       <span class="end"><StageBadge stage={standing.stage}/></span>
     </div>
-    if waived > 0 { <p class="muted">"{waived.with_noun("job is", "jobs are")} waived"</p> }
+    if waived > 0 {
+      <p class="muted">"{waived.with_noun("job is", "jobs are")} waived"</p>
+    }
     <progress aria-label="Days finished" value={standing.days_done} max={max(@whole, 1)}></progress>
     <p class="muted">"{standing.days_done} of {days(@whole)} finished"</p>
     if standing.country.launched_at is some(moment) {

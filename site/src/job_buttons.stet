@@ -40,7 +40,9 @@ pub view JobButtons(job: ListedJob, countries: List<CountryTag>) {
         <Icon name={icons.check}/>"Finish"
       </button>
     }
-    if job.actions.any(it => it is not :claim | :finish | :waive) or @may_waive or not @restorable.is_empty() {
+    if job.actions.any(it => it is not :claim | :finish | :waive)
+        or @may_waive
+        or not @restorable.is_empty() {
       <menus.Menu class="ghost icon small" aria-label="More about {@name}">
         view label() { <Icon name={icons.ellipsis}/> }
         if job.actions.has(:hand_back) {
@@ -61,7 +63,9 @@ pub view JobButtons(job: ListedJob, countries: List<CountryTag>) {
           <menus.MenuItem on.click={@asking = :why_waive}>"Waive…"</menus.MenuItem>
         }
         for waiver in @restorable key waiver.place {
-          <menus.MenuItem on.click={await Server.waivers.restore(@waiver_decision.seen, waiver.country_id)}>
+          <menus.MenuItem
+            on.click={await Server.waivers.restore(@waiver_decision.seen, waiver.country_id)}
+          >
             "Restore {waiver.place}"
           </menus.MenuItem>
         }

@@ -101,7 +101,9 @@ pub view WaiveDialog(job: ListedJob, places: List<WaiverPlace>, on.waive: Waivin
     <form on.submit={waive(form)}>
       <p class="muted">
         "A country can launch without a job that's waived for it."
-        if job.is_shared { " Waiving it everywhere includes countries that are added later." }
+        if job.is_shared {
+          " Waiving it everywhere includes countries that are added later."
+        }
       </p>
       <label hidden={not job.is_shared}>
         "Where"

@@ -34,7 +34,7 @@ pub view JobRow(job: ListedJob, title: Str, countries: List<CountryTag>, childre
   live is_waived = not job.waivers.is_empty()
 
   <li class="job {if @is_waived { "waived" } else { job.status.name }}" tabindex="-1">
-    <Icon name={if @is_waived { icons.circle_slash } else { status_icon(job.status) }}/>
+    <Icon name={if @is_waived { icons.ban } else { status_icon(job.status) }}/>
     <div>
       <strong>{title}</strong>
       <small class="job-status">"{days(job.days)} · {status_words(job)}"</small>

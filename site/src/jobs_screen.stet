@@ -8,6 +8,7 @@ import ./country_parts { Flags }
 import ./job_buttons { JobButtons }
 import ./job_parts { Waivers }
 import ./layout { Shell }
+import ./words { capitalized }
 
 // The server sorts and filters, so the table only has to tell the rows apart.
 data Row { id: Text, title: Text }
@@ -77,8 +78,6 @@ fn columns() -> List<data_table.Column> {
 }
 
 fn option(name: Str) -> FilterOption { FilterOption { value: name, label: capitalized(name) } }
-
-fn capitalized(word: Str) -> Text { "{word[..1].upper_ascii()}{word[1..]}" }
 
 table tone(status: Status) -> Literal {
   :unclaimed => ""

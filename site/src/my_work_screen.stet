@@ -29,7 +29,8 @@ view MyWorkScreen() at "/my-work" in Shell {
       <LeftOut excerpt={@agenda.to_do}/>
       if @agenda.waived.count > 0 {
         <hgroup>
-          <h3>"Waived"</h3><p>"No country needs these now. They stay yours unless you hand them back."</p>
+          <h3>"Waived"</h3>
+          <p>"No country needs these now. They stay yours unless you hand them back."</p>
         </hgroup>
         <JobList id="waived" jobs={@agenda.waived.jobs}/>
         <LeftOut excerpt={@agenda.waived}/>

@@ -5,6 +5,7 @@ import widgets/dialog
 import ../../src/account
 import ../../src/rows { Scope }
 import ../../src/task_list { ShownTask }
+import ./batch_form { BatchDialog }
 import ./layout { Shell }
 import ./task_form { EditTaskDialog, NewTaskDialog }
 import ./words { days, scope_icon }
@@ -72,6 +73,7 @@ view TaskRow(listed: ShownTask, is_lead: Bool) {
   live decision = calls.deciding_on(listed)
   live title = listed.details.title
   var is_editing = false
+  var is_waiving = false
 
   action remove() {
     skip if running
@@ -97,9 +99,20 @@ view TaskRow(listed: ShownTask, is_lead: Bool) {
       <button class="ghost icon small" aria-label="Edit {@title}" on.click={@is_editing = true}>
         <Icon name={icons.pencil}/>
       </button>
+      <button
+        class="ghost icon small"
+        aria-label="Waive jobs of {@title}"
+        data-tip="Waive jobs"
+        on.click={@is_waiving = true}
+      >
+        <Icon name={icons.ban}/>
+      </button>
       <button class="ghost icon small" aria-label="Remove {@title}" on.click={remove()}>
         <Icon name={icons.trash_2}/>
       </button>
+    }
+    if @is_waiving {
+      <BatchDialog task={listed} on.close={@is_waiving = false}/>
     }
     if @is_editing {
       <EditTaskDialog listed={listed} on.close={@is_editing = false}/>

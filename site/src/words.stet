@@ -6,6 +6,8 @@ import ../../src/rows { Scope }
 
 pub fn days(count: Int) -> Text { count.with_noun("day", "days") }
 
+pub fn capitalized(word: Str) -> Text { "{word[..1].upper_ascii()}{word[1..]}" }
+
 pub fn needs(country: CountryDetails) -> Text {
   "{country.languages.join(", ")} · {country.currencies.join(", ")}"
 }
