@@ -47,3 +47,10 @@ pub fn stands_as_before(was: Job?, now: Job?) -> Bool {
   (earlier, job) = (was else Job {}, now else Job {})
   job.owner_id == earlier.owner_id and job.progress == earlier.progress
 }
+
+// Whether it has only been removed, or left for anyone to claim.
+pub fn is_freed(was: Job?, now: Job?) -> Bool {
+  earlier = was else return false
+  job = now else return true
+  job.owner_id is none and job.progress == earlier.progress and job.estimate == earlier.estimate
+}

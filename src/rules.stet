@@ -156,10 +156,7 @@ pub State is saved_state.Stored {
 
     kept_work = tx.keeps_rule(
       "a job is only removed along with its task or its country",
-      jobs.all_changes(before.jobs, (key, _, now) => {
-        task = tasks.get(key.0) else return true
-        now is not none or (task.scope is :country and not countries.has(key.1))
-      }),
+      jobs.all_changes(before.jobs, (key, _, now) => now is not none or after.is_gone(key)),
     )
     proved require kept_work
 
@@ -179,6 +176,11 @@ pub State is saved_state.Stored {
           progress => {
             progress is not :reopened(reason) or spelling.is_visible(reason)
           },
+        )
+        and waivers.all_new_values(
+          before.waivers,
+          it => it.reason,
+          reason => spelling.is_visible(reason),
         ),
     )
     proved require kept_visible
@@ -190,6 +192,55 @@ pub State is saved_state.Stored {
           and waiver_revisions.all_changes(before.waiver_revisions, (_, _, _) => false)),
     )
     proved require kept_waivers
+
+    kept_waiving = tx.keeps_rule(
+      "a new waiver is in its lead's name, for a job that some country has, and isn't edited",
+      waivers.all_changes(before.waivers, (key, was, now) => {
+        waiver = now else return true
+        was is none and waiver.lead_id == user_id and after.is_listed((key.0, key.1))
+      }),
+    )
+    proved require kept_waiving
+
+    kept_reopened = tx.keeps_rule(
+      "a reopened job gets no new waiver",
+      waivers.all_changes(before.waivers, (key, _, now) => {
+        now is none or before.jobs.get((key.0, key.1))?.progress is not some(:reopened(_))
+      }),
+    )
+    proved require kept_reopened
+
+    // A job's row can go along with its waivers, when its task or its country does.
+    kept_waived_work = tx.keeps_rule(
+      "waiving and restoring change no job's owner, progress or estimate",
+      waivers.all_changes(before.waivers, (key, _, _) => {
+        job = jobs.get((key.0, key.1)) else return true
+        before.jobs.get((key.0, key.1)) == job
+      }),
+    )
+    proved require kept_waived_work
+
+    kept_idle = tx.keeps_rule(
+      "a job that no country needs can only be handed back or freed",
+      jobs.all_changes(
+        before.jobs,
+        (key, was, now) => job_rules.is_freed(was, now) or before.is_needed(key),
+      ),
+    )
+    proved require kept_idle
+
+    kept_waiver_revisions = tx.keeps_rule(
+      "a job's waivers don't change unless their revision goes up, and that never goes down",
+      waivers.all_changes(before.waivers, (key, _, _) => {
+        job: JobKey = (key.0, key.1)
+        after.is_gone(job)
+          or (waiver_revisions.get(job) else 0) > (before.waiver_revisions.get(job) else 0)
+      })
+        and waiver_revisions.all_changes(before.waiver_revisions, (job, was, now) => {
+          after.is_gone(job) or (now else 0) >= (was else 0)
+        }),
+    )
+    proved require kept_waiver_revisions
 
     kept_actors = tx.keeps_rule(
       "nothing is reported in someone else's name",
@@ -242,7 +293,7 @@ pub State is saved_state.Stored {
 
   // These are true of all the rows. A release whose saved rows break one doesn't start.
   fn invariants(before: State, after: State, edit checks: saved_state.Checks) {
-    State { countries, tasks, jobs, .. } = after
+    State { countries, tasks, jobs, waivers, .. } = after
 
     kept_scopes = checks.keeps_rule(
       "a task keeps its scope",
@@ -280,6 +331,38 @@ pub State is saved_state.Stored {
     )
     proved require kept_country_jobs
 
+    kept_waiver_places = checks.keeps_rule(
+      "a waiver is for a country that has the job, or else everywhere for a shared job",
+      waivers.all_changes(before.waivers, (key, _, now) => {
+        if now is none { return true }
+        if key.2 != everywhere { return after.has_job(key.2, (key.0, key.1)) }
+        tasks.get(key.0) is some(task) and task.scope is not :country
+      }),
+    )
+    proved require kept_waiver_places
+
+    kept_task_waivers = checks.keeps_rule(
+      "a task's waivers are removed with it",
+      tasks.all_changes(
+        before.tasks,
+        (id, _, now) => now is not none or waivers.count_under(id) == 0,
+      ),
+    )
+    proved require kept_task_waivers
+
+    kept_country_waivers = checks.keeps_rule(
+      "a country's waiver ends when it no longer has the job",
+      countries.all_changes(before.countries, (id, was, now) => {
+        earlier = was else return true
+        (now is some(country) and country.has_same_needs(earlier))
+          or waivers
+            .all_with_key(it => it.country, id)
+            .keys()
+            .all(key => after.has_job(id, (key.0, key.1)))
+      }),
+    )
+    proved require kept_country_waivers
+
     // At a start every job is new, so this is all that the proof for one needs.
     prove if checks.have_passed() {
       every key: JobKey {
@@ -291,6 +374,12 @@ pub State is saved_state.Stored {
       after.has_no_stray_jobs()
     }
   }
+}
+
+// Whether the job's task has been removed, or the country whose own job it was.
+fn State.is_gone(self, key: JobKey) -> Bool {
+  task = @tasks.get(key.0) else return true
+  task.scope is :country and not @countries.has(key.1)
 }
 
 fn State.have_one_spelling(self, language_ids: [Text]) -> Bool {

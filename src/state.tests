@@ -46,6 +46,10 @@ fn with_ids(named: State, ids: Map<Text, Text>) -> State {
     db.jobs.put(key, Job { ..job, owner_id: job.owner_id.map(it => ids.get(it) else it) })
   }
 
+  for (key, saved) in named.waivers.all().to_list() {
+    db.waivers.put(key, Waiver { ..saved, lead_id: ids[saved.lead_id] })
+  }
+
   for (id, event) in named.events.all().to_list() {
     db.events.put(id, Event { ..event, actor_id: ids[event.actor_id] })
   }
@@ -317,12 +321,13 @@ fn make_unseen(edit db: State, kind: Int) {
     0 => db.names.put("ann", unseen)
     1 => db.countries.put("at", Country { ..austria, name: unseen })
     2 => db.tasks.put("translate", Task { ..translate, title: unseen })
+    4 => db.add_waiver(in_austria, Waiver { ..waiver, reason: unseen })
     else => db.jobs.put(german, Job { ..finished, progress: :reopened(unseen), revision: 1 })
   }
 }
 
 test "a new name, title or reason has something visible in it" {
-  kind = each(0..4)
+  kind = each(0..5)
   expect broken_by("lena", state_with(finished), db => make_unseen(edit db, kind))
     .contains("something visible")
 }
@@ -363,4 +368,105 @@ test "a launched country isn't removed, and keeps its languages and currencies" 
     each(Country { ..launched, languages: ["Czech"] }, Country { ..launched, currencies: ["CHF"] })
   expect broken_by("lena", before, db => db.countries.put("at", changed)).contains("keeps its")
   expect broken_by("lena", before, db => db.countries.remove("at")).contains("isn't removed")
+}
+
+// ## Waivers
+
+const waiver = Waiver { reason: "Not needed", lead_id: "lena" }
+const in_austria: WaiverKey = ("translate", "German", "at")
+const in_all: WaiverKey = ("translate", "German", everywhere)
+
+fn waived_state(key: WaiverKey, job: Job? = none) -> State {
+  var sample = state_with(job)
+  sample.add_waiver(key, waiver)
+  sample
+}
+
+test "only the lead can waive or restore a job, and does so in their own name" {
+  key = each(in_austria, in_all)
+  anns = Waiver { ..waiver, lead_id: "ann" }
+  expect broken_by("lena", db => db.add_waiver(key, waiver)) == ""
+  expect broken_by("lena", waived_state(key), db => db.remove_waiver(key)) == ""
+  expect broken_by("ann", db => db.add_waiver(key, anns)).contains("only the lead")
+  expect broken_by("ann", waived_state(key), db => db.remove_waiver(key)).contains("only the lead")
+  expect broken_by("lena", db => db.add_waiver(key, anns)).contains("lead's name")
+  expect broken_by("lena", waived_state(key), db => db.waivers.put(key, Waiver {
+    ..waiver,
+    reason: "Other",
+  })).contains("isn't edited")
+}
+
+test "a reopened job gets no new waiver, but can lose one" {
+  key = each(in_austria, in_all)
+  expect broken_by("lena", state_with(each(claimed, finished)), db => db.add_waiver(key, waiver))
+    == ""
+  expect broken_by("lena", state_with(reopened), db => db.add_waiver(key, waiver))
+    .contains("reopened job")
+  expect broken_by("lena", waived_state(key, reopened), db => db.remove_waiver(key)) == ""
+}
+
+test "waiving and restoring change no job" {
+  freed = Job { revision: 1 }
+  expect broken_by("lena", state_with(claimed), db => {
+    db.add_waiver(in_austria, waiver)
+    db.jobs.put(german, each(freed, Job { ..claimed, estimate: 3 }))
+  }).contains("change no job")
+
+  expect broken_by("lena", waived_state(in_all, claimed), db => {
+    db.remove_waiver(in_all)
+    db.jobs.put(german, freed)
+  }).contains("change no job")
+}
+
+test "a job that no country needs can only be handed back or freed" {
+  (was, now) = each(
+    (Job {}, Job { ..claimed, revision: 1 }),
+    (Job {}, Job { estimate: 3 }),
+    (claimed, Job { ..finished, revision: 1 }),
+    (finished, Job { progress: :reopened("Typos"), revision: 1 }),
+  )
+
+  user = if now.is_finished() { "ann" } else { "lena" }
+  var before = waived_state(in_austria, was)
+  expect broken_by(user, before, db => db.jobs.put(german, now)).contains("no country needs")
+  expect broken_by("lena", before, db => db.free_jobs_of("ann")) == ""
+  before.countries.put("de", Country { ..austria, name: "Germany" })
+  expect broken_by(user, before, db => db.jobs.put(german, now)) == ""
+}
+
+test "a job's waivers don't change without their revision, which never goes down" {
+  before = waived_state(in_all)
+  expect broken_by("lena", before, db => db.waivers.put(in_austria, waiver)).contains("revision")
+  expect broken_by("lena", before, db => db.waivers.remove(in_all)).contains("revision")
+  expect broken_by("lena", before, db => db.waiver_revisions.remove(german)).contains("revision")
+}
+
+test "a waiver is for a job and a country that go together" {
+  var before = sample_state()
+  before.tasks.put("tax", tax)
+  before.countries.put("fr", Country { ..austria, name: "France", languages: ["French"] })
+  expect broken_by("lena", before, db => db.add_waiver(("tax", "at", "at"), waiver)) == ""
+  expect broken_by("lena", before, db => db.add_waiver(("translate", "Dutch", everywhere), waiver))
+    .contains("some country has")
+  stray =
+    each<WaiverKey>(("translate", "German", "fr"), ("tax", "at", "fr"), ("tax", "at", everywhere))
+  expect broken_by("lena", before, db => db.add_waiver(stray, waiver))
+    .contains("a country that has the job")
+}
+
+test "a waiver goes with its task, and a country's with that country or its language" {
+  (before, czech) = (waived_state(in_austria), Country { ..austria, languages: ["Czech"] })
+  expect broken_by("lena", before, db => db.remove_task("translate")) == ""
+  expect broken_by("lena", before, db => db.remove_country("at")) == ""
+  expect broken_by("lena", before, db => db.tasks.remove("translate")).contains("task's waivers")
+  expect broken_by("lena", before, db => db.countries.remove("at")).contains("waiver ends")
+  expect broken_by("lena", before, db => db.countries.put("at", czech)).contains("waiver ends")
+}
+
+test "a country launches without a job that's waived for it, but not one that's waived for another" {
+  var before = waived_state(in_austria, each(none, reopened))
+  before.countries.put("de", Country { ..austria, name: "Germany" })
+  expect broken_by("lena", before, db => db.countries.put("at", launched)) == ""
+  expect broken_by("lena", before, db => db.countries.put("de", launched))
+    .contains("isn't launched")
 }
