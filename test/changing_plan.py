@@ -5,7 +5,7 @@ import collections
 import itertools
 import random
 
-from plan_model import expect_refusal, new_plan
+from plan_model import EVERYWHERE, call, expect_refusal, new_plan
 
 dice = random.Random(1)
 numbers = itertools.count()
@@ -74,6 +74,13 @@ def change_language(plan, was):
 
 def change_job(plan, key):
     job, roll = plan.job(key), dice.random()
+    if not plan.is_needed(key):
+        if job.is_owned and job.progress != "finished" and roll < 0.5:
+            plan.hand_back(key)
+            return "hand back"
+        attempt = plan.reopen if job.progress == "finished" else plan.finish
+        expect_refusal("has been waived", lambda: attempt(key))
+        return "refuse work on a waived job"
     if job.progress == "finished":
         if roll < 0.9:
             return None
@@ -89,6 +96,35 @@ def change_job(plan, key):
     return "finish"
 
 
+def change_waiver(plan, key, country):
+    place = dice.choice([country, country, EVERYWHERE])
+    if plan.waivers_for(key, country) and dice.random() < 0.8:
+        place = dice.choice(sorted(plan.waivers_for(key, country), key=str))
+    if plan.place(key, place) in plan.waivers[key]:
+        plan.restore(key, place)
+        return "restore"
+    if plan.job(key).progress == "reopened":
+        expect_refusal("has been reopened", lambda: plan.waive(key, place))
+        return "refuse a waiver"
+    plan.waive(key, place)
+    return "waive everywhere" if place is EVERYWHERE else "waive for a country"
+
+
+def waive_batch(plan, task):
+    jobs = sorted({key for country in plan.countries for key in plan.has(country) if key[0] == task})
+    offered = [key for key in jobs if plan.place(key, EVERYWHERE) not in plan.waivers[key]]
+    found = call("waivers/candidates", task_id=task)
+    assert sorted(it["version"]["id"] for it in found["jobs"]) == sorted(list(plan.job_id(key)) for key in offered)
+    assert found["already_waived"] == len(jobs) - len(offered)
+
+    ticked = dice.sample(jobs, min(2, len(jobs)))
+    if any(key not in offered or plan.job(key).progress == "reopened" for key in ticked):
+        expect_refusal(plan.tasks[task]["title"], lambda: plan.waive_batch(ticked))
+        return "refuse a batch"
+    plan.waive_batch(ticked)
+    return "waive a batch"
+
+
 def change(plan):
     """Returns the kind of change that it made, if any."""
     roll = dice.random()
@@ -99,16 +135,19 @@ def change(plan):
         return change_country(plan, country)
     if roll < 0.34:
         return change_language(plan, dice.choice(plan.countries[country]["languages"]))
-    return change_job(plan, dice.choice(sorted(plan.needs(country))))
+    key = dice.choice(sorted(plan.has(country)))
+    if roll < 0.35:
+        return waive_batch(plan, key[0])
+    return change_waiver(plan, key, country) if roll < 0.46 else change_job(plan, key)
 
 
 with new_plan() as plan:
     kinds = collections.Counter()
     plan.compare(dice)
-    while sum(kinds.values()) < 1200:
+    while sum(kinds.values()) < 2000:
         if kind := change(plan):
             kinds[kind] += 1
             plan.compare(dice)
 
 print(dict(kinds))
-assert len(kinds) == 18 and min(kinds.values()) >= 5, "some kind of change was hardly tried"
+assert len(kinds) == 25 and min(kinds.values()) >= 5, "some kind of change was hardly tried"

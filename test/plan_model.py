@@ -82,6 +82,7 @@ class Job:
 
 
 UNTOUCHED = Job()
+EVERYWHERE = None
 
 
 class Plan:
@@ -91,13 +92,28 @@ class Plan:
     def __init__(self):
         self.tasks, self.scopes, self.countries, self.launched, self.jobs = {}, {}, {}, set(), {}
         self.language_ids = {}  # What the server has said, by name.
+        self.waivers = collections.defaultdict(set)  # By job: countries' ids, and EVERYWHERE.
+        self.waiver_revisions = collections.Counter()  # By the server's id for the job.
 
     # What the brief says
 
-    def needs(self, country):
+    def has(self, country):
         details = self.countries[country]
         subjects = {"language": details["languages"], "currency": details["currencies"], "country": [country]}
         return {(task, subject) for task, scope in self.scopes.items() for subject in subjects[scope]}
+
+    def waivers_for(self, key, country):
+        return self.waivers.get(key, set()) & {country, EVERYWHERE}
+
+    def needs(self, country):
+        return {key for key in self.has(country) if key not in self.waivers or not self.waivers_for(key, country)}
+
+    def is_needed(self, key):
+        return any(key in self.needs(country) for country in self.countries)
+
+    def place(self, key, country):
+        """A country's own job has just the one kind of waiver."""
+        return key[1] if self.scopes[key[0]] == "country" else country
 
     def job(self, key):
         return self.jobs.get(key, UNTOUCHED)
@@ -115,7 +131,8 @@ class Plan:
 
     def languages(self):
         listed = {name for details in self.countries.values() for name in details["languages"]}
-        return listed | {subject for task, subject in self.jobs if self.scopes.get(task) == "language"}
+        kept = [*self.jobs, *(key for key, places in self.waivers.items() if places)]
+        return listed | {subject for task, subject in kept if self.scopes.get(task) == "language"}
 
     # The server's own ids
 
@@ -147,6 +164,8 @@ class Plan:
     def remove_task(self, task):
         call("task_list/remove", seen={"id": task, "scope": self.scopes[task], "details": self.tasks[task]})
         del self.tasks[task], self.scopes[task]
+        for key in [it for it in self.waivers if it[0] == task]:
+            del self.waivers[key]
 
     def add_country(self, **details):
         self.countries[call("countries/add", details=details)] = details
@@ -154,8 +173,11 @@ class Plan:
 
     def edit_country(self, country, **changes):
         edited = self.countries[country] | changes
+        waived = self.waived_just_for(country)
         call("countries/update", id=country, change={"was": self.countries[country], "now": edited})
         self.countries[country] = edited
+        for key in waived.keys() - self.has(country):
+            self.end_waiver(key, waived[key], country)
         self.language_ids.clear()
 
     def rename_language(self, was, now):
@@ -163,14 +185,20 @@ class Plan:
         for details in self.countries.values():
             details["languages"] = [now if it == was else it for it in details["languages"]]
         self.jobs = {(task, now if subject == was else subject): job for (task, subject), job in self.jobs.items()}
+        for task in self.tasks:
+            if places := self.waivers.pop((task, was), None):
+                self.waivers[task, now] = places
         self.language_ids.clear()
 
     def decide(self, export, country):
         call(export, seen=next(it for it in call("countries/list") if it["id"] == country))
 
     def remove_country(self, country):
+        waived = self.waived_just_for(country)
         self.decide("countries/remove", country)
         del self.countries[country]
+        for key, job_id in waived.items():
+            self.end_waiver(key, job_id, country)
 
     def launch(self, country):
         self.decide("launches/mark", country)
@@ -205,22 +233,59 @@ class Plan:
         estimate = None if days == self.tasks[key[0]]["days"] else days
         self.jobs[key] = dataclasses.replace(self.job(key), estimate=estimate)
 
+    def version(self, key):
+        job_id = self.job_id(key)
+        return {"id": list(job_id), "revision": self.job(key).revision, "waiver_revision": self.waiver_revisions[job_id]}
+
+    def waive(self, key, country, reason="Not needed", has_key=True):
+        call("waivers/waive", has_key, seen=self.version(key), country_id=country, reason=reason)
+        self.begin_waiver(key, country)
+
+    def waive_batch(self, keys, reason="Not needed"):
+        call("waivers/waive_batch", ticked=[self.version(key) for key in keys], reason=reason)
+        for key in keys:
+            self.begin_waiver(key, EVERYWHERE)
+
+    def restore(self, key, country):
+        call("waivers/restore", seen=self.version(key), country_id=country)
+        self.end_waiver(key, self.job_id(key), self.place(key, country))
+
+    def begin_waiver(self, key, country):
+        self.waivers[key].add(self.place(key, country))
+        self.waiver_revisions[self.job_id(key)] += 1
+
+    def end_waiver(self, key, job_id, place):
+        self.waivers[key].remove(place)
+        self.waiver_revisions[job_id] += 1
+
+    def waived_just_for(self, country):
+        """Returns the server's id for each such job, by its key."""
+        return {key: self.job_id(key) for key in self.has(country) if country in self.waivers_for(key, country)}
+
     # Comparing
 
     def compare(self, dice):
         """`dice` picks which checklist, combined total and order of jobs to look at."""
         needs = {country: self.needs(country) for country in self.countries}
-        every_job = set().union(*needs.values())
+        needed = set().union(*needs.values())
+        every_job = set().union(*map(self.has, self.countries))
         unfinished = {key: self.days(key) for key in every_job if self.job(key).progress != "finished"}
 
-        # Sets of subjects stand for their unfinished jobs, which is a hundred times as fast.
-        left = {country: {key[1] for key in jobs if key in unfinished} for country, jobs in needs.items()}
-        days_by_subject = collections.Counter()
-        for (_, subject), count in unfinished.items():
-            days_by_subject[subject] += count
+        # Unfinished jobs that just the same countries need go together, which is far faster.
+        waiting_on = collections.defaultdict(list)
+        for country, jobs in needs.items():
+            for key in jobs & unfinished.keys():
+                waiting_on[key].append(country)
+        groups = collections.Counter()
+        for key, countries in waiting_on.items():
+            groups[tuple(countries)] += unfinished[key]
+        left, days_by_group = {country: set() for country in needs}, list(groups.values())
+        for group, countries in enumerate(groups):
+            for country in countries:
+                left[country].add(group)
 
-        def days(subjects):
-            return sum(days_by_subject[it] for it in subjects)
+        def days(groups):
+            return sum(map(days_by_group.__getitem__, groups))
 
         def total(countries):
             together = days(set().union(*(left[it] for it in countries)))
@@ -255,30 +320,46 @@ class Plan:
             standing = dice.choice(standings)
             checklist = call("outlook/for_country", id=standing["country"]["id"])
             assert checklist["standing"] == standing
-            rows = [{"job": job, "countries": it["countries"]} for it in checklist["bundles"] for job in it["jobs"]]
-            assert self.checked_keys(rows, needs) == needs[standing["country"]["id"]]
+            rows = [{"job": job} for it in checklist["bundles"] for job in it["jobs"]]
+            country = standing["country"]["id"]
+            assert self.checked_keys(rows) == self.has(country)
+            for bundle in checklist["bundles"]:
+                assert {it["id"] for it in bundle["countries"]} == self.countries_with(bundle)
+            for job in (row["job"] for row in rows):
+                assert {it.get("country_id") for it in job["waivers"]} == self.waivers_for(self.key_of(job), country)
 
         sort = dice.choice(["", "-"]) + dice.choice(["title", "owner", "scope", "countries", "days", "status"])
         page = call("job_lists/search", query={"sort": sort, "page_size": 100})
         assert page["total"] == len(every_job)
         assert len(self.checked_keys(page["rows"], needs)) == min(100, len(every_job))
+        assert call("job_lists/search", query={"filter": "status:waived"})["total"] == len(every_job - needed)
 
         own = {key for key in every_job if self.job(key).is_owned}
         agenda = call("job_lists/agenda")
-        for excerpt, jobs in (agenda["to_do"], own & unfinished.keys()), (agenda["finished"], own - unfinished.keys()):
+        to_do = own & unfinished.keys()
+        for name, jobs in ("to_do", to_do & needed), ("waived", to_do - needed), ("finished", own - to_do):
+            excerpt = agenda[name]
             listed = self.checked_keys(excerpt["jobs"], needs)
             assert listed <= jobs and len(listed) == min(200, len(jobs))
             assert (excerpt["count"], excerpt["days"]) == (len(jobs), sum(map(self.days, jobs)))
-        assert len(self.checked_keys(agenda["suggested"], needs) - own) == min(6, len(every_job - own))
+        assert len(self.checked_keys(agenda["suggested"], needs) & needed - own) == min(6, len(needed - own))
 
-    def checked_keys(self, rows, needs):
-        """Checks that each job is listed once, with its days, its status and its countries."""
+    def countries_with(self, bundle):
+        field = {"language": "languages", "currency": "currencies"}.get(bundle["subject"]["scope"])
+        return {it for it, details in self.countries.items() if bundle["name"] in details[field]} if field else {bundle["subject"]["id"]}
+
+    def checked_keys(self, rows, needs=None):
+        """Checks that each job is listed once, with its days and its status. With `needs`, it also
+        checks its countries, and that it has a waiver to show just if there are none."""
         keys = [self.key_of(row["job"]) for row in rows]
         assert len(set(keys)) == len(keys)
         for key, row in zip(keys, rows):
             assert (row["job"]["days"], row["job"]["status"]) == (self.days(key), self.job(key).status())
-            countries = sorted(country for country, jobs in needs.items() if key in jobs)
-            assert countries and sorted(it["id"] for it in row["countries"]) == countries
+            assert row["job"]["version"]["waiver_revision"] == self.waiver_revisions[tuple(row["job"]["shown"]["id"])]
+            if needs is not None:
+                countries = sorted(country for country, jobs in needs.items() if key in jobs)
+                assert sorted(it["id"] for it in row["countries"]) == countries
+                assert len(row["job"]["waivers"]) == (not countries) and (countries or self.waivers[key])
         return set(keys)
 
 
@@ -289,6 +370,6 @@ def expected_turns(waiting, left, days):
         country = min(remaining, key=lambda it: days(remaining[it]))
         done = remaining.pop(country)
         turns.append((country, days(left[country]), days(done)))
-        for subjects in remaining.values():
-            subjects -= done
+        for groups in remaining.values():
+            groups -= done
     return turns
