@@ -159,8 +159,13 @@ pub fn State.waiver_revision(self, _user: User, key: JobKey) -> Int {
 
 // Those of these countries that the job isn't waived for.
 pub fn State.not_waived_for(self, _user: User, key: JobKey, country_ids: [Text]) -> List<Text> {
+  claim every id: Text {
+    result.has(id) == (country_ids.has(id) and not @has_waived(id, key.0, key.1))
+  }
+
   if @waivers.count_under(key) == 0 { return country_ids }
-  country_ids.filter(id => not @is_waived_for(id, key))
+  if @waivers.has((key.0, key.1, everywhere)) { return [] }
+  country_ids.filter(id => not @waivers.has((key.0, key.1, id)))
 }
 
 pub fn may_restore(user: User) -> Bool { roles.is_lead(user.role) }

@@ -8,17 +8,28 @@ pub data Work { days: u32, needed_by: List<Text> }
 pub type Workload {
   pub readonly work: ProofOnly<List<Work>>,
   days: List<u32>,
-  places: Map<Text, List<Size>>,  // by country
+  places: Map<Text, List<Int>>,  // by country
 }
-  claim @days.size == @work.size and every at in 0..@work.size { @days[at] == @work[at].days }
-  claim every country: Text { are_places_of(@places, @work, country) }
+  claim are_left_after(@days, @work, [])
+  claim every country: Text {
+    (@places.get(country) else []) == places_in(@work, @work.size, country)
+  }
 
 pub fn Workload.new(work: [Work]) -> Workload {
   claim result.work == work
 
-  var places = Map<Text, List<Size>>()
+  var places = Map<Text, List<Int>>()
   for at, job in work {
-    for country in job.needed_by {
+    invariant every country: Text {
+      (places.get(country) else []) == places_in(work, at, country)
+    }
+
+    for done, country in job.needed_by {
+      invariant every id: Text {
+        (places.get(id) else [])
+          == places_in(work, if job.needed_by[..done].has(id) { at + 1 } else { at }, id)
+      }
+
       edit own = places.get_or_insert(country, [])
       if own.last() != at { own.push(at) }
     }
@@ -30,7 +41,7 @@ pub fn Workload.new(work: [Work]) -> Workload {
 pub fn Workload.days_left(self, country: Str) -> Int {
   claim result == days_after(@work, [], country)
 
-  @add_up(@days, country)
+  @add_up(@days, country, [])
 }
 
 // The days that each of the `waiting` countries has left once the `finished` ones are done.
@@ -39,30 +50,47 @@ pub fn Workload.days_left_after(self, finished: [Text], waiting: [Text]) -> List
   claim every at in 0..waiting.size { result[at] == days_after(@work, finished, waiting[at]) }
 
   left = @left_after(finished)
-  waiting.map(country => @add_up(left, country))
+  waiting.map(country => @add_up(left, country, finished))
 }
 
 // What it takes to finish all of these countries.
 pub fn Workload.combined_days(self, countries: [Text]) -> Int {
   claim result == days_for_all(@work, countries)
 
-  @days.sum(it => Int(it)) - @left_after(countries).sum(it => Int(it))
+  left = @left_after(countries)
+  proof what_is_gone_adds_up(@work, @days, left, countries, @work.size)
+  @days.sum(it => Int(it)) - left.sum(it => Int(it))
 }
 
 // Each job's days, or 0 if one of these countries needs it.
 fn Workload.left_after(self, finished: [Text]) -> List<u32> {
+  claim are_left_after(result, @work, finished)
+
   var left = copy @days
-  for country in finished {
+  for done, country in finished {
+    invariant are_left_after(left, @work, finished[..done])
+
     own = @places.get(country) else continue
-    for at in own { left[at] = 0 }
+    for count, at in own {
+      invariant left.size == @work.size and every i in 0..left.size {
+        left[i] == if own[..count].has(i) { 0 } else { days_of(@work[i], finished[..done]) }
+      }
+
+      left[at] = 0
+    }
   }
 
   left
 }
 
-fn Workload.add_up(self, days: [u32], country: Str) -> Int {
+// `finished` only says what `left` is, for the proof.
+fn Workload.add_up(self, left: [u32], country: Str, finished: [Text]) -> Int {
+  proved require are_left_after(left, @work, finished)
+  claim result == days_after(@work, finished, country)
+
+  proof places_add_up(@work, left, finished, country, @work.size)
   own = @places.get(country) else return 0
-  own.sum(at => Int(days[at]))
+  own.sum(at => Int(left[at]))
 }
 
 // ## What those figures mean
@@ -87,13 +115,6 @@ spec fn shared_days(work: [Work], one: Str, other: Str) -> Int {
   work.sum(it => if it.needed_by.has(one) and it.needed_by.has(other) { Int(it.days) } else { 0 })
 }
 
-spec fn are_places_of(places: Map<Text, List<Size>>, work: [Work], country: Text) -> Bool {
-  spec own = places.get(country) else []
-  own.all_distinct(it => it) and every at: Size {
-    own.has(at) == (at < work.size and work[at].needed_by.has(country))
-  }
-}
-
 pub proof fn finishing_one_shortens_another(work: [Work], one: Text, other: Text) {
   spec shared = shared_days(work, one, other)
   claim days_after(work, [one], other) == days_after(work, [], other) - shared
@@ -115,4 +136,56 @@ pub proof fn a_total_is_believable(work: [Work], countries: [Text], country: Tex
   claim days_after(work, [], country)
     <= days_for_all(work, countries)
     <= work.sum(it => Int(it.days))
+}
+
+// ## What the index means
+
+// The positions of the country's jobs, among the first `count`.
+spec fn places_in(work: [Work], count: Int, country: Str) -> [Int] {
+  decreases count
+  claim every at in result {
+    0 <= at < min(count, work.size) and work[at].needed_by.has(country)
+  }
+
+  claim if count <= work.size {
+    every at in 0..count {
+      if work[at].needed_by.has(country) { result.has(at) }
+    }
+  }
+
+  if count <= 0 or count > work.size { return [] }
+  earlier = places_in(work, count - 1, country)
+  if work[count - 1].needed_by.has(country) { earlier + [count - 1] } else { earlier }
+}
+
+spec fn days_of(job: Work, finished: [Text]) -> Int {
+  if finished.any(id => job.needed_by.has(id)) { 0 } else { Int(job.days) }
+}
+
+spec fn are_left_after(left: [u32], work: [Work], finished: [Text]) -> Bool {
+  left.size == work.size and every at in 0..left.size { left[at] == days_of(work[at], finished) }
+}
+
+proof fn places_add_up(work: [Work], left: [u32], finished: [Text], country: Str, count: Size) {
+  require are_left_after(left, work, finished) and count <= work.size
+  claim places_in(work, count, country).sum(at => Int(left[at]))
+    == days_after(work[..count], finished, country)
+
+  if count > 0 { places_add_up(work, left, finished, country, count - 1) }
+}
+
+proof fn what_is_gone_adds_up(
+  work: [Work],
+  days: [u32],
+  left: [u32],
+  finished: [Text],
+  count: Size,
+) {
+  require are_left_after(days, work, [])
+    and are_left_after(left, work, finished)
+    and count <= work.size
+  claim days[..count].sum(it => Int(it)) - left[..count].sum(it => Int(it))
+    == days_for_all(work[..count], finished)
+
+  if count > 0 { what_is_gone_adds_up(work, days, left, finished, count - 1) }
 }

@@ -86,6 +86,36 @@ pub spec fn State.differs_only_in_waivers_from(self, other: State) -> Bool {
     and @jobs.entries() == other.jobs.entries()
 }
 
+// Whether the country needs just the same jobs in both, and is ready in both or in neither.
+pub spec fn State.has_same_needs_as(self, other: State, country_id: Text) -> Bool {
+  @is_done(country_id) == other.is_done(country_id) and every task_id: Text, subject: Subject {
+    @needs_job(country_id, task_id, subject) == other.needs_job(country_id, task_id, subject)
+  }
+}
+
+// Whether this is a waiver for that country, of a job that it doesn't have.
+spec fn State.has_lapsed(self, key: WaiverKey, country_id: Text) -> Bool {
+  @waivers.row(key) is not none
+    and key.2 == country_id
+    and country_id != everywhere
+    and not (@tasks.row(key.0) is some(task)
+      and @needs(country_id, Subject { scope: task.scope, id: key.1 }))
+}
+
+pub spec fn State.waiver_count(self) -> Int { @waivers.size() }
+
+// Whether waivers have only been added, each with a new revision, and no revision has gone down.
+pub spec fn State.has_revised_waivers_since(self, earlier: State) -> Bool {
+  (every job: JobKey { @waiver_revision_of(job) >= earlier.waiver_revision_of(job) })
+    and every key: WaiverKey {
+      @waivers.row(key) == earlier.waivers.row(key)
+        or (earlier.waivers.row(key) is none
+          and @waiver_revision_of((key.0, key.1)) > earlier.waiver_revision_of((key.0, key.1)))
+    }
+}
+
+spec fn State.waiver_revision_of(self, job: JobKey) -> Int { @waiver_revisions.row(job) else 0 }
+
 pub spec fn State.task_rows(self) -> [(Text, Task)] { @tasks.entries() }
 
 // Whether the list has each saved country once, under its id.

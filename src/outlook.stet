@@ -55,6 +55,14 @@ export query combined(user: User, db: State, ids: List<Text>) -> Total {
   listed = plan.countries.map(it => it.id).filter(id => ids.has(id))
 
   // Leaving out a removed country changes nothing, since no work waits on it.
+  prove every id in ids {
+    if not listed.has(id) {
+      every work in plan.load.work { not work.needed_by.has(id) }
+    }
+  } by {
+    survey.waits_unless_done(plan.bundles, db, id)
+  }
+
   prove every work in plan.load.work {
     every id in ids {
       if work.needed_by.has(id) { listed.has(id) }

@@ -252,7 +252,7 @@ pub State is saved_state.Stored {
       "nothing is reported unless a job's owner, progress or waivers, or a launch, has changed",
       events.all_changes(before.events, (_, _, now) => now is none)
         or not jobs.all_changes(before.jobs, (_, was, now) => job_rules.stands_as_before(was, now))
-        or not waivers.all_changes(before.waivers, (_, _, _) => false)
+        or waivers.size() != before.waivers.size()
         or not countries.all_changes(
           before.countries,
           (_, was, now) => was?.launched_at == now?.launched_at,
@@ -355,10 +355,7 @@ pub State is saved_state.Stored {
       countries.all_changes(before.countries, (id, was, now) => {
         earlier = was else return true
         (now is some(country) and country.has_same_needs(earlier))
-          or waivers
-            .all_with_key(it => it.country, id)
-            .keys()
-            .all(key => after.has_job(id, (key.0, key.1)))
+          or after.lapsed_waivers(id).is_empty()
       }),
     )
     proved require kept_country_waivers

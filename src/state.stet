@@ -126,6 +126,17 @@ fn State.has_job(self, id: Str, key: JobKey) -> Bool {
   country.needs(id, Subject { scope: task.scope, id: key.1 })
 }
 
+// A country's waivers of jobs that it no longer has.
+fn State.lapsed_waivers(self, country_id: Text) -> List<WaiverKey> {
+  // A rule and the mutations both call this, so only this claim would notice a mistake in it.
+  claim every key: WaiverKey { result.has(key) == @has_lapsed(key, country_id) }
+
+  @waivers
+    .all_with_key(it => it.country, country_id)
+    .keys()
+    .filter(key => not @has_job(country_id, (key.0, key.1)))
+}
+
 // Whether anyone but this person has the name. Those who are invited or disabled have names too.
 pub fn State.is_anothers_name(self, id: Str, name: Str) -> Bool {
   // A rule and the mutations both call this, so only this claim would notice a mistake in it.
@@ -203,10 +214,28 @@ pub fn State.remove_waiver(edit self, key: WaiverKey) {
   @revise_waivers((key.0, key.1))
 }
 
-// Ends a country's waivers of any jobs that it no longer has.
 pub fn State.end_lapsed_waivers(edit self, country_id: Text) {
-  for key in @waivers.all_with_key(it => it.country, country_id).keys() {
-    if not @has_job(country_id, (key.0, key.1)) { @remove_waiver(key) }
+  claim identical(self, State {
+    ..old self,
+    waivers: @waivers,
+    waiver_revisions: @waiver_revisions,
+  })
+
+  claim every key: WaiverKey {
+    @waivers.row(key)
+      == if (old self).has_lapsed(key, country_id) { none } else { (old @waivers).row(key) }
+  }
+
+  claim @lapsed_waivers(country_id).is_empty()
+
+  lapsed = @lapsed_waivers(country_id)
+  for done, key in lapsed {
+    invariant every other: WaiverKey {
+      @waivers.row(other)
+        == if lapsed[..done].has(other) { none } else { (old @waivers).row(other) }
+    }
+
+    @remove_waiver(key)
   }
 }
 

@@ -137,6 +137,7 @@ fn Survey.days_left(self, id: Str) -> Int {
   claim result == days_after(@load.work, [], id)
   claim (result == 0) == @source.is_done(id)
 
+  proof waits_unless_done(@bundles, @source, id)
   @load.days_left(id)
 }
 
@@ -170,6 +171,21 @@ spec fn unfinished_in(bundle: Bundle) -> [Work] {
   bundle.jobs
     .filter(it => it.status is not :finished)
     .map(it => Work { days: u32(it.days), needed_by: it.needed_by })
+}
+
+pub proof fn waits_unless_done(bundles: [Bundle], db: State, id: Text) {
+  require checklist.is_checklist_of(bundles, db)
+
+  spec work = bundles.flat_map(it => unfinished_in(it))
+  claim every job in work { job.days > 0 }
+  claim db.is_done(id) == every job in work { not job.needed_by.has(id) }
+
+  checklist.tells_if_done(bundles, db, id)
+  prove every bundle in bundles {
+    (every job in unfinished_in(bundle) { not job.needed_by.has(id) }) == every job in bundle.jobs {
+      if bundle.is_for(id) and job.needed_by.has(id) { job.status is :finished }
+    }
+  }
 }
 
 // They name each other unlaunched country that finishing this one would shorten, and by how much.

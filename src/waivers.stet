@@ -4,7 +4,7 @@ import calls { Seen }
 import server/backend { Staff, Tx, User }
 import ./checklist { Status }
 import ./listing { JobVersion }
-import ./rows { JobKey, Reason, Scope, Subject, Waiver, WaiverKey, everywhere }
+import ./rows { JobKey, Reason, Subject, Waiver, WaiverKey, everywhere }
 import ./state { State, check_is_lead }
 import ./work
 
@@ -16,6 +16,16 @@ export mutation waive(
   country_id: Text?,
   reason: Reason,
 ) {
+  claim db.differs_only_in_waivers_from(old db)
+  claim if (old db).has_reopened(seen.value.id.0, seen.value.id.1) { fails }
+
+  // No other country gains or loses a job, so none's days left or readiness can change.
+  claim if country_id is some(id) {
+    every other: Text {
+      if other != id { db.has_same_needs_as(old db, other) }
+    }
+  }
+
   check_is_lead(tx, "waive a job")
   work.check_reason(reason)
   key = add_waiver(edit db, user, tx, seen, country_id, reason)
@@ -34,7 +44,10 @@ export mutation waive_batch(
   work.check_reason(reason)
   task_id = ticked.first()?.id.0 else fail calls.invalid("Tick the jobs to waive.")
   if ticked.any(it => it.id.0 != task_id) { fail calls.invalid("Tick the jobs of just one task.") }
-  for job in ticked {
+  for done, job in ticked {
+    invariant db.has_revised_waivers_since(old db)
+    invariant db.waiver_count() == (old db).waiver_count() + done
+
     _ = add_waiver(edit db, user, tx, Seen.of(job), none, reason)
   }
 
@@ -73,6 +86,13 @@ export mutation restore(
   seen: Seen<JobVersion>,
   country_id: Text?,
 ) {
+  claim db.differs_only_in_waivers_from(old db)
+  claim if country_id is some(id) {
+    every other: Text {
+      if other != id { db.has_same_needs_as(old db, other) }
+    }
+  }
+
   check_is_lead(tx, "restore a job")
   key = waiver_key(db, user, seen.value.id, country_id)
   check_is_current(db, user, seen)
@@ -96,7 +116,8 @@ export query candidates(staff: Staff, db: State, task_id: Text) -> Candidates {
   jobs = bundles.filter_map(bundle => {
     job = try bundle.jobs.first_where(it => it.task_id == task_id)
     key: JobKey = (task_id, bundle.subject.id)
-    if db.waiver(user, widest_key(key, scope)) is not none { return none }
+    place = if scope is :country { key.1 } else { everywhere }
+    if db.waiver(user, (key.0, key.1, place)) is not none { return none }
     some(Candidate {
       version: listing.version(db, user, key),
       subject_name: bundle.name,
@@ -108,21 +129,20 @@ export query candidates(staff: Staff, db: State, task_id: Text) -> Candidates {
   Candidates { already_waived: bundles.count(it => it.subject.scope == scope) - jobs.size, jobs }
 }
 
-// A caller can send any job and any country, and a screen may still show one that has gone.
+// A country's own job is only ever waived for that country. A caller can send any job and any
+// country, and a screen may still show one that has gone.
 fn waiver_key(db: State, user: User, job: JobKey, country_id: Text?) -> WaiverKey {
   scope = db.task_of_listed_job(user, job).scope
-  id = country_id else return widest_key(job, scope)
+  if country_id is none and scope is not :country { return (job.0, job.1, everywhere) }
+  id = country_id else job.1
   country = db.country(user, id)
-  if not country.needs(id, Subject { scope, id: job.1 }) {
+
+  // No country has the id that stands for everywhere, but a proof can't know that.
+  if id == everywhere or not country.needs(id, Subject { scope, id: job.1 }) {
     fail calls.not_found("{country.name} doesn't have that job any more.")
   }
 
   (job.0, job.1, id)
-}
-
-// A country's own job has no waiver but that country's.
-fn widest_key(job: JobKey, scope: Scope) -> WaiverKey {
-  (job.0, job.1, if scope is :country { job.1 } else { everywhere })
 }
 
 fn check_is_current(db: State, user: User, seen: Seen<JobVersion>) {
