@@ -6,6 +6,7 @@ import ./account { joined }
 import ./activity
 import ./countries { CountryDetails }
 import ./languages
+import ./launches
 import ./main { play }
 import ./outlook
 import ./roadmap
@@ -219,6 +220,22 @@ test "a waiver that races a reopening is either saved first or refused" {
       race(each(-2..=2), () => lead.post_call(waiving), () => ann.post_call(reopening))
     expect reopen_reply.status() == 200 and deeds(lead)[0] == "reopened “Payouts” for EUR"
     expect days_left(lead, ["France"]) == if waive_reply.status() == 200 { [13] } else { [18] }
+  })
+}
+
+test "a launch that races a restoring is either saved first or refused" {
+  set_time_limit(2m)
+  play(() => {
+    (lead, job) = (planned(), austrias_jobs[0])
+    complete(lead, austrias_jobs[1..])
+    waive_for(lead, job, none)
+    launching = Server.launches.mark(Seen.of(country_named(lead, "Austria")))
+    restoring = Server.waivers.restore(version_of(lead, job), none)
+    (launch_reply, _) =
+      race(each(-2..=2), () => lead.post_call(launching), () => lead.post_call(restoring))
+    expect deeds(lead)[0] == "restored “Translate” for German everywhere"
+    expect standing(lead, "Austria").stage
+      == if launch_reply.status() == 200 { :follow_up } else { :under_way }
   })
 }
 
