@@ -60,7 +60,7 @@ Figures:
 - Until it's renamed, a language keeps the spelling that it first had in the plan, for as long as another country has it or any of its jobs has been touched or has a waiver. Its name needs a letter or a digit.
 - Rename is beside each language on a country's checklist, so one that's only kept for its work has to be given to a country first.
 - A language's new name follows the rules for a new language, and may differ in just its capitals or spacing. After a larger change the old name is free, with no work behind it.
-- Editing a country's languages carries no work over. Its form warns when it would take off a language that has a claimed, finished or reopened job, and says when a new spelling wouldn't be kept.
+- Editing a country's languages carries no work over. Its form warns when it would take off a language that has a claimed, finished or reopened job, and says when a new spelling wouldn't be kept. It doesn't warn of waivers that would end.
 - A rename isn't reported as activity, and earlier activity keeps the name of its time.
 - In the country form, Enter adds the language or currency that was typed. A suggestion is picked with a click or the arrow keys. A comma separates languages.
 - A name, a title or a reason with nothing visible in it is refused, as a blank one is. Any that's already saved still opens, and has to be corrected when its form is next saved. A country's flag opens it too.
@@ -78,6 +78,8 @@ Figures:
 - A waiver needs a reason, which follows the rules for a reopening's.
 - A country's own job has one kind of waiver, which is shown as “here”. A batch gives it that one.
 - A waiver that a job already has is refused, and so is a batch with such a job, which Tasks doesn't offer. To change a reason, restore the job and waive it again.
+- A batch goes by each job as it was when it was ticked. If one has changed since, the first press is refused, and the next goes by what's shown then.
+- A checklist says how many other countries a job is waived for, if this one needs it.
 - A waiver doesn't put a screen out of date for claiming, finishing or any other work on a job that some country still needs.
 - A job that no country needs has the status Waived under All jobs, whatever its progress. If it's finished, it stays among its owner's finished jobs, and if not, it still counts toward their 10,000.
 - All jobs and My work show one waiver of a job that no country needs: the one that's everywhere, or else its first country's.

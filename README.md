@@ -1,6 +1,6 @@
 # The Next Country
 
-A launch checklist in which work for one language or currency counts for every country that shares it. The expansion lead lists countries and defines tasks, and the team claims and finishes the jobs that result. The app shows each country's days left, what finishing it would take off the others, and a launch order that always takes the closest country next.
+A launch checklist in which work for one language or currency counts for every country that shares it. The expansion lead lists countries and defines tasks, and the team claims and finishes the jobs that result. The lead can waive a job that isn't needed, for one country or everywhere. The app shows each country's days left, what finishing it would take off the others, and a launch order that always takes the closest country next.
 
     ADMIN_EMAIL=you@example.com ADMIN_PASSWORD=choose-a-password stet run --watch
 
@@ -8,31 +8,40 @@ Open http://127.0.0.1:8081 and sign in with those details, as the lead. Invite t
 
     stet prove --thorough
     stet test --thorough --scripts    # also needs Python 3 and Chromium
+    slow/most_waived.py               # takes some 20 minutes, and its top says how to run it
     stet accept                       # after a saved type changes
 
 ## What's proved
 The proofs take Stet's store at its word. They're about calls that return, so they say nothing of time or memory.
 
+A country *has* a job for each task and each of its languages, its currencies and itself. It *needs* those that aren't waived for it.
+
 No mutation can break these, and none may skip its proof (src/rules.stet):
-- Only the lead changes countries, languages' names, tasks and estimates, or marks a country launched.
-- A country can't be marked launched while any job for it, its languages or its currencies is reopened or unfinished. A later reopening doesn't undo its launch. While it's launched, it isn't removed, and keeps its languages and currencies, though a language can be renamed.
+- Only the lead changes countries, languages' names, tasks and estimates, waives or restores a job, or marks a country launched.
+- A country can't be marked launched while any job that it needs is reopened or unfinished. A later reopening doesn't undo its launch. While it's launched, it isn't removed, and keeps its languages and currencies, though a language can be renamed.
 - Only the lead takes a job from its owner, or gives it to someone else. An unfinished job only goes to someone who is on the team, and never takes them past 10,000.
 - Only its owner finishes a job. Only they or the lead reopen it, and it stays reopened until it's finished again.
 - A job's revision goes up just when its owner or its progress changes, and a country's whenever it's launched or that's undone. That a late call is then refused is only tested.
-- Nothing is added to the activity unless a job's owner or progress, or a launch, has changed. That its words fit the change is only tested.
+- A reopened job gets no new waiver. A new waiver is in the name of the lead who gave it, and is never edited.
+- Waiving and restoring change no job's owner, progress or estimate. While no country needs a job, those stay as they are, except that it can lose its owner.
+- A new waiver is for a job that some country has, and one for a country is for a job of its own or one that it shares. That one ends when the country is removed or loses the job, and a task's all go with it.
+- A job's waivers have a revision, which goes up whenever they change. That a screen that's out of date is then refused is only tested.
+- Nothing is added to the activity unless a job's owner, progress or waivers, or a launch, has changed. That its words fit the change is only tested.
 - Nobody is given a name that someone else has. Which names count as the same is only tested.
 - A new name for a person or a country, a new title and a new reason each have something visible in them. Which characters count as visible is only tested.
 - A job is only started if some country needs it, and is only removed with its task or its country.
 - Every saved job's task exists, and so does its country if it's done once per country. A release won't start on rows that break this. Work on a language or a currency outlasts its last country on purpose.
 
-Renaming a language changes that one name, and no saved country, task or job (src/languages.stet). So it can't move a job or make a second one. That the screens then show the same figures, stages and order, with the new name, is only tested.
+Waiving or restoring a job for one country changes no saved country, task or job, and neither the jobs that any other country needs nor whether it's ready (src/waivers.stet). Its days left come from just those jobs, as below.
+
+Renaming a language changes that one name, and no saved country, task, job or waiver (src/languages.stet). So it can't move a job or make a second one. That the screens then show the same figures, stages and order, with the new name, is only tested.
 
 From the saved rows, whatever they are (src/meaning.stet has the terms):
-- The checklist has each job that some country needs exactly once, and no others. Each has its own estimate or else its task's days, its saved owner and progress, and just the countries that need it (src/checklist.stet).
-- A country's days left are those of its unfinished jobs, and a combined total counts each job once (src/survey.stet, src/effort.stet).
+- The checklist has each job that some country has exactly once, and no others. Each has its own estimate or else its task's days, its saved owner and progress, and just the countries that need it (src/checklist.stet).
+- A country's days left are those of the unfinished jobs that it needs, and a combined total counts a job once if any of its countries needs it, and otherwise not at all (src/survey.stet, src/effort.stet).
 - A country's savings name just the unlaunched countries that finishing it would shorten, each by the unfinished work that both need.
 - The order has each unlaunched country once, and each has the least work left when its turn comes (src/launch_order.stet). The roadmap's turns add up to its total.
-- A country has no days left just when all of its jobs are finished. Only then is it shown as ready, or as launched with no follow-up. A lead whose screen is up to date can launch any country that's ready (src/launches.stet).
+- A country has no days left just when every job that it needs is finished. Only then is it shown as ready, or as launched with no follow-up. A lead whose screen is up to date can launch any country that's ready (src/launches.stet).
 
 Some of those are proved of what the server sends to the page: readiness, that Countries lists every country once, that a combined total's days are for just the countries that were asked about, and that the roadmap lists each unlaunched one once, names its first as the next, and adds up. The rest stop a step earlier, at `Survey`, which the queries read.
 
@@ -44,23 +53,25 @@ A change that breaks one of these is refused. That the mutations never try to is
 
 ## What's only tested
 - The way from a form to the saved rows: that a country gets the languages that were entered, spelled as they were typed, and that a renamed language's old name starts with no work.
+- That waiving saves the waivers that were asked for, with their reason, that a batch is refused whole and names a job, and that restoring takes off just one. So is that a waiver lasts until it should end, and that one everywhere keeps its language in the plan.
 - The country form's warning of work that won't carry over, which is compared with the jobs that saving then takes off.
-- The way from a `Survey` to the screens: each job's words, which countries are ticked, searching, sorting, My work, and drawing. So are the days finished, the days that others share or that sharing saves, the parts of each bar, and whether a country is under way. Page tests read them back.
-- test/changing_plan.py makes 1,200 changes to a small plan's countries, languages, tasks, jobs and launches, and compares the built server's figures and lists with a plain model after each. Only the lead works in it.
-- test/largest_plan.py does that comparison on three plans of 250 countries and 100 tasks, with every text at its longest: one with 300,000 jobs, which is the most there can be, one with some sharing, and one in which every country shares everything. The slowest query takes about two seconds. It only works on some 1,200 jobs in each.
+- The way from a `Survey` to the screens: each job's words and waivers, the count of waived jobs, which countries are ticked, searching, sorting, My work, and drawing. So are the days finished, the days that others share or that sharing saves, the parts of each bar, and whether a country is under way. Page tests read them back.
+- test/changing_plan.py makes 2,000 changes to a small plan's countries, languages, tasks, jobs, waivers and launches, and compares the built server's figures and lists with a plain model after each. Only the lead works in it.
+- test/largest_plan.py does that comparison on three plans of 250 countries and 100 tasks, with every text at its longest: one with 300,000 jobs, which is the most there can be, one with some sharing, and one in which every country shares everything. The slowest query takes about a second. It only works on some 1,200 jobs in each.
+- test/largest_batches.py does it after ten batches of 3,000 jobs, and slow/most_waived.py, which the gate doesn't run, with up to 600,000 waivers. The slowest query then takes about two seconds.
 - test/busiest_leaver.py gives one person as many of the largest plan's jobs as the server allows, and then disables them.
 - That anything but a launch succeeds when it's allowed, how ties are broken, repeated countries and titles, the name that a lead gets at start-up, and the words of each refusal.
 - That a visitor learns nothing of the plan, and a member nothing of anyone's email address.
 - Screens that are out of date, lost replies and restarts.
-- People who act at once. Three races over jobs and launches each run on the simulated server in about a hundred orders, two over names in fifty or more, and five rival calls are tried in all 120 of theirs.
+- People who act at once. Three races over jobs and launches each run on the simulated server in about a hundred orders, two over names in fifty or more, two over waivers from five head starts each, and five rival calls are tried in all 120 of theirs.
 
 ## A limit on names
 Letters that only look alike make different names, and nothing warns of it. German with a Cyrillic е is a second language with jobs of its own, and so is Oʻzbek, whose ʻ is a letter, beside O'zbek. The same goes for the names of countries, tasks and people.
 
 ## Reading the code
-NOTES.md has the rules and the open questions. In src/, start with rows, rules and access.stet. languages.stet maps languages' names to their ids, checklist.stet derives the jobs, survey.stet turns them into figures, and listing.stet adds the words for those on a screen. The screens are in site/src/.
+NOTES.md has the rules and the open questions. In src/, start with rows, rules and access.stet. languages.stet maps languages' names to their ids, checklist.stet derives the jobs and who needs them, survey.stet turns them into figures, and listing.stet adds the words for those on a screen. The screens are in site/src/.
 
-The page uses Stet's look, data table, combobox, dialogs, menus, toasts, tooltips and icons. Stet has no chart part, so the bars are CSS. Checklists, tasks, people and the launch order are plain lists and not data tables, since each is read in one fixed order. The ticks under Countries use the table's selection rules with checkboxes of their own, since its built-in ones drop the rows that a search hides. extra/sortable is left out because the order is worked out, and never dragged.
+The page uses Stet's look, data table, combobox, dialogs, menus, toasts, tooltips and icons. Stet has no chart part, so the bars are CSS. Checklists, tasks, people and the launch order are plain lists and not data tables, since each is read in one fixed order. The ticks under Countries use the table's selection rules with checkboxes of their own, since its built-in ones drop the rows that a search hides. The table of a task's jobs to waive has no search, so it uses the built-in ones. extra/sortable is left out because the order is worked out, and never dragged.
 
 ## Putting it online
 For a hosting service, run `stet release --verify --target x86_64-linux-gnu` and then `stet deploy docker`, which adds a Dockerfile and out/backup. Ship everything in out/, and give it these settings. `stet doc DEPLOY BACKUPS` has the rest.
