@@ -73,10 +73,10 @@ Figures:
 - When someone is disabled or their invitation is withdrawn, their unfinished jobs become unclaimed.
 - A reopened job needs a reason. It goes back to whoever finished it, unless they've left or already have 10,000 unfinished jobs.
 - Removing a task removes its jobs. Removing a country removes only its own, so work on a language or a currency counts again if a later country needs it.
-- Assigning an unfinished job to whoever has it, or an unclaimed one to nobody, succeeds and changes nothing, even from a screen that's out of date.
+- Assigning an unfinished job to whoever has it, or an unclaimed one to nobody, succeeds and changes nothing, even from a screen that's out of date. That's still refused if no country needs the job.
 - A finished job can't be assigned or given its own estimate until it's reopened.
 - A waiver needs a reason, which follows the rules for a reopening's.
-- A country's own job has one kind of waiver, which is shown as “here”. A batch gives it that one.
+- A country's own job has one kind of waiver, which its checklist shows as “here”. A batch gives it that one.
 - A waiver that a job already has is refused, and so is a batch with such a job, which Tasks doesn't offer. To change a reason, restore the job and waive it again.
 - A batch goes by each job as it was when it was ticked. If one has changed since, the first press is refused, and the next goes by what's shown then.
 - A checklist says how many other countries a job is waived for, if this one needs it.
