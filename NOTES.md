@@ -1,7 +1,7 @@
 # Notes
 
 ## Open questions
-There are none.
+- Should a country that's added like another get the original's waiver of a shared job that's reopened? The ticket copies every waiver of a job that both have, but a reopened job gets no new waiver, or the new country could launch without it. So the country is added without that one, and its form says so. The lead can waive the job once it's finished again.
 
 ## Rules that always hold
 Who may see and do what:
@@ -26,12 +26,14 @@ Jobs:
 Waivers:
 - A country has a job for each task and each of its languages, its currencies and itself. It needs those that aren't waived for it, there or everywhere.
 - Waiving a job for one country changes no other country's days left or readiness, and the job still exists only once.
-- Nobody gets round a reopening by waiving it: a reopened job gets no new waiver until it's finished again. An earlier waiver stands.
+- Nobody gets round a reopening by waiving it: a reopened job gets no new waiver, not even a copy, until it's finished again. An earlier waiver stands.
 - Waiving and restoring change no job's owner, progress or estimate. Restoring takes off one waiver, and leaves any others.
 - A job is only waived if some country has it, and a batch is waived whole or not at all.
 - While every country that has a job has it waived, it isn't claimed, assigned, estimated, finished or reopened. It can be handed back, and is freed if its owner leaves.
 - Waiving or restoring is refused from a screen that's out of date about the job's owner, progress or waivers, even if they've since changed back.
 - A waiver for one country ends when that country is removed, or no longer has that language or currency. A waiver everywhere outlasts its last country. Removing a task removes its waivers.
+- Adding a country like another changes no other country's days left, readiness or waivers.
+- A country form that's refused adds no country and no waiver.
 
 Languages:
 - Renaming a language changes no country's days left, stage or place in the order, and no job's owner, progress, estimate, waivers or reason for reopening. It covers launched countries too.
@@ -79,6 +81,9 @@ Figures:
 - A country's own job has one kind of waiver, which its checklist shows as “here”. A batch gives it that one.
 - A waiver that a job already has is refused, and so is a batch with such a job, which Tasks doesn't offer. To change a reason, restore the job and waive it again.
 - A batch goes by each job as it was when it was ticked. If one has changed since, the first press is refused, and the next goes by what's shown then.
+- Add one like it is on every country's checklist, launched or not, for the lead alone. It opens the form for a new country with the original's languages and currencies, and then the new country's checklist. Picking a suggested name replaces those, as in any country form.
+- That country starts with the waivers that the original has for itself when the form is saved: a shared job's if it has that job too, and one for the original's own job on its own job of that task. Nothing else is copied, and saving is refused if the original has been removed.
+- A copy has the same reason, is in the name of the lead who added the country, and has no tie to the original. A waiver everywhere isn't copied, but the original's own waiver of the same job is.
 - A checklist says how many other countries a job is waived for, if this one needs it.
 - A waiver doesn't put a screen out of date for claiming, finishing or any other work on a job that some country still needs.
 - A job that no country needs has the status Waived under All jobs, whatever its progress. If it's finished, it stays among its owner's finished jobs, and if not, it still counts toward their 10,000.
@@ -89,4 +94,4 @@ Figures:
 - A search of All jobs has up to 500 characters.
 - A tick lasts through searching, filtering, sorting, paging and visits to other screens, until it's taken off, its country is removed or the page is reloaded. Clear ticks takes them all off.
 - Launched countries aren't listed among those that another would shorten.
-- Only the last eight claims, finishes, reopenings, changes of owner, waivers, restorings and launches are kept as activity. A batch is one of them, and a waiver that ends with its country or its task isn't reported.
+- Only the last eight claims, finishes, reopenings, changes of owner, waivers, restorings and launches are kept as activity. A batch is one of them. So is adding a country like another, which names both and counts the copies, unless there are none. A waiver that ends with its country or its task isn't reported.
