@@ -30,6 +30,33 @@ export query list(user: User, db: State) -> List<ShownCountry> {
 
 export mutation add(user: User, edit db: State, edit tx: Tx, details: CountryDetails) -> Text {
   check_is_lead(tx, "add a country")
+  add_new(edit db, user, edit tx, details)
+}
+
+// The new country starts with the waivers that the original has for itself.
+export mutation add_like(
+  user: User,
+  edit db: State,
+  edit tx: Tx,
+  original_id: Text,
+  details: CountryDetails,
+) -> Text {
+  check_is_lead(tx, "add a country")
+  original = db.country(user, original_id)
+  id = add_new(edit db, user, edit tx, details)
+  count = db.copy_waivers(original_id, id, tx.user_id)
+  if count > 0 {
+    copied = count.with_noun("waiver", "waivers")
+    db.record(
+      edit tx,
+      "added {db.country(user, id).name} like {original.name}, and copied {copied}",
+    )
+  }
+
+  id
+}
+
+fn add_new(edit db: State, user: User, edit tx: Tx, details: CountryDetails) -> Text {
   if db.all_countries(user).size >= max_countries {
     fail calls.invalid("A plan can have up to {max_countries} countries.")
   }

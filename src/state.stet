@@ -14,7 +14,7 @@ import ./job_rules
 import ./lookalikes
 import ./roles { Role }
 import ./rows {
-  Country, Event, Job, JobKey, Progress, Scope, Subject, Task, UserName, Waiver, WaiverKey,
+  Country, Event, Job, JobKey, Progress, Reason, Scope, Subject, Task, UserName, Waiver, WaiverKey,
   everywhere,
 }
 import ./spelling
@@ -212,6 +212,26 @@ pub fn State.add_waiver(edit self, key: WaiverKey, take waiver: Waiver) {
 pub fn State.remove_waiver(edit self, key: WaiverKey) {
   @waivers.remove(key)
   @revise_waivers((key.0, key.1))
+}
+
+// Gives a new country the original's own waivers, of the jobs that it has too. Returns how many.
+pub fn State.copy_waivers(edit self, original_id: Text, id: Text, lead_id: Str) -> Int {
+  copies = @waivers
+    .all_with_key(it => it.country, original_id)
+    .keys()
+    .filter_map(key => @copy_of_waiver(key, id))
+  for (key, reason) in copies { @add_waiver(key, Waiver { reason, lead_id }) }
+  copies.size
+}
+
+fn State.copy_of_waiver(self, key: WaiverKey, id: Text) -> (WaiverKey, Reason)? {
+  (task, waiver) = (try @tasks.get(key.0), try @waivers.get(key))
+  job: JobKey = (key.0, if task.scope is :country { id } else { key.1 })
+  if not @has_job(id, job) { return none }
+
+  // A copy is a new waiver, so it would let the country launch in spite of the reopening.
+  if @jobs.get(job)?.progress is some(:reopened(_)) { return none }
+  some(((job.0, job.1, id), waiver.reason))
 }
 
 pub fn State.end_lapsed_waivers(edit self, country_id: Text) {
