@@ -745,3 +745,94 @@ test "a country that races its original's removal gets all of the waivers, or is
     }
   })
 }
+
+fn like_form(lead: TestClient, original: Str) -> BrowserTab {
+  tab = country_tab(lead, original)
+  tab.click("Add one like it")
+  tab
+}
+
+test "the form starts with the original's languages and currencies, and opens the new checklist" {
+  play(() => {
+    lead = with_swiss_waivers()
+    tab = like_form(lead, "Switzerland")
+    expect tab.has_text(css("dialog"), "This copies Switzerland's waivers")
+    expect tab.value("Name") == ""
+    expect ["German", "French", "CHF"].all(it => tab.is_visible("Remove: {it}"))
+    tab.type("Name", "Liechtenstein")
+    tab.set_network(each(:ok, :lost_reply(1)))
+    tab.click("Add")
+    wait(15s)
+    expect tab.has_text(css("h1"), "Liechtenstein") and tab.is_visible("German, French · CHF")
+    expect tab.texts(css(".progress-card p"))[..2] == ["17 days left", "2 jobs are waived"]
+    expect tab.texts(css(".waiver")) == [
+      "Waived here by Expansion lead: Our sellers read German",
+      "Waived here by Expansion lead: Exempt",
+    ]
+
+    tab.click("Roadmap")
+    expect tab.texts(css(".deed"))[..2] == [
+      "Expansion lead added Liechtenstein like Switzerland, and copied 2 waivers",
+      "Expansion lead waived “Tax” for Switzerland",
+    ]
+  })
+}
+
+test "the form keeps what was entered when it's refused, and any field can be changed" {
+  play(() => {
+    tab = like_form(with_swiss_waivers(), "Switzerland")
+    for chip in ["German", "CHF"] { tab.click("Remove: {chip}") }
+    tab.type("Currencies", "EUR")
+    tab.press("enter")
+    tab.type("Name", "germany")
+    tab.click("Add")
+    expect tab.texts(css(".field-error")) == ["Germany is already on the list."]
+    tab.type("Name", "Luxembourg")
+    tab.click("Add")
+    expect tab.is_visible("French · EUR")
+    expect tab.texts(css(".progress-card p"))[..2] == ["7 days left", "2 jobs are waived"]
+  })
+}
+
+test "only the lead is offered Add one like it, and a launched country has it too" {
+  play(() => {
+    (lead, ann) = (planned(), joined("ann"))
+    complete(ann, austrias_jobs)
+    launch(lead, "Austria")
+    for name in ["Austria", "Germany"] {
+      expect country_tab(lead, name).is_visible("Add one like it")
+      expect not country_tab(ann, name).is_visible("Add one like it")
+    }
+  })
+}
+
+test "the form copies the waivers that the original has when it's saved" {
+  play(() => {
+    lead = planned()
+    waive_for(lead, "Payouts for EUR", "Austria")
+    tab = like_form(lead, "Austria")
+    tab.type("Name", "Liechtenstein")
+    waive_for(lead, "Tax for Austria", "Austria")
+    restore_for(lead, "Payouts for EUR", "Austria")
+    wait(each(0s, 15s))
+    tab.click("Add")
+    expect days_left(lead, ["Liechtenstein"]) == [15]
+  })
+}
+
+test "the form adds nothing once its original is removed, whether or not the page has heard" {
+  play(() => {
+    lead = planned()
+    tab = like_form(lead, "Austria")
+    tab.type("Name", "Liechtenstein")
+    if each(false, true) {
+      tab.set_network(:late_request(2s))
+      tab.click("Add")
+    }
+
+    remove_country(lead, "Austria")
+    wait(15s)
+    expect tab.has_text(css("h1"), "That country is no longer on the list.")
+    expect not tab.is_visible("Add") and lead.send(Server.countries.list()).size == 4
+  })
+}

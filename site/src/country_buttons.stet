@@ -6,12 +6,13 @@ import widgets/dialog
 import widgets/toasts
 import ../../src/countries { ShownCountry }
 import ../../src/launches
-import ./country_form { EditCountryDialog }
+import ./country_form { AddLikeDialog, EditCountryDialog }
 
 pub view CountryButtons(country: ShownCountry, with_work: List<Text>, is_ready: Bool) {
   live decision = calls.deciding_on(country)
   live name = country.details.name
   var is_editing = false
+  var is_adding = false
 
   action remove() {
     skip if running
@@ -43,6 +44,9 @@ pub view CountryButtons(country: ShownCountry, with_work: List<Text>, is_ready: 
     }
   }
 
+  <button class="ghost" on.click={@is_adding = true}>
+    <Icon name={icons.copy_plus}/>"Add one like it"
+  </button>
   <button class="ghost" on.click={@is_editing = true}><Icon name={icons.pencil}/>"Edit"</button>
   if country.launched_at is none {
     <button class="ghost" on.click={remove()}><Icon name={icons.trash_2}/>"Remove"</button>
@@ -52,6 +56,9 @@ pub view CountryButtons(country: ShownCountry, with_work: List<Text>, is_ready: 
     </button>
   } else {
     <button class="ghost" on.click={undo_launch()}><Icon name={icons.undo_2}/>"Undo launch"</button>
+  }
+  if @is_adding {
+    <AddLikeDialog original={country} on.close={@is_adding = false}/>
   }
   if @is_editing {
     <EditCountryDialog country={country} with_work={with_work} on.close={@is_editing = false}/>

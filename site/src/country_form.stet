@@ -1,6 +1,7 @@
-// The dialogs in which the lead adds a country and edits one.
+// The dialogs in which the lead adds a country, adds one like another, and edits one.
 import editing { Draft }
 import locale
+import router
 import text_search
 import widgets/combobox { Option }
 import ../../src/countries { CountryDetails, ShownCountry }
@@ -20,6 +21,32 @@ pub view NewCountryDialog(on.close) {
         on.close()
       }
     >
+      <CountryFields country={edit @draft}/>
+      <FormButtons submit="Add" on.cancel={on.close()}/>
+    </form>
+  </FormDialog>
+}
+
+pub view AddLikeDialog(original: ShownCountry, on.close) {
+  var draft = Draft<CountryDetails>.blank().preset((edit new) => {
+    choose(edit new.languages, original.details.languages)
+    choose(edit new.currencies, original.details.currencies)
+  })
+
+  <FormDialog title="Add a country like {original.details.name}" on.close={on.close()}>
+    <form
+      edits={edit @draft}
+      key={original.id}
+      on.submit={
+        id = await Server.countries.add_like(original.id, form)
+        router.push("/countries/{id}")
+        on.close()
+      }
+    >
+      <p class="muted">
+        "This copies {original.details.name}'s waivers for the jobs that the new country has too, "
+        "apart from any job that's reopened."
+      </p>
       <CountryFields country={edit @draft}/>
       <FormButtons submit="Add" on.cancel={on.close()}/>
     </form>
