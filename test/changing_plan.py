@@ -25,8 +25,19 @@ def random_task():
     return {"title": f"Task {next(numbers)}", "days": dice.randint(1, 3), "notes": ""}
 
 
+def add_like(plan, original):
+    details = random_country()
+    details |= {field: plan.countries[original][field] for field in ("languages", "currencies") if dice.random() < 0.6}
+    country, reopened = plan.add_country_like(original, **details)
+    if reopened:
+        return "add one like it, without a reopened job's waiver"
+    return "add one like it, with copies" if plan.waived_just_for(country) else "add one like it"
+
+
 def change_list(plan):
     if len(plan.countries) < 5 and dice.random() < 0.6:
+        if plan.countries and dice.random() < 0.6:
+            return add_like(plan, dice.choice(list(plan.countries)))
         plan.add_country(**random_country())
         return "add a country"
     if len(plan.tasks) < 4:
@@ -82,7 +93,7 @@ def change_job(plan, key):
         expect_refusal("has been waived", lambda: attempt(key))
         return "refuse work on a waived job"
     if job.progress == "finished":
-        if roll < 0.9:
+        if roll < 0.9 and not plan.waivers.get(key):  # A reopened job with a waiver is otherwise rare.
             return None
         plan.reopen(key)
         return "reopen"
@@ -136,6 +147,8 @@ def change(plan):
     if roll < 0.34:
         return change_language(plan, dice.choice(plan.countries[country]["languages"]))
     key = dice.choice(sorted(plan.has(country)))
+    if plan.job(key).progress == "reopened" and plan.waivers_for(key, country) and len(plan.countries) < 6:
+        return add_like(plan, country)
     if roll < 0.35:
         return waive_batch(plan, key[0])
     return change_waiver(plan, key, country) if roll < 0.46 else change_job(plan, key)
@@ -150,4 +163,4 @@ with new_plan() as plan:
             plan.compare(dice)
 
 print(dict(kinds))
-assert len(kinds) == 25 and min(kinds.values()) >= 5, "some kind of change was hardly tried"
+assert len(kinds) == 28 and min(kinds.values()) >= 5, "some kind of change was hardly tried"

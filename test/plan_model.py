@@ -171,6 +171,26 @@ class Plan:
         self.countries[call("countries/add", details=details)] = details
         self.language_ids.clear()
 
+    def add_country_like(self, original, **details):
+        """Returns the new country, and the jobs whose waivers were left out for being reopened."""
+        earlier = call("activity/latest")
+        country = call("countries/add_like", original_id=original, details=details)
+        self.countries[country] = details
+        self.language_ids.clear()
+        waived = {
+            (task, subject)
+            for task, subject in self.has(country)
+            if original in self.waivers.get((task, original if subject == country else subject), ())
+        }
+        reopened = {key for key in waived if self.job(key).progress == "reopened"}
+        for key in waived - reopened:
+            self.begin_waiver(key, country)
+
+        news, count = [it["deed"] for it in call("activity/latest") if it not in earlier], len(waived - reopened)
+        deed = f"added {details['name']} like {self.countries[original]['name']}, and copied {count:,} waiver"
+        assert news == ([] if count == 0 else [deed] if count == 1 else [deed + "s"]), news
+        return country, reopened
+
     def edit_country(self, country, **changes):
         edited = self.countries[country] | changes
         waived = self.waived_just_for(country)
