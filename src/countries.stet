@@ -2,7 +2,7 @@
 import calls { Edit, Seen }
 import server/backend { Tx, User }
 import ./languages
-import ./rows { Country, CountryName, Currencies, Languages }
+import ./rows { Country, CountryName, Currencies, Languages, Waiver, WaiverKey }
 import ./spelling
 import ./state { State, check_is_lead }
 
@@ -41,6 +41,29 @@ export mutation add_like(
   original_id: Text,
   details: CountryDetails,
 ) -> Text {
+  claim if fails { db.has_same_plan_as(old db) }
+  claim if succeeds {
+    db.is_to_launch(result) and db.has_only_added(result, old db)
+  }
+
+  // No other country gains or loses a job, so none's days left or readiness can change.
+  claim if succeeds {
+    every other: Text {
+      if other != result { db.has_same_needs_as(old db, other) }
+    }
+  }
+
+  claim if succeeds {
+    every key: WaiverKey {
+      db.waiver_at(key)
+        == if db.reason_to_copy(original_id, result, key) is some(reason) {
+          Waiver { reason, lead_id: tx.user_id }
+        } else {
+          (old db).waiver_at(key)
+        }
+    }
+  }
+
   check_is_lead(tx, "add a country")
   original = db.country(user, original_id)
   id = add_new(edit db, user, edit tx, details)

@@ -102,6 +102,29 @@ spec fn State.has_lapsed(self, key: WaiverKey, country_id: Text) -> Bool {
       and @needs(country_id, Subject { scope: task.scope, id: key.1 }))
 }
 
+pub spec fn State.waiver_at(self, key: WaiverKey) -> Waiver? { @waivers.row(key) }
+
+// The reason for this waiver, if it's one that the country gets by being added like the original.
+pub spec fn State.reason_to_copy(self, original_id: Text, id: Text, key: WaiverKey) -> Reason? {
+  (task_id, subject_id, place) = key
+  task = @tasks.row(task_id) else return none
+  if place != id or not @needs(id, Subject { scope: task.scope, id: subject_id }) { return none }
+  if @has_reopened(task_id, subject_id) { return none }
+  match task.scope {
+    :language | :currency => @waivers.row((task_id, subject_id, original_id))?.reason
+    :country => @waivers.row((task_id, original_id, original_id))?.reason
+  }
+}
+
+// Whether this country is new, and every other country, task, job and waiver is as it was.
+pub spec fn State.has_only_added(self, id: Text, earlier: State) -> Bool {
+  earlier.countries.row(id) is none
+    and @countries.differs_only_at(earlier.countries, id)
+    and @tasks.entries() == earlier.tasks.entries()
+    and @jobs.entries() == earlier.jobs.entries()
+    and every key: WaiverKey { key.2 == id or @waivers.row(key) == earlier.waivers.row(key) }
+}
+
 pub spec fn State.waiver_count(self) -> Int { @waivers.size() }
 
 // Whether waivers have only been added, each with a new revision, and no revision has gone down.

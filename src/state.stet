@@ -215,23 +215,85 @@ pub fn State.remove_waiver(edit self, key: WaiverKey) {
 }
 
 // Gives a new country the original's own waivers, of the jobs that it has too. Returns how many.
-pub fn State.copy_waivers(edit self, original_id: Text, id: Text, lead_id: Str) -> Int {
-  copies = @waivers
-    .all_with_key(it => it.country, original_id)
-    .keys()
-    .filter_map(key => @copy_of_waiver(key, id))
-  for (key, reason) in copies { @add_waiver(key, Waiver { reason, lead_id }) }
+pub fn State.copy_waivers(edit self, original_id: Text, id: Text, lead_id: Text) -> Int {
+  require id != everywhere
+  claim identical(self, State {
+    ..old self,
+    waivers: @waivers,
+    waiver_revisions: @waiver_revisions,
+  })
+
+  claim every key: WaiverKey {
+    @waivers.row(key)
+      == if (old self).reason_to_copy(original_id, id, key) is some(reason) {
+        Waiver { reason, lead_id }
+      } else {
+        (old @waivers).row(key)
+      }
+  }
+
+  claim @has_revised_waivers_since(old self)
+  claim @waiver_count() == (old self).waiver_count() + result
+
+  copies = @waivers_to_copy(original_id, id)
+  for done, (key, reason) in copies {
+    invariant @has_revised_waivers_since(old self)
+    invariant @waiver_count() == (old self).waiver_count() + done
+    invariant every i in 0..done {
+      @waivers.row(copies[i].0) == Waiver { reason: copies[i].1, lead_id }
+    }
+
+    invariant every other: WaiverKey {
+      (old self).reason_to_copy(original_id, id, other) is not none
+        or @waivers.row(other) == (old @waivers).row(other)
+    }
+
+    if not spelling.is_visible(reason) { panic("no waiver is saved with an invisible reason") }
+    @add_waiver(key, Waiver { reason, lead_id })
+  }
+
   copies.size
 }
 
-fn State.copy_of_waiver(self, key: WaiverKey, id: Text) -> (WaiverKey, Reason)? {
-  (task, waiver) = (try @tasks.get(key.0), try @waivers.get(key))
-  job: JobKey = (key.0, if task.scope is :country { id } else { key.1 })
-  if not @has_job(id, job) { return none }
+fn State.waivers_to_copy(self, original_id: Text, id: Text) -> List<(WaiverKey, Reason)> {
+  claim every key: WaiverKey, reason: Reason {
+    result.has((key, reason)) == (@reason_to_copy(original_id, id, key) == reason)
+  }
 
-  // A copy is a new waiver, so it would let the country launch in spite of the reopening.
-  if @jobs.get(job)?.progress is some(:reopened(_)) { return none }
-  some(((job.0, job.1, id), waiver.reason))
+  var copies = List<(WaiverKey, Reason)>()
+  task_ids = @tasks.all().keys()
+  for done, task_id in task_ids {
+    invariant every key: WaiverKey, reason: Reason {
+      copies.has((key, reason))
+        == (task_ids[..done].has(key.0) and @reason_to_copy(original_id, id, key) == reason)
+    }
+
+    copies.append(@task_waivers_to_copy(original_id, id, task_id))
+  }
+
+  copies
+}
+
+fn State.task_waivers_to_copy(
+  self,
+  original_id: Text,
+  id: Text,
+  task_id: Text,
+) -> List<(WaiverKey, Reason)> {
+  claim every key: WaiverKey, reason: Reason {
+    result.has((key, reason))
+      == (key.0 == task_id and @reason_to_copy(original_id, id, key) == reason)
+  }
+
+  task = @tasks.get(task_id) else panic("the task exists")
+  country = @countries.get(id) else panic("the country has been added")
+  country.subject_ids(id, task.scope).filter_map(subject_id => {
+    // A copy is a new waiver, so it would let the country launch in spite of the reopening.
+    if @jobs.get((task_id, subject_id))?.progress is some(:reopened(_)) { return none }
+    source_id = if task.scope is :country { original_id } else { subject_id }
+    waiver = try @waivers.get((task_id, source_id, original_id))
+    some(((task_id, subject_id, id), waiver.reason))
+  })
 }
 
 pub fn State.end_lapsed_waivers(edit self, country_id: Text) {
