@@ -81,7 +81,7 @@ Figures:
 - A country's own job has one kind of waiver, which its checklist shows as “here”. A batch gives it that one.
 - A waiver that a job already has is refused, and so is a batch with such a job, which Tasks doesn't offer. To change a reason, restore the job and waive it again.
 - A batch goes by each job as it was when it was ticked. If one has changed since, the first press is refused, and the next goes by what's shown then.
-- Add one like it is on every country's checklist, launched or not, for the lead alone. It opens the form for a new country with the original's languages and currencies, and then the new country's checklist. Picking a suggested name replaces those, as in any country form.
+- Add one like it is on every country's checklist, launched or not, for the lead alone. It opens the form for a new country with the original's languages and currencies, and then the new country's checklist. Picking a suggested name replaces the languages and currencies, as in any country form.
 - That country starts with the waivers that the original has for itself when the form is saved: a shared job's if it has that job too, and one for the original's own job on its own job of that task. Nothing else is copied, and saving is refused if the original has been removed.
 - A copy has the same reason, is in the name of the lead who added the country, and has no tie to the original. A waiver everywhere isn't copied, but the original's own waiver of the same job is.
 - A checklist says how many other countries a job is waived for, if this one needs it.

@@ -1,6 +1,6 @@
 # The Next Country
 
-A launch checklist in which work for one language or currency counts for every country that shares it. The expansion lead lists countries and defines tasks, and the team claims and finishes the jobs that result. The lead can waive a job that isn't needed, for one country or everywhere. The app shows each country's days left, what finishing it would take off the others, and a launch order that always takes the closest country next.
+A launch checklist in which work for one language or currency counts for every country that shares it. The expansion lead lists countries and defines tasks, and the team claims and finishes the jobs that result. The lead can waive a job that isn't needed, for one country or everywhere, and add a country like another, with copies of its waivers. The app shows each country's days left, what finishing it would take off the others, and a launch order that always takes the closest country next.
 
     ADMIN_EMAIL=you@example.com ADMIN_PASSWORD=choose-a-password stet run --watch
 
@@ -34,6 +34,8 @@ No mutation can break these, and none may skip its proof (src/rules.stet):
 
 Waiving or restoring a job for one country changes no saved country, task or job, and neither the jobs that any other country needs nor whether it's ready (src/waivers.stet). Its days left come from just those jobs, as below.
 
+Adding a country like another saves one new, unlaunched country, and changes no other country, no task or job, and no waiver but the new country's (src/countries.stet). Every other country needs the same jobs as before, and is ready just if it was. The new one gets a copy of each waiver that the original has for itself, if it has that job or its own of the same task, and that job isn't reopened. It gets no others, and each has the same reason and is in the name of the lead who adds it. If that's refused, no country or waiver changes.
+
 Renaming a language changes that one name, and no saved country, task, job or waiver (src/languages.stet). So it can't move a job or make a second one. That the screens then show the same figures, stages and order, with the new name, is only tested.
 
 From the saved rows, whatever they are (src/meaning.stet has the terms):
@@ -54,16 +56,18 @@ A change that breaks one of these is refused. That the mutations never try to is
 ## What's only tested
 - The way from a form to the saved rows: that a country gets the languages that were entered, spelled as they were typed, and that a renamed language's old name starts with no work.
 - That waiving saves the waivers that were asked for, with their reason, that a batch is refused whole and names a job, and that restoring takes off just one. So is that a waiver lasts until it should end, and that one everywhere keeps its language in the plan.
+- That Add one like it starts with the original's languages and currencies, is refused if the original has gone, and adds one line of activity with the right count, or none.
 - The country form's warning of work that won't carry over, which is compared with the jobs that saving then takes off.
 - The way from a `Survey` to the screens: each job's words and waivers, the count of waived jobs, which countries are ticked, searching, sorting, My work, and drawing. So are the days finished, the days that others share or that sharing saves, the parts of each bar, and whether a country is under way. Page tests read them back.
 - test/changing_plan.py makes 2,000 changes to a small plan's countries, languages, tasks, jobs, waivers and launches, and compares the built server's figures and lists with a plain model after each. Only the lead works in it.
 - test/largest_plan.py does that comparison on three plans of 250 countries and 100 tasks, with every text at its longest: one with 300,000 jobs, which is the most there can be, one with some sharing, and one in which every country shares everything. The slowest query takes about a second. It only works on some 1,200 jobs in each.
 - test/largest_batches.py does it after ten batches of 3,000 jobs, and slow/most_waived.py, which the gate doesn't run, with up to 600,000 waivers. The slowest query then takes about two seconds.
+- test/largest_copy.py does it after adding a country like one with 1,200 waivers, which takes about a tenth of a second.
 - test/busiest_leaver.py gives one person as many of the largest plan's jobs as the server allows, and then disables them.
 - That anything but a launch succeeds when it's allowed, how ties are broken, repeated countries and titles, the name that a lead gets at start-up, and the words of each refusal.
 - That a visitor learns nothing of the plan, and a member nothing of anyone's email address.
 - Screens that are out of date, lost replies and restarts.
-- People who act at once. Three races over jobs and launches each run on the simulated server in about a hundred orders, two over names in fifty or more, two over waivers from five head starts each, and five rival calls are tried in all 120 of theirs.
+- People who act at once. Three races over jobs and launches each run on the simulated server in about a hundred orders, two over names in fifty or more, four over waivers from five head starts each, and five rival calls are tried in all 120 of theirs.
 
 ## A limit on names
 Letters that only look alike make different names, and nothing warns of it. German with a Cyrillic е is a second language with jobs of its own, and so is Oʻzbek, whose ʻ is a letter, beside O'zbek. The same goes for the names of countries, tasks and people.
