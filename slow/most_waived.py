@@ -42,6 +42,7 @@ def compare(plan, title):
 def take_apart(plan):
     removed, edited = dice.sample(list(plan.countries), 2)
     plan.remove_country(removed)
+    plan.add_country_like(edited, **plan.countries[edited] | {"name": longest("Alike", 60)})
     plan.edit_country(edited, languages=["Other"])
     plan.remove_task(next(iter(plan.tasks)))
 
