@@ -12,43 +12,73 @@ Open http://127.0.0.1:8081 and sign in with those details, as the lead. Invite t
     stet accept                       # after a saved type changes
 
 ## What's proved
-The proofs take Stet's store at its word. They're about calls that return, so they say nothing of time or memory.
-
 A country *has* a job for each task and each of its languages, its currencies and itself. It *needs* those that aren't waived for it.
 
-No mutation can break these, and none may skip its proof (src/rules.stet):
-- Only the lead changes countries, languages' names, tasks and estimates, waives or restores a job, or marks a country launched.
-- A country can't be marked launched while any job that it needs is reopened or unfinished. A later reopening doesn't undo its launch. While it's launched, it isn't removed, and keeps its languages and currencies, though a language can be renamed.
-- Only the lead takes a job from its owner, or gives it to someone else. An unfinished job only goes to someone who is on the team, and never takes them past 10,000.
+These gaps apply to all of the proofs:
+- They take Stet's store and accounts at their word, and say nothing of time or memory.
+- They're about the server. That a form saves what was entered, and that a screen shows what the server worked out, is only tested.
+- They mostly say what can't happen. That an allowed change succeeds, and touches only the job or country that it was meant for, is only tested unless it's said below.
+- They treat each saved language as a different one. That two spellings don't become two languages, each with its own jobs, is checked on every change.
+
+### Rules that no change can break
+These are in src/rules.stet, and no change may skip its proof.
+
+Who may do what:
+- Only the lead changes countries, languages' names, tasks and estimates, waives or restores a job, or launches a country or undoes that. That only a lead can invite, promote or disable someone is only tested.
+- Only the lead takes a job from its owner, or gives it to someone else. An unfinished job only goes to someone who is on the team, and never gives them more than 10,000.
 - Only its owner finishes a job. Only they or the lead reopen it, and it stays reopened until it's finished again.
-- A job's revision goes up just when its owner or its progress changes, and a country's whenever it's launched or that's undone. That a late call is then refused is only tested.
-- A reopened job gets no new waiver. A new waiver is in the name of the lead who gave it, and is never edited.
-- Waiving and restoring change no job's owner, progress or estimate. While no country needs a job, those stay as they are, except that it can lose its owner.
-- A new waiver is for a job that some country has, and one for a country is for a job of its own or one that it shares. That one ends when the country is removed or loses the job, and a task's all go with it.
-- A job's waivers have a revision, which goes up whenever they change. That a screen that's out of date is then refused is only tested.
-- Nothing is added to the activity unless a job's owner, progress or waivers, or a launch, has changed. That its words fit the change is only tested.
-- Nobody is given a name that someone else has. Which names count as the same is only tested.
+
+Launches:
+- A country can't be marked launched while any job that it needs is reopened or unfinished.
+- A later reopening doesn't undo a launch. That's proved when a member reopens the job, and only tested when the lead does.
+- A launched country isn't removed, and keeps its languages and currencies, though a language can be renamed.
+
+Jobs:
+- A job is only started if some country needs it. While none does, its progress and its own estimate stay as they are, and it can lose its owner but not get one.
+- A job is only removed with its task, or with its country if it's done once per country, and it never outlasts them. The server won't start on saved jobs that do. Work on a language or a currency outlasts its last country on purpose.
+
+Waivers:
+- A reopened job gets no new waiver. A waiver is in the name of the lead who gave it, and is never edited.
+- Waiving or restoring a job doesn't change its owner, progress or estimate.
+- A job is only waived for a country that has it, and only waived everywhere if some country has it.
+- A country's waiver ends when that country is removed or no longer has the job. Removing a task removes its waivers.
+
+Names, activity and screens that are out of date:
+- Nobody is given a name that someone else has. Which names count as the same is only tested, and "A limit on names" below has the exceptions.
 - A new name for a person or a country, a new title and a new reason each have something visible in them. Which characters count as visible is only tested.
-- A job is only started if some country needs it, and is only removed with its task or its country.
-- Every saved job's task exists, and so does its country if it's done once per country. A release won't start on rows that break this. Work on a language or a currency outlasts its last country on purpose.
+- Nothing is added to the activity unless a job's owner, progress or waivers, or a launch, has changed. That its words fit the change is only tested.
+- Each of those changes also raises a count, by which the server can tell that a screen is out of date. That it then refuses the screen's call is only tested.
 
-Waiving or restoring a job for one country changes no saved country, task or job, and neither the jobs that any other country needs nor whether it's ready (src/waivers.stet). Its days left come from just those jobs, as below.
+### What three of the lead's changes do
+**Waiving or restoring a job for one country** changes no country, task or job. Every other country needs the same jobs as before, so its days left and its readiness stay the same (src/waivers.stet). What a batch changes is only tested, beyond the rules above.
 
-Adding a country like another saves one new, unlaunched country, and changes no other country, no task or job, and no waiver but the new country's (src/countries.stet). Every other country needs the same jobs as before, and is ready just if it was. The new one gets a copy of each waiver that the original has for itself, if it has that job or its own of the same task, and that job isn't reopened. It gets no others, and each has the same reason and is in the name of the lead who adds it. If that's refused, no country or waiver changes.
+**Adding a country like another** adds one unlaunched country. It changes no other country, no task or job, and no waiver but the new country's, so every other country's days left and readiness stay the same. If the form is refused, no country or waiver is added or changed (src/countries.stet).
 
-Renaming a language changes that one name, and no saved country, task, job or waiver (src/languages.stet). So it can't move a job or make a second one. That the screens then show the same figures, stages and order, with the new name, is only tested.
+The new country's own waivers are exactly these copies, each with the same reason and in the name of the lead who adds it:
+- If a shared job is waived for the original itself, it's waived for the new country too, provided that country has the job and it isn't reopened. A waiver everywhere applies as it is, and isn't copied.
+- If one of the original's own jobs is waived, so is the new country's job of the same task.
 
-From the saved rows, whatever they are (src/meaning.stet has the terms):
-- The checklist has each job that some country has exactly once, and no others. Each has its own estimate or else its task's days, its saved owner and progress, and just the countries that need it (src/checklist.stet).
-- A country's days left are those of the unfinished jobs that it needs, and a combined total counts a job once if any of its countries needs it, and otherwise not at all (src/survey.stet, src/effort.stet).
-- A country's savings name just the unlaunched countries that finishing it would shorten, each by the unfinished work that both need.
-- The order has each unlaunched country once, and each has the least work left when its turn comes (src/launch_order.stet). The roadmap's turns add up to its total.
-- A country has no days left just when every job that it needs is finished. Only then is it shown as ready, or as launched with no follow-up. A lead whose screen is up to date can launch any country that's ready (src/launches.stet).
+That goes by the languages that the new country is saved with, and it isn't proved that they're the ones that the lead meant. A country form that was begun before a language was renamed can save the old name as a new language, with its own jobs and no waivers (REVIEWS.md).
 
-Some of those are proved of what the server sends to the page: readiness, that Countries lists every country once, that a combined total's days are for just the countries that were asked about, and that the roadmap lists each unlaunched one once, names its first as the next, and adds up. The rest stop a step earlier, at `Survey`, which the queries read.
+**Renaming a language** changes that one name, and no country, task, job or waiver. So the rename itself can't move a job or make a second one (src/languages.stet). That the screens then show the same figures, stages and order is only tested.
+
+### The figures
+These hold for any saved plan. src/meaning.stet defines their terms.
+- The plan's list of jobs has each job that some country has exactly once, and no others. Each has its own estimate or else its task's days, its saved owner and progress, and just the countries that need it (src/checklist.stet).
+- A country's days left are those of the unfinished jobs that it needs. A combined total counts an unfinished job once if any of its countries needs it, and otherwise not at all (src/survey.stet, src/effort.stet).
+- Finishing a country is said to shorten just the unlaunched countries that share unfinished work with it, each by the days of that work.
+- The order has each unlaunched country once, and each has the least work left when its turn comes (src/launch_order.stet).
+- A country has no days left just when every job that it needs is finished. Only then is it ready, or launched with no follow-up. A lead whose screen is up to date can launch any country that's ready (src/launches.stet).
+
+Those are proved where the figures are worked out. A last step copies them into the server's reply, and only these are proved of the reply itself:
+- Whether a country is ready, and whether it has any days left.
+- Countries lists every country once, and a combined total's days are right for the countries that were asked about.
+- The roadmap lists each unlaunched country once and names the first as the next, and its days add up to its total.
+
+So that the reply has the right jobs, days left, savings and order is only tested.
 
 ## What's checked on every change
-A change that breaks one of these is refused. That the mutations never try to is only tested.
+A change that breaks one of these is refused. That the app never tries to is only tested.
 - Nobody leaves the team with an unfinished job. It's proved that freeing someone's jobs leaves them none, but not that each way of leaving does so.
 - No change adds a second spelling of a language, or renames one to another's name. The check compares letters, digits and accents with a function of its own (src/lookalikes.stet), and not the one that spells. It can't tell that "Deutsch" is German, or notice a lookalike letter from another alphabet, and it leaves alone any two spellings that were saved before it.
 - A currency is three capitals.
@@ -58,7 +88,7 @@ A change that breaks one of these is refused. That the mutations never try to is
 - That waiving saves the waivers that were asked for, with their reason, that a batch is refused whole and names a job, and that restoring takes off just one. So is that a waiver lasts until it should end, and that one everywhere keeps its language in the plan.
 - That Add one like it starts with the original's languages and currencies, is refused if the original has gone, and adds one line of activity with the right count, or none.
 - The country form's warning of work that won't carry over, which is compared with the jobs that saving then takes off.
-- The way from a `Survey` to the screens: each job's words and waivers, the count of waived jobs, which countries are ticked, searching, sorting, My work, and drawing. So are the days finished, the days that others share or that sharing saves, the parts of each bar, and whether a country is under way. Page tests read them back.
+- The way from the proved figures to the screens: each job's words and waivers, the count of waived jobs, which countries are ticked, searching, sorting, My work, and drawing. So are the days finished, the days that others share or that sharing saves, the parts of each bar, and whether a country is under way. Page tests read them back.
 - test/changing_plan.py makes 2,000 changes to a small plan's countries, languages, tasks, jobs, waivers and launches, and compares the built server's figures and lists with a plain model after each. Only the lead works in it.
 - test/largest_plan.py does that comparison on three plans of 250 countries and 100 tasks, with every text at its longest: one with 300,000 jobs, which is the most there can be, one with some sharing, and one in which every country shares everything. The slowest query takes about a second. It only works on some 1,200 jobs in each.
 - test/largest_batches.py does it after ten batches of 3,000 jobs, and slow/most_waived.py, which the gate doesn't run, with up to 600,000 waivers. The slowest query then takes about two seconds.
@@ -70,7 +100,7 @@ A change that breaks one of these is refused. That the mutations never try to is
 - People who act at once. Three races over jobs and launches each run on the simulated server in about a hundred orders, two over names in fifty or more, four over waivers from five head starts each, and five rival calls are tried in all 120 of theirs.
 
 ## A limit on names
-Letters that only look alike make different names, and nothing warns of it. German with a Cyrillic е is a second language with jobs of its own, and so is Oʻzbek, whose ʻ is a letter, beside O'zbek. The same goes for the names of countries, tasks and people.
+Letters that only look alike make different names, and nothing warns of it. German with a Cyrillic е is a second language with jobs of its own, and so is Oʻzbek, whose ʻ is a letter, beside O'zbek. The same goes for the names of countries, tasks and people. A name that's typed backwards, after an invisible character that reverses text, also counts as different, though it's drawn the same.
 
 ## Reading the code
 NOTES.md has the rules and the open questions. In src/, start with rows, rules and access.stet. languages.stet maps languages' names to their ids, checklist.stet derives the jobs and who needs them, survey.stet turns them into figures, and listing.stet adds the words for those on a screen. The screens are in site/src/.
