@@ -22,3 +22,27 @@ README.md or NOTES.md names each of these gaps, and each could hurt a user.
 - **Other screens:** a dialog whose row moves or leaves All jobs, a page past the end, odd page sizes, an assignee who is disabled while Assign is open, and names with markup, emoji or a lone accent.
 - **The built server:** a visitor and a member calling the lead's exports and reading the served pages, a repeated call, eight calls at once for one name, and two leads disabling each other.
 - **Size:** 249 countries with 1,200 waivers each, made by copying. No call that I timed took over 0.3 seconds, and the figures were the same after a kill and a restart. In Chromium, on the three largest plans, each screen, a copy and a batch of up to 2,988 jobs took under 3 seconds.
+
+## 2027-01-08, of 981e618
+The code is the same as in the review above, so its bug is still open. This one looked at the keyboard, accounts and upgrades. The examples start from the plan in src/sample.tests, with no waivers.
+
+### Bug
+**1. In a country form, Enter adds Arabic or AED when nothing is typed in the field.** Seen in Chromium against the built server, and the second input in a scene too.
+- *Input.* Press Add country, and type the name Belgium without picking the suggestion. In Languages, type `Dutch, French,` and press Enter. In Currencies, type `EUR,` and press Enter. Press Add.
+- *Right answer.* Belgium has Dutch, French and EUR, and 28 days left, and the roadmap has 73 days. That's what happens without the closing commas. NOTES.md says that Enter adds what was typed, that a comma separates languages, and that a suggestion is picked with a click or the arrow keys.
+- *What it did.* It saved Dutch, French and Arabic, with EUR and AED. Belgium has 43 days left and the roadmap 88, with three jobs that nobody asked for. The suggestion was highlighted and then became a chip, but nothing else warned of it.
+- *A second input.* On Austria's checklist, press Edit, click in Languages, and press Enter twice. The first adds Arabic and the second saves, so Austria goes from 18 days left to 28. If the field is reached with Tab, Enter saves the country unchanged.
+- Add one like it does the same. So does typing a letter, erasing it and pressing Enter.
+
+### For the owner to decide
+- **One click on Disable takes away all of someone's unfinished jobs, and it can't be undone.** Ann claims three jobs, and the lead presses Disable and then Enable. All three are unclaimed. NOTES.md has the rule, but the button doesn't ask first or mention jobs, as removing a task does, and the activity says nothing. It's next to Make lead, which doesn't ask either.
+- **A disabled lead's invitations still work.** Bo, a lead, invites a second address as a lead, and is then disabled. That link still sets a password, and the account is a lead. People lists the invitation, but not who sent it.
+- **Removing a country takes a claimed job off its owner's list with no word.** Ann claims Translate for Spanish, and the lead removes Mexico. The job is gone from My work, and she can't hand it back. If Spain is added later, it's hers again. A job that's waived everywhere stays on her list, and can be handed back.
+- **A launched country's languages count as changed if only their order has.** Launch Switzerland, press Edit, rename it Schweiz, and take German off and put it back. Saving is refused with "Undo its launch first", and following that advice loses the launch's date.
+
+### Also tried, and nothing found
+- **In Chromium:** double clicks on Claim, Finish, Make lead and Disable, a held Enter, Back with a dialog open or after signing out, a reload during Waive, the Stage filter, odd numbers in an estimate, languages that differ in an accent, and every signed-in screen at 320, 390 and 768 pixels with long names, none of which scrolls sideways.
+- **Changes under an open page:** its user is disabled or demoted, someone else signs in there, the job is claimed or the invitation withdrawn while Assign is open, and the server restarts during a claim.
+- **Accounts:** odd and repeated addresses, a used link, withdrawing someone who has accepted, and restarts with ADMIN_EMAIL naming a member, an invited person, or a lead who was demoted or disabled. None gained a role.
+- **Saved data:** a plan made by c75b9bb, from before renaming and waivers, opens with the same figures, jobs and activity. A second server on the same folder is refused.
+- **Two leads and two members at once,** making some 15,000 random changes, most of them refused. None got a 500, no member made a lead's change, and the figures then matched the checklists.
