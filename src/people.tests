@@ -1,6 +1,6 @@
 import calls { Edit }
 import test_tabs { css, open_tab }
-import server/scenarios { TestClient, anonymous, checkpoint, start }
+import server/scenarios { TestClient, anonymous, checkpoint, kill, start }
 import ./account { mailed_code, signed_in }
 import ./main { play }
 import ./people
@@ -185,5 +185,75 @@ test "of a member and an invitation that want one name at once, just one gets it
       race(each(-2..=2), () => bo.post_call(taking), () => lead.post_call(inviting))
     expect [took.status(), invited_them.status()].sorted() == [200, 400]
     expect everyones_names(lead)[1..] == if took.status() == 200 { ["Cy"] } else { ["bo", "CY"] }
+  })
+}
+
+// ## Invitations
+
+// Returns the code in their link.
+fn invite_from(sender: TestClient, name: Str, role: Role = :member) -> Text {
+  since = checkpoint()
+  sender.send(Server.people.invite(name, "{name}@example.com", role))
+  mailed_code(name, since)
+}
+
+// The same, for a link that they ask for themselves. They get one in ten minutes at most.
+fn ask_for_link(name: Str) -> Text {
+  scenarios.wait(11m)
+  since = checkpoint()
+  anonymous().send(Server.reset.send_link("{name}@example.com"))
+  mailed_code(name, since)
+}
+
+fn accept(code: Str) {
+  anonymous().send(Server.reset.set_password(code, "a-password"))
+}
+
+fn can_sign_in(name: Str) -> Bool {
+  anonymous().post_call(Server.account.sign_in("{name}@example.com", "a-password")).status() == 200
+}
+
+const lapsed = "This invitation can no longer be accepted. Ask for a new invitation."
+
+test "a disabled lead's invitation is refused, until another lead sends it again"
+    with scenarios, test_tabs {
+  play(() => {
+    (lead, (bo, bo_id)) = (planned(), invited("bo", :lead))
+    code = invite_from(bo, "cy", :lead)
+    bo.send(Server.work.assign(seen_job(bo, "Tax for Austria"), id_of(bo, "cy")))
+    lead.send(Server.people.set_disabled(bo_id, true))
+    expect accept(code) fails e and e.message == lapsed
+    kill()
+    start([])
+    expect accept(code) fails e and e.message == lapsed
+
+    tab = open_tab("/reset#{ask_for_link("cy")}", browser: "cy's")
+    tab.type("Password", "a-password")
+    tab.click("Set password")
+    expect tab.is_visible(lapsed) and not can_sign_in("cy")
+    expect job_named(lead, "Tax for Austria").owner == "cy"
+
+    accept(invite_from(lead, "cy"))
+    me = signed_in("cy").send(Server.account.me())
+    expect not me.is_lead and job_named(lead, "Tax for Austria").owner_id == me.id
+  })
+}
+
+test "a demoted lead's invitation waits until they're a lead again, and nobody else's does"
+    with scenarios {
+  play(() => {
+    (lead, (bo, bo_id)) = (signed_in("lead"), invited("bo", :lead))
+    (cys, dis, eds) = (invite_from(bo, "cy"), invite_from(bo, "di"), invite_from(lead, "ed"))
+    accept(dis)
+    lead.send(Server.people.set_role(bo_id, :member))
+    expect accept(cys) fails e and e.message == lapsed
+    accept(eds)
+    expect ["cy", "di", "ed"].map(it => can_sign_in(it)) == [false, true, true]
+
+    // Di has accepted, so she can still replace a forgotten password.
+    accept(ask_for_link("di"))
+    lead.send(Server.people.set_role(bo_id, :lead))
+    accept(cys)
+    expect can_sign_in("cy")
   })
 }
