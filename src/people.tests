@@ -257,3 +257,60 @@ test "a demoted lead's invitation waits until they're a lead again, and nobody e
     expect can_sign_in("cy")
   })
 }
+
+type Sender = first_lead | bo
+
+// What can happen between Bo's inviting Cy and Cy's following a link.
+type Interlude =
+  | bo_is_disabled(Bool)
+  | bo_is_made(Role)
+  | cy_is_made(Role)
+  | invited_again(Sender)
+  | deleted_and_invited(Sender)
+  | cy_asks_for_link
+  | restart
+
+type Interludes = List<Interlude> where it.size <= 8
+
+test "someone joins just if whoever last invited them is a lead who isn't disabled" (
+  interludes: Interludes,
+) with scenarios {
+  set_time_limit(5m)
+  play(() => {
+    (lead, (_, bo_id)) = (signed_in("lead"), invited("bo", :lead))
+    var code = invite_from(signed_in("bo"), "cy", :lead), last_sender = Sender.bo
+    var is_bo_disabled = false, bos_role = Role.lead
+    for interlude in interludes {
+      match interlude {
+        :bo_is_disabled(is_disabled) => {
+          lead.send(Server.people.set_disabled(bo_id, is_disabled))
+          is_bo_disabled = is_disabled
+        }
+        :bo_is_made(role) => {
+          lead.send(Server.people.set_role(bo_id, role))
+          bos_role = role
+        }
+        :cy_is_made(role) => lead.send(Server.people.set_role(id_of(lead, "cy"), role))
+        :invited_again(sender) | :deleted_and_invited(sender) => {
+          if sender is :bo and (is_bo_disabled or bos_role is :member) { continue }
+          if interlude is :deleted_and_invited(_) {
+            lead.send(Server.people.withdraw(id_of(lead, "cy")))
+          }
+
+          code = invite_from(if sender is :bo { signed_in("bo") } else { lead }, "cy")
+          last_sender = sender
+        }
+        :cy_asks_for_link => code = ask_for_link("cy")
+        :restart => {
+          kill()
+          start([])
+        }
+      }
+    }
+
+    may_join = last_sender is :first_lead or (bos_role is :lead and not is_bo_disabled)
+    reply = anonymous().post_call(Server.reset.set_password(code, "a-password"))
+    expect can_sign_in("cy") == may_join
+    expect if may_join { reply.status() == 200 } else { reply.contains(lapsed) }
+  })
+}
