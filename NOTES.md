@@ -6,6 +6,7 @@
 ## Rules that always hold
 Who may see and do what:
 - A visitor sees nothing of the plan. People join only when the lead invites them.
+- Nobody joins on an invitation while whoever last sent it is disabled or no longer a lead, whichever link they use. Disabling or demoting a lead is never refused because of their invitations.
 - There can be several leads, and “the lead” is any of them.
 - A team member sees the whole plan, and claims, finishes, hands back and reopens their own jobs.
 - Only the lead lists countries, renames languages, defines tasks, changes estimates, waives and restores jobs, and sees people's email addresses.
@@ -68,6 +69,7 @@ Figures:
 - A name, a title or a reason with nothing visible in it is refused, as a blank one is. Any that's already saved still opens, and has to be corrected when its form is next saved. A country's flag opens it too.
 - A task stays per language, per currency or per country, as it was made.
 - No two countries have the same name, and no two tasks of one kind have the same title.
+- People says who last sent each invitation, and marks it while their being disabled or a member keeps it from being accepted. It doesn't mark one that has only expired. That person keeps their name and jobs, and any lead can invite them again or delete them. The same link works again if its sender is restored before it expires.
 - Withdrawing an invitation frees its name. A lead who's added at start-up is “Expansion lead”, or the first free one of “Expansion lead 2” and so on.
 - Assign shows each person's address beside their name.
 - A plan has up to 250 countries and 100 tasks. A country has 1 to 12 languages and 1 to 4 currencies.

@@ -79,6 +79,7 @@ So that the reply has the right jobs, days left, savings and order is only teste
 
 ## What's checked on every change
 A change that breaks one of these is refused. That the app never tries to is only tested.
+- Nobody joins on an invitation whose sender is disabled or no longer a lead. It's proved that a sender who's recorded is the lead who made that change, but only tested that each invitation records one. "A limit on invitations" below has the exceptions.
 - Nobody leaves the team with an unfinished job. It's proved that freeing someone's jobs leaves them none, but not that each way of leaving does so.
 - No change adds a second spelling of a language, or renames one to another's name. The check compares letters, digits and accents with a function of its own (src/lookalikes.stet), and not the one that spells. It can't tell that "Deutsch" is German, or notice a lookalike letter from another alphabet, and it leaves alone any two spellings that were saved before it.
 - A currency is three capitals.
@@ -98,6 +99,9 @@ A change that breaks one of these is refused. That the app never tries to is onl
 - That a visitor learns nothing of the plan, and a member nothing of anyone's email address.
 - Screens that are out of date, lost replies and restarts.
 - People who act at once. Three races over jobs and launches each run on the simulated server in about a hundred orders, two over names in fifty or more, four over waivers from five head starts each, and five rival calls are tried in all 120 of theirs.
+
+## A limit on invitations
+Disabling or demoting a lead only stops their invitations that are still waiting. Anyone who has already accepted one stays, with their role. An invitation that was sent before senders were recorded has none under People, and can be accepted whoever sent it. So after removing a lead, look through People, and delete or send again any such invitation.
 
 ## A limit on names
 Letters that only look alike make different names, and nothing warns of it. German with a Cyrillic е is a second language with jobs of its own, and so is Oʻzbek, whose ʻ is a letter, beside O'zbek. The same goes for the names of countries, tasks and people. A name that's typed backwards, after an invisible character that reverses text, also counts as different, though it's drawn the same.

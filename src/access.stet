@@ -48,6 +48,22 @@ pub fn is_on_team(tx: Tx, id: Str) -> Bool {
   tx.members.get(id)?.disabled == false
 }
 
+// ## Invitations
+
+pub fn State.sender_of_invitation(self, _user: User, id: Str) -> Text? { @invitations.get(id) }
+
+// Whether this person was last invited by someone who is now disabled, or no longer a lead.
+pub fn State.has_void_invitation(self, accounts: members.Members, id: Str) -> Bool {
+  // A rule and a mutation both call this, so only this claim would notice a mistake in it.
+  claim result
+    == (@invitations.row(id) is some(sender_id)
+      and not (accounts.get(sender_id) is some(it) and roles.is_lead(it.role) and not it.disabled))
+
+  inviter_id = @invitations.get(id) else return false
+  sender = accounts.get(inviter_id) else return true
+  sender.disabled or not roles.is_lead(sender.role)
+}
+
 // ## Jobs
 
 pub fn State.job(self, _user: User, key: JobKey) -> Job { @jobs.get(key) else Job {} }

@@ -41,17 +41,22 @@ pub data Person {
   email: Text,
   role: Role,
   is_invited: Bool,
+  invited_by: Text?,  // It's none once they've accepted, or if an earlier release invited them.
+  is_invitation_void: Bool,
   is_disabled: Bool,
   may_change: Bool,
 }
 
 export query list(staff: Staff) -> List<Person> {
-  database.members().list().items.map(member => Person {
+  (user, db, accounts) = (User.of_staff(staff), database.state(), database.members())
+  accounts.list().items.map(member => Person {
     id: member.id,
-    name: database.state().name_of(User.of_staff(staff), member.id),
+    name: db.name_of(user, member.id),
     email: member.name,
     role: roles.with_rank(member.role),
     is_invited: member.invited,
+    invited_by: db.sender_of_invitation(user, member.id).map(id => db.name_of(user, id)),
+    is_invitation_void: db.has_void_invitation(accounts, member.id),
     is_disabled: member.disabled,
     may_change: member.id != staff.id,
   })
@@ -72,6 +77,7 @@ Invitation is backend.Change {
     member = password_reset.invite(edit tx, @email, members.as_staff(staff), database)
     members.set_role(edit tx, member.id, @role.rank(), members.as_staff(staff), database)
     db.put_name(member.id, @name)
+    db.put_invitation(member.id, tx.user_id)
   }
 }
 
@@ -79,6 +85,7 @@ Invitation is backend.Change {
 export mutation withdraw(staff: Staff, edit db: State, edit tx: Tx, id: Text) {
   members.withdraw_invitation(edit tx, id, members.as_staff(staff), database)
   db.remove_name(id)
+  db.remove_invitation(id)
   db.free_jobs_of(id)
 }
 

@@ -1,5 +1,5 @@
 import calls { Edit }
-import test_tabs { css, open_tab }
+import test_tabs { BrowserTab, css, open_tab }
 import server/scenarios { TestClient, anonymous, checkpoint, kill, start }
 import ./account { mailed_code, signed_in }
 import ./main { play }
@@ -213,7 +213,17 @@ fn can_sign_in(name: Str) -> Bool {
   anonymous().post_call(Server.account.sign_in("{name}@example.com", "a-password")).status() == 200
 }
 
-const lapsed = "This invitation can no longer be accepted. Ask for a new invitation."
+fn invitations_in(office: BrowserTab) -> List<Text> {
+  office.reload()
+  office.texts(css(".person small, .person .badge"))
+    .filter(it => it.starts_with("Invited by") or it == "Can't be accepted")
+}
+
+fn marked_void(lead: TestClient) -> List<Text> {
+  lead.send(Server.people.list()).filter(it => it.is_invitation_void).map(it => it.name)
+}
+
+const void_refusal = "This invitation can no longer be accepted. Ask for a new invitation."
 
 test "a disabled lead's invitation is refused, until another lead sends it again"
     with scenarios, test_tabs {
@@ -221,19 +231,26 @@ test "a disabled lead's invitation is refused, until another lead sends it again
     (lead, (bo, bo_id)) = (planned(), invited("bo", :lead))
     code = invite_from(bo, "cy", :lead)
     bo.send(Server.work.assign(seen_job(bo, "Tax for Austria"), id_of(bo, "cy")))
-    lead.send(Server.people.set_disabled(bo_id, true))
-    expect accept(code) fails e and e.message == lapsed
+    office = lead.open_tab("/people")
+    expect invitations_in(office) == ["Invited by bo"]
+    office.click("Disable bo@example.com")
+    expect accept(code) fails e and e.message == void_refusal
     kill()
     start([])
-    expect accept(code) fails e and e.message == lapsed
+    expect accept(code) fails e and e.message == void_refusal
 
     tab = open_tab("/reset#{ask_for_link("cy")}", browser: "cy's")
     tab.type("Password", "a-password")
     tab.click("Set password")
-    expect tab.is_visible(lapsed) and not can_sign_in("cy")
+    expect tab.is_visible(void_refusal) and not can_sign_in("cy")
     expect job_named(lead, "Tax for Austria").owner == "cy"
+    expect invitations_in(office)
+      == ["Invited by bo, who is disabled or no longer a lead", "Can't be accepted"]
 
-    accept(invite_from(lead, "cy"))
+    new_code = invite_from(lead, "cy")
+    expect invitations_in(office) == ["Invited by Expansion lead"]
+    accept(new_code)
+    expect invitations_in(office).is_empty()
     me = signed_in("cy").send(Server.account.me())
     expect not me.is_lead and job_named(lead, "Tax for Austria").owner_id == me.id
   })
@@ -246,15 +263,33 @@ test "a demoted lead's invitation waits until they're a lead again, and nobody e
     (cys, dis, eds) = (invite_from(bo, "cy"), invite_from(bo, "di"), invite_from(lead, "ed"))
     accept(dis)
     lead.send(Server.people.set_role(bo_id, :member))
-    expect accept(cys) fails e and e.message == lapsed
+    expect marked_void(lead) == ["cy"]
+    expect accept(cys) fails e and e.message == void_refusal
     accept(eds)
     expect ["cy", "di", "ed"].map(it => can_sign_in(it)) == [false, true, true]
 
     // Di has accepted, so she can still replace a forgotten password.
     accept(ask_for_link("di"))
     lead.send(Server.people.set_role(bo_id, :lead))
+    expect marked_void(lead).is_empty()
     accept(cys)
     expect can_sign_in("cy")
+  })
+}
+
+test "accepting an invitation as its sender is disabled either joins or is refused whole"
+    with scenarios {
+  set_time_limit(2m)
+  play(() => {
+    (lead, (bo, bo_id)) = (signed_in("lead"), invited("bo", :lead))
+    accepting = Server.reset.set_password(invite_from(bo, "cy", :lead), "a-password")
+    disabling = Server.people.set_disabled(bo_id, true)
+    (accepted, disabled) =
+      race(each(-2..=2), () => anonymous().post_call(accepting), () => lead.post_call(disabling))
+    has_joined = can_sign_in("cy")
+    expect disabled.status() == 200
+    expect if has_joined { accepted.status() == 200 } else { accepted.contains(void_refusal) }
+    expect marked_void(lead) == if has_joined { [] } else { ["cy"] }
   })
 }
 
@@ -309,8 +344,9 @@ test "someone joins just if whoever last invited them is a lead who isn't disabl
     }
 
     may_join = last_sender is :first_lead or (bos_role is :lead and not is_bo_disabled)
+    expect marked_void(lead) == if may_join { [] } else { ["cy"] }
     reply = anonymous().post_call(Server.reset.set_password(code, "a-password"))
     expect can_sign_in("cy") == may_join
-    expect if may_join { reply.status() == 200 } else { reply.contains(lapsed) }
+    expect if may_join { reply.status() == 200 } else { reply.contains(void_refusal) }
   })
 }

@@ -10,8 +10,18 @@ pub State is saved_state.Stored {
   // These are in one function, since a `proved require` only reaches the mutations from here.
   fn rules(before: State, after: State, edit tx: Tx) {
     // A new table won't compile until it's listed here.
-    State { names, countries, language_names, tasks, jobs, waivers, waiver_revisions, events } =
-      after
+    State {
+      names,
+      invitations,
+      countries,
+      language_names,
+      tasks,
+      jobs,
+      waivers,
+      waiver_revisions,
+      events,
+    } = after
+
     (user_id, is_lead) = (copy tx.user_id, roles.is_lead(tx.role))
 
     kept_names = tx.keeps_rule(
@@ -28,6 +38,21 @@ pub State is saved_state.Stored {
       }),
     )
     proved require kept_namesakes
+
+    kept_senders = tx.keeps_rule(
+      "an invitation is in the name of the lead who sent it, until it's accepted or withdrawn",
+      invitations.all_changes(before.invitations, (id, _, now) => {
+        if now is none { is_lead or id == user_id } else { is_lead and now == user_id }
+      }),
+    )
+    proved require kept_senders
+
+    // Setting a password is a change that's made for its owner, so this covers every kind of link.
+    // The accounts aren't in State, so it's checked, not proved.
+    tx.guard_rule(
+      "nobody joins on an invitation whose sender is disabled or no longer a lead",
+      not before.has_void_invitation(tx.members, user_id),
+    )
 
     kept_countries = tx.keeps_rule(
       "only the lead can add, change or launch a country",

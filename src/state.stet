@@ -21,6 +21,10 @@ import ./spelling
 
 pub type State {
   names: store.Table<Text, UserName> = store.Table(),  // by account id
+
+  // The lead who last sent each one, under the id of whoever has yet to accept it. One that an
+  // earlier release sent has no row.
+  invitations: store.Table<Text, Text> = store.Table(),
   countries: store.Table<Text, Country> = store.Table(),  // by id
   language_names: store.Table<Text, Text> = store.Table(),  // by id, if it isn't called by that
   tasks: store.Table<Text, Task> = store.Table(),  // by id, which is the order they were made in
@@ -194,6 +198,8 @@ fn bad_name(take reason: error.Sentence) -> error.Error {
 }
 
 pub fn State.remove_name(edit self, id: Str) { @names.remove(id) }
+pub fn State.put_invitation(edit self, id: Str, sender_id: Str) { @invitations.put(id, sender_id) }
+pub fn State.remove_invitation(edit self, id: Str) { @invitations.remove(id) }
 
 pub fn State.add_country(edit self, id: Str, take country: Country) {
   @countries.insert(id, country)

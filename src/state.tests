@@ -14,11 +14,15 @@ fn sample_state() -> State {
 }
 
 // Returns the rule that the edit breaks, or "". Lena is the lead, Ann and Bo are members, and Di
-// has been disabled.
+// is a lead who has been disabled.
 fn broken_by(user: Str, before: State = sample_state(), make_edit: fn(edit State)) -> Text {
   role: Role = if user == "lena" { :lead } else { :member }
   var after = copy before, tx = saved_state.fake_tx("", Moment.epoch(), role.rank())
   ids = add_accounts(edit tx, ["lena", "ann", "bo", "di"])
+  for name in ["lena", "di"] {
+    members.set_role(edit tx, ids[name], Role.lead.rank(), members.allowed_by_app(), database)
+  }
+
   members.disable(edit tx, ids["di"], members.allowed_by_app(), database)
   saved_state.act_as(edit tx, ids[user])
   make_edit(edit after)
@@ -42,6 +46,11 @@ fn with_ids(named: State, ids: Map<Text, Text>) -> State {
   var db = copy named
   db.names.clear()
   for (name, shown) in named.names.all().to_list() { db.names.put(ids[name], shown) }
+  db.invitations.clear()
+  for (name, sender) in named.invitations.all().to_list() {
+    db.invitations.put(ids[name], ids[sender])
+  }
+
   for (key, job) in named.jobs.all().to_list() {
     db.jobs.put(key, Job { ..job, owner_id: job.owner_id.map(it => ids.get(it) else it) })
   }
@@ -85,6 +94,29 @@ test "someone whose name was saved twice can keep it or leave it, but not respel
   expect db.put_name("bo", "ANN") fails _
   db.put_name("bo", "Bo")
   db.put_name("ann", "ANN")
+}
+
+fn ann_invited_by(sender: Str) -> State {
+  var sample = sample_state()
+  sample.put_invitation("ann", sender)
+  sample
+}
+
+test "an invitation is in the name of the lead who sent it, until it's accepted or withdrawn" {
+  expect broken_by("lena", db => db.put_invitation("ann", "lena")) == ""
+  expect broken_by("lena", db => db.put_invitation("ann", "di")).contains("who sent it")
+  expect broken_by("bo", db => db.put_invitation("ann", "bo")).contains("who sent it")
+
+  before = ann_invited_by("lena")
+  expect broken_by(each("ann", "lena"), before, db => db.remove_invitation("ann")) == ""
+  expect broken_by("bo", before, db => db.remove_invitation("ann")).contains("who sent it")
+}
+
+test "nobody joins on an invitation whose sender is disabled or no longer a lead" {
+  before = ann_invited_by(each("di", "bo"))
+  expect broken_by("ann", before, db => db.remove_invitation("ann")).contains("nobody joins")
+  expect broken_by("ann", before, _ => {}).contains("nobody joins")
+  expect broken_by("lena", before, db => db.put_invitation("ann", "lena")) == ""
 }
 
 test "only the lead can add, edit or remove a country" {

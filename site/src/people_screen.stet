@@ -46,9 +46,19 @@ view InviteForm() {
 view PersonRow(person: Person) {
   <li class="person" tabindex="-1">
     <Avatar name={person.name}/>
-    <div>{person.name}<small>{person.email}</small></div>
+    <div>
+      {person.name}
+      <small>{person.email}</small>
+      if person.invited_by is some(sender) {
+        <small>
+          "Invited by {sender}"
+          if person.is_invitation_void { ", who is disabled or no longer a lead" }
+        </small>
+      }
+    </div>
     if person.role is :lead { <span class="badge primary">"Lead"</span> }
     if person.is_invited { <span class="badge">"Invited"</span> }
+    if person.is_invitation_void { <span class="badge warning">"Can't be accepted"</span> }
     if person.is_disabled { <span class="badge warning">"Disabled"</span> }
     if person.may_change { <PersonButtons person={person}/> }
   </li>
