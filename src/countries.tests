@@ -2,7 +2,10 @@ import test_tabs { css }
 import server/scenarios { TestClient, anonymous }
 import ./account { joined, signed_in }
 import ./main { play }
-import ./sample { add_country, add_task, all_jobs, complete }
+import ./sample {
+  add_country, add_task, all_jobs, complete, country_named, country_tab, days_left, planned,
+  roadmap_days,
+}
 
 test "a new server has no countries, and shows a visitor nothing" with scenarios, test_tabs {
   play(() => {
@@ -190,6 +193,54 @@ test "a suggestion is picked with a click" with scenarios, test_tabs {
     tab.type("Languages", "roman")
     tab.click("Romanian")
     expect tab.is_visible("Remove: Romanian")
+  })
+}
+
+test "Enter after a closing comma adds no language or currency" with scenarios, test_tabs {
+  play(() => {
+    lead = planned()
+    tab = lead.open_tab("/countries")
+    tab.click("Add country")
+    tab.type("Name", "Belgium")
+    for (field, text) in [("Languages", "Dutch, French,"), ("Currencies", "EUR,")] {
+      tab.type(field, text)
+      tab.press("enter")
+    }
+
+    tab.click("Add")
+    expect country_named(lead, "Belgium").details
+      == CountryDetails { name: "Belgium", languages: ["Dutch", "French"], currencies: ["EUR"] }
+    expect days_left(lead, ["Belgium"]) == [28] and roadmap_days(lead) == 73
+  })
+}
+
+test "Enter adds nothing after a click, a space, or a letter that's erased"
+    with scenarios, test_tabs {
+  keys = each<List<Text>>([], ["space"], ["x", "backspace"])
+  play(() => {
+    lead = planned()
+    tab = country_tab(lead, "Austria")
+    tab.click("Edit")
+    tab.click("Languages")
+    for key in keys + ["enter"] { tab.press(key) }
+    tab.click("Save")
+    expect country_named(lead, "Austria").details == austria
+    expect days_left(lead, ["Austria"]) == [18]
+  })
+}
+
+test "a suggestion is picked with the arrow keys, whether or not anything is typed"
+    with scenarios, test_tabs {
+  (typed, picked) = each(("Roman", "Romanian"), ("", "Arabic"), (" ", "Arabic"))
+  play(() => {
+    lead = planned()
+    tab = country_tab(lead, "Austria")
+    tab.click("Edit")
+    tab.click("Languages")
+    tab.type("Languages", typed)
+    for key in ["down", "enter"] { tab.press(key) }
+    tab.click("Save")
+    expect country_named(lead, "Austria").details.languages == ["German", picked]
   })
 }
 
