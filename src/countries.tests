@@ -1,4 +1,4 @@
-import test_tabs { css }
+import test_tabs { BrowserTab, css }
 import server/scenarios { TestClient, anonymous }
 import ./account { joined, signed_in }
 import ./main { play }
@@ -241,6 +241,66 @@ test "a suggestion is picked with the arrow keys, whether or not anything is typ
     for key in ["down", "enter"] { tab.press(key) }
     tab.click("Save")
     expect country_named(lead, "Austria").details.languages == ["German", picked]
+  })
+}
+
+pub type CountryForm = add | add_like | edit_country
+
+// The last two start from Switzerland.
+pub fn open_form(lead: TestClient, form: CountryForm) -> BrowserTab {
+  tab = if form is :add { lead.open_tab("/countries") } else { country_tab(lead, "Switzerland") }
+  tab.click(match form {
+    :add => "Add country"
+    :add_like => "Add one like it"
+    :edit_country => "Edit"
+  })
+
+  tab
+}
+
+// All that can be done in a field without picking a suggestion.
+type Gesture = click | letter | space | erase | comma | enter | leave
+type Gestures = List<Gesture> where it.size <= 12
+
+test "until a suggestion is picked, a form gains just the words that were typed and ended" (
+  gestures: Gestures,
+  is_currency: Bool,
+  form: CountryForm,
+) with scenarios, test_tabs {
+  set_time_limit(5m)
+  (field, chips) =
+    (if is_currency { "Currencies" } else { "Languages" }, css("[aria-label^='Remove: ']"))
+  play(() => {
+    tab = open_form(planned(), form)
+    tab.type("Name", "")  // so that Enter can't save it
+    tab.focus(field)
+    var typed = "", words = Set<Text>()
+    at_first = tab.count(chips)
+    for gesture in gestures + [:enter] {
+      match gesture {
+        :click => tab.click(field)
+        :letter => tab.press_in(field, "a")
+        :space | :comma | :enter =>
+          tab.press_in(field, if gesture is :comma { "," } else { gesture.name })
+        :erase => if not typed.is_empty() { tab.press_in(field, "backspace") }
+        :leave => tab.focus("Cancel")
+      }
+
+      match gesture {
+        :click => {}
+        :letter => typed.add("a")
+        :space => typed.add(" ")
+        :erase => typed.truncate(max(0, typed.size - 1))
+        :comma | :enter | :leave => {
+          if not typed.is_blank() { _ = words.add(typed.trim()) }
+          typed = tab.value(field)
+          expect typed.is_blank()
+        }
+      }
+
+      expect tab.count(chips) == at_first + words.size
+      expect words.keys().all(word => tab.is_visible("Remove: {word}"))
+    }
   })
 }
 
