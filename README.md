@@ -85,7 +85,7 @@ A change that breaks one of these is refused. That the app never tries to is onl
 - A currency is three capitals.
 
 ## What's only tested
-- The way from a form to the saved rows: that a country gets the languages that were entered, spelled as they were typed, and that a renamed language's old name starts with no work.
+- The way from a form to the saved rows: that a country gets the languages that were entered, spelled as they were typed, and no suggestion that wasn't picked, and that a renamed language's old name starts with no work.
 - That waiving saves the waivers that were asked for, with their reason, that a batch is refused whole and names a job, and that restoring takes off just one. So is that a waiver lasts until it should end, and that one everywhere keeps its language in the plan.
 - That Add one like it starts with the original's languages and currencies, is refused if the original has gone, and adds one line of activity with the right count, or none.
 - The country form's warning of work that won't carry over, which is compared with the jobs that saving then takes off.

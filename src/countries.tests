@@ -229,6 +229,16 @@ test "Enter adds nothing after a click, a space, or a letter that's erased"
   })
 }
 
+test "spaces of other kinds add nothing either" with scenarios, test_tabs {
+  typed = each("\u{a0}", "\u{3000} ", "\u{3000},")
+  play(() => {
+    tab = open_form(planned(), :add)
+    tab.type("Languages", typed)
+    tab.press("enter")
+    expect tab.count(css(chips)) == 0
+  })
+}
+
 test "a suggestion is picked with the arrow keys, whether or not anything is typed"
     with scenarios, test_tabs {
   (typed, picked) = each(("Roman", "Romanian"), ("", "Arabic"), (" ", "Arabic"))
@@ -258,6 +268,8 @@ pub fn open_form(lead: TestClient, form: CountryForm) -> BrowserTab {
   tab
 }
 
+const chips = "[aria-label^='Remove: ']"
+
 // All that can be done in a field without picking a suggestion.
 type Gesture = click | letter | space | erase | comma | enter | leave
 type Gestures = List<Gesture> where it.size <= 12
@@ -268,14 +280,13 @@ test "until a suggestion is picked, a form gains just the words that were typed 
   form: CountryForm,
 ) with scenarios, test_tabs {
   set_time_limit(5m)
-  (field, chips) =
-    (if is_currency { "Currencies" } else { "Languages" }, css("[aria-label^='Remove: ']"))
+  field = if is_currency { "Currencies" } else { "Languages" }
   play(() => {
     tab = open_form(planned(), form)
     tab.type("Name", "")  // so that Enter can't save it
     tab.focus(field)
     var typed = "", words = Set<Text>()
-    at_first = tab.count(chips)
+    at_first = tab.count(css(chips))
     for gesture in gestures + [:enter] {
       match gesture {
         :click => tab.click(field)
@@ -298,7 +309,7 @@ test "until a suggestion is picked, a form gains just the words that were typed 
         }
       }
 
-      expect tab.count(chips) == at_first + words.size
+      expect tab.count(css(chips)) == at_first + words.size
       expect words.keys().all(word => tab.is_visible("Remove: {word}"))
     }
   })

@@ -3,6 +3,7 @@ import editing { Draft }
 import locale
 import router
 import text_search
+import unicode
 import widgets/combobox { Option }
 import ../../src/countries { CountryDetails, ShownCountry }
 import ../../src/languages
@@ -148,7 +149,7 @@ view ChipsField(
   known: List<Text>,
 ) {
   var typed = ""
-  live matches = suggestions(@typed.trim(), known, @chosen.map(it => it.text()))
+  live matches = suggestions(unicode.trim(@typed), known, @chosen.map(it => it.text()))
 
   <div class="field">
     <label for={id}>{label}</label>
@@ -157,21 +158,32 @@ view ChipsField(
       form-part={edit @chosen}
       allows_custom={true}
       chosen={@chosen.map(it => option(it.text()))}
-      options={@matches.map(it => option(it))}
+      options={@matches}
       on.search={@typed = value}
-      on.change={choose(edit @chosen, value.map(it => it.value))}
-    />
+      on.change={choose(edit @chosen, value.map(it => it.value).filter(it => not is_blank(it)))}
+    >
+      view row(offered) {
+        if offered == nothing { <span class="muted">"Type one, or pick one below"</span> } else { {offered.label} }
+      }
+    </combobox.MultiSelect>
     <small>{hint}</small>
   </div>
 }
 
-// Enter picks the first of these, so that has to be what was typed, and not a longer name that
-// contains it. The field leaves out what's already chosen, so then there can't be any.
-fn suggestions(typed: Str, known: [Text], chosen: [Text]) -> List<Text> {
+fn is_blank(text: Str) -> Bool { unicode.trim(text).is_empty() }
+
+// This stands for an empty field. If it's picked, a screen reader says "Added: nothing".
+const nothing = Option { value: "", label: "nothing" }
+
+// Enter picks the first of these, so that has to be what was typed, even if that's nothing, and not
+// a longer name that contains it. The field leaves out what's already chosen, so then there can't
+// be any.
+fn suggestions(typed: Str, known: [Text], chosen: [Text]) -> List<Option> {
   matches = Set.of(known).keys().filter(it => text_search.contains(it, typed)).sorted()
-  if typed.is_empty() { return matches }
+  if typed.is_empty() { return [nothing] + matches.map(option) }
   first = Text(matches.first_where(it => text_search.equals_no_case(it, typed)) else typed)
-  if chosen.has(first) { [] } else { [first] + matches.filter(it => it != first) }
+  if chosen.has(first) { return [] }
+  ([first] + matches.filter(it => it != first)).map(option)
 }
 
 fn option(text: Str) -> Option { Option { value: text, label: text } }
