@@ -4,16 +4,17 @@ import test_tabs { BrowserTab, css }
 import server/saved_state
 import server/scenarios { TestClient, kill, start, wait }
 import ./account { joined }
-import ./countries { CountryDetails }
+import ./countries { CountryDetails, open_form }
 import ./listing { ListedJob }
 import ./main { play }
 import ./outlook
+import ./people { invited }
 import ./roadmap
 import ./roles
 import ./rows
 import ./sample {
   add_country, all_jobs, complete, country_named, country_tab, job_named, launch, planned, race,
-  austrias_jobs, days_left, seen_job, send_back, take_on,
+  austrias_jobs, days_left, roadmap_days, seen_job, send_back, take_on, waive_for,
 }
 import ./survey { Stage }
 import ./work
@@ -333,5 +334,93 @@ test "the form points to Rename when a new spelling wouldn't be saved" {
     expect replace_in_form(country_tab(lead, "France"), "French", "Fre nch")
       == ["French will stay spelled that way. To change that, cancel and use Rename."]
     expect replace_in_form(country_tab(lead, "Mexico"), "Spanish", "Spa nish").is_empty()
+  })
+}
+
+// ## A rename while a country form is open
+
+fn enter_in(tab: BrowserTab, field: Str, text: Str) {
+  tab.type(field, text)
+  tab.press("enter")
+}
+
+fn plan_languages(client: TestClient) -> List<Text> {
+  all_jobs(client).filter(it => it.shown.title == "Translate").map(it => it.subject_name).sorted()
+}
+
+// Edit is stopped once if its country has changed, and asks whose languages to keep.
+fn save_mine(tab: BrowserTab) {
+  tab.click("Save")
+  if not tab.is_visible("Save") { return }
+  if tab.is_visible("Keep mine") { tab.click("Keep mine") }
+  tab.click("Save")
+}
+
+test "a country that's added like another gets a renamed language, with its waiver" {
+  is_offline = each(false, true)
+  play(() => {
+    lead = planned()
+    for job in ["Translate for French", "Tax for Switzerland"] {
+      waive_for(lead, job, "Switzerland")
+    }
+
+    tab = open_form(lead, :add_like)
+    tab.type("Name", "Liechtenstein")
+    tab.press("tab")
+    if is_offline { tab.set_network(:offline) }
+    rename_by_form(country_tab(lead, "France"), "French", "Français")
+    if is_offline { tab.set_network(:ok) } else { wait(15s) }
+    tab.click("Add")
+
+    expect languages_of(lead, "Liechtenstein") == ["German", "Français"]
+    expect tab.is_visible("2 jobs are waived") and tab.is_visible("17 days left")
+    expect all_jobs(lead).size == 15 and roadmap_days(lead) == 57
+  })
+}
+
+// Returns the first lead, and a second.
+fn with_french_translated() -> (TestClient, TestClient) {
+  lead = planned()
+  complete(joined("ann"), ["Translate for French"])
+  (lead, invited("bo", :lead).0)
+}
+
+fn rename_french(client: TestClient) {
+  _ = client.send(renaming(client, "French", "Français"))
+  wait(15s)
+}
+
+test "a language that was typed for a new country is still that one once it's renamed" {
+  (typed, is_entered) = (each("French", "fre nch"), each(true, false))
+  play(() => {
+    (lead, bo) = with_french_translated()
+    tab = open_form(lead, :add)
+    tab.type("Name", "Monaco")
+    enter_in(tab, "Currencies", "EUR")
+    tab.type("Languages", typed)
+    if is_entered { tab.press("enter") }
+    rename_french(bo)
+    if not is_entered { tab.press("enter") }
+    tab.click("Add")
+    expect plan_languages(lead) == ["Français", "German", "Spanish"]
+    expect days_left(lead, ["Monaco"]) == [10] and roadmap_days(lead) == 55
+  })
+}
+
+test "an edit's languages stay the same ones through a rename, even after Keep mine" {
+  (country, added, expected, days, roadmap) = each<(Text, Text, List<Text>, Int, Int)>(
+    ("Austria", "French", ["German", "Français"], 20, 52),
+    ("Switzerland", "Italian", ["German", "Français", "Italian"], 30, 62),
+  )
+
+  play(() => {
+    (lead, bo) = with_french_translated()
+    tab = country_tab(lead, country)
+    tab.click("Edit")
+    enter_in(tab, "Languages", added)
+    rename_french(bo)
+    save_mine(tab)
+    expect languages_of(lead, country) == expected and not plan_languages(lead).has("French")
+    expect days_left(lead, [country]) == [days] and roadmap_days(lead) == roadmap
   })
 }
