@@ -310,7 +310,7 @@ test "until a suggestion is picked, a form gains just the words that were typed 
       }
 
       expect tab.count(css(chips)) == at_first + words.size
-      expect words.keys().all(word => tab.is_visible("Remove: {word}"))
+      expect words.keys().all(word => tab.count(css("[aria-label='Remove: {word}']")) == 1)
     }
   })
 }
