@@ -4,7 +4,7 @@ import test_tabs { BrowserTab, css }
 import server/saved_state
 import server/scenarios { TestClient, kill, start, wait }
 import ./account { joined }
-import ./countries { CountryDetails, open_form }
+import ./countries { CountryDetails, CountryForm, open_form }
 import ./listing { ListedJob }
 import ./main { play }
 import ./outlook
@@ -423,4 +423,75 @@ test "an edit's languages stay the same ones through a rename, even after Keep m
     expect languages_of(lead, country) == expected and not plan_languages(lead).has("French")
     expect days_left(lead, [country]) == [days] and roadmap_days(lead) == roadmap
   })
+}
+
+// There are few of these, so that languages often swap names or take a freed one.
+table SomeName | text: Text {
+  german       | "German"
+  french       | "French"
+  dutch        | "Dutch"
+  swiss        | "Swiss"
+}
+
+type FormStep =
+  | enter(SomeName)
+  | rename(nth: u8, to: SomeName)
+  | add_elsewhere(SomeName)
+  | set_offline(Bool)
+
+type FormSteps = List<FormStep> where it.size <= 10
+
+// `meant` has the form's languages by the names that its page knows, and follows each rename.
+test "whatever is renamed while a form is open, it saves the languages that the lead meant" (
+  steps: FormSteps,
+  form: CountryForm,
+) {
+  set_time_limit(5m)
+  play(() => {
+    lead = planned()
+    tab = open_form(lead, form)
+    tab.type("Name", "Atlantis")
+    enter_in(tab, "Currencies", "EUR")
+    var meant: List<Text> = if form is :add { [] } else { ["German", "French"] }
+    var unheard = List<(Text, Text)>(), is_offline = false
+    for number, step in [FormStep.enter(:french)] + steps {
+      match step {
+        :enter(name) => {
+          enter_in(tab, "Languages", name.name)
+          meant.push(name.text)
+        }
+        :rename(nth, to) => {
+          in_plan = plan_languages(lead)
+          if in_plan.has(to.text) { continue }
+          from = in_plan[Int(nth) % in_plan.size]
+          _ = lead.send(renaming(lead, from, to.text))
+          unheard.push((from, to.text))
+        }
+        :add_elsewhere(name) => add_country(lead, "Country {number}", [name.text], "EUR")
+        :set_offline(now) => {
+          tab.set_network(if now { :offline } else { :ok })
+          is_offline = now
+        }
+      }
+
+      if not is_offline {
+        wait(15s)
+        meant = after_renames(meant, unheard)
+        unheard.clear()
+      }
+    }
+
+    tab.set_network(:ok)
+    if form is :edit_country { save_mine(tab) } else { tab.click("Add") }
+    expect languages_of(lead, "Atlantis") == Set.of(after_renames(meant, unheard)).keys()
+  })
+}
+
+fn after_renames(names: [Text], renames: [(Text, Text)]) -> List<Text> {
+  var now: List<Text> = names
+  for (from, to) in renames {
+    now = now.map(it => if it == from { to } else { it })
+  }
+
+  now
 }
