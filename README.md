@@ -58,7 +58,7 @@ The new country's own waivers are exactly these copies, each with the same reaso
 - If a shared job is waived for the original itself, it's waived for the new country too, provided that country has the job and it isn't reopened. A waiver everywhere applies as it is, and isn't copied.
 - If one of the original's own jobs is waived, so is the new country's job of the same task.
 
-That goes by the languages that the new country is saved with, and it isn't proved that they're the ones that the lead meant. A country form that was begun before a language was renamed can save the old name as a new language, with its own jobs and no waivers (REVIEWS.md).
+That goes by the languages that the new country is saved with. That they're the ones that the lead meant is only tested.
 
 **Renaming a language** changes that one name, and no country, task, job or waiver. So the rename itself can't move a job or make a second one (src/languages.stet). That the screens then show the same figures, stages and order is only tested.
 
@@ -86,6 +86,7 @@ A change that breaks one of these is refused. That the app never tries to is onl
 
 ## What's only tested
 - The way from a form to the saved rows: that a country gets the languages that were entered, spelled as they were typed, and no suggestion that wasn't picked, and that a renamed language's old name starts with no work.
+- That a language in an open country form stays that language when it's renamed. Renames, entries and outages are tried in random orders, in each of the three forms.
 - That waiving saves the waivers that were asked for, with their reason, that a batch is refused whole and names a job, and that restoring takes off just one. So is that a waiver lasts until it should end, and that one everywhere keeps its language in the plan.
 - That Add one like it starts with the original's languages and currencies, is refused if the original has gone, and adds one line of activity with the right count, or none.
 - The country form's warning of work that won't carry over, which is compared with the jobs that saving then takes off.
@@ -105,6 +106,8 @@ Disabling or demoting a lead only stops their invitations that are still waiting
 
 ## A limit on names
 Letters that only look alike make different names, and nothing warns of it. German with a Cyrillic е is a second language with jobs of its own, and so is Oʻzbek, whose ʻ is a letter, beside O'zbek. The same goes for the names of countries, tasks and people. A name that's typed backwards, after an invisible character that reverses text, also counts as different, though it's drawn the same.
+
+A rename frees the old name. So once a page has heard of the rename, the old name is a new language there, with jobs of its own, whether it's typed or suggested. Picking Luxembourg still fills in French after that has become Français.
 
 ## Reading the code
 NOTES.md has the rules and the open questions. In src/, start with rows, rules and access.stet. languages.stet maps languages' names to their ids, checklist.stet derives the jobs and who needs them, survey.stet turns them into figures, and listing.stet adds the words for those on a screen. The screens are in site/src/.

@@ -23,6 +23,13 @@ pub fn State.all_languages(self, _user: User, except_country: Str = "") -> Map<T
   Map.of(@language_ids(except_country).keys(), id => (id, @name_of_language(id)))
 }
 
+pub fn State.rename_count(self, _user: User) -> Int { @renames.size() }
+
+// Those after the first `count`, oldest first.
+pub fn State.renames_after(self, _user: User, count: Int) -> List<Rename> {
+  @renames.all().from(count).values()
+}
+
 pub fn State.all_tasks(self, _user: User) -> Map<Text, Task> { @tasks.all().to_map() }
 
 pub fn State.task(self, _user: User, id: Str) -> Task {

@@ -42,7 +42,7 @@ test "a visitor can't tell which countries are planned" with scenarios {
     (lead, visitor, since) = (planned(), anonymous(), checkpoint())
     lead.send(Server.people.invite("Cy", "cy@example.com", :member))
     code = mailed_code("cy", since)
-    japan = countries.CountryDetails { name: "Japan", languages: ["Japanese"], currencies: ["JPY"] }
+    japan = sample.filled_in(lead, "Japan", ["Japanese"], "JPY")
     _ = worlds.secretly(
       owner: lead,
       outsiders: [visitor],
@@ -60,7 +60,7 @@ const only_for_leads = """
   /_calls/* except /_calls/account/* /_calls/reset/* /_calls/session /_calls/sign_out
   /_calls/countries/list /_calls/outlook/* /_calls/roadmap/* /_calls/task_list/list
   /_calls/job_lists/* /_calls/work/claim_job /_calls/work/hand_back /_calls/work/finish
-  /_calls/work/reopen /_calls/activity/latest
+  /_calls/work/reopen /_calls/activity/latest /_calls/languages/rename_count
   """
 
 const only_for_the_team = """

@@ -1,24 +1,25 @@
 // The lead's list of target countries.
 import calls { Edit, Seen }
 import server/backend { Tx, User }
-import ./languages
+import ./languages { Language }
 import ./rows { Country, CountryName, Currencies, Languages, Waiver, WaiverKey }
 import ./spelling
 import ./state { State, check_is_lead }
 
 const max_countries = 250
 
-pub data CountryDetails { name: CountryName, languages: List<Text>, currencies: List<Text> }
+pub data CountryDetails { name: CountryName, languages: List<Language>, currencies: List<Text> }
 
 // A country as the lead saw it when they decided what to do with it.
 pub data ShownCountry { key id: Text, details: CountryDetails, launched_at: Moment?, revision: Int }
 
 pub fn shown(db: State, user: User, id: Str, country: Country) -> ShownCountry {
   Country { name, currencies, launched_at, revision, .. } = country
-  language_names = country.languages.map(it => db.language_name(user, it))
+  named =
+    country.languages.map(it => Language { name: db.language_name(user, it), origin: :saved(it) })
   ShownCountry {
     id,
-    details: CountryDetails { name, languages: language_names, currencies },
+    details: CountryDetails { name, languages: named, currencies },
     launched_at,
     revision,
   }

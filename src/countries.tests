@@ -3,8 +3,8 @@ import server/scenarios { TestClient, anonymous }
 import ./account { joined, signed_in }
 import ./main { play }
 import ./sample {
-  add_country, add_task, all_jobs, complete, country_named, country_tab, days_left, planned,
-  roadmap_days,
+  add_country, add_task, all_jobs, complete, country_named, country_tab, days_left, entered,
+  filled_in, languages_of, planned, roadmap_days,
 }
 
 test "a new server has no countries, and shows a visitor nothing" with scenarios, test_tabs {
@@ -14,7 +14,8 @@ test "a new server has no countries, and shows a visitor nothing" with scenarios
   })
 }
 
-const austria = CountryDetails { name: "Austria", languages: ["German"], currencies: ["EUR"] }
+const german = Language { name: "German", origin: :saved("German") }
+const austria = CountryDetails { name: "Austria", languages: [german], currencies: ["EUR"] }
 
 fn listed(client: TestClient) -> List<ShownCountry> { client.send(Server.countries.list()) }
 
@@ -23,7 +24,7 @@ test "languages and currencies are saved in one spelling, without repeats" with 
     lead = signed_in("lead")
     typed = CountryDetails {
       name: " Austria ",
-      languages: ["german", "GERMAN "],
+      languages: entered(["german", "GERMAN "]),
       currencies: ["eur", "Eur"],
     }
 
@@ -56,16 +57,17 @@ test "a new language is shown as the lead spelled it" with scenarios {
   play(() => {
     lead = signed_in("lead")
     add_country(lead, "Atlantis", [typed], "EUR")
-    expect listed(lead)[0].details.languages == [typed]
+    expect languages_of(lead, "Atlantis") == [typed]
   })
 }
 
 test "a slip in a language's spacing can be mended while nothing else uses it" with scenarios {
   play(() => {
     lead = signed_in("lead")
-    slip = CountryDetails { ..austria, languages: ["Ger Man"] }
-    id = lead.send(Server.countries.add(slip))
-    expect lead.send(Server.countries.update(id, Edit.of(slip, austria))) == austria
+    add_country(lead, "Austria", ["Ger Man"], "EUR")
+    slip = country_named(lead, "Austria")
+    mending = Edit.of(slip.details, filled_in(lead, "Austria", ["German"], "EUR"))
+    expect lead.send(Server.countries.update(slip.id, mending)) == austria
   })
 }
 
@@ -76,9 +78,9 @@ test "a repeated name, a blank language or a made-up currency is explained" with
     for (details, reason) in [
       (CountryDetails { ..austria, name: "AUSTRIA" }, "Austria is already on the list."),
       (CountryDetails { ..austria, name: "Aus\u{200b}tria" }, "Austria is already on the list."),
-      (CountryDetails { ..austria, name: "Chile", languages: [" "] }, "Name each language"),
-      (CountryDetails { ..austria, name: "Chile", languages: ["\u{200b}"] }, "Name each language"),
-      (CountryDetails { ..austria, name: "Chile", languages: ["()"] }, "Name each language"),
+      (filled_in(lead, "Chile", [" "], "EUR"), "Name each language"),
+      (filled_in(lead, "Chile", ["\u{200b}"], "EUR"), "Name each language"),
+      (filled_in(lead, "Chile", ["()"], "EUR"), "Name each language"),
       (CountryDetails { ..austria, name: "Chile", currencies: ["peso"] }, "three-letter code"),
     ] {
       expect lead.send(Server.countries.add(details)) fails e and e.message.contains(reason)
@@ -155,7 +157,7 @@ test "an edit keeps what someone else changed while its form was open" with scen
     })))
 
     tab.click("Save")
-    expect listed(lead)[0].details.languages == ["German"]
+    expect languages_of(lead, "Austria") == ["German"]
     tab.click("Save")
     expect tab.is_visible("German, Slovene · CHF")
   })
@@ -167,7 +169,7 @@ test "Enter adds the language that was typed, and not a longer one that's sugges
   play(() => {
     lead = signed_in("lead")
     add_country(lead, "Elsewhere", ["Austrian German", "Brazilian Portuguese"], "EUR")
-    expect added_by_form(lead, [typed]).languages == [typed]
+    expect added_by_form(lead, [typed]) == [typed]
   })
 }
 
@@ -178,11 +180,11 @@ test "a country gets just the languages that were entered, whatever is suggested
   set_time_limit(5m)
   known: List<Text> = ["High Elvish", "Elvish", "Elvish (Sindarin)", "Elvish-Based Creole"]
   names = known + ["High", "Elv", "Sindarin"]
-  entered: List<Text> = [names[each(0..7)], names[each(0..7)]]
+  typed: List<Text> = [names[each(0..7)], names[each(0..7)]]
   play(() => {
     lead = signed_in("lead")
     add_country(lead, "Elsewhere", known, "EUR")
-    expect added_by_form(lead, entered).languages == Set.of(entered).keys()
+    expect added_by_form(lead, typed) == Set.of(typed).keys()
   })
 }
 
@@ -208,8 +210,8 @@ test "Enter after a closing comma adds no language or currency" with scenarios, 
     }
 
     tab.click("Add")
-    expect country_named(lead, "Belgium").details
-      == CountryDetails { name: "Belgium", languages: ["Dutch", "French"], currencies: ["EUR"] }
+    expect languages_of(lead, "Belgium") == ["Dutch", "French"]
+    expect country_named(lead, "Belgium").details.currencies == ["EUR"]
     expect days_left(lead, ["Belgium"]) == [28] and roadmap_days(lead) == 73
   })
 }
@@ -250,7 +252,7 @@ test "a suggestion is picked with the arrow keys, whether or not anything is typ
     tab.type("Languages", typed)
     for key in ["down", "enter"] { tab.press(key) }
     tab.click("Save")
-    expect country_named(lead, "Austria").details.languages == ["German", picked]
+    expect languages_of(lead, "Austria") == ["German", picked]
   })
 }
 
@@ -315,7 +317,7 @@ test "until a suggestion is picked, a form gains just the words that were typed 
   })
 }
 
-fn added_by_form(lead: TestClient, languages: [Text]) -> CountryDetails {
+fn added_by_form(lead: TestClient, languages: [Text]) -> List<Text> {
   tab = lead.open_tab("/countries")
   tab.click("Add country")
   tab.type("Name", "Atlantis")
@@ -327,8 +329,7 @@ fn added_by_form(lead: TestClient, languages: [Text]) -> CountryDetails {
   tab.type("Currencies", "EUR")
   tab.press("enter")
   tab.click("Add")
-  copy (listed(lead).first_where(it => it.details.name == "Atlantis")
-    else panic("not added")).details
+  languages_of(lead, "Atlantis")
 }
 
 test "a country opens from its flag, which is all that an invisible name leaves to click"

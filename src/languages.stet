@@ -1,8 +1,41 @@
 // Languages' names. Countries and jobs know a language by its id, so its name can change.
 import calls { Edit }
 import server/backend { Staff, Tx, User }
+import ./rows { Rename }
 import ./spelling
 import ./state { State, check_is_lead }
+
+// A language as a page holds it. It may be renamed before a form is saved, and its old name may go
+// to another, so `origin` says which is meant.
+pub data Language { name: Text, origin: Origin }
+
+// It came with a saved country, or was entered when the page had heard of this many renames.
+pub type Origin = saved(id: Text) | entered(renames_heard: Int)
+
+export query rename_count(user: User, db: State) -> Int { db.rename_count(user) }
+
+// So that a form can show the names that saving will go by.
+export query current_names(staff: Staff, db: State, held: List<Language>) -> List<Text> {
+  held.map(it => current_name(db, User.of_staff(staff), it))
+}
+
+fn current_name(db: State, user: User, language: Language) -> Text {
+  id = match language.origin {
+    :saved(saved_id) => saved_id
+    :entered(heard) =>
+      first_to_lose(db.renames_after(user, heard), language.name) else return language.name
+  }
+
+  db.language_name(user, id)
+}
+
+// Returns the id of the first language that these renames took the name from.
+fn first_to_lose(renames: [Rename], name: Str) -> Text? {
+  key = spelling.language_key(name)
+  renames.first_where(
+    it => spelling.language_key(it.was) == key and not it.twins.has(name)
+  )?.language_id
+}
 
 export mutation rename(
   user: User,
@@ -32,7 +65,9 @@ export mutation rename(
     }
   }
 
-  db.rename_language(language_id, name)
+  old_key = spelling.language_key(saved)
+  twins = names.values().filter(it => it != saved and spelling.language_key(it) == old_key)
+  db.rename_language(language_id, name, twins: twins)
   name
 }
 
@@ -57,7 +92,7 @@ export query as_saved(staff: Staff, db: State, country_id: Text, typed: List<Tex
   )
 }
 
-// Returns the id of each language that was typed for a country, and adds any that's new to the
+// Returns the id of each language that a country's form holds, and adds any that's new to the
 // plan. `own_ids` are those that it has so far.
 pub fn read(
   edit db: State,
@@ -65,8 +100,9 @@ pub fn read(
   edit tx: Tx,
   country_id: Str,
   own_ids: [Text],
-  typed: [Text],
+  held: [Language],
 ) -> List<Text> {
+  typed = held.map(it => current_name(db, user, it))
   own = Map.of(own_ids, id => (db.language_name(user, id), id))
   others = db.all_languages(user, except_country: country_id)
   in_use = Map.of(others.keys(), id => (others[id], id))

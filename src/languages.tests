@@ -1,6 +1,6 @@
 // sample.tests has the plan that these figures are worked out from.
 import calls { Seen }
-import test_tabs { BrowserTab, css }
+import test_tabs { BrowserTab, css, role }
 import server/saved_state
 import server/scenarios { TestClient, kill, start, wait }
 import ./account { joined }
@@ -14,7 +14,7 @@ import ./roles
 import ./rows
 import ./sample {
   add_country, all_jobs, complete, country_named, country_tab, job_named, launch, planned, race,
-  austrias_jobs, days_left, roadmap_days, seen_job, send_back, take_on, waive_for,
+  austrias_jobs, days_left, languages_of, roadmap_days, seen_job, send_back, take_on, waive_for,
 }
 import ./survey { Stage }
 import ./work
@@ -45,10 +45,6 @@ fn renaming(client: TestClient, from: Str, to: Str) -> calls.ExportCall<Text> {
     job_named(client, "Translate for {from}").shown.id.1,
     Edit.of(Text(from), Text(to)),
   )
-}
-
-fn languages_of(client: TestClient, country: Str) -> List<Text> {
-  country_named(client, country).details.languages
 }
 
 test "a renamed language keeps its work through a restart, and its old name starts afresh" {
@@ -204,6 +200,10 @@ test "one of two spellings that were already saved can only be renamed to someth
   expect rename(user, edit db, edit tx, both[1], Edit.of(both[1], both[1])) == both[1]
   expect rename(user, edit db, edit tx, both[1], Edit.of(both[1], both[0])) fails _
   expect rename(user, edit db, edit tx, both[1], Edit.of(both[1], "Alemannic")) == "Alemannic"
+
+  // A form that holds both follows just the one that was renamed.
+  expect sample.entered([both[0], both[1]]).map(it => current_name(db, user, it))
+    == [both[0], "Alemannic"]
 }
 
 // All that can have happened to a job.
@@ -368,7 +368,7 @@ test "a country that's added like another gets a renamed language, with its waiv
     tab.type("Name", "Liechtenstein")
     tab.press("tab")
     if is_offline { tab.set_network(:offline) }
-    rename_by_form(country_tab(lead, "France"), "French", "Français")
+    _ = lead.send(renaming(lead, "French", "Français"))
     if is_offline { tab.set_network(:ok) } else { wait(15s) }
     tab.click("Add")
 
@@ -422,6 +422,54 @@ test "an edit's languages stay the same ones through a rename, even after Keep m
     save_mine(tab)
     expect languages_of(lead, country) == expected and not plan_languages(lead).has("French")
     expect days_left(lead, [country]) == [days] and roadmap_days(lead) == roadmap
+  })
+}
+
+test "a form shows a new name once it has heard, and the old name is then a new language" {
+  is_typed = each(true, false)
+  play(() => {
+    (lead, bo) = with_french_translated()
+    tab = country_tab(lead, "Austria")
+    tab.click("Edit")
+    enter_in(tab, "Languages", "French")
+    rename_french(bo)
+    expect tab.is_visible("Remove: Français") and not tab.is_visible("Remove: French")
+    if is_typed {
+      enter_in(tab, "Languages", "French")
+    } else {
+      tab.click("Languages")
+      tab.click(role(:option, "French"))
+    }
+
+    tab.click("Save")
+    expect languages_of(lead, "Austria") == ["German", "Français", "French"]
+    expect days_left(lead, ["Austria"]) == [30]
+  })
+}
+
+test "a renamed language's work isn't said to be left behind, even while the form is offline" {
+  play(() => {
+    (lead, bo) = with_french_translated()
+    tab = open_form(lead, :edit_country)
+    enter_in(tab, "Languages", "Italian")
+    rename_french(bo)
+    expect tab.texts(css("form .alert")).is_empty()
+    tab.set_network(:offline)
+    enter_in(tab, "Languages", "Romansh")
+    expect tab.is_visible("Remove: Français") and tab.texts(css("form .alert")).is_empty()
+  })
+}
+
+test "a country that's added as its language is renamed gets that language, whichever is first" {
+  set_time_limit(2m)
+  play(() => {
+    lead = planned()
+    adding = Server.countries.add(sample.filled_in(lead, "Monaco", ["French"], "EUR"))
+    rename = renaming(lead, "French", "Français")
+    (added, renamed) =
+      race(each(-1..=1), () => lead.post_call(adding), () => lead.post_call(rename))
+    expect added.status() == 200 and renamed.status() == 200
+    expect languages_of(lead, "Monaco") == ["Français"]
   })
 }
 

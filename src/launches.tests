@@ -108,7 +108,12 @@ test "in every order of five calls at once, a launch succeeds just if it comes f
   user = backend.fake_user(state.add_accounts(edit tx, ["lena"])["lena"])
   saved_state.act_as(edit tx, user.id)
 
-  chile = CountryDetails { name: "Chile", languages: ["Spanish"], currencies: ["CLP"] }
+  chile = CountryDetails {
+    name: "Chile",
+    languages: sample.entered(["Spanish"]),
+    currencies: ["CLP"],
+  }
+
   translate = TaskDetails { title: "Translate", days: 8, notes: "" }
   id = countries.add(user, edit db, edit tx, chile)
   key = (task_list.add(user, edit db, edit tx, :language, translate), Text("Spanish"))
@@ -126,7 +131,10 @@ test "in every order of five calls at once, a launch succeeds just if it comes f
 
   job = Seen.of(ShownJob { id: key, title: "Translate", revision: 2 })
   country = Seen.of(countries.shown(db, user, id, db.country(user, id)))
-  bilingual = Edit.of(chile, CountryDetails { ..chile, languages: ["Spanish", "Aymara"] })
+  bilingual = Edit.of(country.value.details, CountryDetails {
+    ..chile,
+    languages: sample.entered(["Spanish", "Aymara"]),
+  })
 
   var saved = List<Rival>()
   for rival in rivals {

@@ -48,6 +48,10 @@ pub fn Country.subjects(self, id: Str) -> List<Subject> {
   Scope.all.flat_map(scope => @subject_ids(id, scope).map(it => Subject { scope, id: it }))
 }
 
+// A language lost the name that it `was` called by. `twins` are the other languages whose names
+// counted as the same then, which only an early release could save.
+pub data Rename { language_id: Text, was: Text, twins: List<Text> }
+
 // ## Tasks
 
 // A task is needed once for each of these.

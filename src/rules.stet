@@ -15,6 +15,7 @@ pub State is saved_state.Stored {
       invitations,
       countries,
       language_names,
+      renames,
       tasks,
       jobs,
       waivers,
@@ -65,6 +66,12 @@ pub State is saved_state.Stored {
       is_lead or language_names.all_changes(before.language_names, (_, _, _) => false),
     )
     proved require kept_languages
+
+    kept_renames = tx.keeps_rule(
+      "only the lead adds to the record of renames, and nobody rewrites it",
+      renames.all_changes(before.renames, (_, was, _) => is_lead and was is none),
+    )
+    proved require kept_renames
 
     kept_readiness = tx.keeps_rule(
       "a country isn't launched while a job that it needs is reopened or unfinished",

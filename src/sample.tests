@@ -8,6 +8,7 @@ import server/scenarios { Reply, TestClient }
 import ./account { signed_in }
 import ./countries { CountryDetails, ShownCountry }
 import ./job_lists
+import ./languages { Language }
 import ./launches
 import ./listing { JobVersion, ListedJob, ShownJob }
 import ./outlook
@@ -43,8 +44,19 @@ pub fn add_task(lead: TestClient, scope: Scope, title: Title, days: Days) {
   _ = lead.send(Server.task_list.add(scope, TaskDetails { title, days, notes: "" }))
 }
 
-pub fn add_country(lead: TestClient, name: Str, languages: List<Text>, currency: Str) {
-  _ = lead.send(Server.countries.add(CountryDetails { name, languages, currencies: [currency] }))
+// These languages, as they're entered on a page that has heard of this many renames.
+pub fn entered(names: [Text], renames_heard: Int = 0) -> List<Language> {
+  names.map(name => Language { name, origin: :entered(renames_heard) })
+}
+
+// A form that's filled in on a page that's up to date.
+pub fn filled_in(lead: TestClient, name: Str, names: [Text], currency: Str) -> CountryDetails {
+  heard = lead.send(Server.languages.rename_count())
+  CountryDetails { name, languages: entered(names, renames_heard: heard), currencies: [currency] }
+}
+
+pub fn add_country(lead: TestClient, name: Str, names: List<Text>, currency: Str) {
+  _ = lead.send(Server.countries.add(filled_in(lead, name, names, currency)))
 }
 
 pub fn all_jobs(client: TestClient) -> List<ListedJob> {
@@ -80,6 +92,10 @@ pub fn send_back(client: TestClient, name: Str) {
 pub fn country_named(client: TestClient, name: Str) -> ShownCountry {
   listed = client.send(Server.countries.list())
   copy (listed.first_where(it => it.details.name == name) else panic("no such country"))
+}
+
+pub fn languages_of(client: TestClient, country: Str) -> List<Text> {
+  country_named(client, country).details.languages.map(it => it.name)
 }
 
 pub fn version_of(client: TestClient, job: Str) -> Seen<JobVersion> {

@@ -14,8 +14,8 @@ import ./job_rules
 import ./lookalikes
 import ./roles { Role }
 import ./rows {
-  Country, Event, Job, JobKey, Progress, Reason, Scope, Subject, Task, UserName, Waiver, WaiverKey,
-  everywhere,
+  Country, Event, Job, JobKey, Progress, Reason, Rename, Scope, Subject, Task, UserName, Waiver,
+  WaiverKey, everywhere,
 }
 import ./spelling
 
@@ -27,6 +27,7 @@ pub type State {
   invitations: store.Table<Text, Text> = store.Table(),
   countries: store.Table<Text, Country> = store.Table(),  // by id
   language_names: store.Table<Text, Text> = store.Table(),  // by id, if it isn't called by that
+  renames: store.Table<Int, Rename> = store.Table(),  // by how many came before it
   tasks: store.Table<Text, Task> = store.Table(),  // by id, which is the order they were made in
   jobs: store.Table<JobKey, Job, store.InMemory, JobIndexes> = store.Table(),
   waivers: store.Table<WaiverKey, Waiver, store.InMemory, WaiverIndexes> = store.Table(),
@@ -340,7 +341,10 @@ pub fn State.add_language(edit self, edit tx: Tx, name: Str) -> Text {
   id
 }
 
-pub fn State.rename_language(edit self, id: Str, take name: Text) { @language_names.put(id, name) }
+pub fn State.rename_language(edit self, id: Str, take name: Text, twins: [Text] = []) {
+  @renames.insert(@renames.size(), Rename { language_id: id, was: @name_of_language(id), twins })
+  @language_names.put(id, name)
+}
 
 // Work on its languages and currencies is kept, and counts again if another country needs it.
 pub fn State.remove_country(edit self, id: Str) {

@@ -160,6 +160,16 @@ test "only the lead can rename a language" {
   expect broken_by("ann", db => db.rename_language("German", "Deutsch")).contains("only the lead")
 }
 
+test "only the lead adds to the record of renames, and nobody rewrites it" {
+  var before = sample_state()
+  before.rename_language("German", "Deutsch")
+  other = Rename { language_id: "French", was: "German", twins: [] }
+  expect broken_by("lena", before, db => db.rename_language("German", "Alemannic")) == ""
+  expect broken_by("ann", before, db => db.renames.put(1, other)).contains("record of renames")
+  expect broken_by("lena", before, db => db.renames.put(0, other)).contains("record of renames")
+  expect broken_by("lena", before, db => db.renames.remove(0)).contains("record of renames")
+}
+
 test "a language isn't renamed like another, even one that's only kept for its work" {
   var before = sample_state()
   before.countries.put("fr", Country { ..austria, languages: ["French"] })

@@ -253,7 +253,7 @@ fn remove_country(lead: TestClient, name: Str) {
 
 fn set_needs(lead: TestClient, name: Str, languages: List<Text>, currency: Str) {
   country = country_named(lead, name)
-  edited = CountryDetails { ..country.details, languages, currencies: [currency] }
+  edited = sample.filled_in(lead, country.details.name, languages, currency)
   _ = lead.send(Server.countries.update(country.id, Edit.of(country.details, edited)))
 }
 
@@ -300,7 +300,7 @@ test "a waiver keeps its language's spelling, and leaves nothing behind once it 
     lead = planned()
     waive_for(lead, "Support for Spanish", "Mexico")
     set_needs(lead, "Mexico", ["Spa nish"], "MXN")
-    expect country_named(lead, "Mexico").details.languages == ["Spanish"]
+    expect sample.languages_of(lead, "Mexico") == ["Spanish"]
     expect days_left(lead, ["Mexico"]) == [16]
     remove_country(lead, "Mexico")
     rename(lead, "French", "Spanish")
@@ -544,11 +544,15 @@ test "a batch from a member, with a bad reason or with any job in its way change
 // ## Adding a country like another
 
 fn liechtenstein(currency: Str = "CHF") -> CountryDetails {
-  CountryDetails { name: "Liechtenstein", languages: ["German", "French"], currencies: [currency] }
+  CountryDetails {
+    name: "Liechtenstein",
+    languages: sample.entered(["German", "French"]),
+    currencies: [currency],
+  }
 }
 
 fn add_like(lead: TestClient, original: Str, name: Str, languages: List<Text>, currency: Str) {
-  details = CountryDetails { name, languages, currencies: [currency] }
+  details = sample.filled_in(lead, name, languages, currency)
   _ = lead.send(Server.countries.add_like(country_named(lead, original).id, details))
 }
 

@@ -113,7 +113,7 @@ test "someone with 10,000 unfinished jobs gets no more, but their finished ones 
   task_id = task_list.add(user, edit db, edit tx, :language, translate)
   _ = countries.add(user, edit db, edit tx, countries.CountryDetails {
     name: "Switzerland",
-    languages: ["German", "French", "Italian"],
+    languages: sample.entered(["German", "French", "Italian"]),
     currencies: ["CHF"],
   })
 

@@ -74,12 +74,16 @@ def change_country(plan, country):
     return f"refuse a launch: {reason}"
 
 
-def change_language(plan, was):
+def change_language(plan, country):
+    was = dice.choice(plan.countries[country]["languages"])
     now = dice.choice(LANGUAGES + [f"Language {next(numbers)}"])
     if now in plan.languages() - {was}:
         expect_refusal(f"{now} is already another language", lambda: plan.rename_language(was, now))
         return "refuse a rename"
+    open_forms = [plan.shown(country)["details"], plan.form(plan.countries[country])]
     plan.rename_language(was, now)
+    for form in open_forms:
+        plan.edit_country(country, form)
     return "rename"
 
 
@@ -145,7 +149,7 @@ def change(plan):
     if roll < 0.3 or not plan.tasks:
         return change_country(plan, country)
     if roll < 0.34:
-        return change_language(plan, dice.choice(plan.countries[country]["languages"]))
+        return change_language(plan, country)
     key = dice.choice(sorted(plan.has(country)))
     if plan.job(key).progress == "reopened" and plan.waivers_for(key, country) and len(plan.countries) < 6:
         return add_like(plan, country)

@@ -91,6 +91,7 @@ class Plan:
 
     def __init__(self):
         self.tasks, self.scopes, self.countries, self.launched, self.jobs = {}, {}, {}, set(), {}
+        self.rename_count = 0
         self.language_ids = {}  # What the server has said, by name.
         self.waivers = collections.defaultdict(set)  # By job: countries' ids, and EVERYWHERE.
         self.waiver_revisions = collections.Counter()  # By the server's id for the job.
@@ -150,6 +151,14 @@ class Plan:
         task, subject = job["shown"]["id"]
         return task, job["subject_name"] if self.scopes[task] == "language" else subject
 
+    def form(self, details):
+        """What a page that's up to date sends, once these details have been typed into it."""
+        origin = {"entered": self.rename_count}
+        return details | {"languages": [{"name": name, "origin": origin} for name in details["languages"]]}
+
+    def shown(self, country):
+        return next(it for it in call("countries/list") if it["id"] == country)
+
     # Changes
 
     def add_task(self, scope, **details):
@@ -168,13 +177,13 @@ class Plan:
             del self.waivers[key]
 
     def add_country(self, **details):
-        self.countries[call("countries/add", details=details)] = details
+        self.countries[call("countries/add", details=self.form(details))] = details
         self.language_ids.clear()
 
     def add_country_like(self, original, **details):
         """Returns the new country, and the jobs whose waivers were left out for being reopened."""
         earlier = call("activity/latest")
-        country = call("countries/add_like", original_id=original, details=details)
+        country = call("countries/add_like", original_id=original, details=self.form(details))
         self.countries[country] = details
         self.language_ids.clear()
         waived = {
@@ -191,10 +200,11 @@ class Plan:
         assert news == ([] if count == 0 else [deed] if count == 1 else [deed + "s"]), news
         return country, reopened
 
-    def edit_country(self, country, **changes):
+    def edit_country(self, country, form=None, **changes):
+        """A `form` that was filled in earlier has to come to the same as these changes."""
         edited = self.countries[country] | changes
         waived = self.waived_just_for(country)
-        call("countries/update", id=country, change={"was": self.countries[country], "now": edited})
+        call("countries/update", id=country, change={"was": self.shown(country)["details"], "now": form or self.form(edited)})
         self.countries[country] = edited
         for key in waived.keys() - self.has(country):
             self.end_waiver(key, waived[key], country)
@@ -202,6 +212,7 @@ class Plan:
 
     def rename_language(self, was, now):
         call("languages/rename", language_id=self.language_id(was), change={"was": was, "now": now})
+        self.rename_count += was != now
         for details in self.countries.values():
             details["languages"] = [now if it == was else it for it in details["languages"]]
         self.jobs = {(task, now if subject == was else subject): job for (task, subject), job in self.jobs.items()}
@@ -211,7 +222,7 @@ class Plan:
         self.language_ids.clear()
 
     def decide(self, export, country):
-        call(export, seen=next(it for it in call("countries/list") if it["id"] == country))
+        call(export, seen=self.shown(country))
 
     def remove_country(self, country):
         waived = self.waived_just_for(country)
@@ -328,7 +339,8 @@ class Plan:
             country = standing["country"]["id"]
             shared = {other: left[country] & left[other] for other in waiting if other != country}
             savings = [(other, days(both), days_left[other]) for other, both in shared.items() if both]
-            assert standing["country"]["details"] == self.countries[country]
+            details = standing["country"]["details"]
+            assert details | {"languages": [it["name"] for it in details["languages"]]} == self.countries[country]
             assert standing["stage"] == self.stage(country)
             assert standing["days_left"] == days_left[country]
             assert standing["days_done"] == sum(self.days(key) for key in needs[country] if key not in unfinished)

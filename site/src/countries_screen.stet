@@ -5,6 +5,7 @@ import locale
 import extra/data_table { Column, column }
 import ../../src/account
 import ../../src/countries { ShownCountry }
+import ../../src/languages
 import ../../src/outlook
 import ../../src/survey { Standing }
 import ./country_form { NewCountryDialog }
@@ -33,6 +34,7 @@ fn Row.new(standing: Standing) -> Row {
 view CountriesScreen() at "/countries" in Shell {
   live me = await Server.account.me()
   live standings = await Server.outlook.for_all()
+  live renames_heard = await Server.languages.rename_count()
   var is_adding = false
 
   <title>"Countries"</title>
@@ -49,7 +51,9 @@ view CountriesScreen() at "/countries" in Shell {
   } else {
     <CountryTable standings={@standings}/>
   }
-  if @is_adding { <NewCountryDialog on.close={@is_adding = false}/> }
+  if @is_adding {
+    <NewCountryDialog renames_heard={@renames_heard} on.close={@is_adding = false}/>
+  }
 }
 
 view CountryTable(standings: List<Standing>) {

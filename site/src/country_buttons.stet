@@ -8,7 +8,12 @@ import ../../src/countries { ShownCountry }
 import ../../src/launches
 import ./country_form { AddLikeDialog, EditCountryDialog }
 
-pub view CountryButtons(country: ShownCountry, with_work: List<Text>, is_ready: Bool) {
+pub view CountryButtons(
+  country: ShownCountry,
+  with_work: List<Text>,
+  renames_heard: Int,
+  is_ready: Bool,
+) {
   live decision = calls.deciding_on(country)
   live name = country.details.name
   var is_editing = false
@@ -58,9 +63,14 @@ pub view CountryButtons(country: ShownCountry, with_work: List<Text>, is_ready: 
     <button class="ghost" on.click={undo_launch()}><Icon name={icons.undo_2}/>"Undo launch"</button>
   }
   if @is_adding {
-    <AddLikeDialog original={country} on.close={@is_adding = false}/>
+    <AddLikeDialog original={country} renames_heard={renames_heard} on.close={@is_adding = false}/>
   }
   if @is_editing {
-    <EditCountryDialog country={country} with_work={with_work} on.close={@is_editing = false}/>
+    <EditCountryDialog
+      country={country}
+      with_work={with_work}
+      renames_heard={renames_heard}
+      on.close={@is_editing = false}
+    />
   }
 }

@@ -6,11 +6,11 @@ import text_search
 import unicode
 import widgets/combobox { Option }
 import ../../src/countries { CountryDetails, ShownCountry }
-import ../../src/languages
+import ../../src/languages { Language }
 import ./atlas { Market, markets }
 import ./form_parts { FormButtons, FormDialog }
 
-pub view NewCountryDialog(on.close) {
+pub view NewCountryDialog(renames_heard: Int, on.close) {
   var draft = Draft<CountryDetails>.blank()
 
   <FormDialog title="Add a country" on.close={on.close()}>
@@ -22,16 +22,16 @@ pub view NewCountryDialog(on.close) {
         on.close()
       }
     >
-      <CountryFields country={edit @draft}/>
+      <CountryFields country={edit @draft} renames_heard={renames_heard}/>
       <FormButtons submit="Add" on.cancel={on.close()}/>
     </form>
   </FormDialog>
 }
 
-pub view AddLikeDialog(original: ShownCountry, on.close) {
+pub view AddLikeDialog(original: ShownCountry, renames_heard: Int, on.close) {
   var draft = Draft<CountryDetails>.blank().preset((edit new) => {
-    choose(edit new.languages, original.details.languages)
-    choose(edit new.currencies, original.details.currencies)
+    new.languages.set(original.details.languages)
+    new.currencies.set(original.details.currencies)
   })
 
   <FormDialog title="Add a country like {original.details.name}" on.close={on.close()}>
@@ -48,14 +48,19 @@ pub view AddLikeDialog(original: ShownCountry, on.close) {
         "This copies {original.details.name}'s waivers for the jobs that the new country has too, "
         "apart from any job that's reopened."
       </p>
-      <CountryFields country={edit @draft}/>
+      <CountryFields country={edit @draft} renames_heard={renames_heard}/>
       <FormButtons submit="Add" on.cancel={on.close()}/>
     </form>
   </FormDialog>
 }
 
 // `with_work` names its languages that have a claimed, finished or reopened job.
-pub view EditCountryDialog(country: ShownCountry, with_work: List<Text>, on.close) {
+pub view EditCountryDialog(
+  country: ShownCountry,
+  with_work: List<Text>,
+  renames_heard: Int,
+  on.close,
+) {
   var draft = Draft.of(country.details)
 
   <FormDialog title="Edit {country.details.name}" on.close={on.close()}>
@@ -67,24 +72,27 @@ pub view EditCountryDialog(country: ShownCountry, with_work: List<Text>, on.clos
         on.close()
       }
     >
-      <CountryFields country={edit @draft}/>
+      <CountryFields country={edit @draft} renames_heard={renames_heard}/>
       <LanguageWarnings
         country={country}
         with_work={with_work}
-        typed={@draft.languages.map(it => Text(it.text()))}
+        held={@draft.languages.filter_map(it => it.value())}
       />
       <FormButtons submit="Save" on.cancel={on.close()}/>
     </form>
   </FormDialog>
 }
 
-view LanguageWarnings(country: ShownCountry, with_work: List<Text>, typed: List<Text>) {
-  live answer = Server.languages.as_saved(country.id, typed)
+view LanguageWarnings(country: ShownCountry, with_work: List<Text>, held: List<Language>) {
+  live current = current_names(held)
+  live typed = @current.names
+  live answer = Server.languages.as_saved(country.id, @typed)
 
   // Save may be pressed before the answer comes, so until then this goes by what was typed.
-  live kept = @answer else typed
+  live kept = @answer else @typed
   live left_behind = with_work.filter(it => not @kept.has(it))
-  live respelled = country.details.languages.filter(it => @kept.has(it) and not typed.has(it))
+  live respelled =
+    country.details.languages.map(it => it.name).filter(it => @kept.has(it) and not @typed.has(it))
 
   if not @left_behind.is_empty() {
     <p class="alert warning" role="alert">
@@ -99,15 +107,15 @@ view LanguageWarnings(country: ShownCountry, with_work: List<Text>, typed: List<
   }
 }
 
-view CountryFields(edit country: Draft<CountryDetails>) {
+view CountryFields(edit country: Draft<CountryDetails>, renames_heard: Int) {
   live listed = Server.countries.list()
   live in_use = (@listed else []).map(it => it.details)
   live matches = markets.filter(it => text_search.contains(it.name, @country.name.text()))
 
   fn fill_in(market: Market) {
     editing.enter(edit @country.name, market.name)
-    choose(edit @country.languages, market.languages)
-    choose(edit @country.currencies, [market.currency])
+    @country.languages.set(market.languages.map(it => entered(it, renames_heard)))
+    @country.currencies.set([market.currency])
   }
 
   <div class="field">
@@ -125,45 +133,109 @@ view CountryFields(edit country: Draft<CountryDetails>) {
     </combobox.Combobox>
     <small>"Pick a suggestion to fill in the rest, or type any name."</small>
   </div>
-  <ChipsField
-    id="country-languages"
-    label="Languages"
-    hint="To keep a variant's work apart, type its own name, such as Portuguese (Brazil)."
+  <LanguagesField
     chosen={edit @country.languages}
-    known={@in_use.flat_map(it => it.languages) + markets.flat_map(it => it.languages)}
+    known={
+      @in_use.flat_map(it => it.languages).map(it => it.name) + markets.flat_map(it => it.languages)
+    }
+    renames_heard={renames_heard}
   />
   <ChipsField
     id="country-currencies"
     label="Currencies"
     hint="Use three-letter codes, such as EUR."
-    chosen={edit @country.currencies}
+    form-part={edit @country.currencies}
+    chosen={@country.currencies.map(it => Text(it.text()))}
     known={@in_use.flat_map(it => it.currencies) + markets.map(it => it.currency)}
+    on.change={@country.currencies.set(value)}
   />
+}
+
+view LanguagesField(edit chosen: Draft<List<Language>>, known: List<Text>, renames_heard: Int) {
+  live held = @chosen.filter_map(it => it.value())
+  live current = current_names(@held)
+
+  // What's in the field means what it did when it was typed, however much later Enter is pressed.
+  var typing: Language? = none
+
+  fn language_called(name: Str) -> Language {
+    if @current.names.find(name) is some(at) { return @held[at] }
+    if @typing is some(typed) and text_search.equals_no_case(typed.name, name) {
+      return Language { name, origin: typed.origin }
+    }
+
+    entered(name, renames_heard)
+  }
+
+  fn choose(names: [Text]) {
+    languages = names.map(it => language_called(it))
+    @chosen.set(languages)
+    @typing = none
+  }
+
+  <ChipsField
+    id="country-languages"
+    label="Languages"
+    hint="To keep a variant's work apart, type its own name, such as Portuguese (Brazil)."
+    form-part={edit @chosen}
+    chosen={Set.of(@current.names).keys()}
+    known={known}
+    on.search={if not value.is_empty() { @typing = entered(value, renames_heard) }}
+    on.change={choose(value)}
+  />
+}
+
+fn entered(name: Str, renames_heard: Int) -> Language {
+  Language { name, origin: :entered(renames_heard) }
+}
+
+// What each language is called now, as far as the page has heard.
+helper current_names(held: List<Language>) {
+  live answer = Server.languages.current_names(held)
+
+  // A query has no answer for a while after its arguments change, and the old names mustn't show.
+  var last_heard = Map<Language, Text>()
+  pub live names = @answer else held.map(it => @last_heard.get(it) else it.name)
+
+  task remember {
+    restart on @answer
+
+    for at, name in @answer else [] { @last_heard[held[at]] = name }
+  }
 }
 
 view ChipsField(
   id: HtmlName,
   label: Str,
   hint: Str,
-  edit chosen: Draft<List<Text>>,
+  chosen: List<Text>,
   known: List<Text>,
+  on.search: Text,
+  on.change: List<Text>,
+  ...combobox.MultiSelect,
 ) {
   var typed = ""
-  live matches = suggestions(unicode.trim(@typed), known, @chosen.map(it => it.text()))
 
   <div class="field">
     <label for={id}>{label}</label>
     <combobox.MultiSelect
+      ...
       id={id}
-      form-part={edit @chosen}
       allows_custom={true}
-      chosen={@chosen.map(it => option(it.text()))}
-      options={@matches}
-      on.search={@typed = value}
-      on.change={choose(edit @chosen, value.map(it => it.value).filter(it => not is_blank(it)))}
+      chosen={chosen.map(option)}
+      options={suggestions(@typed, known, chosen)}
+      on.search={
+        @typed = unicode.trim(value)
+        on.search(@typed)
+      }
+      on.change={on.change(value.map(it => it.value).filter(it => not is_blank(it)))}
     >
       view row(offered) {
-        if offered == nothing { <span class="muted">"Type one, or pick one below"</span> } else { {offered.label} }
+        if offered == nothing {
+          <span class="muted">"Type one, or pick one below"</span>
+        } else {
+          {offered.label}
+        }
       }
     </combobox.MultiSelect>
     <small>{hint}</small>
@@ -187,8 +259,3 @@ fn suggestions(typed: Str, known: [Text], chosen: [Text]) -> List<Option> {
 }
 
 fn option(text: Str) -> Option { Option { value: text, label: text } }
-
-fn choose(edit chosen: Draft<List<Text>>, texts: [Text]) {
-  chosen.clear()
-  for text in texts { chosen.add().set(text) }
-}

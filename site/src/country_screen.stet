@@ -3,6 +3,7 @@ import icons { Icon }
 import locale
 import ../../src/account
 import ../../src/checklist { CountryTag }
+import ../../src/languages
 import ../../src/listing { ListedJob }
 import ../../src/outlook { ListedBundle }
 import ../../src/survey { Standing }
@@ -16,6 +17,7 @@ import ./words { days, scope_icon }
 view CountryScreen(id: Text) at "/countries/{id}" in Shell {
   live me = await Server.account.me()
   live found = await Server.outlook.for_country(id)
+  live renames_heard = await Server.languages.rename_count()
   live standing = @found.standing
   live details = @standing.country.details
   live waived = @found.bundles.sum(bundle => bundle.jobs.count(it => not it.waivers.is_empty()))
@@ -30,6 +32,7 @@ view CountryScreen(id: Text) at "/countries/{id}" in Shell {
       <CountryButtons
         country={@standing.country}
         with_work={languages_with_work(@found.bundles)}
+        renames_heard={@renames_heard}
         is_ready={@standing.stage is :ready}
       />
     }

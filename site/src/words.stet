@@ -9,7 +9,7 @@ pub fn days(count: Int) -> Text { count.with_noun("day", "days") }
 pub fn capitalized(word: Str) -> Text { "{word[..1].upper_ascii()}{word[1..]}" }
 
 pub fn needs(country: CountryDetails) -> Text {
-  "{country.languages.join(", ")} · {country.currencies.join(", ")}"
+  "{country.languages.map(it => it.name).join(", ")} · {country.currencies.join(", ")}"
 }
 
 pub fn job_name(job: ListedJob) -> Text { "{job.shown.title} for {job.subject_name}" }
