@@ -350,3 +350,60 @@ test "someone joins just if whoever last invited them is a lead who isn't disabl
     expect if may_join { reply.status() == 200 } else { reply.contains(void_refusal) }
   })
 }
+
+// ## Asking before jobs are freed
+
+fn question_in(office: BrowserTab) -> Text { office.texts(css("dialog")).join("") }
+
+fn owners(client: TestClient, jobs: [Str]) -> List<Text> {
+  jobs.map(it => job_named(client, it).owner)
+}
+
+test "Disable asks first if someone has unfinished jobs, and Cancel changes nothing"
+    with scenarios, test_tabs {
+  jobs: [Str] = ["Translate for German", "Support for German", "Tax for Austria"]
+  play(() => {
+    (lead, (ann, _), (bo, _)) = (planned(), invited("ann"), invited("bo", :lead))
+    for job in jobs[..2] { take_on(ann, job) }
+    complete(ann, jobs[2..])
+    office = lead.open_tab("/people")
+    office.click("Disable ann@example.com")
+    expect office.is_visible("Disable ann?")
+    expect office.is_visible("2 jobs will become unclaimed, and Enable won't give them back.")
+    office.click("Cancel")
+    expect owners(ann, jobs) == ["ann", "ann", "ann"]
+
+    office.click("Disable ann@example.com")
+    office.click("Disable them")
+    expect ann.send(Server.account.me()) fails e and e.kind is :signed_out
+    expect jobs.map(it => job_named(lead, it).status) == [:unclaimed, :unclaimed, :finished]
+    expect job_named(lead, jobs[2]).owner == "ann"
+
+    office.click("Disable bo@example.com")
+    expect question_in(office) == ""
+    expect bo.send(Server.account.me()) fails e and e.kind is :signed_out
+  })
+}
+
+test "deleting an invitation asks first if that person has been assigned a job"
+    with scenarios, test_tabs {
+  play(() => {
+    lead = planned()
+    for name in ["cy", "di"] { _ = invite_from(lead, name) }
+    lead.send(Server.work.assign(seen_job(lead, "Tax for Austria"), id_of(lead, "cy")))
+    office = lead.open_tab("/people")
+    office.click("Delete cy@example.com")
+    expect office.is_visible("Delete the invitation for cy?")
+    expect office.is_visible(
+      "1 job will become unclaimed, and inviting them again won't give it back."
+    )
+    office.click("Cancel")
+    expect owners(lead, ["Tax for Austria"]) == ["cy"]
+
+    office.click("Delete cy@example.com")
+    office.click("Delete it")
+    office.click("Delete di@example.com")
+    expect everyones_names(lead) == ["Expansion lead"]
+    expect job_named(lead, "Tax for Austria").status is :unclaimed
+  })
+}
