@@ -1,4 +1,4 @@
-import calls { Edit }
+import calls { Edit, Seen }
 import test_tabs { BrowserTab, css, open_tab }
 import server/scenarios { TestClient, anonymous, checkpoint, kill, start }
 import ./account { mailed_code, signed_in }
@@ -8,9 +8,10 @@ import ./reset
 import ./roles { Role }
 import ./sample {
   add_country, add_task, complete, country_tab, job_named, planned, race, seen_job, send_back,
-  take_on,
+  take_on, all_jobs, country_named, waive_for,
 }
 import ./work
+import ./countries
 
 // Returns someone whom the lead has invited, and their account's id.
 pub fn invited(name: Str, role: Role = :member) -> (TestClient, Text) {
@@ -405,5 +406,54 @@ test "deleting an invitation asks first if that person has been assigned a job"
     office.click("Delete di@example.com")
     expect everyones_names(lead) == ["Expansion lead"]
     expect job_named(lead, "Tax for Austria").status is :unclaimed
+  })
+}
+
+// Each way that Cy can hold a job. `unlisted` is one whose last country has been removed.
+table Holding | job: Str {
+  assigned    | "Tax for Austria"
+  reopened    | "Payouts for EUR"
+  waived      | "Support for German"
+  unlisted    | "Translate for Spanish"
+  finished    | "Tax for France"
+}
+
+// This finds the buttons by itself, so it covers any that's added to a person's row.
+test "no button under People takes someone's jobs unless it has said how many, and been accepted" (
+  holdings: Set<Holding>,
+  has_joined: Bool,
+  nth_button: u8,
+  is_accepted: Bool,
+) with scenarios, test_tabs {
+  set_time_limit(5m)
+  play(() => {
+    lead = planned()
+    code = invite_from(lead, "cy")
+    if has_joined { accept(code) }
+    (cy_id, office) = (id_of(lead, "cy"), lead.open_tab("/people"))
+    for holding in holdings {
+      if holding is :reopened | :finished {
+        complete(if has_joined { signed_in("cy") } else { lead }, [holding.job])
+        if holding is :finished { continue }
+        send_back(lead, holding.job)
+      }
+
+      lead.send(Server.work.assign(seen_job(lead, holding.job), cy_id))
+      if holding is :waived { waive_for(lead, holding.job, none) }
+    }
+
+    held = all_jobs(lead).count(it => it.owner_id == cy_id)
+    lead.send(Server.countries.remove(Seen.of(country_named(lead, "Mexico"))))
+    buttons = office.texts(css(".person button"))
+    office.click(css(".person button", text: buttons[Int(nth_button) % buttons.size]))
+    question = question_in(office)
+    if question != "" {
+      office.click(if is_accepted { css("dialog .danger") } else { "Cancel" })
+    }
+
+    add_country(lead, "Spain", ["Spanish"], "EUR")
+    lost = held - all_jobs(lead).count(it => it.owner_id == cy_id)
+    expect (lost > 0) == (question != "" and is_accepted)
+    expect lost == 0 or question.contains("{lost.with_noun("job", "jobs")} will become unclaimed")
   })
 }
