@@ -18,6 +18,7 @@ Jobs:
 - A job has one owner at most. Only the lead can take it from them, or give it to someone else.
 - A job belongs to a task that exists, and is only started if some country needs it. A job that's done once per country goes with that country.
 - An unfinished job's owner is on the team.
+- Disabling someone or deleting their invitation frees no more jobs than the lead was told of. If they have more by then, it's refused, and the next press asks again.
 - Nobody is given more than 10,000 unfinished jobs, so that disabling them can always free them all.
 - A job's revision goes up just when its owner or its progress changes, and a country's whenever it's launched or that's undone. That's how a late call is told from a new one.
 - Nothing is reported as activity unless a job's owner, progress or waivers, or a launch, has changed.
@@ -77,7 +78,7 @@ Figures:
 - Assign shows each person's address beside their name.
 - A plan has up to 250 countries and 100 tasks. A country has 1 to 12 languages and 1 to 4 currencies.
 - The lead can give one job its own estimate. Giving it the task's days makes it follow the task again.
-- When someone is disabled or their invitation is withdrawn, their unfinished jobs become unclaimed.
+- When someone is disabled or their invitation is withdrawn, their unfinished jobs become unclaimed. Disable and Delete first ask, with the name and the number of jobs, unless there are none. The number includes jobs that are waived, or that no country has now.
 - A reopened job needs a reason. It goes back to whoever finished it, unless they've left or already have 10,000 unfinished jobs.
 - Removing a task removes its jobs. Removing a country removes only its own, so work on a language or a currency counts again if a later country needs it.
 - Assigning an unfinished job to whoever has it, or an unclaimed one to nobody, succeeds and changes nothing, even from a screen that's out of date. That's still refused if no country needs the job.

@@ -95,6 +95,7 @@ A change that breaks one of these is refused. That the app never tries to is onl
 - test/largest_plan.py does that comparison on three plans of 250 countries and 100 tasks, with every text at its longest: one with 300,000 jobs, which is the most there can be, one with some sharing, and one in which every country shares everything. The slowest query takes about a second. It only works on some 1,200 jobs in each.
 - test/largest_batches.py does it after ten batches of 3,000 jobs, and slow/most_waived.py, which the gate doesn't run, with up to 600,000 waivers. The slowest query then takes about two seconds.
 - test/largest_copy.py does it after adding a country like one with 1,200 waivers, which takes about a tenth of a second.
+- That Disable and Delete ask before they free someone's jobs, give the right number, and free no more than that.
 - test/busiest_leaver.py gives one person as many of the largest plan's jobs as the server allows, and then disables them.
 - That anything but a launch succeeds when it's allowed, how ties are broken, repeated countries and titles, the name that a lead gets at start-up, and the words of each refusal.
 - That a visitor learns nothing of the plan, and a member nothing of anyone's email address.

@@ -87,6 +87,10 @@ pub fn State.job_name(self, user: User, key: JobKey) -> Text {
   "“{task.title}” for {subject}"
 }
 
+pub fn State.count_unfinished_jobs(self, _user: User, owner_id: Text) -> Int {
+  @jobs.count_by(it => it.waiting_on, owner_id)
+}
+
 pub fn State.has_room_for_a_job(self, _user: User, owner_id: Text) -> Bool {
   @jobs.count_by(it => it.waiting_on, owner_id) < max_unfinished_jobs
 }

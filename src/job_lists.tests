@@ -183,7 +183,7 @@ test "a waived job can be handed back, is freed if its owner leaves, and stays f
     tab.click("Hand back")
     expect tab.texts(css("#waived strong")) == ["Tax for Mexico"]
     expect tab.is_visible("You've finished 1 job")
-    lead.send(Server.people.set_disabled(bo_id, true))
+    lead.send(Server.people.set_disabled(bo_id, true, jobs_agreed: 1))
     for job in jobs { restore_for(lead, job, none) }
     expect jobs.map(it => job_named(lead, it).status) == [:unclaimed, :unclaimed, :finished]
   })

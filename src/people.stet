@@ -3,6 +3,7 @@
 //
 // Nothing here sets a password or an address, since whoever can do that can sign in as anyone, and
 // read what's private to them. People choose their own passwords, by a link that's mailed to them.
+import calls
 import server/backend { After, Staff, Tx, User }
 import server/members
 import server/password_reset
@@ -81,12 +82,35 @@ Invitation is backend.Change {
   }
 }
 
+// How many jobs would become unclaimed if this person left.
+export query count_unfinished_jobs(staff: Staff, db: State, id: Text) -> Int {
+  db.count_unfinished_jobs(User.of_staff(staff), id)
+}
+
+// Nothing gives the jobs back, so this frees no more than the lead was asked about.
+fn free_agreed_jobs(staff: Staff, edit db: State, id: Text, jobs_agreed: Int) {
+  user = User.of_staff(staff)
+  count = db.count_unfinished_jobs(user, id)
+  if count > jobs_agreed {
+    jobs = count.with_noun("unfinished job", "unfinished jobs")
+    fail calls.invalid("{db.name_of(user, id)} now has {jobs}, so nothing was changed. Try again.")
+  }
+
+  db.free_jobs_of(id)
+}
+
 // Removes someone who hasn't accepted, which ends their link and frees their address.
-export mutation withdraw(staff: Staff, edit db: State, edit tx: Tx, id: Text) {
+export mutation withdraw(
+  staff: Staff,
+  edit db: State,
+  edit tx: Tx,
+  id: Text,
+  jobs_agreed: Int = 0,
+) {
   members.withdraw_invitation(edit tx, id, members.as_staff(staff), database)
+  free_agreed_jobs(staff, edit db, id, jobs_agreed)
   db.remove_name(id)
   db.remove_invitation(id)
-  db.free_jobs_of(id)
 }
 
 export mutation set_role(staff: Staff, edit _db: State, edit tx: Tx, id: Text, role: Role) {
@@ -100,10 +124,11 @@ export mutation set_disabled(
   edit tx: Tx,
   id: Text,
   is_disabled: Bool,
+  jobs_agreed: Int = 0,
 ) {
   if is_disabled {
     members.disable(edit tx, id, members.as_staff(staff), database)
-    db.free_jobs_of(id)
+    free_agreed_jobs(staff, edit db, id, jobs_agreed)
   } else {
     members.enable(edit tx, id, members.as_staff(staff), database)
   }

@@ -71,7 +71,7 @@ test "no job is left waiting on someone who has been disabled" with scenarios {
     take_on(lead, "Tax for Austria")
     take_on(ann, "Tax for France")
     complete(ann, ["Tax for Mexico"])
-    lead.send(Server.people.set_disabled(ann_id, true))
+    lead.send(Server.people.set_disabled(ann_id, true, jobs_agreed: 1))
     expect job_named(lead, "Tax for Austria").status is :claimed
     expect job_named(lead, "Tax for France").status is :unclaimed
     expect job_named(lead, "Tax for Mexico").owner == "ann"
@@ -88,7 +88,7 @@ test "withdrawing an invitation frees the jobs that were waiting for that person
     lead = planned()
     lead.send(Server.people.invite("cy", "cy@example.com", :member))
     lead.send(Server.work.assign(seen_job(lead, "Tax for France"), id_of(lead, "cy")))
-    lead.send(Server.people.withdraw(id_of(lead, "cy")))
+    lead.send(Server.people.withdraw(id_of(lead, "cy"), jobs_agreed: 1))
     expect job_named(lead, "Tax for France").status is :unclaimed
   })
 }
@@ -100,7 +100,7 @@ test "a claim that races its maker's leaving doesn't leave them the job" with sc
     add_task(lead, :country, "Tax", 3)
     add_country(lead, "Chile", ["Spanish"], "CLP")
     claiming = Server.work.claim_job(seen_job(lead, "Tax for Chile"))
-    disabling = Server.people.set_disabled(ann_id, true)
+    disabling = Server.people.set_disabled(ann_id, true, jobs_agreed: 1)
     (claimed, disabled) =
       race(each(-5..=5), () => ann.post_call(claiming), () => lead.post_call(disabling))
     expect claimed.status() is 200 | 401 and disabled.status() == 200
@@ -406,6 +406,41 @@ test "deleting an invitation asks first if that person has been assigned a job"
     office.click("Delete di@example.com")
     expect everyones_names(lead) == ["Expansion lead"]
     expect job_named(lead, "Tax for Austria").status is :unclaimed
+  })
+}
+
+test "a job that's claimed while the question is open isn't freed until it's been counted"
+    with scenarios, test_tabs {
+  jobs: [Str] = ["Tax for Austria", "Tax for France"]
+  play(() => {
+    (lead, (ann, _)) = (planned(), invited("ann"))
+    take_on(ann, jobs[0])
+    office = lead.open_tab("/people")
+    office.click("Disable ann@example.com")
+    take_on(ann, jobs[1])
+    office.click("Disable them")
+    expect office.is_visible("ann now has 2 unfinished jobs, so nothing was changed. Try again.")
+    expect owners(ann, jobs) == ["ann", "ann"]
+
+    office.click("Disable ann@example.com")
+    expect question_in(office).contains("2 jobs will become unclaimed")
+    ann.send(Server.work.finish(seen_job(ann, jobs[0])))
+    office.click("Disable them")
+    expect jobs.map(it => job_named(lead, it).status) == [:finished, :unclaimed]
+  })
+}
+
+test "of a first claim and a Disable that didn't ask, just one succeeds" with scenarios {
+  set_time_limit(2m)
+  play(() => {
+    (lead, (ann, ann_id)) = (planned(), invited("ann"))
+    claiming = Server.work.claim_job(seen_job(lead, "Tax for France"))
+    disabling = Server.people.set_disabled(ann_id, true)
+    (claimed, disabled) =
+      race(each(-2..=2), () => ann.post_call(claiming), () => lead.post_call(disabling))
+    expect (claimed.status(), disabled.status()) is (200, 400) | (401, 200)
+    expect job_named(lead, "Tax for France").owner_id
+      == if claimed.status() == 200 { some(ann_id) } else { none }
   })
 }
 

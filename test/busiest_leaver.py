@@ -38,5 +38,6 @@ with new_plan() as plan:
     print(f"Ann has {given} jobs", flush=True)
     assert count_jobs("claimed") == given >= 10_000
 
-    call("people/set_disabled", id=ann, is_disabled=True)
+    assert call("people/count_unfinished_jobs", id=ann) == given
+    call("people/set_disabled", id=ann, is_disabled=True, jobs_agreed=given)
     assert call("people/list")[1]["is_disabled"] and count_jobs("unclaimed") == 300_000

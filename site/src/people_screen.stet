@@ -1,5 +1,6 @@
 // The lead's list of accounts. For anyone else the query is refused, and they get the error page.
 import avatar { Avatar }
+import widgets/dialog
 import ../../src/people { Person }
 import ../../src/roles { Role }
 import ./form_parts { Field }
@@ -80,17 +81,45 @@ view PersonButtons(person: Person) {
   <button
     class="small"
     aria-label="{verb} {person.email}"
-    on.click={await Server.people.set_disabled(person.id, not person.is_disabled)}
+    on.click={
+      if person.is_disabled {
+        await Server.people.set_disabled(person.id, false)
+      } else {
+        await disable(person)
+      }
+    }
   >
     {verb}
   </button>
   if person.is_invited {
-    <button
-      class="small"
-      aria-label="Delete {person.email}"
-      on.click={await Server.people.withdraw(person.id)}
-    >
+    <button class="small" aria-label="Delete {person.email}" on.click={await delete(person)}>
       "Delete"
     </button>
+  }
+}
+
+fn disable(person: Person) {
+  question = "Disable {person.name}?"
+  count = await ask_about_jobs(person, question, "Disable them", "Enable") else return
+  await Server.people.set_disabled(person.id, true, jobs_agreed: count)
+}
+
+fn delete(person: Person) {
+  question = "Delete the invitation for {person.name}?"
+  count = await ask_about_jobs(person, question, "Delete it", "inviting them again") else return
+  await Server.people.withdraw(person.id, jobs_agreed: count)
+}
+
+// Returns how many of their jobs the lead agrees to free, or none if the lead cancels. They're
+// counted at the press, since the list may be out of date.
+fn ask_about_jobs(person: Person, question: Str, accept: Str, undoing: Str) -> Int? {
+  count = await Server.people.count_unfinished_jobs(person.id)
+  if count == 0 { return 0 }
+  (jobs, them) = (count.with_noun("job", "jobs"), if count == 1 { "it" } else { "them" })
+  detail = "{jobs} will become unclaimed, and {undoing} won't give {them} back."
+  if await dialog.confirm(question, detail, accept: accept, is_destructive: true) {
+    count
+  } else {
+    none
   }
 }
