@@ -1,4 +1,5 @@
 import calls { Edit }
+import test_tabs
 import server/saved_state
 import server/scenarios
 import ./account { joined }
@@ -7,7 +8,8 @@ import ./countries { CountryDetails }
 import ./listing { ShownJob }
 import ./main { play }
 import ./sample {
-  austrias_jobs, complete, country_named, job_named, launch, planned, race, seen_job, send_back,
+  austrias_jobs, complete, country_named, country_tab, job_named, launch, planned, race, seen_job,
+  send_back,
 }
 import ./task_list { TaskDetails }
 import ./work
@@ -175,3 +177,45 @@ fn nth_order(items: [Rival], number: Int) -> List<Rival> {
 }
 
 expect Set.of(List.filled_by(120, n => nth_order(Rival.all, n))).size == 120
+
+// ## The order of a launched country's languages
+
+test "a launched country is saved with its languages and currencies in another order"
+    with test_tabs {
+  play(() => {
+    lead = planned()
+    tab = country_tab(lead, "Switzerland")
+    tab.click("Edit")
+    tab.type("Currencies", "EUR")
+    tab.press("enter")
+    tab.click("Save")
+    complete(lead, austrias_jobs[..3])
+    complete(lead, ["Translate for French", "Support for French"])
+    complete(lead, ["Payouts for CHF", "Tax for Switzerland"])
+    launch(lead, "Switzerland")
+    scenarios.wait(48h)
+
+    tab.reload()
+    tab.click("Edit")
+    tab.type("Name", "Schweiz")
+    for (field, first) in [("Languages", "German"), ("Currencies", "CHF")] {
+      tab.focus(field)
+      tab.click("Remove: {first}")
+      tab.type(field, first)
+      tab.press("enter")
+    }
+
+    tab.click("Save")
+    expect not tab.is_visible("Save") and tab.is_visible("French, German · EUR, CHF")
+    expect tab.is_visible("Launched on Mar 1, 2027") and tab.is_visible("0 days left")
+
+    ShownCountry { id, details, .. } = country_named(lead, "Schweiz")
+    for changed in [
+      CountryDetails { ..details, languages: details.languages[..1] },
+      CountryDetails { ..details, currencies: ["EUR", "CHF", "MXN"] },
+    ] {
+      expect lead.send(Server.countries.update(id, Edit.of(details, changed))) fails e
+        and e.message == "Schweiz has launched. Undo its launch first."
+    }
+  })
+}
