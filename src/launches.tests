@@ -2,7 +2,7 @@ import calls { Edit }
 import test_tabs
 import server/saved_state
 import server/scenarios
-import ./account { joined }
+import ./account { joined, signed_in }
 import ./activity
 import ./countries { CountryDetails }
 import ./listing { ShownJob }
@@ -165,8 +165,8 @@ test "in every order of five calls at once, a launch succeeds just if it comes f
   }
 }
 
-fn nth_order(items: [Rival], number: Int) -> List<Rival> {
-  var left: List<Rival> = copy items, order = List<Rival>(), rest = number
+fn nth_order<T: Copy + Owned>(items: [T], number: Int) -> List<T> {
+  var left: List<T> = copy items, order = List<T>(), rest = number
   while not left.is_empty() {
     choices = left.size
     order.push(left.remove(rest % choices))
@@ -216,6 +216,46 @@ test "a launched country is saved with its languages and currencies in another o
     ] {
       expect lead.send(Server.countries.update(id, Edit.of(details, changed))) fails e
         and e.message == "Schweiz has launched. Undo its launch first."
+    }
+  })
+}
+
+// Every way to list one, two or all of three things.
+fn arrangements(three: [Text]) -> List<List<Text>> {
+  var all = Set<List<Text>>()
+  for n in 0..6 {
+    order = nth_order(three, n)
+    for size in 1..=3 { _ = all.add(order[..size]) }
+  }
+
+  all.keys()
+}
+
+test "a launched country's edit is saved as entered just if it adds and removes nothing" {
+  set_time_limit(2m)
+  play(() => {
+    lead = signed_in("lead")
+    _ = lead.send(Server.countries.add(CountryDetails {
+      name: "Switzerland",
+      languages: sample.entered(["French", "German"]),
+      currencies: ["CHF", "EUR"],
+    }))
+
+    launch(lead, "Switzerland")
+    for names in arrangements(["French", "German", "Italian"]) {
+      for currencies in arrangements(["CHF", "EUR", "MXN"]) {
+        was = country_named(lead, "Switzerland")
+        edited = CountryDetails { ..was.details, languages: sample.entered(names), currencies }
+        reply = lead.post_call(Server.countries.update(was.id, Edit.of(was.details, edited)))
+        now = country_named(lead, "Switzerland")
+        if names.sorted() == ["French", "German"] and currencies.sorted() == ["CHF", "EUR"] {
+          expect reply.status() == 200 and now.launched_at == was.launched_at
+          expect now.details.languages.map(it => it.name) == names
+            and now.details.currencies == currencies
+        } else {
+          expect reply.contains("Undo its launch first") and now == was
+        }
+      }
     }
   })
 }
