@@ -49,7 +49,7 @@ Launches:
 - A country isn't launched while any job that it needs is reopened or otherwise unfinished.
 - A job that's reopened, added or restored unfinished after a launch doesn't undo it, and is shown as follow-up.
 - A country is shown as ready, and as having no days left, just when no job would stop its launch.
-- A launched country can't be removed, or given other languages or currencies, until its launch is undone.
+- A launched country can't be removed, or given other languages or currencies, until its launch is undone. The same ones can be saved in another order.
 
 Figures:
 - A country's days left are those of the unfinished jobs that it needs.
@@ -71,6 +71,7 @@ Figures:
 - A rename isn't reported as activity, and earlier activity keeps the name of its time.
 - In the country form, Enter adds the language or currency that was typed, and nothing if the field is empty or has only spaces. It sends the form if the suggestions are closed. A suggestion is picked with a click or the arrow keys. A comma separates languages.
 - A name, a title or a reason with nothing visible in it is refused, as a blank one is. Any that's already saved still opens, and has to be corrected when its form is next saved. A country's flag opens it too.
+- A country lists its languages and currencies in the order that they were saved in. The cards on its checklist are in one order for the whole plan.
 - A task stays per language, per currency or per country, as it was made.
 - No two countries have the same name, and no two tasks of one kind have the same title.
 - People says who last sent each invitation, and marks it while their being disabled or a member keeps it from being accepted. It doesn't mark one that has only expired. That person keeps their name and jobs, and any lead can invite them again or delete them. The same link works again if its sender is restored before it expires.

@@ -31,7 +31,7 @@ Who may do what:
 Launches:
 - A country can't be marked launched while any job that it needs is reopened or unfinished.
 - A later reopening doesn't undo a launch. That's proved when a member reopens the job, and only tested when the lead does.
-- A launched country isn't removed, and keeps its languages and currencies, though a language can be renamed.
+- A launched country isn't removed, and keeps its languages and currencies, though they can change places and a language can be renamed.
 
 Jobs:
 - A job is only started if some country needs it. While none does, its progress and its own estimate stay as they are, and it can lose its owner but not get one.

@@ -21,8 +21,19 @@ pub data Country {
 
 pub fn Country.is_launched(self) -> Bool { @launched_at is not none }
 
+// Whether the two have the same languages and currencies, in whatever order.
 pub fn Country.has_same_needs(self, other: Country) -> Bool {
-  @languages == other.languages and @currencies == other.currencies
+  // The rules and a mutation both call this, so only this claim would notice a mistake in it.
+  claim result == every id: Text {
+    @languages.has(id) == other.languages.has(id)
+      and @currencies.has(id) == other.currencies.has(id)
+  }
+
+  have_same_items(@languages, other.languages) and have_same_items(@currencies, other.currencies)
+}
+
+fn have_same_items(one: [Text], other: [Text]) -> Bool {
+  one.all(it => other.has(it)) and other.all(it => one.has(it))
 }
 
 // The subjects of one scope whose jobs this country needs. `id` is the country's own.

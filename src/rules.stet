@@ -83,13 +83,10 @@ pub State is saved_state.Stored {
     proved require kept_readiness
 
     kept_launches = tx.keeps_rule(
-      "a launched country isn't removed, and keeps its languages and currencies",
+      "a launched country isn't removed, and keeps its languages and currencies, in any order",
       countries.all_changes(before.countries, (_, was, now) => {
         earlier = was else return true
-        earlier.launched_at is none
-          or (now is some(country)
-            and country.languages == earlier.languages
-            and country.currencies == earlier.currencies)
+        earlier.launched_at is none or (now is some(country) and country.has_same_needs(earlier))
       }),
     )
     proved require kept_launches

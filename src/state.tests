@@ -412,6 +412,16 @@ test "a launched country isn't removed, and keeps its languages and currencies" 
   expect broken_by("lena", before, db => db.countries.remove("at")).contains("isn't removed")
 }
 
+test "a launched country's languages and currencies can change places, but none can go" {
+  swiss = Country { ..launched, languages: ["German", "French"], currencies: ["CHF", "EUR"] }
+  var before = sample_state()
+  before.countries.put("at", swiss)
+  reordered = Country { ..swiss, languages: ["French", "German"], currencies: ["EUR", "CHF"] }
+  fewer = each(Country { ..swiss, languages: ["French"] }, Country { ..swiss, currencies: ["EUR"] })
+  expect broken_by("lena", before, db => db.countries.put("at", reordered)) == ""
+  expect broken_by("lena", before, db => db.countries.put("at", fewer)).contains("keeps its")
+}
+
 // ## Waivers
 
 const waiver = Waiver { reason: "Not needed", lead_id: "lena" }

@@ -57,6 +57,10 @@ def change_country(plan, country):
         if roll < 0.5:
             expect_refusal("Undo its launch", lambda: plan.remove_country(country))
             return "refuse a removal"
+        for _ in range(2):
+            details = plan.countries[country]
+            plan.edit_country(country, languages=details["languages"][::-1], currencies=details["currencies"][::-1])
+            plan.compare(random.Random(1))
         plan.undo_launch(country)
         return "undo a launch"
     if roll < 0.1:
