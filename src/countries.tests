@@ -291,7 +291,10 @@ test "until a suggestion is picked, a form gains just the words that were typed 
     at_first = tab.count(css(chips))
     for gesture in gestures + [:enter] {
       match gesture {
-        :click => tab.click(field)
+        :click => {
+          tab.click(field)
+          if not typed.is_empty() { tab.press("end") }  // The click may have moved the caret.
+        }
         :letter => tab.press_in(field, "a")
         :space | :comma | :enter =>
           tab.press_in(field, if gesture is :comma { "," } else { gesture.name })
