@@ -391,16 +391,16 @@ fn rename_french(client: TestClient) {
 }
 
 test "a language that was typed for a new country is still that one once it's renamed" {
-  (typed, is_entered) = (each("French", "fre nch"), each(true, false))
+  (typed, enter) = (each("French", "fre nch"), each("before", "after", "never"))
   play(() => {
     (lead, bo) = with_french_translated()
     tab = open_form(lead, :add)
     tab.type("Name", "Monaco")
     enter_in(tab, "Currencies", "EUR")
     tab.type("Languages", typed)
-    if is_entered { tab.press("enter") }
+    if enter == "before" { tab.press("enter") }
     rename_french(bo)
-    if not is_entered { tab.press("enter") }
+    if enter == "after" { tab.press("enter") }
     tab.click("Add")
     expect plan_languages(lead) == ["Français", "German", "Spanish"]
     expect days_left(lead, ["Monaco"]) == [10] and roadmap_days(lead) == 55

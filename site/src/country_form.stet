@@ -77,14 +77,20 @@ pub view EditCountryDialog(
         country={country}
         with_work={with_work}
         held={@draft.languages.filter_map(it => it.value())}
+        renames_heard={renames_heard}
       />
       <FormButtons submit="Save" on.cancel={on.close()}/>
     </form>
   </FormDialog>
 }
 
-view LanguageWarnings(country: ShownCountry, with_work: List<Text>, held: List<Language>) {
-  live current = current_names(held)
+view LanguageWarnings(
+  country: ShownCountry,
+  with_work: List<Text>,
+  held: List<Language>,
+  renames_heard: Int,
+) {
+  live current = current_names(held, renames_heard)
   live typed = @current.names
   live answer = Server.languages.as_saved(country.id, @typed)
 
@@ -153,7 +159,7 @@ view CountryFields(edit country: Draft<CountryDetails>, renames_heard: Int) {
 
 view LanguagesField(edit chosen: Draft<List<Language>>, known: List<Text>, renames_heard: Int) {
   live held = @chosen.filter_map(it => it.value())
-  live current = current_names(@held)
+  live current = current_names(@held, renames_heard)
 
   // What's in the field means what it did when it was typed, however much later Enter is pressed.
   var typing: Language? = none
@@ -190,17 +196,19 @@ fn entered(name: Str, renames_heard: Int) -> Language {
 }
 
 // What each language is called now, as far as the page has heard.
-helper current_names(held: List<Language>) {
-  live answer = Server.languages.current_names(held)
+helper current_names(held: List<Language>, renames_heard: Int) {
+  var renames_at_first = renames_heard
+  var answers = Map<Language, Text>()
+  pub live names = held.map(it => @answers.get(it) else it.name)
 
-  // A query has no answer for a while after its arguments change, and the old names mustn't show.
-  var last_heard = Map<Language, Text>()
-  pub live names = @answer else held.map(it => @last_heard.get(it) else it.name)
+  // This isn't a live query, since the form couldn't be sent while that was loading.
+  task ask {
+    run while renames_heard != @renames_at_first
+    restart on held, renames_heard
 
-  task remember {
-    restart on @answer
-
-    for at, name in @answer else [] { @last_heard[held[at]] = name }
+    asked = copy held
+    found = await Server.languages.current_names(asked)
+    for at, name in found { @answers[asked[at]] = name }
   }
 }
 
