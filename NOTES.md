@@ -1,7 +1,7 @@
 # Notes
 
 ## Open questions
-- Should a country that's added like another get the original's waiver of a shared job that's reopened? The ticket copies every waiver of a job that both have, but a reopened job gets no new waiver, or the new country could launch without it. So the country is added without that one, and its form says so. The lead can waive the job once it's finished again.
+None.
 
 ## Rules that always hold
 Who may see and do what:
@@ -90,6 +90,7 @@ Figures:
 - A batch goes by each job as it was when it was ticked. If one has changed since, the first press is refused, and the next goes by what's shown then.
 - Add one like it is on every country's checklist, launched or not, for the lead alone. It opens the form for a new country with the original's languages and currencies, and then the new country's checklist. Picking a suggested name replaces the languages and currencies, as in any country form.
 - That country starts with the waivers that the original has for itself when the form is saved: a shared job's if it has that job too, and one for the original's own job on its own job of that task. Nothing else is copied, and saving is refused if the original has been removed.
+- A reopened job's waiver isn't copied, and the form says so. The lead can waive that job once it's finished again.
 - A copy has the same reason, is in the name of the lead who added the country, and has no tie to the original. A waiver everywhere isn't copied, but the original's own waiver of the same job is.
 - A checklist says how many other countries a job is waived for, if this one needs it.
 - A waiver doesn't put a screen out of date for claiming, finishing or any other work on a job that some country still needs.

@@ -100,7 +100,7 @@ A change that breaks one of these is refused. That the app never tries to is onl
 - That anything but a launch succeeds when it's allowed, how ties are broken, repeated countries and titles, the name that a lead gets at start-up, and the words of each refusal.
 - That a visitor learns nothing of the plan, and a member nothing of anyone's email address.
 - Screens that are out of date, lost replies and restarts.
-- People who act at once. Three races over jobs and launches each run on the simulated server in about a hundred orders, two over names in fifty or more, four over waivers from five head starts each, and five rival calls are tried in all 120 of theirs.
+- People who act at once. Three races over jobs and launches each run on the simulated server in about a hundred orders, two over names in fifty or more, four over waivers from five head starts each, three over invitations, disabling and renames from three or more, and five rival calls are tried in all 120 of theirs.
 
 ## A limit on invitations
 Disabling or demoting a lead only stops their invitations that are still waiting. Anyone who has already accepted one stays, with their role. An invitation that was sent before senders were recorded has none under People, and can be accepted whoever sent it. So after removing a lead, look through People, and delete or send again any such invitation.
