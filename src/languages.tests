@@ -328,6 +328,22 @@ test "the warning doesn't wait for the server" {
   })
 }
 
+test "the form warns as soon as a language's chip is typed over" {
+  is_clicked = each(true, false)
+  play(() => {
+    lead = planned()
+    complete(joined("ann"), ["Translate for Spanish"])
+    tab = country_tab(lead, "Mexico")
+    tab.click("Edit")
+    if is_clicked { tab.click("Spanish") } else { tab.press_in("Languages", "backspace") }
+    expect tab.value("Languages") == "Spanish" and tab.texts(css("form .alert")).is_empty()
+    tab.type("Languages", "Spanish (Mexico)")
+    expect tab.texts(css("form .alert")) == [warning_about("Spanish")]
+    tab.press("escape")
+    expect tab.is_visible("Remove: Spanish") and tab.texts(css("form .alert")).is_empty()
+  })
+}
+
 test "the form points to Rename when a new spelling wouldn't be saved" {
   play(() => {
     lead = planned()
