@@ -344,6 +344,76 @@ test "the form warns as soon as a language's chip is typed over" {
   })
 }
 
+// All that can be done to the chips under Languages, and in their field.
+type Touch =
+  | click_chip(is_first: Bool)
+  | remove_chip(is_first: Bool)
+  | paste_name(is_first: Bool)
+  | clear
+  | letter
+  | backspace
+  | comma
+  | enter
+  | escape
+  | leave
+
+type Touches = List<Touch> where it.size <= 8
+
+fn touch(tab: BrowserTab, how: Touch, names: [Text]) {
+  match how {
+    :click_chip(is_first) | :remove_chip(is_first) => {
+      name = names[if is_first { 0 } else { 1 }]
+      if not tab.is_visible("Remove: {name}") { return }
+
+      // A click leaves the field first. Doing that apart keeps this test out of Chromium.
+      tab.focus("Cancel")
+      tab.click(if how is :click_chip(_) { name } else { "Remove: {name}" })
+    }
+    :paste_name(is_first) => tab.paste("Languages", names[if is_first { 0 } else { 1 }])
+    :clear => tab.type("Languages", "")
+    :letter => tab.press_in("Languages", "x")
+    :comma => tab.press_in("Languages", ",")
+    :backspace => tab.press_in("Languages", "backspace")
+    // In an empty field, these may close the form.
+    :enter => if tab.value("Languages") != "" { tab.press_in("Languages", "enter") }
+    :escape => if tab.value("Languages") != "" { tab.press_in("Languages", "escape") }
+    :leave => tab.focus("Cancel")
+  }
+}
+
+test "however a language is taken off, the form has warned of its work before Save is pressed" (
+  touches: Touches,
+  is_offline: Bool,
+) {
+  set_time_limit(5m)
+  names: List<Text> = ["German", "French"]
+  play(() => {
+    lead = planned()
+    for name in names { take_on(lead, "Translate for {name}") }
+    add_country(lead, "Belgium", ["Dutch"] + names, "EUR")
+    tab = country_tab(lead, "Belgium")
+    tab.click("Edit")
+    if is_offline { tab.set_network(:offline, optional: true) }
+    for how in touches {
+      touch(tab, how, names)
+      if not tab.is_visible("Save") { return }
+    }
+
+    (warning, typed) = (tab.texts(css("form .warning")).join(""), tab.value("Languages"))
+    tab.set_network(:ok)
+    tab.focus("Save")
+    save_mine(tab)
+    if tab.is_visible("Choose from 1 to 12 languages.") { return }
+    expect not tab.is_visible("Save")
+    for name in names {
+      is_lost = not languages_of(lead, "Belgium").has(name)
+
+      // One that was taken off is warned of until it has been entered again.
+      expect warning.contains(name) == is_lost or (name == typed and not is_lost)
+    }
+  })
+}
+
 test "the form points to Rename when a new spelling wouldn't be saved" {
   play(() => {
     lead = planned()
