@@ -39,6 +39,7 @@ Waivers:
 
 Languages:
 - A country gets only the languages and currencies that the lead entered or accepted.
+- The form warns before a language's claimed, finished or reopened jobs are left behind, whether its chip is taken off or typed over. That goes by the work that its page has heard of.
 - Renaming a language changes no country's days left, stage or place in the order, and no job's owner, progress, estimate, waivers or reason for reopening. It covers launched countries too.
 - A rename never gives a language a second set of jobs. One that's in a country form stays that language, with its jobs and waivers, whether or not the page has heard.
 - Renaming never merges. A name that counts as another language's is refused, even if that one is only kept for its work or its waivers.
@@ -66,7 +67,7 @@ Figures:
 - Until it's renamed, a language keeps the spelling that it first had in the plan, for as long as another country has it or any of its jobs has been touched or has a waiver. Its name needs a letter or a digit.
 - Rename is beside each language on a country's checklist, so one that's only kept for its work has to be given to a country first.
 - A language's new name follows the rules for a new language, and may differ in just its capitals or spacing. After a larger change the old name is free, with no work behind it.
-- Editing a country's languages carries no work over. Its form warns when it would take off a language that has a claimed, finished or reopened job, and says when a new spelling wouldn't be kept. It doesn't warn of waivers that would end.
+- Editing a country's languages carries no work over. Its form says when a new spelling wouldn't be kept, and doesn't warn of waivers that would end.
 - An open country form shows a language's new name once its page has heard. Edit is stopped once if the country already has that language, and the other forms aren't stopped.
 - A rename isn't reported as activity, and earlier activity keeps the name of its time.
 - In the country form, Enter adds the language or currency that was typed, and nothing if the field is empty or has only spaces. It sends the form if the suggestions are closed. A suggestion is picked with a click or the arrow keys. A comma separates languages.

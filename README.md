@@ -89,7 +89,7 @@ A change that breaks one of these is refused. That the app never tries to is onl
 - That a language in an open country form stays that language when it's renamed. Renames, entries and outages are tried in random orders, in each of the three forms.
 - That waiving saves the waivers that were asked for, with their reason, that a batch is refused whole and names a job, and that restoring takes off just one. So is that a waiver lasts until it should end, and that one everywhere keeps its language in the plan.
 - That Add one like it starts with the original's languages and currencies, is refused if the original has gone, and adds one line of activity with the right count, or none.
-- The country form's warning of work that won't carry over, which is compared with the jobs that saving then takes off.
+- The country form's warning of work that won't carry over, which is compared with the jobs that saving then takes off. Chips are removed, typed over and put back in random orders.
 - The way from the proved figures to the screens: each job's words and waivers, the count of waived jobs, which countries are ticked, searching, sorting, My work, and drawing. So are the days finished, the days that others share or that sharing saves, the parts of each bar, and whether a country is under way. Page tests read them back.
 - test/changing_plan.py makes 2,000 changes to a small plan's countries, languages, tasks, jobs, waivers and launches, and compares the built server's figures and lists with a plain model after each. Only the lead works in it.
 - test/largest_plan.py does that comparison on three plans of 250 countries and 100 tasks, with every text at its longest: one with 300,000 jobs, which is the most there can be, one with some sharing, and one in which every country shares everything. The slowest query takes about a second. It only works on some 1,200 jobs in each.

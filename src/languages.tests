@@ -339,7 +339,7 @@ test "the form warns as soon as a language's chip is typed over" {
     expect tab.value("Languages") == "Spanish" and tab.texts(css("form .alert")).is_empty()
     tab.type("Languages", "Spanish (Mexico)")
     expect tab.texts(css("form .alert")) == [warning_about("Spanish")]
-    tab.press("escape")
+    for _ in 0..2 { tab.press("escape") }  // The first closes the suggestions.
     expect tab.is_visible("Remove: Spanish") and tab.texts(css("form .alert")).is_empty()
   })
 }

@@ -62,6 +62,7 @@ pub view EditCountryDialog(
   on.close,
 ) {
   var draft = Draft.of(country.details)
+  var shown: List<Text>? = none
 
   <FormDialog title="Edit {country.details.name}" on.close={on.close()}>
     <form
@@ -72,33 +73,27 @@ pub view EditCountryDialog(
         on.close()
       }
     >
-      <CountryFields country={edit @draft} renames_heard={renames_heard}/>
-      <LanguageWarnings
-        country={country}
-        with_work={with_work}
-        held={@draft.languages.filter_map(it => it.value())}
+      <CountryFields
+        country={edit @draft}
         renames_heard={renames_heard}
+        on.show_languages={@shown = value}
       />
+      if @shown is some(typed) {
+        <LanguageWarnings country={country} with_work={with_work} typed={typed}/>
+      }
       <FormButtons submit="Save" on.cancel={on.close()}/>
     </form>
   </FormDialog>
 }
 
-view LanguageWarnings(
-  country: ShownCountry,
-  with_work: List<Text>,
-  held: List<Language>,
-  renames_heard: Int,
-) {
-  live current = current_names(held, renames_heard)
-  live typed = @current.names
-  live answer = Server.languages.as_saved(country.id, @typed)
+view LanguageWarnings(country: ShownCountry, with_work: List<Text>, typed: List<Text>) {
+  live answer = Server.languages.as_saved(country.id, typed)
 
   // Save may be pressed before the answer comes, so until then this goes by what was typed.
-  live kept = @answer else @typed
+  live kept = @answer else typed
   live left_behind = with_work.filter(it => not @kept.has(it))
   live respelled =
-    country.details.languages.map(it => it.name).filter(it => @kept.has(it) and not @typed.has(it))
+    country.details.languages.map(it => it.name).filter(it => @kept.has(it) and not typed.has(it))
 
   if not @left_behind.is_empty() {
     <p class="alert warning" role="alert">
@@ -113,7 +108,11 @@ view LanguageWarnings(
   }
 }
 
-view CountryFields(edit country: Draft<CountryDetails>, renames_heard: Int) {
+view CountryFields(
+  edit country: Draft<CountryDetails>,
+  renames_heard: Int,
+  on.show_languages: List<Text>,
+) {
   live listed = Server.countries.list()
   live in_use = (@listed else []).map(it => it.details)
   live matches = markets.filter(it => text_search.contains(it.name, @country.name.text()))
@@ -145,6 +144,7 @@ view CountryFields(edit country: Draft<CountryDetails>, renames_heard: Int) {
       @in_use.flat_map(it => it.languages).map(it => it.name) + markets.flat_map(it => it.languages)
     }
     renames_heard={renames_heard}
+    on.show={on.show_languages(value)}
   />
   <ChipsField
     id="country-currencies"
@@ -157,7 +157,12 @@ view CountryFields(edit country: Draft<CountryDetails>, renames_heard: Int) {
   />
 }
 
-view LanguagesField(edit chosen: Draft<List<Language>>, known: List<Text>, renames_heard: Int) {
+view LanguagesField(
+  edit chosen: Draft<List<Language>>,
+  known: List<Text>,
+  renames_heard: Int,
+  on.show: List<Text>,
+) {
   live held = @chosen.filter_map(it => it.value())
   live current = current_names(@held, renames_heard)
 
@@ -188,6 +193,7 @@ view LanguagesField(edit chosen: Draft<List<Language>>, known: List<Text>, renam
     known={known}
     on.search={if not value.is_empty() { @typing = entered(value, renames_heard) }}
     on.change={choose(value)}
+    on.show={on.show(value)}
   />
 }
 
@@ -212,6 +218,8 @@ helper current_names(held: List<Language>, renames_heard: Int) {
   }
 }
 
+// A click on a chip, or Backspace, moves it into the field. What's typed over it isn't chosen until
+// the field is left, which may be by pressing Save. So `on.show` gets the chips as they now read.
 view ChipsField(
   id: HtmlName,
   label: Str,
@@ -220,9 +228,21 @@ view ChipsField(
   known: List<Text>,
   on.search: Text,
   on.change: List<Text>,
+  on.show: List<Text>,
   ...combobox.MultiSelect,
 ) {
   var typed = ""
+
+  // MultiSelect doesn't say that it has moved a chip. So one counts as moved once the field has its
+  // text, until it's found to be drawn.
+  var moved = Set<Text>()
+  live shown = chosen.map(it => if @moved.has(it) { @typed } else { it })
+
+  task report {
+    restart on @shown
+
+    on.show(@shown)
+  }
 
   <div class="field">
     <label for={id}>{label}</label>
@@ -234,10 +254,12 @@ view ChipsField(
       options={suggestions(@typed, known, chosen)}
       on.search={
         @typed = unicode.trim(value)
+        if chosen.has(@typed) { _ = @moved.add(@typed) }
         on.search(@typed)
       }
       on.change={on.change(value.map(it => it.value).filter(it => not is_blank(it)))}
     >
+      view chip(drawn) { <Chip text={drawn.label} moved={edit @moved}/> }
       view row(offered) {
         if offered == nothing {
           <span class="muted">"Type one, or pick one below"</span>
@@ -248,6 +270,16 @@ view ChipsField(
     </combobox.MultiSelect>
     <small>{hint}</small>
   </div>
+}
+
+view Chip(text: Text, edit moved: Set<Text>) {
+  task mark_drawn {
+    run while @moved.has(text)
+
+    _ = @moved.swap_remove(text)
+  }
+
+  {text}
 }
 
 fn is_blank(text: Str) -> Bool { unicode.trim(text).is_empty() }
