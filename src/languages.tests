@@ -40,7 +40,7 @@ test "the lead corrects a language's name, and its work still counts" {
   })
 }
 
-fn renaming(client: TestClient, from: Str, to: Str) -> calls.ExportCall<Text> {
+pub fn renaming(client: TestClient, from: Str, to: Str) -> calls.ExportCall<Text> {
   Server.languages.rename(
     job_named(client, "Translate for {from}").shown.id.1,
     Edit.of(Text(from), Text(to)),
@@ -263,7 +263,7 @@ fn replace_in_form(tab: BrowserTab, from: Str, to: Str) -> List<Text> {
   tab.texts(css("form .alert"))
 }
 
-fn warning_about(names: Str) -> Text {
+pub fn warning_about(names: Str) -> Text {
   "The work on {names} won't carry over. To correct a language's name and keep its work, cancel and use Rename."
 }
 
@@ -425,12 +425,12 @@ test "the form points to Rename when a new spelling wouldn't be saved" {
 
 // ## A rename while a country form is open
 
-fn enter_in(tab: BrowserTab, field: Str, text: Str) {
+pub fn enter_in(tab: BrowserTab, field: Str, text: Str) {
   tab.type(field, text)
   tab.press("enter")
 }
 
-fn plan_languages(client: TestClient) -> List<Text> {
+pub fn plan_languages(client: TestClient) -> List<Text> {
   all_jobs(client).filter(it => it.shown.title == "Translate").map(it => it.subject_name).sorted()
 }
 
