@@ -256,17 +256,16 @@ test "a suggestion is picked with the arrow keys, whether or not anything is typ
   })
 }
 
-pub type CountryForm = add | add_like | edit_country
+pub table CountryForm | button: Str {
+  add                 | "Add country"
+  add_like            | "Add one like it"
+  edit_country        | "Edit"
+}
 
 // The last two start from Switzerland.
 pub fn open_form(lead: TestClient, form: CountryForm) -> BrowserTab {
   tab = if form is :add { lead.open_tab("/countries") } else { country_tab(lead, "Switzerland") }
-  tab.click(match form {
-    :add => "Add country"
-    :add_like => "Add one like it"
-    :edit_country => "Edit"
-  })
-
+  tab.click(form.button)
   tab
 }
 

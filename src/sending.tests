@@ -1,12 +1,14 @@
 // One press sends a country form. sample.tests has the plan that these figures are worked out from.
-import test_tabs { BrowserTab, css }
+import test_tabs { BrowserTab, css, role }
 import server/scenarios { TestClient, main_host, wait }
 import ./account { joined }
+import ./countries { CountryForm }
 import ./languages { enter_in, plan_languages, renaming, warning_about }
 import ./main { play }
 import ./people { invited }
 import ./sample {
-  austrias_jobs, complete, country_tab, days_left, languages_of, launch, planned, roadmap_days,
+  austrias_jobs, complete, country_named, country_tab, days_left, languages_of, launch, planned,
+  roadmap_days,
 }
 
 with scenarios, test_tabs
@@ -23,9 +25,13 @@ fn editing(lead: TestClient, country: Str, is_slow: Bool = false) -> BrowserTab 
   tab
 }
 
-// Clicks once, and returns what the form then objects to.
-fn send(tab: BrowserTab, button: Str) -> List<Text> {
-  tab.click(button)
+fn save(tab: BrowserTab) -> List<Text> {
+  tab.click("Save")
+  objections(tab)
+}
+
+// Waits for a form that has been sent. It has to close unless it shows an error.
+fn objections(tab: BrowserTab) -> List<Text> {
   wait(delay + 5s)
   errors = tab.texts(css(".form-error, .field-error"))
   expect tab.is_visible("Cancel") == not errors.is_empty()
@@ -42,7 +48,7 @@ test "one click saves the languages that are still in the field" {
     lead = planned()
     tab = editing(lead, "Austria")
     tab.type("Languages", typed)
-    expect send(tab, "Save") == []
+    expect save(tab) == []
     expect languages_of(lead, "Austria") == expected
     expect days_left(lead, ["Austria"]) == [days] and roadmap_days(lead) == roadmap
   })
@@ -53,11 +59,11 @@ test "on a slow connection, Save can follow adding or removing a language at onc
     lead = planned()
     austria = editing(lead, "Austria", is_slow: true)
     enter_in(austria, "Languages", "French")
-    expect send(austria, "Save") == [] and days_left(lead, ["Austria"]) == [28]
+    expect save(austria) == [] and days_left(lead, ["Austria"]) == [28]
 
     switzerland = editing(lead, "Switzerland", is_slow: true)
     switzerland.click("Remove: French")
-    expect send(switzerland, "Save") == []
+    expect save(switzerland) == []
     expect languages_of(lead, "Switzerland") == ["German"]
     expect days_left(lead, ["Switzerland"]) == [18]
   })
@@ -72,7 +78,7 @@ test "a language with work is replaced by one click, after a warning that comes 
     tab.click("Remove: Spanish")
     expect tab.texts(css("form .alert")) == [warning_about("Spanish")]
     tab.type("Languages", "Nahuatl")
-    expect send(tab, "Save") == [] and languages_of(lead, "Mexico") == ["Nahuatl"]
+    expect save(tab) == [] and languages_of(lead, "Mexico") == ["Nahuatl"]
     expect days_left(lead, ["Mexico"]) == [18] and roadmap_days(lead) == 60
   })
 }
@@ -84,7 +90,7 @@ test "a launched country's form gives its real reason at the first click, and ke
     launch(lead, "Austria")
     tab = editing(lead, "Austria")
     tab.type("Languages", "French")
-    expect send(tab, "Save") == ["Austria has launched. Undo its launch first."]
+    expect save(tab) == ["Austria has launched. Undo its launch first."]
     expect tab.is_visible("Remove: French") and languages_of(lead, "Austria") == ["German"]
   })
 }
@@ -98,7 +104,7 @@ test "a language that's still in the field follows a rename, and one click saves
     if not is_heard { tab.set_network(:hold_streams) }
     _ = bo.send(renaming(bo, "French", "Français"))
     wait(2s)
-    expect send(tab, "Save") == [] and languages_of(lead, "Austria") == ["German", "Français"]
+    expect save(tab) == [] and languages_of(lead, "Austria") == ["German", "Français"]
     expect days_left(lead, ["Austria"]) == [28] and roadmap_days(lead) == 60
     expect plan_languages(lead) == ["Français", "German", "Spanish"]
   })
@@ -119,7 +125,81 @@ test "a language keeps its spelling, whether or not there was time to say so" {
       expect tab.texts(css("form .alert")) == [french_stays]
     }
 
-    expect send(tab, "Save") == [] and languages_of(lead, "France") == ["French"]
+    expect save(tab) == [] and languages_of(lead, "France") == ["French"]
     expect days_left(lead, ["France"]) == [18]
+  })
+}
+
+// ## Any form, at any moment
+
+// Uses something else on the screen, which may still be waiting for the server afterwards.
+fn use_screen(tab: BrowserTab, form: CountryForm, nth: Int) {
+  if form is :add {
+    tab.click("Select Mexico")
+  } else {
+    tab.click("More about Translate for German")
+    items = tab.texts(role(:menuitem))
+    tab.click(items[nth % items.size])
+  }
+
+  if tab.is_visible("Cancel") { tab.click("Cancel") }
+}
+
+table Entry | field: Text  | text: Text {
+  french    | "Languages"  | "French"
+  italian   | "Languages"  | "Italian"
+  euro      | "Currencies" | "EUR"
+  peso      | "Currencies" | "MXN"
+}
+
+type Step = enter(Entry) | leave_typed(Entry) | remove(Entry) | let_answers_come
+type Steps = List<Step> where it.size <= 6
+
+test "whatever the page is waiting for, one press saves a country form or says what's wrong with it" (
+  form: CountryForm,
+  used_first: u8?,
+  steps: Steps,
+) {
+  set_time_limit(5m)
+  play(() => {
+    lead = planned()
+    tab = if form is :add { lead.open_tab("/countries") } else { country_tab(lead, "France") }
+    hold_answers()
+    if used_first is some(nth) { use_screen(tab, form, Int(nth)) }
+    tab.click(form.button)
+    tab.type("Name", "Atlantis")
+    var meant: List<Entry> = if form is :add { [] } else { [:french, :euro] }
+    for step in steps {
+      match step {
+        :enter(entry) | :leave_typed(entry) => {
+          tab.focus("Cancel")  // This ends whatever was typed before.
+          tab.type(entry.field, entry.text)
+          if step is :enter(_) and not meant.has(entry) { tab.press("enter") }
+          if not meant.has(entry) { meant.push(entry) }
+        }
+        :remove(entry) => if meant.has(entry) {
+          tab.focus("Cancel")
+          tab.click("Remove: {entry.text}")
+          meant.retain(it => it != entry)
+        }
+        :let_answers_come => {
+          wait(delay + 5s)
+          hold_answers()
+        }
+      }
+    }
+
+    tab.press_in(if form is :edit_country { "Save" } else { "Add" }, "enter")
+    errors = objections(tab)
+    languages = meant.filter(it => it.field == "Languages").map(it => it.text)
+    currencies = meant.filter(it => it.field == "Currencies").map(it => it.text)
+    if languages.is_empty() or currencies.is_empty() {
+      wanted = if languages.is_empty() { "12 languages" } else { "4 currencies" }
+      expect errors == ["Choose from 1 to {wanted}."] and tab.value("Name") == "Atlantis"
+      expect meant.all(it => tab.is_visible("Remove: {it.text}"))
+    } else {
+      expect errors == [] and languages_of(lead, "Atlantis") == languages
+      expect country_named(lead, "Atlantis").details.currencies == currencies
+    }
   })
 }
