@@ -36,6 +36,7 @@ Waivers:
 - A waiver for one country ends when that country is removed, or no longer has that language or currency. A waiver everywhere outlasts its last country. Removing a task removes its waivers.
 - Adding a country like another changes no other country's days left, readiness or waivers.
 - A country form that's refused adds no country and no waiver.
+- A country form that's shown is never refused for still loading, however slow the connection is.
 
 Languages:
 - A country gets only the languages and currencies that the lead entered or accepted.
@@ -67,7 +68,8 @@ Figures:
 - Until it's renamed, a language keeps the spelling that it first had in the plan, for as long as another country has it or any of its jobs has been touched or has a waiver. Its name needs a letter or a digit.
 - Rename is beside each language on a country's checklist, so one that's only kept for its work has to be given to a country first.
 - A language's new name follows the rules for a new language, and may differ in just its capitals or spacing. After a larger change the old name is free, with no work behind it.
-- Editing a country's languages carries no work over. Its form says when a new spelling wouldn't be kept, and doesn't warn of waivers that would end.
+- Editing a country's languages carries no work over. Its form doesn't warn of waivers that would end. It says when a new spelling wouldn't be kept, once the server has answered, and Save doesn't wait for that.
+- One press sends a country form, with whatever is still typed in its fields. If it's wrong, that press gives the real reason, and what was entered stays.
 - An open country form shows a language's new name once its page has heard. Edit is stopped once if the country already has that language, and the other forms aren't stopped.
 - A rename isn't reported as activity, and earlier activity keeps the name of its time.
 - In the country form, Enter adds the language or currency that was typed, and nothing if the field is empty or has only spaces. It sends the form if the suggestions are closed. A suggestion is picked with a click or the arrow keys. A comma separates languages.
@@ -77,7 +79,7 @@ Figures:
 - No two countries have the same name, and no two tasks of one kind have the same title.
 - People says who last sent each invitation, and marks it while their being disabled or a member keeps it from being accepted. It doesn't mark one that has only expired. That person keeps their name and jobs, and any lead can invite them again or delete them. The same link works again if its sender is restored before it expires.
 - Withdrawing an invitation frees its name. A lead who's added at start-up is “Expansion lead”, or the first free one of “Expansion lead 2” and so on.
-- Assign shows each person's address beside their name.
+- Assign opens at once, and shows each person's address beside their name when the team has loaded.
 - A plan has up to 250 countries and 100 tasks. A country has 1 to 12 languages and 1 to 4 currencies.
 - The lead can give one job its own estimate. Giving it the task's days makes it follow the task again.
 - When someone is disabled or their invitation is withdrawn, their unfinished jobs become unclaimed. Disable and Delete first ask, with the name and the number of jobs, unless there are none. The number includes jobs that are waived, or that no country has now.
@@ -102,5 +104,6 @@ Figures:
 - My work lists up to 200 jobs to do, 200 that are waived and 200 that are finished, and says how many more there are.
 - A search of All jobs has up to 500 characters.
 - A tick lasts through searching, filtering, sorting, paging and visits to other screens, until it's taken off, its country is removed or the page is reloaded. Clear ticks takes them all off.
+- If the ticked countries' total has to load while Add country is open, it's blank until that's closed.
 - Launched countries aren't listed among those that another would shorten.
 - Only the last eight claims, finishes, reopenings, changes of owner, waivers, restorings and launches are kept as activity. A batch is one of them. So is adding a country like another, which names both and counts the copies, unless there are none. A waiver that ends with its country or its task isn't reported.

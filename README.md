@@ -87,6 +87,7 @@ A change that breaks one of these is refused. That the app never tries to is onl
 ## What's only tested
 - The way from a form to the saved rows: that a country gets the languages that were entered, spelled as they were typed, and no suggestion that wasn't picked, and that a renamed language's old name starts with no work.
 - That a language in an open country form stays that language when it's renamed. Renames, entries and outages are tried in random orders, in each of the three forms.
+- That one press sends a country form, with what's still typed in it, and that none is refused as still loading. Each of the three is filled in at random while the server's answers are held back.
 - That waiving saves the waivers that were asked for, with their reason, that a batch is refused whole and names a job, and that restoring takes off just one. So is that a waiver lasts until it should end, and that one everywhere keeps its language in the plan.
 - That Add one like it starts with the original's languages and currencies, is refused if the original has gone, and adds one line of activity with the right count, or none.
 - The country form's warning of work that won't carry over, which is compared with the jobs that saving then takes off. Chips are removed, typed over and put back in random orders.

@@ -401,8 +401,7 @@ test "however a language is taken off, the form has warned of its work before Sa
 
     (warning, typed) = (tab.texts(css("form .warning")).join(""), tab.value("Languages"))
     tab.set_network(:ok)
-    tab.focus("Save")
-    save_mine(tab)
+    tab.press_in("Save", "enter")
     if tab.is_visible("Choose from 1 to 12 languages.") { return }
     expect not tab.is_visible("Save")
     for name in names {

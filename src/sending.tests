@@ -1,14 +1,15 @@
 // One press sends a country form. sample.tests has the plan that these figures are worked out from.
+import calls { Seen }
 import test_tabs { BrowserTab, css, role }
-import server/scenarios { TestClient, main_host, wait }
+import server/scenarios { TestClient, becomes_true, main_host, wait }
 import ./account { joined }
-import ./countries { CountryForm }
+import ./countries { CountryForm, open_form }
 import ./languages { enter_in, plan_languages, renaming, warning_about }
 import ./main { play }
 import ./people { invited }
 import ./sample {
-  austrias_jobs, complete, country_named, country_tab, days_left, languages_of, launch, planned,
-  roadmap_days,
+  add_country, austrias_jobs, complete, country_named, country_tab, days_left, languages_of, launch,
+  planned, roadmap_days, take_on,
 }
 
 with scenarios, test_tabs
@@ -101,16 +102,18 @@ test "a language that's still in the field follows a rename, and one click saves
     (lead, bo) = (planned(), invited("bo", :lead).0)
     tab = editing(lead, "Austria")
     tab.type("Languages", "French")
-    if not is_heard { tab.set_network(:hold_streams) }
+    if not is_heard { tab.set_network(:offline) }
     _ = bo.send(renaming(bo, "French", "Français"))
-    wait(2s)
+    if is_heard { wait(15s) } else { tab.set_network(:ok) }
     expect save(tab) == [] and languages_of(lead, "Austria") == ["German", "Français"]
     expect days_left(lead, ["Austria"]) == [28] and roadmap_days(lead) == 60
     expect plan_languages(lead) == ["Français", "German", "Spanish"]
   })
 }
 
-const french_stays = "French will stay spelled that way. To change that, cancel and use Rename."
+fn stays_spelled(name: Str) -> Text {
+  "{name} will stay spelled that way. To change that, cancel and use Rename."
+}
 
 test "a language keeps its spelling, whether or not there was time to say so" {
   (is_slow, waits) = (each(false, true), each(false, true))
@@ -122,11 +125,82 @@ test "a language keeps its spelling, whether or not there was time to say so" {
     if waits {
       tab.press("enter")
       wait(delay + 5s)
-      expect tab.texts(css("form .alert")) == [french_stays]
+      expect tab.texts(css("form .alert")) == [stays_spelled("French")]
     }
 
     expect save(tab) == [] and languages_of(lead, "France") == ["French"]
     expect days_left(lead, ["France"]) == [18]
+  })
+}
+
+test "the note about a spelling comes after an outage, and follows other people's work" {
+  play(() => {
+    (lead, ann) = (planned(), joined("ann"))
+    france = editing(lead, "France")
+    france.set_network(:offline)
+    france.click("Remove: French")
+    enter_in(france, "Languages", "Fre nch")
+    wait(1m)
+    france.set_network(:ok)
+    expect becomes_true(15s, () => france.texts(css("form .alert")) == [stays_spelled("French")])
+
+    mexico = editing(lead, "Mexico")
+    mexico.click("Remove: Spanish")
+    enter_in(mexico, "Languages", "Spa nish")
+    expect mexico.texts(css("form .alert")).is_empty()
+    take_on(ann, "Translate for Spanish")
+    expect becomes_true(15s, () => mexico.texts(css("form .alert")) == [stays_spelled("Spanish")])
+
+    // An answer about what was typed before mustn't hold back the warning.
+    hold_answers()
+    mexico.click("Remove: Spa nish")
+    expect mexico.texts(css("form .alert")) == [warning_about("Spanish")]
+  })
+}
+
+test "an open form suggests a language that has just joined the plan" {
+  form = CountryForm.all[each(0..CountryForm.all.size)]
+  play(() => {
+    lead = planned()
+    tab = open_form(lead, form)
+    add_country(lead, "Peru", ["Quechua"], "PEN")
+    wait(15s)
+    tab.type("Languages", "quec")
+    expect tab.texts(css("dialog [role=option]")) == ["quec", "Quechua"]
+  })
+}
+
+// ## The screen behind the form
+
+test "a total stays behind Add country, unless it has to load, and then it waits for the form" {
+  play(() => {
+    lead = planned()
+    tab = lead.open_tab("/countries")
+    for name in ["Austria", "Germany", "Mexico"] { tab.click("Select {name}") }
+    tab.click("Add country")
+    tab.type("Name", "belg")
+    tab.click("🇧🇪 Belgium")
+    complete(lead, ["Tax for Austria"])
+    expect becomes_true(15s, () => tab.texts(css(".combined .figure")) == ["36 days together"])
+
+    tab.set_network(:late_reply(10s), only: "/_calls/outlook/combined")
+    lead.send(Server.countries.remove(Seen.of(country_named(lead, "Mexico"))))
+    wait(2s)
+    tab.click("Add")
+    expect objections(tab) == [] and languages_of(lead, "Belgium") == ["Dutch", "French"]
+    expect tab.texts(css(".combined .figure")) == ["18 days together"]
+  })
+}
+
+test "Assign opens before it has the team, so no other form can be opened meanwhile" {
+  play(() => {
+    tab = country_tab(planned(), "Mexico")
+    hold_answers()
+    tab.click("More about Tax for Mexico")
+    tab.click("Assign…")
+    expect tab.is_visible("Loading the team…") and tab.count(css("dialog[open]")) == 1
+    wait(delay + 5s)
+    expect tab.is_focused("Owner")
   })
 }
 
@@ -137,7 +211,7 @@ fn use_screen(tab: BrowserTab, form: CountryForm, nth: Int) {
   if form is :add {
     tab.click("Select Mexico")
   } else {
-    tab.click("More about Translate for German")
+    tab.click("More about Translate for French")
     items = tab.texts(role(:menuitem))
     tab.click(items[nth % items.size])
   }

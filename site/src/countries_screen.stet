@@ -49,14 +49,18 @@ view CountriesScreen() at "/countries" in Shell {
   if @standings.is_empty() {
     <p class="empty">"No countries are listed yet."</p>
   } else {
-    <CountryTable standings={@standings}/>
+    <CountryTable standings={@standings} is_form_open={@is_adding}/>
   }
   if @is_adding {
-    <NewCountryDialog renames_heard={@renames_heard} on.close={@is_adding = false}/>
+    <NewCountryDialog
+      in_plan={@standings.map(it => it.country)}
+      renames_heard={@renames_heard}
+      on.close={@is_adding = false}
+    />
   }
 }
 
-view CountryTable(standings: List<Standing>) {
+view CountryTable(standings: List<Standing>, is_form_open: Bool) {
   live by_id = Map.of(standings, it => (it.country.id, it))
   live columns = [
     Column { ..data_table.actions_column("Ticked"), cell_class: "table-select" },
@@ -100,7 +104,9 @@ view CountryTable(standings: List<Standing>) {
     </data_table.Table>
     <data_table.Footer table={@table}/>
   </div>
-  if not @ticked.is_empty() { <CombinedTotal ticked={@ticked} matching={@matching}/> }
+  if not @ticked.is_empty() {
+    <CombinedTotal ticked={@ticked} matching={@matching} is_form_open={is_form_open}/>
+  }
 }
 
 const savings_shown = 3
@@ -123,8 +129,9 @@ view BriefSavings(standing: Standing) {
 }
 
 // `matching` is the ids that pass the table's search and filter.
-view CombinedTotal(ticked: List<ShownCountry>, matching: List<Text>) {
-  live total = Server.outlook.combined(ticked.map(it => it.id))
+view CombinedTotal(ticked: List<ShownCountry>, matching: List<Text>, is_form_open: Bool) {
+  live ids = ticked.map(it => it.id)
+  var loaded_for: List<Text>? = none
 
   <div class="card combined" role="status">
     <p>
@@ -134,9 +141,9 @@ view CombinedTotal(ticked: List<ShownCountry>, matching: List<Text>) {
         "{ticked.size} countries"
       }
     </p>
-    if @total is some(total) {
-      <p class="figure">"{days(total.days)} together"</p>
-      <p class="muted">"Sharing saves {days(total.days_saved)}."</p>
+    // The form couldn't be sent while this was loading, so any loading waits until that's closed.
+    if not is_form_open or @loaded_for == @ids {
+      <CombinedDays ids={@ids} loaded_for={edit @loaded_for}/>
     }
     <div class="row">
       if not matching.all(id => ticks.is_ticked(id)) {
@@ -147,4 +154,19 @@ view CombinedTotal(ticked: List<ShownCountry>, matching: List<Text>) {
       <button class="small" on.click={ticks.clear()}>"Clear ticks"</button>
     </div>
   </div>
+}
+
+view CombinedDays(ids: List<Text>, edit loaded_for: List<Text>?) {
+  live total = Server.outlook.combined(ids)
+
+  task report {
+    restart on ids, @total
+
+    @loaded_for = @total.map(_ => ids)
+  }
+
+  if @total is some(total) {
+    <p class="figure">"{days(total.days)} together"</p>
+    <p class="muted">"Sharing saves {days(total.days_saved)}."</p>
+  }
 }

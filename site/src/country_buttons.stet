@@ -6,11 +6,13 @@ import widgets/dialog
 import widgets/toasts
 import ../../src/countries { ShownCountry }
 import ../../src/launches
+import ../../src/outlook { ListedBundle }
 import ./country_form { AddLikeDialog, EditCountryDialog }
 
 pub view CountryButtons(
   country: ShownCountry,
-  with_work: List<Text>,
+  bundles: List<ListedBundle>,
+  in_plan: List<ShownCountry>,
   renames_heard: Int,
   is_ready: Bool,
 ) {
@@ -63,12 +65,18 @@ pub view CountryButtons(
     <button class="ghost" on.click={undo_launch()}><Icon name={icons.undo_2}/>"Undo launch"</button>
   }
   if @is_adding {
-    <AddLikeDialog original={country} renames_heard={renames_heard} on.close={@is_adding = false}/>
+    <AddLikeDialog
+      original={country}
+      in_plan={in_plan}
+      renames_heard={renames_heard}
+      on.close={@is_adding = false}
+    />
   }
   if @is_editing {
     <EditCountryDialog
       country={country}
-      with_work={with_work}
+      bundles={bundles}
+      in_plan={in_plan}
       renames_heard={renames_heard}
       on.close={@is_editing = false}
     />

@@ -1,4 +1,7 @@
 // The dialogs in which the lead adds a country, adds one like another, and edits one.
+//
+// Stet refuses to send a form while any live query on the page is loading. So what these need is
+// either awaited by their screen, as `in_plan` is, or asked for in a task.
 import editing { Draft }
 import locale
 import router
@@ -7,10 +10,11 @@ import unicode
 import widgets/combobox { Option }
 import ../../src/countries { CountryDetails, ShownCountry }
 import ../../src/languages { Language }
+import ../../src/outlook { ListedBundle }
 import ./atlas { Market, markets }
 import ./form_parts { FormButtons, FormDialog }
 
-pub view NewCountryDialog(renames_heard: Int, on.close) {
+pub view NewCountryDialog(in_plan: List<ShownCountry>, renames_heard: Int, on.close) {
   var draft = Draft<CountryDetails>.blank()
 
   <FormDialog title="Add a country" on.close={on.close()}>
@@ -22,13 +26,18 @@ pub view NewCountryDialog(renames_heard: Int, on.close) {
         on.close()
       }
     >
-      <CountryFields country={edit @draft} renames_heard={renames_heard}/>
+      <CountryFields country={edit @draft} in_plan={in_plan} renames_heard={renames_heard}/>
       <FormButtons submit="Add" on.cancel={on.close()}/>
     </form>
   </FormDialog>
 }
 
-pub view AddLikeDialog(original: ShownCountry, renames_heard: Int, on.close) {
+pub view AddLikeDialog(
+  original: ShownCountry,
+  in_plan: List<ShownCountry>,
+  renames_heard: Int,
+  on.close,
+) {
   var draft = Draft<CountryDetails>.blank().preset((edit new) => {
     new.languages.set(original.details.languages)
     new.currencies.set(original.details.currencies)
@@ -48,16 +57,17 @@ pub view AddLikeDialog(original: ShownCountry, renames_heard: Int, on.close) {
         "This copies {original.details.name}'s waivers for the jobs that the new country has too, "
         "apart from any job that's reopened."
       </p>
-      <CountryFields country={edit @draft} renames_heard={renames_heard}/>
+      <CountryFields country={edit @draft} in_plan={in_plan} renames_heard={renames_heard}/>
       <FormButtons submit="Add" on.cancel={on.close()}/>
     </form>
   </FormDialog>
 }
 
-// `with_work` names its languages that have a claimed, finished or reopened job.
+// `bundles` is its checklist.
 pub view EditCountryDialog(
   country: ShownCountry,
-  with_work: List<Text>,
+  bundles: List<ListedBundle>,
+  in_plan: List<ShownCountry>,
   renames_heard: Int,
   on.close,
 ) {
@@ -75,25 +85,43 @@ pub view EditCountryDialog(
     >
       <CountryFields
         country={edit @draft}
+        in_plan={in_plan}
         renames_heard={renames_heard}
         on.show_languages={@shown = value}
       />
       if @shown is some(typed) {
-        <LanguageWarnings country={country} with_work={with_work} typed={typed}/>
+        <LanguageWarnings country={country} bundles={bundles} typed={typed}/>
       }
       <FormButtons submit="Save" on.cancel={on.close()}/>
     </form>
   </FormDialog>
 }
 
-view LanguageWarnings(country: ShownCountry, with_work: List<Text>, typed: List<Text>) {
-  live answer = Server.languages.as_saved(country.id, typed)
+view LanguageWarnings(country: ShownCountry, bundles: List<ListedBundle>, typed: List<Text>) {
+  live missing = country.details.languages.map(it => it.name).filter(it => not typed.has(it))
+  var asked: List<Text> = []
+  var answer: List<Text> = []
 
   // Save may be pressed before the answer comes, so until then this goes by what was typed.
-  live kept = @answer else typed
-  live left_behind = with_work.filter(it => not @kept.has(it))
-  live respelled =
-    country.details.languages.map(it => it.name).filter(it => @kept.has(it) and not typed.has(it))
+  live kept = if @asked == typed { @answer } else { typed }
+  live left_behind = languages_with_work(bundles).filter(it => not @kept.has(it))
+  live respelled = @missing.filter(it => @kept.has(it))
+
+  // Whether a spelling stays depends on the language's jobs, and on who else has it.
+  task ask {
+    run while not @missing.is_empty()
+    restart on typed, bundles
+
+    loop {
+      @answer = await Server.languages.as_saved(country.id, typed) catch _ {
+        await sleep(3s)  // The form works without an answer, so this just tries again.
+        continue
+      }
+
+      @asked = typed
+      return
+    }
+  }
 
   if not @left_behind.is_empty() {
     <p class="alert warning" role="alert">
@@ -108,13 +136,22 @@ view LanguageWarnings(country: ShownCountry, with_work: List<Text>, typed: List<
   }
 }
 
+// Those that have a claimed, finished or reopened job.
+fn languages_with_work(bundles: [ListedBundle]) -> List<Text> {
+  bundles
+    .filter(
+      it => it.subject.scope is :language and it.jobs.any(job => job.status is not :unclaimed)
+    )
+    .map(it => it.name)
+}
+
 view CountryFields(
   edit country: Draft<CountryDetails>,
+  in_plan: List<ShownCountry>,
   renames_heard: Int,
   on.show_languages: List<Text>,
 ) {
-  live listed = Server.countries.list()
-  live in_use = (@listed else []).map(it => it.details)
+  live in_use = in_plan.map(it => it.details)
   live matches = markets.filter(it => text_search.contains(it.name, @country.name.text()))
 
   fn fill_in(market: Market) {
@@ -207,7 +244,6 @@ helper current_names(held: List<Language>, renames_heard: Int) {
   var answers = Map<Language, Text>()
   pub live names = held.map(it => @answers.get(it) else it.name)
 
-  // This isn't a live query, since the form couldn't be sent while that was loading.
   task ask {
     run while renames_heard != @renames_at_first
     restart on held, renames_heard

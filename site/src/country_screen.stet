@@ -3,6 +3,7 @@ import icons { Icon }
 import locale
 import ../../src/account
 import ../../src/checklist { CountryTag }
+import ../../src/countries
 import ../../src/languages
 import ../../src/listing { ListedJob }
 import ../../src/outlook { ListedBundle }
@@ -17,6 +18,7 @@ import ./words { days, scope_icon }
 view CountryScreen(id: Text) at "/countries/{id}" in Shell {
   live me = await Server.account.me()
   live found = await Server.outlook.for_country(id)
+  live in_plan = await Server.countries.list()
   live renames_heard = await Server.languages.rename_count()
   live standing = @found.standing
   live details = @standing.country.details
@@ -31,7 +33,8 @@ view CountryScreen(id: Text) at "/countries/{id}" in Shell {
     if @me.is_lead {
       <CountryButtons
         country={@standing.country}
-        with_work={languages_with_work(@found.bundles)}
+        bundles={@found.bundles}
+        in_plan={@in_plan}
         renames_heard={@renames_heard}
         is_ready={@standing.stage is :ready}
       />
@@ -48,14 +51,6 @@ view CountryScreen(id: Text) at "/countries/{id}" in Shell {
       }
     </div>
   </div>
-}
-
-fn languages_with_work(bundles: [ListedBundle]) -> List<Text> {
-  bundles
-    .filter(
-      it => it.subject.scope is :language and it.jobs.any(job => job.status is not :unclaimed)
-    )
-    .map(it => it.name)
 }
 
 view BundleCard(bundle: ListedBundle, country_id: Str, is_lead: Bool) {

@@ -35,21 +35,25 @@ pub view AssignDialog(job: ListedJob, on.assign: Text?, on.close) {
     await on.close()
   }
 
-  team = @everyone else return
-
+  // This opens without waiting, or another form could be opened and then refused as still loading.
   <FormDialog title="Assign “{job_name(job)}”" on.close={on.close()}>
-    <form on.submit={assign(form)}>
-      <label>
-        "Owner"
-        <select name="owner_id" value={job.owner_id else ""}>
-          <option value="">"Nobody"</option>
-          for person in team if not person.is_disabled {
-            <option value={person.id}>"{person.name} ({person.email})"</option>
-          }
-        </select>
-      </label>
-      <FormButtons submit="Assign" on.cancel={on.close()}/>
-    </form>
+    if @everyone is some(team) {
+      <form on.submit={assign(form)}>
+        <label>
+          "Owner"
+          <select name="owner_id" value={job.owner_id else ""} autofocus>
+            <option value="">"Nobody"</option>
+            for person in team if not person.is_disabled {
+              <option value={person.id}>"{person.name} ({person.email})"</option>
+            }
+          </select>
+        </label>
+        <FormButtons submit="Assign" on.cancel={on.close()}/>
+      </form>
+    } else {
+      <p class="muted">"Loading the team…"</p>
+      <footer><button on.click={on.close()}>"Cancel"</button></footer>
+    }
   </FormDialog>
 }
 
