@@ -5,11 +5,12 @@ import server/two_worlds
 import ./account { joined, mailed_code, signed_in }
 import ./main { play }
 import ./people { invited }
-import ./sample {
-  add_country, add_task, complete, job_named, planned, restore_for, seen_job, take_on, waive_for,
-}
 import ./countries
 import ./reset
+import ./sample {
+  add_country, add_task, complete, estimate_at, filled_in, planned, restore_for, seen_job, take_on,
+  waive_for,
+}
 import ./work
 
 // The team shares one plan, so this tests who is kept out of it, and what only a lead may use. It
@@ -42,7 +43,7 @@ test "a visitor can't tell which countries are planned" with scenarios {
     (lead, visitor, since) = (planned(), anonymous(), checkpoint())
     lead.send(Server.people.invite("Cy", "cy@example.com", :member))
     code = mailed_code("cy", since)
-    japan = sample.filled_in(lead, "Japan", ["Japanese"], "JPY")
+    japan = filled_in(lead, "Japan", ["Japanese"], "JPY")
     _ = worlds.secretly(
       owner: lead,
       outsiders: [visitor],
@@ -91,7 +92,7 @@ fn give_work(lead: TestClient, name: Str) {
   add_country(lead, name, ["German"], "EUR")
   add_task(lead, :country, "Tax {name}", 3)
   job: Text = "Tax {name} for {name}"
-  _ = lead.send(Server.work.estimate(job_named(lead, job).shown.id, Edit.of(3, 3)))
+  estimate_at(lead, job, 3)
   lead.send(Server.work.assign(seen_job(lead, job), none))
   add_task(lead, :currency, "Payouts {name}", 5)
   complete(lead, ["Payouts {name} for EUR"])

@@ -4,7 +4,7 @@ import ./account { joined, signed_in }
 import ./main { play }
 import ./sample {
   add_country, add_task, all_jobs, complete, country_named, country_tab, days_left, entered,
-  filled_in, languages_of, planned, roadmap_days,
+  filled_in, languages_of, planned, remove_country, roadmap_days,
 }
 
 test "a new server has no countries, and shows a visitor nothing" with scenarios, test_tabs {
@@ -46,7 +46,7 @@ test "a language that's spaced another way has the same job, even once its count
     add_country(lead, "Second", [second], "EUR")
     expect all_jobs(lead).size == 1
     complete(lead, ["Translate for {first}"])
-    for country in listed(lead) { lead.send(Server.countries.remove(Seen.of(country))) }
+    for name in ["First", "Second"] { remove_country(lead, name) }
     add_country(lead, "Third", [second], "EUR")
     expect all_jobs(lead).map(it => (it.subject_name, it.status)) == [(first, :finished)]
   })

@@ -5,8 +5,8 @@ import ./account { joined, signed_in }
 import ./main { play }
 import ./people { invited }
 import ./sample {
-  add_country, add_task, all_jobs, austrias_jobs, complete, launch, planned, send_back, take_on,
-  days_left, job_named, restore_for, seen_job, waive_for,
+  add_country, add_task, all_jobs, austrias_jobs, complete, days_left, estimate_at, job_named,
+  launch, planned, restore_for, seen_job, send_back, take_on, waive_for,
 }
 import ./work
 
@@ -148,7 +148,7 @@ test "a job that no country needs is set apart for its owner, and comes back as 
   play(() => {
     (lead, ann, job) = (planned(), joined("ann"), "Support for German")
     take_on(ann, job)
-    _ = lead.send(Server.work.estimate(job_named(lead, job).shown.id, Edit.of(2, 4)))
+    estimate_at(lead, job, 4)
     for country in ["Austria", "Germany"] { waive_for(lead, job, country) }
     expect days_left(lead, ["Austria", "Germany", "Switzerland"]) == [16, 16, 30]
     tab = ann.open_tab("/my-work")

@@ -13,12 +13,13 @@ import ./roadmap
 import ./roles
 import ./rows
 import ./sample {
-  add_country, all_jobs, complete, country_named, country_tab, job_named, launch, planned, race,
-  austrias_jobs, days_left, languages_of, roadmap_days, seen_job, send_back, take_on, waive_for,
+  add_country, all_jobs, austrias_jobs, checklist_of, complete, country_named, country_tab,
+  days_left, deeds, entered, estimate_at, filled_in, languages_of, launch, plan_languages, planned,
+  race, remove_country, rename_language, renaming, roadmap_days, seen_job, send_back, take_on,
+  waive_for,
 }
 import ./survey { Stage }
 import ./work
-import ./activity
 
 with scenarios, test_tabs
 
@@ -40,13 +41,6 @@ test "the lead corrects a language's name, and its work still counts" {
   })
 }
 
-pub fn renaming(client: TestClient, from: Str, to: Str) -> calls.ExportCall<Text> {
-  Server.languages.rename(
-    job_named(client, "Translate for {from}").shown.id.1,
-    Edit.of(Text(from), Text(to)),
-  )
-}
-
 test "a renamed language keeps its work through a restart, and its old name starts afresh" {
   play(() => {
     (lead, ann) = (planned(), joined("ann"))
@@ -54,7 +48,7 @@ test "a renamed language keeps its work through a restart, and its old name star
     take_on(ann, "Support for German")
     live_through(lead, ann, "Support for German", :estimated)
     expect days_left(lead, ["Austria", "Germany", "Switzerland"]) == [12, 12, 22]
-    _ = lead.send(renaming(lead, "German", "Deutsch"))
+    rename_language(lead, "German", "Deutsch")
     for _ in 0..2 {
       expect ["Austria", "Germany", "Switzerland"].map(it => languages_of(lead, it).join(", "))
         == ["Deutsch", "Deutsch", "Deutsch, French"]
@@ -90,7 +84,7 @@ test "a launched country stays launched, and a reopened job still holds up the n
     launch(lead, "Austria")
     ann.send(Server.work.reopen(seen_job(ann, "Support for German"), "The hours are wrong"))
     wait(48h)
-    _ = lead.send(renaming(lead, "German", "Deutsch"))
+    rename_language(lead, "German", "Deutsch")
 
     tab = country_tab(lead, "Austria")
     expect tab.is_visible("Launched on Mar 1, 2027") and tab.is_visible("Launched, needs follow-up")
@@ -99,7 +93,7 @@ test "a launched country stays launched, and a reopened job still holds up the n
     expect launch(lead, "Germany") fails e
       and e.message == "Germany can't launch: “Support” for Deutsch has been reopened."
     ann.send(Server.work.finish(seen_job(ann, "Support for Deutsch")))
-    expect lead.send(Server.activity.latest())[0].deed == "finished “Support” for Deutsch"
+    expect deeds(lead)[0] == "finished “Support” for Deutsch"
     launch(lead, "Germany")
 
     // Its other details can still be edited, since it has the same language.
@@ -121,7 +115,7 @@ test "only the lead renames a language, and never to another's name" {
     expect tab.is_visible("German is already another language in the plan.")
 
     complete(ann, ["Translate for Spanish"])
-    lead.send(Server.countries.remove(Seen.of(country_named(lead, "Mexico"))))
+    remove_country(lead, "Mexico")
     expect lead.send(renaming(lead, "French", "Spanish")) fails e
       and e.message
         == "Spanish is already another language. No country has it now, but it's kept for its work."
@@ -154,7 +148,7 @@ test "a screen from before two languages swapped names still acts on the job tha
     finishing = Server.work.finish(seen_job(ann, "Translate for German"))
     late_renaming = renaming(lead, "German", "Alemannic")
     for (from, to) in [("German", "Spare"), ("French", "German"), ("Spare", "French")] {
-      _ = lead.send(renaming(lead, from, to))
+      rename_language(lead, from, to)
     }
 
     ann.send(finishing)
@@ -178,7 +172,7 @@ test "of two languages that are given one name at once, just one gets it" {
 test "a name with a comma in it stays one language when its country is edited" {
   play(() => {
     lead = planned()
-    _ = lead.send(renaming(lead, "Spanish", "Spanish, Mexican"))
+    rename_language(lead, "Spanish", "Spanish, Mexican")
     tab = country_tab(lead, "Mexico")
     tab.click("Edit")
     tab.type("Languages", "Nahuatl")
@@ -202,8 +196,7 @@ test "one of two spellings that were already saved can only be renamed to someth
   expect rename(user, edit db, edit tx, both[1], Edit.of(both[1], "Alemannic")) == "Alemannic"
 
   // A form that holds both follows just the one that was renamed.
-  expect sample.entered([both[0], both[1]]).map(it => current_name(db, user, it))
-    == [both[0], "Alemannic"]
+  expect entered([both[0], both[1]]).map(it => current_name(db, user, it)) == [both[0], "Alemannic"]
 }
 
 // All that can have happened to a job.
@@ -217,10 +210,7 @@ fn live_through(lead: TestClient, ann: TestClient, job: Str, history: History) {
     ann.send(Server.work.hand_back(seen_job(ann, job)))
   }
 
-  if history is :estimated {
-    listed = job_named(lead, job)
-    _ = lead.send(Server.work.estimate(listed.shown.id, Edit.of(listed.days, 4)))
-  }
+  if history is :estimated { estimate_at(lead, job, 4) }
 }
 
 data Figures { standings: List<(Int, Stage, Moment?)>, turns: List<roadmap.Turn> }
@@ -284,15 +274,14 @@ test "the form says that a language's work won't carry over, and it doesn't" {
 }
 
 fn started_jobs(client: TestClient, country: Str) -> List<ListedJob> {
-  checklist = client.send(Server.outlook.for_country(country_named(client, country).id))
-  checklist.bundles.flat_map(it => it.jobs).filter(it => it.status is not :unclaimed)
+  checklist_of(client, country).filter(it => it.status is not :unclaimed)
 }
 
 // French always has a finished job, and Ann works on German while the form is open.
 test "the form warns of just the languages whose started jobs saving then takes off the country" {
   set_time_limit(5m)
   history = History.all[each(0..History.all.size)]
-  (taken_off, entered) = each<(List<Text>, Text)>(
+  (taken_off, typed) = each<(List<Text>, Text)>(
     (["German"], "Italian"),
     (["German"], "ger man"),
     (["German", "French"], "Italian"),
@@ -304,7 +293,7 @@ test "the form warns of just the languages whose started jobs saving then takes 
     tab = country_tab(lead, "Switzerland")
     tab.click("Edit")
     for name in taken_off { tab.click("Remove: {name}") }
-    tab.type("Languages", entered)
+    tab.type("Languages", typed)
     tab.press("enter")
     live_through(lead, ann, "Support for German", history)
     wait(15s)
@@ -429,10 +418,6 @@ pub fn enter_in(tab: BrowserTab, field: Str, text: Str) {
   tab.press("enter")
 }
 
-pub fn plan_languages(client: TestClient) -> List<Text> {
-  all_jobs(client).filter(it => it.shown.title == "Translate").map(it => it.subject_name).sorted()
-}
-
 // Edit is stopped once if its country has changed, and asks whose languages to keep.
 fn save_mine(tab: BrowserTab) {
   tab.click("Save")
@@ -453,7 +438,7 @@ test "a country that's added like another gets a renamed language, with its waiv
     tab.type("Name", "Liechtenstein")
     tab.press("tab")
     if is_offline { tab.set_network(:offline) }
-    _ = lead.send(renaming(lead, "French", "Français"))
+    rename_language(lead, "French", "Français")
     if is_offline { tab.set_network(:ok) } else { wait(15s) }
     tab.click("Add")
 
@@ -471,7 +456,7 @@ fn with_french_translated() -> (TestClient, TestClient) {
 }
 
 fn rename_french(client: TestClient) {
-  _ = client.send(renaming(client, "French", "Français"))
+  rename_language(client, "French", "Français")
   wait(15s)
 }
 
@@ -549,7 +534,7 @@ test "a country that's added as its language is renamed gets that language, whic
   set_time_limit(2m)
   play(() => {
     lead = planned()
-    adding = Server.countries.add(sample.filled_in(lead, "Monaco", ["French"], "EUR"))
+    adding = Server.countries.add(filled_in(lead, "Monaco", ["French"], "EUR"))
     rename = renaming(lead, "French", "Français")
     (added, renamed) =
       race(each(-1..=1), () => lead.post_call(adding), () => lead.post_call(rename))
@@ -597,7 +582,7 @@ test "whatever is renamed while a form is open, it saves the languages that the 
           in_plan = plan_languages(lead)
           if in_plan.has(to.text) { continue }
           from = in_plan[Int(nth) % in_plan.size]
-          _ = lead.send(renaming(lead, from, to.text))
+          rename_language(lead, from, to.text)
           unheard.push((from, to.text))
         }
         :add_elsewhere(name) => add_country(lead, "Country {number}", [name.text], "EUR")

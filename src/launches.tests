@@ -3,13 +3,12 @@ import test_tabs
 import server/saved_state
 import server/scenarios
 import ./account { joined, signed_in }
-import ./activity
 import ./countries { CountryDetails }
 import ./listing { ShownJob }
 import ./main { play }
 import ./sample {
-  austrias_jobs, complete, country_named, country_tab, job_named, launch, planned, race, seen_job,
-  send_back,
+  austrias_jobs, complete, country_named, country_tab, deeds, entered, job_named, launch, planned,
+  race, seen_job, send_back,
 }
 import ./task_list { TaskDetails }
 import ./work
@@ -60,7 +59,7 @@ test "a launch that races a reopening is either saved first or refused" {
     expect job_named(lead, payouts).status is :reopened
 
     // Whichever won, nothing was saved after the reopening.
-    expect lead.send(Server.activity.latest())[0].deed == "reopened “Payouts” for EUR"
+    expect deeds(lead)[0] == "reopened “Payouts” for EUR"
   })
 }
 
@@ -110,11 +109,7 @@ test "in every order of five calls at once, a launch succeeds just if it comes f
   user = backend.fake_user(state.add_accounts(edit tx, ["lena"])["lena"])
   saved_state.act_as(edit tx, user.id)
 
-  chile = CountryDetails {
-    name: "Chile",
-    languages: sample.entered(["Spanish"]),
-    currencies: ["CLP"],
-  }
+  chile = CountryDetails { name: "Chile", languages: entered(["Spanish"]), currencies: ["CLP"] }
 
   translate = TaskDetails { title: "Translate", days: 8, notes: "" }
   id = countries.add(user, edit db, edit tx, chile)
@@ -135,7 +130,7 @@ test "in every order of five calls at once, a launch succeeds just if it comes f
   country = Seen.of(countries.shown(db, user, id, db.country(user, id)))
   bilingual = Edit.of(country.value.details, CountryDetails {
     ..chile,
-    languages: sample.entered(["Spanish", "Aymara"]),
+    languages: entered(["Spanish", "Aymara"]),
   })
 
   var saved = List<Rival>()
@@ -237,7 +232,7 @@ test "a launched country's edit is saved as entered just if it adds and removes 
     lead = signed_in("lead")
     _ = lead.send(Server.countries.add(CountryDetails {
       name: "Switzerland",
-      languages: sample.entered(["French", "German"]),
+      languages: entered(["French", "German"]),
       currencies: ["CHF", "EUR"],
     }))
 
@@ -245,7 +240,7 @@ test "a launched country's edit is saved as entered just if it adds and removes 
     for names in arrangements(["French", "German", "Italian"]) {
       for currencies in arrangements(["CHF", "EUR", "MXN"]) {
         was = country_named(lead, "Switzerland")
-        edited = CountryDetails { ..was.details, languages: sample.entered(names), currencies }
+        edited = CountryDetails { ..was.details, languages: entered(names), currencies }
         reply = lead.post_call(Server.countries.update(was.id, Edit.of(was.details, edited)))
         now = country_named(lead, "Switzerland")
         if names.sorted() == ["French", "German"] and currencies.sorted() == ["CHF", "EUR"] {

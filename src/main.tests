@@ -3,10 +3,9 @@ import calls { Edit }
 import server/scenarios
 import ./account { joined }
 import ./countries { CountryDetails }
-import ./sample { complete, country_named, planned, seen_job }
+import ./sample { all_that_is_shown, complete, country_named, planned, seen_job }
 import ./task_list { TaskDetails }
 import ./work
-import ./listing
 
 // Starts the server and runs a scene.
 pub fn play(scene: fn()) {
@@ -55,8 +54,4 @@ test "text with nothing visible in it is refused as blank text is, and nothing i
 
     expect all_that_is_shown(lead) == before
   })
-}
-
-fn all_that_is_shown(lead: scenarios.TestClient) -> (List<people.Person>, List<listing.ListedJob>) {
-  (lead.send(Server.people.list()), sample.all_jobs(lead))
 }

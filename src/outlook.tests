@@ -9,7 +9,7 @@ import ./countries { CountryDetails }
 import ./main { play }
 import ./sample {
   add_country, austrias_jobs, complete, country_named, country_tab, job_named, launch, planned,
-  send_back, take_on,
+  remove_country, send_back, take_on,
 }
 
 with scenarios, test_tabs
@@ -120,7 +120,7 @@ test "a country that's added or edited gains the work that's been done, even for
   play(() => {
     lead = planned()
     complete(lead, ["Translate for Spanish", "Tax for Mexico", "Payouts for EUR"])
-    lead.send(Server.countries.remove(Seen.of(country_named(lead, "Mexico"))))
+    remove_country(lead, "Mexico")
     add_country(lead, "Spain", ["SPANISH"], "EUR")
     expect country_tab(lead, "Spain").is_visible("5 days left")
 
@@ -251,7 +251,7 @@ test "after any moves, the ticks and the total are those of the countries that w
         }
         :remove => {
           gone = listed[dice.below(listed.size)]
-          lead.send(Server.countries.remove(Seen.of(gone)))
+          remove_country(lead, gone.details.name)
           _ = ticked.swap_remove(gone.details.name)
         }
         :clear => if not ticked.is_empty() {

@@ -7,11 +7,10 @@ import ./people
 import ./reset
 import ./roles { Role }
 import ./sample {
-  add_country, add_task, complete, country_tab, job_named, planned, race, seen_job, send_back,
-  take_on, all_jobs, country_named, waive_for,
+  add_country, add_task, all_jobs, complete, country_tab, job_named, planned, race, remove_country,
+  seen_job, send_back, take_on, waive_for,
 }
 import ./work
-import ./countries
 
 // Returns someone whom the lead has invited, and their account's id.
 pub fn invited(name: Str, role: Role = :member) -> (TestClient, Text) {
@@ -110,7 +109,7 @@ test "a claim that races its maker's leaving doesn't leave them the job" with sc
 
 // ## Names
 
-fn renaming(person: TestClient, name: UserName) -> calls.ExportCall<UserName> {
+fn taking_name(person: TestClient, name: UserName) -> calls.ExportCall<UserName> {
   Server.account.rename(Edit.of(person.send(Server.account.me()).name, name))
 }
 
@@ -124,12 +123,12 @@ test "nobody takes a name that someone else has, even someone who is disabled" w
     for is_disabled in [false, true] {
       lead.send(Server.people.set_disabled(ann_id, is_disabled))
       for name in ["expansion  LEAD", "Ann"] {
-        expect bo.send(renaming(bo, name)) fails e
+        expect bo.send(taking_name(bo, name)) fails e
           and e.message == "Someone else already has that name."
       }
     }
 
-    expect bo.send(renaming(bo, "BO")) == "BO"
+    expect bo.send(taking_name(bo, "BO")) == "BO"
   })
 }
 
@@ -151,9 +150,9 @@ test "an invitation holds a name until it's withdrawn, and can be sent again"
     (first_code, later) = (mailed_code("annk", since), checkpoint())
     lead.send(inviting)
     expect mailed_code("annk", later) != first_code
-    expect bo.send(renaming(bo, "Ann K")) fails e and e.kind is :invalid
+    expect bo.send(taking_name(bo, "Ann K")) fails e and e.kind is :invalid
     lead.send(Server.people.withdraw(id_of(lead, "annk")))
-    _ = bo.send(renaming(bo, "Ann K"))
+    _ = bo.send(taking_name(bo, "Ann K"))
 
     tab = country_tab(lead, "France")
     tab.click("More about Tax for France")
@@ -170,7 +169,7 @@ test "an invitation holds a name until it's withdrawn, and can be sent again"
 test "each lead who's added at start-up gets a name that nobody has" with scenarios {
   play(() => {
     (bo, _) = invited("bo")
-    _ = bo.send(renaming(bo, "EXPANSION LEAD 3"))
+    _ = bo.send(taking_name(bo, "EXPANSION LEAD 3"))
     for name in ["second", "third", "third"] { start(["ADMIN_EMAIL={name}@example.com"]) }
     expect everyones_names(signed_in("third"))
       == ["Expansion lead", "EXPANSION LEAD 3", "Expansion lead 2", "Expansion lead 4"]
@@ -181,7 +180,8 @@ test "of a member and an invitation that want one name at once, just one gets it
   set_time_limit(2m)
   play(() => {
     (lead, (bo, _)) = (signed_in("lead"), invited("bo"))
-    (taking, inviting) = (renaming(bo, "Cy"), Server.people.invite("CY", "cy@example.com", :member))
+    (taking, inviting) =
+      (taking_name(bo, "Cy"), Server.people.invite("CY", "cy@example.com", :member))
     (took, invited_them) =
       race(each(-2..=2), () => bo.post_call(taking), () => lead.post_call(inviting))
     expect [took.status(), invited_them.status()].sorted() == [200, 400]
@@ -478,7 +478,7 @@ test "no button under People takes someone's jobs unless it has said how many, a
     }
 
     held = all_jobs(lead).count(it => it.owner_id == cy_id)
-    lead.send(Server.countries.remove(Seen.of(country_named(lead, "Mexico"))))
+    remove_country(lead, "Mexico")
     buttons = office.texts(css(".person button"))
     office.click(css(".person button", text: buttons[Int(nth_button) % buttons.size]))
     question = question_in(office)

@@ -1,15 +1,14 @@
 // One press sends a country form. sample.tests has the plan that these figures are worked out from.
-import calls { Seen }
 import test_tabs { BrowserTab, css, role }
 import server/scenarios { TestClient, becomes_true, main_host, wait }
 import ./account { joined }
 import ./countries { CountryForm, open_form }
-import ./languages { enter_in, plan_languages, renaming, warning_about }
+import ./languages { enter_in, warning_about }
 import ./main { play }
 import ./people { invited }
 import ./sample {
   add_country, austrias_jobs, complete, country_named, country_tab, days_left, languages_of, launch,
-  planned, roadmap_days, take_on,
+  plan_languages, planned, remove_country, rename_language, roadmap_days, take_on,
 }
 
 with scenarios, test_tabs
@@ -103,7 +102,7 @@ test "a language that's still in the field follows a rename, and one click saves
     tab = editing(lead, "Austria")
     tab.type("Languages", "French")
     if not is_heard { tab.set_network(:offline) }
-    _ = bo.send(renaming(bo, "French", "Français"))
+    rename_language(bo, "French", "Français")
     if is_heard { wait(15s) } else { tab.set_network(:ok) }
     expect save(tab) == [] and languages_of(lead, "Austria") == ["German", "Français"]
     expect days_left(lead, ["Austria"]) == [28] and roadmap_days(lead) == 60
@@ -184,7 +183,7 @@ test "a total stays behind Add country, unless it has to load, and then it waits
     expect becomes_true(15s, () => tab.texts(css(".combined .figure")) == ["36 days together"])
 
     tab.set_network(:late_reply(10s), only: "/_calls/outlook/combined")
-    lead.send(Server.countries.remove(Seen.of(country_named(lead, "Mexico"))))
+    remove_country(lead, "Mexico")
     wait(2s)
     tab.click("Add")
     expect objections(tab) == [] and languages_of(lead, "Belgium") == ["Dutch", "French"]

@@ -3,38 +3,24 @@ import calls { Edit }
 import test_tabs { BrowserTab, css }
 import server/scenarios { TestClient, kill, start, wait }
 import ./account { joined }
-import ./activity
 import ./countries { CountryDetails }
-import ./languages
 import ./launches
 import ./main { play }
 import ./outlook
 import ./people { invited }
-import ./roadmap
 import ./sample {
-  add_country, add_task, all_jobs, austrias_jobs, complete, country_named, country_tab, days_left,
-  job_named, launch, planned, race, restore_for, roadmap_days, seen_job, send_back, take_on,
-  version_of, waive_for,
+  add_country, add_task, all_that_is_shown, austrias_jobs, checklist_of, complete, country_named,
+  country_tab, days_left, deeds, edit_country, entered, estimate_at, filled_in, job_named,
+  languages_of, launch, planned, race, remove_country, rename_language, restore_for, roadmap_days,
+  roadmap_order, seen_job, send_back, standing_of, take_on, version_of, waive_for,
 }
 import ./survey { Standing, Total }
 import ./task_list
 
 with scenarios, test_tabs
 
-fn standing(client: TestClient, name: Str) -> Standing {
-  client.send(Server.outlook.for_country(country_named(client, name).id)).standing
-}
-
 fn savings(client: TestClient, name: Str) -> List<Text> {
-  standing(client, name).savings.map(it => "{it.country.name} {it.days}")
-}
-
-fn order(client: TestClient) -> List<Text> {
-  client.send(Server.roadmap.suggested()).turns.map(it => "{it.country.name} {it.days}")
-}
-
-fn deeds(client: TestClient) -> List<Text> {
-  client.send(Server.activity.latest()).map(it => it.deed)
+  standing_of(client, name).savings.map(it => "{it.country.name} {it.days}")
 }
 
 test "a job that's waived for one country still counts for the other, until it's restored" {
@@ -47,7 +33,8 @@ test "a job that's waived for one country still counts for the other, until it's
       expect savings(ann, "France") == ["Austria 5", "Germany 5", "Switzerland 2"]
       ticked = ["France", "Switzerland"].map(it => country_named(ann, it).id)
       expect ann.send(Server.outlook.combined(ticked)) == Total { days: 36, days_saved: 2 }
-      expect order(ann) == ["Austria 18", "Germany 3", "Switzerland 10", "France 11", "Mexico 18"]
+      expect roadmap_order(ann)
+        == ["Austria 18", "Germany 3", "Switzerland 10", "France 11", "Mexico 18"]
       expect roadmap_days(ann) == 60
       tab = country_tab(ann, "Switzerland")
       expect tab.is_visible("Waived here by Expansion lead: Our Swiss sellers read German")
@@ -59,7 +46,7 @@ test "a job that's waived for one country still counts for the other, until it's
 
     restore_for(lead, job, "Switzerland")
     expect days_left(ann, ["Switzerland"]) == [28]
-    expect order(ann)[2..4] == ["France 13", "Switzerland 8"]
+    expect roadmap_order(ann)[2..4] == ["France 13", "Switzerland 8"]
     expect deeds(ann) == [
       "restored “Translate” for French in Switzerland",
       "waived “Translate” for French in Switzerland",
@@ -88,7 +75,7 @@ test "an earlier waiver stands when a job is reopened, but a reopened job gets n
     waive_for(lead, job, "Austria")
     expect country_tab(ann, "Austria").is_visible("16 of 16 days finished")
     send_back(ann, job)
-    expect standing(ann, "Austria").stage is :ready
+    expect standing_of(ann, "Austria").stage is :ready
     launch(lead, "Austria")
     expect launch(lead, "Germany") fails e
       and e.message == "Germany can't launch: “Support” for German has been reopened."
@@ -98,7 +85,7 @@ test "an earlier waiver stands when a job is reopened, but a reopened job gets n
     expect waive_for(lead, job, "Germany") fails e and e.message == refusal
     expect waive_for(lead, job, none) fails e and e.message == refusal
     restore_for(lead, job, "Austria")
-    expect standing(ann, "Austria").stage is :follow_up and days_left(ann, ["Austria"]) == [2]
+    expect standing_of(ann, "Austria").stage is :follow_up and days_left(ann, ["Austria"]) == [2]
     expect waive_for(lead, job, "Austria") fails e and e.message == refusal
     ann.send(Server.work.finish(seen_job(ann, job)))
     waive_for(lead, job, "Austria")
@@ -111,7 +98,7 @@ test "a refused launch and a stage leave out the jobs that are waived for that c
     complete(lead, ["Support for German"])
     waive_for(lead, "Support for German", "Austria")
     send_back(lead, "Support for German")
-    expect standing(lead, "Austria").stage is :not_started
+    expect standing_of(lead, "Austria").stage is :not_started
     expect launch(lead, "Austria") fails e
       and e.message == "Austria can't launch: 3 jobs are still unfinished."
   })
@@ -131,12 +118,12 @@ test "a country with every job waived launches, and a later job can be waived fo
 
     expect country_tab(lead, "Mexico").texts(css(".progress-card p"))[..2]
       == ["0 days left", "4 jobs are waived"]
-    expect standing(lead, "Mexico").stage is :ready and order(lead)[0] == "Mexico 0"
+    expect standing_of(lead, "Mexico").stage is :ready and roadmap_order(lead)[0] == "Mexico 0"
     launch(lead, "Mexico")
     add_task(lead, :country, "Privacy", 4)
     expect lead.open_tab("/").is_visible("4 days of follow-up")
     waive_for(lead, "Privacy for Mexico", "Mexico")
-    expect standing(lead, "Mexico").stage is :launched and days_left(lead, ["Mexico"]) == [0]
+    expect standing_of(lead, "Mexico").stage is :launched and days_left(lead, ["Mexico"]) == [0]
   })
 }
 
@@ -149,10 +136,6 @@ test "a country's own job has one kind of waiver, however it's asked for" {
     expect days_left(lead, ["France"]) == [18]
     expect deeds(lead) == ["restored “Tax” for France", "waived “Tax” for France"]
   })
-}
-
-fn all_that_is_shown(client: TestClient) -> (List<Standing>, List<listing.ListedJob>, List<Text>) {
-  (client.send(Server.outlook.for_all()), all_jobs(client), deeds(client))
 }
 
 test "a member, a bad reason or a wrong country is refused, and nothing changes" {
@@ -235,27 +218,12 @@ test "a launch that races a restoring is either saved first or refused" {
     (launch_reply, _) =
       race(each(-2..=2), () => lead.post_call(launching), () => lead.post_call(restoring))
     expect deeds(lead)[0] == "restored “Translate” for German everywhere"
-    expect standing(lead, "Austria").stage
+    expect standing_of(lead, "Austria").stage
       == if launch_reply.status() == 200 { :follow_up } else { :under_way }
   })
 }
 
 // ## How long a waiver lasts
-
-fn rename(lead: TestClient, from: Text, to: Text) {
-  id = job_named(lead, "Translate for {from}").shown.id.1
-  _ = lead.send(Server.languages.rename(id, Edit.of(from, to)))
-}
-
-fn remove_country(lead: TestClient, name: Str) {
-  lead.send(Server.countries.remove(Seen.of(country_named(lead, name))))
-}
-
-fn set_needs(lead: TestClient, name: Str, languages: List<Text>, currency: Str) {
-  country = country_named(lead, name)
-  edited = sample.filled_in(lead, country.details.name, languages, currency)
-  _ = lead.send(Server.countries.update(country.id, Edit.of(country.details, edited)))
-}
 
 test "both kinds outlast a rename, and only a waiver everywhere outlasts its country" {
   play(() => {
@@ -263,10 +231,11 @@ test "both kinds outlast a rename, and only a waiver everywhere outlasts its cou
     waive_for(lead, "Translate for Spanish", none)
     waive_for(lead, "Support for Spanish", "Mexico")
     expect days_left(lead, ["Mexico"]) == [8]
-    rename(lead, "Spanish", "Español")
+    rename_language(lead, "Spanish", "Español")
     expect days_left(lead, ["Mexico"]) == [8]
     remove_country(lead, "Mexico")
-    expect rename(lead, "French", "Español") fails e and e.message.contains("kept for its work")
+    expect rename_language(lead, "French", "Español") fails e
+      and e.message.contains("kept for its work")
     add_country(lead, "Mexico", ["Español"], "MXN")
     expect days_left(lead, ["Mexico"]) == [10]
   })
@@ -278,9 +247,9 @@ test "a country's waiver ends with its language or its currency, and its others 
     waive_for(lead, "Translate for French", "Switzerland")
     expect days_left(lead, ["Switzerland"]) == [20]
     stale = version_of(lead, "Translate for French")
-    set_needs(lead, "Switzerland", ["German"], "CHF")
+    edit_country(lead, "Switzerland", ["German"], "CHF")
     expect days_left(lead, ["Switzerland"]) == [18]
-    set_needs(lead, "Switzerland", ["German", "French"], "CHF")
+    edit_country(lead, "Switzerland", ["German", "French"], "CHF")
     expect days_left(lead, ["Switzerland"]) == [28]
     expect lead.send(Server.waivers.waive(stale, none, "No")) fails e
       and e.code == "changed_elsewhere"
@@ -290,7 +259,7 @@ test "a country's waiver ends with its language or its currency, and its others 
     }
 
     waive_for(lead, "Payouts for EUR", "France")
-    for currency in ["CHF", "EUR"] { set_needs(lead, "Austria", ["German"], currency) }
+    for currency in ["CHF", "EUR"] { edit_country(lead, "Austria", ["German"], currency) }
     expect days_left(lead, ["Austria", "France"]) == [13, 13]
   })
 }
@@ -299,11 +268,11 @@ test "a waiver keeps its language's spelling, and leaves nothing behind once it 
   play(() => {
     lead = planned()
     waive_for(lead, "Support for Spanish", "Mexico")
-    set_needs(lead, "Mexico", ["Spa nish"], "MXN")
-    expect sample.languages_of(lead, "Mexico") == ["Spanish"]
+    edit_country(lead, "Mexico", ["Spa nish"], "MXN")
+    expect languages_of(lead, "Mexico") == ["Spanish"]
     expect days_left(lead, ["Mexico"]) == [16]
     remove_country(lead, "Mexico")
-    rename(lead, "French", "Spanish")
+    rename_language(lead, "French", "Spanish")
   })
 }
 
@@ -316,7 +285,7 @@ test "removing a task removes its waivers" {
     lead.send(Server.task_list.remove(Seen.of(lead.send(Server.task_list.list())[1])))
     add_task(lead, :language, "Support", 2)
     expect days_left(lead, ["Austria"]) == [18]
-    rename(lead, "French", "Spanish")
+    rename_language(lead, "French", "Spanish")
   })
 }
 
@@ -546,19 +515,14 @@ test "a batch from a member, with a bad reason or with any job in its way change
 fn liechtenstein(currency: Str = "CHF") -> CountryDetails {
   CountryDetails {
     name: "Liechtenstein",
-    languages: sample.entered(["German", "French"]),
+    languages: entered(["German", "French"]),
     currencies: [currency],
   }
 }
 
 fn add_like(lead: TestClient, original: Str, name: Str, languages: List<Text>, currency: Str) {
-  details = sample.filled_in(lead, name, languages, currency)
+  details = filled_in(lead, name, languages, currency)
   _ = lead.send(Server.countries.add_like(country_named(lead, original).id, details))
-}
-
-fn checklist_of(client: TestClient, name: Str) -> List<listing.ListedJob> {
-  client.send(Server.outlook.for_country(country_named(client, name).id)).bundles
-    .flat_map(it => it.jobs)
 }
 
 fn waivers_of(client: TestClient, name: Str) -> List<Text> {
@@ -587,7 +551,7 @@ test "a country that's added like another gets its waivers, and changes no other
         "Tax for Liechtenstein, here by Expansion lead: Exempt",
       ]
       expect waivers_of(lead, "Switzerland") == swiss
-      expect order(lead)
+      expect roadmap_order(lead)
         == ["Liechtenstein 17", "Switzerland 0", "Austria 8", "Germany 3", "France 11", "Mexico 18"]
       expect roadmap_days(lead) == 57
       expect deeds(lead)[0] == "added Liechtenstein like Switzerland, and copied 2 waivers"
@@ -606,7 +570,7 @@ test "only the waivers of jobs that the new country has are copied, and only tha
     add_like(lead, "Switzerland", "Italy", ["Italian"], "EUR")
     expect days_left(lead, ["Italy"]) == [15] and waivers_of(lead, "Italy").size == 1
     expect deeds(lead)[0] == "added Italy like Switzerland, and copied 1 waiver"
-    set_needs(lead, "Italy", ["Italian", "French"], "EUR")
+    edit_country(lead, "Italy", ["Italian", "French"], "EUR")
     expect days_left(lead, ["Italy"]) == [25]
   })
 }
@@ -641,7 +605,7 @@ test "a waiver everywhere isn't copied, but the original's own waiver of that jo
 test "a copy is in the name of the lead who adds it, and no launch, work or estimate is copied" {
   play(() => {
     (lead, ann, (bo, _)) = (planned(), joined("ann"), invited("bo", :lead))
-    _ = lead.send(Server.work.estimate(job_named(lead, "Tax for Mexico").shown.id, Edit.of(3, 9)))
+    estimate_at(lead, "Tax for Mexico", 9)
     complete(ann, ["Tax for Mexico", "Translate for Spanish", "Payouts for MXN"])
     waive_for(lead, "Support for Spanish", "Mexico")
     launch(lead, "Mexico")
@@ -675,7 +639,7 @@ test "a reopened job's waiver isn't copied, so the new country can't launch with
 test "a renamed language's waiver is copied, and not to a new language with its old name" {
   play(() => {
     lead = with_swiss_waivers()
-    rename(lead, "French", "Français")
+    rename_language(lead, "French", "Français")
     add_like(lead, "Switzerland", "Monaco", ["Français"], "EUR")
     add_like(lead, "Switzerland", "Andorra", ["French"], "EUR")
     expect days_left(lead, ["Monaco", "Andorra"]) == [7, 15]

@@ -6,11 +6,12 @@ import ./account { joined }
 import ./countries
 import ./main { play }
 import ./roles
+import ./sample {
+  all_jobs, complete, country_tab, entered, job_named, planned, seen_job, send_back, take_on,
+  waive_for_each,
+}
 import ./task_list { TaskDetails }
 import ./waivers
-import ./sample {
-  all_jobs, complete, country_tab, job_named, planned, seen_job, send_back, take_on, waive_for_each,
-}
 
 with scenarios
 
@@ -113,7 +114,7 @@ test "someone with 10,000 unfinished jobs gets no more, but their finished ones 
   task_id = task_list.add(user, edit db, edit tx, :language, translate)
   _ = countries.add(user, edit db, edit tx, countries.CountryDetails {
     name: "Switzerland",
-    languages: sample.entered(["German", "French", "Italian"]),
+    languages: entered(["German", "French", "Italian"]),
     currencies: ["CHF"],
   })
 
