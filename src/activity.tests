@@ -1,10 +1,9 @@
 import test_tabs { css }
 import server/scenarios
 import ./account { joined }
+import ./browsing { choose, country_tab }
 import ./main { play }
-import ./sample {
-  austrias_jobs, complete, country_tab, launch, planned, seen_job, send_back, take_on,
-}
+import ./sample { austrias_jobs, complete, launch, planned, seen_job, send_back, take_on }
 import ./work
 
 test "the roadmap lists the last eight things done, and none that was refused"
@@ -33,8 +32,7 @@ test "assigning a job to whoever has it, or to nobody again, changes and reports
     take_on(ann, "Tax for Austria")
     (tab, finishing) =
       (country_tab(lead, "Austria"), Server.work.finish(seen_job(ann, "Tax for Austria")))
-    tab.click("More about Tax for Austria")
-    tab.click("Assign…")
+    choose(tab, "Tax for Austria", "Assign…")
     tab.click("Assign")
     expect not tab.is_visible("Owner")
     lead.send(Server.work.assign(seen_job(lead, "Tax for France"), none))

@@ -1,10 +1,11 @@
 import test_tabs { BrowserTab, css }
 import server/scenarios { TestClient, anonymous }
 import ./account { joined, signed_in }
+import ./browsing { CountryForm, enter_in, open_form }
 import ./main { play }
 import ./sample {
-  add_country, add_task, all_jobs, complete, country_named, country_tab, days_left, entered,
-  filled_in, languages_of, planned, remove_country, roadmap_days,
+  add_country, add_task, all_jobs, complete, country_named, days_left, entered, filled_in,
+  languages_of, planned, remove_country, roadmap_days,
 }
 
 test "a new server has no countries, and shows a visitor nothing" with scenarios, test_tabs {
@@ -112,8 +113,7 @@ test "a country isn't edited or removed from a screen that's out of date" with s
 
 test "the lead picks a country, adds a language to it, and removes it" with scenarios, test_tabs {
   play(() => {
-    tab = signed_in("lead").open_tab("/countries")
-    tab.click("Add country")
+    tab = open_form(signed_in("lead"), :add)
     tab.type("Name", "belg")
     tab.click("🇧🇪 Belgium")
     tab.click("Add")
@@ -121,8 +121,7 @@ test "the lead picks a country, adds a language to it, and removes it" with scen
     expect tab.is_visible("Dutch, French · EUR")
 
     tab.click("Edit")
-    tab.type("Languages", "low german")
-    tab.press("enter")
+    enter_in(tab, "Languages", "low german")
     tab.click("Save")
     expect tab.is_visible("Dutch, French, Low German · EUR")
 
@@ -134,8 +133,7 @@ test "the lead picks a country, adds a language to it, and removes it" with scen
 
 test "a country with no language isn't added, and what was typed stays" with scenarios, test_tabs {
   play(() => {
-    tab = signed_in("lead").open_tab("/countries")
-    tab.click("Add country")
+    tab = open_form(signed_in("lead"), :add)
     tab.type("Name", "Atlantis")
     tab.click("Add")
     expect tab.texts(css(".field-error")) == ["Choose from 1 to 12 languages."]
@@ -147,10 +145,8 @@ test "an edit keeps what someone else changed while its form was open" with scen
   play(() => {
     lead = signed_in("lead")
     id = lead.send(Server.countries.add(austria))
-    tab = lead.open_tab("/countries/{id}")
-    tab.click("Edit")
-    tab.type("Languages", "Slovene")
-    tab.press("enter")
+    tab = open_form(lead, :edit_country, "Austria")
+    enter_in(tab, "Languages", "Slovene")
     _ = lead.send(Server.countries.update(id, Edit.of(austria, CountryDetails {
       ..austria,
       currencies: ["CHF"],
@@ -190,8 +186,7 @@ test "a country gets just the languages that were entered, whatever is suggested
 
 test "a suggestion is picked with a click" with scenarios, test_tabs {
   play(() => {
-    tab = signed_in("lead").open_tab("/countries")
-    tab.click("Add country")
+    tab = open_form(signed_in("lead"), :add)
     tab.type("Languages", "roman")
     tab.click("Romanian")
     expect tab.is_visible("Remove: Romanian")
@@ -201,12 +196,10 @@ test "a suggestion is picked with a click" with scenarios, test_tabs {
 test "Enter after a closing comma adds no language or currency" with scenarios, test_tabs {
   play(() => {
     lead = planned()
-    tab = lead.open_tab("/countries")
-    tab.click("Add country")
+    tab = open_form(lead, :add)
     tab.type("Name", "Belgium")
     for (field, text) in [("Languages", "Dutch, French,"), ("Currencies", "EUR,")] {
-      tab.type(field, text)
-      tab.press("enter")
+      enter_in(tab, field, text)
     }
 
     tab.click("Add")
@@ -221,8 +214,7 @@ test "Enter adds nothing after a click, a space, or a letter that's erased"
   keys = each<List<Text>>([], ["space"], ["x", "backspace"])
   play(() => {
     lead = planned()
-    tab = country_tab(lead, "Austria")
-    tab.click("Edit")
+    tab = open_form(lead, :edit_country, "Austria")
     tab.click("Languages")
     for key in keys + ["enter"] { tab.press(key) }
     tab.click("Save")
@@ -235,8 +227,7 @@ test "spaces of other kinds add nothing either" with scenarios, test_tabs {
   typed = each("\u{a0}", "\u{3000} ", "\u{3000},")
   play(() => {
     tab = open_form(planned(), :add)
-    tab.type("Languages", typed)
-    tab.press("enter")
+    enter_in(tab, "Languages", typed)
     expect tab.count(css(chips)) == 0
   })
 }
@@ -246,27 +237,13 @@ test "a suggestion is picked with the arrow keys, whether or not anything is typ
   (typed, picked) = each(("Roman", "Romanian"), ("", "Arabic"), (" ", "Arabic"))
   play(() => {
     lead = planned()
-    tab = country_tab(lead, "Austria")
-    tab.click("Edit")
+    tab = open_form(lead, :edit_country, "Austria")
     tab.click("Languages")
     tab.type("Languages", typed)
     for key in ["down", "enter"] { tab.press(key) }
     tab.click("Save")
     expect languages_of(lead, "Austria") == ["German", picked]
   })
-}
-
-pub table CountryForm | button: Str {
-  add                 | "Add country"
-  add_like            | "Add one like it"
-  edit_country        | "Edit"
-}
-
-// The last two start from Switzerland.
-pub fn open_form(lead: TestClient, form: CountryForm) -> BrowserTab {
-  tab = if form is :add { lead.open_tab("/countries") } else { country_tab(lead, "Switzerland") }
-  tab.click(form.button)
-  tab
 }
 
 const chips = "[aria-label^='Remove: ']"
@@ -283,7 +260,7 @@ test "until a suggestion is picked, a form gains just the words that were typed 
   set_time_limit(5m)
   field = if is_currency { "Currencies" } else { "Languages" }
   play(() => {
-    tab = open_form(planned(), form)
+    tab = open_form(planned(), form, "Switzerland")
     tab.type("Name", "")  // so that Enter can't save it
     tab.focus(field)
     var typed = "", words = Set<Text>()
@@ -320,16 +297,11 @@ test "until a suggestion is picked, a form gains just the words that were typed 
 }
 
 fn added_by_form(lead: TestClient, languages: [Text]) -> List<Text> {
-  tab = lead.open_tab("/countries")
-  tab.click("Add country")
+  tab = open_form(lead, :add)
   tab.type("Name", "Atlantis")
-  for language in languages {
-    tab.type("Languages", language)
-    tab.press("enter")
-  }
+  for language in languages { enter_in(tab, "Languages", language) }
 
-  tab.type("Currencies", "EUR")
-  tab.press("enter")
+  enter_in(tab, "Currencies", "EUR")
   tab.click("Add")
   languages_of(lead, "Atlantis")
 }

@@ -2,6 +2,7 @@ import calls { Edit, Seen }
 import test_tabs { css }
 import server/scenarios
 import ./account { joined, signed_in }
+import ./browsing { choose }
 import ./main { play }
 import ./people { invited }
 import ./sample {
@@ -109,8 +110,7 @@ test "a job moves between someone's lists as they finish and reopen it" {
     tab.click("Finish Tax for France")
     tab.click("You've finished 1 job")
     expect tab.count(css("#to-do li")) == 0
-    tab.click("More about Tax for France")
-    tab.click("Reopen…")
+    choose(tab, "Tax for France", "Reopen…")
     tab.type("What's wrong?", "I pressed it too soon")
     tab.click("Reopen")
     expect tab.texts(css("#to-do strong")) == ["Tax for France"] and tab.count(css("dialog")) == 0
@@ -179,8 +179,7 @@ test "a waived job can be handed back, is freed if its owner leaves, and stays f
     for job in jobs { waive_for(lead, job, none) }
     expect send_back(bo, jobs[2]) fails e and e.message.contains("waived")
     tab = bo.open_tab("/my-work")
-    tab.click("More about Tax for France")
-    tab.click("Hand back")
+    choose(tab, "Tax for France", "Hand back")
     expect tab.texts(css("#waived strong")) == ["Tax for Mexico"]
     expect tab.is_visible("You've finished 1 job")
     lead.send(Server.people.set_disabled(bo_id, true, jobs_agreed: 1))

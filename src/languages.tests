@@ -4,7 +4,8 @@ import test_tabs { BrowserTab, css, role }
 import server/saved_state
 import server/scenarios { TestClient, kill, start, wait }
 import ./account { joined }
-import ./countries { CountryDetails, CountryForm, open_form }
+import ./browsing { CountryForm, country_tab, enter_in, open_form, stays_spelled, warning_about }
+import ./countries { CountryDetails }
 import ./listing { ListedJob }
 import ./main { play }
 import ./outlook
@@ -13,10 +14,9 @@ import ./roadmap
 import ./roles
 import ./rows
 import ./sample {
-  add_country, all_jobs, austrias_jobs, checklist_of, complete, country_named, country_tab,
-  days_left, deeds, entered, estimate_at, filled_in, languages_of, launch, plan_languages, planned,
-  race, remove_country, rename_language, renaming, roadmap_days, seen_job, send_back, take_on,
-  waive_for,
+  add_country, all_jobs, austrias_jobs, checklist_of, complete, country_named, days_left, deeds,
+  entered, estimate_at, filled_in, languages_of, launch, plan_languages, planned, race,
+  remove_country, rename_language, renaming, roadmap_days, seen_job, send_back, take_on, waive_for,
 }
 import ./survey { Stage }
 import ./work
@@ -173,10 +173,8 @@ test "a name with a comma in it stays one language when its country is edited" {
   play(() => {
     lead = planned()
     rename_language(lead, "Spanish", "Spanish, Mexican")
-    tab = country_tab(lead, "Mexico")
-    tab.click("Edit")
-    tab.type("Languages", "Nahuatl")
-    tab.press("enter")
+    tab = open_form(lead, :edit_country, "Mexico")
+    enter_in(tab, "Languages", "Nahuatl")
     tab.click("Save")
     expect languages_of(lead, "Mexico") == ["Spanish, Mexican", "Nahuatl"]
   })
@@ -248,13 +246,8 @@ test "whatever has happened to a language's jobs, renaming it changes nothing bu
 fn replace_in_form(tab: BrowserTab, from: Str, to: Str) -> List<Text> {
   tab.click("Edit")
   tab.click("Remove: {from}")
-  tab.type("Languages", to)
-  tab.press("enter")
+  enter_in(tab, "Languages", to)
   tab.texts(css("form .alert"))
-}
-
-pub fn warning_about(names: Str) -> Text {
-  "The work on {names} won't carry over. To correct a language's name and keep its work, cancel and use Rename."
 }
 
 test "the form says that a language's work won't carry over, and it doesn't" {
@@ -290,11 +283,9 @@ test "the form warns of just the languages whose started jobs saving then takes 
   play(() => {
     (lead, ann) = (planned(), joined("ann"))
     complete(ann, ["Translate for French"])
-    tab = country_tab(lead, "Switzerland")
-    tab.click("Edit")
+    tab = open_form(lead, :edit_country, "Switzerland")
     for name in taken_off { tab.click("Remove: {name}") }
-    tab.type("Languages", typed)
-    tab.press("enter")
+    enter_in(tab, "Languages", typed)
     live_through(lead, ann, "Support for German", history)
     wait(15s)
     (warnings, before) = (tab.texts(css("form .warning")), started_jobs(lead, "Switzerland"))
@@ -322,8 +313,7 @@ test "the form warns as soon as a language's chip is typed over" {
   play(() => {
     lead = planned()
     complete(joined("ann"), ["Translate for Spanish"])
-    tab = country_tab(lead, "Mexico")
-    tab.click("Edit")
+    tab = open_form(lead, :edit_country, "Mexico")
     if is_clicked { tab.click("Spanish") } else { tab.press_in("Languages", "backspace") }
     expect tab.value("Languages") == "Spanish" and tab.texts(css("form .alert")).is_empty()
     tab.type("Languages", "Spanish (Mexico)")
@@ -380,8 +370,7 @@ test "however a language is taken off, the form has warned of its work before Sa
     lead = planned()
     for name in names { take_on(lead, "Translate for {name}") }
     add_country(lead, "Belgium", ["Dutch"] + names, "EUR")
-    tab = country_tab(lead, "Belgium")
-    tab.click("Edit")
+    tab = open_form(lead, :edit_country, "Belgium")
     if is_offline { tab.set_network(:offline, optional: true) }
     for how in touches {
       touch(tab, how, names)
@@ -406,17 +395,12 @@ test "the form points to Rename when a new spelling wouldn't be saved" {
   play(() => {
     lead = planned()
     expect replace_in_form(country_tab(lead, "France"), "French", "Fre nch")
-      == ["French will stay spelled that way. To change that, cancel and use Rename."]
+      == [stays_spelled("French")]
     expect replace_in_form(country_tab(lead, "Mexico"), "Spanish", "Spa nish").is_empty()
   })
 }
 
 // ## A rename while a country form is open
-
-pub fn enter_in(tab: BrowserTab, field: Str, text: Str) {
-  tab.type(field, text)
-  tab.press("enter")
-}
 
 // Edit is stopped once if its country has changed, and asks whose languages to keep.
 fn save_mine(tab: BrowserTab) {
@@ -434,7 +418,7 @@ test "a country that's added like another gets a renamed language, with its waiv
       waive_for(lead, job, "Switzerland")
     }
 
-    tab = open_form(lead, :add_like)
+    tab = open_form(lead, :add_like, "Switzerland")
     tab.type("Name", "Liechtenstein")
     tab.press("tab")
     if is_offline { tab.set_network(:offline) }
@@ -485,8 +469,7 @@ test "an edit's languages stay the same ones through a rename, even after Keep m
 
   play(() => {
     (lead, bo) = with_french_translated()
-    tab = country_tab(lead, country)
-    tab.click("Edit")
+    tab = open_form(lead, :edit_country, country)
     enter_in(tab, "Languages", added)
     rename_french(bo)
     save_mine(tab)
@@ -499,8 +482,7 @@ test "a form shows a new name once it has heard, and the old name is then a new 
   is_typed = each(true, false)
   play(() => {
     (lead, bo) = with_french_translated()
-    tab = country_tab(lead, "Austria")
-    tab.click("Edit")
+    tab = open_form(lead, :edit_country, "Austria")
     enter_in(tab, "Languages", "French")
     rename_french(bo)
     expect tab.is_visible("Remove: Français") and not tab.is_visible("Remove: French")
@@ -520,7 +502,7 @@ test "a form shows a new name once it has heard, and the old name is then a new 
 test "a renamed language's work isn't said to be left behind, even while the form is offline" {
   play(() => {
     (lead, bo) = with_french_translated()
-    tab = open_form(lead, :edit_country)
+    tab = open_form(lead, :edit_country, "Switzerland")
     enter_in(tab, "Languages", "Italian")
     rename_french(bo)
     expect tab.texts(css("form .alert")).is_empty()
@@ -567,7 +549,7 @@ test "whatever is renamed while a form is open, it saves the languages that the 
   set_time_limit(5m)
   play(() => {
     lead = planned()
-    tab = open_form(lead, form)
+    tab = open_form(lead, form, "Switzerland")
     tab.type("Name", "Atlantis")
     enter_in(tab, "Currencies", "EUR")
     var meant: List<Text> = if form is :add { [] } else { ["German", "French"] }

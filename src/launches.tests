@@ -3,12 +3,13 @@ import test_tabs
 import server/saved_state
 import server/scenarios
 import ./account { joined, signed_in }
+import ./browsing { enter_in, open_form }
 import ./countries { CountryDetails }
 import ./listing { ShownJob }
 import ./main { play }
 import ./sample {
-  austrias_jobs, complete, country_named, country_tab, deeds, entered, job_named, launch, planned,
-  race, seen_job, send_back,
+  austrias_jobs, complete, country_named, deeds, entered, job_named, launch, planned, race,
+  seen_job, send_back,
 }
 import ./task_list { TaskDetails }
 import ./work
@@ -179,10 +180,8 @@ test "a launched country is saved with its languages and currencies in another o
     with test_tabs {
   play(() => {
     lead = planned()
-    tab = country_tab(lead, "Switzerland")
-    tab.click("Edit")
-    tab.type("Currencies", "EUR")
-    tab.press("enter")
+    tab = open_form(lead, :edit_country, "Switzerland")
+    enter_in(tab, "Currencies", "EUR")
     tab.click("Save")
     complete(lead, austrias_jobs[..3])
     complete(lead, ["Translate for French", "Support for French"])
@@ -196,8 +195,7 @@ test "a launched country is saved with its languages and currencies in another o
     for (field, first) in [("Languages", "German"), ("Currencies", "CHF")] {
       tab.focus(field)
       tab.click("Remove: {first}")
-      tab.type(field, first)
-      tab.press("enter")
+      enter_in(tab, field, first)
     }
 
     tab.click("Save")

@@ -5,11 +5,12 @@ import random
 import test_tabs { BrowserTab, css, role }
 import server/scenarios { TestClient }
 import ./account { joined }
+import ./browsing { country_tab }
 import ./countries { CountryDetails }
 import ./main { play }
 import ./sample {
-  add_country, austrias_jobs, complete, country_named, country_tab, job_named, launch, planned,
-  remove_country, send_back, take_on,
+  add_country, austrias_jobs, complete, country_named, job_named, launch, planned, remove_country,
+  send_back, take_on,
 }
 
 with scenarios, test_tabs

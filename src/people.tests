@@ -2,13 +2,14 @@ import calls { Edit, Seen }
 import test_tabs { BrowserTab, css, open_tab }
 import server/scenarios { TestClient, anonymous, checkpoint, kill, start }
 import ./account { mailed_code, signed_in }
+import ./browsing { choose, country_tab }
 import ./main { play }
 import ./people
 import ./reset
 import ./roles { Role }
 import ./sample {
-  add_country, add_task, all_jobs, complete, country_tab, job_named, planned, race, remove_country,
-  seen_job, send_back, take_on, waive_for,
+  add_country, add_task, all_jobs, complete, job_named, planned, race, remove_country, seen_job,
+  send_back, take_on, waive_for,
 }
 import ./work
 
@@ -155,8 +156,7 @@ test "an invitation holds a name until it's withdrawn, and can be sent again"
     _ = bo.send(taking_name(bo, "Ann K"))
 
     tab = country_tab(lead, "France")
-    tab.click("More about Tax for France")
-    tab.click("Assign…")
+    choose(tab, "Tax for France", "Assign…")
     expect tab.texts(css("option")) == [
       "Nobody",
       "Expansion lead (lead@example.com)",

@@ -4,7 +4,6 @@
 // The helpers here make the calls that a page would, and know countries and jobs by their names.
 import calls { Edit, Seen }
 import tasks
-import test_tabs { BrowserTab }
 import extra/data_table
 import server/scenarios { Reply, TestClient }
 import ./account { signed_in }
@@ -238,8 +237,4 @@ pub fn race(
       },
     ),
   )
-}
-
-pub fn country_tab(client: TestClient, name: Str) -> BrowserTab {
-  client.open_tab("/countries/{country_named(client, name).id}")
 }

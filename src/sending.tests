@@ -2,28 +2,18 @@
 import test_tabs { BrowserTab, css, role }
 import server/scenarios { TestClient, becomes_true, main_host, wait }
 import ./account { joined }
-import ./countries { CountryForm, open_form }
-import ./languages { enter_in, warning_about }
+import ./browsing {
+  CountryForm, answer_delay, choose, country_tab, enter_in, hold_answers, open_form, screen_for,
+  stays_spelled, warning_about,
+}
 import ./main { play }
 import ./people { invited }
 import ./sample {
-  add_country, austrias_jobs, complete, country_named, country_tab, days_left, languages_of, launch,
+  add_country, austrias_jobs, complete, country_named, days_left, languages_of, launch,
   plan_languages, planned, remove_country, rename_language, roadmap_days, take_on,
 }
 
 with scenarios, test_tabs
-
-// This is longer than any test takes to fill in a form, so no answer comes before it's sent.
-const delay = 20s
-
-fn hold_answers() { main_host().pause(delay) }
-
-fn editing(lead: TestClient, country: Str, is_slow: Bool = false) -> BrowserTab {
-  tab = country_tab(lead, country)
-  if is_slow { hold_answers() }
-  tab.click("Edit")
-  tab
-}
 
 fn save(tab: BrowserTab) -> List<Text> {
   tab.click("Save")
@@ -32,7 +22,7 @@ fn save(tab: BrowserTab) -> List<Text> {
 
 // Waits for a form that has been sent. It has to close unless it shows an error.
 fn objections(tab: BrowserTab) -> List<Text> {
-  wait(delay + 5s)
+  wait(answer_delay + 5s)
   errors = tab.texts(css(".form-error, .field-error"))
   expect tab.is_visible("Cancel") == not errors.is_empty()
   errors
@@ -46,7 +36,7 @@ test "one click saves the languages that are still in the field" {
 
   play(() => {
     lead = planned()
-    tab = editing(lead, "Austria")
+    tab = open_form(lead, :edit_country, "Austria")
     tab.type("Languages", typed)
     expect save(tab) == []
     expect languages_of(lead, "Austria") == expected
@@ -57,11 +47,11 @@ test "one click saves the languages that are still in the field" {
 test "on a slow connection, Save can follow adding or removing a language at once" {
   play(() => {
     lead = planned()
-    austria = editing(lead, "Austria", is_slow: true)
+    austria = open_form(lead, :edit_country, "Austria", is_slow: true)
     enter_in(austria, "Languages", "French")
     expect save(austria) == [] and days_left(lead, ["Austria"]) == [28]
 
-    switzerland = editing(lead, "Switzerland", is_slow: true)
+    switzerland = open_form(lead, :edit_country, "Switzerland", is_slow: true)
     switzerland.click("Remove: French")
     expect save(switzerland) == []
     expect languages_of(lead, "Switzerland") == ["German"]
@@ -74,7 +64,7 @@ test "a language with work is replaced by one click, after a warning that comes 
   play(() => {
     lead = planned()
     complete(joined("ann"), ["Translate for Spanish"])
-    tab = editing(lead, "Mexico", is_slow: is_slow)
+    tab = open_form(lead, :edit_country, "Mexico", is_slow: is_slow)
     tab.click("Remove: Spanish")
     expect tab.texts(css("form .alert")) == [warning_about("Spanish")]
     tab.type("Languages", "Nahuatl")
@@ -88,7 +78,7 @@ test "a launched country's form gives its real reason at the first click, and ke
     lead = planned()
     complete(lead, austrias_jobs)
     launch(lead, "Austria")
-    tab = editing(lead, "Austria")
+    tab = open_form(lead, :edit_country, "Austria")
     tab.type("Languages", "French")
     expect save(tab) == ["Austria has launched. Undo its launch first."]
     expect tab.is_visible("Remove: French") and languages_of(lead, "Austria") == ["German"]
@@ -99,7 +89,7 @@ test "a language that's still in the field follows a rename, and one click saves
   is_heard = each(true, false)
   play(() => {
     (lead, bo) = (planned(), invited("bo", :lead).0)
-    tab = editing(lead, "Austria")
+    tab = open_form(lead, :edit_country, "Austria")
     tab.type("Languages", "French")
     if not is_heard { tab.set_network(:offline) }
     rename_language(bo, "French", "Français")
@@ -110,20 +100,16 @@ test "a language that's still in the field follows a rename, and one click saves
   })
 }
 
-fn stays_spelled(name: Str) -> Text {
-  "{name} will stay spelled that way. To change that, cancel and use Rename."
-}
-
 test "a language keeps its spelling, whether or not there was time to say so" {
   (is_slow, waits) = (each(false, true), each(false, true))
   play(() => {
     lead = planned()
-    tab = editing(lead, "France", is_slow: is_slow)
+    tab = open_form(lead, :edit_country, "France", is_slow: is_slow)
     tab.click("Remove: French")
     tab.type("Languages", "Fre nch")
     if waits {
       tab.press("enter")
-      wait(delay + 5s)
+      wait(answer_delay + 5s)
       expect tab.texts(css("form .alert")) == [stays_spelled("French")]
     }
 
@@ -135,7 +121,7 @@ test "a language keeps its spelling, whether or not there was time to say so" {
 test "the note about a spelling comes after an outage, and follows other people's work" {
   play(() => {
     (lead, ann) = (planned(), joined("ann"))
-    france = editing(lead, "France")
+    france = open_form(lead, :edit_country, "France")
     france.set_network(:offline)
     france.click("Remove: French")
     enter_in(france, "Languages", "Fre nch")
@@ -143,7 +129,7 @@ test "the note about a spelling comes after an outage, and follows other people'
     france.set_network(:ok)
     expect becomes_true(15s, () => france.texts(css("form .alert")) == [stays_spelled("French")])
 
-    mexico = editing(lead, "Mexico")
+    mexico = open_form(lead, :edit_country, "Mexico")
     mexico.click("Remove: Spanish")
     enter_in(mexico, "Languages", "Spa nish")
     expect mexico.texts(css("form .alert")).is_empty()
@@ -161,7 +147,7 @@ test "an open form suggests a language that has just joined the plan" {
   form = CountryForm.all[each(0..CountryForm.all.size)]
   play(() => {
     lead = planned()
-    tab = open_form(lead, form)
+    tab = open_form(lead, form, "Switzerland")
     add_country(lead, "Peru", ["Quechua"], "PEN")
     wait(15s)
     tab.type("Languages", "quec")
@@ -195,10 +181,9 @@ test "Assign opens before it has the team, so no other form can be opened meanwh
   play(() => {
     tab = country_tab(planned(), "Mexico")
     hold_answers()
-    tab.click("More about Tax for Mexico")
-    tab.click("Assign…")
+    choose(tab, "Tax for Mexico", "Assign…")
     expect tab.is_visible("Loading the team…") and tab.count(css("dialog[open]")) == 1
-    wait(delay + 5s)
+    wait(answer_delay + 5s)
     expect tab.is_focused("Owner")
   })
 }
@@ -236,7 +221,7 @@ test "whatever the page is waiting for, one press saves a country form or says w
   set_time_limit(5m)
   play(() => {
     lead = planned()
-    tab = if form is :add { lead.open_tab("/countries") } else { country_tab(lead, "France") }
+    tab = screen_for(lead, form, "France")
     hold_answers()
     if used_first is some(nth) { use_screen(tab, form, Int(nth)) }
     tab.click(form.button)
@@ -256,7 +241,7 @@ test "whatever the page is waiting for, one press saves a country form or says w
           meant.retain(it => it != entry)
         }
         :let_answers_come => {
-          wait(delay + 5s)
+          wait(answer_delay + 5s)
           hold_answers()
         }
       }

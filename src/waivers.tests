@@ -3,6 +3,7 @@ import calls { Edit }
 import test_tabs { BrowserTab, css }
 import server/scenarios { TestClient, kill, start, wait }
 import ./account { joined }
+import ./browsing { choose, country_tab, enter_in, open_form }
 import ./countries { CountryDetails }
 import ./launches
 import ./main { play }
@@ -10,9 +11,9 @@ import ./outlook
 import ./people { invited }
 import ./sample {
   add_country, add_task, all_that_is_shown, austrias_jobs, checklist_of, complete, country_named,
-  country_tab, days_left, deeds, edit_country, entered, estimate_at, filled_in, job_named,
-  languages_of, launch, planned, race, remove_country, rename_language, restore_for, roadmap_days,
-  roadmap_order, seen_job, send_back, standing_of, take_on, version_of, waive_for,
+  days_left, deeds, edit_country, entered, estimate_at, filled_in, job_named, languages_of, launch,
+  planned, race, remove_country, rename_language, restore_for, roadmap_days, roadmap_order,
+  seen_job, send_back, standing_of, take_on, version_of, waive_for,
 }
 import ./survey { Standing, Total }
 import ./task_list
@@ -290,11 +291,6 @@ test "removing a task removes its waivers" {
 }
 
 // ## Through the page
-
-fn choose(tab: BrowserTab, job: Str, item: Str) {
-  tab.click("More about {job}")
-  tab.click(item)
-}
 
 fn save_reason(tab: BrowserTab, reason: Str) {
   tab.type("Why isn't it needed?", reason)
@@ -714,16 +710,10 @@ test "a country that races its original's removal gets all of the waivers, or is
   })
 }
 
-fn like_form(lead: TestClient, original: Str) -> BrowserTab {
-  tab = country_tab(lead, original)
-  tab.click("Add one like it")
-  tab
-}
-
 test "the form starts with the original's languages and currencies, and opens the new checklist" {
   play(() => {
     lead = with_swiss_waivers()
-    tab = like_form(lead, "Switzerland")
+    tab = open_form(lead, :add_like, "Switzerland")
     expect tab.has_text(css("dialog"), "This copies Switzerland's waivers")
     expect tab.value("Name") == ""
     expect ["German", "French", "CHF"].all(it => tab.is_visible("Remove: {it}"))
@@ -748,10 +738,9 @@ test "the form starts with the original's languages and currencies, and opens th
 
 test "the form keeps what was entered when it's refused, and any field can be changed" {
   play(() => {
-    tab = like_form(with_swiss_waivers(), "Switzerland")
+    tab = open_form(with_swiss_waivers(), :add_like, "Switzerland")
     for chip in ["German", "CHF"] { tab.click("Remove: {chip}") }
-    tab.type("Currencies", "EUR")
-    tab.press("enter")
+    enter_in(tab, "Currencies", "EUR")
     tab.type("Name", "germany")
     tab.click("Add")
     expect tab.texts(css(".field-error")) == ["Germany is already on the list."]
@@ -778,7 +767,7 @@ test "the form copies the waivers that the original has when it's saved" {
   play(() => {
     lead = planned()
     waive_for(lead, "Payouts for EUR", "Austria")
-    tab = like_form(lead, "Austria")
+    tab = open_form(lead, :add_like, "Austria")
     tab.type("Name", "Liechtenstein")
     waive_for(lead, "Tax for Austria", "Austria")
     restore_for(lead, "Payouts for EUR", "Austria")
@@ -791,7 +780,7 @@ test "the form copies the waivers that the original has when it's saved" {
 test "the form adds nothing once its original is removed, whether or not the page has heard" {
   play(() => {
     lead = planned()
-    tab = like_form(lead, "Austria")
+    tab = open_form(lead, :add_like, "Austria")
     tab.type("Name", "Liechtenstein")
     if each(false, true) {
       tab.set_network(:late_request(2s))

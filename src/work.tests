@@ -3,12 +3,12 @@ import test_tabs { css }
 import server/saved_state
 import server/scenarios { Reply, TestClient, becomes_true, kill, start, wait }
 import ./account { joined }
+import ./browsing { choose, country_tab }
 import ./countries
 import ./main { play }
 import ./roles
 import ./sample {
-  all_jobs, complete, country_tab, entered, job_named, planned, seen_job, send_back, take_on,
-  waive_for_each,
+  all_jobs, complete, entered, job_named, planned, seen_job, send_back, take_on, waive_for_each,
 }
 import ./task_list { TaskDetails }
 import ./waivers
@@ -190,13 +190,11 @@ test "a job is reopened with a reason, which stays when it's handed back" with t
     (_, ann) = (planned(), joined("ann"))
     complete(ann, ["Tax for Mexico"])
     tab = country_tab(ann, "Mexico")
-    tab.click("More about Tax for Mexico")
-    tab.click("Reopen…")
+    choose(tab, "Tax for Mexico", "Reopen…")
     tab.type("What's wrong?", "The rate changed")
     tab.click("Reopen")
     expect tab.is_visible("3 days · Back with ann") and tab.is_visible("18 days left")
-    tab.click("More about Tax for Mexico")
-    tab.click("Hand back")
+    choose(tab, "Tax for Mexico", "Hand back")
     expect tab.is_visible("Reopened: The rate changed") and tab.is_visible("Claim Tax for Mexico")
   })
 }
@@ -234,8 +232,7 @@ test "the lead moves a job to someone else, and its old owner can't finish it" w
       ("Nobody", "3 days · Unclaimed"),
       ("bo (bo@example.com)", "3 days · Claimed by bo"),
     ] {
-      tab.click("More about Tax for Mexico")
-      tab.click("Assign…")
+      choose(tab, "Tax for Mexico", "Assign…")
       tab.type("Owner", choice)
       tab.click("Assign")
       expect tab.is_visible(status)
@@ -249,8 +246,7 @@ test "one job's estimate changes the order, and outlasts a change to its task's"
   play(() => {
     lead = planned()
     tab = country_tab(lead, "Mexico")
-    tab.click("More about Translate for Spanish")
-    tab.click("Change estimate…")
+    choose(tab, "Translate for Spanish", "Change estimate…")
     tab.type("Days of effort", "4")
     tab.click("Save")
     expect tab.is_visible("14 days left") and lead.open_tab("/").has_text(css("h1"), "Mexico")
