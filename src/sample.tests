@@ -22,6 +22,13 @@ import ./task_list { TaskDetails }
 import ./waivers
 import ./work
 
+// Austria as it's saved.
+pub const austrias_details = CountryDetails {
+  name: "Austria",
+  languages: [Language { name: "German", origin: :saved("German") }],
+  currencies: ["EUR"],
+}
+
 pub const austrias_jobs: [Str] = [
   "Translate for German",
   "Support for German",
@@ -143,6 +150,27 @@ pub fn send_back(client: TestClient, name: Str) {
 pub fn estimate_at(lead: TestClient, name: Str, days: Days) {
   job = job_named(lead, name)
   _ = lead.send(Server.work.estimate(job.shown.id, Edit.of(job.days, days)))
+}
+
+// All that can have happened to a job.
+pub type History =
+  | untouched
+  | estimated
+  | handed_back
+  | claimed
+  | finished
+  | reopened
+  | left_reopened
+
+pub fn live_through(lead: TestClient, ann: TestClient, job: Str, history: History) {
+  if history is :claimed | :handed_back { take_on(ann, job) }
+  if history is :finished | :reopened | :left_reopened { complete(ann, [job]) }
+  if history is :reopened | :left_reopened { send_back(ann, job) }
+  if history is :handed_back | :left_reopened {
+    ann.send(Server.work.hand_back(seen_job(ann, job)))
+  }
+
+  if history is :estimated { estimate_at(lead, job, 4) }
 }
 
 // ## Waivers

@@ -1,16 +1,16 @@
 // One press sends a country form. sample.tests has the plan that these figures are worked out from.
 import test_tabs { BrowserTab, css, role }
 import server/scenarios { TestClient, becomes_true, main_host, wait }
-import ./account { joined }
-import ./browsing {
+import ../account { joined }
+import ../browsing {
   CountryForm, answer_delay, choose, country_tab, enter_in, hold_answers, open_form, screen_for,
   stays_spelled, warning_about,
 }
-import ./main { play }
-import ./people { invited }
-import ./sample {
-  add_country, austrias_jobs, complete, country_named, days_left, languages_of, launch,
-  plan_languages, planned, remove_country, rename_language, roadmap_days, take_on,
+import ../main { play }
+import ../people { invited }
+import ../sample {
+  austrias_jobs, complete, country_named, days_left, languages_of, launch, plan_languages, planned,
+  remove_country, rename_language, roadmap_days,
 }
 
 with scenarios, test_tabs
@@ -115,43 +115,6 @@ test "a language keeps its spelling, whether or not there was time to say so" {
 
     expect save(tab) == [] and languages_of(lead, "France") == ["French"]
     expect days_left(lead, ["France"]) == [18]
-  })
-}
-
-test "the note about a spelling comes after an outage, and follows other people's work" {
-  play(() => {
-    (lead, ann) = (planned(), joined("ann"))
-    france = open_form(lead, :edit_country, "France")
-    france.set_network(:offline)
-    france.click("Remove: French")
-    enter_in(france, "Languages", "Fre nch")
-    wait(1m)
-    france.set_network(:ok)
-    expect becomes_true(15s, () => france.texts(css("form .alert")) == [stays_spelled("French")])
-
-    mexico = open_form(lead, :edit_country, "Mexico")
-    mexico.click("Remove: Spanish")
-    enter_in(mexico, "Languages", "Spa nish")
-    expect mexico.texts(css("form .alert")).is_empty()
-    take_on(ann, "Translate for Spanish")
-    expect becomes_true(15s, () => mexico.texts(css("form .alert")) == [stays_spelled("Spanish")])
-
-    // An answer about what was typed before mustn't hold back the warning.
-    hold_answers()
-    mexico.click("Remove: Spa nish")
-    expect mexico.texts(css("form .alert")) == [warning_about("Spanish")]
-  })
-}
-
-test "an open form suggests a language that has just joined the plan" {
-  form = CountryForm.all[each(0..CountryForm.all.size)]
-  play(() => {
-    lead = planned()
-    tab = open_form(lead, form, "Switzerland")
-    add_country(lead, "Peru", ["Quechua"], "PEN")
-    wait(15s)
-    tab.type("Languages", "quec")
-    expect tab.texts(css("dialog [role=option]")) == ["quec", "Quechua"]
   })
 }
 
