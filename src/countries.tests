@@ -1,10 +1,11 @@
 import test_tabs { BrowserTab, css }
 import server/scenarios { TestClient, anonymous }
 import ./account { joined, signed_in }
+import ./browsing { country_tab }
 import ./main { play }
 import ./sample {
   add_country, add_task, all_jobs, austrias_details, complete, country_named, entered, filled_in,
-  languages_of, remove_country,
+  languages_of, planned, remove_country, roadmap_days,
 }
 
 test "a new server has no countries, and shows a visitor nothing" with scenarios, test_tabs {
@@ -108,6 +109,18 @@ test "a country isn't edited or removed from a screen that's out of date" with s
       and e.code == "changed_elsewhere"
     lead.send(Server.countries.remove(Seen.of(listed(lead)[0])))
     expect listed(lead).is_empty()
+  })
+}
+
+test "a country lists its languages in its own order, and its cards in the plan's"
+    with scenarios, test_tabs {
+  play(() => {
+    lead = planned()
+    add_country(lead, "Belgium", ["Dutch", "French", "German"], "EUR")
+    tab = country_tab(lead, "Belgium")
+    expect tab.is_visible("Dutch, French, German · EUR")
+    expect tab.texts(css(".bundle h2")) == ["German", "Dutch", "French", "EUR", "Belgium"]
+    expect tab.is_visible("38 days left") and roadmap_days(lead) == 73
   })
 }
 

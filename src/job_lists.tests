@@ -7,7 +7,8 @@ import ./main { play }
 import ./people { invited }
 import ./sample {
   add_country, add_task, all_jobs, austrias_jobs, complete, days_left, estimate_at, job_named,
-  launch, planned, restore_for, seen_job, send_back, take_on, waive_for,
+  launch, planned, remove_country, restore_for, roadmap_days, seen_job, send_back, take_on,
+  waive_for,
 }
 import ./work
 
@@ -204,5 +205,21 @@ test "suggestions go by the countries that need each job" {
       "Translate for French",
       "Support for French",
     ]
+  })
+}
+
+test "a job is waived once the last country that needs it has gone, and until another comes" {
+  play(() => {
+    (lead, job) = (planned(), "Translate for French")
+    waive_for(lead, job, "Switzerland")
+    remove_country(lead, "France")
+    tab = lead.open_tab("/jobs?filter=status:waived")
+    expect tab.texts(css(".job-title, .subtitle")) == ["Translate", "French"]
+    expect roadmap_days(lead) == 49
+    expect lead.send(Server.work.assign(seen_job(lead, job), none)) fails e
+      and e.message == "This job has been waived, so no country needs it."
+
+    add_country(lead, "Monaco", ["French"], "EUR")
+    expect days_left(lead, ["Monaco", "Switzerland"]) == [18, 20] and roadmap_days(lead) == 60
   })
 }

@@ -103,6 +103,17 @@ test "a launched country stays launched, and a reopened job still holds up the n
   })
 }
 
+test "a rename isn't reported, and earlier activity keeps the name of its time" {
+  play(() => {
+    (lead, ann) = (planned(), joined("ann"))
+    take_on(ann, "Translate for German")
+    rename_language(lead, "German", "Deutsch")
+    ann.send(Server.work.finish(seen_job(ann, "Translate for Deutsch")))
+    expect ann.open_tab("/").texts(css(".deed"))
+      == ["ann finished “Translate” for Deutsch", "ann claimed “Translate” for German"]
+  })
+}
+
 test "only the lead renames a language, and never to another's name" {
   play(() => {
     (lead, ann) = (planned(), joined("ann"))

@@ -7,6 +7,7 @@ import ./browsing { choose, country_tab }
 import ./launches
 import ./main { play }
 import ./outlook
+import ./people { invited }
 import ./sample {
   add_country, add_task, all_that_is_shown, austrias_jobs, complete, country_named, days_left,
   deeds, edit_country, job_named, languages_of, launch, planned, race, remove_country,
@@ -88,6 +89,19 @@ test "an earlier waiver stands when a job is reopened, but a reopened job gets n
     expect waive_for(lead, job, "Austria") fails e and e.message == refusal
     ann.send(Server.work.finish(seen_job(ann, job)))
     waive_for(lead, job, "Austria")
+  })
+}
+
+test "a job stays reopened when its owner leaves, so it still can't be waived" {
+  play(() => {
+    (lead, (ann, ann_id), job) = (planned(), invited("ann"), "Tax for France")
+    complete(ann, [job])
+    lead.send(Server.work.reopen(seen_job(lead, job), "Wrong rate"))
+    lead.send(Server.people.set_disabled(ann_id, true, jobs_agreed: 1))
+    tab = country_tab(lead, "France")
+    expect tab.is_visible("3 days · Unclaimed") and tab.is_visible("Reopened: Wrong rate")
+    expect tab.texts(css(".stage")) == ["Job reopened"]
+    expect waive_for(lead, job, "France") fails e and e.message.contains("has been reopened")
   })
 }
 
@@ -272,6 +286,19 @@ test "a waiver keeps its language's spelling, and leaves nothing behind once it 
     expect days_left(lead, ["Mexico"]) == [16]
     remove_country(lead, "Mexico")
     rename_language(lead, "French", "Spanish")
+  })
+}
+
+test "a waiver follows its lead's name, and outlasts their place on the team" {
+  play(() => {
+    (lead, (bo, bo_id)) = (planned(), invited("bo", :lead))
+    waive_for(bo, "Tax for Austria", "Austria", "Exempt")
+    _ = bo.send(Server.account.rename(Edit.of("bo", "Bodil")))
+    lead.send(Server.people.set_disabled(bo_id, true))
+    tab = country_tab(lead, "Austria")
+    expect tab.is_visible("15 days left") and tab.is_visible("Waived here by Bodil: Exempt")
+    choose(tab, "Tax for Austria", "Restore here")
+    expect tab.is_visible("18 days left")
   })
 }
 

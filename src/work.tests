@@ -8,7 +8,8 @@ import ./countries
 import ./main { play }
 import ./roles
 import ./sample {
-  all_jobs, complete, entered, job_named, planned, seen_job, send_back, take_on, waive_for_each,
+  all_jobs, complete, days_left, entered, estimate_at, job_named, planned, roadmap_days, seen_job,
+  send_back, take_on, waive_for_each,
 }
 import ./task_list { TaskDetails }
 import ./waivers
@@ -256,5 +257,18 @@ test "one job's estimate changes the order, and outlasts a change to its task's"
     _ = lead.send(Server.task_list.update(translate.id, longer))
     expect job_named(lead, "Translate for Spanish").days == 4
     expect job_named(lead, "Translate for French").days == 20
+  })
+}
+
+test "a job that's given its task's days follows the task again" {
+  play(() => {
+    lead = planned()
+    estimate_at(lead, "Tax for Mexico", 9)
+    estimate_at(lead, "Tax for Mexico", 3)
+    estimate_at(lead, "Tax for France", 4)
+    tax = copy lead.send(Server.task_list.list())[3]
+    longer = Edit.of(tax.details, TaskDetails { ..tax.details, days: 6 })
+    _ = lead.send(Server.task_list.update(tax.id, longer))
+    expect days_left(lead, ["Mexico", "France"]) == [21, 19] and roadmap_days(lead) == 73
   })
 }
