@@ -1,5 +1,5 @@
 // Works out which jobs there are from the countries and the tasks. They come in a bundle for each
-// subject, so a job is listed once however many countries need it.
+// subject, so a job is listed once however many countries have it.
 import extra/text_order
 import server/backend { User }
 import ./rows { Country, Days, Job, JobKey, Subject, Task }
@@ -56,7 +56,7 @@ pub fn bundles(db: State, user: User) -> List<Bundle> {
 fn subjects_of(countries: [(Text, Country)]) -> List<Subject> {
   claim result.all_distinct(it => it)
   claim every subject: Subject {
-    result.has(subject) == any entry in countries { entry.1.needs(entry.0, subject) }
+    result.has(subject) == any entry in countries { entry.1.has_subject(entry.0, subject) }
   }
 
   subjects = Set.of(countries.flat_map(entry => entry.1.subjects(entry.0))).keys()
@@ -66,17 +66,17 @@ fn subjects_of(countries: [(Text, Country)]) -> List<Subject> {
 fn tags_for(countries: [(Text, Country)], subject: Subject) -> List<CountryTag> {
   claim if countries.all_distinct(entry => entry.0) { result.all_distinct(it => it.id) }
   claim every entry in countries {
-    if entry.1.needs(entry.0, subject) {
+    if entry.1.has_subject(entry.0, subject) {
       any tag in result { tag.id == entry.0 }
     }
   }
 
   claim every tag in result {
-    any entry in countries { entry.0 == tag.id and entry.1.needs(entry.0, subject) }
+    any entry in countries { entry.0 == tag.id and entry.1.has_subject(entry.0, subject) }
   }
 
   countries
-    .filter(entry => entry.1.needs(entry.0, subject))
+    .filter(entry => entry.1.has_subject(entry.0, subject))
     .map(entry => CountryTag { id: entry.0, name: entry.1.name })
 }
 
@@ -88,7 +88,7 @@ fn jobs_for(
   country_ids: [Text],
 ) -> List<BriefJob> {
   proved require tasks == db.task_rows()
-  proved require every id: Text { country_ids.has(id) == db.needs(id, subject) }
+  proved require every id: Text { country_ids.has(id) == db.has_subject(id, subject) }
   claim are_jobs_of(result, db, subject)
 
   tasks.filter(entry => entry.1.scope == subject.scope).map(((task_id, task)) => {
@@ -115,11 +115,11 @@ fn status_of(job: Job) -> Status {
 
 // ## What the list has
 
-// Each subject that some country needs has one bundle, and there are no others.
+// There's one bundle for each subject that some country has, whatever is waived, and no others.
 pub spec fn is_checklist_of(bundles: [Bundle], db: State) -> Bool {
   bundles.all_distinct(it => it.subject)
     and (every id: Text, subject: Subject {
-      if db.needs(id, subject) {
+      if db.has_subject(id, subject) {
         any bundle in bundles { bundle.subject == subject }
       }
     })
@@ -129,10 +129,10 @@ pub spec fn is_checklist_of(bundles: [Bundle], db: State) -> Bool {
     }
 }
 
-// A bundle names each country that needs it once, and no others.
+// A bundle names each country that has its subject once, and no others.
 pub spec fn are_countries_of(countries: [CountryTag], db: State, subject: Subject) -> Bool {
   not countries.is_empty() and countries.all_distinct(it => it.id) and every id: Text {
-    db.needs(id, subject) == any tag in countries { tag.id == id }
+    db.has_subject(id, subject) == any tag in countries { tag.id == id }
   }
 }
 

@@ -105,7 +105,7 @@ export mutation update(
   language_ids = languages.read(edit db, user, edit tx, id, saved.languages, typed.languages)
   edited = read_country(typed, language_ids)
   check_name_is_free(db, user, id, edited.name)
-  if not edited.has_same_needs(saved) { check_is_not_launched(saved) }
+  if not edited.has_same_subjects(saved) { check_is_not_launched(saved) }
   db.put_country(id, Country { ..edited, launched_at: saved.launched_at, revision: saved.revision })
   db.end_lapsed_waivers(id)
   shown(db, user, id, edited).details

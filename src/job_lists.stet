@@ -10,8 +10,9 @@ import ./rows { Scope }
 import ./state { State }
 import ./survey { Survey }
 
-// `countries` are those that need it, so there are none if it's waived for them all.
-pub data NeededJob { job: ListedJob, scope: Scope, countries: List<CountryTag> }
+// A job in one of these lists. `countries` are those that need it, so there are none if it's waived
+// for them all.
+pub data JobEntry { job: ListedJob, scope: Scope, countries: List<CountryTag> }
 
 // Where a job is in a list of bundles. Filtering and sorting these copies none of the jobs.
 data Place { bundle: Size, position: Size }
@@ -31,11 +32,11 @@ fn places_in(bundles: [Bundle]) -> List<Place> {
   places
 }
 
-fn needed_jobs(db: State, user: User, bundles: [Bundle], places: [Place]) -> List<NeededJob> {
+fn entries_at(db: State, user: User, bundles: [Bundle], places: [Place]) -> List<JobEntry> {
   places.map(place => {
     (bundle, job) = (bundles[place.bundle], place.job(bundles))
     needed_by = Set.of(job.needed_by)
-    NeededJob {
+    JobEntry {
       job: listing.listed(db, user, bundle, job, none),
       scope: bundle.subject.scope,
       countries: bundle.countries.filter(it => needed_by.has(it.id)),
@@ -49,7 +50,7 @@ fn needed_jobs(db: State, user: User, bundles: [Bundle], places: [Place]) -> Lis
 const max_query_chars = 500
 
 // A large plan has thousands of jobs, so the page gets one page of them at a time.
-export query search(user: User, db: State, query: Query) -> ServerPage<NeededJob> {
+export query search(user: User, db: State, query: Query) -> ServerPage<JobEntry> {
   if [query.search, query.filter, query.sort].any(it => it.char_count() > max_query_chars) {
     fail calls.invalid("Search for up to {max_query_chars} characters.")
   }
@@ -85,7 +86,7 @@ export query search(user: User, db: State, query: Query) -> ServerPage<NeededJob
   if order.is_descending { found.reverse() }
   page = query.page_of(found)
   ServerPage {
-    rows: needed_jobs(db, user, bundles, page.rows),
+    rows: entries_at(db, user, bundles, page.rows),
     total: page.total,
     query: page.query,
   }
@@ -111,9 +112,9 @@ const max_suggestions = 6
 const max_listed = 200
 
 // The first of some jobs, with the count and the days of them all.
-pub data Excerpt { jobs: List<NeededJob>, count: Int, days: Int }
+pub data Excerpt { jobs: List<JobEntry>, count: Int, days: Int }
 
-pub data Agenda { to_do: Excerpt, waived: Excerpt, suggested: List<NeededJob>, finished: Excerpt }
+pub data Agenda { to_do: Excerpt, waived: Excerpt, suggested: List<JobEntry>, finished: Excerpt }
 
 export query agenda(user: User, db: State) -> Agenda {
   plan = Survey(db, user)
@@ -127,14 +128,14 @@ export query agenda(user: User, db: State) -> Agenda {
   Agenda {
     to_do: excerpt(db, user, bundles, unfinished.filter(it => it.job(bundles).is_needed())),
     waived: excerpt(db, user, bundles, unfinished.filter(it => not it.job(bundles).is_needed())),
-    suggested: needed_jobs(db, user, bundles, suggested),
+    suggested: entries_at(db, user, bundles, suggested),
     finished: excerpt(db, user, bundles, own.filter(it => it.job(bundles).status is :finished)),
   }
 }
 
 fn excerpt(db: State, user: User, bundles: [Bundle], places: [Place]) -> Excerpt {
   Excerpt {
-    jobs: needed_jobs(db, user, bundles, places[..min(max_listed, places.size)]),
+    jobs: entries_at(db, user, bundles, places[..min(max_listed, places.size)]),
     count: places.size,
     days: places.sum(it => Int(it.job(bundles).days)),
   }

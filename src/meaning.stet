@@ -1,10 +1,13 @@
 // What the brief's words mean, in terms of the saved rows. Claims are written with these, and no
 // code runs them. They call none of the code's helpers, so a slip in one of those can't hide here
 // too.
+//
+// A country *has* a job for each task and each of its subjects. It *needs* those that aren't waived
+// for it. Names in the code keep to that too, so one that says "need" always counts waivers.
 part of state
 
 // Whether the country is on the list, and has this language or currency, or is this subject itself.
-pub spec fn State.needs(self, country_id: Text, subject: Subject) -> Bool {
+pub spec fn State.has_subject(self, country_id: Text, subject: Subject) -> Bool {
   country = @countries.row(country_id) else return false
   match subject.scope {
     :language => country.languages.has(subject.id)
@@ -43,7 +46,7 @@ pub spec fn State.has_waived(self, country_id: Text, task_id: Text, subject_id: 
 
 // Whether the country has this job, and it isn't waived for it.
 pub spec fn State.needs_job(self, country_id: Text, task_id: Text, subject: Subject) -> Bool {
-  @needs(country_id, subject)
+  @has_subject(country_id, subject)
     and @has_task(task_id, subject.scope)
     and not @has_waived(country_id, task_id, subject.id)
 }
@@ -99,7 +102,7 @@ spec fn State.has_lapsed(self, key: WaiverKey, country_id: Text) -> Bool {
     and key.2 == country_id
     and country_id != everywhere
     and not (@tasks.row(key.0) is some(task)
-      and @needs(country_id, Subject { scope: task.scope, id: key.1 }))
+      and @has_subject(country_id, Subject { scope: task.scope, id: key.1 }))
 }
 
 pub spec fn State.waiver_at(self, key: WaiverKey) -> Waiver? { @waivers.row(key) }
@@ -108,7 +111,10 @@ pub spec fn State.waiver_at(self, key: WaiverKey) -> Waiver? { @waivers.row(key)
 pub spec fn State.reason_to_copy(self, original_id: Text, id: Text, key: WaiverKey) -> Reason? {
   (task_id, subject_id, place) = key
   task = @tasks.row(task_id) else return none
-  if place != id or not @needs(id, Subject { scope: task.scope, id: subject_id }) { return none }
+  if place != id or not @has_subject(id, Subject { scope: task.scope, id: subject_id }) {
+    return none
+  }
+
   if @has_reopened(task_id, subject_id) { return none }
   match task.scope {
     :language | :currency => @waivers.row((task_id, subject_id, original_id))?.reason

@@ -22,7 +22,7 @@ pub data Country {
 pub fn Country.is_launched(self) -> Bool { @launched_at is not none }
 
 // Whether the two have the same languages and currencies, in whatever order.
-pub fn Country.has_same_needs(self, other: Country) -> Bool {
+pub fn Country.has_same_subjects(self, other: Country) -> Bool {
   // The rules and a mutation both call this, so only this claim would notice a mistake in it.
   claim result == every id: Text {
     @languages.has(id) == other.languages.has(id)
@@ -36,7 +36,7 @@ fn have_same_items(one: [Text], other: [Text]) -> Bool {
   one.all(it => other.has(it)) and other.all(it => one.has(it))
 }
 
-// The subjects of one scope whose jobs this country needs. `id` is the country's own.
+// The subjects of one scope that this country has. `id` is the country's own.
 pub fn Country.subject_ids(self, id: Str, scope: Scope) -> List<Text> {
   match scope {
     :language => @languages
@@ -45,7 +45,7 @@ pub fn Country.subject_ids(self, id: Str, scope: Scope) -> List<Text> {
   }
 }
 
-pub fn Country.needs(self, id: Str, subject: Subject) -> Bool {
+pub fn Country.has_subject(self, id: Str, subject: Subject) -> Bool {
   match subject.scope {
     :language => @languages.has(subject.id)
     :currency => @currencies.has(subject.id)
@@ -54,7 +54,7 @@ pub fn Country.needs(self, id: Str, subject: Subject) -> Bool {
 }
 
 pub fn Country.subjects(self, id: Str) -> List<Subject> {
-  claim every subject: Subject { result.has(subject) == @needs(id, subject) }
+  claim every subject: Subject { result.has(subject) == @has_subject(id, subject) }
 
   Scope.all.flat_map(scope => @subject_ids(id, scope).map(it => Subject { scope, id: it }))
 }
@@ -65,7 +65,7 @@ pub data Rename { language_id: Text, was: Text, twins: List<Text> }
 
 // ## Tasks
 
-// A task is needed once for each of these.
+// A task is done once for each of these.
 pub type Scope = language | currency | country
 
 // What a job is done for. Its id is a language's or a country's, or a currency's code.

@@ -86,7 +86,7 @@ pub State is saved_state.Stored {
       "a launched country isn't removed, and keeps its languages and currencies, in any order",
       countries.all_changes(before.countries, (_, was, now) => {
         earlier = was else return true
-        earlier.launched_at is none or (now is some(country) and country.has_same_needs(earlier))
+        earlier.launched_at is none or (now is some(country) and country.has_same_subjects(earlier))
       }),
     )
     proved require kept_launches
@@ -383,7 +383,7 @@ pub State is saved_state.Stored {
       "a country's waiver ends when it no longer has the job",
       countries.all_changes(before.countries, (id, was, now) => {
         earlier = was else return true
-        (now is some(country) and country.has_same_needs(earlier))
+        (now is some(country) and country.has_same_subjects(earlier))
           or after.lapsed_waivers(id).is_empty()
       }),
     )

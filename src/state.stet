@@ -83,9 +83,11 @@ pub fn State.is_ready(self, id: Str, country: Country) -> Bool {
   claim if @countries.row(id) == country { result == @is_done(id) }
 
   prove if @countries.row(id) == country {
-    (every it in country.languages { @needs(id, Subject { scope: :language, id: it }) })
-      and (every code in country.currencies { @needs(id, Subject { scope: :currency, id: code }) })
-      and @needs(id, Subject { scope: :country, id })
+    (every it in country.languages { @has_subject(id, Subject { scope: :language, id: it }) })
+      and (every code in country.currencies {
+        @has_subject(id, Subject { scope: :currency, id: code })
+      })
+      and @has_subject(id, Subject { scope: :country, id })
   }
 
   @tasks.all().to_map().all((task_id, task) => {
@@ -102,12 +104,12 @@ fn State.is_waived_for(self, country_id: Str, key: JobKey) -> Bool {
 // Whether the task exists, and some country on the list has this job of it, waived or not.
 fn State.is_listed(self, key: JobKey) -> Bool {
   claim result == any id: Text, scope: Scope {
-    @has_task(key.0, scope) and @needs(id, Subject { scope, id: key.1 })
+    @has_task(key.0, scope) and @has_subject(id, Subject { scope, id: key.1 })
   }
 
   task = @tasks.get(key.0) else return false
   subject = Subject { scope: task.scope, id: key.1 }
-  @countries.all().any(row => row.value().needs(row.key(), subject))
+  @countries.all().any(row => row.value().has_subject(row.key(), subject))
 }
 
 // The same, for a country that doesn't have it waived.
@@ -117,18 +119,18 @@ fn State.is_needed(self, key: JobKey) -> Bool {
   task = @tasks.get(key.0) else return false
   subject = Subject { scope: task.scope, id: key.1 }
   @countries.all()
-    .any(row => row.value().needs(row.key(), subject) and not @is_waived_for(row.key(), key))
+    .any(row => row.value().has_subject(row.key(), subject) and not @is_waived_for(row.key(), key))
 }
 
 // Whether this country is on the list and has the job, waived or not.
 fn State.has_job(self, id: Str, key: JobKey) -> Bool {
   claim result == any scope: Scope {
-    @has_task(key.0, scope) and @needs(id, Subject { scope, id: key.1 })
+    @has_task(key.0, scope) and @has_subject(id, Subject { scope, id: key.1 })
   }
 
   task = @tasks.get(key.0) else return false
   country = @countries.get(id) else return false
-  country.needs(id, Subject { scope: task.scope, id: key.1 })
+  country.has_subject(id, Subject { scope: task.scope, id: key.1 })
 }
 
 // A country's waivers of jobs that it no longer has.

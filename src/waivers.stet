@@ -138,7 +138,7 @@ fn waiver_key(db: State, user: User, job: JobKey, country_id: Text?) -> WaiverKe
   country = db.country(user, id)
 
   // No country has the id that stands for everywhere, but a proof can't know that.
-  if id == everywhere or not country.needs(id, Subject { scope, id: job.1 }) {
+  if id == everywhere or not country.has_subject(id, Subject { scope, id: job.1 }) {
     fail calls.not_found("{country.name} doesn't have that job any more.")
   }
 

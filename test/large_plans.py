@@ -27,12 +27,12 @@ SHAPES = {
 }
 
 
-def fill(plan, scopes, needs_of):
+def fill(plan, scopes, subjects_of):
     def add_task(number, scope):
         plan.add_task(scope, title=longest(f"Task {number:03}", 80), days=dice.randint(1, 365), notes=longest("", 500))
 
     def add_country(number):
-        languages, currencies = needs_of(number % 250)
+        languages, currencies = subjects_of(number % 250)
         plan.add_country(name=longest(f"Country {number:03}", 60), languages=languages, currencies=currencies)
 
     for number, scope in enumerate(scopes):

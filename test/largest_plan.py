@@ -20,10 +20,10 @@ def work(plan):
     expect_refusal("can't launch", lambda: plan.launch(held_up))
 
 
-for shape, (scopes, needs_of) in SHAPES.items():
+for shape, (scopes, subjects_of) in SHAPES.items():
     with new_plan() as plan:
         slowest.clear()
-        fill(plan, scopes, needs_of)
+        fill(plan, scopes, subjects_of)
         work(plan)
         plan.compare(dice)
 

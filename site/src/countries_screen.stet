@@ -15,7 +15,7 @@ import ./ticks { PageTick, RowTick }
 import ./words { days }
 
 // What the table sorts, filters and searches by.
-data Row { id: Text, name: Text, needs: Text, stage: Text, days_left: Int, shared_days: Int }
+data Row { id: Text, name: Text, subtitle: Text, stage: Text, days_left: Int, shared_days: Int }
 
 Row is fields.Fields
 
@@ -24,7 +24,7 @@ fn Row.new(standing: Standing) -> Row {
   Row {
     id: standing.country.id,
     name: details.name,
-    needs: words.needs(details),
+    subtitle: words.languages_and_currencies(details),
     stage: stage_label(standing.stage),
     days_left: standing.days_left,
     shared_days: standing.shared_days,
@@ -64,7 +64,7 @@ view CountryTable(standings: List<Standing>, is_form_open: Bool) {
   live by_id = Map.of(standings, it => (it.country.id, it))
   live columns = [
     Column { ..data_table.actions_column("Ticked"), cell_class: "table-select" },
-    column("name", "Country", cell_class: "wrap", also_shows: ["needs"]),
+    column("name", "Country", cell_class: "wrap", also_shows: ["subtitle"]),
     column("stage", "Stage", filter: true),
     column("days_left", "Days left"),
     column("shared_days", "Finishing it shortens"),
@@ -94,7 +94,7 @@ view CountryTable(standings: List<Standing>, is_form_open: Bool) {
         match field {
           "actions" => <RowTick id={row.id} name={row.name} shown={@shown}/>
           "name" => <div>
-            <CountryLink id={row.id} name={row.name}/><small class="subtitle">{row.needs}</small>
+            <CountryLink id={row.id} name={row.name}/><small class="subtitle">{row.subtitle}</small>
           </div>
           "stage" => <StageBadge stage={standing.stage}/>
           "days_left" => <strong class="days-left">"{row.days_left}"</strong>

@@ -28,7 +28,7 @@ view CountryScreen(id: Text) at "/countries/{id}" in Shell {
   <header>
     <hgroup>
       <h1><Flag name={@details.name}/>" {@details.name}"</h1>
-      <p>{words.needs(@details)}</p>
+      <p>{words.languages_and_currencies(@details)}</p>
     </hgroup>
     if @me.is_lead {
       <CountryButtons

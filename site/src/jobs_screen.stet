@@ -2,7 +2,7 @@
 import fields
 import extra/data_table { DataTable, FilterOption, Query, actions_column, column }
 import ../../src/checklist { Status }
-import ../../src/job_lists { NeededJob }
+import ../../src/job_lists { JobEntry }
 import ../../src/rows { Scope }
 import ./country_parts { Flags }
 import ./job_buttons { JobButtons }
@@ -60,7 +60,7 @@ view JobsScreen(
   </header>
   <DataTable table={@table} label="Jobs" empty="Jobs appear once there are countries and tasks.">
     view cell(row, field) {
-      if @by_id.get(row.id) is some(needed) { <JobCell needed={needed} field={field}/> }
+      if @by_id.get(row.id) is some(entry) { <JobCell entry={entry} field={field}/> }
     }
   </DataTable>
 }
@@ -86,8 +86,8 @@ table tone(status: Status) -> Literal {
   :reopened  => "warning"
 }
 
-view JobCell(needed: NeededJob, field: Str) {
-  live job = needed.job
+view JobCell(entry: JobEntry, field: Str) {
+  live job = entry.job
 
   match field {
     "title" => <div>
@@ -96,12 +96,12 @@ view JobCell(needed: NeededJob, field: Str) {
       if @job.status is :reopened { <small class="warning">{@job.reason}</small> }
       <Waivers job={@job}/>
     </div>
-    "scope" => "{capitalized(needed.scope.name)}"
-    "countries" => <Flags countries={needed.countries}/>
+    "scope" => "{capitalized(entry.scope.name)}"
+    "countries" => <Flags countries={entry.countries}/>
     "days" => "{@job.days}"
-    "status" if needed.countries.is_empty() => <span class="status">"Waived"</span>
+    "status" if entry.countries.is_empty() => <span class="status">"Waived"</span>
     "status" => <span class="status {tone(@job.status)}">{capitalized(@job.status.name)}</span>
     "owner" => "{@job.owner}"
-    else => <JobButtons job={@job} countries={needed.countries} key={@job.shown.id}/>
+    else => <JobButtons job={@job} countries={entry.countries} key={@job.shown.id}/>
   }
 }

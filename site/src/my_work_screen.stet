@@ -1,5 +1,5 @@
 // One person's jobs, and the unclaimed ones that would help most.
-import ../../src/job_lists { Excerpt, NeededJob }
+import ../../src/job_lists { Excerpt, JobEntry }
 import ./country_parts { Flags }
 import ./job_parts { JobRow }
 import ./layout { Shell }
@@ -52,13 +52,13 @@ view MyWorkScreen() at "/my-work" in Shell {
   </div>
 }
 
-view JobList(id: HtmlName, jobs: List<NeededJob>, empty: Str = "") {
+view JobList(id: HtmlName, jobs: List<JobEntry>, empty: Str = "") {
   if jobs.is_empty() { <p class="empty">{empty}</p> }
   <ul id={id} class="list" tabindex="-1">
-    for needed in jobs key needed.job.shown.id {
-      <JobRow job={needed.job} title={job_name(needed.job)} countries={needed.countries}>
-        if needed.scope is not :country and not needed.countries.is_empty() {
-          <small>"Counts for " <Flags countries={needed.countries}/></small>
+    for entry in jobs key entry.job.shown.id {
+      <JobRow job={entry.job} title={job_name(entry.job)} countries={entry.countries}>
+        if entry.scope is not :country and not entry.countries.is_empty() {
+          <small>"Counts for " <Flags countries={entry.countries}/></small>
         }
       </JobRow>
     }

@@ -8,7 +8,7 @@ pub fn days(count: Int) -> Text { count.with_noun("day", "days") }
 
 pub fn capitalized(word: Str) -> Text { "{word[..1].upper_ascii()}{word[1..]}" }
 
-pub fn needs(country: CountryDetails) -> Text {
+pub fn languages_and_currencies(country: CountryDetails) -> Text {
   "{country.languages.map(it => it.name).join(", ")} · {country.currencies.join(", ")}"
 }
 
