@@ -195,7 +195,7 @@ pub fn State.put_name(edit self, id: Str, take name: UserName) {
   @names.put(id, name)
 }
 
-// Joining and start-up can't fail with a page's own kind of error.
+// Start-up can't fail with a page's own kind of error.
 fn bad_name(take reason: error.Sentence) -> error.Error {
   error.with_field(error.bad_request(reason), "name")
 }
