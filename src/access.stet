@@ -191,8 +191,8 @@ pub fn State.not_waived_for(self, _user: User, key: JobKey, country_ids: [Text])
   }
 
   if @waivers.count_under(key) == 0 { return country_ids }
-  if @waivers.has((key.0, key.1, everywhere)) { return [] }
-  country_ids.filter(id => not @waivers.has((key.0, key.1, id)))
+  if @waivers.has(waiver_key(key, none)) { return [] }
+  country_ids.filter(id => not @waivers.has(waiver_key(key, id)))
 }
 
 pub fn may_restore(user: User) -> Bool { roles.is_lead(user.role) }

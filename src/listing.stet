@@ -1,7 +1,7 @@
 // A job with all that a screen shows of it.
 import server/backend { User }
 import ./checklist { BriefJob, Bundle, Status }
-import ./rows { Days, JobKey, everywhere }
+import ./rows { Days, JobKey, waiver_key }
 import ./state { JobAction, State }
 
 // A job as someone saw it when they decided what to do with it.
@@ -96,7 +96,7 @@ fn shown_waiver(
   country_id: Text?,
   place: Str,
 ) -> List<ShownWaiver> {
-  waiver = db.waiver(user, (key.0, key.1, country_id else everywhere)) else return []
+  waiver = db.waiver(user, waiver_key(key, country_id)) else return []
   lead = db.name_of(user, waiver.lead_id)
   [
     ShownWaiver {

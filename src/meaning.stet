@@ -98,11 +98,12 @@ pub spec fn State.has_same_needs_as(self, other: State, country_id: Text) -> Boo
 
 // Whether this is a waiver for that country, of a job that it doesn't have.
 spec fn State.has_lapsed(self, key: WaiverKey, country_id: Text) -> Bool {
+  (task_id, subject_id, place) = key
   @waivers.row(key) is not none
-    and key.2 == country_id
+    and place == country_id
     and country_id != everywhere
-    and not (@tasks.row(key.0) is some(task)
-      and @has_subject(country_id, Subject { scope: task.scope, id: key.1 }))
+    and not (@tasks.row(task_id) is some(task)
+      and @has_subject(country_id, Subject { scope: task.scope, id: subject_id }))
 }
 
 pub spec fn State.waiver_at(self, key: WaiverKey) -> Waiver? { @waivers.row(key) }
@@ -128,7 +129,10 @@ pub spec fn State.has_only_added(self, id: Text, earlier: State) -> Bool {
     and @countries.differs_only_at(earlier.countries, id)
     and @tasks.entries() == earlier.tasks.entries()
     and @jobs.entries() == earlier.jobs.entries()
-    and every key: WaiverKey { key.2 == id or @waivers.row(key) == earlier.waivers.row(key) }
+    and every key: WaiverKey {
+      (_, _, place) = key
+      place == id or @waivers.row(key) == earlier.waivers.row(key)
+    }
 }
 
 pub spec fn State.waiver_count(self) -> Int { @waivers.size() }
@@ -137,9 +141,11 @@ pub spec fn State.waiver_count(self) -> Int { @waivers.size() }
 pub spec fn State.has_revised_waivers_since(self, earlier: State) -> Bool {
   (every job: JobKey { @waiver_revision_of(job) >= earlier.waiver_revision_of(job) })
     and every key: WaiverKey {
+      (task_id, subject_id, _) = key
       @waivers.row(key) == earlier.waivers.row(key)
         or (earlier.waivers.row(key) is none
-          and @waiver_revision_of((key.0, key.1)) > earlier.waiver_revision_of((key.0, key.1)))
+          and @waiver_revision_of((task_id, subject_id))
+            > earlier.waiver_revision_of((task_id, subject_id)))
     }
 }
 

@@ -107,11 +107,30 @@ pub fn Job.waits_on(self) -> Text? {
 
 // ## Waivers
 
-// A job's key, and then the id of the country that it's waived for, or `everywhere`. A country's
-// own job is only ever waived for that country.
+// A job's key, and then the id of the country that it's waived for. It's a flat tuple so that the
+// store can find a task's or a job's waivers by their prefix. Use the functions below to make or
+// read one.
 pub type WaiverKey = (Text, Text, Text)
 
+// A country of none means everywhere. A key can't hold a none, so it has this in its place.
 pub const everywhere = ""
+
+pub fn waiver_key(job: JobKey, country_id: Str?) -> WaiverKey {
+  (job.0, job.1, country_id else everywhere)
+}
+
+pub fn job_of(key: WaiverKey) -> JobKey {
+  // The rules and the mutations both read keys, so a mistake here could get past both.
+  claim waiver_key(result, country_of(key)) == key
+
+  (key.0, key.1)
+}
+
+pub fn country_of(key: WaiverKey) -> Text? {
+  claim result != everywhere
+
+  if key.2 == everywhere { none } else { key.2 }
+}
 
 pub data Waiver { reason: Reason, lead_id: Text }
 

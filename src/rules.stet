@@ -226,7 +226,7 @@ pub State is saved_state.Stored {
       "a new waiver is in its lead's name, for a job that some country has, and isn't edited",
       waivers.all_changes(before.waivers, (key, was, now) => {
         waiver = now else return true
-        was is none and waiver.lead_id == user_id and after.is_listed((key.0, key.1))
+        was is none and waiver.lead_id == user_id and after.is_listed(job_of(key))
       }),
     )
     proved require kept_waiving
@@ -234,7 +234,7 @@ pub State is saved_state.Stored {
     kept_reopened = tx.keeps_rule(
       "a reopened job gets no new waiver",
       waivers.all_changes(before.waivers, (key, _, now) => {
-        now is none or before.jobs.get((key.0, key.1))?.progress is not some(:reopened(_))
+        now is none or before.jobs.get(job_of(key))?.progress is not some(:reopened(_))
       }),
     )
     proved require kept_reopened
@@ -243,8 +243,8 @@ pub State is saved_state.Stored {
     kept_waived_work = tx.keeps_rule(
       "waiving and restoring change no job's owner, progress or estimate",
       waivers.all_changes(before.waivers, (key, _, _) => {
-        job = jobs.get((key.0, key.1)) else return true
-        before.jobs.get((key.0, key.1)) == job
+        job = jobs.get(job_of(key)) else return true
+        before.jobs.get(job_of(key)) == job
       }),
     )
     proved require kept_waived_work
@@ -261,7 +261,7 @@ pub State is saved_state.Stored {
     kept_waiver_revisions = tx.keeps_rule(
       "a job's waivers don't change unless their revision goes up, and that never goes down",
       waivers.all_changes(before.waivers, (key, _, _) => {
-        job: JobKey = (key.0, key.1)
+        job = job_of(key)
         after.is_gone(job)
           or (waiver_revisions.get(job) else 0) > (before.waiver_revisions.get(job) else 0)
       })
@@ -364,7 +364,7 @@ pub State is saved_state.Stored {
       "a waiver is for a country that has the job, or else everywhere for a shared job",
       waivers.all_changes(before.waivers, (key, _, now) => {
         if now is none { return true }
-        if key.2 != everywhere { return after.has_job(key.2, (key.0, key.1)) }
+        if country_of(key) is some(id) { return after.has_job(id, job_of(key)) }
         tasks.get(key.0) is some(task) and task.scope is not :country
       }),
     )

@@ -15,7 +15,7 @@ import ./lookalikes
 import ./roles { Role }
 import ./rows {
   Country, Event, Job, JobKey, Progress, Reason, Rename, Scope, Subject, Task, UserName, Waiver,
-  WaiverKey, everywhere,
+  WaiverKey, country_of, everywhere, job_of, waiver_key,
 }
 import ./spelling
 
@@ -52,6 +52,7 @@ data WaiverIndexes { country: store.Index<Text> }
 
 WaiverIndexes is store.Indexes<WaiverKey, Waiver> {
   fn add_keys(edit self, key: WaiverKey, _waiver: Waiver) {
+    // This is `country_of(key)`, written out since saved/ records an index's code and all it calls.
     if key.2 != everywhere { @country.add(key.2) }
   }
 }
@@ -98,7 +99,7 @@ pub fn State.is_ready(self, id: Str, country: Country) -> Bool {
 }
 
 fn State.is_waived_for(self, country_id: Str, key: JobKey) -> Bool {
-  @waivers.has((key.0, key.1, country_id)) or @waivers.has((key.0, key.1, everywhere))
+  @waivers.has(waiver_key(key, country_id)) or @waivers.has(waiver_key(key, none))
 }
 
 // Whether the task exists, and some country on the list has this job of it, waived or not.
@@ -141,7 +142,7 @@ fn State.lapsed_waivers(self, country_id: Text) -> List<WaiverKey> {
   @waivers
     .all_with_key(it => it.country, country_id)
     .keys()
-    .filter(key => not @has_job(country_id, (key.0, key.1)))
+    .filter(key => not @has_job(country_id, job_of(key)))
 }
 
 // Whether anyone but this person has the name. Those who are invited or disabled have names too.
@@ -215,12 +216,12 @@ pub fn State.put_job(edit self, key: JobKey, take job: Job) { @jobs.put(key, job
 
 pub fn State.add_waiver(edit self, key: WaiverKey, take waiver: Waiver) {
   @waivers.insert(key, waiver)
-  @revise_waivers((key.0, key.1))
+  @revise_waivers(job_of(key))
 }
 
 pub fn State.remove_waiver(edit self, key: WaiverKey) {
   @waivers.remove(key)
-  @revise_waivers((key.0, key.1))
+  @revise_waivers(job_of(key))
 }
 
 // Gives a new country the original's own waivers, of the jobs that it has too. Returns how many.
@@ -297,11 +298,13 @@ fn State.task_waivers_to_copy(
   task = @tasks.get(task_id) else panic("the task exists")
   country = @countries.get(id) else panic("the country has been added")
   country.subject_ids(id, task.scope).filter_map(subject_id => {
+    job: JobKey = (task_id, subject_id)
+
     // A copy is a new waiver, so it would let the country launch in spite of the reopening.
-    if @jobs.get((task_id, subject_id))?.progress is some(:reopened(_)) { return none }
-    source_id = if task.scope is :country { original_id } else { subject_id }
-    waiver = try @waivers.get((task_id, source_id, original_id))
-    some(((task_id, subject_id, id), waiver.reason))
+    if @jobs.get(job)?.progress is some(:reopened(_)) { return none }
+    source: JobKey = (task_id, if task.scope is :country { original_id } else { subject_id })
+    waiver = try @waivers.get(waiver_key(source, original_id))
+    some((waiver_key(job, id), waiver.reason))
   })
 }
 

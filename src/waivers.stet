@@ -4,7 +4,9 @@ import calls { Seen }
 import server/backend { Staff, Tx, User }
 import ./checklist { Status }
 import ./listing { JobVersion }
-import ./rows { JobKey, Reason, Subject, Waiver, WaiverKey, everywhere }
+import ./rows {
+  JobKey, Reason, Scope, Subject, Waiver, WaiverKey, country_of, everywhere, job_of, waiver_key,
+}
 import ./state { State, check_is_lead }
 import ./work
 
@@ -67,7 +69,7 @@ fn add_waiver(
   country_id: Text?,
   reason: Reason,
 ) -> WaiverKey {
-  key = waiver_key(db, user, seen.value.id, country_id)
+  key = checked_key(db, user, seen.value.id, country_id)
   _ = db.job_to_change(user, tx, seen.value.id, :waive)
   check_is_current(db, user, seen)
   if db.waiver(user, key) is not none {
@@ -94,7 +96,7 @@ export mutation restore(
   }
 
   check_is_lead(tx, "restore a job")
-  key = waiver_key(db, user, seen.value.id, country_id)
+  key = checked_key(db, user, seen.value.id, country_id)
   check_is_current(db, user, seen)
   if db.waiver(user, key) is none {
     fail calls.invalid("Nobody has waived {describe(db, user, key)}.")
@@ -116,8 +118,7 @@ export query candidates(staff: Staff, db: State, task_id: Text) -> Candidates {
   jobs = bundles.filter_map(bundle => {
     job = try bundle.jobs.first_where(it => it.task_id == task_id)
     key: JobKey = (task_id, bundle.subject.id)
-    place = if scope is :country { key.1 } else { everywhere }
-    if db.waiver(user, (key.0, key.1, place)) is not none { return none }
+    if db.waiver(user, waiver_key(key, widest_place(key, scope))) is not none { return none }
     some(Candidate {
       version: listing.version(db, user, key),
       subject_name: bundle.name,
@@ -129,12 +130,17 @@ export query candidates(staff: Staff, db: State, task_id: Text) -> Candidates {
   Candidates { already_waived: bundles.count(it => it.subject.scope == scope) - jobs.size, jobs }
 }
 
-// A country's own job is only ever waived for that country. A caller can send any job and any
-// country, and a screen may still show one that has gone.
-fn waiver_key(db: State, user: User, job: JobKey, country_id: Text?) -> WaiverKey {
+// Where a job is waived when no country is named. That's everywhere for a shared job, but a
+// country's own job is only ever waived for that country.
+fn widest_place(job: JobKey, scope: Scope) -> Text? {
+  (_, subject_id) = job
+  if scope is :country { subject_id } else { none }
+}
+
+// A caller can send any job and any country, and a screen may still show one that has gone.
+fn checked_key(db: State, user: User, job: JobKey, country_id: Text?) -> WaiverKey {
   scope = db.task_of_listed_job(user, job).scope
-  if country_id is none and scope is not :country { return (job.0, job.1, everywhere) }
-  id = country_id else job.1
+  id = country_id else widest_place(job, scope) else return waiver_key(job, none)
   country = db.country(user, id)
 
   // No country has the id that stands for everywhere, but a proof can't know that.
@@ -142,7 +148,7 @@ fn waiver_key(db: State, user: User, job: JobKey, country_id: Text?) -> WaiverKe
     fail calls.not_found("{country.name} doesn't have that job any more.")
   }
 
-  (job.0, job.1, id)
+  waiver_key(job, id)
 }
 
 fn check_is_current(db: State, user: User, seen: Seen<JobVersion>) {
@@ -155,7 +161,9 @@ fn check_is_current(db: State, user: User, seen: Seen<JobVersion>) {
 
 // As in “Translate” for French in Switzerland.
 fn describe(db: State, user: User, key: WaiverKey) -> Text {
-  name = db.job_name(user, (key.0, key.1))
-  if key.2 == everywhere { return "{name} everywhere" }
-  if key.2 == key.1 { name } else { "{name} in {db.country(user, key.2).name}" }
+  job = job_of(key)
+  name = db.job_name(user, job)
+  country_id = country_of(key) else return "{name} everywhere"
+  is_own_job = job.1 == country_id
+  if is_own_job { name } else { "{name} in {db.country(user, country_id).name}" }
 }

@@ -76,13 +76,13 @@ pub view EstimateDialog(job: ListedJob, on.close) {
   </FormDialog>
 }
 
-// `country_id` is blank for everywhere.
-pub data WaiverPlace { key country_id: Text, label: Text }
+// `country_id` is none for everywhere.
+pub data WaiverPlace { country_id: Text?, label: Text }
 
 pub fn waiver_places(job: ListedJob, countries: [CountryTag]) -> List<WaiverPlace> {
   var places = countries.map(it => WaiverPlace { country_id: it.id, label: "Only for {it.name}" })
   if job.is_shared and job.waivers.all(it => it.country_id is not none) {
-    places.push(WaiverPlace { country_id: "", label: "Everywhere" })
+    places.push(WaiverPlace { country_id: none, label: "Everywhere" })
   }
 
   places
@@ -112,7 +112,10 @@ pub view WaiveDialog(job: ListedJob, places: List<WaiverPlace>, on.waive: Waivin
       <label hidden={not job.is_shared}>
         "Where"
         <select name="country_id">
-          for place in @offered { <option value={place.country_id}>{place.label}</option> }
+          // The form reads a blank value as none.
+          for at, place in @offered key at {
+            <option value={place.country_id else ""}>{place.label}</option>
+          }
         </select>
       </label>
       <Field label="Why isn't it needed?" name="reason" required autofocus/>
