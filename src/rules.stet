@@ -7,7 +7,8 @@ pub State is saved_state.Stored {
   keeps_jobs = true  // These are the server's mail deliveries, and not the checklist's jobs.
   staff_role = Role.lead.rank()
 
-  // These are in one function, since a `proved require` only reaches the mutations from here.
+  // These are in one function, since a `proved require` only reaches the mutations from here. A
+  // change that breaks several is refused for the first.
   fn rules(before: State, after: State, edit tx: Tx) {
     // A new table won't compile until it's listed here.
     State {
@@ -25,28 +26,30 @@ pub State is saved_state.Stored {
 
     (user_id, is_lead) = (copy tx.user_id, roles.is_lead(tx.role))
 
-    kept_names = tx.keeps_rule(
+    // ## People
+
+    names_set_by_self_or_lead = tx.keeps_rule(
       "only the lead can set someone else's name",
       is_lead or names.all_changes(before.names, (id, _, _) => id == user_id),
     )
-    proved require kept_names
+    proved require names_set_by_self_or_lead
 
     // This only looks at the names that change, so repeats that were saved before it can stay.
-    kept_namesakes = tx.keeps_rule(
+    names_are_unique = tx.keeps_rule(
       "nobody is given a name that someone else has",
       names.all_changes(before.names, (id, _, now) => {
         not after.is_anothers_name(id, now else return true)
       }),
     )
-    proved require kept_namesakes
+    proved require names_are_unique
 
-    kept_senders = tx.keeps_rule(
+    invitations_name_sender = tx.keeps_rule(
       "an invitation is in the name of the lead who sent it, until it's accepted or withdrawn",
       invitations.all_changes(before.invitations, (id, _, now) => {
         if now is none { is_lead or id == user_id } else { is_lead and now == user_id }
       }),
     )
-    proved require kept_senders
+    proved require invitations_name_sender
 
     // Setting a password is a change that's made for its owner, so this covers every kind of link.
     // The accounts aren't in State, so it's checked, not proved.
@@ -55,43 +58,33 @@ pub State is saved_state.Stored {
       not before.has_void_invitation(tx.members, user_id),
     )
 
-    kept_countries = tx.keeps_rule(
+    // ## Countries and launches
+
+    only_lead_changes_countries = tx.keeps_rule(
       "only the lead can add, change or launch a country",
       is_lead or countries.all_changes(before.countries, (_, _, _) => false),
     )
-    proved require kept_countries
+    proved require only_lead_changes_countries
 
-    kept_languages = tx.keeps_rule(
-      "only the lead can name a language",
-      is_lead or language_names.all_changes(before.language_names, (_, _, _) => false),
-    )
-    proved require kept_languages
-
-    kept_renames = tx.keeps_rule(
-      "only the lead adds to the record of renames, and nobody rewrites it",
-      renames.all_changes(before.renames, (_, was, _) => is_lead and was is none),
-    )
-    proved require kept_renames
-
-    kept_readiness = tx.keeps_rule(
+    launches_are_ready = tx.keeps_rule(
       "a country isn't launched while a job that it needs is reopened or unfinished",
       countries.all_changes(before.countries, (id, was, now) => {
         country = now else return true
         was?.launched_at is not none or not country.is_launched() or after.is_ready(id, country)
       }),
     )
-    proved require kept_readiness
+    proved require launches_are_ready
 
-    kept_launches = tx.keeps_rule(
+    launched_countries_stay = tx.keeps_rule(
       "a launched country isn't removed, and keeps its languages and currencies, in any order",
       countries.all_changes(before.countries, (_, was, now) => {
         earlier = was else return true
         earlier.launched_at is none or (now is some(country) and country.has_same_subjects(earlier))
       }),
     )
-    proved require kept_launches
+    proved require launched_countries_stay
 
-    kept_decisions = tx.keeps_rule(
+    launches_are_revised = tx.keeps_rule(
       "a country's revision goes up whenever it's launched or that's undone, and never goes down",
       countries.all_changes(before.countries, (_, was, now) => {
         earlier = was else return true
@@ -100,15 +93,32 @@ pub State is saved_state.Stored {
           or (country.revision == earlier.revision and country.launched_at == earlier.launched_at)
       }),
     )
-    proved require kept_decisions
+    proved require launches_are_revised
 
-    kept_tasks = tx.keeps_rule(
+    // ## Tasks, and which jobs there are
+
+    only_lead_changes_tasks = tx.keeps_rule(
       "only the lead can change a task",
       is_lead or tasks.all_changes(before.tasks, (_, _, _) => false),
     )
-    proved require kept_tasks
+    proved require only_lead_changes_tasks
 
-    kept_owners = tx.keeps_rule(
+    // Work on a language or a currency outlasts its last country, so this is only about new rows.
+    new_jobs_are_needed = tx.keeps_rule(
+      "a job is only started if some country needs it",
+      jobs.all_changes(before.jobs, (key, was, _) => was is not none or after.is_needed(key)),
+    )
+    proved require new_jobs_are_needed
+
+    jobs_are_not_lost = tx.keeps_rule(
+      "a job is only removed along with its task or its country",
+      jobs.all_changes(before.jobs, (key, _, now) => now is not none or after.is_gone(key)),
+    )
+    proved require jobs_are_not_lost
+
+    // ## A job's owner
+
+    only_lead_reassigns = tx.keeps_rule(
       "only the lead can take a job from its owner, or give it to someone else",
       is_lead
         or jobs.all_changes(
@@ -116,9 +126,9 @@ pub State is saved_state.Stored {
           (_, was, now) => job_rules.is_own_claim(was, now, user_id),
         ),
     )
-    proved require kept_owners
+    proved require only_lead_reassigns
 
-    kept_team = tx.keeps_rule(
+    owners_are_on_team = tx.keeps_rule(
       "an unfinished job only goes to someone who is on the team",
       jobs.all_new_values(
         before.jobs,
@@ -126,9 +136,9 @@ pub State is saved_state.Stored {
         owner_id => { is_on_team(tx, owner_id else return true) },
       ),
     )
-    proved require kept_team
+    proved require owners_are_on_team
 
-    kept_loads = tx.keeps_rule(
+    owners_have_room = tx.keeps_rule(
       "nobody is given more unfinished jobs than one change can free",
       jobs.all_new_values(
         before.jobs,
@@ -138,7 +148,7 @@ pub State is saved_state.Stored {
         },
       ),
     )
-    proved require kept_loads
+    proved require owners_have_room
 
     // The accounts aren't in State, so this can't tell whose has changed. It's checked, not proved.
     tx.guard_rule(
@@ -146,119 +156,85 @@ pub State is saved_state.Stored {
       after.people_with_work().all(id => is_on_team(tx, id)),
     )
 
-    kept_finishing = tx.keeps_rule(
+    // ## A job's progress and estimate
+
+    only_owner_finishes = tx.keeps_rule(
       "only its owner can finish a job, and it then stays in their name",
       jobs.all_changes(
         before.jobs,
         (_, was, now) => job_rules.is_finished_by_owner(was, now, user_id),
       ),
     )
-    proved require kept_finishing
+    proved require only_owner_finishes
 
-    kept_reopening = tx.keeps_rule(
+    only_owner_or_lead_reopens = tx.keeps_rule(
       "only its owner or the lead can reopen a job, and it stays reopened until it's finished",
       jobs.all_changes(
         before.jobs,
         (_, was, now) => job_rules.is_reopened_properly(was, now, user_id, is_lead),
       ),
     )
-    proved require kept_reopening
+    proved require only_owner_or_lead_reopens
 
-    kept_estimates = tx.keeps_rule(
+    only_lead_estimates = tx.keeps_rule(
       "only the lead can change a job's estimate",
       is_lead or jobs.all_changes(before.jobs, (_, was, now) => was?.estimate == now?.estimate),
     )
-    proved require kept_estimates
+    proved require only_lead_estimates
 
-    kept_revisions = tx.keeps_rule(
+    jobs_are_revised = tx.keeps_rule(
       "a job's revision goes up just when its owner or its progress changes, and never goes down",
       jobs.all_changes(before.jobs, (_, was, now) => job_rules.is_revised(was, now)),
     )
-    proved require kept_revisions
+    proved require jobs_are_revised
 
-    // Work on a language or a currency outlasts its last country, so this is only about new rows.
-    kept_needs = tx.keeps_rule(
-      "a job is only started if some country needs it",
-      jobs.all_changes(before.jobs, (key, was, _) => was is not none or after.is_needed(key)),
-    )
-    proved require kept_needs
-
-    kept_work = tx.keeps_rule(
-      "a job is only removed along with its task or its country",
-      jobs.all_changes(before.jobs, (key, _, now) => now is not none or after.is_gone(key)),
-    )
-    proved require kept_work
-
-    // The types can't say this, since what was saved before it has to open.
-    kept_visible = tx.keeps_rule(
-      "a new name, title or reason has something visible in it",
-      names.all_changes(before.names, (_, _, now) => { spelling.is_visible(now else return true) })
-        and countries.all_new_values(
-          before.countries,
-          it => it.name,
-          name => spelling.is_visible(name),
-        )
-        and tasks.all_new_values(before.tasks, it => it.title, title => spelling.is_visible(title))
-        and jobs.all_new_values(
-          before.jobs,
-          it => it.progress,
-          progress => {
-            progress is not :reopened(reason) or spelling.is_visible(reason)
-          },
-        )
-        and waivers.all_new_values(
-          before.waivers,
-          it => it.reason,
-          reason => spelling.is_visible(reason),
-        ),
-    )
-    proved require kept_visible
-
-    kept_waivers = tx.keeps_rule(
-      "only the lead can waive or restore a job",
-      is_lead
-        or (waivers.all_changes(before.waivers, (_, _, _) => false)
-          and waiver_revisions.all_changes(before.waiver_revisions, (_, _, _) => false)),
-    )
-    proved require kept_waivers
-
-    kept_waiving = tx.keeps_rule(
-      "a new waiver is in its lead's name, for a job that some country has, and isn't edited",
-      waivers.all_changes(before.waivers, (key, was, now) => {
-        waiver = now else return true
-        was is none and waiver.lead_id == user_id and after.is_listed(job_of(key))
-      }),
-    )
-    proved require kept_waiving
-
-    kept_reopened = tx.keeps_rule(
-      "a reopened job gets no new waiver",
-      waivers.all_changes(before.waivers, (key, _, now) => {
-        now is none or before.jobs.get(job_of(key))?.progress is not some(:reopened(_))
-      }),
-    )
-    proved require kept_reopened
-
-    // A job's row can go along with its waivers, when its task or its country does.
-    kept_waived_work = tx.keeps_rule(
-      "waiving and restoring change no job's owner, progress or estimate",
-      waivers.all_changes(before.waivers, (key, _, _) => {
-        job = jobs.get(job_of(key)) else return true
-        before.jobs.get(job_of(key)) == job
-      }),
-    )
-    proved require kept_waived_work
-
-    kept_idle = tx.keeps_rule(
+    unneeded_jobs_are_only_freed = tx.keeps_rule(
       "a job that no country needs can only be handed back or freed",
       jobs.all_changes(
         before.jobs,
         (key, was, now) => job_rules.is_freed(was, now) or before.is_needed(key),
       ),
     )
-    proved require kept_idle
+    proved require unneeded_jobs_are_only_freed
 
-    kept_waiver_revisions = tx.keeps_rule(
+    // ## Waivers
+
+    only_lead_waives = tx.keeps_rule(
+      "only the lead can waive or restore a job",
+      is_lead
+        or (waivers.all_changes(before.waivers, (_, _, _) => false)
+          and waiver_revisions.all_changes(before.waiver_revisions, (_, _, _) => false)),
+    )
+    proved require only_lead_waives
+
+    new_waivers_are_valid = tx.keeps_rule(
+      "a new waiver is in its lead's name, for a job that some country has, and isn't edited",
+      waivers.all_changes(before.waivers, (key, was, now) => {
+        waiver = now else return true
+        was is none and waiver.lead_id == user_id and after.is_listed(job_of(key))
+      }),
+    )
+    proved require new_waivers_are_valid
+
+    reopened_jobs_get_no_waiver = tx.keeps_rule(
+      "a reopened job gets no new waiver",
+      waivers.all_changes(before.waivers, (key, _, now) => {
+        now is none or before.jobs.get(job_of(key))?.progress is not some(:reopened(_))
+      }),
+    )
+    proved require reopened_jobs_get_no_waiver
+
+    // A job's row can go along with its waivers, when its task or its country does.
+    waivers_leave_jobs_alone = tx.keeps_rule(
+      "waiving and restoring change no job's owner, progress or estimate",
+      waivers.all_changes(before.waivers, (key, _, _) => {
+        job = jobs.get(job_of(key)) else return true
+        before.jobs.get(job_of(key)) == job
+      }),
+    )
+    proved require waivers_leave_jobs_alone
+
+    waivers_are_revised = tx.keeps_rule(
       "a job's waivers don't change unless their revision goes up, and that never goes down",
       waivers.all_changes(before.waivers, (key, _, _) => {
         job = job_of(key)
@@ -269,28 +245,23 @@ pub State is saved_state.Stored {
           after.is_gone(job) or (now else 0) >= (was else 0)
         }),
     )
-    proved require kept_waiver_revisions
+    proved require waivers_are_revised
 
-    kept_actors = tx.keeps_rule(
-      "nothing is reported in someone else's name",
-      events.all_new_values(before.events, event => event.actor_id, id => id == user_id),
+    // ## Languages and currencies
+
+    only_lead_names_languages = tx.keeps_rule(
+      "only the lead can name a language",
+      is_lead or language_names.all_changes(before.language_names, (_, _, _) => false),
     )
-    proved require kept_actors
+    proved require only_lead_names_languages
 
-    kept_news = tx.keeps_rule(
-      "nothing is reported unless a job's owner, progress or waivers, or a launch, has changed",
-      events.all_changes(before.events, (_, _, now) => now is none)
-        or not jobs.all_changes(before.jobs, (_, was, now) => job_rules.stands_as_before(was, now))
-        or waivers.size() != before.waivers.size()
-        or not countries.all_changes(
-          before.countries,
-          (_, was, now) => was?.launched_at == now?.launched_at,
-        ),
+    renames_are_only_added = tx.keeps_rule(
+      "only the lead adds to the record of renames, and nobody rewrites it",
+      renames.all_changes(before.renames, (_, was, _) => is_lead and was is none),
     )
-    proved require kept_news
+    proved require renames_are_only_added
 
-    // A second spelling would make a second job. These rules are checked on each change, not
-    // proved.
+    // A second spelling would make a second job. These two are checked, not proved.
     tx.guard_rule(
       "a language has one spelling",
       countries.all_new_values(
@@ -318,22 +289,71 @@ pub State is saved_state.Stored {
         },
       ),
     )
+
+    // ## Activity
+
+    events_name_actor = tx.keeps_rule(
+      "nothing is reported in someone else's name",
+      events.all_new_values(before.events, event => event.actor_id, id => id == user_id),
+    )
+    proved require events_name_actor
+
+    events_follow_a_change = tx.keeps_rule(
+      "nothing is reported unless a job's owner, progress or waivers, or a launch, has changed",
+      events.all_changes(before.events, (_, _, now) => now is none)
+        or not jobs.all_changes(before.jobs, (_, was, now) => job_rules.stands_as_before(was, now))
+        or waivers.size() != before.waivers.size()
+        or not countries.all_changes(
+          before.countries,
+          (_, was, now) => was?.launched_at == now?.launched_at,
+        ),
+    )
+    proved require events_follow_a_change
+
+    // ## Text of any kind
+
+    // The types can't say this, since what was saved before it has to open.
+    new_text_is_visible = tx.keeps_rule(
+      "a new name, title or reason has something visible in it",
+      names.all_changes(before.names, (_, _, now) => { spelling.is_visible(now else return true) })
+        and countries.all_new_values(
+          before.countries,
+          it => it.name,
+          name => spelling.is_visible(name),
+        )
+        and tasks.all_new_values(before.tasks, it => it.title, title => spelling.is_visible(title))
+        and jobs.all_new_values(
+          before.jobs,
+          it => it.progress,
+          progress => {
+            progress is not :reopened(reason) or spelling.is_visible(reason)
+          },
+        )
+        and waivers.all_new_values(
+          before.waivers,
+          it => it.reason,
+          reason => spelling.is_visible(reason),
+        ),
+    )
+    proved require new_text_is_visible
   }
 
   // These are true of all the rows. A release whose saved rows break one doesn't start.
   fn invariants(before: State, after: State, edit checks: saved_state.Checks) {
     State { countries, tasks, jobs, waivers, .. } = after
 
-    kept_scopes = checks.keeps_rule(
+    // ## Tasks and jobs
+
+    scopes_are_fixed = checks.keeps_rule(
       "a task keeps its scope",
       tasks.all_changes(
         before.tasks,
         (_, was, now) => was is none or now is none or was?.scope == now?.scope,
       ),
     )
-    proved require kept_scopes
+    proved require scopes_are_fixed
 
-    kept_belonging = checks.keeps_rule(
+    jobs_have_task_and_country = checks.keeps_rule(
       "a job's task exists, and so does its country if it's done once per country",
       jobs.all_changes(before.jobs, (key, was, _) => {
         was is not none
@@ -341,15 +361,15 @@ pub State is saved_state.Stored {
             and (task.scope is not :country or countries.has(key.1)))
       }),
     )
-    proved require kept_belonging
+    proved require jobs_have_task_and_country
 
-    kept_task_jobs = checks.keeps_rule(
+    removed_task_has_no_jobs = checks.keeps_rule(
       "a task's jobs are removed with it",
       tasks.all_changes(before.tasks, (id, _, now) => now is not none or jobs.count_under(id) == 0),
     )
-    proved require kept_task_jobs
+    proved require removed_task_has_no_jobs
 
-    kept_country_jobs = checks.keeps_rule(
+    removed_country_has_no_jobs = checks.keeps_rule(
       "a country's own jobs are removed with it",
       countries.all_changes(before.countries, (id, _, now) => {
         now is not none
@@ -358,9 +378,11 @@ pub State is saved_state.Stored {
             .all((task_id, task) => task.scope is not :country or not jobs.has((task_id, id)))
       }),
     )
-    proved require kept_country_jobs
+    proved require removed_country_has_no_jobs
 
-    kept_waiver_places = checks.keeps_rule(
+    // ## Waivers
+
+    waivers_fit_their_place = checks.keeps_rule(
       "a waiver is for a country that has the job, or else everywhere for a shared job",
       waivers.all_changes(before.waivers, (key, _, now) => {
         if now is none { return true }
@@ -368,18 +390,18 @@ pub State is saved_state.Stored {
         tasks.get(key.0) is some(task) and task.scope is not :country
       }),
     )
-    proved require kept_waiver_places
+    proved require waivers_fit_their_place
 
-    kept_task_waivers = checks.keeps_rule(
+    removed_task_has_no_waivers = checks.keeps_rule(
       "a task's waivers are removed with it",
       tasks.all_changes(
         before.tasks,
         (id, _, now) => now is not none or waivers.count_under(id) == 0,
       ),
     )
-    proved require kept_task_waivers
+    proved require removed_task_has_no_waivers
 
-    kept_country_waivers = checks.keeps_rule(
+    lapsed_waivers_end = checks.keeps_rule(
       "a country's waiver ends when it no longer has the job",
       countries.all_changes(before.countries, (id, was, now) => {
         earlier = was else return true
@@ -387,7 +409,9 @@ pub State is saved_state.Stored {
           or after.lapsed_waivers(id).is_empty()
       }),
     )
-    proved require kept_country_waivers
+    proved require lapsed_waivers_end
+
+    // ## What follows from those
 
     // At a start every job is new, so this is all that the proof for one needs.
     prove if checks.have_passed() {
