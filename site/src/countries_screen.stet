@@ -8,6 +8,7 @@ import ../../src/countries { ShownCountry }
 import ../../src/languages
 import ../../src/outlook
 import ../../src/survey { Standing }
+import ./country_fields { KnownPlan }
 import ./country_form { NewCountryDialog }
 import ./country_parts { CountryLink, Flag, StageBadge, stage_label }
 import ./layout { Shell }
@@ -53,8 +54,10 @@ view CountriesScreen() at "/countries" in Shell {
   }
   if @is_adding {
     <NewCountryDialog
-      in_plan={@standings.map(it => it.country)}
-      renames_heard={@renames_heard}
+      plan={KnownPlan {
+        countries: @standings.map(it => it.country),
+        renames_heard: @renames_heard,
+      }}
       on.close={@is_adding = false}
     />
   }

@@ -6,20 +6,10 @@ import widgets/dialog
 import widgets/toasts
 import ../../src/countries { ShownCountry }
 import ../../src/launches
-import ../../src/outlook { ListedBundle }
-import ./country_form { AddLikeDialog, EditCountryDialog }
 
-pub view CountryButtons(
-  country: ShownCountry,
-  bundles: List<ListedBundle>,
-  in_plan: List<ShownCountry>,
-  renames_heard: Int,
-  is_ready: Bool,
-) {
+pub view CountryButtons(country: ShownCountry, is_ready: Bool, on.add_like, on.edit_country) {
   live decision = calls.deciding_on(country)
   live name = country.details.name
-  var is_editing = false
-  var is_adding = false
 
   action remove() {
     skip if running
@@ -51,10 +41,10 @@ pub view CountryButtons(
     }
   }
 
-  <button class="ghost" on.click={@is_adding = true}>
+  <button class="ghost" on.click={on.add_like()}>
     <Icon name={icons.copy_plus}/>"Add one like it"
   </button>
-  <button class="ghost" on.click={@is_editing = true}><Icon name={icons.pencil}/>"Edit"</button>
+  <button class="ghost" on.click={on.edit_country()}><Icon name={icons.pencil}/>"Edit"</button>
   if country.launched_at is none {
     <button class="ghost" on.click={remove()}><Icon name={icons.trash_2}/>"Remove"</button>
     // This can be pressed too early, since the refusal says what's in the way.
@@ -63,22 +53,5 @@ pub view CountryButtons(
     </button>
   } else {
     <button class="ghost" on.click={undo_launch()}><Icon name={icons.undo_2}/>"Undo launch"</button>
-  }
-  if @is_adding {
-    <AddLikeDialog
-      original={country}
-      in_plan={in_plan}
-      renames_heard={renames_heard}
-      on.close={@is_adding = false}
-    />
-  }
-  if @is_editing {
-    <EditCountryDialog
-      country={country}
-      bundles={bundles}
-      in_plan={in_plan}
-      renames_heard={renames_heard}
-      on.close={@is_editing = false}
-    />
   }
 }

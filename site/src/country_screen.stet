@@ -9,6 +9,8 @@ import ../../src/listing { ListedJob }
 import ../../src/outlook { ListedBundle }
 import ../../src/survey { Standing }
 import ./country_buttons { CountryButtons }
+import ./country_fields { KnownPlan }
+import ./country_form { AddLikeDialog, EditCountryDialog }
 import ./country_parts { CountryLink, Flag, Savings, StageBadge }
 import ./job_parts { JobRow }
 import ./language_form { RenameButton }
@@ -20,9 +22,19 @@ view CountryScreen(id: Text) at "/countries/{id}" in Shell {
   live found = await Server.outlook.for_country(id)
   live in_plan = await Server.countries.list()
   live renames_heard = await Server.languages.rename_count()
+  live plan = KnownPlan { countries: @in_plan, renames_heard: @renames_heard }
   live standing = @found.standing
   live details = @standing.country.details
   live waived = @found.bundles.sum(bundle => bundle.jobs.count(it => not it.waivers.is_empty()))
+  var is_adding = false
+  var is_editing = false
+
+  // Otherwise a demoted lead's form would open again by itself if they were made a lead again.
+  task close_forms {
+    run while not @me.is_lead
+
+    (@is_adding, @is_editing) = (false, false)
+  }
 
   <title>{@details.name}</title>
   <header>
@@ -33,11 +45,21 @@ view CountryScreen(id: Text) at "/countries/{id}" in Shell {
     if @me.is_lead {
       <CountryButtons
         country={@standing.country}
-        bundles={@found.bundles}
-        in_plan={@in_plan}
-        renames_heard={@renames_heard}
         is_ready={@standing.stage is :ready}
+        on.add_like={@is_adding = true}
+        on.edit_country={@is_editing = true}
       />
+      if @is_adding {
+        <AddLikeDialog original={@standing.country} plan={@plan} on.close={@is_adding = false}/>
+      }
+      if @is_editing {
+        <EditCountryDialog
+          country={@standing.country}
+          bundles={@found.bundles}
+          plan={@plan}
+          on.close={@is_editing = false}
+        />
+      }
     }
   </header>
   <div class="with-aside">

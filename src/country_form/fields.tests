@@ -6,6 +6,8 @@ import ../account { signed_in }
 import ../browsing { CountryForm, enter_in, open_form }
 import ../countries { CountryDetails }
 import ../main { play }
+import ../people { invited }
+import ../roles { Role }
 import ../sample {
   add_country, austrias_details, country_named, days_left, languages_of, planned, rename_language,
   roadmap_days,
@@ -69,6 +71,19 @@ test "a name with a comma in it stays one language when its country is edited" {
     enter_in(tab, "Languages", "Nahuatl")
     tab.click("Save")
     expect languages_of(lead, "Mexico") == ["Spanish, Mexican", "Nahuatl"]
+  })
+}
+
+test "a form closes when its lead is demoted, and stays closed if that's undone" {
+  form = each<CountryForm>(:add_like, :edit_country)
+  play(() => {
+    (lead, (bo, bo_id)) = (planned(), invited("bo", :lead))
+    tab = open_form(bo, form, "Austria")
+    for role in [Role.member, Role.lead] {
+      lead.send(Server.people.set_role(bo_id, role))
+      wait(15s)
+      expect tab.is_visible(form.button) == (role is :lead) and not tab.is_visible("Cancel")
+    }
   })
 }
 
