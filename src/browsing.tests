@@ -7,6 +7,13 @@ pub fn country_tab(client: TestClient, name: Str) -> BrowserTab {
   client.open_tab("/countries/{country_named(client, name).id}")
 }
 
+pub fn add_task_by_form(tab: BrowserTab, scope: Str, title: Str, days: Str) {
+  tab.click("Add a {scope} task")
+  tab.type("Title", title)
+  tab.type("Days of effort for each job", days)
+  tab.click("Add")
+}
+
 // Picks an item from a job's menu.
 pub fn choose(tab: BrowserTab, job: Str, item: Str) {
   tab.click("More about {job}")

@@ -2,6 +2,7 @@
 import test_tabs { css }
 import server/scenarios { becomes_true }
 import ./account { joined, signed_in }
+import ./browsing { add_task_by_form }
 import ./main { play }
 import ./sample { add_country, add_task, austrias_jobs, complete, launch, planned, send_back }
 
@@ -80,5 +81,39 @@ test "once the last country has launched, there's no next one" {
     expect lead.open_tab("/").texts(css(".so-far")) == ["0 in all"]
     launch(lead, "Peru")
     expect lead.open_tab("/").is_visible("Every country has launched")
+  })
+}
+
+test "the example in README.md goes as it says" {
+  play(() => {
+    tab = signed_in("lead").open_tab("/")
+    tab.click("Tasks")
+    add_task_by_form(tab, "language", "Translate", "8")
+    add_task_by_form(tab, "currency", "Payouts", "5")
+    add_task_by_form(tab, "country", "Tax", "3")
+    tab.click("Countries")
+    for (name, flag) in [("Austria", "🇦🇹"), ("Mexico", "🇲🇽"), ("Spain", "🇪🇸")] {
+      tab.click("Add country")
+      tab.type("Name", name)
+      tab.click("{flag} {name}")
+      tab.click("Add")
+    }
+
+    expect tab.texts(css(".subtitle")) == ["German · EUR", "Spanish · MXN", "Spanish · EUR"]
+    expect tab.texts(css(".days-left")) == ["16", "16", "16"]
+    tab.click("Roadmap")
+    turns = css(".order a, .order strong")
+    expect tab.texts(turns) == ["Austria", "16 days", "Spain", "11 days", "Mexico", "8 days"]
+    expect tab.is_visible("35 in all")
+
+    tab.click(css(".order a", text: "Mexico"))
+    tab.click("Claim Translate for Spanish")
+    tab.click("Finish Translate for Spanish")
+    expect tab.is_visible("8 days left")
+    tab.click("Roadmap")
+    expect tab.texts(turns) == ["Mexico", "8 days", "Spain", "8 days", "Austria", "11 days"]
+    expect tab.is_visible("27 in all")
+    tab.click(css(".order a", text: "Spain"))
+    expect tab.is_visible("8 days left")
   })
 }

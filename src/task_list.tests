@@ -1,6 +1,7 @@
-import test_tabs { BrowserTab, css }
+import test_tabs { css }
 import server/scenarios
 import ./account { joined, signed_in }
+import ./browsing { add_task_by_form }
 import ./main { play }
 
 with scenarios
@@ -34,20 +35,13 @@ test "a task that was edited since the lead saw it isn't removed" {
 
 // ## Through the page
 
-fn add_by_form(tab: BrowserTab, scope: Str, title: Str, days: Str) {
-  tab.click("Add a {scope} task")
-  tab.type("Title", title)
-  tab.type("Days of effort for each job", days)
-  tab.click("Add")
-}
-
 test "the lead adds, edits and removes tasks, and each scope has its own total" with test_tabs {
   play(() => {
     tab = signed_in("lead").open_tab("/tasks")
-    add_by_form(tab, "language", "Translate", "8")
-    add_by_form(tab, "language", "Train support", "3")
-    add_by_form(tab, "currency", "Set up payouts", "1")
-    add_by_form(tab, "country", "Register for tax", "2")
+    add_task_by_form(tab, "language", "Translate", "8")
+    add_task_by_form(tab, "language", "Train support", "3")
+    add_task_by_form(tab, "currency", "Set up payouts", "1")
+    add_task_by_form(tab, "country", "Register for tax", "2")
     tab.click("Edit Translate")
     tab.type("Days of effort for each job", "10")
     tab.click("Save")
@@ -65,7 +59,7 @@ test "the lead adds, edits and removes tasks, and each scope has its own total" 
 test "an impossible estimate is explained" with test_tabs {
   play(() => {
     tab = signed_in("lead").open_tab("/tasks")
-    add_by_form(tab, "language", "Translate", each("0", "366"))
+    add_task_by_form(tab, "language", "Translate", each("0", "366"))
     expect tab.is_visible("Enter from 1 to 365 days.") and tab.value("Title") == "Translate"
   })
 }
