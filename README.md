@@ -32,7 +32,7 @@ No change can break these rules (src/rules.stet):
 
 Three of the lead's changes have proofs of their own:
 - Waiving or restoring a job for one country changes no other country's days left or readiness (src/waivers.stet).
-- Adding a country like another changes no other country, and no task, job or earlier waiver. If it's refused, it adds no country or waiver. The new country gets exactly the original's own waivers, with the same reasons, for the shared jobs that it has too, unless they're reopened, and for its own jobs of the same tasks (src/countries.stet).
+- Adding a country like another changes no other country, no task or job, and no waiver but the new country's. If it's refused, it adds no country or waiver. The new country gets just the waivers that the original has for itself: a shared job's if it has that job too and the job isn't reopened, and an own job's on its own job of that task. Each copy has the same reason, and is in the name of the lead who adds it. A waiver everywhere isn't copied (src/countries.stet).
 - Renaming a language changes that one name, and no country, task, job or waiver (src/languages.stet).
 
 The figures are proved for any saved plan, where they're worked out (src/survey.stet and what it calls):
@@ -51,11 +51,11 @@ The server refuses a change that breaks one of these rules. That the app never t
 
 ## What's only tested
 - **Everything on the page is only tested.** That includes that a form saves the languages that the lead meant, even through a rename or on a slow connection, that it warns of work that won't carry over, and that a screen shows what the server worked out.
-- **So is the last step from the figures to a reply.** It's proved that a reply is right about whether a country is ready or has days left, that Countries and the roadmap list each of their countries once, that a combined total is right, and that the roadmap names its first country as the next and its days add up. Its jobs, days left, savings, order and other figures are only tested, as are searching, sorting and My work.
-- **So is that an allowed change succeeds, and does just what was asked,** unless that's said above. For example, tests show that a batch of waivers is saved whole or not at all, that a waiver lasts until it should end, that a lead's reopening doesn't undo a launch, and that Disable frees no more jobs than it asked about.
-- **So are accounts and privacy.** Only a lead invites, promotes or disables people, and each invitation records its sender. A visitor learns nothing of the plan, and a member nothing of anyone's email address.
-- **So are names and words.** That covers which names count as the same, which characters are visible, repeated countries and titles, how ties are broken, and the words of each refusal and each line of activity.
-- **So is what happens when things go wrong,** such as a screen that's out of date, a lost reply, a restart, or people who act at once.
+- **The last step from the figures to a reply is only partly proved.** It's proved that a reply is right about whether a country is ready or has days left, that Countries and the roadmap list each of their countries once, that a combined total is right, and that the roadmap names its first country as the next and its days add up. Its jobs, days left, savings, order and other figures are only tested, as are searching, sorting and My work.
+- **That an allowed change succeeds and does just what was asked is only tested,** unless it's said above. For example, tests show that a batch of waivers is saved whole or not at all, that a waiver lasts until it should end, that a lead's reopening doesn't undo a launch, and that Disable frees no more jobs than it asked about.
+- **Accounts and privacy are only tested.** Only a lead invites, promotes or disables people, and each invitation records its sender. A visitor learns nothing of the plan, and a member nothing of anyone's email address.
+- **Names and wording are only tested.** That covers which names count as the same, which characters are visible, repeated countries and titles, how ties are broken, and the words of each refusal and each line of activity.
+- **Mishaps are only tested,** such as a screen that's out of date, a lost reply, a restart, or people who act at once.
 
 The scripts in test/ also compare the built server with a plain model, through random changes and on the largest plans.
 
