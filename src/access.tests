@@ -1,4 +1,4 @@
-import calls { Edit }
+import calls
 import server/access_test { Customer }
 import server/scenarios { TestClient, anonymous, checkpoint }
 import server/two_worlds

@@ -1,6 +1,6 @@
 // sample.tests has the plan that these figures are worked out from.
-import calls { Seen }
-import test_tabs { BrowserTab, css, role }
+import calls
+import test_tabs { BrowserTab, css }
 import server/saved_state
 import server/scenarios { TestClient, kill, start, wait }
 import ./account { joined }

@@ -1,6 +1,6 @@
 // These read each figure back from the page. sample.tests has the plan that they're worked out
 // from.
-import calls { Edit, Seen }
+import calls { Edit }
 import random
 import test_tabs { BrowserTab, css, role }
 import server/scenarios { TestClient }

@@ -1,6 +1,6 @@
 // One press sends a country form. sample.tests has the plan that these figures are worked out from.
 import test_tabs { BrowserTab, css, role }
-import server/scenarios { TestClient, becomes_true, main_host, wait }
+import server/scenarios { becomes_true, wait }
 import ../account { joined }
 import ../browsing {
   CountryForm, answer_delay, choose, country_tab, enter_in, hold_answers, open_form, screen_for,
